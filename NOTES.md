@@ -1,0 +1,38 @@
+# Notes
+
+## Open questions for the owner
+- **May anyone read the book?** Banks usually publish their evaluations, so anyone who confirms an email address joins as a planner, and can read it. For invitations only, set `anyone_may_join` to false in share/joining.stet.
+- **What if two evaluators disagree about one project?** Both citations stand, since otherwise an author could shut out contrary evidence by citing a project first. The project is marked as disputed and counts on both sides, so the lesson has no clean divider until they agree.
+- **Should anyone be able to strike out another person's citation?** Today nobody can, not even an admin. So a mistaken citation by someone who has left stays in the book.
+- **Does an unticked circumstance mean that the project lacked it?** Today it does. If a contrary project was last saved before a clean divider joined the list, the lesson's page warns that nobody may have checked.
+
+## Rules that must always hold
+Each role may do all that the ones above it in this table may.
+
+| Who | May |
+|-|-|
+| A visitor | join or sign in, and sees nothing of the book |
+| A planner | read the whole book, tick circumstances to see matching evidence, and save plans |
+| An evaluator | record projects, write lessons, and cite projects for or against any lesson |
+| An editor | keep the list of circumstances, correct anyone's project, and add and lift limits |
+| An admin | invite people, give roles, disable accounts, and see email addresses |
+
+**Dividers and limits**
+1. A circumstance is called a clean divider only when every supporting project has it and no contrary project does, with at least one of each.
+2. Only an editor adds or lifts a limit, and a limit is a clean divider at the moment that it's added.
+3. A limit never hides evidence, or takes it out of a count.
+
+**A lesson's author can never remove or alter contrary evidence entered by someone else,** whatever their role. So:
+
+4. Only the person who entered a citation can change or withdraw it.
+5. An author can't correct or delete a project that someone else has cited against their lesson, even if they recorded it.
+6. Once someone else has cited a project on a lesson, its claim can't be reworded and it can't be deleted.
+7. A circumstance can't be reworded or deleted while a project or a limit has it.
+
+**The record**
+
+8. Nobody puts a project, a lesson, a citation or a limit in someone else's name. Only its author edits a lesson.
+9. A project's circumstances come from the shared list, and it didn't finish in a year that's still to come.
+10. Every citation is of a project and a lesson that are in the book.
+11. A lesson's history is only ever added to, for as long as the lesson exists.
+12. Nobody else, not even an admin, sees or changes a planner's saved plans.
