@@ -44,7 +44,7 @@ fn set_up_users(name: Str) -> Customer {
     staff: [copy admin],
     staff_only: ["/_calls/people/*"],
     refused: [
-      (signed_out, "/_calls/account/my_name"),
+      (signed_out, "/_calls/account/me"),
       (user, "/_calls/circumstances/* except /_calls/circumstances/list"),
     ],
     leavers: [(leaver, admin.new_call(Server.people.set_disabled(leaver_id, true)))],

@@ -2,6 +2,7 @@
 import calls
 import server/backend { Password, Session, User }
 import ../share/joining { anyone_may_join }
+import ./access
 import ./account_mail
 import ./roles { Role }
 import ./rows
@@ -11,9 +12,19 @@ pub type UserName = rows.UserName
 
 pub fn name_of(db: State, user_id: Str) -> Text { db.names.get(user_id) else "" }
 
-export query my_name(user: User, db: State) -> Text { name_of(db, user.id) }
+// Who is signed in, and which kinds of work the page should offer them.
+pub data Me { name: Text, role: Role, may_evaluate: Bool, may_edit: Bool, is_admin: Bool }
 
-export query is_admin(user: User) -> Bool { user.role >= Role.admin.rank() }
+export query me(user: User, db: State) -> Me {
+  actor = access.reader(user)
+  Me {
+    name: name_of(db, user.id),
+    role: roles.with_rank(user.role),
+    may_evaluate: actor.is_at_least(:evaluator),
+    may_edit: actor.is_at_least(:editor),
+    is_admin: actor.is_at_least(:admin),
+  }
+}
 
 // The page calls this twice: the first call mails a code, and the second brings it. Without that, a
 // stranger could take someone's address, and be given their records by staff who go by it. The

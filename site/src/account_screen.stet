@@ -1,19 +1,22 @@
 // A user's own account.
 import ../../src/account
-import ./layout { Field, Layout }
+import ./controls { Field }
+import ./layout { Shell }
+import ./role_words
 
-view AccountScreen() at "/account" in Layout {
-  live is_admin = await Server.account.is_admin()
+view AccountScreen() at "/account" in Shell {
+  live me = await Server.account.me()
   var is_changed = false
 
   <title>"Your account"</title>
-  <nav class="row">
-    <a href="/">"Back"</a>
-    if @is_admin { <a href="/people">"People"</a> }
-  </nav>
-  <h1>"Your account"</h1>
+  <hgroup>
+    <h1>"Your account"</h1>
+    <p>
+      "{role_words.title(@me.role)}: {role_words.duties(@me.role)} An admin can change your role."
+    </p>
+  </hgroup>
   <form
-    class="card"
+    class="card short-form"
     on.submit={
       @is_changed = false
       await Server.account.change_password(form)

@@ -1,4 +1,12 @@
-// What the screens share.
+// The frames around the screens.
+import avatar { Avatar }
+import icons { Icon }
+import router
+import widgets/dialog
+import widgets/toasts
+import widgets/tooltips
+import ../../src/account { Me }
+import ./role_words
 import ./sign_in { SignInAgain }
 
 // Goes around every screen.
@@ -6,15 +14,59 @@ pub view Layout(children: view()) {
   <title>"Lessons and Their Limits"</title>
   if Server.session_ended { <SignInAgain/> }
 
-  // Put any header in here too. An invisible screen keeps its typing and its scroll position.
-  <div class.signed-out={Server.session_ended}>
-    <main class="flow narrow">children()</main>
-  </div>
+  // An invisible screen keeps its typing and its scroll position.
+  <div class.signed-out={Server.session_ended}>children()</div>
 
   // The last title wins, and the screen's may be private.
   if Server.session_ended { <title>"Sign in again"</title> }
 }
 
-// An input and its label. If what's typed is refused, Stet puts the reason after the label, inside
-// the div.
-pub view Field(label: Str, ...input) {<div><label>{label} <input .../></label></div>}
+// Goes around the screens that need no account.
+pub view Doorway(children: view()) in Layout { <main class="flow narrow">children()</main> }
+
+// Goes around the screens that need one.
+pub view Shell(children: view()) in Layout {
+  live me = await Server.account.me()
+
+  task live { await Server.follow_changes() }
+
+  <div class="shell">
+    <header>
+      <a class="brand" href="/"><Icon name={icons.scale}/>"Lessons and Their Limits"</a>
+      <Navigation me={@me}/>
+      <div class="row">
+        <a class="who" href="/account" aria-label="Your account">
+          <Avatar name={@me.name}/>
+          <span class="wide-only">{@me.name}<small>{role_words.title(@me.role)}</small></span>
+        </a>
+        <button
+          class="ghost icon"
+          aria-label="Sign out"
+          data-tip="Sign out"
+          on.click={Server.sign_out("/")}
+        >
+          <Icon name={icons.log_out}/>
+        </button>
+      </div>
+    </header>
+    <main class="flow">children()</main>
+  </div>
+  <dialog.ConfirmDialog/>
+  <toasts.ToastList/>
+  <tooltips.Tooltips/>
+}
+
+view Navigation(me: Me) {
+  live section = Text(router.segments().first() else "lessons")
+
+  <nav>
+    <a href="/" aria-current={if @section == "circumstances" { "page" }}>
+      <Icon name={icons.tags}/>"Circumstances"
+    </a>
+    if me.is_admin {
+      <a href="/people" aria-current={if @section == "people" { "page" }}>
+        <Icon name={icons.users}/>"People"
+      </a>
+    }
+  </nav>
+}

@@ -1,0 +1,5 @@
+.brand { font-family: var(--font-heading); font-size: 1.05rem }
+.who { display: flex; align-items: center; gap: 0.5rem; color: inherit; text-decoration: none; line-height: 1.2 }
+.who .wide-only { max-width: 10rem; overflow: hidden; text-overflow: ellipsis; white-space: nowrap }
+.who small { display: block; color: var(--muted-foreground) }
+.signed-out { visibility: hidden }
