@@ -10,6 +10,7 @@
 h1 { font-size: 1.9rem; line-height: 1.2 }
 h2 { font-size: 1.25rem }
 h1, h2, h3, p { overflow-wrap: anywhere }
+.halves { display: grid; grid-template-columns: repeat(auto-fit, minmax(min(26rem, 100%), 1fr)); gap: 1.25rem; align-items: start }
 .short-form { max-width: 26rem }
 
 /* Signing in */

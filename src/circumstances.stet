@@ -1,26 +1,63 @@
 // The shared list of circumstances, which editors keep.
-import calls
+import calls { Edit, Seen }
 import unicode
 import server/backend { Tx, User }
 import ./access
 import ./rows { Wording }
 import ./state { State }
+import ./suggestions
 
-pub data Circumstance { key id: Text, wording: Wording }
+pub data Circumstance { key id: Text, wording: Wording, is_retired: Bool }
+
+fn shown(id: Str, saved: rows.Circumstance) -> Circumstance {
+  Circumstance { id, wording: saved.wording, is_retired: saved.is_retired }
+}
+
+fn find(db: State, id: Str) -> rows.Circumstance {
+  db.circumstances.get(id) else fail calls.not_found("That circumstance is no longer on the list.")
+}
 
 // In alphabetical order.
 export query list(_user: User, db: State) -> List<Circumstance> {
-  db.circumstances
-    .all_by(it => it.name)
-    .map(row => Circumstance { id: row.key(), wording: row.value().wording })
+  db.circumstances.all_by(it => it.name).map(row => shown(row.key(), row.value()))
 }
 
 export mutation add(edit db: State, edit tx: Tx, wording: Wording) -> Text {
   access.writer(tx).check_editor()
   id = tx.new_id()
   check_name_is_free(db, id, wording.name)
-  db.circumstances.insert(id, rows.Circumstance { wording })
+  db.circumstances.insert(id, rows.Circumstance { wording, added_at: tx.now })
   id
+}
+
+// Gives a new book a list to start from.
+export mutation add_suggested(edit db: State, edit tx: Tx) {
+  access.writer(tx).check_editor()
+  if db.circumstances.size() > 0 { fail calls.invalid("Someone has already started the list.") }
+  for wording in suggestions.circumstances {
+    db.circumstances.insert(tx.new_id(), rows.Circumstance { wording, added_at: tx.now })
+  }
+}
+
+export mutation reword(edit db: State, edit tx: Tx, id: Text, change: Edit<Wording>) -> Wording {
+  access.writer(tx).check_editor()
+  var saved = find(db, id)
+  saved.wording = change.over(saved.wording)
+  check_name_is_free(db, id, saved.wording.name)
+  db.circumstances.put(id, saved)
+  saved.wording
+}
+
+export mutation set_retired(edit db: State, edit tx: Tx, id: Text, is_retired: Bool) {
+  access.writer(tx).check_editor()
+  db.circumstances.put(id, rows.Circumstance { ..find(db, id), is_retired })
+}
+
+export mutation delete(edit db: State, edit tx: Tx, seen: Seen<Circumstance>) {
+  access.writer(tx).check_editor()
+  id = seen.value.id
+  seen.check_unchanged(shown(id, find(db, id)))
+  db.circumstances.remove(id)
 }
 
 fn check_name_is_free(db: State, id: Str, name: Str) {

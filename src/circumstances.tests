@@ -1,3 +1,4 @@
+import test_tabs { css }
 import server/scenarios { TestClient, anonymous }
 import ./main { play }
 import ./people { invited }
@@ -27,5 +28,37 @@ test "an evaluator can't add to the list, and a visitor can't read it" {
     (evaluator, _) = invited("ann", :evaluator)
     expect add_circumstance(evaluator, "Rural") fails e and e.kind is :forbidden
     expect names(anonymous()) fails e and e.kind is :signed_out
+  })
+}
+
+test "an editor starts from the suggested list, which can't be added twice" with test_tabs {
+  play(() => {
+    (editor, _) = invited("edith", :editor)
+    tab = editor.open_tab("/")
+    tab.click("Start from a suggested list")
+    expect tab.texts(css("[aria-label=Money] h3")) == ["Local co-payment", "Upkeep budget"]
+    expect editor.send(Server.circumstances.add_suggested()) fails e
+      and e.message.contains("already started")
+  })
+}
+
+test "an editor adds, rewords, retires and deletes a circumstance" with test_tabs {
+  play(() => {
+    tab = invited("edith", :editor).0.open_tab("/")
+    tab.click("Add a circumstance")
+    tab.type("Name", "Costal")
+    tab.click("Add")
+    tab.click("Change Costal")
+    tab.click("Reword")
+    tab.type("Name", "Coastal")
+    tab.click("Save")
+    tab.click("Change Coastal")
+    tab.click("Retire")
+    expect tab.texts(css("h3")) == ["Coastal"] and tab.is_visible("Retired")
+
+    tab.click("Change Coastal")
+    tab.click("Delete")
+    tab.click("Delete it")
+    expect tab.count(css("h3")) == 0
   })
 }

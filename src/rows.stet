@@ -14,7 +14,10 @@ pub type CircumstanceName = Text
 pub type Meaning = Text where it.char_count() <= 200, "Keep this to 200 characters."
 
 pub data Wording { name: CircumstanceName, meaning: Meaning, theme: Theme }
-pub data Circumstance { wording: Wording }
+
+// A retired circumstance is no longer offered, but stays on the projects that have it.
+pub data Circumstance { wording: Wording, added_at: Moment, is_retired: Bool = false }
+
 pub data CircumstanceIndexes { name: store.Index<Text> }
 
 pub CircumstanceIndexes is store.Indexes<Text, Circumstance> {

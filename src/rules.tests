@@ -3,7 +3,7 @@
 import ./rows { Circumstance, Wording }
 
 fn circumstance(name: Str) -> Circumstance {
-  Circumstance { wording: Wording { name, meaning: "", theme: :setting } }
+  Circumstance { wording: Wording { name, meaning: "", theme: :setting }, added_at: Moment.epoch() }
 }
 
 fn sample_book() -> State {

@@ -1,4 +1,5 @@
 // Small controls that several screens share.
+import widgets/dialog
 
 // An input and its label. If what's typed is refused, Stet puts the reason after the label, inside
 // the div.
@@ -9,4 +10,17 @@ pub view FormButtons(submit: Str, on.cancel) {
     <button class="primary">{submit}</button>
     <button type="button" on.click={on.cancel()}>"Cancel"</button>
   </footer>
+}
+
+pub view TextBox(label: Str, ...textarea) {
+  <div><label>{label} <textarea ...></textarea></label></div>
+}
+
+pub fn confirm_deletion(what: Str) -> Bool {
+  await dialog.confirm(
+    "Delete {what}?",
+    detail: "This can't be undone.",
+    accept: "Delete it",
+    is_destructive: true,
+  )
 }
