@@ -3,6 +3,8 @@
 import calls
 import server/backend { Tx, User }
 import ./roles { Role }
+import ./rows { Project }
+import ./state { State }
 
 // Whoever is asking.
 pub type Actor { id: Text, rank: Int }
@@ -16,4 +18,33 @@ pub fn Actor.is_at_least(self, role: Role) -> Bool { @rank >= role.rank() }
 
 pub fn Actor.check_editor(self) {
   if not @is_at_least(:editor) { fail calls.forbidden("Only an editor can do that.") }
+}
+
+pub fn Actor.check_evaluator(self) {
+  if not @is_at_least(:evaluator) { fail calls.forbidden(only_evaluators) }
+}
+
+const only_evaluators = "Only an evaluator can do that. An admin can make you one."
+
+// ## Projects
+
+// Everyone who is signed in may read every project.
+pub fn project(db: State, id: Str) -> Project {
+  db.projects.get(id) else fail calls.not_found("That project isn't in the book.")
+}
+
+// Returns why they may not correct or delete this project, or none if they may.
+pub fn Actor.project_refusal(self, saved: Project) -> Str? {
+  if not @is_at_least(:evaluator) { return only_evaluators }
+  if saved.recorder_id != @id and not @is_at_least(:editor) {
+    return "Only the evaluator who recorded a project, or an editor, can change it."
+  }
+
+  none
+}
+
+pub fn Actor.project_to_change(self, db: State, id: Str) -> Project {
+  saved = project(db, id)
+  if @project_refusal(saved) is some(reason) { fail calls.forbidden(reason) }
+  saved
 }

@@ -14,6 +14,7 @@ test "each route keeps users apart" with scenarios {
     :shared("/_calls/account/join"),
     :shared("/_calls/reset/*"),
     :shared("/_calls/circumstances/*"),
+    :shared("/_calls/projects/*"),
   ])
 }
 
@@ -33,6 +34,13 @@ test "only an admin can tell what a member's email address is" with scenarios {
   })
 }
 
+// What a planner may use follows `except`, so that a route that's added later is refused too.
+const not_for_planners = """
+  /_calls/circumstances/* /_calls/projects/*
+  except /_calls/circumstances/list /_calls/circumstances/usage
+  /_calls/projects/list /_calls/projects/one
+  """
+
 // This is called for each of two users, on one server. If the test can't make an export work, it
 // prints a line to add here, and a release waits for that.
 fn set_up_users(name: Str) -> Customer {
@@ -43,10 +51,7 @@ fn set_up_users(name: Str) -> Customer {
     people: [invited("editor-{name}", :editor).0, copy user],
     staff: [copy admin],
     staff_only: ["/_calls/people/*"],
-    refused: [
-      (signed_out, "/_calls/account/me"),
-      (user, "/_calls/circumstances/* except /_calls/circumstances/list"),
-    ],
+    refused: [(signed_out, "/_calls/account/me"), (user, not_for_planners)],
     leavers: [(leaver, admin.new_call(Server.people.set_disabled(leaver_id, true)))],
   }
 }

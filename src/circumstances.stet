@@ -18,8 +18,29 @@ fn find(db: State, id: Str) -> rows.Circumstance {
 }
 
 // In alphabetical order.
-export query list(_user: User, db: State) -> List<Circumstance> {
+pub fn all(db: State) -> List<Circumstance> {
   db.circumstances.all_by(it => it.name).map(row => shown(row.key(), row.value()))
+}
+
+pub fn name_of(db: State, id: Str) -> Text {
+  db.circumstances.get(id)?.wording.name else panic("a circumstance that's in use isn't deleted")
+}
+
+// In alphabetical order.
+pub fn names_of(db: State, ids: [Text]) -> List<Text> {
+  ids.map(id => name_of(db, id)).sorted_by(name => unicode.name_key(name))
+}
+
+export query list(_user: User, db: State) -> List<Circumstance> { all(db) }
+
+pub data Usage { circumstance: Circumstance, project_count: Int, is_in_use: Bool }
+
+export query usage(_user: User, db: State) -> List<Usage> {
+  all(db).map(circumstance => Usage {
+    circumstance,
+    project_count: db.count_projects_with(circumstance.id),
+    is_in_use: db.is_in_use(circumstance.id),
+  })
 }
 
 export mutation add(edit db: State, edit tx: Tx, wording: Wording) -> Text {
@@ -42,6 +63,7 @@ export mutation add_suggested(edit db: State, edit tx: Tx) {
 export mutation reword(edit db: State, edit tx: Tx, id: Text, change: Edit<Wording>) -> Wording {
   access.writer(tx).check_editor()
   var saved = find(db, id)
+  check_is_unused(db, id)
   saved.wording = change.over(saved.wording)
   check_name_is_free(db, id, saved.wording.name)
   db.circumstances.put(id, saved)
@@ -57,6 +79,7 @@ export mutation delete(edit db: State, edit tx: Tx, seen: Seen<Circumstance>) {
   access.writer(tx).check_editor()
   id = seen.value.id
   seen.check_unchanged(shown(id, find(db, id)))
+  check_is_unused(db, id)
   db.circumstances.remove(id)
 }
 
@@ -64,5 +87,12 @@ fn check_name_is_free(db: State, id: Str, name: Str) {
   (holder_id, _) = db.circumstances.find(it => it.name, unicode.name_key(name)) else return
   if holder_id != id {
     fail calls.invalid("That's already on the list.", field: "name")
+  }
+}
+
+// New words would change what has been said about every project that has the circumstance.
+fn check_is_unused(db: State, id: Str) {
+  if db.is_in_use(id) {
+    fail calls.invalid("That circumstance is in use, so it can only be retired.")
   }
 }

@@ -1,6 +1,7 @@
 // The rows that the server saves, and their indexes. A form shows the message after each `where`.
 import unicode
 import server/store
+import ../share/sectors { Sector }
 import ../share/themes { Theme }
 
 pub type UserName = Text
@@ -23,5 +24,36 @@ pub data CircumstanceIndexes { name: store.Index<Text> }
 pub CircumstanceIndexes is store.Indexes<Text, Circumstance> {
   fn add_keys(edit self, _id: Text, circumstance: Circumstance) {
     @name.add_unique(unicode.name_key(circumstance.wording.name))
+  }
+}
+
+// ## Projects
+
+pub type ProjectName = Text
+  where not it.is_blank() and it.char_count() <= 100, "Enter a name of up to 100 characters."
+
+pub type Country = Text
+  where not it.is_blank() and it.char_count() <= 60,
+    "Enter a country or a region, in up to 60 characters."
+
+pub type Year = Int where 1900 <= it <= 9999, "Enter the year in full, such as 2019."
+pub type Prose = Text where it.char_count() <= 2_000, "Keep this to 2,000 characters."
+
+pub data Facts {
+  name: ProjectName,
+  country: Country,
+  sector: Sector,
+  finished_in: Year,
+  summary: Prose,
+  circumstance_ids: List<Text>,
+}
+
+pub data Project { recorder_id: Text, facts: Facts, saved_at: Moment }
+pub data ProjectIndexes { name: store.Index<Text>, circumstance: store.Index<Text> }
+
+pub ProjectIndexes is store.Indexes<Text, Project> {
+  fn add_keys(edit self, _id: Text, project: Project) {
+    @name.add_unique(unicode.name_key(project.facts.name))
+    for id in project.facts.circumstance_ids { @circumstance.add(id) }
   }
 }

@@ -1,14 +1,29 @@
 // These tests break each rule on purpose. The mutations never do, so nothing else would notice if a
 // rule were weakened or removed.
-import ./rows { Circumstance, Wording }
+import ./rows { Circumstance, Project, Wording }
+import ./projects { facts_of }
 
 fn circumstance(name: Str) -> Circumstance {
   Circumstance { wording: Wording { name, meaning: "", theme: :setting }, added_at: Moment.epoch() }
 }
 
+fn project(
+  name: Str,
+  recorder_id: Str,
+  circumstance_id: Str = "rural",
+  year: Int = 1970,
+) -> Project {
+  Project {
+    recorder_id,
+    facts: facts_of(name, [circumstance_id], year: year),
+    saved_at: Moment.epoch(),
+  }
+}
+
 fn sample_book() -> State {
   var book = State {}
   for id in ["rural", "local", "unused"] { book.circumstances.put(id, circumstance(id)) }
+  for id in ["wells", "pumps", "uncited"] { book.projects.put(id, project(id, "ann")) }
   book
 }
 
@@ -31,4 +46,34 @@ test "only an editor changes the list of circumstances" {
   expect broken_by("ed", :editor, book => book.circumstances.remove("unused")) == ""
   expect broken_by("bo", :evaluator, book => book.circumstances.remove("unused"))
     .contains("only an editor")
+}
+
+test "a circumstance that's in use isn't reworded or deleted" {
+  expect broken_by("ed", :admin, book => book.circumstances.put("unused", circumstance("urban")))
+    == ""
+  expect broken_by("ed", :admin, book => book.circumstances.put("rural", circumstance("urban")))
+    .contains("in use")
+  expect broken_by("ed", :admin, book => book.circumstances.remove("rural")).contains("in use")
+}
+
+test "a project stays in its recorder's name, and only they or an editor change it" {
+  corrected = project("uncited", "ann", "local")
+  expect broken_by("ann", :evaluator, book => book.projects.put("uncited", corrected)) == ""
+  expect broken_by("ed", :editor, book => book.projects.put("uncited", corrected)) == ""
+  expect broken_by("bo", :evaluator, book => book.projects.put("uncited", corrected))
+    .contains("only its evaluator")
+  expect broken_by("pat", :planner, book => book.projects.put("new", project("new", "pat")))
+    .contains("only its evaluator")
+  expect broken_by("ed", :editor, book => book.projects.put("new", project("new", "bo")))
+    .contains("stays in the name")
+  expect broken_by("ed", :editor, book => book.projects.put("uncited", project("uncited", "ed")))
+    .contains("stays in the name")
+}
+
+test "a project has finished, and its circumstances are on the list" {
+  (unfinished, unlisted) = (project("new", "bo", year: 1971), project("new", "bo", "lunar"))
+  expect broken_by("bo", :evaluator, book => book.projects.put("new", unfinished))
+    .contains("future")
+  expect broken_by("bo", :evaluator, book => book.projects.put("new", unlisted))
+    .contains("on the list")
 }

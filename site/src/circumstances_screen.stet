@@ -4,14 +4,14 @@ import icons { Icon }
 import widgets/menus { Menu, MenuItem }
 import ../../share/themes { Theme }
 import ../../src/account
-import ../../src/circumstances { Circumstance }
+import ../../src/circumstances { Circumstance, Usage }
 import ./circumstance_forms { NewCircumstanceDialog, RewordDialog }
 import ./controls { confirm_deletion }
 import ./layout { Shell }
 
 view CircumstancesScreen() at "/" in Shell {
   live me = await Server.account.me()
-  live list = await Server.circumstances.list()
+  live list = await Server.circumstances.usage()
   var is_adding = false
 
   <title>"Circumstances"</title>
@@ -38,13 +38,13 @@ view CircumstancesScreen() at "/" in Shell {
   }
   <div class="halves">
     for theme in Theme.all {
-      in_theme = @list.filter(it => it.wording.theme == theme)
+      in_theme = @list.filter(it => it.circumstance.wording.theme == theme)
       if in_theme.is_empty() { continue }
       <section class="card" aria-label={theme.label}>
         <h2>{theme.label}</h2>
         <ul class="list">
-          for circumstance in in_theme {
-            <CircumstanceRow circumstance={circumstance} may_edit={@me.may_edit}/>
+          for usage in in_theme key usage.circumstance.id {
+            <CircumstanceRow usage={usage} may_edit={@me.may_edit}/>
           }
         </ul>
       </section>
@@ -53,18 +53,23 @@ view CircumstancesScreen() at "/" in Shell {
   if @is_adding { <NewCircumstanceDialog on.close={@is_adding = false}/> }
 }
 
-view CircumstanceRow(circumstance: Circumstance, may_edit: Bool) {
+view CircumstanceRow(usage: Usage, may_edit: Bool) {
+  circumstance = usage.circumstance
+
   <li>
     <div>
       <h3>{circumstance.wording.name}</h3>
       <small>{circumstance.wording.meaning}</small>
     </div>
     if circumstance.is_retired { <span class="badge">"Retired"</span> }
-    if may_edit { <CircumstanceMenu circumstance={circumstance}/> }
+    <small class="muted count">{usage.project_count.with_noun("project", "projects")}</small>
+    if may_edit {
+      <CircumstanceMenu circumstance={circumstance} is_in_use={usage.is_in_use}/>
+    }
   </li>
 }
 
-view CircumstanceMenu(circumstance: Circumstance) {
+view CircumstanceMenu(circumstance: Circumstance, is_in_use: Bool) {
   live name = circumstance.wording.name
   live decision = calls.deciding_on(circumstance)
   var is_rewording = false
@@ -84,8 +89,10 @@ view CircumstanceMenu(circumstance: Circumstance) {
     >
       if circumstance.is_retired { "Bring back" } else { "Retire" }
     </MenuItem>
-    <MenuItem on.click={@is_rewording = true}>"Reword"</MenuItem>
-    <MenuItem on.click={delete()}>"Delete"</MenuItem>
+    if not is_in_use {
+      <MenuItem on.click={@is_rewording = true}>"Reword"</MenuItem>
+      <MenuItem on.click={delete()}>"Delete"</MenuItem>
+    }
   </Menu>
   if @is_rewording {
     <RewordDialog circumstance={circumstance} on.close={@is_rewording = false}/>

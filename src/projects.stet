@@ -1,0 +1,100 @@
+// The finished projects that evaluators record.
+import calls { Edit, Seen }
+import fields
+import time
+import unicode
+import server/backend { Tx, User }
+import ../share/sectors { Sector }
+import ./access
+import ./account
+import ./circumstances
+import ./rows { Facts }
+import ./state { State }
+
+// A project as it's shown in a list. `circumstances` has their names.
+pub data ListedProject {
+  key id: Text,
+  name: Text,
+  country: Text,
+  sector: Sector,
+  finished_in: Int,
+  circumstances: List<Text>,
+}
+
+pub ListedProject is fields.Fields
+
+pub fn listed(db: State, id: Str, facts: Facts) -> ListedProject {
+  Facts { name, country, sector, finished_in, circumstance_ids, .. } = facts
+  ListedProject {
+    id,
+    name,
+    country,
+    sector,
+    finished_in,
+    circumstances: circumstances.names_of(db, circumstance_ids),
+  }
+}
+
+// In alphabetical order.
+export query list(_user: User, db: State) -> List<ListedProject> {
+  db.projects.all_by(it => it.name).map(row => listed(db, row.key(), row.value().facts))
+}
+
+pub data Project { id: Text, facts: Facts }
+
+pub data ProjectPage { project: Project, recorder: Text, may_change: Bool }
+
+export query one(user: User, db: State, id: Text) -> ProjectPage {
+  (actor, saved) = (access.reader(user), access.project(db, id))
+  ProjectPage {
+    project: Project { id, facts: saved.facts },
+    recorder: account.name_of(db, saved.recorder_id),
+    may_change: actor.project_refusal(saved) is none,
+  }
+}
+
+export mutation record(edit db: State, edit tx: Tx, facts: Facts) -> Text {
+  access.writer(tx).check_evaluator()
+  (id, tidy) = (tx.new_id(), tidied(facts))
+  check_facts(db, id, tidy, tx.now)
+  db.projects.insert(id, rows.Project { recorder_id: tx.user_id, facts: tidy, saved_at: tx.now })
+  id
+}
+
+export mutation correct(edit db: State, edit tx: Tx, id: Text, change: Edit<Facts>) -> Facts {
+  saved = access.writer(tx).project_to_change(db, id)
+  facts = tidied(change.over(saved.facts))
+  check_facts(db, id, facts, tx.now)
+  db.projects.put(id, rows.Project { ..saved, facts, saved_at: tx.now })
+  facts
+}
+
+export mutation delete(edit db: State, edit tx: Tx, seen: Seen<Project>) {
+  id = seen.value.id
+  saved = access.writer(tx).project_to_change(db, id)
+  seen.check_unchanged(Project { id, facts: saved.facts })
+  db.projects.remove(id)
+}
+
+// The order in which circumstances were ticked means nothing, and nor does sending one twice.
+fn tidied(facts: Facts) -> Facts {
+  var ids = List<Text>()
+  for id in Set.of(facts.circumstance_ids) { ids.push(id) }
+  Facts { ..facts, circumstance_ids: ids.sorted() }
+}
+
+fn check_facts(db: State, id: Str, facts: Facts, now: Moment) {
+  // A project that was recorded twice could be counted twice.
+  if db.projects.find(it => it.name, unicode.name_key(facts.name)) is some((holder_id, _))
+      and holder_id != id {
+    fail calls.invalid("A project of that name is already in the book.", field: "name")
+  }
+
+  if facts.finished_in > time.date(now).year {
+    fail calls.invalid("Only a finished project can be recorded.", field: "finished_in")
+  }
+
+  if not facts.circumstance_ids.all(ticked => db.circumstances.has(ticked)) {
+    fail calls.invalid("One of those circumstances is no longer on the list.")
+  }
+}

@@ -1,0 +1,78 @@
+import server/scenarios { TestClient }
+import ./circumstances { add_circumstance }
+import ./main { play }
+import ./people { invited }
+
+with scenarios
+
+pub fn facts_of(name: Str, circumstance_ids: List<Text>, year: Int = 2020) -> Facts {
+  Facts {
+    name,
+    country: "Malawi",
+    sector: :water,
+    finished_in: year,
+    summary: "",
+    circumstance_ids,
+  }
+}
+
+pub fn record_project(evaluator: TestClient, name: Str, circumstance_ids: List<Text> = []) -> Text {
+  evaluator.send(Server.projects.record(facts_of(name, circumstance_ids)))
+}
+
+pub fn set_circumstances(person: TestClient, id: Str, circumstance_ids: List<Text>) {
+  seen = person.send(Server.projects.one(id)).project.facts
+  _ = person.send(Server.projects.correct(id, Edit.of(seen, Facts { ..seen, circumstance_ids })))
+}
+
+pub fn delete_project(person: TestClient, id: Str) {
+  person.send(Server.projects.delete(Seen.of(person.send(Server.projects.one(id)).project)))
+}
+
+test "a project is refused if it's unfinished, is already there, or has an unlisted circumstance" {
+  play(() => {
+    (ann, _) = invited("ann", :evaluator)
+    _ = ann.send(Server.projects.record(facts_of("Wells", [], year: 2027)))
+    expect ann.send(Server.projects.record(facts_of("Dam", [], year: 2028))) fails e
+      and e.message.contains("Only a finished project")
+    expect record_project(ann, "wells ") fails e and e.message.contains("already in the book")
+    expect record_project(ann, "Dam", ["lunar"]) fails e
+      and e.message.contains("no longer on the list")
+    expect ann.send(Server.projects.list()).size == 1
+  })
+}
+
+test "only its recorder and editors may change a project, and only they are offered that" {
+  play(() => {
+    ((ann, _), (edith, _)) = (invited("ann", :evaluator), invited("edith", :editor))
+    (rural, wells) = (add_circumstance(edith, "Rural"), record_project(ann, "Wells"))
+    for (other, _) in [invited("bo", :evaluator), invited("pat")] {
+      expect not other.send(Server.projects.one(wells)).may_change
+      expect set_circumstances(other, wells, [rural]) fails e and e.kind is :forbidden
+      expect delete_project(other, wells) fails e and e.kind is :forbidden
+    }
+
+    expect edith.send(Server.projects.one(wells)).may_change
+    set_circumstances(edith, wells, [rural, rural])
+    expect ann.send(Server.projects.list())[0].circumstances == ["Rural"]
+    expect ann.send(Server.projects.one(wells)).recorder == "ann"
+    delete_project(ann, wells)
+  })
+}
+
+test "a circumstance that a project has can be retired, but not reworded or deleted" {
+  play(() => {
+    (edith, _) = invited("edith", :editor)
+    rural = add_circumstance(edith, "Rural")
+    seen = copy edith.send(Server.circumstances.list())[0]
+    _ = record_project(edith, "Wells", [rural])
+
+    change = Edit.of(seen.wording, rows.Wording { ..seen.wording, name: "Urban" })
+    expect edith.send(Server.circumstances.reword(rural, change)) fails e
+      and e.message.contains("in use")
+    expect edith.send(Server.circumstances.delete(Seen.of(seen))) fails e
+      and e.message.contains("in use")
+    edith.send(Server.circumstances.set_retired(rural, true))
+    expect edith.send(Server.projects.list())[0].circumstances == ["Rural"]
+  })
+}
