@@ -32,19 +32,52 @@ pub State is saved_state.Stored {
   keeps_jobs = true
   staff_role = Role.admin.rank()  // Only an admin can call an export that takes `Staff`.
 
-  // This runs after every change, whatever made it. If a rule is broken, nothing is saved.
+  // This runs after every change, whatever made it. If a rule is broken, nothing is saved. Each
+  // `proved require` has `stet prove` show that no mutation can break that rule.
   fn rules(before: State, after: State, edit tx: saved_state.Tx) {
     // A new table won't compile until it's listed here, as a reminder to give it rules.
     State { names: _, circumstances: _, projects: _ } = after
 
-    rules.for_names(before, after, edit tx)
-    rules.for_circumstances(before, after, edit tx)
-    rules.for_projects(before, after, edit tx)
+    tx.guard_rule("only an admin sets someone else's name", rules.names_are_own(before, after, tx))
+
+    kept_list = tx.keeps_rule(
+      "only an editor changes the list of circumstances",
+      rules.list_is_kept_by_editors(before, after, tx),
+    )
+    proved require kept_list
+
+    kept_wording = tx.keeps_rule(
+      "a circumstance that's in use isn't reworded or deleted",
+      rules.used_circumstances_are_fixed(before, after),
+    )
+    proved require kept_wording
+
+    kept_recorder = tx.keeps_rule(
+      "a project stays in the name of whoever recorded it",
+      rules.projects_keep_recorder(before, after, tx),
+    )
+    proved require kept_recorder
+
+    kept_projects = tx.keeps_rule(
+      "only its evaluator or an editor changes a project",
+      rules.projects_are_own_or_edited(before, after, tx),
+    )
+    proved require kept_projects
+
+    kept_finished = tx.keeps_rule(
+      "a project didn't finish in the future",
+      rules.projects_have_finished(before, after, tx),
+    )
+    proved require kept_finished
   }
 
   // This does too, and a new release also tests it on the rows that it starts with.
   fn invariants(before: State, after: State, edit checks: saved_state.Checks) {
-    rules.for_references(before, after, edit checks)
+    kept_listed = checks.keeps_rule(
+      "a project's circumstances are on the list",
+      rules.projects_use_the_list(before, after),
+    )
+    proved require kept_listed
   }
 }
 

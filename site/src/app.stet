@@ -1,9 +1,9 @@
 // The page. Each screen is a view with an address, in one of the files that's imported here.
 import calls { CallError }
 import site
-import ./layout { Layout }
 import ./account_screen
 import ./circumstances_screen
+import ./layout { Layout }
 import ./people_screen
 import ./reset_screens
 import ./welcome { Welcome }
