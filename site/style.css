@@ -10,6 +10,8 @@
 h1 { font-size: 1.9rem; line-height: 1.2 }
 h2 { font-size: 1.25rem }
 h1, h2, h3, p { overflow-wrap: anywhere }
+.eyebrow { font-size: 0.72rem; font-weight: 600; letter-spacing: 0.07em; text-transform: uppercase; color: var(--muted-foreground) }
+.lede { max-width: 46rem; font-size: 1.05rem; white-space: pre-line }
 .halves { display: grid; grid-template-columns: repeat(auto-fit, minmax(min(26rem, 100%), 1fr)); gap: 1.25rem; align-items: start }
 .short-form { max-width: 26rem }
 

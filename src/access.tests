@@ -1,9 +1,10 @@
 import server/access_test { Customer }
-import server/scenarios { anonymous }
+import server/scenarios { TestClient, anonymous }
 import server/two_worlds
 import ./account { joined, signed_in }
 import ./main { play }
 import ./people { invited }
+import ./projects { delete_project, record_project, set_circumstances }
 
 // This fails if a user can see or change what's another's, or use what's only for staff. It finds
 // each export by itself, so keep it when you replace the example. If the app is meant to share
@@ -47,11 +48,20 @@ fn set_up_users(name: Str) -> Customer {
   (user, signed_out, admin) = (joined(name), joined("old-{name}"), signed_in("admin"))
   expect signed_out.post("/_calls/sign_out", "").status() == 204
   (leaver, leaver_id) = invited("left-{name}", :editor)
+  (editor, _) = invited("editor-{name}", :editor)
+  do_editors_work(editor, name)
   Customer {
-    people: [invited("editor-{name}", :editor).0, copy user],
+    people: [editor, copy user],
     staff: [copy admin],
     staff_only: ["/_calls/people/*"],
     refused: [(signed_out, "/_calls/account/me"), (user, not_for_planners)],
     leavers: [(leaver, admin.new_call(Server.people.set_disabled(leaver_id, true)))],
   }
+}
+
+// These are the calls whose arguments the tests above can't find by themselves.
+fn do_editors_work(editor: TestClient, name: Str) {
+  project = record_project(editor, "{name}'s wells")
+  set_circumstances(editor, project, [])
+  delete_project(editor, record_project(editor, "{name}'s dam"))
 }

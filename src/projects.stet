@@ -94,7 +94,15 @@ fn check_facts(db: State, id: Str, facts: Facts, now: Moment) {
     fail calls.invalid("Only a finished project can be recorded.", field: "finished_in")
   }
 
-  if not facts.circumstance_ids.all(ticked => db.circumstances.has(ticked)) {
+  if not facts.circumstance_ids.all(ticked => can_tick(db, id, ticked)) {
     fail calls.invalid("One of those circumstances is no longer on the list.")
   }
+}
+
+// A project can keep a retired circumstance, but can't gain one.
+fn can_tick(db: State, project_id: Str, circumstance_id: Str) -> Bool {
+  circumstance = db.circumstances.get(circumstance_id) else return false
+  not circumstance.is_retired
+    or (db.projects.get(project_id) is some(saved)
+      and saved.facts.circumstance_ids.has(circumstance_id))
 }

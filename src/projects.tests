@@ -1,4 +1,5 @@
-import server/scenarios { TestClient }
+import test_tabs { css }
+import server/scenarios { TestClient, becomes_true }
 import ./circumstances { add_circumstance }
 import ./main { play }
 import ./people { invited }
@@ -65,7 +66,7 @@ test "a circumstance that a project has can be retired, but not reworded or dele
     (edith, _) = invited("edith", :editor)
     rural = add_circumstance(edith, "Rural")
     seen = copy edith.send(Server.circumstances.list())[0]
-    _ = record_project(edith, "Wells", [rural])
+    wells = record_project(edith, "Wells", [rural])
 
     change = Edit.of(seen.wording, rows.Wording { ..seen.wording, name: "Urban" })
     expect edith.send(Server.circumstances.reword(rural, change)) fails e
@@ -73,6 +74,63 @@ test "a circumstance that a project has can be retired, but not reworded or dele
     expect edith.send(Server.circumstances.delete(Seen.of(seen))) fails e
       and e.message.contains("in use")
     edith.send(Server.circumstances.set_retired(rural, true))
+    set_circumstances(edith, wells, [rural])
+    expect record_project(edith, "Dam", [rural]) fails e and e.message.contains("no longer on")
     expect edith.send(Server.projects.list())[0].circumstances == ["Rural"]
+  })
+}
+
+// ## Through the page
+
+test "an evaluator records a project, corrects it and deletes it" with test_tabs {
+  play(() => {
+    invited("edith", :editor).0.send(Server.circumstances.add_suggested())
+    tab = invited("ann", :evaluator).0.open_tab("/projects")
+    expect tab.is_visible("No project has been recorded yet.")
+    tab.click("Record a project")
+    tab.type("Name", "Wells")
+    tab.type("Country", "Malawi")
+    tab.type("Sector", "water")
+    tab.type("Year it finished", "2031")
+    for name in ["Rural", "Locally run"] { tab.click(name) }
+    tab.click("Record it")
+    expect tab.is_visible("Only a finished project can be recorded.")
+    tab.type("Year it finished", "2021")
+    tab.click("Record it")
+    expect tab.is_visible("Water · Malawi · finished in 2021 · recorded by ann")
+    expect tab.texts(css("h3")) == ["Locally run", "Rural"]
+
+    tab.click("Correct")
+    for name in ["Rural", "Upkeep budget"] { tab.click(name) }
+    tab.click("Save")
+    tab.click("Circumstances")
+    expect tab.texts(css("[aria-label=Money] .count")) == ["0 projects", "1 project"]
+    tab.click("Projects")
+    expect tab.texts(css("tbody li")) == ["Locally run", "Upkeep budget"]
+    expect tab.texts(css("tbody tr > *"))[..4] == ["Wells", "Malawi", "Water", "2021"]
+
+    tab.click("Wells")
+    tab.click("Delete")
+    tab.click("Delete it")
+    expect tab.address() == "/projects" and tab.is_visible("No project has been recorded yet.")
+  })
+}
+
+test "a circumstance that goes while it's ticked on an open form can be unticked" with test_tabs {
+  play(() => {
+    (edith, _) = invited("edith", :editor)
+    (rural, wells) = (add_circumstance(edith, "Rural"), record_project(edith, "Wells"))
+    tab = edith.open_tab("/projects/{wells}/edit")
+    tab.click("Rural")
+    if each(true, false) {
+      edith.send(Server.circumstances.set_retired(rural, true))
+    } else {
+      edith.send(Server.circumstances.delete(Seen.of(edith.send(Server.circumstances.list())[0])))
+    }
+
+    expect becomes_true(15s, () => tab.is_visible("Untick it"))
+    tab.click("Untick it")
+    tab.click("Save")
+    expect tab.is_visible("It had none of those on the list.")
   })
 }

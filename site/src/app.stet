@@ -5,6 +5,9 @@ import ./account_screen
 import ./circumstances_screen
 import ./layout { Layout }
 import ./people_screen
+import ./project_forms
+import ./project_screen
+import ./projects_screen
 import ./reset_screens
 import ./welcome { Welcome }
 

@@ -1,5 +1,7 @@
 // Small controls that several screens share.
+import editing { Draft }
 import widgets/dialog
+import ../../share/sectors { Sector }
 
 // An input and its label. If what's typed is refused, Stet puts the reason after the label, inside
 // the div.
@@ -14,6 +16,18 @@ pub view FormButtons(submit: Str, on.cancel) {
 
 pub view TextBox(label: Str, ...textarea) {
   <div><label>{label} <textarea ...></textarea></label></div>
+}
+
+pub view SectorField(edit sector: Draft<Sector>) {
+  <div>
+    <label>
+      "Sector"
+      <select value={edit @sector} required>
+        <option value="">"Choose one"</option>
+        for choice in Sector.all { <option value={choice.name}>{choice.label}</option> }
+      </select>
+    </label>
+  </div>
 }
 
 pub fn confirm_deletion(what: Str) -> Bool {

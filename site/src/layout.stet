@@ -60,6 +60,9 @@ view Navigation(me: Me) {
   live section = Text(router.segments().first() else "lessons")
 
   <nav>
+    <a href="/projects" aria-current={if @section == "projects" { "page" }}>
+      <Icon name={icons.landmark}/>"Projects"
+    </a>
     <a href="/" aria-current={if @section == "circumstances" { "page" }}>
       <Icon name={icons.tags}/>"Circumstances"
     </a>
