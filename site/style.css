@@ -14,6 +14,7 @@ h1, h2, h3, p { overflow-wrap: anywhere }
 .lede { max-width: 46rem; font-size: 1.05rem; white-space: pre-line }
 .halves { display: grid; grid-template-columns: repeat(auto-fit, minmax(min(26rem, 100%), 1fr)); gap: 1.25rem; align-items: start }
 .short-form { max-width: 26rem }
+dialog.roomy { width: min(38rem, calc(100vw - 2rem)); max-width: none }
 
 /* Signing in */
 .sign-in { width: 100%; max-width: 24rem; margin-inline: auto }

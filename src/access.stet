@@ -3,7 +3,7 @@
 import calls
 import server/backend { Tx, User }
 import ./roles { Role }
-import ./rows { Project }
+import ./rows { Lesson, Project }
 import ./state { State }
 
 // Whoever is asking.
@@ -46,5 +46,24 @@ pub fn Actor.project_refusal(self, saved: Project) -> Str? {
 pub fn Actor.project_to_change(self, db: State, id: Str) -> Project {
   saved = project(db, id)
   if @project_refusal(saved) is some(reason) { fail calls.forbidden(reason) }
+  saved
+}
+
+// ## Lessons
+
+// Everyone who is signed in may read every lesson.
+pub fn lesson(db: State, id: Str) -> Lesson {
+  db.lessons.get(id) else fail calls.not_found("That lesson isn't in the book.")
+}
+
+pub fn Actor.lesson_refusal(self, saved: Lesson) -> Str? {
+  if saved.author_id != @id { return "Only its author can change a lesson." }
+  if not @is_at_least(:evaluator) { return only_evaluators }
+  none
+}
+
+pub fn Actor.lesson_to_change(self, db: State, id: Str) -> Lesson {
+  saved = lesson(db, id)
+  if @lesson_refusal(saved) is some(reason) { fail calls.forbidden(reason) }
   saved
 }

@@ -2,6 +2,7 @@ import server/access_test { Customer }
 import server/scenarios { TestClient, anonymous }
 import server/two_worlds
 import ./account { joined, signed_in }
+import ./lessons { delete_lesson, reword_lesson, write_lesson }
 import ./main { play }
 import ./people { invited }
 import ./projects { delete_project, record_project, set_circumstances }
@@ -15,6 +16,7 @@ test "each route keeps users apart" with scenarios {
     :shared("/_calls/account/join"),
     :shared("/_calls/reset/*"),
     :shared("/_calls/circumstances/*"),
+    :shared("/_calls/lessons/*"),
     :shared("/_calls/projects/*"),
   ])
 }
@@ -37,9 +39,9 @@ test "only an admin can tell what a member's email address is" with scenarios {
 
 // What a planner may use follows `except`, so that a route that's added later is refused too.
 const not_for_planners = """
-  /_calls/circumstances/* /_calls/projects/*
+  /_calls/circumstances/* /_calls/lessons/* /_calls/projects/*
   except /_calls/circumstances/list /_calls/circumstances/usage
-  /_calls/projects/list /_calls/projects/one
+  /_calls/projects/list /_calls/projects/one /_calls/lessons/list /_calls/lessons/one
   """
 
 // This is called for each of two users, on one server. If the test can't make an export work, it
@@ -64,4 +66,7 @@ fn do_editors_work(editor: TestClient, name: Str) {
   project = record_project(editor, "{name}'s wells")
   set_circumstances(editor, project, [])
   delete_project(editor, record_project(editor, "{name}'s dam"))
+  lesson = write_lesson(editor, "{name}'s lesson")
+  reword_lesson(editor, lesson, "{name}'s better lesson")
+  delete_lesson(editor, write_lesson(editor, "{name}'s mistake"))
 }

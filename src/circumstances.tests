@@ -34,7 +34,7 @@ test "an evaluator can't add to the list, and a visitor can't read it" {
 test "an editor starts from the suggested list, which can't be added twice" with test_tabs {
   play(() => {
     (editor, _) = invited("edith", :editor)
-    tab = editor.open_tab("/")
+    tab = editor.open_tab("/circumstances")
     tab.click("Start from a suggested list")
     expect tab.texts(css("[aria-label=Money] h3")) == ["Local co-payment", "Upkeep budget"]
     expect editor.send(Server.circumstances.add_suggested()) fails e
@@ -44,7 +44,7 @@ test "an editor starts from the suggested list, which can't be added twice" with
 
 test "an editor adds, rewords, retires and deletes a circumstance" with test_tabs {
   play(() => {
-    tab = invited("edith", :editor).0.open_tab("/")
+    tab = invited("edith", :editor).0.open_tab("/circumstances")
     tab.click("Add a circumstance")
     tab.type("Name", "Costal")
     tab.click("Add")

@@ -57,3 +57,11 @@ pub ProjectIndexes is store.Indexes<Text, Project> {
     for id in project.facts.circumstance_ids { @circumstance.add(id) }
   }
 }
+
+// ## Lessons
+
+pub type Claim = Text
+  where not it.is_blank() and it.char_count() <= 160, "State the lesson in up to 160 characters."
+
+pub data Statement { claim: Claim, sector: Sector, reasoning: Prose }
+pub data Lesson { author_id: Text, statement: Statement, written_at: Moment }

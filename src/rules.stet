@@ -8,6 +8,9 @@ import ./state { State }
 
 fn has_role(tx: Tx, least: Role) -> Bool { tx.role >= least.rank() }
 
+// The owner is none if there's no row.
+fn is_own(tx: Tx, owner_id: Text?) -> Bool { owner_id is none or owner_id == tx.user_id }
+
 pub fn names_are_own(before: State, after: State, tx: Tx) -> Bool {
   has_role(tx, :admin) or after.names.all_changes(before.names, (id, _, _) => id == tx.user_id)
 }
@@ -34,8 +37,7 @@ pub fn projects_keep_recorder(before: State, after: State, tx: Tx) -> Bool {
 
 pub fn projects_are_own_or_edited(before: State, after: State, tx: Tx) -> Bool {
   after.projects.all_changes(before.projects, (_, was, _) => {
-    is_own = was is none or was?.recorder_id == tx.user_id
-    has_role(tx, :editor) or (is_own and has_role(tx, :evaluator))
+    has_role(tx, :editor) or (is_own(tx, was?.recorder_id) and has_role(tx, :evaluator))
   })
 }
 
@@ -53,4 +55,12 @@ pub fn projects_use_the_list(before: State, after: State) -> Bool {
     project => project.facts.circumstance_ids,
     ids => ids.all(id => after.circumstances.has(id)),
   )
+}
+
+// ## Lessons
+
+pub fn lessons_are_own(before: State, after: State, tx: Tx) -> Bool {
+  after.lessons.all_changes(before.lessons, (_, was, now) => {
+    has_role(tx, :evaluator) and is_own(tx, was?.author_id) and is_own(tx, now?.author_id)
+  })
 }

@@ -1,6 +1,6 @@
 // These tests break each rule on purpose. The mutations never do, so nothing else would notice if a
 // rule were weakened or removed.
-import ./rows { Circumstance, Project, Wording }
+import ./rows { Circumstance, Lesson, Project, Statement, Wording }
 import ./projects { facts_of }
 
 fn circumstance(name: Str) -> Circumstance {
@@ -20,10 +20,16 @@ fn project(
   }
 }
 
+fn lesson(author_id: Str, text: Str = "Fees help") -> Lesson {
+  statement = Statement { claim: text, sector: :water, reasoning: "" }
+  Lesson { author_id, statement, written_at: Moment.epoch() }
+}
+
 fn sample_book() -> State {
   var book = State {}
   for id in ["rural", "local", "unused"] { book.circumstances.put(id, circumstance(id)) }
   for id in ["wells", "pumps", "uncited"] { book.projects.put(id, project(id, "ann")) }
+  book.lessons.put("fees", lesson("ann"))
   book
 }
 
@@ -76,4 +82,13 @@ test "a project has finished, and its circumstances are on the list" {
     .contains("future")
   expect broken_by("bo", :evaluator, book => book.projects.put("new", unlisted))
     .contains("on the list")
+}
+
+test "only an evaluator writes a lesson, and only they change it" {
+  rule = "only an evaluator writes a lesson, and only they change it"
+  expect broken_by("bo", :evaluator, book => book.lessons.put("new", lesson("bo"))) == ""
+  expect broken_by("pat", :planner, book => book.lessons.put("new", lesson("pat"))) == rule
+  expect broken_by("ed", :admin, book => book.lessons.put("new", lesson("bo"))) == rule
+  expect broken_by(each("ann", "ed"), :admin, book => book.lessons.put("fees", lesson("ed")))
+    == rule
 }

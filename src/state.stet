@@ -12,6 +12,7 @@ pub type State {
   pub names: Table<Text, rows.UserName> = Table(),
   pub circumstances: Table<Text, rows.Circumstance, InMemory, rows.CircumstanceIndexes> = Table(),
   pub projects: Table<Text, rows.Project, InMemory, rows.ProjectIndexes> = Table(),
+  pub lessons: Table<Text, rows.Lesson> = Table(),
 }
 
 pub State is store.Tables
@@ -36,7 +37,7 @@ pub State is saved_state.Stored {
   // `proved require` has `stet prove` show that no mutation can break that rule.
   fn rules(before: State, after: State, edit tx: saved_state.Tx) {
     // A new table won't compile until it's listed here, as a reminder to give it rules.
-    State { names: _, circumstances: _, projects: _ } = after
+    State { names: _, circumstances: _, projects: _, lessons: _ } = after
 
     tx.guard_rule("only an admin sets someone else's name", rules.names_are_own(before, after, tx))
 
@@ -69,6 +70,12 @@ pub State is saved_state.Stored {
       rules.projects_have_finished(before, after, tx),
     )
     proved require kept_finished
+
+    kept_lessons = tx.keeps_rule(
+      "only an evaluator writes a lesson, and only they change it",
+      rules.lessons_are_own(before, after, tx),
+    )
+    proved require kept_lessons
   }
 
   // This does too, and a new release also tests it on the rows that it starts with.

@@ -2,8 +2,11 @@
 import calls { CallError }
 import site
 import ./account_screen
+import ./book_screen
 import ./circumstances_screen
 import ./layout { Layout }
+import ./lesson_forms
+import ./lesson_screen
 import ./people_screen
 import ./project_forms
 import ./project_screen

@@ -9,7 +9,7 @@ import ./circumstance_forms { NewCircumstanceDialog, RewordDialog }
 import ./controls { confirm_deletion }
 import ./layout { Shell }
 
-view CircumstancesScreen() at "/" in Shell {
+view CircumstancesScreen() at "/circumstances" in Shell {
   live me = await Server.account.me()
   live list = await Server.circumstances.usage()
   var is_adding = false

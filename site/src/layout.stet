@@ -60,10 +60,13 @@ view Navigation(me: Me) {
   live section = Text(router.segments().first() else "lessons")
 
   <nav>
+    <a href="/" aria-current={if @section == "lessons" { "page" }}>
+      <Icon name={icons.book_open}/>"Lessons"
+    </a>
     <a href="/projects" aria-current={if @section == "projects" { "page" }}>
       <Icon name={icons.landmark}/>"Projects"
     </a>
-    <a href="/" aria-current={if @section == "circumstances" { "page" }}>
+    <a href="/circumstances" aria-current={if @section == "circumstances" { "page" }}>
       <Icon name={icons.tags}/>"Circumstances"
     </a>
     if me.is_admin {

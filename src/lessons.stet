@@ -1,0 +1,52 @@
+// The lessons that evaluators write.
+import calls { Edit, Seen }
+import server/backend { Tx, User }
+import ./access
+import ./account
+import ./rows { Statement }
+import ./state { State }
+
+pub data Lesson { key id: Text, statement: Statement, author: Text, written_at: Moment }
+
+pub fn shown(db: State, id: Str, saved: rows.Lesson) -> Lesson {
+  author = account.name_of(db, saved.author_id)
+  Lesson { id, statement: saved.statement, author, written_at: saved.written_at }
+}
+
+// The newest come first.
+export query list(_user: User, db: State) -> List<Lesson> {
+  db.lessons.all().reversed().map(row => shown(db, row.key(), row.value()))
+}
+
+pub data LessonPage { lesson: Lesson, may_change: Bool }
+
+export query one(user: User, db: State, id: Text) -> LessonPage {
+  (actor, saved) = (access.reader(user), access.lesson(db, id))
+  LessonPage { lesson: shown(db, id, saved), may_change: actor.lesson_refusal(saved) is none }
+}
+
+export mutation write(edit db: State, edit tx: Tx, statement: Statement) -> Text {
+  access.writer(tx).check_evaluator()
+  id = tx.new_id()
+  db.lessons.insert(id, rows.Lesson { author_id: tx.user_id, statement, written_at: tx.now })
+  id
+}
+
+export mutation revise(
+  edit db: State,
+  edit tx: Tx,
+  id: Text,
+  change: Edit<Statement>,
+) -> Statement {
+  saved = access.writer(tx).lesson_to_change(db, id)
+  statement = change.over(saved.statement)
+  db.lessons.put(id, rows.Lesson { ..saved, statement })
+  statement
+}
+
+export mutation delete(edit db: State, edit tx: Tx, seen: Seen<Lesson>) {
+  id = seen.value.id
+  saved = access.writer(tx).lesson_to_change(db, id)
+  seen.check_unchanged(shown(db, id, saved))
+  db.lessons.remove(id)
+}
