@@ -3,7 +3,7 @@
 import calls
 import server/backend { Tx, User }
 import ./roles { Role }
-import ./rows { Lesson, Project }
+import ./rows { Citation, Lesson, Project }
 import ./state { State }
 
 // Whoever is asking.
@@ -34,18 +34,26 @@ pub fn project(db: State, id: Str) -> Project {
 }
 
 // Returns why they may not correct or delete this project, or none if they may.
-pub fn Actor.project_refusal(self, saved: Project) -> Str? {
+pub fn Actor.project_refusal(self, db: State, id: Str, saved: Project) -> Str? {
   if not @is_at_least(:evaluator) { return only_evaluators }
   if saved.recorder_id != @id and not @is_at_least(:editor) {
     return "Only the evaluator who recorded a project, or an editor, can change it."
   }
 
+  if @is_contradicted_by(db, id) {
+    return "Someone else has cited this project against a lesson of yours, so you can't change it."
+  }
+
   none
+}
+
+pub fn Actor.is_contradicted_by(self, db: State, project_id: Str) -> Bool {
+  db.is_cited_against(project_id, @id)
 }
 
 pub fn Actor.project_to_change(self, db: State, id: Str) -> Project {
   saved = project(db, id)
-  if @project_refusal(saved) is some(reason) { fail calls.forbidden(reason) }
+  if @project_refusal(db, id, saved) is some(reason) { fail calls.forbidden(reason) }
   saved
 }
 
@@ -65,5 +73,22 @@ pub fn Actor.lesson_refusal(self, saved: Lesson) -> Str? {
 pub fn Actor.lesson_to_change(self, db: State, id: Str) -> Lesson {
   saved = lesson(db, id)
   if @lesson_refusal(saved) is some(reason) { fail calls.forbidden(reason) }
+  saved
+}
+
+// ## Citations
+
+pub fn Actor.citation_refusal(self, saved: Citation) -> Str? {
+  if saved.citer_id != @id {
+    return "Only the person who entered a citation can change it."
+  }
+
+  if not @is_at_least(:evaluator) { return only_evaluators }
+  none
+}
+
+pub fn Actor.citation_to_change(self, db: State, id: Str) -> Citation {
+  saved = db.citations.get(id) else fail calls.not_found("That citation has been withdrawn.")
+  if @citation_refusal(saved) is some(reason) { fail calls.forbidden(reason) }
   saved
 }

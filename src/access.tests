@@ -2,6 +2,7 @@ import server/access_test { Customer }
 import server/scenarios { TestClient, anonymous }
 import server/two_worlds
 import ./account { joined, signed_in }
+import ./citations { change_stance, cite_project, withdraw_citation }
 import ./lessons { delete_lesson, reword_lesson, write_lesson }
 import ./main { play }
 import ./people { invited }
@@ -16,6 +17,7 @@ test "each route keeps users apart" with scenarios {
     :shared("/_calls/account/join"),
     :shared("/_calls/reset/*"),
     :shared("/_calls/circumstances/*"),
+    :shared("/_calls/citations/cite"),
     :shared("/_calls/lessons/*"),
     :shared("/_calls/projects/*"),
   ])
@@ -39,7 +41,7 @@ test "only an admin can tell what a member's email address is" with scenarios {
 
 // What a planner may use follows `except`, so that a route that's added later is refused too.
 const not_for_planners = """
-  /_calls/circumstances/* /_calls/lessons/* /_calls/projects/*
+  /_calls/circumstances/* /_calls/citations/* /_calls/lessons/* /_calls/projects/*
   except /_calls/circumstances/list /_calls/circumstances/usage
   /_calls/projects/list /_calls/projects/one /_calls/lessons/list /_calls/lessons/one
   """
@@ -69,4 +71,6 @@ fn do_editors_work(editor: TestClient, name: Str) {
   lesson = write_lesson(editor, "{name}'s lesson")
   reword_lesson(editor, lesson, "{name}'s better lesson")
   delete_lesson(editor, write_lesson(editor, "{name}'s mistake"))
+  withdraw_citation(editor, cite_project(editor, lesson, project, :contradicts))
+  change_stance(editor, cite_project(editor, lesson, project, :contradicts), :supports)
 }

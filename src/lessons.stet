@@ -3,6 +3,7 @@ import calls { Edit, Seen }
 import server/backend { Tx, User }
 import ./access
 import ./account
+import ./evidence { Evidence }
 import ./rows { Statement }
 import ./state { State }
 
@@ -18,11 +19,16 @@ export query list(_user: User, db: State) -> List<Lesson> {
   db.lessons.all().reversed().map(row => shown(db, row.key(), row.value()))
 }
 
-pub data LessonPage { lesson: Lesson, may_change: Bool }
+pub data LessonPage { lesson: Lesson, evidence: Evidence, may_change: Bool, is_claim_fixed: Bool }
 
 export query one(user: User, db: State, id: Text) -> LessonPage {
   (actor, saved) = (access.reader(user), access.lesson(db, id))
-  LessonPage { lesson: shown(db, id, saved), may_change: actor.lesson_refusal(saved) is none }
+  LessonPage {
+    lesson: shown(db, id, saved),
+    evidence: evidence.on_lesson(db, actor, id),
+    may_change: actor.lesson_refusal(saved) is none,
+    is_claim_fixed: db.is_cited_by_others(id, saved.author_id),
+  }
 }
 
 export mutation write(edit db: State, edit tx: Tx, statement: Statement) -> Text {
@@ -40,6 +46,10 @@ export mutation revise(
 ) -> Statement {
   saved = access.writer(tx).lesson_to_change(db, id)
   statement = change.over(saved.statement)
+  if statement.claim != saved.statement.claim and db.is_cited_by_others(id, saved.author_id) {
+    fail calls.invalid("Others have cited evidence on this claim, so it can't be reworded.")
+  }
+
   db.lessons.put(id, rows.Lesson { ..saved, statement })
   statement
 }
@@ -48,5 +58,9 @@ export mutation delete(edit db: State, edit tx: Tx, seen: Seen<Lesson>) {
   id = seen.value.id
   saved = access.writer(tx).lesson_to_change(db, id)
   seen.check_unchanged(shown(db, id, saved))
+  if db.citations.count_by(it => it.lesson, id) > 0 {
+    fail calls.invalid("This lesson has evidence, so it can't be deleted.")
+  }
+
   db.lessons.remove(id)
 }

@@ -49,7 +49,7 @@ export query one(user: User, db: State, id: Text) -> ProjectPage {
   ProjectPage {
     project: Project { id, facts: saved.facts },
     recorder: account.name_of(db, saved.recorder_id),
-    may_change: actor.project_refusal(saved) is none,
+    may_change: actor.project_refusal(db, id, saved) is none,
   }
 }
 
@@ -73,8 +73,14 @@ export mutation delete(edit db: State, edit tx: Tx, seen: Seen<Project>) {
   id = seen.value.id
   saved = access.writer(tx).project_to_change(db, id)
   seen.check_unchanged(Project { id, facts: saved.facts })
+  if is_cited(db, id) {
+    fail calls.invalid("A lesson cites this project, so it can't be deleted.")
+  }
+
   db.projects.remove(id)
 }
+
+fn is_cited(db: State, id: Str) -> Bool { db.citations.count_by(it => it.project, id) > 0 }
 
 // The order in which circumstances were ticked means nothing, and nor does sending one twice.
 fn tidied(facts: Facts) -> Facts {

@@ -4,6 +4,7 @@ import server/http
 import ./account
 import ./account_mail
 import ./circumstances
+import ./citations
 import ./lessons
 import ./people
 import ./projects
@@ -21,6 +22,7 @@ pub fn config() -> http.Config {
 pub fn add(edit router: backend.Router) {
   account.add_routes(edit router)
   circumstances.add_routes(edit router)
+  citations.add_routes(edit router)
   lessons.add_routes(edit router)
   people.add_routes(edit router)
   projects.add_routes(edit router)

@@ -65,3 +65,28 @@ pub type Claim = Text
 
 pub data Statement { claim: Claim, sector: Sector, reasoning: Prose }
 pub data Lesson { author_id: Text, statement: Statement, written_at: Moment }
+
+// ## Citations
+
+pub type Stance = supports | contradicts
+
+pub type Note = Text
+  where not it.is_blank() and it.char_count() <= 1_000, "Say why, in up to 1,000 characters."
+
+pub data Finding { stance: Stance, note: Note }
+
+pub data Citation { lesson_id: Text, project_id: Text, citer_id: Text, finding: Finding }
+
+pub data CitationIndexes {
+  lesson: store.Index<Text>,
+  project: store.Index<Text>,
+  entry: store.Index<(Text, Text, Text)>,  // Each person cites a project once on a lesson.
+}
+
+pub CitationIndexes is store.Indexes<Text, Citation> {
+  fn add_keys(edit self, _id: Text, citation: Citation) {
+    @lesson.add(citation.lesson_id)
+    @project.add(citation.project_id)
+    @entry.add_unique((citation.lesson_id, citation.project_id, citation.citer_id))
+  }
+}

@@ -64,3 +64,49 @@ pub fn lessons_are_own(before: State, after: State, tx: Tx) -> Bool {
     has_role(tx, :evaluator) and is_own(tx, was?.author_id) and is_own(tx, now?.author_id)
   })
 }
+
+pub fn cited_claims_are_fixed(before: State, after: State) -> Bool {
+  after.lessons.all_changes(before.lessons, (id, was, now) => {
+    lesson = was else return true
+    now?.statement.claim == lesson.statement.claim
+      or not before.is_cited_by_others(id, lesson.author_id)
+  })
+}
+
+// ## Citations
+
+pub fn citations_are_own(before: State, after: State, tx: Tx) -> Bool {
+  after.citations.all_changes(before.citations, (_, was, now) => {
+    has_role(tx, :evaluator) and is_own(tx, was?.citer_id) and is_own(tx, now?.citer_id)
+  })
+}
+
+// This is the brief's own rule. It has to hold even if editors are one day allowed to change other
+// people's citations. Evidence is a citation together with the project that it cites.
+pub fn contrary_evidence_stands(before: State, after: State, tx: Tx) -> Bool {
+  citations_stand = after.citations.all_old_rows(before.citations, citation => {
+    citation.finding.stance is :supports
+      or citation.citer_id == tx.user_id
+      or before.lessons.get(citation.lesson_id)?.author_id != tx.user_id
+  })
+
+  projects_stand = after.projects.all_changes(before.projects, (id, was, _) => {
+    was is none or not before.is_cited_against(id, tx.user_id)
+  })
+
+  citations_stand and projects_stand
+}
+
+pub fn citations_refer_to_the_book(before: State, after: State) -> Bool {
+  State { citations, lessons, projects, .. } = after
+  citations.all_new_values(before.citations, it => it.lesson_id, id => lessons.has(id))
+    and citations.all_new_values(before.citations, it => it.project_id, id => projects.has(id))
+    and lessons.all_changes(
+      before.lessons,
+      (id, _, now) => now is not none or citations.count_by(it => it.lesson, id) == 0,
+    )
+    and projects.all_changes(
+      before.projects,
+      (id, _, now) => now is not none or citations.count_by(it => it.project, id) == 0,
+    )
+}

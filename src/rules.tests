@@ -1,6 +1,6 @@
 // These tests break each rule on purpose. The mutations never do, so nothing else would notice if a
 // rule were weakened or removed.
-import ./rows { Circumstance, Lesson, Project, Statement, Wording }
+import ./rows { Circumstance, Citation, Finding, Lesson, Project, Stance, Statement, Wording }
 import ./projects { facts_of }
 
 fn circumstance(name: Str) -> Circumstance {
@@ -25,11 +25,19 @@ fn lesson(author_id: Str, text: Str = "Fees help") -> Lesson {
   Lesson { author_id, statement, written_at: Moment.epoch() }
 }
 
+fn citation(project_id: Str, citer_id: Str, stance: Stance, lesson_id: Str = "fees") -> Citation {
+  Citation { lesson_id, project_id, citer_id, finding: Finding { stance, note: "It did." } }
+}
+
+// Ann recorded the projects and wrote the lesson. She cites the wells for it, and Bo cites the
+// pumps against it.
 fn sample_book() -> State {
   var book = State {}
   for id in ["rural", "local", "unused"] { book.circumstances.put(id, circumstance(id)) }
   for id in ["wells", "pumps", "uncited"] { book.projects.put(id, project(id, "ann")) }
   book.lessons.put("fees", lesson("ann"))
+  book.citations.put("for", citation("wells", "ann", :supports))
+  book.citations.put("against", citation("pumps", "bo", :contradicts))
   book
 }
 
@@ -91,4 +99,37 @@ test "only an evaluator writes a lesson, and only they change it" {
   expect broken_by("ed", :admin, book => book.lessons.put("new", lesson("bo"))) == rule
   expect broken_by(each("ann", "ed"), :admin, book => book.lessons.put("fees", lesson("ed")))
     == rule
+}
+
+test "an author never alters someone else's contrary evidence, even as an admin" {
+  rule = "an author never alters someone else's contrary evidence"
+  (turned, corrected) = (citation("pumps", "bo", :supports), project("pumps", "ann", "local"))
+  expect broken_by("ann", :admin, book => book.citations.remove("against")) == rule
+  expect broken_by("ann", :admin, book => book.citations.put("against", turned)) == rule
+  expect broken_by("ann", :admin, book => book.projects.put("pumps", corrected)) == rule
+  expect broken_by("ann", :admin, book => book.projects.remove("pumps")) == rule
+  expect broken_by("ed", :editor, book => book.projects.put("pumps", corrected)) == ""
+  expect broken_by("bo", :evaluator, book => book.citations.put("against", turned)) == ""
+}
+
+test "only an evaluator enters a citation, and only they change it" {
+  rule = "only an evaluator enters a citation, and only they change it"
+  by_bo = citation("uncited", "bo", :supports)
+  expect broken_by("bo", :evaluator, book => book.citations.put("new", by_bo)) == ""
+  expect broken_by("bo", :planner, book => book.citations.put("new", by_bo)) == rule
+  expect broken_by("ed", :admin, book => book.citations.put("new", by_bo)) == rule
+  expect broken_by("ed", :admin, book => book.citations.remove(each("for", "against"))) == rule
+}
+
+test "a lesson that others have cited isn't reworded or deleted" {
+  rule = "a lesson that others have cited isn't reworded or deleted"
+  expect broken_by("ann", :admin, book => book.lessons.put("fees", lesson("ann", "No"))) == rule
+  expect broken_by("ann", :admin, book => book.lessons.remove("fees")) == rule
+}
+
+test "a citation's lesson and project are in the book" {
+  rule = "a citation's lesson and project are in the book"
+  stray = each(citation("lost", "bo", :supports), citation("wells", "bo", :supports, "lost"))
+  expect broken_by("bo", :evaluator, book => book.citations.put("new", stray)) == rule
+  expect broken_by("ed", :editor, book => book.projects.remove("wells")) == rule
 }

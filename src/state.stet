@@ -13,6 +13,7 @@ pub type State {
   pub circumstances: Table<Text, rows.Circumstance, InMemory, rows.CircumstanceIndexes> = Table(),
   pub projects: Table<Text, rows.Project, InMemory, rows.ProjectIndexes> = Table(),
   pub lessons: Table<Text, rows.Lesson> = Table(),
+  pub citations: Table<Text, rows.Citation, InMemory, rows.CitationIndexes> = Table(),
 }
 
 pub State is store.Tables
@@ -37,7 +38,7 @@ pub State is saved_state.Stored {
   // `proved require` has `stet prove` show that no mutation can break that rule.
   fn rules(before: State, after: State, edit tx: saved_state.Tx) {
     // A new table won't compile until it's listed here, as a reminder to give it rules.
-    State { names: _, circumstances: _, projects: _, lessons: _ } = after
+    State { names: _, circumstances: _, projects: _, lessons: _, citations: _ } = after
 
     tx.guard_rule("only an admin sets someone else's name", rules.names_are_own(before, after, tx))
 
@@ -76,6 +77,24 @@ pub State is saved_state.Stored {
       rules.lessons_are_own(before, after, tx),
     )
     proved require kept_lessons
+
+    kept_contrary = tx.keeps_rule(
+      "an author never alters someone else's contrary evidence",
+      rules.contrary_evidence_stands(before, after, tx),
+    )
+    proved require kept_contrary
+
+    kept_citations = tx.keeps_rule(
+      "only an evaluator enters a citation, and only they change it",
+      rules.citations_are_own(before, after, tx),
+    )
+    proved require kept_citations
+
+    kept_claims = tx.keeps_rule(
+      "a lesson that others have cited isn't reworded or deleted",
+      rules.cited_claims_are_fixed(before, after),
+    )
+    proved require kept_claims
   }
 
   // This does too, and a new release also tests it on the rows that it starts with.
@@ -85,6 +104,12 @@ pub State is saved_state.Stored {
       rules.projects_use_the_list(before, after),
     )
     proved require kept_listed
+
+    kept_cited = checks.keeps_rule(
+      "a citation's lesson and project are in the book",
+      rules.citations_refer_to_the_book(before, after),
+    )
+    proved require kept_cited
   }
 }
 
@@ -96,4 +121,34 @@ pub fn State.count_projects_with(self, circumstance_id: Str) -> Int {
 
 pub fn State.is_in_use(self, circumstance_id: Str) -> Bool {
   @count_projects_with(circumstance_id) > 0
+}
+
+// A mistake in either of the next two would weaken a rule and its mutations alike. So each claims
+// its answer in terms of all the citations, without the index.
+
+pub fn State.is_cited_by_others(self, lesson_id: Str, author_id: Str) -> Bool {
+  claim result == any id: Text {
+    @citations.row(id) is some(citation)
+      and citation.lesson_id == lesson_id
+      and citation.citer_id != author_id
+  }
+
+  @citations.all_with_key(it => it.lesson, lesson_id).values().any(it => it.citer_id != author_id)
+}
+
+// Whether someone else has cited this project as contradicting one of this author's lessons.
+pub fn State.is_cited_against(self, project_id: Str, author_id: Str) -> Bool {
+  claim result == any id: Text {
+    @citations.row(id) is some(citation)
+      and citation.project_id == project_id
+      and citation.finding.stance is :contradicts
+      and citation.citer_id != author_id
+      and @lessons.row(citation.lesson_id)?.author_id == author_id
+  }
+
+  @citations.all_with_key(it => it.project, project_id).values().any(citation => {
+    citation.finding.stance is :contradicts
+      and citation.citer_id != author_id
+      and @lessons.get(citation.lesson_id)?.author_id == author_id
+  })
 }

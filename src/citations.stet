@@ -1,0 +1,49 @@
+// Citing a project for or against a lesson.
+import calls { Edit, Seen }
+import server/backend { Tx }
+import ./access
+import ./rows { Finding }
+import ./state { State }
+
+// The claim that an evaluator was reading, so that their finding can't land on different words.
+pub data CitedClaim { lesson_id: Text, claim: Text }
+
+pub data Citation { id: Text, finding: Finding }
+
+export mutation cite(
+  edit db: State,
+  edit tx: Tx,
+  seen: Seen<CitedClaim>,
+  project_id: Text,
+  finding: Finding,
+) -> Text {
+  access.writer(tx).check_evaluator()
+  lesson_id = seen.value.lesson_id
+  seen.check_unchanged(CitedClaim {
+    lesson_id,
+    claim: access.lesson(db, lesson_id).statement.claim,
+  })
+
+  _ = access.project(db, project_id)
+  if db.citations.find(it => it.entry, (lesson_id, project_id, tx.user_id)) is not none {
+    fail calls.invalid("You've already cited that project on this lesson.", field: "project_id")
+  }
+
+  id = tx.new_id()
+  db.citations.insert(id, rows.Citation { lesson_id, project_id, citer_id: tx.user_id, finding })
+  id
+}
+
+export mutation revise(edit db: State, edit tx: Tx, id: Text, change: Edit<Finding>) -> Finding {
+  saved = access.writer(tx).citation_to_change(db, id)
+  finding = change.over(saved.finding)
+  db.citations.put(id, rows.Citation { ..saved, finding })
+  finding
+}
+
+export mutation withdraw(edit db: State, edit tx: Tx, seen: Seen<Citation>) {
+  id = seen.value.id
+  saved = access.writer(tx).citation_to_change(db, id)
+  seen.check_unchanged(Citation { id, finding: saved.finding })
+  db.citations.remove(id)
+}

@@ -1,0 +1,112 @@
+import server/scenarios { TestClient }
+import ./circumstances { add_circumstance }
+import ./lessons { delete_lesson, reword_lesson, write_lesson }
+import ./main { play }
+import ./people { invited }
+import ./projects { delete_project, record_project, set_circumstances }
+import ./rows { Stance }
+
+with scenarios
+
+pub fn cite_project(
+  evaluator: TestClient,
+  lesson_id: Str,
+  project_id: Str,
+  stance: Stance,
+  note: Str = "See the report.",
+) -> Citation {
+  statement = evaluator.send(Server.lessons.one(lesson_id)).lesson.statement
+  (seen, finding) =
+    (Seen.of(CitedClaim { lesson_id, claim: statement.claim }), Finding { stance, note })
+  Citation { id: evaluator.send(Server.citations.cite(seen, project_id, finding)), finding }
+}
+
+pub fn change_stance(person: TestClient, citation: Citation, stance: Stance) {
+  change = Edit.of(citation.finding, Finding { ..citation.finding, stance })
+  _ = person.send(Server.citations.revise(citation.id, change))
+}
+
+pub fn withdraw_citation(person: TestClient, citation: Citation) {
+  person.send(Server.citations.withdraw(Seen.of(citation)))
+}
+
+// Returns the names of the supporting projects, and of the contrary ones.
+pub fn sides(reader: TestClient, lesson_id: Str) -> (Text, Text) {
+  found = reader.send(Server.lessons.one(lesson_id)).evidence
+  (
+    found.supporting.map(it => it.project.name).join(", "),
+    found.contrary.map(it => it.project.name).join(", "),
+  )
+}
+
+test "an author who is an admin, and recorded the project, can't get rid of contrary evidence" {
+  play(() => {
+    ((ann, _), (bo, bo_id)) = (invited("ann", :admin), invited("bo", :evaluator))
+    fees = write_lesson(ann, "Fees help")
+    pumps = record_project(ann, "Pumps", [add_circumstance(ann, "Rural")])
+    against = cite_project(bo, fees, pumps, :contradicts)
+    as_entered = ann.send(Server.lessons.one(fees))
+    expect not as_entered.evidence.contrary[0].testimonies[0].may_change
+
+    expect withdraw_citation(ann, against) fails e and e.kind is :forbidden
+    expect change_stance(ann, against, :supports) fails e and e.kind is :forbidden
+    expect set_circumstances(ann, pumps, []) fails e and e.message.contains("a lesson of yours")
+    expect delete_project(ann, pumps) fails e and e.message.contains("a lesson of yours")
+    expect reword_lesson(ann, fees, "Fees hurt") fails e and e.message.contains("can't be reworded")
+    expect delete_lesson(ann, fees) fails e and e.message.contains("can't be deleted")
+    ann.send(Server.people.set_role(bo_id, :planner))
+    ann.send(Server.people.set_disabled(bo_id, true))
+    expect ann.send(Server.people.withdraw(bo_id)) fails _
+    expect ann.send(Server.people.invite("Nobody", "bo@example.com", :planner)) fails _
+    expect ann.send(Server.lessons.one(fees)) == as_entered
+  })
+}
+
+test "another editor can correct a contrary project, and its citer can withdraw it" {
+  play(() => {
+    ((ann, _), (bo, _)) = (invited("ann", :evaluator), invited("bo", :editor))
+    (fees, pumps) = (write_lesson(ann, "Fees help"), record_project(ann, "Pumps"))
+    against = cite_project(bo, fees, pumps, :contradicts)
+    set_circumstances(bo, pumps, [add_circumstance(bo, "Rural")])
+    expect delete_project(bo, pumps) fails e and e.message.contains("A lesson cites this project")
+    withdraw_citation(bo, against)
+    delete_project(ann, pumps)
+    delete_lesson(ann, fees)
+  })
+}
+
+test "an author is free to change contrary evidence that they entered themselves" {
+  play(() => {
+    (ann, _) = invited("ann", :evaluator)
+    (fees, pumps) = (write_lesson(ann, "Fees help"), record_project(ann, "Pumps"))
+    own = cite_project(ann, fees, pumps, :contradicts)
+    set_circumstances(ann, pumps, [])
+    reword_lesson(ann, fees, "Fees hurt")
+    change_stance(ann, own, :supports)
+    expect sides(ann, fees) == ("Pumps", "")
+  })
+}
+
+test "citing a project first doesn't shut out someone who disagrees" {
+  play(() => {
+    ((ann, _), (bo, _)) = (invited("ann", :evaluator), invited("bo", :evaluator))
+    (fees, pumps) = (write_lesson(ann, "Fees help"), record_project(ann, "Pumps"))
+    _ = cite_project(ann, fees, pumps, :supports)
+    _ = cite_project(bo, fees, pumps, :contradicts)
+    _ = cite_project(invited("cy", :evaluator).0, fees, pumps, :supports)
+    expect cite_project(ann, fees, pumps, :supports) fails e and e.message.contains("already cited")
+    expect cite_project(invited("pat").0, fees, pumps, :supports) fails e and e.kind is :forbidden
+    expect sides(ann, fees) == ("Pumps", "Pumps")
+  })
+}
+
+test "a finding isn't saved on a claim that has been reworded since it was read" {
+  play(() => {
+    ((ann, _), (bo, _)) = (invited("ann", :evaluator), invited("bo", :evaluator))
+    (fees, pumps) = (write_lesson(ann, "Fees help"), record_project(ann, "Pumps"))
+    reword_lesson(ann, fees, "Fees hurt")
+    seen = Seen.of(CitedClaim { lesson_id: fees, claim: "Fees help" })
+    citing = Server.citations.cite(seen, pumps, Finding { stance: :supports, note: "They did." })
+    expect bo.send(citing) fails e and e.code == "changed_elsewhere"
+  })
+}
