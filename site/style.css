@@ -15,6 +15,14 @@ h1, h2, h3, p { overflow-wrap: anywhere }
 .halves { display: grid; grid-template-columns: repeat(auto-fit, minmax(min(26rem, 100%), 1fr)); gap: 1.25rem; align-items: start }
 .short-form { max-width: 26rem }
 dialog.roomy { width: min(38rem, calc(100vw - 2rem)); max-width: none }
+.note { white-space: pre-line }
+:is(h2, h3) > a { color: inherit; text-decoration: none }
+:is(h2, h3) > a:hover { text-decoration: underline }
+
+/* The two sides of the evidence have the same colors everywhere. */
+.supports { --side: light-dark(#0b6b66, #5fcfc4) }
+.contradicts { --side: light-dark(#a8480f, #f5a26b) }
+.badge:is(.supports, .contradicts) { color: var(--side); background: color-mix(in srgb, var(--side) 12%, transparent) }
 
 /* Signing in */
 .sign-in { width: 100%; max-width: 24rem; margin-inline: auto }

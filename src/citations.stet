@@ -14,8 +14,8 @@ export mutation cite(
   edit db: State,
   edit tx: Tx,
   seen: Seen<CitedClaim>,
-  project_id: Text,
   finding: Finding,
+  project_id: Text,
 ) -> Text {
   access.writer(tx).check_evaluator()
   lesson_id = seen.value.lesson_id

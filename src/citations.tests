@@ -18,7 +18,7 @@ pub fn cite_project(
   statement = evaluator.send(Server.lessons.one(lesson_id)).lesson.statement
   (seen, finding) =
     (Seen.of(CitedClaim { lesson_id, claim: statement.claim }), Finding { stance, note })
-  Citation { id: evaluator.send(Server.citations.cite(seen, project_id, finding)), finding }
+  Citation { id: evaluator.send(Server.citations.cite(seen, finding, project_id)), finding }
 }
 
 pub fn change_stance(person: TestClient, citation: Citation, stance: Stance) {
@@ -106,7 +106,7 @@ test "a finding isn't saved on a claim that has been reworded since it was read"
     (fees, pumps) = (write_lesson(ann, "Fees help"), record_project(ann, "Pumps"))
     reword_lesson(ann, fees, "Fees hurt")
     seen = Seen.of(CitedClaim { lesson_id: fees, claim: "Fees help" })
-    citing = Server.citations.cite(seen, pumps, Finding { stance: :supports, note: "They did." })
+    citing = Server.citations.cite(seen, Finding { stance: :supports, note: "They did." }, pumps)
     expect bo.send(citing) fails e and e.code == "changed_elsewhere"
   })
 }

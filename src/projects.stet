@@ -8,7 +8,7 @@ import ../share/sectors { Sector }
 import ./access
 import ./account
 import ./circumstances
-import ./rows { Facts }
+import ./rows { Facts, Finding }
 import ./state { State }
 
 // A project as it's shown in a list. `circumstances` has their names.
@@ -42,15 +42,36 @@ export query list(_user: User, db: State) -> List<ListedProject> {
 
 pub data Project { id: Text, facts: Facts }
 
-pub data ProjectPage { project: Project, recorder: Text, may_change: Bool }
+// One of the project's citations, with the lesson that it's on.
+pub data Mention { key id: Text, lesson_id: Text, claim: Text, finding: Finding, citer: Text }
+
+pub data ProjectPage {
+  project: Project,
+  recorder: Text,
+  mentions: List<Mention>,
+  may_change: Bool,
+  contradicts_reader: Bool,
+}
 
 export query one(user: User, db: State, id: Text) -> ProjectPage {
   (actor, saved) = (access.reader(user), access.project(db, id))
   ProjectPage {
     project: Project { id, facts: saved.facts },
     recorder: account.name_of(db, saved.recorder_id),
+    mentions: mentions_of(db, id),
     may_change: actor.project_refusal(db, id, saved) is none,
+    contradicts_reader: actor.is_contradicted_by(db, id),
   }
+}
+
+fn mentions_of(db: State, id: Str) -> List<Mention> {
+  db.citations.all_with_key(it => it.project, id).to_list().map(((citation_id, saved)) => Mention {
+    id: citation_id,
+    lesson_id: saved.lesson_id,
+    claim: access.lesson(db, saved.lesson_id).statement.claim,
+    finding: saved.finding,
+    citer: account.name_of(db, saved.citer_id),
+  })
 }
 
 export mutation record(edit db: State, edit tx: Tx, facts: Facts) -> Text {

@@ -26,8 +26,15 @@ pub view NewLessonDialog(on.close) {
   </Dialog>
 }
 
-pub view EditLessonDialog(lesson: Lesson, on.close) {
+pub view EditLessonDialog(lesson: Lesson, is_claim_fixed: Bool, on.close) {
   var draft = Draft.of(lesson.statement)
+
+  // If someone cites the lesson while this is open, new words for its claim can't be saved.
+  task live {
+    restart on is_claim_fixed
+
+    if is_claim_fixed { @draft.claim.set(lesson.statement.claim) }
+  }
 
   <Dialog class="roomy" aria-label="Edit this lesson" on.close={on.close()}>
     <form
@@ -39,16 +46,20 @@ pub view EditLessonDialog(lesson: Lesson, on.close) {
       }
     >
       <h2>"Edit this lesson"</h2>
-      <StatementFields statement={edit @draft}/>
+      if is_claim_fixed {
+        <p class="muted">"Others have cited evidence on this claim, so its words are fixed."</p>
+      }
+      <StatementFields statement={edit @draft} is_claim_fixed={is_claim_fixed}/>
       <FormButtons submit="Save" on.cancel={on.close()}/>
     </form>
   </Dialog>
 }
 
-view StatementFields(edit statement: Draft<Statement>) {
+view StatementFields(edit statement: Draft<Statement>, is_claim_fixed: Bool = false) {
   <Field
     label="The claim"
     value={edit @statement.claim}
+    readonly={is_claim_fixed}
     placeholder="User fees improve upkeep"
     required
     autofocus

@@ -2,14 +2,19 @@
 import calls
 import router
 import widgets/relative_time { RelativeTime }
+import ../../src/account
 import ../../src/lessons { LessonPage }
+import ./citation_forms { CiteDialog }
 import ./controls { confirm_deletion }
+import ./evidence_sides { EvidenceSides }
 import ./layout { Shell }
 import ./lesson_forms { EditLessonDialog }
 
 view LessonScreen(id: Text) at "/lessons/{id}" in Shell {
+  live me = await Server.account.me()
   live page = await Server.lessons.one(id)
   live statement = @page.lesson.statement
+  var is_citing = false
 
   <title>{@statement.claim}</title>
   <header>
@@ -21,8 +26,15 @@ view LessonScreen(id: Text) at "/lessons/{id}" in Shell {
       </p>
     </hgroup>
     if @page.may_change { <AuthorButtons page={@page}/> }
+    if @me.may_evaluate {
+      <button class="primary" on.click={@is_citing = true}>"Cite a project"</button>
+    }
   </header>
   if not @statement.reasoning.is_blank() { <p class="lede">{@statement.reasoning}</p> }
+  <EvidenceSides found={@page.evidence}/>
+  if @is_citing {
+    <CiteDialog lesson={@page.lesson} on.close={@is_citing = false}/>
+  }
 }
 
 view AuthorButtons(page: LessonPage) {
@@ -30,18 +42,24 @@ view AuthorButtons(page: LessonPage) {
   var is_editing = false
 
   <button on.click={@is_editing = true}>"Edit"</button>
-  <button
-    class="ghost"
-    on.click={
-      if await confirm_deletion("this lesson") {
-        await Server.lessons.delete(@decision.seen)
-        router.push("/")
+  if page.evidence.supporting.is_empty() and page.evidence.contrary.is_empty() {
+    <button
+      class="ghost"
+      on.click={
+        if await confirm_deletion("this lesson") {
+          await Server.lessons.delete(@decision.seen)
+          router.push("/")
+        }
       }
-    }
-  >
-    "Delete"
-  </button>
+    >
+      "Delete"
+    </button>
+  }
   if @is_editing {
-    <EditLessonDialog lesson={page.lesson} on.close={@is_editing = false}/>
+    <EditLessonDialog
+      lesson={page.lesson}
+      is_claim_fixed={page.is_claim_fixed}
+      on.close={@is_editing = false}
+    />
   }
 }

@@ -2,7 +2,7 @@
 import calls
 import router
 import ../../src/circumstances
-import ../../src/projects { Project }
+import ../../src/projects { Mention, Project }
 import ./controls { confirm_deletion }
 import ./layout { Shell }
 
@@ -21,11 +21,17 @@ view ProjectScreen(id: Text) at "/projects/{id}" in Shell {
     </hgroup>
     if @page.may_change {
       <a class="button" href="/projects/{id}/edit">"Correct"</a>
-      <DeleteButton project={@page.project}/>
+      if @page.mentions.is_empty() { <DeleteButton project={@page.project}/> }
     }
   </header>
   if not @facts.summary.is_blank() { <p class="lede">{@facts.summary}</p> }
+  if @page.contradicts_reader {
+    <p class="alert">
+      "Someone else has cited this project against a lesson of yours, so you can't change it. If it needs correcting, ask an editor who didn't write that lesson."
+    </p>
+  }
   <div class="columns">
+    <Mentions mentions={@page.mentions}/>
     <section aria-label="Its circumstances">
       <h2>"Its circumstances"</h2>
       if @facts.circumstance_ids.is_empty() {
@@ -42,6 +48,30 @@ view ProjectScreen(id: Text) at "/projects/{id}" in Shell {
       </ul>
     </section>
   </div>
+}
+
+view Mentions(mentions: [Mention]) {
+  <section class="wide" aria-label="Cited on">
+    <h2>"The lessons that cite it"</h2>
+    if mentions.is_empty() {
+      <p class="empty">"None does yet. An evaluator can cite it from a lesson's page."</p>
+    }
+    <ul class="list">
+      for mention in mentions {
+        <li>
+          <div>
+            <h3><a href="/lessons/{mention.lesson_id}">{mention.claim}</a></h3>
+            <p class="note">{mention.finding.note}</p>
+            <small>"Cited by {mention.citer}"</small>
+          </div>
+          match mention.finding.stance {
+            :supports => <span class="badge supports">"Supports"</span>
+            :contradicts => <span class="badge contradicts">"Contradicts"</span>
+          }
+        </li>
+      }
+    </ul>
+  </section>
 }
 
 view DeleteButton(project: Project) {
