@@ -47,7 +47,7 @@ export mutation add(edit db: State, edit tx: Tx, wording: Wording) -> Text {
   access.writer(tx).check_editor()
   id = tx.new_id()
   check_name_is_free(db, id, wording.name)
-  db.circumstances.insert(id, rows.Circumstance { wording, added_at: tx.now })
+  db.circumstances.insert(id, rows.Circumstance { wording, offered_since: tx.now })
   id
 }
 
@@ -56,23 +56,25 @@ export mutation add_suggested(edit db: State, edit tx: Tx) {
   access.writer(tx).check_editor()
   if db.circumstances.size() > 0 { fail calls.invalid("Someone has already started the list.") }
   for wording in suggestions.circumstances {
-    db.circumstances.insert(tx.new_id(), rows.Circumstance { wording, added_at: tx.now })
+    db.circumstances.insert(tx.new_id(), rows.Circumstance { wording, offered_since: tx.now })
   }
 }
 
 export mutation reword(edit db: State, edit tx: Tx, id: Text, change: Edit<Wording>) -> Wording {
   access.writer(tx).check_editor()
-  var saved = find(db, id)
+  saved = find(db, id)
   check_is_unused(db, id)
-  saved.wording = change.over(saved.wording)
-  check_name_is_free(db, id, saved.wording.name)
-  db.circumstances.put(id, saved)
-  saved.wording
+  wording = change.over(saved.wording)
+  check_name_is_free(db, id, wording.name)
+  db.circumstances.put(id, rows.Circumstance { ..saved, wording, offered_since: tx.now })
+  wording
 }
 
 export mutation set_retired(edit db: State, edit tx: Tx, id: Text, is_retired: Bool) {
   access.writer(tx).check_editor()
-  db.circumstances.put(id, rows.Circumstance { ..find(db, id), is_retired })
+  saved = find(db, id)
+  offered_since = if saved.is_retired and not is_retired { tx.now } else { saved.offered_since }
+  db.circumstances.put(id, rows.Circumstance { ..saved, is_retired, offered_since })
 }
 
 export mutation delete(edit db: State, edit tx: Tx, seen: Seen<Circumstance>) {

@@ -12,9 +12,9 @@ test "a planner sees each project on its own side, and is offered no way to chan
     tab = joined("pat").open_tab("/")
     tab.click("User fees improve upkeep")
     expect tab.texts(css(".evidence h2")) == ["Supporting projects (3)", "Contrary projects (2)"]
-    expect tab.texts(css(".supports h3"))
+    expect tab.texts(css(".evidence.supports h3"))
       == ["Mzimba Boreholes", "Kaski Hill Springs", "Sacaba Town Mains"]
-    expect tab.texts(css(".contradicts h3")) == ["Tahoua Solar Pumps", "Beira Standpipes"]
+    expect tab.texts(css(".evidence.contradicts h3")) == ["Tahoua Solar Pumps", "Beira Standpipes"]
     expect tab.texts(css(".contradicts .note"))[0]
       == "Fees went to the capital, and repairs took four months."
     expect tab.texts(css(".contradicts .row")) == ["Cited by Bruno", "Cited by Bruno"]
@@ -33,7 +33,10 @@ test "an evaluator cites, revises and withdraws, while the author watches" {
     tab.click("It contradicts the lesson")
     tab.type("What did you find?", "The mechanics had moved away.")
     tab.click("Cite it")
-    expect becomes_true(15s, () => authors.texts(css(".contradicts h3")) == ["Mzimba Boreholes"])
+    expect becomes_true(
+      15s,
+      () => authors.texts(css(".evidence.contradicts h3")) == ["Mzimba Boreholes"],
+    )
     expect authors.count(css(".evidence .badge")) == 2
       and authors.count(css(".contradicts button")) == 0
 

@@ -3,6 +3,7 @@ import calls { Edit, Seen }
 import server/backend { Tx, User }
 import ./access
 import ./account
+import ./dividers { Comparison }
 import ./evidence { Evidence }
 import ./rows { Statement }
 import ./state { State }
@@ -19,13 +20,20 @@ export query list(_user: User, db: State) -> List<Lesson> {
   db.lessons.all().reversed().map(row => shown(db, row.key(), row.value()))
 }
 
-pub data LessonPage { lesson: Lesson, evidence: Evidence, may_change: Bool, is_claim_fixed: Bool }
+pub data LessonPage {
+  lesson: Lesson,
+  evidence: Evidence,
+  comparisons: List<Comparison>,
+  may_change: Bool,
+  is_claim_fixed: Bool,
+}
 
 export query one(user: User, db: State, id: Text) -> LessonPage {
   (actor, saved) = (access.reader(user), access.lesson(db, id))
   LessonPage {
     lesson: shown(db, id, saved),
     evidence: evidence.on_lesson(db, actor, id),
+    comparisons: dividers.compare(db, id),
     may_change: actor.lesson_refusal(saved) is none,
     is_claim_fixed: db.is_cited_by_others(id, saved.author_id),
   }

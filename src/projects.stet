@@ -8,6 +8,7 @@ import ../share/sectors { Sector }
 import ./access
 import ./account
 import ./circumstances
+import ./lists { distinct }
 import ./rows { Facts, Finding }
 import ./state { State }
 
@@ -105,9 +106,7 @@ fn is_cited(db: State, id: Str) -> Bool { db.citations.count_by(it => it.project
 
 // The order in which circumstances were ticked means nothing, and nor does sending one twice.
 fn tidied(facts: Facts) -> Facts {
-  var ids = List<Text>()
-  for id in Set.of(facts.circumstance_ids) { ids.push(id) }
-  Facts { ..facts, circumstance_ids: ids.sorted() }
+  Facts { ..facts, circumstance_ids: distinct(facts.circumstance_ids).sorted() }
 }
 
 fn check_facts(db: State, id: Str, facts: Facts, now: Moment) {

@@ -17,7 +17,8 @@ pub type Meaning = Text where it.char_count() <= 200, "Keep this to 200 characte
 pub data Wording { name: CircumstanceName, meaning: Meaning, theme: Theme }
 
 // A retired circumstance is no longer offered, but stays on the projects that have it.
-pub data Circumstance { wording: Wording, added_at: Moment, is_retired: Bool = false }
+// `offered_since` is when it was added, or was last reworded or brought back.
+pub data Circumstance { wording: Wording, offered_since: Moment, is_retired: Bool = false }
 
 pub data CircumstanceIndexes { name: store.Index<Text> }
 
@@ -49,6 +50,11 @@ pub data Facts {
 }
 
 pub data Project { recorder_id: Text, facts: Facts, saved_at: Moment }
+
+pub fn Project.has(self, circumstance_id: Str) -> Bool {
+  @facts.circumstance_ids.has(circumstance_id)
+}
+
 pub data ProjectIndexes { name: store.Index<Text>, circumstance: store.Index<Text> }
 
 pub ProjectIndexes is store.Indexes<Text, Project> {

@@ -4,7 +4,10 @@ import ./rows { Circumstance, Citation, Finding, Lesson, Project, Stance, Statem
 import ./projects { facts_of }
 
 fn circumstance(name: Str) -> Circumstance {
-  Circumstance { wording: Wording { name, meaning: "", theme: :setting }, added_at: Moment.epoch() }
+  Circumstance {
+    wording: Wording { name, meaning: "", theme: :setting },
+    offered_since: Moment.epoch(),
+  }
 }
 
 fn project(

@@ -2,18 +2,27 @@
 import calls
 import router
 import widgets/relative_time { RelativeTime }
+import widgets/tabs
 import ../../src/account
 import ../../src/lessons { LessonPage }
 import ./citation_forms { CiteDialog }
+import ./comparison_table { ComparisonTable }
 import ./controls { confirm_deletion }
 import ./evidence_sides { EvidenceSides }
 import ./layout { Shell }
 import ./lesson_forms { EditLessonDialog }
+import ./where_it_holds { WhereItHolds }
 
-view LessonScreen(id: Text) at "/lessons/{id}" in Shell {
+table Part   | label: Str {
+  evidence   | "Evidence"
+  comparison | "Side by side"
+}
+
+view LessonScreen(id: Text, edit show: Part = :evidence) at "/lessons/{id}" in Shell {
   live me = await Server.account.me()
   live page = await Server.lessons.one(id)
   live statement = @page.lesson.statement
+  live dividing = @page.comparisons.filter(row => row.verdict is :clean).map(row => row.name)
   var is_citing = false
 
   <title>{@statement.claim}</title>
@@ -31,7 +40,22 @@ view LessonScreen(id: Text) at "/lessons/{id}" in Shell {
     }
   </header>
   if not @statement.reasoning.is_blank() { <p class="lede">{@statement.reasoning}</p> }
-  <EvidenceSides found={@page.evidence}/>
+  <WhereItHolds page={@page}/>
+  <tabs.Tabs
+    id="parts"
+    aria-label="Parts of this lesson"
+    items={Part.all}
+    selected={@show}
+    on.select={@show = value}
+  >
+    view label(tab) { {tab.label} }
+  </tabs.Tabs>
+  <tabs.Panel id="parts">
+    match @show {
+      :evidence => <EvidenceSides found={@page.evidence} marked={@dividing}/>
+      :comparison => <ComparisonTable comparisons={@page.comparisons}/>
+    }
+  </tabs.Panel>
   if @is_citing {
     <CiteDialog lesson={@page.lesson} on.close={@is_citing = false}/>
   }

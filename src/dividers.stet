@@ -1,0 +1,176 @@
+// Finds the circumstances that separate a lesson's supporting projects from its contrary ones.
+import fields
+import ./lists { distinct }
+import ./rows { Circumstance, Project, Stance }
+import ./state { State }
+
+// These are in the order that they're shown.
+pub type Verdict =
+  | clean    // Every supporting project has it, and no contrary one does.
+  | warning  // The reverse: every contrary project has it, and no supporting one does.
+  | near     // It would be clean but for one project.
+  | mixed    // Anything else, including when a side is empty.
+
+// Whether one project has one circumstance.
+pub data Mark { project_name: Text, has_it: Bool }
+
+pub data Comparison {
+  key circumstance_id: Text,
+  name: Text,
+  supporting: List<Mark>,
+  contrary: List<Mark>,
+  verdict: Verdict,
+  // The contrary projects that were last saved before it could be ticked, and so may only seem to
+  // lack it.
+  unchecked: List<Text>,
+}
+
+pub Comparison is fields.Fields
+
+// ## The brief's definition
+// This is written in terms of the saved rows, and shares nothing with the code below.
+
+pub spec fn is_clean_divider(db: State, lesson_id: Str, circumstance_id: Str) -> Bool {
+  side_has(db, lesson_id, :supports, circumstance_id)
+    and not side_lacks(db, lesson_id, :supports, circumstance_id)
+    and side_lacks(db, lesson_id, :contradicts, circumstance_id)
+    and not side_has(db, lesson_id, :contradicts, circumstance_id)
+}
+
+// Whether some project on this side of the lesson has the circumstance.
+spec fn side_has(db: State, lesson_id: Str, stance: Stance, circumstance_id: Str) -> Bool {
+  any id: Text {
+    is_cited(db, lesson_id, stance, id)
+      and db.projects.row(id) is some(project)
+      and project.facts.circumstance_ids.has(circumstance_id)
+  }
+}
+
+// Whether some project on this side doesn't.
+spec fn side_lacks(db: State, lesson_id: Str, stance: Stance, circumstance_id: Str) -> Bool {
+  any id: Text {
+    is_cited(db, lesson_id, stance, id)
+      and db.projects.row(id) is some(project)
+      and not project.facts.circumstance_ids.has(circumstance_id)
+  }
+}
+
+spec fn is_cited(db: State, lesson_id: Str, stance: Stance, project_id: Str) -> Bool {
+  any id: Text {
+    db.citations.row(id) is some(citation)
+      and citation.lesson_id == lesson_id
+      and citation.finding.stance == stance
+      and citation.project_id == project_id
+  }
+}
+
+// ## The search
+
+// Compares the two sides on each circumstance that isn't retired. A retired one is left out because
+// newer projects can't tick it, so it could seem to divide when it doesn't.
+pub fn compare(db: State, lesson_id: Str) -> List<Comparison> {
+  claim every row in result {
+    (row.verdict is :clean) == is_clean_divider(db, lesson_id, row.circumstance_id)
+  }
+
+  claim every id: Text {
+    result.any(row => row.circumstance_id == id) == (db.circumstances.row(id)?.is_retired == false)
+  }
+
+  supporting = cited_projects(db, lesson_id, :supports)
+  contrary = cited_projects(db, lesson_id, :contradicts)
+  prove every id: Text {
+    divides(id, supporting, contrary) == is_clean_divider(db, lesson_id, id)
+  }
+
+  offered(db).map(((id, saved)) => compare_on(id, saved, supporting, contrary))
+}
+
+fn offered(db: State) -> List<(Text, Circumstance)> {
+  claim every id: Text {
+    result.any(entry => entry.0 == id) == (db.circumstances.row(id)?.is_retired == false)
+  }
+
+  db.circumstances.all().to_list().filter(((_, saved)) => not saved.is_retired)
+}
+
+// Each project comes once, however many people have cited it.
+fn cited_projects(db: State, lesson_id: Str, stance: Stance) -> List<Project> {
+  claim every id: Text {
+    result.any(it => it.has(id)) == side_has(db, lesson_id, stance, id)
+  }
+
+  claim every id: Text {
+    result.any(it => not it.has(id)) == side_lacks(db, lesson_id, stance, id)
+  }
+
+  ids = cited_ids(db, lesson_id, stance)
+  ids.map(id => db.projects.get(id) else panic("a cited project isn't deleted"))
+}
+
+fn cited_ids(db: State, lesson_id: Str, stance: Stance) -> List<Text> {
+  claim every id: Text { result.has(id) == is_cited(db, lesson_id, stance, id) }
+
+  citations = db.citations.all_with_key(it => it.lesson, lesson_id).to_list()
+  prove every id: Text {
+    if db.citations.row(id) is some(citation) and citation.lesson_id == lesson_id {
+      citations.has((id, citation))
+    }
+  }
+
+  prove every entry in citations {
+    db.citations.row(entry.0) == entry.1 and entry.1.lesson_id == lesson_id
+  }
+
+  on_side = citations.filter(((_, citation)) => citation.finding.stance == stance)
+  distinct(on_side.map(((_, citation)) => citation.project_id))
+}
+
+// The same definition for two lists of projects, which is a step in the proof.
+spec fn divides(id: Str, supporting: [Project], contrary: [Project]) -> Bool {
+  supporting.any(it => it.has(id))
+    and not supporting.any(it => not it.has(id))
+    and contrary.any(it => not it.has(id))
+    and not contrary.any(it => it.has(id))
+}
+
+fn compare_on(
+  id: Str,
+  circumstance: Circumstance,
+  supporting: [Project],
+  contrary: [Project],
+) -> Comparison {
+  claim result.circumstance_id == id
+  claim (result.verdict is :clean) == divides(id, supporting, contrary)
+
+  (marks_for, marks_against) = (marks(supporting, id), marks(contrary, id))
+  unchecked = contrary.filter(project => project.saved_at < circumstance.offered_since)
+  Comparison {
+    circumstance_id: id,
+    name: circumstance.wording.name,
+    verdict: judge(marks_for, marks_against),
+    supporting: marks_for,
+    contrary: marks_against,
+    unchecked: unchecked.map(project => Text(project.facts.name)),
+  }
+}
+
+fn marks(projects: [Project], circumstance_id: Str) -> List<Mark> {
+  projects.map(project => Mark {
+    project_name: project.facts.name,
+    has_it: project.has(circumstance_id),
+  })
+}
+
+fn judge(supporting: [Mark], contrary: [Mark]) -> Verdict {
+  if supporting.is_empty() or contrary.is_empty() { return :mixed }
+  if supporting.all(it => it.has_it) and not contrary.any(it => it.has_it) { return :clean }
+  if contrary.all(it => it.has_it) and not supporting.any(it => it.has_it) { return :warning }
+
+  // With very few projects almost anything is one away, so the rest of that side has to agree.
+  match (supporting.count(it => not it.has_it), contrary.count(it => it.has_it)) {
+    (1, 0) if supporting.size >= 3 => :near
+    (0, 1) if contrary.size >= 2 => :near
+    else => :mixed
+  }
+}

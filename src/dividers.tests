@@ -1,0 +1,96 @@
+import test_tabs { BrowserTab, css }
+import server/scenarios { becomes_true, wait }
+import ./circumstances { add_circumstance }
+import ./main { play }
+import ./projects { set_circumstances }
+import ./sample_book { SampleBook }
+
+// Each letter is a project, and is "y" if it has the circumstance.
+fn verdict_of(supporting: Str, contrary: Str) -> Verdict {
+  judge(marks_of(supporting), marks_of(contrary))
+}
+
+fn marks_of(letters: Str) -> List<Mark> {
+  letters.bytes.map(letter => Mark { project_name: "", has_it: letter == 'y' })
+}
+
+test "a clean divider needs a project on each side, and no exception" {
+  expect verdict_of(each("y", "yyy"), each("n", "nn")) == :clean
+  expect verdict_of(each("", "yy"), "") == :mixed
+  expect verdict_of("", each("nn", "yy")) == :mixed
+  expect verdict_of("y", "y") == :mixed and verdict_of("n", "n") == :mixed
+}
+
+test "the reverse of a clean divider is a warning sign" {
+  expect verdict_of("nn", "y") == :warning
+  expect verdict_of("nn", "yn") == :mixed and verdict_of("ny", "yy") == :mixed
+}
+
+test "a near miss has one exception, on a side with enough projects" {
+  expect verdict_of("yny", "n") == :near and verdict_of("y", "ny") == :near
+  expect verdict_of("yn", "n") == :mixed and verdict_of("yyy", "y") == :mixed
+  expect verdict_of("yyn", "ny") == :mixed and verdict_of("yynn", "n") == :mixed
+}
+
+// ## Through the page
+
+pub fn dividers_shown(tab: BrowserTab) -> List<Text> { tab.texts(css(".divider h3")) }
+
+test "a lesson shows its clean divider, and how each circumstance falls on the two sides"
+    with scenarios, test_tabs {
+  play(() => {
+    book = SampleBook()
+    tab = book.bruno.open_tab("/lessons/{book.lesson("User fees")}")
+    expect dividers_shown(tab) == ["Locally run"]
+    expect tab.has_text(css(".divider"), "3 supporting projects, and missing from 2 contrary")
+
+    tab.click("Side by side")
+    rows = tab.texts(css("tbody tr > *")).chunks(4).list().map(cells => cells.join(" | "))
+    expect rows == [
+      "Locally run | 3 of 3 | 0 of 2 | Clean divider",
+      "Private operator | 0 of 3 | 2 of 2 | Warning sign",
+      "Built in stages | 2 of 3 | 0 of 2 | Near miss Mzimba Boreholes lacks it",
+      "Local spare parts | 3 of 3 | 1 of 2 | Near miss Beira Standpipes has it",
+      "Fragile or conflict-affected | 0 of 3 | 1 of 2 | Doesn't divide them",
+      "Rural | 2 of 3 | 1 of 2 | Doesn't divide them",
+      "Steady cash incomes | 1 of 3 | 1 of 2 | Doesn't divide them",
+      "Training included | 1 of 3 | 0 of 2 | Doesn't divide them",
+    ]
+    expect tab.count(css(".supports .filled")) == 12 and tab.count(css(".contradicts .filled")) == 6
+  })
+}
+
+test "a project that's cited both ways leaves no clean divider" with scenarios, test_tabs {
+  play(() => {
+    book = SampleBook()
+    fees = book.lesson("User fees")
+    tab = book.amara.open_tab("/lessons/{fees}")
+    book.contradict(fees, "Kaski")
+    expect becomes_true(15s, () => dividers_shown(tab).is_empty())
+    expect tab.has_text(css("main"), "No single circumstance is a clean divider")
+  })
+}
+
+test "a divider that's newer than a contrary project comes with a warning, until that's checked"
+    with scenarios, test_tabs {
+  play(() => {
+    book = SampleBook()
+    wait(1m)
+    peaceful = add_circumstance(book.edith, "Peaceful")
+    for name in ["Sylhet", "Kaski"] {
+      set_circumstances(book.edith, book.project(name), [peaceful])
+    }
+
+    tab = book.edith.open_tab("/lessons/{book.lesson("Building")}")
+    expect dividers_shown(tab) == ["Peaceful"]
+      and tab.has_text(css(".unchecked"), "Kivu Market Roads")
+
+    set_circumstances(book.edith, book.project("Kivu"), [])
+    expect becomes_true(15s, () => tab.count(css(".unchecked")) == 0)
+    book.edith.send(Server.circumstances.set_retired(peaceful, true))
+    expect becomes_true(15s, () => dividers_shown(tab).is_empty())
+    wait(1m)
+    book.edith.send(Server.circumstances.set_retired(peaceful, false))
+    expect becomes_true(15s, () => tab.count(css(".unchecked")) == 1)
+  })
+}
