@@ -2,8 +2,10 @@ import server/access_test { Customer }
 import server/scenarios { TestClient, anonymous }
 import server/two_worlds
 import ./account { joined, signed_in }
+import ./circumstances { add_circumstance }
 import ./citations { change_stance, cite_project, withdraw_citation }
 import ./lessons { delete_lesson, reword_lesson, write_lesson }
+import ./limits { add_limit, lift_first_limit }
 import ./main { play }
 import ./people { invited }
 import ./projects { delete_project, record_project, set_circumstances }
@@ -19,6 +21,7 @@ test "each route keeps users apart" with scenarios {
     :shared("/_calls/circumstances/*"),
     :shared("/_calls/citations/cite"),
     :shared("/_calls/lessons/*"),
+    :shared("/_calls/limits/*"),
     :shared("/_calls/projects/*"),
   ])
 }
@@ -41,7 +44,7 @@ test "only an admin can tell what a member's email address is" with scenarios {
 
 // What a planner may use follows `except`, so that a route that's added later is refused too.
 const not_for_planners = """
-  /_calls/circumstances/* /_calls/citations/* /_calls/lessons/* /_calls/projects/*
+  /_calls/circumstances/* /_calls/citations/* /_calls/lessons/* /_calls/limits/* /_calls/projects/*
   except /_calls/circumstances/list /_calls/circumstances/usage
   /_calls/projects/list /_calls/projects/one /_calls/lessons/list /_calls/lessons/one
   """
@@ -66,11 +69,15 @@ fn set_up_users(name: Str) -> Customer {
 // These are the calls whose arguments the tests above can't find by themselves.
 fn do_editors_work(editor: TestClient, name: Str) {
   project = record_project(editor, "{name}'s wells")
-  set_circumstances(editor, project, [])
+  circumstance = add_circumstance(editor, "{name}'s way")
+  set_circumstances(editor, project, [circumstance])
   delete_project(editor, record_project(editor, "{name}'s dam"))
   lesson = write_lesson(editor, "{name}'s lesson")
   reword_lesson(editor, lesson, "{name}'s better lesson")
   delete_lesson(editor, write_lesson(editor, "{name}'s mistake"))
   withdraw_citation(editor, cite_project(editor, lesson, project, :contradicts))
   change_stance(editor, cite_project(editor, lesson, project, :contradicts), :supports)
+  _ = cite_project(editor, lesson, record_project(editor, "{name}'s pumps"), :contradicts)
+  add_limit(editor, lesson, circumstance)
+  lift_first_limit(editor, lesson)
 }

@@ -73,6 +73,10 @@ export mutation reword(edit db: State, edit tx: Tx, id: Text, change: Edit<Wordi
 export mutation set_retired(edit db: State, edit tx: Tx, id: Text, is_retired: Bool) {
   access.writer(tx).check_editor()
   saved = find(db, id)
+  if is_retired and db.is_a_limit(id) {
+    fail calls.invalid("A lesson has that circumstance as a limit, so it can't be retired.")
+  }
+
   offered_since = if saved.is_retired and not is_retired { tx.now } else { saved.offered_since }
   db.circumstances.put(id, rows.Circumstance { ..saved, is_retired, offered_since })
 }
@@ -95,6 +99,6 @@ fn check_name_is_free(db: State, id: Str, name: Str) {
 // New words would change what has been said about every project that has the circumstance.
 fn check_is_unused(db: State, id: Str) {
   if db.is_in_use(id) {
-    fail calls.invalid("That circumstance is in use, so it can only be retired.")
+    fail calls.invalid("That circumstance is in use, so it can't be reworded or deleted.")
   }
 }

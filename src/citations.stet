@@ -5,8 +5,15 @@ import ./access
 import ./rows { Finding }
 import ./state { State }
 
-// The claim that an evaluator was reading, so that their finding can't land on different words.
+// The claim that someone was reading, so that their finding or limit can't land on different words.
 pub data CitedClaim { lesson_id: Text, claim: Text }
+
+pub fn unchanged_lesson_id(db: State, seen: Seen<CitedClaim>) -> Text {
+  lesson_id = seen.value.lesson_id
+  statement = access.lesson(db, lesson_id).statement
+  seen.check_unchanged(CitedClaim { lesson_id, claim: statement.claim })
+  lesson_id
+}
 
 pub data Citation { id: Text, finding: Finding }
 
@@ -18,12 +25,7 @@ export mutation cite(
   project_id: Text,
 ) -> Text {
   access.writer(tx).check_evaluator()
-  lesson_id = seen.value.lesson_id
-  seen.check_unchanged(CitedClaim {
-    lesson_id,
-    claim: access.lesson(db, lesson_id).statement.claim,
-  })
-
+  lesson_id = unchanged_lesson_id(db, seen)
   _ = access.project(db, project_id)
   if db.citations.find(it => it.entry, (lesson_id, project_id, tx.user_id)) is not none {
     fail calls.invalid("You've already cited that project on this lesson.", field: "project_id")

@@ -86,6 +86,16 @@ pub fn compare(db: State, lesson_id: Str) -> List<Comparison> {
   offered(db).map(((id, saved)) => compare_on(id, saved, supporting, contrary))
 }
 
+pub fn is_clean(db: State, lesson_id: Str, circumstance_id: Str) -> Bool {
+  claim result == is_clean_divider(db, lesson_id, circumstance_id)
+
+  supporting = cited_projects(db, lesson_id, :supports)
+  contrary = cited_projects(db, lesson_id, :contradicts)
+  prove divides(circumstance_id, supporting, contrary)
+    == is_clean_divider(db, lesson_id, circumstance_id)
+  judge(marks(supporting, circumstance_id), marks(contrary, circumstance_id)) is :clean
+}
+
 fn offered(db: State) -> List<(Text, Circumstance)> {
   claim every id: Text {
     result.any(entry => entry.0 == id) == (db.circumstances.row(id)?.is_retired == false)

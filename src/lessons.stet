@@ -5,6 +5,7 @@ import ./access
 import ./account
 import ./dividers { Comparison }
 import ./evidence { Evidence }
+import ./limits { Limit }
 import ./rows { Statement }
 import ./state { State }
 
@@ -24,17 +25,22 @@ pub data LessonPage {
   lesson: Lesson,
   evidence: Evidence,
   comparisons: List<Comparison>,
+  limits: List<Limit>,
   may_change: Bool,
+  may_delete: Bool,
   is_claim_fixed: Bool,
 }
 
 export query one(user: User, db: State, id: Text) -> LessonPage {
   (actor, saved) = (access.reader(user), access.lesson(db, id))
+  may_change = actor.lesson_refusal(saved) is none
   LessonPage {
     lesson: shown(db, id, saved),
     evidence: evidence.on_lesson(db, actor, id),
     comparisons: dividers.compare(db, id),
-    may_change: actor.lesson_refusal(saved) is none,
+    limits: limits.on_lesson(db, id),
+    may_change,
+    may_delete: may_change and is_bare(db, id),
     is_claim_fixed: db.is_cited_by_others(id, saved.author_id),
   }
 }
@@ -66,9 +72,13 @@ export mutation delete(edit db: State, edit tx: Tx, seen: Seen<Lesson>) {
   id = seen.value.id
   saved = access.writer(tx).lesson_to_change(db, id)
   seen.check_unchanged(shown(db, id, saved))
-  if db.citations.count_by(it => it.lesson, id) > 0 {
-    fail calls.invalid("This lesson has evidence, so it can't be deleted.")
+  if not is_bare(db, id) {
+    fail calls.invalid("This lesson has evidence or a limit, so it can't be deleted.")
   }
 
   db.lessons.remove(id)
+}
+
+fn is_bare(db: State, id: Str) -> Bool {
+  db.citations.count_by(it => it.lesson, id) == 0 and db.limits.count_under(id) == 0
 }

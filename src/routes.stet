@@ -6,6 +6,7 @@ import ./account_mail
 import ./circumstances
 import ./citations
 import ./lessons
+import ./limits
 import ./people
 import ./projects
 import ./reset
@@ -24,6 +25,7 @@ pub fn add(edit router: backend.Router) {
   circumstances.add_routes(edit router)
   citations.add_routes(edit router)
   lessons.add_routes(edit router)
+  limits.add_routes(edit router)
   people.add_routes(edit router)
   projects.add_routes(edit router)
   reset.add_routes(edit router)

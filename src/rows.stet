@@ -96,3 +96,16 @@ pub CitationIndexes is store.Indexes<Text, Citation> {
     @entry.add_unique((citation.lesson_id, citation.project_id, citation.citer_id))
   }
 }
+
+// ## Limits
+
+pub type Reason = Text where it.char_count() <= 500, "Keep this to 500 characters."
+
+// Its key is the lesson's id and the circumstance's.
+pub data Limit { editor_id: Text, reason: Reason }
+
+pub data LimitIndexes { circumstance: store.Index<Text> }
+
+pub LimitIndexes is store.Indexes<(Text, Text), Limit> {
+  fn add_keys(edit self, key: (Text, Text), _limit: Limit) { @circumstance.add(key.1) }
+}

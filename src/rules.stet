@@ -3,6 +3,7 @@
 // a row that's being added, and `now` is none for one that's being removed.
 import time
 import server/saved_state { Tx }
+import ./dividers
 import ./roles { Role }
 import ./state { State }
 
@@ -109,4 +110,19 @@ pub fn citations_refer_to_the_book(before: State, after: State) -> Bool {
       before.projects,
       (id, _, now) => now is not none or citations.count_by(it => it.project, id) == 0,
     )
+}
+
+// ## Limits
+
+pub fn limits_are_set_by_editors(before: State, after: State, tx: Tx) -> Bool {
+  after.limits.all_changes(before.limits, (_, _, now) => {
+    has_role(tx, :editor) and is_own(tx, now?.editor_id)
+  })
+}
+
+pub fn new_limits_are_clean(before: State, after: State) -> Bool {
+  after.limits.all_changes(before.limits, (key, _, now) => {
+    (lesson_id, circumstance_id) = key
+    now is none or dividers.is_clean(after, lesson_id, circumstance_id)
+  })
 }

@@ -1,6 +1,8 @@
 // These tests break each rule on purpose. The mutations never do, so nothing else would notice if a
 // rule were weakened or removed.
-import ./rows { Circumstance, Citation, Finding, Lesson, Project, Stance, Statement, Wording }
+import ./rows {
+  Circumstance, Citation, Finding, Lesson, Limit, Project, Stance, Statement, Wording,
+}
 import ./projects { facts_of }
 
 fn circumstance(name: Str) -> Circumstance {
@@ -37,7 +39,8 @@ fn citation(project_id: Str, citer_id: Str, stance: Stance, lesson_id: Str = "fe
 fn sample_book() -> State {
   var book = State {}
   for id in ["rural", "local", "unused"] { book.circumstances.put(id, circumstance(id)) }
-  for id in ["wells", "pumps", "uncited"] { book.projects.put(id, project(id, "ann")) }
+  book.projects.put("wells", project("wells", "ann", "local"))
+  for id in ["pumps", "uncited"] { book.projects.put(id, project(id, "ann")) }
   book.lessons.put("fees", lesson("ann"))
   book.citations.put("for", citation("wells", "ann", :supports))
   book.citations.put("against", citation("pumps", "bo", :contradicts))
@@ -135,4 +138,15 @@ test "a citation's lesson and project are in the book" {
   stray = each(citation("lost", "bo", :supports), citation("wells", "bo", :supports, "lost"))
   expect broken_by("bo", :evaluator, book => book.citations.put("new", stray)) == rule
   expect broken_by("ed", :editor, book => book.projects.remove("wells")) == rule
+}
+
+test "only an editor adds a limit, in their own name, and it has to be a clean divider" {
+  limit = Limit { editor_id: "ed", reason: "" }
+  expect broken_by("ed", :editor, book => book.limits.put(("fees", "local"), limit)) == ""
+  expect broken_by("ed", :evaluator, book => book.limits.put(("fees", "local"), limit))
+    .contains("only an editor")
+  expect broken_by("al", :editor, book => book.limits.put(("fees", "local"), limit))
+    .contains("own name")
+  expect broken_by("ed", :editor, book => book.limits.put(("fees", each("rural", "unused")), limit))
+    .contains("clean divider")
 }

@@ -14,6 +14,7 @@ pub type State {
   pub projects: Table<Text, rows.Project, InMemory, rows.ProjectIndexes> = Table(),
   pub lessons: Table<Text, rows.Lesson> = Table(),
   pub citations: Table<Text, rows.Citation, InMemory, rows.CitationIndexes> = Table(),
+  pub limits: Table<(Text, Text), rows.Limit, InMemory, rows.LimitIndexes> = Table(),
 }
 
 pub State is store.Tables
@@ -38,7 +39,7 @@ pub State is saved_state.Stored {
   // `proved require` has `stet prove` show that no mutation can break that rule.
   fn rules(before: State, after: State, edit tx: saved_state.Tx) {
     // A new table won't compile until it's listed here, as a reminder to give it rules.
-    State { names: _, circumstances: _, projects: _, lessons: _, citations: _ } = after
+    State { names: _, circumstances: _, projects: _, lessons: _, citations: _, limits: _ } = after
 
     tx.guard_rule("only an admin sets someone else's name", rules.names_are_own(before, after, tx))
 
@@ -95,6 +96,18 @@ pub State is saved_state.Stored {
       rules.cited_claims_are_fixed(before, after),
     )
     proved require kept_claims
+
+    kept_limits = tx.keeps_rule(
+      "only an editor adds or lifts a limit, in their own name",
+      rules.limits_are_set_by_editors(before, after, tx),
+    )
+    proved require kept_limits
+
+    kept_clean = tx.keeps_rule(
+      "a limit is a clean divider when it's added",
+      rules.new_limits_are_clean(before, after),
+    )
+    proved require kept_clean
   }
 
   // This does too, and a new release also tests it on the rows that it starts with.
@@ -119,8 +132,12 @@ pub fn State.count_projects_with(self, circumstance_id: Str) -> Int {
   @projects.count_by(it => it.circumstance, circumstance_id)
 }
 
+pub fn State.is_a_limit(self, circumstance_id: Str) -> Bool {
+  @limits.count_by(it => it.circumstance, circumstance_id) > 0
+}
+
 pub fn State.is_in_use(self, circumstance_id: Str) -> Bool {
-  @count_projects_with(circumstance_id) > 0
+  @count_projects_with(circumstance_id) > 0 or @is_a_limit(circumstance_id)
 }
 
 // A mistake in either of the next two would weaken a rule and its mutations alike. So each claims

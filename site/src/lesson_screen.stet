@@ -40,7 +40,7 @@ view LessonScreen(id: Text, edit show: Part = :evidence) at "/lessons/{id}" in S
     }
   </header>
   if not @statement.reasoning.is_blank() { <p class="lede">{@statement.reasoning}</p> }
-  <WhereItHolds page={@page}/>
+  <WhereItHolds page={@page} may_edit={@me.may_edit}/>
   <tabs.Tabs
     id="parts"
     aria-label="Parts of this lesson"
@@ -66,7 +66,7 @@ view AuthorButtons(page: LessonPage) {
   var is_editing = false
 
   <button on.click={@is_editing = true}>"Edit"</button>
-  if page.evidence.supporting.is_empty() and page.evidence.contrary.is_empty() {
+  if page.may_delete {
     <button
       class="ghost"
       on.click={

@@ -1,0 +1,67 @@
+// The limits that editors put on lessons. A limit stays if later evidence goes against it, and is
+// shown as being in doubt until an editor lifts it.
+import calls { Seen }
+import server/backend { Tx }
+import ./access
+import ./account
+import ./circumstances
+import ./citations { CitedClaim }
+import ./dividers
+import ./rows { Reason }
+import ./state { State }
+
+pub data Limit {
+  lesson_id: Text,
+  key circumstance_id: Text,
+  name: Text,
+  reason: Text,
+  editor: Text,
+  is_clean: Bool,
+}
+
+// In alphabetical order.
+pub fn on_lesson(db: State, lesson_id: Str) -> List<Limit> {
+  saved = db.limits.all().under(lesson_id).to_list()
+  saved.map(((key, limit)) => shown(db, lesson_id, key.1, limit)).sorted_by(it => it.name)
+}
+
+fn shown(db: State, lesson_id: Str, circumstance_id: Str, saved: rows.Limit) -> Limit {
+  Limit {
+    lesson_id,
+    circumstance_id,
+    name: circumstances.name_of(db, circumstance_id),
+    reason: saved.reason,
+    editor: account.name_of(db, saved.editor_id),
+    is_clean: dividers.is_clean(db, lesson_id, circumstance_id),
+  }
+}
+
+export mutation add(
+  edit db: State,
+  edit tx: Tx,
+  seen: Seen<CitedClaim>,
+  circumstance_id: Text,
+  reason: Reason,
+) {
+  access.writer(tx).check_editor()
+  lesson_id = citations.unchanged_lesson_id(db, seen)
+  if db.limits.has((lesson_id, circumstance_id)) {
+    fail calls.invalid("That's already a limit of this lesson.")
+  }
+
+  is_offered = db.circumstances.get(circumstance_id)?.is_retired == false
+  if not is_offered or not dividers.is_clean(db, lesson_id, circumstance_id) {
+    fail calls.invalid("That isn't a clean divider now, so it can't be made a limit.")
+  }
+
+  db.limits.insert((lesson_id, circumstance_id), rows.Limit { editor_id: tx.user_id, reason })
+}
+
+export mutation lift(edit db: State, edit tx: Tx, seen: Seen<Limit>) {
+  access.writer(tx).check_editor()
+  Limit { lesson_id, circumstance_id, .. } = seen.value
+  saved = db.limits.get((lesson_id, circumstance_id))
+    else fail calls.not_found("That limit has already been lifted.")
+  seen.check_unchanged(shown(db, lesson_id, circumstance_id, saved))
+  db.limits.remove((lesson_id, circumstance_id))
+}

@@ -1,0 +1,103 @@
+import test_tabs { css }
+import server/scenarios { TestClient, becomes_true, wait }
+import ./citations { sides, withdraw_citation }
+import ./dividers { dividers_shown }
+import ./lessons { delete_lesson }
+import ./main { play }
+import ./sample_book { SampleBook }
+
+with scenarios
+
+pub fn add_limit(editor: TestClient, lesson_id: Str, circumstance_id: Str) {
+  statement = editor.send(Server.lessons.one(lesson_id)).lesson.statement
+  seen = Seen.of(CitedClaim { lesson_id, claim: statement.claim })
+  editor.send(Server.limits.add(seen, circumstance_id, ""))
+}
+
+pub fn lift_first_limit(editor: TestClient, lesson_id: Str) {
+  editor.send(Server.limits.lift(Seen.of(editor.send(Server.lessons.one(lesson_id)).limits[0])))
+}
+
+test "only an editor adds or lifts a limit, and only a clean divider can be one" {
+  play(() => {
+    book = SampleBook()
+    (fees, local) = (book.lesson("User fees"), book.circumstance("Locally run"))
+    expect add_limit(book.amara, fees, local) fails e and e.kind is :forbidden
+    for name in ["Local spare", "Built in", "Private", "Upkeep"] {
+      expect add_limit(book.edith, fees, book.circumstance(name)) fails e
+        and e.message.contains("isn't a clean divider")
+    }
+
+    // Both projects that support this one were locally run, but none contradicts it.
+    expect add_limit(book.edith, book.lesson("Training"), local) fails e
+      and e.message.contains("isn't a clean divider")
+
+    without_limit = sides(book.amara, fees)
+    add_limit(book.edith, fees, local)
+    expect sides(book.amara, fees) == without_limit
+    expect add_limit(book.edith, fees, local) fails e and e.message.contains("already a limit")
+    expect lift_first_limit(book.amara, fees) fails e and e.kind is :forbidden
+    expect book.edith.send(Server.circumstances.set_retired(local, true)) fails e
+      and e.message.contains("as a limit")
+  })
+}
+
+test "a limit is in doubt once its evidence is withdrawn, and keeps its lesson from being deleted" {
+  play(() => {
+    book = SampleBook()
+    fees = book.lesson("User fees")
+    add_limit(book.edith, fees, book.circumstance("Locally run"))
+    found = book.amara.send(Server.lessons.one(fees)).evidence
+    for case in found.contrary { withdraw_citation(book.bruno, case.testimonies[0].citation) }
+    expect not book.amara.send(Server.lessons.one(fees)).limits[0].is_clean
+
+    for case in found.supporting { withdraw_citation(book.amara, case.testimonies[0].citation) }
+    expect delete_lesson(book.amara, fees) fails e and e.message.contains("limit")
+    lift_first_limit(book.edith, fees)
+    delete_lesson(book.amara, fees)
+  })
+}
+
+test "an editor adds a limit, sees new evidence put it in doubt, and lifts it" with test_tabs {
+  play(() => {
+    book = SampleBook()
+    fees = book.lesson("User fees")
+    (tab, authors) =
+      (book.edith.open_tab("/lessons/{fees}"), book.amara.open_tab("/lessons/{fees}"))
+    expect authors.count(css(".sign button")) == 0
+    tab.click("Make Locally run a limit")
+    tab.type("Why would it matter? (optional)", "The money stays near the pump.")
+    tab.click("Add the limit")
+    expect tab.texts(css(".limit h3")) == ["Locally run"] and dividers_shown(tab).is_empty()
+    expect tab.is_visible("The money stays near the pump.") and tab.is_visible("Added by Edith")
+    expect not tab.is_visible("Limit in doubt")
+
+    book.contradict(fees, "Turkana")
+    expect becomes_true(
+      15s,
+      () => tab.is_visible("Limit in doubt") and authors.is_visible("Limit in doubt"),
+    )
+    expect tab.is_visible("Turkana Mini-grids had it, yet contradicts the lesson.")
+    expect authors.count(css(".sign button")) == 0
+    tab.reload()
+    tab.click("Lift the limit Locally run")
+    tab.click("Lift it")
+    expect tab.count(css(".limit")) == 0
+  })
+}
+
+test "a limit is refused if contrary evidence overtakes it on the way to the server"
+    with test_tabs {
+  play(() => {
+    book = SampleBook()
+    fees = book.lesson("User fees")
+    tab = book.edith.open_tab("/lessons/{fees}")
+    tab.click("Make Locally run a limit")
+    tab.set_network(:late_request(5s))
+    tab.click("Add the limit")
+    book.contradict(fees, "Turkana")
+    expect becomes_true(20s, () => tab.has_text(css("body"), "isn't a clean divider now"))
+    wait(1m)
+    expect book.edith.send(Server.lessons.one(fees)).limits.is_empty()
+  })
+}
