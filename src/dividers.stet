@@ -91,9 +91,7 @@ pub fn is_clean(db: State, lesson_id: Str, circumstance_id: Str) -> Bool {
 
   supporting = cited_projects(db, lesson_id, :supports)
   contrary = cited_projects(db, lesson_id, :contradicts)
-  prove divides(circumstance_id, supporting, contrary)
-    == is_clean_divider(db, lesson_id, circumstance_id)
-  judge(marks(supporting, circumstance_id), marks(contrary, circumstance_id)) is :clean
+  judge(circumstance_id, supporting, contrary) is :clean
 }
 
 fn offered(db: State) -> List<(Text, Circumstance)> {
@@ -150,17 +148,13 @@ fn compare_on(
   supporting: [Project],
   contrary: [Project],
 ) -> Comparison {
-  claim result.circumstance_id == id
-  claim (result.verdict is :clean) == divides(id, supporting, contrary)
-
-  (marks_for, marks_against) = (marks(supporting, id), marks(contrary, id))
   unchecked = contrary.filter(project => project.saved_at < circumstance.offered_since)
   Comparison {
     circumstance_id: id,
     name: circumstance.wording.name,
-    verdict: judge(marks_for, marks_against),
-    supporting: marks_for,
-    contrary: marks_against,
+    verdict: judge(id, supporting, contrary),
+    supporting: marks(supporting, id),
+    contrary: marks(contrary, id),
     unchecked: unchecked.map(project => Text(project.facts.name)),
   }
 }
@@ -172,13 +166,15 @@ fn marks(projects: [Project], circumstance_id: Str) -> List<Mark> {
   })
 }
 
-fn judge(supporting: [Mark], contrary: [Mark]) -> Verdict {
+fn judge(id: Str, supporting: [Project], contrary: [Project]) -> Verdict {
+  claim (result is :clean) == divides(id, supporting, contrary)
+
   if supporting.is_empty() or contrary.is_empty() { return :mixed }
-  if supporting.all(it => it.has_it) and not contrary.any(it => it.has_it) { return :clean }
-  if contrary.all(it => it.has_it) and not supporting.any(it => it.has_it) { return :warning }
+  if supporting.all(it => it.has(id)) and not contrary.any(it => it.has(id)) { return :clean }
+  if contrary.all(it => it.has(id)) and not supporting.any(it => it.has(id)) { return :warning }
 
   // With very few projects almost anything is one away, so the rest of that side has to agree.
-  match (supporting.count(it => not it.has_it), contrary.count(it => it.has_it)) {
+  match (supporting.count(it => not it.has(id)), contrary.count(it => it.has(id))) {
     (1, 0) if supporting.size >= 3 => :near
     (0, 1) if contrary.size >= 2 => :near
     else => :mixed

@@ -2,16 +2,20 @@ import test_tabs { BrowserTab, css }
 import server/scenarios { becomes_true, wait }
 import ./circumstances { add_circumstance }
 import ./main { play }
-import ./projects { set_circumstances }
+import ./projects { facts_of, set_circumstances }
 import ./sample_book { SampleBook }
 
 // Each letter is a project, and is "y" if it has the circumstance.
 fn verdict_of(supporting: Str, contrary: Str) -> Verdict {
-  judge(marks_of(supporting), marks_of(contrary))
+  judge("y", projects_of(supporting), projects_of(contrary))
 }
 
-fn marks_of(letters: Str) -> List<Mark> {
-  letters.bytes.map(letter => Mark { project_name: "", has_it: letter == 'y' })
+fn projects_of(letters: Str) -> List<Project> {
+  letters.bytes.map(letter => Project {
+    recorder_id: "ann",
+    facts: facts_of("Wells", ["{Char(letter)}"]),
+    saved_at: Moment.epoch(),
+  })
 }
 
 test "a clean divider needs a project on each side, and no exception" {
