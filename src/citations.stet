@@ -2,6 +2,7 @@
 import calls { Edit, Seen }
 import server/backend { Tx }
 import ./access
+import ./history
 import ./rows { Finding }
 import ./state { State }
 
@@ -26,20 +27,24 @@ export mutation cite(
 ) -> Text {
   access.writer(tx).check_evaluator()
   lesson_id = unchanged_lesson_id(db, seen)
-  _ = access.project(db, project_id)
+  project = access.project(db, project_id)
   if db.citations.find(it => it.entry, (lesson_id, project_id, tx.user_id)) is not none {
     fail calls.invalid("You've already cited that project on this lesson.", field: "project_id")
   }
 
   id = tx.new_id()
   db.citations.insert(id, rows.Citation { lesson_id, project_id, citer_id: tx.user_id, finding })
+  history.add(edit db, edit tx, lesson_id, :cited(project.facts.name, finding.stance))
   id
 }
 
 export mutation revise(edit db: State, edit tx: Tx, id: Text, change: Edit<Finding>) -> Finding {
   saved = access.writer(tx).citation_to_change(db, id)
   finding = change.over(saved.finding)
+  if finding == saved.finding { return finding }
   db.citations.put(id, rows.Citation { ..saved, finding })
+  project = access.project(db, saved.project_id)
+  history.add(edit db, edit tx, saved.lesson_id, :revised(project.facts.name, saved.finding))
   finding
 }
 
@@ -48,4 +53,6 @@ export mutation withdraw(edit db: State, edit tx: Tx, seen: Seen<Citation>) {
   saved = access.writer(tx).citation_to_change(db, id)
   seen.check_unchanged(Citation { id, finding: saved.finding })
   db.citations.remove(id)
+  project = access.project(db, saved.project_id)
+  history.add(edit db, edit tx, saved.lesson_id, :withdrew(project.facts.name, saved.finding))
 }

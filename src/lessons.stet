@@ -5,6 +5,7 @@ import ./access
 import ./account
 import ./dividers { Comparison }
 import ./evidence { Evidence }
+import ./history { Event }
 import ./limits { Limit }
 import ./rows { Statement }
 import ./state { State }
@@ -26,6 +27,7 @@ pub data LessonPage {
   evidence: Evidence,
   comparisons: List<Comparison>,
   limits: List<Limit>,
+  history: List<Event>,
   may_change: Bool,
   may_delete: Bool,
   is_claim_fixed: Bool,
@@ -39,6 +41,7 @@ export query one(user: User, db: State, id: Text) -> LessonPage {
     evidence: evidence.on_lesson(db, actor, id),
     comparisons: dividers.compare(db, id),
     limits: limits.on_lesson(db, id),
+    history: history.of_lesson(db, id),
     may_change,
     may_delete: may_change and is_bare(db, id),
     is_claim_fixed: db.is_cited_by_others(id, saved.author_id),
@@ -49,6 +52,7 @@ export mutation write(edit db: State, edit tx: Tx, statement: Statement) -> Text
   access.writer(tx).check_evaluator()
   id = tx.new_id()
   db.lessons.insert(id, rows.Lesson { author_id: tx.user_id, statement, written_at: tx.now })
+  history.add(edit db, edit tx, id, :wrote)
   id
 }
 
@@ -60,8 +64,12 @@ export mutation revise(
 ) -> Statement {
   saved = access.writer(tx).lesson_to_change(db, id)
   statement = change.over(saved.statement)
-  if statement.claim != saved.statement.claim and db.is_cited_by_others(id, saved.author_id) {
-    fail calls.invalid("Others have cited evidence on this claim, so it can't be reworded.")
+  if statement.claim != saved.statement.claim {
+    if db.is_cited_by_others(id, saved.author_id) {
+      fail calls.invalid("Others have cited evidence on this claim, so it can't be reworded.")
+    }
+
+    history.add(edit db, edit tx, id, :reworded(saved.statement.claim))
   }
 
   db.lessons.put(id, rows.Lesson { ..saved, statement })
@@ -77,6 +85,7 @@ export mutation delete(edit db: State, edit tx: Tx, seen: Seen<Lesson>) {
   }
 
   db.lessons.remove(id)
+  history.remove(edit db, id)
 }
 
 fn is_bare(db: State, id: Str) -> Bool {

@@ -7,6 +7,7 @@ import ./account
 import ./circumstances
 import ./citations { CitedClaim }
 import ./dividers
+import ./history
 import ./rows { Reason }
 import ./state { State }
 
@@ -55,13 +56,16 @@ export mutation add(
   }
 
   db.limits.insert((lesson_id, circumstance_id), rows.Limit { editor_id: tx.user_id, reason })
+  name = circumstances.name_of(db, circumstance_id)
+  history.add(edit db, edit tx, lesson_id, :limited(name))
 }
 
 export mutation lift(edit db: State, edit tx: Tx, seen: Seen<Limit>) {
   access.writer(tx).check_editor()
-  Limit { lesson_id, circumstance_id, .. } = seen.value
+  Limit { lesson_id, circumstance_id, name, .. } = seen.value
   saved = db.limits.get((lesson_id, circumstance_id))
     else fail calls.not_found("That limit has already been lifted.")
   seen.check_unchanged(shown(db, lesson_id, circumstance_id, saved))
   db.limits.remove((lesson_id, circumstance_id))
+  history.add(edit db, edit tx, lesson_id, :lifted(name))
 }

@@ -8,8 +8,9 @@ import ../share/sectors { Sector }
 import ./access
 import ./account
 import ./circumstances
+import ./history
 import ./lists { distinct }
-import ./rows { Facts, Finding }
+import ./rows { Deed, Facts, Finding }
 import ./state { State }
 
 // A project as it's shown in a list. `circumstances` has their names.
@@ -88,7 +89,25 @@ export mutation correct(edit db: State, edit tx: Tx, id: Text, change: Edit<Fact
   facts = tidied(change.over(saved.facts))
   check_facts(db, id, facts, tx.now)
   db.projects.put(id, rows.Project { ..saved, facts, saved_at: tx.now })
+  if facts != saved.facts { add_to_histories(edit db, edit tx, id, saved.facts, facts) }
   facts
+}
+
+// A correction can make or break a divider, so each lesson that cites the project records it.
+fn add_to_histories(edit db: State, edit tx: Tx, id: Str, was: Facts, now: Facts) {
+  gained = now.circumstance_ids.filter(it => not was.circumstance_ids.has(it))
+  lost = was.circumstance_ids.filter(it => not now.circumstance_ids.has(it))
+  deed =
+    Deed.corrected(now.name, circumstances.names_of(db, gained), circumstances.names_of(db, lost))
+  lesson_ids = db.citations.all_with_key(it => it.project, id).values().map(it => it.lesson_id)
+  for lesson_id in distinct(lesson_ids) {
+    invariant every key: (Text, Text) {
+      db.history.row(key) == (old db).history.row(key)
+        or ((old db).history.row(key) is none and db.history.row(key)?.actor_id == tx.user_id)
+    }
+
+    history.add(edit db, edit tx, lesson_id, deed)
+  }
 }
 
 export mutation delete(edit db: State, edit tx: Tx, seen: Seen<Project>) {

@@ -109,3 +109,19 @@ pub data LimitIndexes { circumstance: store.Index<Text> }
 pub LimitIndexes is store.Indexes<(Text, Text), Limit> {
   fn add_keys(edit self, key: (Text, Text), _limit: Limit) { @circumstance.add(key.1) }
 }
+
+// ## History
+
+// A deed has names and not ids, so that it still makes sense when what it names has gone.
+pub type Deed =
+  | wrote
+  | reworded(was: Text)
+  | cited(project: Text, stance: Stance)
+  | revised(project: Text, was: Finding)
+  | withdrew(project: Text, was: Finding)
+  | corrected(project: Text, gained: List<Text>, lost: List<Text>)
+  | limited(circumstance: Text)
+  | lifted(circumstance: Text)
+
+// Its key is the lesson's id and its own.
+pub data Event { actor_id: Text, at: Moment, deed: Deed }

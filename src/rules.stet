@@ -126,3 +126,12 @@ pub fn new_limits_are_clean(before: State, after: State) -> Bool {
     now is none or dividers.is_clean(after, lesson_id, circumstance_id)
   })
 }
+
+// ## History
+
+pub fn history_only_grows(before: State, after: State, tx: Tx) -> Bool {
+  after.history.all_changes(before.history, (key, was, now) => {
+    (lesson_id, _) = key
+    if was is none { is_own(tx, now?.actor_id) } else { not after.lessons.has(lesson_id) }
+  })
+}

@@ -1,7 +1,7 @@
 // These tests break each rule on purpose. The mutations never do, so nothing else would notice if a
 // rule were weakened or removed.
 import ./rows {
-  Circumstance, Citation, Finding, Lesson, Limit, Project, Stance, Statement, Wording,
+  Circumstance, Citation, Event, Finding, Lesson, Limit, Project, Stance, Statement, Wording,
 }
 import ./projects { facts_of }
 
@@ -34,6 +34,8 @@ fn citation(project_id: Str, citer_id: Str, stance: Stance, lesson_id: Str = "fe
   Citation { lesson_id, project_id, citer_id, finding: Finding { stance, note: "It did." } }
 }
 
+fn event(actor_id: Str) -> Event { Event { actor_id, at: Moment.epoch(), deed: :wrote } }
+
 // Ann recorded the projects and wrote the lesson. She cites the wells for it, and Bo cites the
 // pumps against it.
 fn sample_book() -> State {
@@ -44,6 +46,7 @@ fn sample_book() -> State {
   book.lessons.put("fees", lesson("ann"))
   book.citations.put("for", citation("wells", "ann", :supports))
   book.citations.put("against", citation("pumps", "bo", :contradicts))
+  book.history.put(("fees", "1"), event("ann"))
   book
 }
 
@@ -149,4 +152,12 @@ test "only an editor adds a limit, in their own name, and it has to be a clean d
     .contains("own name")
   expect broken_by("ed", :editor, book => book.limits.put(("fees", each("rural", "unused")), limit))
     .contains("clean divider")
+}
+
+test "a lesson's history is only added to, in one's own name" {
+  rule = "a lesson's history is only added to, in one's own name"
+  expect broken_by("ed", :admin, book => book.history.put(("fees", "2"), event("ed"))) == ""
+  expect broken_by("ed", :admin, book => book.history.put(("fees", "2"), event("bo"))) == rule
+  expect broken_by("ed", :admin, book => book.history.put(("fees", "1"), event("ed"))) == rule
+  expect broken_by("ann", :admin, book => book.history.remove(("fees", "1"))) == rule
 }

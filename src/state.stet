@@ -15,6 +15,7 @@ pub type State {
   pub lessons: Table<Text, rows.Lesson> = Table(),
   pub citations: Table<Text, rows.Citation, InMemory, rows.CitationIndexes> = Table(),
   pub limits: Table<(Text, Text), rows.Limit, InMemory, rows.LimitIndexes> = Table(),
+  pub history: Table<(Text, Text), rows.Event> = Table(),
 }
 
 pub State is store.Tables
@@ -39,7 +40,15 @@ pub State is saved_state.Stored {
   // `proved require` has `stet prove` show that no mutation can break that rule.
   fn rules(before: State, after: State, edit tx: saved_state.Tx) {
     // A new table won't compile until it's listed here, as a reminder to give it rules.
-    State { names: _, circumstances: _, projects: _, lessons: _, citations: _, limits: _ } = after
+    State {
+      names: _,
+      circumstances: _,
+      projects: _,
+      lessons: _,
+      citations: _,
+      limits: _,
+      history: _,
+    } = after
 
     tx.guard_rule("only an admin sets someone else's name", rules.names_are_own(before, after, tx))
 
@@ -108,6 +117,12 @@ pub State is saved_state.Stored {
       rules.new_limits_are_clean(before, after),
     )
     proved require kept_clean
+
+    kept_history = tx.keeps_rule(
+      "a lesson's history is only added to, in one's own name",
+      rules.history_only_grows(before, after, tx),
+    )
+    proved require kept_history
   }
 
   // This does too, and a new release also tests it on the rows that it starts with.

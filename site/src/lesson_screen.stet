@@ -9,6 +9,7 @@ import ./citation_forms { CiteDialog }
 import ./comparison_table { ComparisonTable }
 import ./controls { confirm_deletion }
 import ./evidence_sides { EvidenceSides }
+import ./history_list { HistoryList }
 import ./layout { Shell }
 import ./lesson_forms { EditLessonDialog }
 import ./where_it_holds { WhereItHolds }
@@ -16,6 +17,7 @@ import ./where_it_holds { WhereItHolds }
 table Part   | label: Str {
   evidence   | "Evidence"
   comparison | "Side by side"
+  history    | "History"
 }
 
 view LessonScreen(id: Text, edit show: Part = :evidence) at "/lessons/{id}" in Shell {
@@ -54,6 +56,7 @@ view LessonScreen(id: Text, edit show: Part = :evidence) at "/lessons/{id}" in S
     match @show {
       :evidence => <EvidenceSides found={@page.evidence} marked={@dividing}/>
       :comparison => <ComparisonTable comparisons={@page.comparisons}/>
+      :history => <HistoryList events={@page.history}/>
     }
   </tabs.Panel>
   if @is_citing {

@@ -1,0 +1,45 @@
+// A lesson's history.
+import widgets/relative_time { RelativeTime }
+import ../../src/history { Event }
+import ../../src/rows { Deed, Finding, Stance }
+
+pub view HistoryList(events: [Event]) {
+  <ol class="list history">
+    for entry in events {
+      <li>
+        <div><b>{entry.actor}</b>" "<DeedText deed={entry.deed}/></div>
+        <RelativeTime class="muted" at={entry.at} is_past={true}/>
+      </li>
+    }
+  </ol>
+}
+
+view DeedText(deed: Deed) {
+  match deed {
+    :wrote => "wrote the lesson."
+    :reworded(was) => "reworded the claim, which was “{was}”."
+    :cited(project, stance) => "cited {project} as {side_name(stance)}."
+    :revised(project, was) => {
+      "revised their citation of {project}. " <Earlier finding={was}/>
+    }
+    :withdrew(project, was) => {
+      "withdrew their citation of {project}. " <Earlier finding={was}/>
+    }
+    :corrected(project, gained, lost) => {
+      "corrected {project}."
+      if not gained.is_empty() { <small>" Ticked: {gained.join(", ")}."</small> }
+      if not lost.is_empty() { <small>" Unticked: {lost.join(", ")}."</small> }
+    }
+    :limited(name) => "added the limit “{name}”."
+    :lifted(name) => "lifted the limit “{name}”."
+  }
+}
+
+view Earlier(finding: Finding) {
+  <small>"It was {side_name(finding.stance)}: “{finding.note}”"</small>
+}
+
+table side_name(stance: Stance) -> Str {
+  :supports    => "supporting"
+  :contradicts => "contrary"
+}

@@ -1,0 +1,42 @@
+import test_tabs { css }
+import server/scenarios
+import ./circumstances { add_circumstance }
+import ./citations { change_stance, cite_project, withdraw_citation }
+import ./lessons { reword_lesson, write_lesson }
+import ./limits { add_limit, lift_first_limit }
+import ./main { play }
+import ./people { invited }
+import ./projects { record_project, set_circumstances }
+
+test "a lesson's history has all that changed its claim, evidence or limits"
+    with scenarios, test_tabs {
+  play(() => {
+    ((ann, _), (ed, _)) = (invited("Ann", :evaluator), invited("Ed", :editor))
+    (rural, urban) = (add_circumstance(ed, "Rural"), add_circumstance(ed, "Urban"))
+    (wells, pumps) = (record_project(ann, "Wells", [urban]), record_project(ann, "Pumps"))
+    (fees, _) = (write_lesson(ann, "Fees halp"), write_lesson(ann, "Another"))
+    for _ in 0..2 { reword_lesson(ann, fees, "Fees help") }
+    change_stance(ann, cite_project(ann, fees, wells, :contradicts), :supports)
+    _ = cite_project(ed, fees, wells, :supports)
+    against = cite_project(ed, fees, pumps, :contradicts, "They broke.")
+    for _ in 0..2 { set_circumstances(ed, wells, [rural]) }
+    add_limit(ed, fees, rural)
+    lift_first_limit(ed, fees)
+    withdraw_citation(ed, against)
+
+    tab = ann.open_tab("/lessons/{fees}")
+    tab.click("History")
+    expect tab.texts(css(".history li > div")) == [
+      "Ed withdrew their citation of Pumps. It was contrary: “They broke.”",
+      "Ed lifted the limit “Rural”.",
+      "Ed added the limit “Rural”.",
+      "Ed corrected Wells. Ticked: Rural. Unticked: Urban.",
+      "Ed cited Pumps as contrary.",
+      "Ed cited Wells as supporting.",
+      "Ann revised their citation of Wells. It was contrary: “See the report.”",
+      "Ann cited Wells as contrary.",
+      "Ann reworded the claim, which was “Fees halp”.",
+      "Ann wrote the lesson.",
+    ]
+  })
+}
