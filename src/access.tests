@@ -18,6 +18,7 @@ test "each route keeps users apart" with scenarios {
   access_test.run(play, set_up_users, [
     :shared("/_calls/account/join"),
     :shared("/_calls/reset/*"),
+    :shared("/_calls/book/contents"),
     :shared("/_calls/circumstances/*"),
     :shared("/_calls/citations/cite"),
     :shared("/_calls/lessons/*"),
@@ -46,7 +47,7 @@ test "only an admin can tell what a member's email address is" with scenarios {
 const not_for_planners = """
   /_calls/circumstances/* /_calls/citations/* /_calls/lessons/* /_calls/limits/* /_calls/projects/*
   except /_calls/circumstances/list /_calls/circumstances/usage
-  /_calls/projects/list /_calls/projects/one /_calls/lessons/list /_calls/lessons/one
+  /_calls/projects/list /_calls/projects/one /_calls/lessons/one
   """
 
 // This is called for each of two users, on one server. If the test can't make an export work, it

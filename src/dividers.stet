@@ -116,7 +116,7 @@ fn cited_projects(db: State, lesson_id: Str, stance: Stance) -> List<Project> {
   ids.map(id => db.projects.get(id) else panic("a cited project isn't deleted"))
 }
 
-fn cited_ids(db: State, lesson_id: Str, stance: Stance) -> List<Text> {
+pub fn cited_ids(db: State, lesson_id: Str, stance: Stance) -> List<Text> {
   claim every id: Text { result.has(id) == is_cited(db, lesson_id, stance, id) }
 
   citations = db.citations.all_with_key(it => it.lesson, lesson_id).to_list()

@@ -17,11 +17,6 @@ pub fn shown(db: State, id: Str, saved: rows.Lesson) -> Lesson {
   Lesson { id, statement: saved.statement, author, written_at: saved.written_at }
 }
 
-// The newest come first.
-export query list(_user: User, db: State) -> List<Lesson> {
-  db.lessons.all().reversed().map(row => shown(db, row.key(), row.value()))
-}
-
 pub data LessonPage {
   lesson: Lesson,
   evidence: Evidence,

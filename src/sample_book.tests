@@ -1,6 +1,7 @@
 // A small book of invented projects, for scenes and screenshots.
 import server/scenarios { TestClient }
 import ../share/sectors { Sector }
+import ./book
 import ./citations { cite_project }
 import ./people { invited }
 import ./rows { Facts, Statement }
@@ -12,17 +13,17 @@ import ./lessons
 pub data SampleBook { amara: TestClient, bruno: TestClient, edith: TestClient }
 
 pub fn SampleBook.new() -> SampleBook {
-  book = SampleBook {
+  sample = SampleBook {
     amara: invited("Amara", :evaluator).0,
     bruno: invited("Bruno", :evaluator).0,
     edith: invited("Edith", :editor).0,
   }
 
-  book.edith.send(Server.circumstances.add_suggested())
-  book.record_projects()
-  book.write_about_fees()
-  book.write_other_lessons()
-  book
+  sample.edith.send(Server.circumstances.add_suggested())
+  sample.record_projects()
+  sample.write_about_fees()
+  sample.write_other_lessons()
+  sample
 }
 
 // Each of these three finds an id by the start of a name or a claim.
@@ -38,8 +39,9 @@ pub fn SampleBook.project(self, start: Str) -> Text {
 }
 
 pub fn SampleBook.lesson(self, start: Str) -> Text {
-  list = @amara.send(Server.lessons.list())
-  list.first_where(it => it.statement.claim.starts_with(start))?.id else panic("not written")
+  list = @amara.send(Server.book.contents())
+  list.first_where(it => it.lesson.statement.claim.starts_with(start))?.lesson.id
+    else panic("not written")
 }
 
 fn SampleBook.record_projects(self) {

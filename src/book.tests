@@ -1,0 +1,61 @@
+import test_tabs { css }
+import server/scenarios
+import ./account { joined }
+import ./citations { cite_project }
+import ./limits { add_limit }
+import ./main { play }
+import ./sample_book { SampleBook }
+
+with scenarios, test_tabs
+
+test "an empty book says how it gets filled" {
+  play(() => {
+    tab = joined("pat").open_tab("/")
+    expect tab.is_visible("The book is empty") and not tab.is_visible("Write a lesson")
+  })
+}
+
+test "each lesson's balance counts projects, and not citations" {
+  play(() => {
+    book = SampleBook()
+    _ = cite_project(book.edith, book.lesson("User fees"), book.project("Kaski"), :supports)
+    tab = book.edith.open_tab("/")
+    expect tab.texts(css(".balance .supports")) == ["0 for", "2 for", "2 for", "3 for"]
+    expect tab.texts(css(".balance .contradicts"))
+      == ["0 against", "0 against", "1 against", "2 against"]
+    expect tab.attribute(css("article:nth-of-type(3) .supports i"), "style") == "width: 66%;"
+    expect tab.attribute(css("article:nth-of-type(3) .contradicts i"), "style") == "width: 33%;"
+    expect tab.texts(css("article .badge"))
+      == ["No evidence yet", "No exceptions yet", "No clean divider", "Clean divider: Locally run"]
+  })
+}
+
+test "a lesson waits for an editor until it's limited, and again when the limit is in doubt" {
+  play(() => {
+    book = SampleBook()
+    (tab, fees) = (book.edith.open_tab("/"), book.lesson("User fees"))
+    tab.click("For an editor (1)")
+    expect tab.texts(css("h2")) == ["User fees improve upkeep"]
+
+    add_limit(book.edith, fees, book.circumstance("Locally run"))
+    tab.reload()
+    expect tab.texts(css("[role=tab]"))
+      == ["All (4)", "With exceptions (2)", "Limited (1)", "For an editor (0)"]
+    expect tab.is_visible("No lesson matches.")
+
+    book.contradict(fees, "Turkana")
+    tab.reload()
+    expect tab.texts(css("article .badge")) == ["Limit in doubt: Locally run"]
+  })
+}
+
+test "lessons are found by their words and by their sector" {
+  play(() => {
+    tab = SampleBook().edith.open_tab("/")
+    tab.type("Search", "REPAIRS upkeep")
+    expect tab.texts(css("h2")) == ["User fees improve upkeep"]
+    tab.type("Search", "")
+    tab.type("In sector", "energy")
+    expect tab.texts(css("h2")) == ["Training local mechanics shortens breakdowns"]
+  })
+}
