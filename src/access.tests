@@ -23,6 +23,7 @@ test "each route keeps users apart" with scenarios {
     :shared("/_calls/citations/cite"),
     :shared("/_calls/lessons/*"),
     :shared("/_calls/limits/*"),
+    :shared("/_calls/planning/briefing"),
     :shared("/_calls/projects/*"),
   ])
 }

@@ -9,6 +9,7 @@ import ./citations
 import ./lessons
 import ./limits
 import ./people
+import ./planning
 import ./projects
 import ./reset
 import ./state { database }
@@ -29,6 +30,7 @@ pub fn add(edit router: backend.Router) {
   lessons.add_routes(edit router)
   limits.add_routes(edit router)
   people.add_routes(edit router)
+  planning.add_routes(edit router)
   projects.add_routes(edit router)
   reset.add_routes(edit router)
   backend.add_sign_out(edit router, database)

@@ -8,6 +8,7 @@ import ./layout { Layout }
 import ./lesson_forms
 import ./lesson_screen
 import ./people_screen
+import ./plan_screen
 import ./project_forms
 import ./project_screen
 import ./projects_screen

@@ -63,6 +63,9 @@ view Navigation(me: Me) {
     <a href="/" aria-current={if @section == "lessons" { "page" }}>
       <Icon name={icons.book_open}/>"Lessons"
     </a>
+    <a href="/plan" aria-current={if @section == "plan" { "page" }}>
+      <Icon name={icons.compass}/>"Plan"
+    </a>
     <a href="/projects" aria-current={if @section == "projects" { "page" }}>
       <Icon name={icons.landmark}/>"Projects"
     </a>

@@ -2,8 +2,9 @@
 import ../../share/themes { Theme }
 import ../../src/circumstances { Circumstance }
 
-// Lays out the circumstances under their headings. `box` draws each one's checkbox.
-pub view TickList(choices: [Circumstance], box: view(Circumstance)) {
+// Lays out the circumstances under their headings. `box` draws each one's checkbox. A brief list
+// has their meanings in tooltips.
+pub view TickList(choices: [Circumstance], is_brief: Bool = false, box: view(Circumstance)) {
   <div class="themes">
     for theme in Theme.all {
       in_theme = choices.filter(it => it.wording.theme == theme)
@@ -12,8 +13,10 @@ pub view TickList(choices: [Circumstance], box: view(Circumstance)) {
         <p class="eyebrow">{theme.label}</p>
         for choice in in_theme {
           <div class="choice">
-            <label>box(choice) {choice.wording.name}</label>
-            <small class="muted">{choice.wording.meaning}</small>
+            <label data-tip={if is_brief { Text(choice.wording.meaning) }}>
+              box(choice) {choice.wording.name}
+            </label>
+            if not is_brief { <small class="muted">{choice.wording.meaning}</small> }
           </div>
         }
       </div>

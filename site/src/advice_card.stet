@@ -1,0 +1,66 @@
+// One lesson, with the evidence that matches a plan.
+import ../../src/evidence { Case }
+import ../../src/planning { Advice }
+import ../../src/rows { Stance }
+import ./ticks { Tags }
+
+pub view AdviceCard(advice: Advice, ticked: [Text]) {
+  <article class="card">
+    <h2><a href="/lessons/{advice.lesson.id}">{advice.lesson.statement.claim}</a></h2>
+    <FitNotice advice={advice} ticked={ticked}/>
+    <div class="sides">
+      <Matches stance={:supports} verb="Held" cases={advice.matching.supporting} ticked={ticked}/>
+      <Matches
+        stance={:contradicts}
+        verb="Failed"
+        cases={advice.matching.contrary}
+        ticked={ticked}
+      />
+    </div>
+    if advice.other_supporting + advice.other_contrary > 0 {
+      <small class="muted others">
+        "In projects less like yours, it held in {advice.other_supporting} and failed in {advice.other_contrary}."
+      </small>
+    }
+  </article>
+}
+
+view FitNotice(advice: Advice, ticked: [Text]) {
+  names = advice.limits.map(it => it.name)
+  doubted = advice.limits.filter(it => not it.is_clean).map(it => it.name)
+
+  match advice.fit {
+    :within => <p class="alert success">
+      "Your plan is within this lesson's limits: {names.join(", ")}."
+    </p>
+    :outside => {
+      missing = names.filter(name => not ticked.has(name))
+      <p class="alert warning">
+        "Your plan is outside this lesson's limits. It lacks: {missing.join(", ")}."
+      </p>
+    }
+    :unlimited => {}
+  }
+  if not doubted.is_empty() {
+    <p class="alert">"The evidence has changed, and puts in doubt: {doubted.join(", ")}."</p>
+  }
+}
+
+view Matches(stance: Stance, verb: Str, cases: [Case], ticked: [Text]) {
+  <div class="matches {stance.name}">
+    <h3>"{verb} in {cases.size.with_noun("project", "projects")} like yours"</h3>
+    for case in cases key case.project.id {
+      project = case.project
+      <div class="case">
+        <p>
+          <a href="/projects/{project.id}">{project.name}</a>
+          <small class="muted">" {project.country}, {project.finished_in}"</small>
+        </p>
+        for testimony in case.testimonies key testimony.citation.id {
+          <p class="note">{testimony.citation.finding.note}</p>
+        }
+        <Tags names={project.circumstances} marked={ticked}/>
+      </div>
+    }
+  </div>
+}

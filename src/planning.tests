@@ -1,0 +1,85 @@
+import test_tabs { BrowserTab, css }
+import server/scenarios
+import ./account { joined }
+import ./limits { add_limit }
+import ./main { play }
+import ./sample_book { SampleBook }
+
+test "half of the ticks isn't most of them, and no ticks match nothing" {
+  expect is_alike(1, 1, :most) and is_alike(2, 3, :most) and is_alike(3, 4, :most)
+  expect not is_alike(1, 2, :most) and not is_alike(2, 4, :most)
+  expect not is_alike(0, each(0, 1), each(Likeness.all))
+}
+
+// Returns the projects where the lesson at this position held, and those where it failed.
+fn shown_under(tab: BrowserTab, position: Int) -> (Text, Text) {
+  card: Text = "article:nth-of-type({position})"
+  (
+    tab.texts(css("{card} .supports a")).join(", "),
+    tab.texts(css("{card} .contradicts a")).join(", "),
+  )
+}
+
+test "a planner sees the projects that have all, most or any of their ticks"
+    with scenarios, test_tabs {
+  play(() => {
+    _ = SampleBook()
+    tab = joined("pat").open_tab("/plan")
+    expect tab.count(css("article")) == 0
+    for name in ["Rural", "Fragile or conflict-affected", "Built in stages"] { tab.click(name) }
+    expect tab.texts(css("article h2"))
+      == ["Building in stages keeps costs within budget", "User fees improve upkeep"]
+    expect shown_under(tab, 1) == ("Sylhet Feeder Roads, Kaski Hill Springs", "Kivu Market Roads")
+    expect tab.texts(css("article h3"))[..2]
+      == ["Held in 2 projects like yours", "Failed in 1 project like yours"]
+    expect shown_under(tab, 2) == ("Kaski Hill Springs", "Tahoua Solar Pumps")
+    expect tab.texts(css(".others"))
+      == ["In projects less like yours, it held in 2 and failed in 1."]
+
+    tab.click("All of them")
+    expect tab.count(css("article")) == 1 and shown_under(tab, 1) == ("", "Kivu Market Roads")
+
+    tab.click("At least one")
+    tab.reload()
+    expect shown_under(tab, 1)
+      == ("Kaski Hill Springs, Mzimba Boreholes, Sacaba Town Mains", "Tahoua Solar Pumps")
+    expect tab.texts(css("article:nth-of-type(3) mark")) == ["Rural", "Rural"]
+
+    tab.click("Clear the ticks")
+    tab.click("Independent audits")
+    expect tab.is_visible("No cited project is that much like yours.")
+  })
+}
+
+test "a planner is told where they stand with a limit, and still sees the evidence"
+    with scenarios, test_tabs {
+  play(() => {
+    book = SampleBook()
+    fees = book.lesson("User fees")
+    add_limit(book.edith, fees, book.circumstance("Locally run"))
+    tab = joined("pat").open_tab("/plan")
+    tab.click("Rural")
+    expect tab.texts(css(".alert"))
+      == ["Your plan is outside this lesson's limits. It lacks: Locally run."]
+    expect shown_under(tab, 3) == ("Mzimba Boreholes, Kaski Hill Springs", "Tahoua Solar Pumps")
+
+    book.contradict(fees, "Turkana")
+    tab.click("Locally run")
+    expect tab.texts(css(".alert")) == [
+      "Your plan is within this lesson's limits: Locally run.",
+      "The evidence has changed, and puts in doubt: Locally run.",
+    ]
+    expect shown_under(tab, 1) == ("Mzimba Boreholes, Kaski Hill Springs", "Turkana Mini-grids")
+  })
+}
+
+test "ticks that are repeated, retired or unknown don't count" with scenarios {
+  play(() => {
+    book = SampleBook()
+    (rural, upkeep) = (book.circumstance("Rural"), book.circumstance("Upkeep"))
+    book.edith.send(Server.circumstances.set_retired(upkeep, true))
+    untidy = book.amara.send(Server.planning.briefing([rural, upkeep, "gone", rural], :all_of_them))
+    expect untidy == book.amara.send(Server.planning.briefing([rural], :all_of_them))
+    expect untidy.advice.size == 3
+  })
+}
