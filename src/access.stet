@@ -2,6 +2,7 @@
 // acts, and a query asks the same function, so the page offers only what the server would allow.
 import calls
 import server/backend { Tx, User }
+import server/private_rows { Private }
 import ./roles { Role }
 import ./rows { Citation, Lesson, Project }
 import ./state { State }
@@ -91,4 +92,20 @@ pub fn Actor.citation_to_change(self, db: State, id: Str) -> Citation {
   saved = db.citations.get(id) else fail calls.not_found("That citation has been withdrawn.")
   if @citation_refusal(saved) is some(reason) { fail calls.forbidden(reason) }
   saved
+}
+
+// ## Plans
+
+// Returns none if the row is someone else's.
+pub fn own<T>(user: User, stored: Private<T>) -> read T? {
+  from stored
+
+  claim if result is not none { stored.owner == user.id }
+
+  stored.read(private_rows.read_as(user.id))
+}
+
+pub fn Actor.plan_key(self, db: State, id: Str) -> (Text, Text) {
+  if db.plans.get((@id, id))?.owner != @id { fail calls.not_found("You have no such plan.") }
+  (@id, id)
 }

@@ -9,6 +9,7 @@ import ./limits { add_limit, lift_first_limit }
 import ./main { play }
 import ./people { invited }
 import ./projects { delete_project, record_project, set_circumstances }
+import ./plans
 
 // This fails if a user can see or change what's another's, or use what's only for staff. It finds
 // each export by itself, so keep it when you replace the example. If the app is meant to share
@@ -41,6 +42,20 @@ test "only an admin can tell what a member's email address is" with scenarios {
       () => admin.post_call(Server.people.invite("Ann", "ann@example.com", :planner)),
       () => admin.post_call(Server.people.invite("Ann", "amy@example.com", :planner)),
     )
+  })
+}
+
+test "nobody else can tell what's in a planner's saved plan" with scenarios {
+  set_time_limit(5m)
+  two_worlds.run(play, worlds => {
+    (pat, admin) = (joined("pat"), signed_in("admin"))
+    _ = worlds.secretly_either(
+      owner: pat,
+      outsiders: [admin, anonymous()],
+      () => pat.post_call(Server.plans.save([], "Northern wells")),
+      () => pat.post_call(Server.plans.save([], "Southern roads")),
+    )
+    do_editors_work(admin, "admin")
   })
 }
 

@@ -10,6 +10,7 @@ import ./lessons
 import ./limits
 import ./people
 import ./planning
+import ./plans
 import ./projects
 import ./reset
 import ./state { database }
@@ -31,6 +32,7 @@ pub fn add(edit router: backend.Router) {
   limits.add_routes(edit router)
   people.add_routes(edit router)
   planning.add_routes(edit router)
+  plans.add_routes(edit router)
   projects.add_routes(edit router)
   reset.add_routes(edit router)
   backend.add_sign_out(edit router, database)

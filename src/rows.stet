@@ -125,3 +125,11 @@ pub type Deed =
 
 // Its key is the lesson's id and its own.
 pub data Event { actor_id: Text, at: Moment, deed: Deed }
+
+// ## Plans
+
+pub type PlanName = Text
+  where not it.is_blank() and it.char_count() <= 60, "Enter a name of up to 60 characters."
+
+// Its key is the planner's id and its own.
+pub data Plan { name: PlanName, circumstance_ids: List<Text> }

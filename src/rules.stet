@@ -135,3 +135,12 @@ pub fn history_only_grows(before: State, after: State, tx: Tx) -> Bool {
     if was is none { is_own(tx, now?.actor_id) } else { not after.lessons.has(lesson_id) }
   })
 }
+
+// ## Plans
+
+pub fn plans_are_own(before: State, after: State, tx: Tx) -> Bool {
+  after.plans.all_changes(
+    before.plans,
+    (_, was, now) => is_own(tx, was?.owner) and is_own(tx, now?.owner),
+  )
+}

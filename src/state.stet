@@ -1,6 +1,7 @@
 // What the server saves. Rows are held in memory, and each change is synced to a log on disk before
 // the reply is sent.
 import server/members
+import server/private_rows { Private }
 import server/saved_state
 import server/store { InMemory, Table }
 import ./roles { Role }
@@ -16,6 +17,7 @@ pub type State {
   pub citations: Table<Text, rows.Citation, InMemory, rows.CitationIndexes> = Table(),
   pub limits: Table<(Text, Text), rows.Limit, InMemory, rows.LimitIndexes> = Table(),
   pub history: Table<(Text, Text), rows.Event> = Table(),
+  pub plans: Table<(Text, Text), Private<rows.Plan>> = Table(),
 }
 
 pub State is store.Tables
@@ -48,6 +50,7 @@ pub State is saved_state.Stored {
       citations: _,
       limits: _,
       history: _,
+      plans: _,
     } = after
 
     tx.guard_rule("only an admin sets someone else's name", rules.names_are_own(before, after, tx))
@@ -123,6 +126,12 @@ pub State is saved_state.Stored {
       rules.history_only_grows(before, after, tx),
     )
     proved require kept_history
+
+    kept_plans = tx.keeps_rule(
+      "only its owner saves or deletes a plan",
+      rules.plans_are_own(before, after, tx),
+    )
+    proved require kept_plans
   }
 
   // This does too, and a new release also tests it on the rows that it starts with.

@@ -1,8 +1,10 @@
 // Where a planner ticks their circumstances. The ticks are in the address, so a link shares them.
 import ../../src/circumstances
 import ../../src/planning { Likeness }
+import ../../src/plans
 import ./advice_card { AdviceCard }
 import ./layout { Shell }
+import ./saved_plans { SavedPlans }
 import ./ticks { TickList }
 
 table likeness_label(likeness: Likeness) -> Str {
@@ -16,6 +18,7 @@ fn ids_in(ticks: Str) -> List<Text> { ticks.words().list().map(id => Text(id)) }
 view PlanScreen(edit ticks: Text = "", edit likeness: Likeness = :most) at "/plan" in Shell {
   live list = await Server.circumstances.list()
   live briefing = await Server.planning.briefing(ids_in(@ticks), @likeness)
+  live saved = await Server.plans.mine()
   live choices = @list.filter(it => not it.is_retired)
   live ticked_ids = @choices.map(it => it.id).filter(id => ids_in(@ticks).has(id))
 
@@ -36,20 +39,23 @@ view PlanScreen(edit ticks: Text = "", edit likeness: Likeness = :most) at "/pla
     }
   </header>
   <div class="planner">
-    <aside class="card stack">
-      <h2>"Your circumstances"</h2>
-      if @choices.is_empty() {
-        <p class="muted">"An editor hasn't started the list yet."</p>
-      }
-      <TickList choices={@choices} is_brief={true}>
-        view box(choice) {
-          <input
-            type="checkbox"
-            checked={@ticked_ids.has(choice.id)}
-            on.change={set_tick(choice.id, checked)}
-          />
+    <aside class="stack">
+      <div class="card stack">
+        <h2>"Your circumstances"</h2>
+        if @choices.is_empty() {
+          <p class="muted">"An editor hasn't started the list yet."</p>
         }
-      </TickList>
+        <TickList choices={@choices} is_brief={true}>
+          view box(choice) {
+            <input
+              type="checkbox"
+              checked={@ticked_ids.has(choice.id)}
+              on.change={set_tick(choice.id, checked)}
+            />
+          }
+        </TickList>
+      </div>
+      <SavedPlans saved={@saved} ticked_ids={@ticked_ids} on.open={@ticks = value.join(" ")}/>
     </aside>
     <div class="stack results">
       if @briefing.ticked.is_empty() {
