@@ -89,7 +89,8 @@ test "a divider that's newer than a contrary project comes with a warning, until
     expect dividers_shown(tab) == ["Peaceful"]
       and tab.has_text(css(".unchecked"), "Kivu Market Roads")
 
-    set_circumstances(book.edith, book.project("Kivu"), [])
+    form = book.edith.open_tab("/projects/{book.project("Kivu")}/edit", browser: "phone")
+    form.click("Save")
     expect becomes_true(15s, () => tab.count(css(".unchecked")) == 0)
     book.edith.send(Server.circumstances.set_retired(peaceful, true))
     expect becomes_true(15s, () => dividers_shown(tab).is_empty())

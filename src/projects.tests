@@ -1,5 +1,5 @@
 import test_tabs { css }
-import server/scenarios { TestClient, becomes_true }
+import server/scenarios { TestClient, becomes_true, wait }
 import ./circumstances { add_circumstance }
 import ./main { play }
 import ./people { invited }
@@ -109,6 +109,8 @@ test "an evaluator records a project, corrects it and deletes it" with test_tabs
     expect tab.texts(css("tbody li")) == ["Locally run", "Upkeep budget"]
     expect tab.texts(css("tbody tr > *"))[..4] == ["Wells", "Malawi", "Water", "2021"]
 
+    tab.type("Search", "upkeep")
+    wait(1s)
     tab.click("Wells")
     tab.click("Delete")
     tab.click("Delete it")

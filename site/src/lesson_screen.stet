@@ -32,7 +32,7 @@ view LessonScreen(id: Text, edit show: Part = :evidence) at "/lessons/{id}" in S
     <hgroup>
       <h1>{@statement.claim}</h1>
       <p>
-        "{@statement.sector.label} · written by {@page.lesson.author} "
+        "{@statement.sector.label} · by {@page.lesson.author} · "
         <RelativeTime at={@page.lesson.written_at} is_past={true}/>
       </p>
     </hgroup>

@@ -4,3 +4,4 @@
 h1 { font-size: clamp(2rem, 4.5vw, 3.5rem); line-height: 1.1 }
 p { max-width: 30rem; font-size: 1.15rem; color: #d3dce6 }
 .way-in { display: grid; align-content: center; padding: 1.5rem }
+h1, p { margin: 0 }

@@ -68,7 +68,8 @@ view Grounds(divider: Comparison) {
   <p>"Present in {supporting}, and missing from {contrary}, with no exception."</p>
   if not divider.unchecked.is_empty() {
     <p class="unchecked warning">
-      "Check {divider.unchecked.join(", ")}, last saved before this circumstance was on the list."
+      "Some contrary projects were saved before this was on the list. Check them and save them again: "
+      "{divider.unchecked.join(", ")}."
     </p>
   }
 }

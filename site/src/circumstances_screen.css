@@ -1,0 +1,1 @@
+.count { white-space: nowrap }
