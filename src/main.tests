@@ -1,8 +1,22 @@
 // Scenes run the real main on a simulated network, disk and clock.
-import server/scenarios
-import ./account { joined, signed_in }  // These are for `stet eval`.
+import calls { Edit, ExportCall, Seen }
+import tasks
+import test_tabs { css }
+import server/scenarios { anonymous, becomes_true, kill, start, wait }
+import ./account { signed_in }
+import ./citations { CitedClaim, sides }
+import ./lessons { write_lesson }
+import ./limits { add_limit }
+import ./people { invited }
+import ./projects { facts_of, record_project }
+import ./rows { Finding }
+import ./sample_book { SampleBook }
+import ./book
+import ./planning
 
-// Starts the server and runs a scene. Put any settings that the server needs here, as in "LIMIT=5".
+with scenarios
+
+// Starts the server and runs a scene.
 pub fn play(scene: fn()) {
   settings: [Str] = [
     "ADMIN_EMAIL=admin@example.com",
@@ -13,4 +27,144 @@ pub fn play(scene: fn()) {
   ]
 
   scenarios.run(main, settings: settings, scene)
+}
+
+// ## What happens between people, and when things fail
+
+fn contradiction(lesson_id: Str, project_id: Str) -> ExportCall<Text> {
+  seen = Seen.of(CitedClaim { lesson_id, claim: "Fees help" })
+  Server.citations.cite(seen, Finding { stance: :contradicts, note: "They didn't." }, project_id)
+}
+
+test "if an author deletes a lesson or a project just as it's cited, only one of them succeeds" {
+  play(() => {
+    ((ann, _), (bo, _)) = (invited("ann", :evaluator), invited("bo", :evaluator))
+    (fees, pumps) = (write_lesson(ann, "Fees help"), record_project(ann, "Pumps"))
+    deleting = if each(true, false) {
+      Server.lessons.delete(Seen.of(ann.send(Server.lessons.one(fees)).lesson))
+    } else {
+      Server.projects.delete(Seen.of(ann.send(Server.projects.one(pumps)).project))
+    }
+
+    statuses = simulate(only: [], () => tasks.map_index(2, i => {
+      if i == 0 {
+        ann.post_call(deleting).status()
+      } else {
+        bo.post_call(contradiction(fees, pumps)).status()
+      }
+    }))
+
+    expect statuses.count(status => status == 200) == 1
+    if statuses[1] == 200 { expect sides(ann, fees) == ("", "Pumps") }
+  })
+}
+
+test "of three evaluators who record the same project at once, one succeeds" {
+  play(() => {
+    evaluators = ["ann", "bo", "cy"].map(name => invited(name, :evaluator).0)
+    recording = Server.projects.record(facts_of("Pumps", []))
+    replies = simulate(only: [], () => tasks.map_index(3, i => evaluators[i].post_call(recording)))
+    expect replies.count(reply => reply.status() == 200) == 1
+    expect replies.count(reply => reply.contains("already in the book")) == 2
+  })
+}
+
+test "a citation is saved once, with its history, even if the server crashes or its disk fails" {
+  play(() => {
+    (ann, _) = invited("ann", :evaluator)
+    fees = write_lesson(ann, "Fees help")
+    citing = contradiction(fees, record_project(ann, "Pumps"))
+    same_call = ann.with_header("idempotency-key", "first-citation")
+    _ = simulate(() => same_call.post_call(citing))
+    _ = same_call.send(citing)
+    page = ann.send(Server.lessons.one(fees))
+    expect page.evidence.contrary[0].testimonies.size == 1 and page.history.size == 2
+  })
+}
+
+test "the book is the same after a restart" {
+  play(() => {
+    sample = SampleBook()
+    fees = sample.lesson("User fees")
+    add_limit(sample.edith, fees, sample.circumstance("Locally run"))
+    before = sample.amara.send(Server.lessons.one(fees))
+    kill()
+    start([])
+    expect sample.amara.send(Server.lessons.one(fees)) == before
+  })
+}
+
+test "a visitor who calls the server directly gets nothing" {
+  play(() => {
+    (sample, visitor) = (SampleBook(), anonymous())
+    replies = [
+      visitor.post_call(Server.book.contents()),
+      visitor.post_call(Server.lessons.one(sample.lesson("User fees"))),
+      visitor.post_call(Server.projects.list()),
+      visitor.post_call(Server.projects.one(sample.project("Kivu"))),
+      visitor.post_call(Server.planning.briefing([sample.circumstance("Rural")], :most)),
+      visitor.post_call(contradiction(sample.lesson("User fees"), sample.project("Kivu"))),
+    ]
+    expect replies.all(reply => reply.status() == 401)
+  })
+}
+
+test "a lesson is written once, whatever the network does" with test_tabs {
+  play(() => {
+    (ann, _) = invited("ann", :evaluator)
+    tab = ann.open_tab("/")
+    tab.click("Write a lesson")
+    tab.type("The claim", "Fees help")
+    tab.type("Sector", "water")
+    tab.set_network(each(:lost_request(1), :lost_reply(1), :repeat(5s)))
+    tab.click("Add it to the book")
+    wait(45s)
+    expect ann.send(Server.book.contents()).size == 1 and tab.texts(css("h1")) == ["Fees help"]
+  })
+}
+
+test "two people correct one project, and neither undoes the other's work" with test_tabs {
+  play(() => {
+    ((ann, _), (ed, _)) = (invited("ann", :evaluator), invited("ed", :editor))
+    address = "/projects/{record_project(ann, "Pumps")}/edit"
+    (anns, eds) = (ann.open_tab(address), ed.open_tab(address))
+    anns.type("Country", "Zambia")
+    eds.type("Year it finished", "2015")
+    anns.click("Save")
+
+    // The first press only shows Ed what has changed.
+    for _ in 0..2 { eds.click("Save") }
+    expect eds.is_visible("Water · Zambia · finished in 2015 · recorded by ann")
+  })
+}
+
+test "an author whose form is open can't save it once the project is cited against them"
+    with test_tabs {
+  play(() => {
+    ((ann, _), (bo, _)) = (invited("ann", :evaluator), invited("bo", :evaluator))
+    (fees, pumps) = (write_lesson(ann, "Fees help"), record_project(ann, "Pumps"))
+    tab = ann.open_tab("/projects/{pumps}/edit")
+    tab.type("Name", "Pumps that don't count")
+    tab.set_network(:late_request(5s))
+    tab.click("Save")
+    _ = bo.send(contradiction(fees, pumps))
+    expect becomes_true(20s, () => tab.has_text(css("body"), "against a lesson of yours"))
+    wait(1m)
+    expect sides(bo, fees) == ("", "Pumps")
+  })
+}
+
+test "an evaluator who is made a planner loses their buttons, and the calls behind them"
+    with test_tabs {
+  play(() => {
+    (ann, ann_id) = invited("ann", :evaluator)
+    (fees, pumps) = (write_lesson(ann, "Fees help"), record_project(ann, "Pumps"))
+    tab = ann.open_tab("/lessons/{fees}")
+    signed_in("admin").send(Server.people.set_role(ann_id, :planner))
+    expect ann.send(contradiction(fees, pumps)) fails e and e.message.contains("Only an evaluator")
+    expect becomes_true(
+      1m,
+      () => not tab.is_visible("Cite a project") and not tab.is_visible("Edit"),
+    )
+  })
 }
