@@ -1,0 +1,114 @@
+#!/usr/bin/env python3
+"""Fills the built server with a large random book, and compares the clean dividers and a planner's
+matches with answers that are worked out here. It also prints how long the widest queries take."""
+import http.client, json, os, random, subprocess, time, uuid
+
+CIRCUMSTANCES, PROJECTS, LESSONS = 40, 1000, 200
+EMAIL, PASSWORD = "admin@example.com", "a-long-test-password"
+
+
+class Client:
+    def __init__(self):
+        self.connection = http.client.HTTPConnection("127.0.0.1", int(os.environ["PORT"]))
+        self.cookie = ""
+
+    def wait_for_server(self):
+        for _ in range(300):
+            try:
+                return self.connection.connect()
+            except ConnectionRefusedError:
+                time.sleep(0.1)
+        raise SystemExit("The server didn't start.")
+
+    def call(self, export, **arguments):
+        headers = {
+            "content-type": "application/json",
+            "origin": os.environ["URL"].rstrip("/"),
+            "cookie": self.cookie,
+            "idempotency-key": str(uuid.uuid4()),
+        }
+        self.connection.request("POST", f"/_calls/{export}", json.dumps(arguments), headers)
+        reply = self.connection.getresponse()
+        body = reply.read()
+        assert reply.status == 200, (export, reply.status, body)
+        if cookies := reply.headers.get_all("set-cookie"):
+            self.cookie = "; ".join(cookie.split(";")[0] for cookie in cookies)
+        return json.loads(body)
+
+    def timed_call(self, export, **arguments):
+        start = time.monotonic()
+        result = self.call(export, **arguments)
+        print(f"{export} took {time.monotonic() - start:.3f} s")
+        return result
+
+
+def record_projects(client, circumstances):
+    """Returns each project's circumstances, by its id."""
+    projects = {}
+    for number in range(PROJECTS):
+        had = random.sample(circumstances, 12)
+        facts = dict(name=f"Project {number}", country="Malawi", sector="water", finished_in=2020,
+                     summary="word " * 300, circumstance_ids=had)
+        projects[client.call("projects/record", facts=facts)] = set(had)
+    return projects
+
+
+def write_lesson(client, claim, projects):
+    """Returns the lesson's id, and the circumstances of the projects on each side."""
+    lesson = client.call("lessons/write", statement=dict(claim=claim, sector="water", reasoning=""))
+    sides = {"supports": [], "contradicts": []}
+    for project in random.sample(list(projects), random.choice([0, 1, 2, 3, 4, 12, 40])):
+        stance = random.choice(list(sides))
+        client.call("citations/cite", seen=dict(lesson_id=lesson, claim=claim), project_id=project,
+                    finding=dict(stance=stance, note="word " * 40))
+        sides[stance].append(projects[project])
+    return lesson, (sides["supports"], sides["contradicts"])
+
+
+def check_dividers(client, names, lessons):
+    entries = client.timed_call("book/contents")
+    assert len(entries) == LESSONS and any(entry["unused_dividers"] for entry in entries)
+    for entry in entries:
+        supporting, contrary = lessons[entry["lesson"]["id"]]
+        clean = set()
+        if supporting and contrary:
+            clean = set.intersection(*supporting) - set.union(*contrary)
+        assert sorted(entry["unused_dividers"]) == sorted(names[id] for id in clean), entry
+
+
+def check_matches(client, ticked, lessons):
+    expected = {}
+    for id, sides in lessons.items():
+        counts = [sum(len(had & set(ticked)) >= 2 for had in side) for side in sides]
+        if any(counts):
+            expected[id] = counts
+    advice = client.timed_call("planning/briefing", ticked_ids=ticked, likeness="most")["advice"]
+    assert expected == {
+        it["lesson"]["id"]: [len(it["matching"][side]) for side in ("supporting", "contrary")]
+        for it in advice
+    }
+
+
+def check_large_book(client):
+    client.wait_for_server()
+    client.call("account/sign_in", email=EMAIL, password=PASSWORD)
+    names = {}
+    for number in range(CIRCUMSTANCES):
+        wording = dict(name=f"Circumstance {number}", meaning="", theme="setting")
+        names[client.call("circumstances/add", wording=wording)] = wording["name"]
+    projects = record_projects(client, list(names))
+    lessons = dict(write_lesson(client, f"Lesson {number}", projects) for number in range(LESSONS))
+    check_dividers(client, names, lessons)
+    check_matches(client, list(names)[:3], lessons)
+    assert len(client.timed_call("projects/list")) == PROJECTS
+
+
+random.seed(1)
+settings = dict(os.environ, ADMIN_EMAIL=EMAIL, ADMIN_PASSWORD=PASSWORD)
+with open("server.log", "w") as log:
+    server = subprocess.Popen([os.environ["PROGRAM"]], env=settings, stdout=log, stderr=log)
+    try:
+        check_large_book(Client())
+    finally:
+        server.terminate()
+        server.wait()
