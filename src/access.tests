@@ -11,9 +11,9 @@ import ./people { invited }
 import ./projects { delete_project, record_project, set_circumstances }
 import ./plans
 
-// This fails if a user can see or change what's another's, or use what's only for staff. It finds
-// each export by itself, so keep it when you replace the example. If the app is meant to share
-// something, list that here.
+// This finds each export by itself, and fails if a user can see or change what's another's, or use
+// what their role may not. The book is everyone's to read, and editors change other people's
+// projects, so those routes are listed as shared. Plans, and changes to a citation, aren't.
 test "each route keeps users apart" with scenarios {
   set_time_limit(5m)
   access_test.run(play, set_up_users, [
@@ -29,9 +29,8 @@ test "each route keeps users apart" with scenarios {
   ])
 }
 
-// The test above lets a `:shared` route send anything. This one plays a scene twice, changing only
-// a secret, and fails if any route then sends an outsider something different. Copy it for each
-// thing that your app hides, such as a private title or a bid.
+// The test above lets a `:shared` route send anything. The next two play a scene twice, changing
+// only a secret, and fail if any route then sends an outsider something different.
 test "only an admin can tell what a member's email address is" with scenarios {
   set_time_limit(5m)
   two_worlds.run(play, worlds => {
@@ -66,6 +65,11 @@ const not_for_planners = """
   /_calls/projects/list /_calls/projects/one /_calls/lessons/one
   """
 
+const not_for_evaluators = """
+  /_calls/circumstances/* /_calls/limits/*
+  except /_calls/circumstances/list /_calls/circumstances/usage
+  """
+
 // This is called for each of two users, on one server. If the test can't make an export work, it
 // prints a line to add here, and a release waits for that.
 fn set_up_users(name: Str) -> Customer {
@@ -78,7 +82,11 @@ fn set_up_users(name: Str) -> Customer {
     people: [editor, copy user],
     staff: [copy admin],
     staff_only: ["/_calls/people/*"],
-    refused: [(signed_out, "/_calls/account/me"), (user, not_for_planners)],
+    refused: [
+      (signed_out, "/_calls/account/me"),
+      (user, not_for_planners),
+      (invited("evaluator-{name}", :evaluator).0, not_for_evaluators),
+    ],
     leavers: [(leaver, admin.new_call(Server.people.set_disabled(leaver_id, true)))],
   }
 }

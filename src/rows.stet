@@ -59,6 +59,10 @@ pub data ProjectIndexes { name: store.Index<Text>, circumstance: store.Index<Tex
 
 pub ProjectIndexes is store.Indexes<Text, Project> {
   fn add_keys(edit self, _id: Text, project: Project) {
+    claim every key: Text {
+      @circumstance.has(key) == ((old @circumstance).has(key) or project.has(key))
+    }
+
     @name.add_unique(unicode.name_key(project.facts.name))
     for id in project.facts.circumstance_ids { @circumstance.add(id) }
   }

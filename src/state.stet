@@ -160,12 +160,20 @@ pub fn State.is_a_limit(self, circumstance_id: Str) -> Bool {
   @limits.count_by(it => it.circumstance, circumstance_id) > 0
 }
 
+// A mistake in any of the next three would weaken a rule and its mutations alike. So each claims
+// its answer in terms of all the rows, without an index.
+
 pub fn State.is_in_use(self, circumstance_id: Str) -> Bool {
+  claim result or every id: Text {
+    if @projects.row(id) is some(project) {
+      not project.facts.circumstance_ids.has(circumstance_id)
+    }
+  }
+
+  claim result or every lesson_id: Text { @limits.row((lesson_id, circumstance_id)) is none }
+
   @count_projects_with(circumstance_id) > 0 or @is_a_limit(circumstance_id)
 }
-
-// A mistake in either of the next two would weaken a rule and its mutations alike. So each claims
-// its answer in terms of all the citations, without the index.
 
 pub fn State.is_cited_by_others(self, lesson_id: Str, author_id: Str) -> Bool {
   claim result == any id: Text {
