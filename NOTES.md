@@ -36,3 +36,16 @@ Each role may do all that the ones above it in this table may.
 10. Every citation is of a project and a lesson that are in the book.
 11. A lesson's history is only ever added to, for as long as the lesson exists.
 12. Nobody else, not even an admin, sees or changes a planner's saved plans.
+
+## Other rules that a user would notice
+- Each person cites a project once on a lesson, and has to say why. A project counts once on a side, however many people cite it there.
+- A limit stays when the evidence changes. If it's no longer a clean divider, it's shown as in doubt, and the lesson is listed under "For an editor", as is one with a clean divider that isn't a limit yet.
+- An editor may add a limit to their own lesson.
+- A *warning sign* is in every contrary project and no supporting one, with at least one of each. A *near miss* would be a clean divider but for one project, which is one of at least three supporting or two contrary. Neither can be a limit.
+- A project matches a plan if it has more than half of the ticked circumstances, or all or at least one if the planner prefers. What else it has makes no difference.
+- A planner sees each lesson that cites a matching project: first those whose limits they meet, then those with none, and then the rest. A plan has to have all of a lesson's limits to be within them.
+- A retired circumstance stays on its projects, but can't be newly ticked, isn't compared, and is ignored in a plan. One that's a limit can't be retired.
+- A project can be deleted only while no lesson cites it, and a lesson only while it has no citations or limits.
+- No two projects, circumstances or plans of one person share a name, whatever its case. Each person can keep 50 plans.
+- A lesson's history shows its writing and rewording, its citations and limits, and corrections to the projects that it cites. The words of a revised or withdrawn citation stay there.
+- Someone who is made a planner again can no longer change what they entered. It stays in the book, as it does if they're disabled.
