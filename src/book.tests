@@ -27,6 +27,10 @@ test "each lesson's balance counts projects, and not citations" {
     expect tab.attribute(css("article:nth-of-type(3) .contradicts i"), "style") == "width: 33%;"
     expect tab.texts(css("article .badge"))
       == ["No evidence yet", "No exceptions yet", "No clean divider", "Clean divider: Locally run"]
+
+    book.contradict(book.lesson("Published"), "Beira")
+    tab.reload()
+    expect tab.texts(css("article .badge"))[0] == "Only contrary evidence"
   })
 }
 

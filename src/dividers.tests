@@ -47,6 +47,8 @@ test "a lesson shows its clean divider, and how each circumstance falls on the t
     tab = book.bruno.open_tab("/lessons/{book.lesson("User fees")}")
     expect dividers_shown(tab) == ["Locally run"]
     expect tab.has_text(css(".divider"), "3 supporting projects, and missing from 2 contrary")
+    expect tab.texts(css(".sign.contradicts h3")) == ["Private operator"]
+    expect tab.texts(css("mark")) == ["Locally run", "Locally run", "Locally run"]
 
     tab.click("Side by side")
     rows = tab.texts(css("tbody tr > *")).chunks(4).list().map(cells => cells.join(" | "))

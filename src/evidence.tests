@@ -73,3 +73,16 @@ test "an author is told why a contrary project and a cited claim are out of thei
     expect tab.is_visible("Correct") and not tab.is_visible("Delete")
   })
 }
+
+test "a claim that's cited while its author is rewording it goes back to the cited words" {
+  play(() => {
+    book = SampleBook()
+    tariffs = book.lesson("Published")
+    tab = book.amara.open_tab("/lessons/{tariffs}")
+    tab.click("Edit")
+    tab.type("The claim", "Published tariffs change nothing")
+    book.contradict(tariffs, "Beira")
+    expect becomes_true(15s, () => tab.has_text(css("dialog"), "its words are fixed"))
+    expect tab.value("The claim") == "Published tariffs cut informal payments"
+  })
+}

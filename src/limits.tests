@@ -1,6 +1,6 @@
 import test_tabs { css }
 import server/scenarios { TestClient, becomes_true, wait }
-import ./citations { sides, withdraw_citation }
+import ./citations { cite_project, sides, withdraw_citation }
 import ./dividers { dividers_shown }
 import ./lessons { delete_lesson }
 import ./main { play }
@@ -79,7 +79,14 @@ test "an editor adds a limit, sees new evidence put it in doubt, and lifts it" w
     )
     expect tab.is_visible("Turkana Mini-grids had it, yet contradicts the lesson.")
     expect authors.count(css(".sign button")) == 0
+    _ = cite_project(book.amara, fees, book.project("Sylhet"), :supports)
     tab.reload()
+    expect tab.texts(css(".limit p")) == [
+      "Limit in doubt",
+      "Sylhet Feeder Roads lacked it, yet supports the lesson.",
+      "Turkana Mini-grids had it, yet contradicts the lesson.",
+      "The money stays near the pump.",
+    ]
     tab.click("Lift the limit Locally run")
     tab.click("Lift it")
     expect tab.count(css(".limit")) == 0
