@@ -12,7 +12,7 @@ h2 { font-family: var(--font-heading); font-size: 1.35rem }
 h1, h2, h3, p { overflow-wrap: anywhere }
 .eyebrow { font-size: 0.72rem; font-weight: 600; letter-spacing: 0.07em; text-transform: uppercase; color: var(--muted-foreground) }
 .lede { max-width: 46rem; font-size: 1.05rem; white-space: pre-line }
-.halves { display: grid; grid-template-columns: repeat(auto-fit, minmax(min(26rem, 100%), 1fr)); gap: 1.25rem; align-items: start }
+.halves { display: grid; grid-template-columns: repeat(auto-fit, minmax(clamp(40%, 21rem, 100%), 1fr)); gap: 1.25rem; align-items: start }
 .short-form { max-width: 26rem }
 dialog.roomy { width: min(38rem, calc(100vw - 2rem)); max-width: none }
 .alert { max-width: none }

@@ -3,3 +3,8 @@
 .who .wide-only { max-width: 10rem; overflow: hidden; text-overflow: ellipsis; white-space: nowrap }
 .who small { display: block; color: var(--muted-foreground) }
 .signed-out { visibility: hidden }
+
+/* On a tablet, the bar only has room for one row if it drops these. */
+@media (48rem < width < 70rem) {
+  .who .wide-only, nav :global(svg) { display: none }
+}
