@@ -39,7 +39,7 @@ export query one(user: User, db: State, id: Text) -> LessonPage {
     history: history.of_lesson(db, id),
     may_change,
     may_delete: may_change and is_bare(db, id),
-    is_claim_fixed: db.is_cited_by_others(id, saved.author_id),
+    is_claim_fixed: rewording_refusal(db, id, saved.author_id) is not none,
   }
 }
 
@@ -60,15 +60,25 @@ export mutation revise(
   saved = access.writer(tx).lesson_to_change(db, id)
   statement = change.over(saved.statement)
   if statement.claim != saved.statement.claim {
-    if db.is_cited_by_others(id, saved.author_id) {
-      fail calls.invalid("Others have cited evidence on this claim, so it can't be reworded.")
-    }
-
+    if rewording_refusal(db, id, saved.author_id) is some(reason) { fail calls.invalid(reason) }
     history.add(edit db, edit tx, id, :reworded(saved.statement.claim))
   }
 
   db.lessons.put(id, rows.Lesson { ..saved, statement })
   statement
+}
+
+// Returns why the claim can't be reworded, or none if it can.
+fn rewording_refusal(db: State, id: Str, author_id: Str) -> Str? {
+  if db.is_cited_by_others(id, author_id) {
+    return "Others have cited evidence on this claim, so it can't be reworded."
+  }
+
+  if db.is_limited_by_others(id, author_id) {
+    return "An editor has put a limit on this claim, so it can't be reworded."
+  }
+
+  none
 }
 
 export mutation delete(edit db: State, edit tx: Tx, seen: Seen<Lesson>) {

@@ -1,9 +1,12 @@
 import test_tabs { css }
 import server/scenarios { TestClient, becomes_true, wait }
+import ./circumstances { add_circumstance }
 import ./citations { cite_project, sides, withdraw_citation }
 import ./dividers { dividers_shown }
-import ./lessons { delete_lesson }
+import ./lessons { delete_lesson, reword_lesson, write_lesson }
 import ./main { play }
+import ./people { invited }
+import ./projects { record_project }
 import ./sample_book { SampleBook }
 
 with scenarios
@@ -55,6 +58,45 @@ test "a limit is in doubt once its evidence is withdrawn, and keeps its lesson f
     expect delete_lesson(book.amara, fees) fails e and e.message.contains("limit")
     lift_first_limit(book.edith, fees)
     delete_lesson(book.amara, fees)
+  })
+}
+
+// Returns a lesson that only its author has cited, and its clean divider.
+pub fn write_divided_lesson(author: TestClient, editor: TestClient) -> (Text, Text) {
+  (fees, local) = (write_lesson(author, "Fees help"), add_circumstance(editor, "Locally run"))
+  _ = cite_project(author, fees, record_project(author, "Wells", [local]), :supports)
+  _ = cite_project(author, fees, record_project(author, "Pumps"), :contradicts)
+  (fees, local)
+}
+
+test "a claim can't be reworded under someone else's limit, until that's lifted" with test_tabs {
+  play(() => {
+    ((ann, _), (ed, _)) = (invited("ann", :evaluator), invited("ed", :editor))
+    (fees, local) = write_divided_lesson(ann, ed)
+    add_limit(ed, fees, local)
+    expect reword_lesson(ann, fees, "Fees harm") fails e and e.message.contains("put a limit")
+
+    tab = ann.open_tab("/lessons/{fees}")
+    tab.click("Edit")
+    expect tab.attribute("The claim", "readonly") is not none
+    tab.type("Why it might be true", "They pay for repairs.")
+    tab.click("Save")
+    expect tab.texts(css(".lede")) == ["They pay for repairs."]
+
+    lift_first_limit(ed, fees)
+    reword_lesson(ann, fees, "Fees harm")
+    seen = Seen.of(CitedClaim { lesson_id: fees, claim: "Fees help" })
+    expect ed.send(Server.limits.add(seen, local, "")) fails e and e.code == "changed_elsewhere"
+  })
+}
+
+test "an author can reword a claim under a limit of their own" {
+  play(() => {
+    (ed, _) = invited("ed", :editor)
+    (fees, local) = write_divided_lesson(ed, ed)
+    add_limit(ed, fees, local)
+    reword_lesson(ed, fees, "User fees help")
+    expect ed.send(Server.lessons.one(fees)).limits.size == 1
   })
 }
 

@@ -127,6 +127,15 @@ pub fn new_limits_are_clean(before: State, after: State) -> Bool {
   })
 }
 
+// A limit is in its editor's name, so it has to stay on the words that they saw.
+pub fn limited_claims_are_fixed(before: State, after: State, tx: Tx) -> Bool {
+  after.lessons.all_changes(before.lessons, (id, was, now) => {
+    was is none
+      or was?.statement.claim == now?.statement.claim
+      or not after.is_limited_by_others(id, tx.user_id)
+  })
+}
+
 // ## History
 
 pub fn history_only_grows(before: State, after: State, tx: Tx) -> Bool {

@@ -50,9 +50,20 @@ fn sample_book() -> State {
   book
 }
 
+// Here both citations are Ann's own, and Ed has limited her lesson.
+fn limited_book() -> State {
+  var book = sample_book()
+  book.citations.put("against", citation("pumps", "ann", :contradicts))
+  book.limits.put(("fees", "local"), Limit { editor_id: "ed", reason: "" })
+  book
+}
+
 // Returns the name of the first rule that this edit of the sample book breaks, or "".
 fn broken_by(user_id: Str, role: Role, make_edit: fn(edit State)) -> Text {
-  before = sample_book()
+  broken_in(sample_book(), user_id, role, make_edit)
+}
+
+fn broken_in(before: State, user_id: Str, role: Role, make_edit: fn(edit State)) -> Text {
   var after = copy before, tx = saved_state.fake_tx(user_id, Moment.epoch(), role.rank())
   make_edit(edit after)
   saved_state.run_rules(before, after, edit tx)
@@ -152,6 +163,15 @@ test "only an editor adds a limit, in their own name, and it has to be a clean d
     .contains("own name")
   expect broken_by("ed", :editor, book => book.limits.put(("fees", each("rural", "unused")), limit))
     .contains("clean divider")
+}
+
+test "a claim isn't reworded under someone else's limit" {
+  expect broken_in(
+    limited_book(),
+    "ann",
+    :admin,
+    book => book.lessons.put("fees", lesson("ann", "No")),
+  ) == "a claim isn't reworded under someone else's limit"
 }
 
 test "a lesson's history is only added to, in one's own name" {

@@ -121,6 +121,12 @@ pub State is saved_state.Stored {
     )
     proved require kept_clean
 
+    kept_limited = tx.keeps_rule(
+      "a claim isn't reworded under someone else's limit",
+      rules.limited_claims_are_fixed(before, after, tx),
+    )
+    proved require kept_limited
+
     kept_history = tx.keeps_rule(
       "a lesson's history is only added to, in one's own name",
       rules.history_only_grows(before, after, tx),
@@ -160,7 +166,7 @@ pub fn State.is_a_limit(self, circumstance_id: Str) -> Bool {
   @limits.count_by(it => it.circumstance, circumstance_id) > 0
 }
 
-// A mistake in any of the next three would weaken a rule and its mutations alike. So each claims
+// A mistake in any of the rest would weaken a rule and its mutations alike. So each claims
 // its answer in terms of all the rows, without an index.
 
 pub fn State.is_in_use(self, circumstance_id: Str) -> Bool {
@@ -183,6 +189,24 @@ pub fn State.is_cited_by_others(self, lesson_id: Str, author_id: Str) -> Bool {
   }
 
   @citations.all_with_key(it => it.lesson, lesson_id).values().any(it => it.citer_id != author_id)
+}
+
+pub fn State.is_limited_by_others(self, lesson_id: Str, author_id: Str) -> Bool {
+  claim result == any circumstance_id: Text {
+    @limits.row((lesson_id, circumstance_id)) is some(limit) and limit.editor_id != author_id
+  }
+
+  @limits_on(lesson_id).any(((_, limit)) => limit.editor_id != author_id)
+}
+
+// Each limit comes with its circumstance's id.
+pub fn State.limits_on(self, lesson_id: Str) -> List<(Text, rows.Limit)> {
+  claim every entry in result { @limits.row((lesson_id, entry.0)) == entry.1 }
+  claim every id: Text {
+    if @limits.row((lesson_id, id)) is some(limit) { result.has((id, limit)) }
+  }
+
+  @limits.all().under(lesson_id).to_list().map(((key, limit)) => (key.1, limit))
 }
 
 // Whether someone else has cited this project as contradicting one of this author's lessons.
