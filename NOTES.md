@@ -25,7 +25,7 @@ Each role may do all that the ones above it in this table may.
 **A lesson's author can never remove or alter contrary evidence entered by someone else,** whatever their role. So:
 
 4. Only the person who entered a citation can change or withdraw it.
-5. An author can't correct or delete a project that someone else has cited against their lesson, even if they recorded it.
+5. An author can't correct or delete a project that someone else has cited against their lesson, even if they recorded it. Nor can they retire a circumstance that it has, or a clean divider of that lesson. Another editor can.
 6. Once someone else has cited a project on a lesson, its claim can't be reworded and it can't be deleted.
 7. A circumstance can't be reworded or deleted while a project or a limit has it.
 

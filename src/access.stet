@@ -27,6 +27,18 @@ pub fn Actor.check_evaluator(self) {
 
 const only_evaluators = "Only an evaluator can do that. An admin can make you one."
 
+// ## Circumstances
+
+// A retired circumstance isn't compared, and is ignored in a plan. So by retiring one, an author
+// could hide what contrary evidence shows.
+pub fn Actor.check_may_retire(self, db: State, id: Str) {
+  if db.is_ticked_against(id, @id) or db.divides_against(id, @id) {
+    fail calls.forbidden(
+      "That's part of someone else's evidence against a lesson of yours, so another editor has to retire it.",
+    )
+  }
+}
+
 // ## Projects
 
 // Everyone who is signed in may read every project.

@@ -73,11 +73,16 @@ export mutation reword(edit db: State, edit tx: Tx, id: Text, change: Edit<Wordi
 export mutation set_retired(edit db: State, edit tx: Tx, id: Text, is_retired: Bool) {
   access.writer(tx).check_editor()
   saved = find(db, id)
-  if is_retired and db.is_a_limit(id) {
-    fail calls.invalid("A lesson has that circumstance as a limit, so it can't be retired.")
+  if is_retired == saved.is_retired { return }
+  if is_retired {
+    if db.is_a_limit(id) {
+      fail calls.invalid("A lesson has that circumstance as a limit, so it can't be retired.")
+    }
+
+    access.writer(tx).check_may_retire(db, id)
   }
 
-  offered_since = if saved.is_retired and not is_retired { tx.now } else { saved.offered_since }
+  offered_since = if is_retired { saved.offered_since } else { tx.now }
   db.circumstances.put(id, rows.Circumstance { ..saved, is_retired, offered_since })
 }
 

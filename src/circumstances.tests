@@ -1,7 +1,10 @@
 import test_tabs { css }
 import server/scenarios { TestClient, anonymous }
+import ./citations { cite_project, withdraw_citation }
+import ./lessons { write_lesson }
 import ./main { play }
 import ./people { invited }
+import ./projects { record_project }
 
 with scenarios
 
@@ -60,5 +63,43 @@ test "an editor adds, rewords, retires and deletes a circumstance" with test_tab
     tab.click("Delete")
     tab.click("Delete it")
     expect tab.count(css("h3")) == 0
+  })
+}
+
+test "an author can't retire what a project that's cited against them has" with test_tabs {
+  play(() => {
+    ((ann, _), (ed, _)) = (invited("ann", :admin), invited("ed", :editor))
+    (fees, private) = (write_lesson(ann, "Fees help"), add_circumstance(ann, "Private"))
+    pumps = record_project(ann, "Pumps", [private])
+    _ = cite_project(ann, fees, pumps, :contradicts)
+    against = cite_project(ed, fees, pumps, :contradicts)
+    expect ann.send(Server.circumstances.set_retired(private, true)) fails e
+      and e.kind is :forbidden
+
+    tab = ann.open_tab("/circumstances")
+    tab.click("Change Private")
+    tab.click("Retire")
+    expect tab.screen().contains("another editor has to retire it")
+      and not tab.is_visible("Retired")
+
+    // Bringing it back hides nothing, and her own contrary citation doesn't bind her.
+    ed.send(Server.circumstances.set_retired(private, true))
+    ann.send(Server.circumstances.set_retired(private, false))
+    withdraw_citation(ed, against)
+    ann.send(Server.circumstances.set_retired(private, true))
+  })
+}
+
+test "an author can't retire the clean divider that someone else's contrary evidence has shown" {
+  play(() => {
+    ((ann, _), (ed, _)) = (invited("ann", :admin), invited("ed", :editor))
+    (local, rural) = (add_circumstance(ann, "Locally run"), add_circumstance(ann, "Rural"))
+    fees = write_lesson(ann, "Fees help")
+    _ = cite_project(ann, fees, record_project(ann, "Wells", [local, rural]), :supports)
+    _ = cite_project(ed, fees, record_project(ann, "Mains", [local]), :supports)
+    _ = cite_project(ed, fees, record_project(ann, "Pumps"), :contradicts)
+    expect ann.send(Server.circumstances.set_retired(local, true)) fails e and e.kind is :forbidden
+    ann.send(Server.circumstances.set_retired(rural, true))
+    ed.send(Server.circumstances.set_retired(local, true))
   })
 }

@@ -83,7 +83,8 @@ pub fn citations_are_own(before: State, after: State, tx: Tx) -> Bool {
 }
 
 // This is the brief's own rule. It has to hold even if editors are one day allowed to change other
-// people's citations. Evidence is a citation together with the project that it cites.
+// people's citations. Evidence is a citation together with the project that it cites, that
+// project's circumstances, and any clean divider that it shows.
 pub fn contrary_evidence_stands(before: State, after: State, tx: Tx) -> Bool {
   citations_stand = after.citations.all_old_rows(before.citations, citation => {
     citation.finding.stance is :supports
@@ -95,7 +96,14 @@ pub fn contrary_evidence_stands(before: State, after: State, tx: Tx) -> Bool {
     was is none or not before.is_cited_against(id, tx.user_id)
   })
 
-  citations_stand and projects_stand
+  // The list's entry for such a circumstance can be brought back, and otherwise stays as it is.
+  circumstances_stand = after.circumstances.all_changes(before.circumstances, (id, was, now) => {
+    circumstance = was else return true
+    (circumstance.is_retired and now?.wording == circumstance.wording)
+      or not (before.is_ticked_against(id, tx.user_id) or before.divides_against(id, tx.user_id))
+  })
+
+  citations_stand and projects_stand and circumstances_stand
 }
 
 pub fn citations_refer_to_the_book(before: State, after: State) -> Bool {

@@ -12,6 +12,10 @@ fn circumstance(name: Str) -> Circumstance {
   }
 }
 
+fn retire(edit book: State, id: Str) {
+  book.circumstances.put(id, Circumstance { ..circumstance(id), is_retired: true })
+}
+
 fn project(
   name: Str,
   recorder_id: Str,
@@ -130,6 +134,13 @@ test "an author never alters someone else's contrary evidence, even as an admin"
   expect broken_by("ann", :admin, book => book.projects.remove("pumps")) == rule
   expect broken_by("ed", :editor, book => book.projects.put("pumps", corrected)) == ""
   expect broken_by("bo", :evaluator, book => book.citations.put("against", turned)) == ""
+}
+
+test "an author retires neither a contrary project's circumstance nor the divider that it shows" {
+  id = each("rural", "local")
+  expect broken_by("ann", :admin, book => retire(edit book, id)).contains("an author never alters")
+  expect broken_by("ed", :editor, book => retire(edit book, id)) == ""
+  expect broken_by("ann", :editor, book => retire(edit book, "unused")) == ""
 }
 
 test "only an evaluator enters a citation, and only they change it" {
