@@ -33,7 +33,7 @@ Each role may do all that the ones above it in this table may.
 
 8. Nobody puts a project, a lesson, a citation or a limit in someone else's name. Only its author edits a lesson, and they can't reword its claim while someone else's limit is on it.
 9. A project's circumstances come from the shared list, and it didn't finish in a year that's still to come.
-10. Every citation is of a project and a lesson that are in the book.
+10. Every citation is of a project and a lesson that are in the book. Every limit is on a lesson that's in the book, and its circumstance is on the list and isn't retired.
 11. A lesson's history is only ever added to, for as long as the lesson exists.
 12. Nobody else, not even an admin, sees or changes a planner's saved plans.
 
@@ -44,7 +44,7 @@ Each role may do all that the ones above it in this table may.
 - A *warning sign* is in every contrary project and no supporting one, with at least one of each. A *near miss* would be a clean divider but for one project, which is one of at least three supporting or two contrary. Neither can be a limit.
 - A project matches a plan if it has more than half of the ticked circumstances, or all or at least one if the planner prefers. What else it has makes no difference.
 - A planner sees each lesson that cites a matching project: first those whose limits they meet, then those with none, and then the rest. A plan has to have all of a lesson's limits to be within them.
-- A retired circumstance stays on its projects, but can't be newly ticked, isn't compared, and is ignored in a plan. One that's a limit can't be retired.
+- A retired circumstance stays on its projects, but can't be newly ticked, isn't compared, and is ignored in a plan.
 - A project can be deleted only while no lesson cites it, and a lesson only while it has no citations or limits.
 - No two projects, circumstances or plans of one person share a name, whatever its case. Each person can keep 50 plans.
 - A lesson's history shows its writing and rewording, its citations and limits, and corrections to the projects that it cites. The words of a revised or withdrawn citation stay there.

@@ -34,7 +34,7 @@ const only_evaluators = "Only an evaluator can do that. An admin can make you on
 pub fn Actor.check_may_retire(self, db: State, id: Str) {
   if db.is_ticked_against(id, @id) or db.divides_against(id, @id) {
     fail calls.forbidden(
-      "That's part of someone else's evidence against a lesson of yours, so another editor has to retire it.",
+      "That's part of someone else's evidence against a lesson of yours, so another editor has to retire it."
     )
   }
 }

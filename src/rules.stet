@@ -56,6 +56,10 @@ pub fn projects_use_the_list(before: State, after: State) -> Bool {
     project => project.facts.circumstance_ids,
     ids => ids.all(id => after.circumstances.has(id)),
   )
+    and after.circumstances.all_changes(
+      before.circumstances,
+      (id, _, now) => now is not none or after.count_projects_with(id) == 0,
+    )
 }
 
 // ## Lessons
@@ -133,6 +137,28 @@ pub fn new_limits_are_clean(before: State, after: State) -> Bool {
     (lesson_id, circumstance_id) = key
     now is none or dividers.is_clean(after, lesson_id, circumstance_id)
   })
+}
+
+pub fn limits_refer_to_the_book(before: State, after: State) -> Bool {
+  State { lessons, limits, .. } = after
+  limits.all_changes(before.limits, (key, _, now) => now is none or lessons.has(key.0))
+    and lessons.all_changes(
+      before.lessons,
+      (id, _, now) => now is not none or limits.count_under(id) == 0,
+    )
+}
+
+// A planner can't tick a retired circumstance, so no plan could be within such a limit.
+pub fn limits_are_offered(before: State, after: State) -> Bool {
+  State { circumstances, limits, .. } = after
+  limits.all_changes(
+    before.limits,
+    (key, _, now) => now is none or circumstances.get(key.1)?.is_retired == false,
+  )
+    and circumstances.all_changes(
+      before.circumstances,
+      (id, _, now) => now?.is_retired == false or not after.is_a_limit(id),
+    )
 }
 
 // A limit is in its editor's name, so it has to stay on the words that they saw.

@@ -185,6 +185,24 @@ test "a claim isn't reworded under someone else's limit" {
   ) == "a claim isn't reworded under someone else's limit"
 }
 
+test "a limit's lesson is in the book" {
+  var before = limited_book()
+  for id in ["for", "against"] { before.citations.remove(id) }
+  before.limits.put(("fees", "local"), Limit { editor_id: "ann", reason: "" })
+  expect broken_in(before, "ann", :editor, book => book.lessons.remove("fees"))
+    == "a limit's lesson is in the book"
+}
+
+test "a limit's circumstance isn't retired, whichever comes first" {
+  rule = "a limit's circumstance is on the list, and isn't retired"
+  expect broken_in(limited_book(), "ed", :editor, book => retire(edit book, "local")) == rule
+
+  var before = sample_book()
+  retire(edit before, "local")
+  limit = Limit { editor_id: "ed", reason: "" }
+  expect broken_in(before, "ed", :editor, book => book.limits.put(("fees", "local"), limit)) == rule
+}
+
 test "a lesson's history is only added to, in one's own name" {
   rule = "a lesson's history is only added to, in one's own name"
   expect broken_by("ed", :admin, book => book.history.put(("fees", "2"), event("ed"))) == ""

@@ -139,6 +139,11 @@ pub State is saved_state.Stored {
       rules.plans_are_own(before, after, tx),
     )
     proved require kept_plans
+
+    // The invariants below look only at the rows that changed. This covers all the rows.
+    if not tx.skips_proof {
+      proved require if before.is_valid() { after.is_valid() }
+    }
   }
 
   // This does too, and a new release also tests it on the rows that it starts with.
@@ -154,8 +159,53 @@ pub State is saved_state.Stored {
       rules.citations_refer_to_the_book(before, after),
     )
     proved require kept_cited
+
+    kept_limited_lessons = checks.keeps_rule(
+      "a limit's lesson is in the book",
+      rules.limits_refer_to_the_book(before, after),
+    )
+    proved require kept_limited_lessons
+
+    kept_offered = checks.keeps_rule(
+      "a limit's circumstance is on the list, and isn't retired",
+      rules.limits_are_offered(before, after),
+    )
+    proved require kept_offered
   }
 }
+
+// ## What's true of all the rows
+
+spec fn State.is_valid(self) -> Bool {
+  @has_valid_projects() and @has_valid_citations() and @has_valid_limits()
+}
+
+spec fn State.has_valid_projects(self) -> Bool {
+  every id: Text {
+    if @projects.row(id) is some(project) {
+      every ticked in project.facts.circumstance_ids { @circumstances.row(ticked) is not none }
+    }
+  }
+}
+
+spec fn State.has_valid_citations(self) -> Bool {
+  every id: Text {
+    if @citations.row(id) is some(citation) {
+      @lessons.row(citation.lesson_id) is not none
+        and @projects.row(citation.project_id) is not none
+    }
+  }
+}
+
+spec fn State.has_valid_limits(self) -> Bool {
+  every key: (Text, Text) {
+    if @limits.row(key) is not none {
+      @lessons.row(key.0) is not none and @circumstances.row(key.1)?.is_retired == false
+    }
+  }
+}
+
+pub proof fn new_state_is_valid() { claim State {}.is_valid() }
 
 // ## Questions that both the rules and the mutations ask
 

@@ -29,7 +29,8 @@ pub view NewLessonDialog(on.close) {
 pub view EditLessonDialog(lesson: Lesson, is_claim_fixed: Bool, on.close) {
   var draft = Draft.of(lesson.statement)
 
-  // If someone cites or limits the lesson while this is open, new words for its claim can't be saved.
+  // If someone cites or limits the lesson while this is open, new words for its claim can't be
+  // saved.
   task live {
     restart on is_claim_fixed
 
@@ -47,7 +48,9 @@ pub view EditLessonDialog(lesson: Lesson, is_claim_fixed: Bool, on.close) {
     >
       <h2>"Edit this lesson"</h2>
       if is_claim_fixed {
-        <p class="muted">"Others have cited evidence or put a limit on this claim, so its words are fixed."</p>
+        <p class="muted">
+          "Others have cited evidence or put a limit on this claim, so its words are fixed."
+        </p>
       }
       <StatementFields statement={edit @draft} is_claim_fixed={is_claim_fixed}/>
       <FormButtons submit="Save" on.cancel={on.close()}/>
