@@ -34,7 +34,7 @@ Each role may do all that the ones above it in this table may.
 8. Nobody puts a project, a lesson, a citation or a limit in someone else's name. Only its author edits a lesson, and they can't reword its claim while someone else's limit is on it.
 9. A project's circumstances come from the shared list, and it didn't finish in a year that's still to come.
 10. Every citation is of a project and a lesson that are in the book. Every limit is on a lesson that's in the book, and its circumstance is on the list and isn't retired.
-11. A lesson's history is only ever added to, for as long as the lesson exists.
+11. A lesson's history is only ever added to, for as long as the lesson exists. Each change to its claim, its citations or its limits is recorded there, with who made it and when.
 12. Nobody else, not even an admin, sees or changes a planner's saved plans.
 
 ## Other rules that a user would notice

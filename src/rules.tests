@@ -1,7 +1,7 @@
 // These tests break each rule on purpose. The mutations never do, so nothing else would notice if a
 // rule were weakened or removed.
 import ./rows {
-  Circumstance, Citation, Event, Finding, Lesson, Limit, Project, Stance, Statement, Wording,
+  Circumstance, Citation, Deed, Event, Finding, Lesson, Limit, Project, Stance, Statement, Wording,
 }
 import ./projects { facts_of }
 
@@ -29,20 +29,29 @@ fn project(
   }
 }
 
-fn lesson(author_id: Str, text: Str = "Fees help") -> Lesson {
+pub fn lesson(author_id: Str, text: Str = "Fees help") -> Lesson {
   statement = Statement { claim: text, sector: :water, reasoning: "" }
   Lesson { author_id, statement, written_at: Moment.epoch() }
 }
 
-fn citation(project_id: Str, citer_id: Str, stance: Stance, lesson_id: Str = "fees") -> Citation {
+pub fn citation(
+  project_id: Str,
+  citer_id: Str,
+  stance: Stance,
+  lesson_id: Str = "fees",
+) -> Citation {
   Citation { lesson_id, project_id, citer_id, finding: Finding { stance, note: "It did." } }
 }
 
 fn event(actor_id: Str) -> Event { Event { actor_id, at: Moment.epoch(), deed: :wrote } }
 
+pub fn record(edit book: State, actor_id: Str, deed: Deed, lesson_id: Str = "fees") {
+  book.history.put((lesson_id, "2"), Event { ..event(actor_id), deed })
+}
+
 // Ann recorded the projects and wrote the lesson. She cites the wells for it, and Bo cites the
 // pumps against it.
-fn sample_book() -> State {
+pub fn sample_book() -> State {
   var book = State {}
   for id in ["rural", "local", "unused"] { book.circumstances.put(id, circumstance(id)) }
   book.projects.put("wells", project("wells", "ann", "local"))
@@ -55,7 +64,7 @@ fn sample_book() -> State {
 }
 
 // Here both citations are Ann's own, and Ed has limited her lesson.
-fn limited_book() -> State {
+pub fn limited_book() -> State {
   var book = sample_book()
   book.citations.put("against", citation("pumps", "ann", :contradicts))
   book.limits.put(("fees", "local"), Limit { editor_id: "ed", reason: "" })
@@ -63,11 +72,11 @@ fn limited_book() -> State {
 }
 
 // Returns the name of the first rule that this edit of the sample book breaks, or "".
-fn broken_by(user_id: Str, role: Role, make_edit: fn(edit State)) -> Text {
+pub fn broken_by(user_id: Str, role: Role, make_edit: fn(edit State)) -> Text {
   broken_in(sample_book(), user_id, role, make_edit)
 }
 
-fn broken_in(before: State, user_id: Str, role: Role, make_edit: fn(edit State)) -> Text {
+pub fn broken_in(before: State, user_id: Str, role: Role, make_edit: fn(edit State)) -> Text {
   var after = copy before, tx = saved_state.fake_tx(user_id, Moment.epoch(), role.rank())
   make_edit(edit after)
   saved_state.run_rules(before, after, edit tx)
@@ -118,7 +127,11 @@ test "a project has finished, and its circumstances are on the list" {
 
 test "only an evaluator writes a lesson, and only they change it" {
   rule = "only an evaluator writes a lesson, and only they change it"
-  expect broken_by("bo", :evaluator, book => book.lessons.put("new", lesson("bo"))) == ""
+  expect broken_by("bo", :evaluator, book => {
+    book.lessons.put("new", lesson("bo"))
+    record(edit book, "bo", :wrote, "new")
+  }) == ""
+
   expect broken_by("pat", :planner, book => book.lessons.put("new", lesson("pat"))) == rule
   expect broken_by("ed", :admin, book => book.lessons.put("new", lesson("bo"))) == rule
   expect broken_by(each("ann", "ed"), :admin, book => book.lessons.put("fees", lesson("ed")))
@@ -133,7 +146,10 @@ test "an author never alters someone else's contrary evidence, even as an admin"
   expect broken_by("ann", :admin, book => book.projects.put("pumps", corrected)) == rule
   expect broken_by("ann", :admin, book => book.projects.remove("pumps")) == rule
   expect broken_by("ed", :editor, book => book.projects.put("pumps", corrected)) == ""
-  expect broken_by("bo", :evaluator, book => book.citations.put("against", turned)) == ""
+  expect broken_by("bo", :evaluator, book => {
+    book.citations.put("against", turned)
+    record(edit book, "bo", :revised("pumps", Finding { ..turned.finding, stance: :contradicts }))
+  }) == ""
 }
 
 test "an author retires neither a contrary project's circumstance nor the divider that it shows" {
@@ -146,7 +162,11 @@ test "an author retires neither a contrary project's circumstance nor the divide
 test "only an evaluator enters a citation, and only they change it" {
   rule = "only an evaluator enters a citation, and only they change it"
   by_bo = citation("uncited", "bo", :supports)
-  expect broken_by("bo", :evaluator, book => book.citations.put("new", by_bo)) == ""
+  expect broken_by("bo", :evaluator, book => {
+    book.citations.put("new", by_bo)
+    record(edit book, "bo", :cited("uncited", :supports))
+  }) == ""
+
   expect broken_by("bo", :planner, book => book.citations.put("new", by_bo)) == rule
   expect broken_by("ed", :admin, book => book.citations.put("new", by_bo)) == rule
   expect broken_by("ed", :admin, book => book.citations.remove(each("for", "against"))) == rule
@@ -161,13 +181,21 @@ test "a lesson that others have cited isn't reworded or deleted" {
 test "a citation's lesson and project are in the book" {
   rule = "a citation's lesson and project are in the book"
   stray = each(citation("lost", "bo", :supports), citation("wells", "bo", :supports, "lost"))
-  expect broken_by("bo", :evaluator, book => book.citations.put("new", stray)) == rule
+  expect broken_by("bo", :evaluator, book => {
+    book.citations.put("new", stray)
+    record(edit book, "bo", :cited(stray.project_id, :supports), stray.lesson_id)
+  }) == rule
+
   expect broken_by("ed", :editor, book => book.projects.remove("wells")) == rule
 }
 
 test "only an editor adds a limit, in their own name, and it has to be a clean divider" {
   limit = Limit { editor_id: "ed", reason: "" }
-  expect broken_by("ed", :editor, book => book.limits.put(("fees", "local"), limit)) == ""
+  expect broken_by("ed", :editor, book => {
+    book.limits.put(("fees", "local"), limit)
+    record(edit book, "ed", :limited("local"))
+  }) == ""
+
   expect broken_by("ed", :evaluator, book => book.limits.put(("fees", "local"), limit))
     .contains("only an editor")
   expect broken_by("al", :editor, book => book.limits.put(("fees", "local"), limit))
@@ -200,7 +228,10 @@ test "a limit's circumstance isn't retired, whichever comes first" {
   var before = sample_book()
   retire(edit before, "local")
   limit = Limit { editor_id: "ed", reason: "" }
-  expect broken_in(before, "ed", :editor, book => book.limits.put(("fees", "local"), limit)) == rule
+  expect broken_in(before, "ed", :editor, book => {
+    book.limits.put(("fees", "local"), limit)
+    record(edit book, "ed", :limited("local"))
+  }) == rule
 }
 
 test "a lesson's history is only added to, in one's own name" {

@@ -5,6 +5,7 @@ import server/private_rows { Private }
 import server/saved_state
 import server/store { InMemory, Table }
 import ./dividers
+import ./recording
 import ./roles { Role }
 import ./rows
 import ./rules
@@ -133,6 +134,24 @@ pub State is saved_state.Stored {
       rules.history_only_grows(before, after, tx),
     )
     proved require kept_history
+
+    recorded_claims = tx.keeps_rule(
+      "writing or rewording a claim is recorded in the history",
+      recording.claims_are_recorded(before, after, tx),
+    )
+    proved require recorded_claims
+
+    recorded_citations = tx.keeps_rule(
+      "each change to a citation is recorded in the history",
+      recording.citations_are_recorded(before, after, tx),
+    )
+    proved require recorded_citations
+
+    recorded_limits = tx.keeps_rule(
+      "each change to a limit is recorded in the history",
+      recording.limits_are_recorded(before, after, tx),
+    )
+    proved require recorded_limits
 
     kept_plans = tx.keeps_rule(
       "only its owner saves or deletes a plan",

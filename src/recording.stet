@@ -1,0 +1,61 @@
+// The rules on what a change has to add to a lesson's history. They're written like those in
+// rules.stet, and each works out the deed from the rows, without the mutations' help.
+import server/saved_state { Tx }
+import ./rows { Deed, Event }
+import ./state { State }
+
+pub fn claims_are_recorded(before: State, after: State, tx: Tx) -> Bool {
+  after.lessons.all_changes(before.lessons, (id, was, now) => {
+    lesson = now else return true
+    earlier = was else return is_recorded(before, after, tx, id, :wrote)
+    lesson.statement.claim == earlier.statement.claim
+      or is_recorded(before, after, tx, id, :reworded(earlier.statement.claim))
+  })
+}
+
+pub fn citations_are_recorded(before: State, after: State, tx: Tx) -> Bool {
+  after.citations.all_changes(before.citations, (_, was, now) => {
+    citation = (was else now) else return true
+
+    // No deed says that a citation has moved to another lesson or project.
+    if now is some(revised)
+        and (revised.lesson_id != citation.lesson_id or revised.project_id != citation.project_id) {
+      return false
+    }
+
+    // An invariant refuses a citation that has no project.
+    name = after.projects.get(citation.project_id)?.facts.name else return true
+    deed: Deed = match (was, now) {
+      (none, _) => :cited(name, citation.finding.stance)
+      (_, none) => :withdrew(name, citation.finding)
+      else => :revised(name, citation.finding)
+    }
+
+    is_recorded(before, after, tx, citation.lesson_id, deed)
+  })
+}
+
+pub fn limits_are_recorded(before: State, after: State, tx: Tx) -> Bool {
+  after.limits.all_changes(before.limits, (key, _, now) => {
+    (lesson_id, circumstance_id) = key
+    name = after.circumstances.get(circumstance_id)?.wording.name else return false
+    deed: Deed = if now is none { :lifted(name) } else { :limited(name) }
+    is_recorded(before, after, tx, lesson_id, deed)
+  })
+}
+
+// Whether this change added the deed to the lesson's history, with its own user and time. The
+// newest events come first, so a long history costs nothing.
+fn is_recorded(before: State, after: State, tx: Tx, lesson_id: Str, deed: Deed) -> Bool {
+  claim result == any id: Text {
+    before.history.row((lesson_id, id)) is none
+      and after.history.row((lesson_id, id)) == Event { actor_id: tx.user_id, at: tx.now, deed }
+  }
+
+  event = Event { actor_id: tx.user_id, at: tx.now, deed }
+  for row in after.history.all().under(lesson_id).reversed() {
+    if row.value() == event and not before.history.has(row.key()) { return true }
+  }
+
+  false
+}
