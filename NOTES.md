@@ -47,5 +47,5 @@ Each role may do all that the ones above it in this table may.
 - A retired circumstance stays on its projects, but can't be newly ticked, isn't compared, and is ignored in a plan.
 - A project can be deleted only while no lesson cites it, and a lesson only while it has no citations or limits.
 - No two projects, circumstances or plans of one person share a name, whatever its case. Each person can keep 50 plans.
-- A lesson's history shows its writing and rewording, its citations and limits, and corrections to the projects that it cites. The words of a revised or withdrawn citation stay there.
+- A lesson's history shows its writing and rewording, its citations and limits, corrections to the projects that it cites, and when one of their circumstances is retired or brought back. The words of a revised or withdrawn citation stay there.
 - Someone who is made a planner again can no longer change what they entered. It stays in the book, as it does if they're disabled.

@@ -3,6 +3,7 @@ import calls { Edit, Seen }
 import unicode
 import server/backend { Tx, User }
 import ./access
+import ./history
 import ./rows { Wording }
 import ./state { State }
 import ./suggestions
@@ -84,6 +85,11 @@ export mutation set_retired(edit db: State, edit tx: Tx, id: Text, is_retired: B
 
   offered_since = if is_retired { saved.offered_since } else { tx.now }
   db.circumstances.put(id, rows.Circumstance { ..saved, is_retired, offered_since })
+
+  // This changes what's compared, wherever a cited project has it.
+  (name, project_ids) = (saved.wording.name, db.projects_with(id))
+  deed: rows.Deed = if is_retired { :retired(name) } else { :brought_back(name) }
+  history.add_where_cited(edit db, edit tx, project_ids, deed)
 }
 
 export mutation delete(edit db: State, edit tx: Tx, seen: Seen<Circumstance>) {

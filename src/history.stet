@@ -21,5 +21,26 @@ pub fn add(edit db: State, edit tx: Tx, lesson_id: Str, take deed: Deed) {
   db.history.insert((lesson_id, tx.new_id()), event)
 }
 
+// Adds the deed once to each lesson that cites any of these projects.
+pub fn add_where_cited(edit db: State, edit tx: Tx, project_ids: [Text], deed: Deed) {
+  lesson_ids = db.lessons_citing(project_ids)
+  for done, lesson_id in lesson_ids {
+    invariant every key: (Text, Text) {
+      db.history.row(key) == (old db).history.row(key)
+        or ((old db).history.row(key) is none and db.history.row(key)?.actor_id == tx.user_id)
+    }
+
+    invariant every i in 0..done {
+      any id: Text {
+        (old db).history.row((lesson_ids[i], id)) is none
+          and db.history.row((lesson_ids[i], id))
+            == rows.Event { actor_id: tx.user_id, at: tx.now, deed }
+      }
+    }
+
+    add(edit db, edit tx, lesson_id, deed)
+  }
+}
+
 // This is only for a lesson that's being deleted.
 pub fn remove(edit db: State, lesson_id: Str) { _ = db.history.remove_range(:under(lesson_id)) }

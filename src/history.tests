@@ -23,10 +23,14 @@ test "a lesson's history has all that changed its claim, evidence or limits"
     add_limit(ed, fees, rural)
     lift_first_limit(ed, fees)
     withdraw_citation(ed, against)
+    for id in [rural, rural, urban] { ed.send(Server.circumstances.set_retired(id, true)) }
+    ed.send(Server.circumstances.set_retired(rural, false))
 
     tab = ann.open_tab("/lessons/{fees}")
     tab.click("History")
     expect tab.texts(css(".history li > div")) == [
+      "Ed brought back the circumstance “Rural”.",
+      "Ed retired the circumstance “Rural”.",
       "Ed withdrew their citation of Pumps. It was contrary: “They broke.”",
       "Ed lifted the limit “Rural”.",
       "Ed added the limit “Rural”.",

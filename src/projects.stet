@@ -89,25 +89,19 @@ export mutation correct(edit db: State, edit tx: Tx, id: Text, change: Edit<Fact
   facts = tidied(change.over(saved.facts))
   check_facts(db, id, facts, tx.now)
   db.projects.put(id, rows.Project { ..saved, facts, saved_at: tx.now })
-  if facts != saved.facts { add_to_histories(edit db, edit tx, id, saved.facts, facts) }
+  if facts != saved.facts {
+    deed = correction(db, saved.facts, facts)
+    history.add_where_cited(edit db, edit tx, [id], deed)
+  }
+
   facts
 }
 
-// A correction can make or break a divider, so each lesson that cites the project records it.
-fn add_to_histories(edit db: State, edit tx: Tx, id: Str, was: Facts, now: Facts) {
+// A correction can make or break a divider, so each lesson that cites the project records this.
+fn correction(db: State, was: Facts, now: Facts) -> Deed {
   gained = now.circumstance_ids.filter(it => not was.circumstance_ids.has(it))
   lost = was.circumstance_ids.filter(it => not now.circumstance_ids.has(it))
-  deed =
-    Deed.corrected(now.name, circumstances.names_of(db, gained), circumstances.names_of(db, lost))
-  lesson_ids = db.citations.all_with_key(it => it.project, id).values().map(it => it.lesson_id)
-  for lesson_id in distinct(lesson_ids) {
-    invariant every key: (Text, Text) {
-      db.history.row(key) == (old db).history.row(key)
-        or ((old db).history.row(key) is none and db.history.row(key)?.actor_id == tx.user_id)
-    }
-
-    history.add(edit db, edit tx, lesson_id, deed)
-  }
+  :corrected(now.name, circumstances.names_of(db, gained), circumstances.names_of(db, lost))
 }
 
 export mutation delete(edit db: State, edit tx: Tx, seen: Seen<Project>) {

@@ -1,5 +1,5 @@
 // The rules on what a change has to add to a lesson's history. They're written like those in
-// rules.stet, and each works out the deed from the rows, without the mutations' help.
+// rules.stet, and each works out the deed from the rows that changed.
 import server/saved_state { Tx }
 import ./rows { Deed, Event }
 import ./state { State }
@@ -44,18 +44,46 @@ pub fn limits_are_recorded(before: State, after: State, tx: Tx) -> Bool {
   })
 }
 
+pub fn corrections_are_recorded(before: State, after: State, tx: Tx) -> Bool {
+  after.projects.all_changes(before.projects, (id, was, now) => {
+    (some(earlier), some(project)) = (was, now) else return true
+    if project.facts == earlier.facts { return true }
+    deed = Deed.corrected(project.facts.name, [], [])
+    after.lessons_citing([id]).all(lesson_id => is_recorded(before, after, tx, lesson_id, deed))
+  })
+}
+
+pub fn retirements_are_recorded(before: State, after: State, tx: Tx) -> Bool {
+  after.circumstances.all_changes(before.circumstances, (id, was, now) => {
+    (some(earlier), some(circumstance)) = (was, now) else return true
+    if circumstance.is_retired == earlier.is_retired { return true }
+    name = circumstance.wording.name
+    deed: Deed = if circumstance.is_retired { :retired(name) } else { :brought_back(name) }
+    lesson_ids = after.lessons_citing(after.projects_with(id))
+    lesson_ids.all(lesson_id => is_recorded(before, after, tx, lesson_id, deed))
+  })
+}
+
 // Whether this change added the deed to the lesson's history, with its own user and time. The
 // newest events come first, so a long history costs nothing.
 fn is_recorded(before: State, after: State, tx: Tx, lesson_id: Str, deed: Deed) -> Bool {
   claim result == any id: Text {
     before.history.row((lesson_id, id)) is none
-      and after.history.row((lesson_id, id)) == Event { actor_id: tx.user_id, at: tx.now, deed }
+      and after.history.row((lesson_id, id)) is some(event)
+      and tells_of(event, tx, deed)
   }
 
-  event = Event { actor_id: tx.user_id, at: tx.now, deed }
   for row in after.history.all().under(lesson_id).reversed() {
-    if row.value() == event and not before.history.has(row.key()) { return true }
+    if tells_of(row.value(), tx, deed) and not before.history.has(row.key()) { return true }
   }
 
   false
+}
+
+// The ticks that a correction lists aren't compared.
+fn tells_of(event: Event, tx: Tx, deed: Deed) -> Bool {
+  event.actor_id == tx.user_id and event.at == tx.now and match (event.deed, deed) {
+    (:corrected(recorded, _, _), :corrected(project, _, _)) => recorded == project
+    else => event.deed == deed
+  }
 }

@@ -1,6 +1,8 @@
 import ./roles { Role }
-import ./rows { Finding, Limit }
-import ./rules { broken_by, broken_in, citation, lesson, limited_book, record, sample_book }
+import ./rows { Circumstance, Finding, Limit }
+import ./rules {
+  broken_by, broken_in, circumstance, citation, lesson, limited_book, project, record, sample_book,
+}
 
 // The edit has to pass with this deed, and be refused with none, with another, with one on another
 // lesson, or with one that was there already.
@@ -66,5 +68,25 @@ test "each change to a limit is recorded" {
     "ed",
     :lifted("local"),
     book => book.limits.remove(("fees", "local")),
+  )
+}
+
+test "correcting a cited project is recorded" {
+  (corrected, deed) =
+    (project("pumps", "ann", "local"), Deed.corrected("pumps", ["local"], ["rural"]))
+  expect_needs(sample_book(), "ed", deed, book => book.projects.put("pumps", corrected))
+}
+
+test "retiring a cited project's circumstance is recorded, and so is bringing it back" {
+  offered = circumstance("rural")
+  retired = Circumstance { ..offered, is_retired: true }
+  var before = sample_book()
+  expect_needs(before, "ed", :retired("rural"), book => book.circumstances.put("rural", retired))
+  before.circumstances.put("rural", retired)
+  expect_needs(
+    before,
+    "ed",
+    :brought_back("rural"),
+    book => book.circumstances.put("rural", offered),
   )
 }

@@ -126,6 +126,8 @@ pub type Deed =
   | corrected(project: Text, gained: List<Text>, lost: List<Text>)
   | limited(circumstance: Text)
   | lifted(circumstance: Text)
+  | retired(circumstance: Text)
+  | brought_back(circumstance: Text)
 
 // Its key is the lesson's id and its own.
 pub data Event { actor_id: Text, at: Moment, deed: Deed }

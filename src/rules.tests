@@ -5,18 +5,19 @@ import ./rows {
 }
 import ./projects { facts_of }
 
-fn circumstance(name: Str) -> Circumstance {
+pub fn circumstance(name: Str) -> Circumstance {
   Circumstance {
     wording: Wording { name, meaning: "", theme: :setting },
     offered_since: Moment.epoch(),
   }
 }
 
-fn retire(edit book: State, id: Str) {
+fn retire(edit book: State, editor_id: Str, id: Str) {
   book.circumstances.put(id, Circumstance { ..circumstance(id), is_retired: true })
+  record(edit book, editor_id, :retired(id))
 }
 
-fn project(
+pub fn project(
   name: Str,
   recorder_id: Str,
   circumstance_id: Str = "rural",
@@ -46,7 +47,7 @@ pub fn citation(
 fn event(actor_id: Str) -> Event { Event { actor_id, at: Moment.epoch(), deed: :wrote } }
 
 pub fn record(edit book: State, actor_id: Str, deed: Deed, lesson_id: Str = "fees") {
-  book.history.put((lesson_id, "2"), Event { ..event(actor_id), deed })
+  book.history.put((lesson_id, "{book.history.size() + 1}"), Event { ..event(actor_id), deed })
 }
 
 // Ann recorded the projects and wrote the lesson. She cites the wells for it, and Bo cites the
@@ -145,7 +146,11 @@ test "an author never alters someone else's contrary evidence, even as an admin"
   expect broken_by("ann", :admin, book => book.citations.put("against", turned)) == rule
   expect broken_by("ann", :admin, book => book.projects.put("pumps", corrected)) == rule
   expect broken_by("ann", :admin, book => book.projects.remove("pumps")) == rule
-  expect broken_by("ed", :editor, book => book.projects.put("pumps", corrected)) == ""
+  expect broken_by("ed", :editor, book => {
+    book.projects.put("pumps", corrected)
+    record(edit book, "ed", :corrected("pumps", ["local"], ["rural"]))
+  }) == ""
+
   expect broken_by("bo", :evaluator, book => {
     book.citations.put("against", turned)
     record(edit book, "bo", :revised("pumps", Finding { ..turned.finding, stance: :contradicts }))
@@ -154,9 +159,10 @@ test "an author never alters someone else's contrary evidence, even as an admin"
 
 test "an author retires neither a contrary project's circumstance nor the divider that it shows" {
   id = each("rural", "local")
-  expect broken_by("ann", :admin, book => retire(edit book, id)).contains("an author never alters")
-  expect broken_by("ed", :editor, book => retire(edit book, id)) == ""
-  expect broken_by("ann", :editor, book => retire(edit book, "unused")) == ""
+  expect broken_by("ann", :admin, book => retire(edit book, "ann", id))
+    .contains("an author never alters")
+  expect broken_by("ed", :editor, book => retire(edit book, "ed", id)) == ""
+  expect broken_by("ann", :editor, book => retire(edit book, "ann", "unused")) == ""
 }
 
 test "only an evaluator enters a citation, and only they change it" {
@@ -223,10 +229,10 @@ test "a limit's lesson is in the book" {
 
 test "a limit's circumstance isn't retired, whichever comes first" {
   rule = "a limit's circumstance is on the list, and isn't retired"
-  expect broken_in(limited_book(), "ed", :editor, book => retire(edit book, "local")) == rule
+  expect broken_in(limited_book(), "ed", :editor, book => retire(edit book, "ed", "local")) == rule
 
   var before = sample_book()
-  retire(edit before, "local")
+  retire(edit before, "ed", "local")
   limit = Limit { editor_id: "ed", reason: "" }
   expect broken_in(before, "ed", :editor, book => {
     book.limits.put(("fees", "local"), limit)

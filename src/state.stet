@@ -5,6 +5,7 @@ import server/private_rows { Private }
 import server/saved_state
 import server/store { InMemory, Table }
 import ./dividers
+import ./lists { distinct }
 import ./recording
 import ./roles { Role }
 import ./rows
@@ -153,6 +154,18 @@ pub State is saved_state.Stored {
     )
     proved require recorded_limits
 
+    recorded_corrections = tx.keeps_rule(
+      "correcting a cited project is recorded in the history",
+      recording.corrections_are_recorded(before, after, tx),
+    )
+    proved require recorded_corrections
+
+    recorded_retirements = tx.keeps_rule(
+      "retiring or bringing back a cited project's circumstance is recorded in the history",
+      recording.retirements_are_recorded(before, after, tx),
+    )
+    proved require recorded_retirements
+
     kept_plans = tx.keeps_rule(
       "only its owner saves or deletes a plan",
       rules.plans_are_own(before, after, tx),
@@ -251,6 +264,45 @@ pub fn State.is_in_use(self, circumstance_id: Str) -> Bool {
   @count_projects_with(circumstance_id) > 0 or @is_a_limit(circumstance_id)
 }
 
+pub fn State.projects_with(self, circumstance_id: Str) -> List<Text> {
+  claim every id: Text {
+    result.has(id) == (@projects.row(id) is some(project) and project.facts.circumstance_ids.has(circumstance_id))
+  }
+
+  @projects.all_with_key(it => it.circumstance, circumstance_id).keys()
+}
+
+pub fn State.lessons_citing(self, project_ids: [Text]) -> List<Text> {
+  claim every id: Text {
+    if @citations.row(id) is some(citation) and project_ids.has(citation.project_id) {
+      result.has(citation.lesson_id)
+    }
+  }
+
+  var lesson_ids = List<Text>()
+  for done, project_id in project_ids {
+    invariant every id: Text {
+      if @citations.row(id) is some(citation) and project_ids[..done].has(citation.project_id) {
+        lesson_ids.has(citation.lesson_id)
+      }
+    }
+
+    lesson_ids.append(@lessons_citing_one(project_id))
+  }
+
+  distinct(lesson_ids)
+}
+
+fn State.lessons_citing_one(self, project_id: Str) -> List<Text> {
+  claim every id: Text {
+    if @citations.row(id) is some(citation) and citation.project_id == project_id {
+      result.has(citation.lesson_id)
+    }
+  }
+
+  @citations.all_with_key(it => it.project, project_id).values().map(it => it.lesson_id)
+}
+
 pub fn State.is_cited_by_others(self, lesson_id: Str, author_id: Str) -> Bool {
   claim result == any id: Text {
     @citations.row(id) is some(citation)
@@ -304,8 +356,7 @@ pub fn State.is_ticked_against(self, circumstance_id: Str, author_id: Str) -> Bo
       and @is_cited_against(id, author_id)
   }
 
-  project_ids = @projects.all_with_key(it => it.circumstance, circumstance_id).keys()
-  project_ids.any(id => @is_cited_against(id, author_id))
+  @projects_with(circumstance_id).any(id => @is_cited_against(id, author_id))
 }
 
 // Whether this is a clean divider of a lesson of this author's that someone else has contradicted.

@@ -32,6 +32,8 @@ view DeedText(deed: Deed) {
     }
     :limited(name) => "added the limit “{name}”."
     :lifted(name) => "lifted the limit “{name}”."
+    :retired(name) => "retired the circumstance “{name}”."
+    :brought_back(name) => "brought back the circumstance “{name}”."
   }
 }
 
