@@ -1,7 +1,7 @@
 // Finds the circumstances that separate a lesson's supporting projects from its contrary ones.
 import fields
 import ./lists { distinct }
-import ./rows { Circumstance, Project, Stance }
+import ./rows { Circumstance, Citation, Project, Stance }
 import ./state { State }
 
 // These are in the order that they're shown.
@@ -55,7 +55,7 @@ spec fn side_lacks(db: State, lesson_id: Str, stance: Stance, circumstance_id: S
   }
 }
 
-spec fn is_cited(db: State, lesson_id: Str, stance: Stance, project_id: Str) -> Bool {
+pub spec fn is_cited(db: State, lesson_id: Str, stance: Stance, project_id: Str) -> Bool {
   any id: Text {
     db.citations.row(id) is some(citation)
       and citation.lesson_id == lesson_id
@@ -118,6 +118,26 @@ fn cited_projects(db: State, lesson_id: Str, stance: Stance) -> List<Project> {
 
 pub fn cited_ids(db: State, lesson_id: Str, stance: Stance) -> List<Text> {
   claim every id: Text { result.has(id) == is_cited(db, lesson_id, stance, id) }
+  claim result.all_distinct(id => id)
+
+  distinct(citations_on(db, lesson_id, stance).map(((_, citation)) => citation.project_id))
+}
+
+// Each citation comes with its id.
+pub fn citations_on(db: State, lesson_id: Str, stance: Stance) -> List<(Text, Citation)> {
+  claim every entry in result {
+    db.citations.row(entry.0) == entry.1
+      and entry.1.lesson_id == lesson_id
+      and entry.1.finding.stance == stance
+  }
+
+  claim every id: Text {
+    if db.citations.row(id) is some(citation)
+        and citation.lesson_id == lesson_id
+        and citation.finding.stance == stance {
+      result.has((id, citation))
+    }
+  }
 
   citations = db.citations.all_with_key(it => it.lesson, lesson_id).to_list()
   prove every id: Text {
@@ -130,8 +150,7 @@ pub fn cited_ids(db: State, lesson_id: Str, stance: Stance) -> List<Text> {
     db.citations.row(entry.0) == entry.1 and entry.1.lesson_id == lesson_id
   }
 
-  on_side = citations.filter(((_, citation)) => citation.finding.stance == stance)
-  distinct(on_side.map(((_, citation)) => citation.project_id))
+  citations.filter(((_, citation)) => citation.finding.stance == stance)
 }
 
 // The same definition for two lists of projects, which is a step in the proof.

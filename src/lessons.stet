@@ -29,6 +29,15 @@ pub data LessonPage {
 }
 
 export query one(user: User, db: State, id: Text) -> LessonPage {
+  claim if db.is_valid() { succeeds == (db.lessons.row(id) is not none) }
+  claim if succeeds {
+    evidence.is_whole_side(db, id, :supports, result.evidence.supporting)
+  }
+
+  claim if succeeds {
+    evidence.is_whole_side(db, id, :contradicts, result.evidence.contrary)
+  }
+
   (actor, saved) = (access.reader(user), access.lesson(db, id))
   may_change = actor.lesson_refusal(saved) is none
   LessonPage {

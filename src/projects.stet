@@ -56,6 +56,18 @@ pub data ProjectPage {
 }
 
 export query one(user: User, db: State, id: Text) -> ProjectPage {
+  claim if succeeds {
+    every citation_id: Text {
+      if db.citations.row(citation_id) is some(citation) and citation.project_id == id {
+        result.mentions.any(
+          it => it.id == citation_id
+            and it.lesson_id == citation.lesson_id
+            and it.finding == citation.finding
+        )
+      }
+    }
+  }
+
   (actor, saved) = (access.reader(user), access.project(db, id))
   ProjectPage {
     project: Project { id, facts: saved.facts },

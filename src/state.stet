@@ -208,7 +208,7 @@ pub State is saved_state.Stored {
 
 // ## What's true of all the rows
 
-spec fn State.is_valid(self) -> Bool {
+pub spec fn State.is_valid(self) -> Bool {
   @has_valid_projects() and @has_valid_citations() and @has_valid_limits()
 }
 
@@ -266,7 +266,9 @@ pub fn State.is_in_use(self, circumstance_id: Str) -> Bool {
 
 pub fn State.projects_with(self, circumstance_id: Str) -> List<Text> {
   claim every id: Text {
-    result.has(id) == (@projects.row(id) is some(project) and project.facts.circumstance_ids.has(circumstance_id))
+    result.has(id)
+      == (@projects.row(id) is some(project)
+        and project.facts.circumstance_ids.has(circumstance_id))
   }
 
   @projects.all_with_key(it => it.circumstance, circumstance_id).keys()
