@@ -64,18 +64,26 @@ pub spec fn is_cited(db: State, lesson_id: Str, stance: Stance, project_id: Str)
   }
 }
 
+// There's a row for each circumstance that isn't retired, under its own name, and it's called clean
+// just when it is.
+pub spec fn is_true_comparison(db: State, lesson_id: Str, compared: [Comparison]) -> Bool {
+  has_each = every id: Text {
+    compared.any(row => row.circumstance_id == id)
+      == (db.circumstances.row(id)?.is_retired == false)
+  }
+
+  has_each and every row in compared {
+    (row.verdict is :clean) == is_clean_divider(db, lesson_id, row.circumstance_id)
+      and db.circumstances.row(row.circumstance_id)?.wording.name == row.name
+  }
+}
+
 // ## The search
 
 // Compares the two sides on each circumstance that isn't retired. A retired one is left out because
 // newer projects can't tick it, so it could seem to divide when it doesn't.
 pub fn compare(db: State, lesson_id: Str) -> List<Comparison> {
-  claim every row in result {
-    (row.verdict is :clean) == is_clean_divider(db, lesson_id, row.circumstance_id)
-  }
-
-  claim every id: Text {
-    result.any(row => row.circumstance_id == id) == (db.circumstances.row(id)?.is_retired == false)
-  }
+  claim is_true_comparison(db, lesson_id, result)
 
   supporting = cited_projects(db, lesson_id, :supports)
   contrary = cited_projects(db, lesson_id, :contradicts)
@@ -95,6 +103,7 @@ pub fn is_clean(db: State, lesson_id: Str, circumstance_id: Str) -> Bool {
 }
 
 fn offered(db: State) -> List<(Text, Circumstance)> {
+  claim every entry in result { db.circumstances.row(entry.0) == entry.1 }
   claim every id: Text {
     result.any(entry => entry.0 == id) == (db.circumstances.row(id)?.is_retired == false)
   }

@@ -38,6 +38,9 @@ export query one(user: User, db: State, id: Text) -> LessonPage {
     evidence.is_whole_side(db, id, :contradicts, result.evidence.contrary)
   }
 
+  claim if succeeds { dividers.is_true_comparison(db, id, result.comparisons) }
+  claim if succeeds { limits.are_true_limits(db, id, result.limits) }
+
   (actor, saved) = (access.reader(user), access.lesson(db, id))
   may_change = actor.lesson_refusal(saved) is none
   LessonPage {

@@ -20,10 +20,25 @@ pub data Limit {
   is_clean: Bool,
 }
 
+// These are the lesson's limits, under their own names. Each is in doubt just when it isn't a clean
+// divider.
+pub spec fn are_true_limits(db: State, lesson_id: Str, sent: [Limit]) -> Bool {
+  has_each = every id: Text {
+    sent.any(it => it.circumstance_id == id) == (db.limits.row((lesson_id, id)) is not none)
+  }
+
+  has_each and every limit in sent {
+    limit.is_clean == dividers.is_clean_divider(db, lesson_id, limit.circumstance_id)
+      and db.circumstances.row(limit.circumstance_id)?.wording.name == limit.name
+  }
+}
+
 // In alphabetical order.
 pub fn on_lesson(db: State, lesson_id: Str) -> List<Limit> {
-  saved = db.limits.all().under(lesson_id).to_list()
-  saved.map(((key, limit)) => shown(db, lesson_id, key.1, limit)).sorted_by(it => it.name)
+  claim are_true_limits(db, lesson_id, result)
+
+  saved = db.limits_on(lesson_id)
+  saved.map(((id, limit)) => shown(db, lesson_id, id, limit)).sorted_by(it => it.name)
 }
 
 fn shown(db: State, lesson_id: Str, circumstance_id: Str, saved: rows.Limit) -> Limit {
