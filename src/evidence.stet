@@ -25,6 +25,7 @@ pub spec fn is_whole_side(db: State, lesson_id: Str, stance: Stance, cases: [Cas
     cases.any(it => it.project.id == id) == is_cited(db, lesson_id, stance, id)
   })
     and cases.all_distinct(it => it.project.id)
+    and cases.size == dividers.cited_ids(db, lesson_id, stance).size
     and every case in cases { is_whole_case(db, lesson_id, stance, case) }
 }
 
@@ -51,15 +52,14 @@ pub fn on_lesson(db: State, actor: Actor, lesson_id: Str) -> Evidence {
   }
 }
 
-fn side(db: State, actor: Actor, lesson_id: Str, stance: Stance) -> List<Case> {
+pub fn side(db: State, actor: Actor, lesson_id: Str, stance: Stance) -> List<Case> {
   claim if db.is_valid() { succeeds }
   claim if succeeds { is_whole_side(db, lesson_id, stance, result) }
 
   groups = by_project(dividers.citations_on(db, lesson_id, stance))
-  project_ids = groups.keys()
-  prove project_ids.all_distinct(id => id)
+  project_ids = dividers.cited_ids(db, lesson_id, stance)
   cases = project_ids.map(id => {
-    group = groups.get(id) else panic("it's one of the keys")
+    group = groups.get(id) else panic("a cited project has a citation")
     prove every entry in group {
       db.citations.row(entry.0) == entry.1 and is_about(entry.1, lesson_id, stance, id)
     }

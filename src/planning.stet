@@ -2,9 +2,12 @@
 import server/backend { User }
 import ./access { Actor }
 import ./circumstances
+import ./dividers { is_cited }
 import ./evidence { Case, Evidence }
 import ./lessons { Lesson }
 import ./limits { Limit }
+import ./lists { distinct }
+import ./rows { Stance }
 import ./state { State }
 
 // How many of the ticked circumstances a project has to have.
@@ -26,59 +29,182 @@ pub data Advice {
 // `ticked` has the circumstances' names, which are unique.
 pub data Briefing { ticked: List<Text>, advice: List<Advice> }
 
+// What a planner is asking about.
+data Question { ticks: List<Text>, likeness: Likeness }
+
+// ## What a planner is owed
+// These are written in terms of the saved rows, and apart from the search below.
+
+spec fn is_match(db: State, question: Question, project_id: Str) -> Bool {
+  project = db.projects.row(project_id) else return false
+  shared = question.ticks.count(id => project.facts.circumstance_ids.has(id))
+  match question.likeness {
+    :at_least_one => shared >= 1
+    :most => 2 * shared > question.ticks.size
+    :all_of_them => shared == question.ticks.size and shared >= 1
+  }
+}
+
+spec fn cites_a_match(db: State, question: Question, lesson_id: Str) -> Bool {
+  any id: Text {
+    is_match(db, question, id)
+      and (is_cited(db, lesson_id, :supports, id) or is_cited(db, lesson_id, :contradicts, id))
+  }
+}
+
+// Each project on this side is either shown with all of its citations, if it matches, or else is
+// counted among the others. Limits make no difference.
+spec fn accounts_for_side(
+  db: State,
+  question: Question,
+  lesson_id: Str,
+  stance: Stance,
+  shown: [Case],
+  others: Int,
+) -> Bool {
+  shows_each = every id: Text {
+    shown.any(it => it.project.id == id)
+      == (is_cited(db, lesson_id, stance, id) and is_match(db, question, id))
+  }
+
+  shows_each
+    and shown.all_distinct(it => it.project.id)
+    and shown.size + others == dividers.cited_ids(db, lesson_id, stance).size
+    and every case in shown { evidence.is_whole_case(db, lesson_id, stance, case) }
+}
+
+// A planner is never left thinking that a lesson covers them when they lack one of its limits.
+spec fn is_true_fit(db: State, question: Question, lesson_id: Str, fit: Fit) -> Bool {
+  is_limited = any id: Text { db.limits.row((lesson_id, id)) is not none }
+  lacks_one = any id: Text {
+    db.limits.row((lesson_id, id)) is not none and not question.ticks.has(id)
+  }
+
+  (fit is :outside) == lacks_one and (fit is not :unlimited) == is_limited
+}
+
+spec fn is_true_advice(db: State, question: Question, advice: Advice) -> Bool {
+  id = advice.lesson.id
+  accounts_for_side(
+    db, question, id, :supports, advice.matching.supporting, advice.other_supporting,
+  )
+    and accounts_for_side(
+      db, question, id, :contradicts, advice.matching.contrary, advice.other_contrary,
+    )
+    and limits.are_true_limits(db, id, advice.limits)
+    and is_true_fit(db, question, id, advice.fit)
+}
+
+// ## The search
+
 // Gives each lesson that cites a matching project, by its fit and then with the most matches first.
-// An old link may tick a circumstance that has since been retired or deleted, and that's ignored.
 export query briefing(
   user: User,
   db: State,
   ticked_ids: List<Text>,
   likeness: Likeness,
 ) -> Briefing {
-  offered = circumstances.all(db).filter(it => not it.is_retired)
-  ticked = offered.filter(it => ticked_ids.has(it.id)).map(it => Text(it.wording.name))
-  var advice =
-    db.lessons.all().keys().map(id => advise(db, access.reader(user), id, ticked, likeness))
+  spec asked = Question { ticks: offered_ticks(db, ticked_ids), likeness }
+  claim if db.is_valid() { succeeds }
+  claim if succeeds {
+    every advice in result.advice { is_true_advice(db, asked, advice) }
+  }
+
+  claim if succeeds {
+    every id: Text {
+      result.advice.any(it => it.lesson.id == id)
+        == (db.lessons.row(id) is not none and cites_a_match(db, asked, id))
+    }
+  }
+
+  question = Question { ticks: offered_ticks(db, ticked_ids), likeness }
+  on_each = db.lessons.all().keys().map(id => advise(db, access.reader(user), question, id))
+  Briefing { ticked: circumstances.names_of(db, question.ticks), advice: ranked(on_each) }
+}
+
+// An old link may tick a circumstance that has since been retired or deleted, and that's ignored.
+fn offered_ticks(db: State, ticked_ids: [Text]) -> List<Text> {
+  claim result.all_distinct(id => id)
+  claim every id: Text {
+    result.has(id) == (ticked_ids.has(id) and db.circumstances.row(id)?.is_retired == false)
+  }
+
+  distinct(ticked_ids.filter(id => db.circumstances.get(id)?.is_retired == false))
+}
+
+fn ranked(take advice: List<Advice>) -> List<Advice> {
+  claim is_permutation(result, (old advice).filter(it => count_matches(it) > 0))
+
   advice.retain(it => count_matches(it) > 0)
   advice.sort_by(it => (Int(it.fit), -count_matches(it)))
-  Briefing { ticked, advice }
+  advice
 }
 
 fn count_matches(advice: Advice) -> Int {
   advice.matching.supporting.size + advice.matching.contrary.size
 }
 
-fn advise(db: State, actor: Actor, lesson_id: Str, ticked: [Text], likeness: Likeness) -> Advice {
-  cited = evidence.on_lesson(db, actor, lesson_id)
-  supporting = matches(cited.supporting, ticked, likeness)
-  contrary = matches(cited.contrary, ticked, likeness)
+fn advise(db: State, actor: Actor, question: Question, lesson_id: Str) -> Advice {
+  claim if db.is_valid() and db.lessons.row(lesson_id) is not none { succeeds }
+  claim if succeeds {
+    result.lesson.id == lesson_id and is_true_advice(db, question, result)
+  }
+
+  claim if succeeds {
+    (count_matches(result) > 0) == cites_a_match(db, question, lesson_id)
+  }
+
+  (supporting, other_supporting) = split_side(db, actor, question, lesson_id, :supports)
+  (contrary, other_contrary) = split_side(db, actor, question, lesson_id, :contradicts)
   its_limits = limits.on_lesson(db, lesson_id)
   Advice {
     lesson: lessons.shown(db, lesson_id, access.lesson(db, lesson_id)),
-    fit: fit_of(its_limits, ticked),
+    fit: fit_of(its_limits, question.ticks),
     limits: its_limits,
-    other_supporting: cited.supporting.size - supporting.size,
-    other_contrary: cited.contrary.size - contrary.size,
     matching: Evidence { supporting, contrary },
+    other_supporting,
+    other_contrary,
   }
 }
 
-fn fit_of(its_limits: [Limit], ticked: [Text]) -> Fit {
-  // A planner is never left thinking that a lesson covers them when they lack one of its limits.
-  claim (result is :outside) == any limit in its_limits { not ticked.has(limit.name) }
+fn fit_of(its_limits: [Limit], ticks: [Text]) -> Fit {
+  claim (result is :outside) == any limit in its_limits { not ticks.has(limit.circumstance_id) }
 
   if its_limits.is_empty() { return :unlimited }
-  if its_limits.all(limit => ticked.has(limit.name)) { :within } else { :outside }
+  if its_limits.all(limit => ticks.has(limit.circumstance_id)) { :within } else { :outside }
 }
 
-// The projects that have the most in common with the plan come first.
-fn matches(cases: [Case], ticked: [Text], likeness: Likeness) -> List<Case> {
-  cases
-    .filter(case => is_alike(count_shared(case, ticked), ticked.size, likeness))
-    .sorted_by(case => -count_shared(case, ticked))
+// Returns the projects that match, and how many don't. Those that have the most in common with the
+// plan come first.
+fn split_side(
+  db: State,
+  actor: Actor,
+  question: Question,
+  lesson_id: Str,
+  stance: Stance,
+) -> (List<Case>, Int) {
+  claim if db.is_valid() { succeeds }
+  claim if succeeds {
+    accounts_for_side(db, question, lesson_id, stance, result.0, result.1)
+  }
+
+  cases = evidence.side(db, actor, lesson_id, stance)
+  matching = cases
+    .filter(case => matches(db, question, case.project.id))
+    .sorted_by(case => -count_shared(db, question.ticks, case.project.id))
+  others = cases.size - matching.size
+  (matching, others)
 }
 
-fn count_shared(case: Case, ticked: [Text]) -> Int {
-  ticked.count(name => case.project.circumstances.has(name))
+fn matches(db: State, question: Question, project_id: Str) -> Bool {
+  claim result == is_match(db, question, project_id)
+
+  is_alike(count_shared(db, question.ticks, project_id), question.ticks.size, question.likeness)
+}
+
+fn count_shared(db: State, ticks: [Text], project_id: Str) -> Int {
+  project = db.projects.get(project_id) else panic("a cited project isn't deleted")
+  ticks.count(id => project.has(id))
 }
 
 fn is_alike(shared: Int, ticked: Int, likeness: Likeness) -> Bool {

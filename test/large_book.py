@@ -1,6 +1,6 @@
 #!/usr/bin/env python3
 """Fills the built server with a large random book, and compares the clean dividers and a planner's
-matches with answers that are worked out here. It also prints how long the widest queries take."""
+matches with answers that are worked out here. It also prints how long the widest calls take."""
 import http.client, json, os, random, subprocess, time, uuid
 
 CIRCUMSTANCES, PROJECTS, LESSONS = 40, 1000, 200
@@ -81,10 +81,11 @@ def check_matches(client, ticked, lessons):
     for id, sides in lessons.items():
         counts = [sum(len(had & set(ticked)) >= 2 for had in side) for side in sides]
         if any(counts):
-            expected[id] = counts
+            expected[id] = [(count, len(side) - count) for count, side in zip(counts, sides)]
     advice = client.timed_call("planning/briefing", ticked_ids=ticked, likeness="most")["advice"]
     assert expected == {
-        it["lesson"]["id"]: [len(it["matching"][side]) for side in ("supporting", "contrary")]
+        it["lesson"]["id"]: [(len(it["matching"][side]), it[f"other_{side}"])
+                             for side in ("supporting", "contrary")]
         for it in advice
     }
 
@@ -101,6 +102,7 @@ def check_large_book(client):
     check_dividers(client, names, lessons)
     check_matches(client, list(names)[:3], lessons)
     assert len(client.timed_call("projects/list")) == PROJECTS
+    client.timed_call("circumstances/set_retired", id=next(iter(names)), is_retired=True)
 
 
 random.seed(1)
