@@ -48,10 +48,11 @@ test "nobody else can tell what's in a planner's saved plan" with scenarios {
   set_time_limit(5m)
   two_worlds.run(play, worlds => {
     (pat, admin) = (joined("pat"), signed_in("admin"))
+    rural = add_circumstance(admin, "Rural")
     _ = worlds.secretly_either(
       owner: pat,
       outsiders: [admin, anonymous()],
-      () => pat.post_call(Server.plans.save([], "Northern wells")),
+      () => pat.post_call(Server.plans.save([rural], "Northern wells")),
       () => pat.post_call(Server.plans.save([], "Southern roads")),
     )
     do_editors_work(admin, "admin")

@@ -14,10 +14,18 @@ const max_plans = 50
 pub data Plan { key id: Text, name: Text, circumstance_ids: List<Text> }
 
 // The newest come first.
-export query mine(user: User, db: State) -> List<Plan> { plans_of(db, user) }
+export query mine(user: User, db: State) -> List<Plan> {
+  claim succeeds and every plan in result { db.plans.row((user.id, plan.id))?.owner == user.id }
+
+  plans_of(db, user)
+}
 
 fn plans_of(db: State, user: User) -> List<Plan> {
-  db.plans.all().under(user.id).reversed().to_list().filter_map(((key, stored)) => {
+  claim every plan in result { db.plans.row((user.id, plan.id))?.owner == user.id }
+
+  saved = db.plans.all().under(user.id).reversed().to_list()
+  prove every entry in saved { db.plans.row((user.id, entry.0.1))?.owner == entry.1.owner }
+  saved.filter_map(((key, stored)) => {
     plan = try access.own(user, stored)
     Plan { id: key.1, name: plan.name, circumstance_ids: plan.circumstance_ids }
   })

@@ -1,7 +1,9 @@
 // These tests break each rule on purpose. The mutations never do, so nothing else would notice if a
 // rule were weakened or removed.
+import server/private_rows { Private }
 import ./rows {
-  Circumstance, Citation, Deed, Event, Finding, Lesson, Limit, Project, Stance, Statement, Wording,
+  Circumstance, Citation, Deed, Event, Finding, Lesson, Limit, Plan, Project, Stance, Statement,
+  Wording,
 }
 import ./projects { facts_of }
 
@@ -246,4 +248,18 @@ test "a lesson's history is only added to, in one's own name" {
   expect broken_by("ed", :admin, book => book.history.put(("fees", "2"), event("bo"))) == rule
   expect broken_by("ed", :admin, book => book.history.put(("fees", "1"), event("ed"))) == rule
   expect broken_by("ann", :admin, book => book.history.remove(("fees", "1"))) == rule
+}
+
+test "only its owner saves, takes over or deletes a plan" {
+  rule = "only its owner saves or deletes a plan"
+  key: (Text, Text) = ("pat", "1")
+  plan = Plan { name: "Northern wells", circumstance_ids: [] }
+  expect broken_by("pat", :planner, book => book.plans.put(key, Private("pat", plan))) == ""
+  expect broken_by("ed", :admin, book => book.plans.put(key, Private("pat", plan))) == rule
+
+  var before = sample_book()
+  before.plans.put(key, Private("pat", plan))
+  expect broken_in(before, "pat", :planner, book => book.plans.remove(key)) == ""
+  expect broken_in(before, "ed", :admin, book => book.plans.remove(key)) == rule
+  expect broken_in(before, "ed", :admin, book => book.plans.put(key, Private("ed", plan))) == rule
 }
