@@ -3,6 +3,7 @@ import calls { Edit, Seen }
 import server/backend { Tx }
 import ./access
 import ./history
+import ./roles { Role }
 import ./rows { Finding }
 import ./state { State }
 
@@ -25,6 +26,29 @@ export mutation cite(
   finding: Finding,
   project_id: Text,
 ) -> Text {
+  // Nothing that an author or an editor has done can shut out someone else's evidence.
+  spec is_repeat = any id: Text {
+    (old db).citations.row(id) is some(earlier)
+      and earlier.lesson_id == seen.value.lesson_id
+      and earlier.project_id == project_id
+      and earlier.citer_id == (old tx).user_id
+  }
+
+  claim succeeds
+    == (tx.role >= Role.evaluator.rank()
+      and (old db).lessons.row(seen.value.lesson_id)?.statement.claim == seen.value.claim
+      and (old db).projects.row(project_id) is not none
+      and not is_repeat)
+
+  claim if succeeds {
+    db.citations.row(result) == rows.Citation {
+      lesson_id: seen.value.lesson_id,
+      project_id,
+      citer_id: tx.user_id,
+      finding,
+    }
+  }
+
   access.writer(tx).check_evaluator()
   lesson_id = unchanged_lesson_id(db, seen)
   project = access.project(db, project_id)

@@ -8,6 +8,7 @@ import ./circumstances
 import ./citations { CitedClaim }
 import ./dividers
 import ./history
+import ./roles { Role }
 import ./rows { Reason }
 import ./state { State }
 
@@ -59,6 +60,19 @@ export mutation add(
   circumstance_id: Text,
   reason: Reason,
 ) {
+  // An editor can make any clean divider a limit, so long as the claim is the one that they saw.
+  spec seen_id = seen.value.lesson_id
+  claim succeeds
+    == (tx.role >= Role.editor.rank()
+      and (old db).lessons.row(seen_id)?.statement.claim == seen.value.claim
+      and (old db).circumstances.row(circumstance_id)?.is_retired == false
+      and dividers.is_clean_divider(old db, seen_id, circumstance_id)
+      and (old db).limits.row((seen_id, circumstance_id)) is none)
+
+  claim if succeeds {
+    db.limits.row((seen_id, circumstance_id)) == rows.Limit { editor_id: tx.user_id, reason }
+  }
+
   access.writer(tx).check_editor()
   lesson_id = citations.unchanged_lesson_id(db, seen)
   if db.limits.has((lesson_id, circumstance_id)) {

@@ -56,7 +56,11 @@ pub State is saved_state.Stored {
       plans: _,
     } = after
 
-    tx.guard_rule("only an admin sets someone else's name", rules.names_are_own(before, after, tx))
+    kept_names = tx.keeps_rule(
+      "only an admin sets someone else's name",
+      rules.names_are_own(before, after, tx),
+    )
+    proved require kept_names
 
     kept_list = tx.keeps_rule(
       "only an editor changes the list of circumstances",
