@@ -6,13 +6,15 @@ import server/scenarios { anonymous, becomes_true, kill, start, wait }
 import ./account { signed_in }
 import ./citations { CitedClaim, sides }
 import ./lessons { write_lesson }
-import ./limits { add_limit }
+import ./limits { add_limit, write_divided_lesson }
 import ./people { invited }
 import ./projects { facts_of, record_project }
-import ./rows { Finding }
+import ./rows { Finding, Statement }
 import ./sample_book { SampleBook }
 import ./book
+import ./circumstances
 import ./planning
+import ./plans
 
 with scenarios
 
@@ -59,6 +61,33 @@ test "if an author deletes a lesson or a project just as it's cited, only one of
   })
 }
 
+test "a limit that races a rewording and a retirement either stops both or is refused" {
+  play(() => {
+    ((ann, _), (ed, _), admin) =
+      (invited("ann", :evaluator), invited("ed", :editor), signed_in("admin"))
+    (fees, local) = write_divided_lesson(ann, ed)
+    seen = ann.send(Server.lessons.one(fees)).lesson.statement
+    limiting =
+      Server.limits.add(Seen.of(CitedClaim { lesson_id: fees, claim: seen.claim }), local, "")
+    rewording = Server.lessons.revise(fees, Edit.of(seen, Statement { ..seen, claim: "Fees harm" }))
+    statuses = simulate(only: [], () => tasks.map_index(3, i => match i {
+      0 => ed.post_call(limiting).status()
+      1 => ann.post_call(rewording).status()
+      else => admin.post_call(Server.circumstances.set_retired(local, true)).status()
+    }))
+
+    page = ann.send(Server.lessons.one(fees))
+    outcome = (page.limits.size, page.lesson.statement.claim, page.comparisons.size)
+    if statuses[0] == 200 {
+      expect statuses[1..] == [400, 400] and outcome == (1, "Fees help", 1)
+    } else {
+      // The editor is told that the claim has changed, or else that the divider has gone.
+      expect statuses[0] is 409 | 400
+      expect statuses[1..] == [200, 200] and outcome == (0, "Fees harm", 0)
+    }
+  })
+}
+
 test "of three evaluators who record the same project at once, one succeeds" {
   play(() => {
     evaluators = ["ann", "bo", "cy"].map(name => invited(name, :evaluator).0)
@@ -100,6 +129,8 @@ test "a visitor who calls the server directly gets nothing" {
     replies = [
       visitor.post_call(Server.book.contents()),
       visitor.post_call(Server.lessons.one(sample.lesson("User fees"))),
+      visitor.post_call(Server.circumstances.usage()),
+      visitor.post_call(Server.plans.mine()),
       visitor.post_call(Server.projects.list()),
       visitor.post_call(Server.projects.one(sample.project("Kivu"))),
       visitor.post_call(Server.planning.briefing([sample.circumstance("Rural")], :most)),
