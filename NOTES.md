@@ -5,6 +5,7 @@
 - **What if two evaluators disagree about one project?** Both citations stand, since otherwise an author could shut out contrary evidence by citing a project first. The project is marked as disputed and counts on both sides, so the lesson has no clean divider until they agree.
 - **Should anyone be able to strike out another person's citation?** Today nobody can, not even an admin. So a mistaken citation by someone who has left stays in the book.
 - **Does an unticked circumstance mean that the project lacked it?** Today it does. If a contrary project was last saved before a clean divider joined the list, the lesson's page warns that nobody may have checked.
+- **What if the only editor is the author?** Rule 5 stops them from retiring a circumstance that's part of the evidence against their lesson, so it stays on offer until there's a second editor.
 
 ## Rules that must always hold
 Each role may do all that the ones above it in this table may.
@@ -40,11 +41,11 @@ Each role may do all that the ones above it in this table may.
 ## Other rules that a user would notice
 - Each person cites a project once on a lesson, and has to say why. A project counts once on a side, however many people cite it there.
 - A limit stays when the evidence changes. If it's no longer a clean divider, it's shown as in doubt, and the lesson is listed under "For an editor", as is one with a clean divider that isn't a limit yet.
-- An editor may add a limit to their own lesson.
+- An editor may add a limit to their own lesson, and that limit doesn't stop them from rewording it. A lesson's sector and reasoning can be edited even when its claim is fixed.
 - A *warning sign* is in every contrary project and no supporting one, with at least one of each. A *near miss* would be a clean divider but for one project, which is one of at least three supporting or two contrary. Neither can be a limit.
 - A project matches a plan if it has more than half of the ticked circumstances, or all or at least one if the planner prefers. What else it has makes no difference.
 - A planner sees each lesson that cites a matching project: first those whose limits they meet, then those with none, and then the rest. A plan has to have all of a lesson's limits to be within them.
-- A retired circumstance stays on its projects, but can't be newly ticked, isn't compared, and is ignored in a plan.
+- A retired circumstance stays on its projects, but can't be newly ticked, isn't compared, and is ignored in a plan. Any editor can bring it back.
 - A project can be deleted only while no lesson cites it, and a lesson only while it has no citations or limits.
 - No two projects, circumstances or plans of one person share a name, whatever its case. Each person can keep 50 plans.
 - A lesson's history shows its writing and rewording, its citations and limits, corrections to the projects that it cites, and when one of their circumstances is retired or brought back. The words of a revised or withdrawn citation stay there.

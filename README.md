@@ -8,26 +8,43 @@ A development bank's book of lessons. Evaluators record finished projects with t
 Open http://127.0.0.1:8081 and sign in. Start the list under Circumstances, and invite evaluators and editors under People. `stet run` prints the mail that it would send, and needs Node 22.15 or later. The server also starts with no settings, but then has no admin, so everyone is a planner. Any admin can demote or disable another.
 
 ## What's proved
-`stet prove` shows these, taking the store's own code on trust.
-- **A circumstance that isn't retired is judged a clean divider exactly when** every supporting project has it and no contrary project does, with at least one of each. Carrying that verdict to the screens is only tested.
-- **A lesson's author can't remove or alter contrary evidence that someone else entered,** by any call to the server, whatever their role. That covers the citation, the project that it cites, the wording of that project's circumstances, and rewording the claim or deleting the lesson. People are told apart by their accounts, so an admin who makes a second one could correct the project from there. They still couldn't touch the citation.
-- Only an editor adds or lifts a limit, and it's a clean divider when it's added.
-- Only an editor changes the list of circumstances. A planner can't write a project, a lesson or a citation. Only its author changes a lesson or a citation, and only its recorder or an editor a project.
-- A project's circumstances are on the list, and its year isn't in the future. A citation's project and lesson are in the book.
-- Nothing in a lesson's history is changed or removed while the lesson exists. That each deed gets recorded there is only tested.
-- Only its owner saves, deletes or looks inside a saved plan.
-- Given a lesson's limits and a plan's ticks, the plan is called outside them exactly when it lacks one. Gathering the two is only tested.
+`stet prove` shows these for calls that don't panic. It takes the store's own code on trust, and the library that says who is signed in. Every proof stops at the server's reply.
 
-The rules about changes say what can't be done. That people can do what they're allowed to is tested.
+**What a reader is sent**
+- **A circumstance that isn't retired is called a clean divider exactly when** every supporting project has it and no contrary project does, with at least one of each. That holds under its own name, on a lesson's page and in the book's contents. There and in a planner's advice, each of the lesson's limits is sent, and is in doubt exactly when it isn't a clean divider.
+- **No citation is left out, whatever the limits and whoever is reading.** A lesson's page has each citation word for word, under its own project and on its own side, and no other. A project's page has each citation of it. The contents have every lesson, and count each cited project once on a side.
+- A planner is sent just the lessons that cite a matching project. On each side they get just the projects that match, with all of their citations there, and the right count of the others. Their plan is outside a lesson's limits exactly when it lacks one.
+- Saved plans make no difference to the queries listed in src/privacy.stet, or to their refusals. That's every query about the book. The list of plans has only the caller's own, and no code looks inside someone else's.
+
+**What any call to the server can change.** These are also checked at run time, on every change.
+- **A lesson's author can't remove or alter contrary evidence that someone else entered,** whatever their role. That covers the citation, the project that it cites, rewording, retiring or deleting that project's circumstances or the lesson's clean dividers, and rewording the claim or deleting the lesson. People are told apart by their accounts, so an admin who makes a second one could correct the project or retire a circumstance from there. The history would show it, and they still couldn't touch the citation.
+- Only an editor adds or lifts a limit. It's added in their own name, and is then a clean divider. While it stands, nobody else can reword the claim.
+- Only an editor changes the list of circumstances, and one that's in use isn't reworded or deleted. A planner can't write a project, a lesson or a citation. Only its author changes a lesson or a citation, and only its recorder or an editor a project. Only an admin sets someone else's name.
+- A project's circumstances are on the list, and its year isn't in the future. A citation's project and lesson are in the book. So is a limit's lesson, and its circumstance is on the list and isn't retired.
+- Writing or rewording a claim, and each change to a citation or a limit, is recorded in that lesson's history, with who did it, when, and the words that a claim or a citation had before. So is correcting a cited project, and retiring or bringing back one of its circumstances. Nothing there is changed or removed while the lesson exists.
+- Only its owner saves or deletes a plan.
+
+These proofs are about the changes that this build makes. In rows that another build saved, only the references and that no limit is retired are checked, when the server starts.
+
+**What's accepted**
+- An evaluator can cite any project on any lesson, unless they already have or the claim has changed since they read it.
+- An editor can make any clean divider a limit, unless it's one already, it's retired, or the claim has changed since they read it.
 
 ## What's only tested
-Everything else: all of the page, the counts, which projects match a plan, near misses and warning signs, that a limit hides no evidence, that visitors see nothing, and that only admins see email addresses. The tests include races, lost replies, crashes and restarts. test/large_book.py checks 1,000 projects and 200 lessons on the built server, and needs Python 3.
+Everything else, including:
+- All of the page.
+- The rest of each reply: its order, a lesson's words and its history, people's names, a project's details, the marks in the side-by-side table, and near misses and warning signs.
+- Which ticks a correction lists in the history, and that nothing extra is recorded there.
+- That people can do the other things that they're allowed to, and that a planner's list has all of their plans.
+- That visitors see nothing, that only admins see email addresses, and that no mutation gives away what's in a plan.
+
+The tests include races, lost replies, crashes and restarts, and break each rule on saved data on purpose. test/large_book.py checks 1,000 projects and 200 lessons on the built server, and needs Python 3.
 
     stet prove --thorough
     stet test --thorough --scripts
 
 ## Reading the code
-Start with src/rows.stet for the data, src/state.stet and src/rules.stet for its rules, and src/dividers.stet for the search. src/access.stet says who may do what. Most other files in src/ export what the screens in site/src/ call. After changing a saved type, run `stet accept`.
+Start with src/rows.stet for the data, src/state.stet, src/rules.stet and src/recording.stet for its rules, and src/dividers.stet for the search. src/access.stet says who may do what. Most other files in src/ export what the screens in site/src/ call. After changing a saved type, run `stet accept`.
 
 The page uses Stet's look, data tables, dialogs, tabs, menus, tooltips, toasts and searchable select. It leaves three parts that might have fitted:
 - MultiSelect, since an unticked circumstance means that a project lacked it, so an evaluator has to see every one.
