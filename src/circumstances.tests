@@ -103,3 +103,14 @@ test "an author can't retire the clean divider that someone else's contrary evid
     ed.send(Server.circumstances.set_retired(local, true))
   })
 }
+
+test "nor can they retire it while their own citation is withdrawn for a moment" {
+  play(() => {
+    ((ann, _), (bo, _)) = (invited("ann", :editor), invited("bo", :evaluator))
+    (fees, local) = (write_lesson(ann, "Fees help"), add_circumstance(ann, "Locally run"))
+    own = cite_project(ann, fees, record_project(ann, "Wells", [local]), :supports)
+    _ = cite_project(bo, fees, record_project(bo, "Pumps"), :contradicts)
+    withdraw_citation(ann, own)
+    expect ann.send(Server.circumstances.set_retired(local, true)) fails e and e.kind is :forbidden
+  })
+}
