@@ -5,7 +5,7 @@
 - **What if two evaluators disagree about one project?** Both citations stand, since otherwise an author could shut out contrary evidence by citing a project first. The project is marked as disputed and counts on both sides, so the lesson has no clean divider until they agree.
 - **Should anyone be able to strike out another person's citation?** Today nobody can, not even an admin. So a mistaken citation by someone who has left stays in the book.
 - **Does an unticked circumstance mean that the project lacked it?** Today it does. If a contrary project was last saved before a clean divider joined the list, the lesson's page warns that nobody may have checked.
-- **What if the only editor is the author?** Rule 5 stops them from retiring a circumstance that's part of the evidence against their lesson, so it stays on offer until there's a second editor.
+- **What if every editor has a lesson that someone else has contradicted?** Rule 5 then stops them all from retiring a circumstance that's in use, so it stays on offer until an admin appoints an editor who has none. The alternative is to let them, and to go on comparing retired circumstances on the projects that could have ticked them.
 
 ## Rules that must always hold
 Each role may do all that the ones above it in this table may.
@@ -26,7 +26,7 @@ Each role may do all that the ones above it in this table may.
 **A lesson's author can never remove or alter contrary evidence entered by someone else,** whatever their role. So:
 
 4. Only the person who entered a citation can change or withdraw it.
-5. An author can't correct or delete a project that someone else has cited against their lesson, even if they recorded it. Nor can they retire a circumstance that it has, or a clean divider of that lesson. Another editor can.
+5. An author can't correct or delete a project that someone else has cited against their lesson, even if they recorded it. While that citation stands, they can't retire any circumstance that's in use, since it could be what divides the two sides. Another editor can.
 6. Once someone else has cited a project on a lesson, its claim can't be reworded and it can't be deleted.
 7. A circumstance can't be reworded or deleted while a project or a limit has it.
 

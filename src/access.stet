@@ -30,11 +30,12 @@ const only_evaluators = "Only an evaluator can do that. An admin can make you on
 // ## Circumstances
 
 // A retired circumstance isn't compared, and is ignored in a plan. So by retiring one, an author
-// could hide what contrary evidence shows.
+// could hide what a contrary project has, or what it lacks. It's no use asking whether this one is
+// a clean divider now, since they can change that with their own citations, and change it back.
 pub fn Actor.check_may_retire(self, db: State, id: Str) {
-  if db.is_ticked_against(id, @id) or db.divides_against(id, @id) {
+  if db.is_in_use(id) and db.is_contradicted(@id) {
     fail calls.forbidden(
-      "That's part of someone else's evidence against a lesson of yours, so another editor has to retire it."
+      "That could hide someone else's evidence against a lesson of yours, so another editor has to retire it."
     )
   }
 }

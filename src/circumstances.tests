@@ -90,7 +90,7 @@ test "an author can't retire what a project that's cited against them has" with 
   })
 }
 
-test "an author can't retire the clean divider that someone else's contrary evidence has shown" {
+test "an author can't retire what a project that's cited against them lacks, if it's in use" {
   play(() => {
     ((ann, _), (ed, _)) = (invited("ann", :admin), invited("ed", :editor))
     (local, rural) = (add_circumstance(ann, "Locally run"), add_circumstance(ann, "Rural"))
@@ -98,9 +98,12 @@ test "an author can't retire the clean divider that someone else's contrary evid
     _ = cite_project(ann, fees, record_project(ann, "Wells", [local, rural]), :supports)
     _ = cite_project(ed, fees, record_project(ann, "Mains", [local]), :supports)
     _ = cite_project(ed, fees, record_project(ann, "Pumps"), :contradicts)
-    expect ann.send(Server.circumstances.set_retired(local, true)) fails e and e.kind is :forbidden
-    ann.send(Server.circumstances.set_retired(rural, true))
-    ed.send(Server.circumstances.set_retired(local, true))
+    for id in [local, rural] {
+      expect ann.send(Server.circumstances.set_retired(id, true)) fails e and e.kind is :forbidden
+      ed.send(Server.circumstances.set_retired(id, true))
+    }
+
+    ann.send(Server.circumstances.set_retired(add_circumstance(ann, "Unused"), true))
   })
 }
 

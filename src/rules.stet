@@ -87,8 +87,8 @@ pub fn citations_are_own(before: State, after: State, tx: Tx) -> Bool {
 }
 
 // This is the brief's own rule. It has to hold even if editors are one day allowed to change other
-// people's citations. Evidence is a citation together with the project that it cites, that
-// project's circumstances, and any clean divider that it shows.
+// people's citations. Evidence is a citation together with the project that it cites, and each
+// circumstance in use, which that project either has or lacks.
 pub fn contrary_evidence_stands(before: State, after: State, tx: Tx) -> Bool {
   citations_stand = after.citations.all_old_rows(before.citations, citation => {
     citation.finding.stance is :supports
@@ -104,7 +104,7 @@ pub fn contrary_evidence_stands(before: State, after: State, tx: Tx) -> Bool {
   circumstances_stand = after.circumstances.all_changes(before.circumstances, (id, was, now) => {
     circumstance = was else return true
     (circumstance.is_retired and now?.wording == circumstance.wording)
-      or not (before.is_ticked_against(id, tx.user_id) or before.divides_against(id, tx.user_id))
+      or not (before.is_in_use(id) and before.is_contradicted(tx.user_id))
   })
 
   citations_stand and projects_stand and circumstances_stand

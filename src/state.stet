@@ -4,7 +4,6 @@ import server/members
 import server/private_rows { Private }
 import server/saved_state
 import server/store { InMemory, Table }
-import ./dividers
 import ./lists { distinct }
 import ./recording
 import ./roles { Role }
@@ -347,50 +346,23 @@ pub fn State.is_cited_against(self, project_id: Str, author_id: Str) -> Bool {
       and @lessons.row(citation.lesson_id)?.author_id == author_id
   }
 
-  @citations.all_with_key(it => it.project, project_id).values().any(citation => {
-    citation.finding.stance is :contradicts
-      and citation.citer_id != author_id
-      and @lessons.get(citation.lesson_id)?.author_id == author_id
-  })
+  @citations.all_with_key(it => it.project, project_id).values().any(it => @is_against(it, author_id))
 }
 
-// Whether such a project has this circumstance.
-pub fn State.is_ticked_against(self, circumstance_id: Str, author_id: Str) -> Bool {
-  claim result == any id: Text {
-    @projects.row(id) is some(project)
-      and project.facts.circumstance_ids.has(circumstance_id)
-      and @is_cited_against(id, author_id)
-  }
-
-  @projects_with(circumstance_id).any(id => @is_cited_against(id, author_id))
-}
-
-// Whether this is a clean divider of a lesson of this author's that someone else has contradicted.
-pub fn State.divides_against(self, circumstance_id: Str, author_id: Str) -> Bool {
+// Whether someone else has cited any project as contradicting one of this author's lessons.
+pub fn State.is_contradicted(self, author_id: Str) -> Bool {
   claim result == any id: Text {
     @citations.row(id) is some(citation)
       and citation.finding.stance is :contradicts
       and citation.citer_id != author_id
       and @lessons.row(citation.lesson_id)?.author_id == author_id
-      and dividers.is_clean_divider(self, citation.lesson_id, circumstance_id)
   }
 
-  @lessons.all().to_list().any(((id, lesson)) => {
-    lesson.author_id == author_id
-      and @is_contradicted_by_others(id, author_id)
-      and dividers.is_clean(self, id, circumstance_id)
-  })
+  @citations.all().values().any(citation => @is_against(citation, author_id))
 }
 
-fn State.is_contradicted_by_others(self, lesson_id: Str, author_id: Str) -> Bool {
-  claim result == any id: Text {
-    @citations.row(id) is some(citation)
-      and citation.lesson_id == lesson_id
-      and citation.finding.stance is :contradicts
-      and citation.citer_id != author_id
-  }
-
-  @citations.all_with_key(it => it.lesson, lesson_id).values().any(citation => {
-    citation.finding.stance is :contradicts and citation.citer_id != author_id
-  })
+fn State.is_against(self, citation: rows.Citation, author_id: Str) -> Bool {
+  citation.finding.stance is :contradicts
+    and citation.citer_id != author_id
+    and @lessons.get(citation.lesson_id)?.author_id == author_id
 }
