@@ -20,7 +20,7 @@ Open http://127.0.0.1:8081 and sign in. Start the list under Circumstances, and 
 - **A lesson's author can't remove or alter contrary evidence that someone else entered,** whatever their role. That covers the citation, the project that it cites, rewording, retiring or deleting any circumstance that's in use, and rewording the claim or deleting the lesson. People are told apart by their accounts, so an admin who makes a second one could correct the project or retire a circumstance from there. The history would show it, and they still couldn't touch the citation.
 - Only an editor adds or lifts a limit. It's added in their own name, and is then a clean divider. While it stands, nobody else can reword the claim.
 - Only an editor changes the list of circumstances, and one that's in use isn't reworded or deleted. A planner can't write a project, a lesson or a citation. Only its author changes a lesson or a citation, and only its recorder or an editor a project. Only an admin sets someone else's name.
-- A project's circumstances are on the list, and its year isn't in the future. A citation's project and lesson are in the book. So is a limit's lesson, and its circumstance is on the list and isn't retired.
+- A project's circumstances are on the list, it never gains a retired one, and its year isn't in the future. A citation's project and lesson are in the book. So is a limit's lesson, and its circumstance is on the list and isn't retired.
 - Writing or rewording a claim, and each change to a citation or a limit, is recorded in that lesson's history, with who did it, when, and the words that a claim or a citation had before. So is correcting a cited project, and retiring or bringing back one of its circumstances. Nothing there is changed or removed while the lesson exists.
 - Only its owner saves or deletes a plan.
 

@@ -50,6 +50,16 @@ pub fn projects_have_finished(before: State, after: State, tx: Tx) -> Bool {
   )
 }
 
+// Otherwise an author could untick a divider, retire it while it's not in use, and tick it again.
+pub fn new_ticks_are_offered(before: State, after: State) -> Bool {
+  after.projects.all_changes(before.projects, (_, was, now) => {
+    project = now else return true
+    project.facts.circumstance_ids.all(id => {
+      after.circumstances.get(id)?.is_retired != true or (was is some(earlier) and earlier.has(id))
+    })
+  })
+}
+
 pub fn projects_use_the_list(before: State, after: State) -> Bool {
   after.projects.all_new_values(
     before.projects,

@@ -128,6 +128,15 @@ test "a project has finished, and its circumstances are on the list" {
     .contains("on the list")
 }
 
+test "a project keeps a retired circumstance, but doesn't gain one" {
+  var before = sample_book()
+  retire(edit before, "ed", "rural")
+  rural = project("new", "ann", "rural")
+  expect broken_in(before, "ann", :editor, book => book.projects.put("uncited", rural)) == ""
+  expect broken_in(before, "ann", :editor, book => book.projects.put(each("new", "wells"), rural))
+    == "a project doesn't gain a retired circumstance"
+}
+
 test "only an evaluator writes a lesson, and only they change it" {
   rule = "only an evaluator writes a lesson, and only they change it"
   expect broken_by("bo", :evaluator, book => {

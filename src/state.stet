@@ -91,6 +91,12 @@ pub State is saved_state.Stored {
     )
     proved require kept_finished
 
+    kept_ticks = tx.keeps_rule(
+      "a project doesn't gain a retired circumstance",
+      rules.new_ticks_are_offered(before, after),
+    )
+    proved require kept_ticks
+
     kept_lessons = tx.keeps_rule(
       "only an evaluator writes a lesson, and only they change it",
       rules.lessons_are_own(before, after, tx),
