@@ -26,6 +26,15 @@ test "the list is alphabetical, and has each name once, however it's typed" {
   })
 }
 
+test "a second space, which a browser doesn't show, doesn't make a new name" {
+  play(() => {
+    (editor, _) = invited("edith", :editor)
+    _ = add_circumstance(editor, "Locally run")
+    expect add_circumstance(editor, "Locally  run") fails e
+      and e.message == "That's already on the list."
+  })
+}
+
 test "an evaluator can't add to the list, and a visitor can't read it" {
   play(() => {
     (evaluator, _) = invited("ann", :evaluator)
