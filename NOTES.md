@@ -47,6 +47,6 @@ Each role may do all that the ones above it in this table may.
 - A planner sees each lesson that cites a matching project: first those whose limits they meet, then those with none, and then the rest. A plan has to have all of a lesson's limits to be within them.
 - A retired circumstance stays on its projects, but can't be newly ticked, isn't compared, and is ignored in a plan. Any editor can bring it back.
 - A project can be deleted only while no lesson cites it, and a lesson only while it has no citations or limits.
-- No two projects, circumstances or plans of one person share a name, whatever its case. Each person can keep 50 plans.
+- No two projects, circumstances or plans of one person share a name, whatever its case, the width of its spaces, or any invisible characters in it. Each person can keep 50 plans.
 - A lesson's history shows its writing and rewording, its citations and limits, corrections to the projects that it cites, and when one of their circumstances is retired or brought back. The words of a revised or withdrawn citation stay there.
 - Someone who is made a planner again can no longer change what they entered. It stays in the book, as it does if they're disabled.

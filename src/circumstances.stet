@@ -4,6 +4,7 @@ import unicode
 import server/backend { Tx, User }
 import ./access
 import ./history
+import ./names { look_of }
 import ./rows { Wording }
 import ./state { State }
 import ./suggestions
@@ -101,8 +102,8 @@ export mutation delete(edit db: State, edit tx: Tx, seen: Seen<Circumstance>) {
 }
 
 fn check_name_is_free(db: State, id: Str, name: Str) {
-  (holder_id, _) = db.circumstances.find(it => it.name, unicode.name_key(name)) else return
-  if holder_id != id {
+  if db.circumstances.get(id)?.wording.name == name { return }
+  if db.circumstances.all_with_key(it => it.look, look_of(name)).keys().any(it => it != id) {
     fail calls.invalid("That's already on the list.", field: "name")
   }
 }

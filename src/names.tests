@@ -6,6 +6,7 @@ import ./plans
 import ./projects { facts_of }
 import ./roles { Role }
 import ./rows { Wording }
+import ./rules { project, sample_book }
 import ./state { State }
 
 // What can be typed or pasted into a name without changing how it looks.
@@ -52,4 +53,13 @@ test "no circumstance, project or plan gets a name that looks like another's" (
   for free in [name, other] { plans.save(fake_user("ed"), edit db, edit tx, [], free) }
   expect plans.save(fake_user("ed"), edit db, edit tx, [], twin) fails CallError(e)
     and e.field == "name"
+}
+
+test "a project that already has a lookalike can still be corrected" {
+  var db = sample_book(), tx = saved_state.fake_tx("ed", Clock.now(), Role.editor.rank())
+  twin = project("Hill  farms", "ed")
+  db.projects.put("first", project("Hill farms", "ed"))
+  db.projects.put("twin", twin)
+  facts = facts_of(twin.facts.name, [])
+  expect projects.correct(edit db, edit tx, "twin", Edit.of(twin.facts, facts)) == facts
 }

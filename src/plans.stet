@@ -1,10 +1,10 @@
 // The sets of ticks that a planner has saved. A plan's name may give away a project that hasn't
 // been announced, so nobody else sees it.
 import calls
-import unicode
 import server/backend { Tx, User }
 import server/private_rows { Private }
 import ./access
+import ./names { look_of }
 import ./rows { PlanName }
 import ./state { State }
 
@@ -43,7 +43,7 @@ export mutation save(
     fail calls.invalid("You can keep up to {max_plans} plans. Delete one first.")
   }
 
-  if saved.any(plan => unicode.name_key(plan.name) == unicode.name_key(name)) {
+  if saved.any(plan => look_of(plan.name) == look_of(name)) {
     fail calls.invalid("You already have a plan of that name.", field: "name")
   }
 

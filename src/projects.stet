@@ -2,7 +2,6 @@
 import calls { Edit, Seen }
 import fields
 import time
-import unicode
 import server/backend { Tx, User }
 import ../share/sectors { Sector }
 import ./access
@@ -10,6 +9,7 @@ import ./account
 import ./circumstances
 import ./history
 import ./lists { distinct }
+import ./names { look_of }
 import ./rows { Deed, Facts, Finding }
 import ./state { State }
 
@@ -135,18 +135,21 @@ fn tidied(facts: Facts) -> Facts {
 }
 
 fn check_facts(db: State, id: Str, facts: Facts, now: Moment) {
-  // A project that was recorded twice could be counted twice.
-  if db.projects.find(it => it.name, unicode.name_key(facts.name)) is some((holder_id, _))
-      and holder_id != id {
-    fail calls.invalid("A project of that name is already in the book.", field: "name")
-  }
-
+  check_name_is_free(db, id, facts.name)
   if facts.finished_in > time.date(now).year {
     fail calls.invalid("Only a finished project can be recorded.", field: "finished_in")
   }
 
   if not facts.circumstance_ids.all(ticked => can_tick(db, id, ticked)) {
     fail calls.invalid("One of those circumstances is no longer on the list.")
+  }
+}
+
+// A project that was recorded twice could be counted twice.
+fn check_name_is_free(db: State, id: Str, name: Str) {
+  if db.projects.get(id)?.facts.name == name { return }
+  if db.projects.all_with_key(it => it.look, look_of(name)).keys().any(it => it != id) {
+    fail calls.invalid("A project of that name is already in the book.", field: "name")
   }
 }
 

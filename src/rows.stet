@@ -3,6 +3,7 @@ import unicode
 import server/store
 import ../share/sectors { Sector }
 import ../share/themes { Theme }
+import ./names { look_of }
 
 pub type UserName = Text
   where not it.is_blank() and it.char_count() <= 100, "Enter a name of up to 100 characters."
@@ -20,11 +21,13 @@ pub data Wording { name: CircumstanceName, meaning: Meaning, theme: Theme }
 // `offered_since` is when it was added, or was last reworded or brought back.
 pub data Circumstance { wording: Wording, offered_since: Moment, is_retired: Bool = false }
 
-pub data CircumstanceIndexes { name: store.Index<Text> }
+// `look` isn't unique, here or for projects, so that an older book with lookalikes still opens.
+pub data CircumstanceIndexes { name: store.Index<Text>, look: store.Index<Text> }
 
 pub CircumstanceIndexes is store.Indexes<Text, Circumstance> {
   fn add_keys(edit self, _id: Text, circumstance: Circumstance) {
     @name.add_unique(unicode.name_key(circumstance.wording.name))
+    @look.add(look_of(circumstance.wording.name))
   }
 }
 
@@ -55,7 +58,11 @@ pub fn Project.has(self, circumstance_id: Str) -> Bool {
   @facts.circumstance_ids.has(circumstance_id)
 }
 
-pub data ProjectIndexes { name: store.Index<Text>, circumstance: store.Index<Text> }
+pub data ProjectIndexes {
+  name: store.Index<Text>,
+  look: store.Index<Text>,
+  circumstance: store.Index<Text>,
+}
 
 pub ProjectIndexes is store.Indexes<Text, Project> {
   fn add_keys(edit self, _id: Text, project: Project) {
@@ -64,6 +71,7 @@ pub ProjectIndexes is store.Indexes<Text, Project> {
     }
 
     @name.add_unique(unicode.name_key(project.facts.name))
+    @look.add(look_of(project.facts.name))
     for id in project.facts.circumstance_ids { @circumstance.add(id) }
   }
 }

@@ -352,7 +352,10 @@ pub fn State.is_cited_against(self, project_id: Str, author_id: Str) -> Bool {
       and @lessons.row(citation.lesson_id)?.author_id == author_id
   }
 
-  @citations.all_with_key(it => it.project, project_id).values().any(it => @is_against(it, author_id))
+  @citations
+    .all_with_key(it => it.project, project_id)
+    .values()
+    .any(it => @is_against(it, author_id))
 }
 
 // Whether someone else has cited any project as contradicting one of this author's lessons.
