@@ -12,6 +12,11 @@ pub fn add_circumstance(editor: TestClient, name: Str) -> Text {
   editor.send(Server.circumstances.add(Wording { name, meaning: "", theme: :setting }))
 }
 
+pub fn reword_first_circumstance(editor: TestClient, name: Str) {
+  Circumstance { id, wording, .. } = copy editor.send(Server.circumstances.list())[0]
+  _ = editor.send(Server.circumstances.reword(id, Edit.of(wording, Wording { ..wording, name })))
+}
+
 fn names(reader: TestClient) -> List<Text> {
   reader.send(Server.circumstances.list()).map(it => Text(it.wording.name))
 }

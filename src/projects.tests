@@ -1,6 +1,6 @@
 import test_tabs { css }
 import server/scenarios { TestClient, becomes_true, wait }
-import ./circumstances { add_circumstance }
+import ./circumstances { add_circumstance, reword_first_circumstance }
 import ./main { play }
 import ./people { invited }
 
@@ -134,5 +134,19 @@ test "a circumstance that goes while it's ticked on an open form can be unticked
     tab.click("Untick it")
     tab.click("Save")
     expect tab.is_visible("It had none of those on the list.")
+  })
+}
+
+test "a tick isn't saved on words that an editor gave it on the way" with test_tabs {
+  play(() => {
+    ((ann, _), (ed, _)) = (invited("ann", :evaluator), invited("ed", :editor))
+    _ = add_circumstance(ed, "Rural")
+    tab = ann.open_tab("/projects/{record_project(ann, "Wells")}/edit")
+    tab.click("Rural")
+    tab.set_network(:late_request(5s))
+    tab.click("Save")
+    reword_first_circumstance(ed, "Urban")
+    wait(20s)
+    expect ed.send(Server.projects.list())[0].circumstances.is_empty()
   })
 }
