@@ -150,3 +150,40 @@ test "a tick isn't saved on words that an editor gave it on the way" with test_t
     expect ed.send(Server.projects.list())[0].circumstances.is_empty()
   })
 }
+
+type ListChange = added | reworded | brought_back
+
+test "a project is only saved against the list that its evaluator has seen" with test_tabs {
+  play(() => {
+    ((ann, _), (ed, _)) = (invited("ann", :evaluator), invited("ed", :editor))
+    (_, urban) = (add_circumstance(ed, "Rural"), add_circumstance(ed, "Urban"))
+    ed.send(Server.circumstances.set_retired(urban, true))
+    (wells, is_new) = (record_project(ann, "Wells"), each(true, false))
+    tab = ann.open_tab(if is_new { "/projects/new" } else { "/projects/{wells}/edit" })
+    save = if is_new { "Record it" } else { "Save" }
+    tab.type("Name", "Pumps")
+    tab.type("Country", "Malawi")
+    tab.type("Sector", "water")
+    tab.type("Year it finished", "2021")
+
+    // The list changes either while they're typing, or while their save is on its way.
+    is_on_its_way = each(true, false)
+    if is_on_its_way {
+      tab.set_network(:late_request(5s))
+      tab.click(save)
+    }
+
+    match each(ListChange.all) {
+      :added => _ = add_circumstance(ed, "Coastal")
+      :reworded => reword_first_circumstance(ed, "Coastal")
+      :brought_back => ed.send(Server.circumstances.set_retired(urban, false))
+    }
+
+    tab.set_network(:ok)
+    wait(20s)
+    if not is_on_its_way { tab.click(save) }
+    expect ed.send(Server.projects.list()).map(it => it.name) == ["Wells"]
+    tab.click(save)
+    expect tab.texts(css("h1")) == ["Pumps"]
+  })
+}
