@@ -1,8 +1,9 @@
+import calls { Seen }
 import server/access_test { Customer }
 import server/scenarios { TestClient, anonymous }
 import server/two_worlds
 import ./account { joined, signed_in }
-import ./circumstances { add_circumstance }
+import ./circumstances { add_circumstance, reword_first_circumstance }
 import ./citations { change_stance, cite_project, withdraw_citation }
 import ./lessons { delete_lesson, reword_lesson, write_lesson }
 import ./limits { add_limit, lift_first_limit }
@@ -16,7 +17,7 @@ import ./plans
 // projects, so those routes are listed as shared. Plans, and changes to a citation, aren't.
 test "each route keeps users apart" with scenarios {
   set_time_limit(5m)
-  access_test.run(play, set_up_users, [
+  access_test.run(play_with_list, set_up_users, [
     :shared("/_calls/account/join"),
     :shared("/_calls/reset/*"),
     :shared("/_calls/book/contents"),
@@ -27,6 +28,14 @@ test "each route keeps users apart" with scenarios {
     :shared("/_calls/planning/briefing"),
     :shared("/_calls/projects/*"),
   ])
+}
+
+// A project is sent with the list of circumstances, and both users have to send the same one.
+fn play_with_list(scene: fn()) {
+  play(() => {
+    _ = add_circumstance(signed_in("admin"), "Rural")
+    scene()
+  })
 }
 
 // The test above lets a `:shared` route send anything. The next two play a scene twice, changing
@@ -94,8 +103,11 @@ fn set_up_users(name: Str) -> Customer {
 
 // These are the calls whose arguments the tests above can't find by themselves.
 fn do_editors_work(editor: TestClient, name: Str) {
+  _ = add_circumstance(editor, "A way of {name}'s")
+  reword_first_circumstance(editor, "A mistake of {name}'s")
+  editor.send(Server.circumstances.delete(Seen.of(editor.send(Server.circumstances.list())[0])))
+  circumstance = copy editor.send(Server.circumstances.list())[0].id
   project = record_project(editor, "{name}'s wells")
-  circumstance = add_circumstance(editor, "{name}'s way")
   set_circumstances(editor, project, [circumstance])
   delete_project(editor, record_project(editor, "{name}'s dam"))
   lesson = write_lesson(editor, "{name}'s lesson")
@@ -106,4 +118,7 @@ fn do_editors_work(editor: TestClient, name: Str) {
   _ = cite_project(editor, lesson, record_project(editor, "{name}'s pumps"), :contradicts)
   add_limit(editor, lesson, circumstance)
   lift_first_limit(editor, lesson)
+
+  // Otherwise the test finds the other user's citation in a briefing, and takes it for this one's.
+  set_circumstances(editor, project, [])
 }

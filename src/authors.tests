@@ -64,8 +64,9 @@ fn attempt(edit db: State, edit tx: Tx, step: Step) {
       was = db.projects.get(project.name)?.facts else panic("no step deletes a project")
       var circumstance_ids = was.circumstance_ids.filter(id => id != circumstance.name)
       if circumstance_ids == was.circumstance_ids { circumstance_ids.push(circumstance.name) }
+      seen = Seen.of(circumstances.all(db))
       change = Edit.of(was, Facts { ..was, circumstance_ids })
-      _ = projects.correct(edit db, edit tx, project.name, change)
+      _ = projects.correct(edit db, edit tx, seen, project.name, change)
     }
     :retire_or_bring_back(circumstance) => {
       is_offered = db.circumstances.get(circumstance.name)?.is_retired == false

@@ -24,6 +24,17 @@ pub fn all(db: State) -> List<Circumstance> {
   db.circumstances.all_by(it => it.name).map(row => shown(row.key(), row.value()))
 }
 
+// A project says of each circumstance on the list whether it had it. So its ticks and its empty
+// boxes only mean something beside the list that was on the form.
+pub type SeenList = Seen<List<Circumstance>>
+
+pub fn check_list_is_unchanged(db: State, seen: SeenList) {
+  seen.check_unchanged(
+    all(db),
+    message: "The list of circumstances has changed. Check your ticks, and save again.",
+  )
+}
+
 pub fn name_of(db: State, id: Str) -> Text {
   db.circumstances.get(id)?.wording.name else panic("a circumstance that's in use isn't deleted")
 }

@@ -8,7 +8,7 @@ import ./citations { CitedClaim, sides }
 import ./lessons { write_lesson }
 import ./limits { add_limit, write_divided_lesson }
 import ./people { invited }
-import ./projects { facts_of, record_project }
+import ./projects { facts_of, record_project, seen_list }
 import ./rows { Finding, Statement }
 import ./sample_book { SampleBook }
 import ./book
@@ -91,7 +91,7 @@ test "a limit that races a rewording and a retirement either stops both or is re
 test "of three evaluators who record the same project at once, one succeeds" {
   play(() => {
     evaluators = ["ann", "bo", "cy"].map(name => invited(name, :evaluator).0)
-    recording = Server.projects.record(facts_of("Pumps", []))
+    recording = Server.projects.record(seen_list(evaluators[0]), facts_of("Pumps", []))
     replies = simulate(only: [], () => tasks.map_index(3, i => evaluators[i].post_call(recording)))
     expect replies.count(reply => reply.status() == 200) == 1
     expect replies.count(reply => reply.contains("already in the book")) == 2

@@ -1,4 +1,4 @@
-import calls { CallError, Edit }
+import calls { CallError, Edit, Seen }
 import server/backend { fake_user }
 import server/saved_state
 import ./circumstances
@@ -34,12 +34,13 @@ test "no circumstance, project or plan gets a name that looks like another's" (
   var db = State {}, tx = saved_state.fake_tx("ed", Clock.now(), Role.editor.rank())
   (name, twin, other) = ("Hill farms", disguised("Hill farms", gap, insertions), "Hillfarms")
 
-  _ = projects.record(edit db, edit tx, facts_of(twin, []))
-  project_id = projects.record(edit db, edit tx, facts_of(other, []))
+  seen = Seen.of(circumstances.all(db))
+  _ = projects.record(edit db, edit tx, seen, facts_of(twin, []))
+  project_id = projects.record(edit db, edit tx, seen, facts_of(other, []))
   correction = Edit.of(facts_of(other, []), facts_of(name, []))
-  expect projects.record(edit db, edit tx, facts_of(name, [])) fails CallError(e)
+  expect projects.record(edit db, edit tx, seen, facts_of(name, [])) fails CallError(e)
     and e.field == "name"
-  expect projects.correct(edit db, edit tx, project_id, correction) fails CallError(e)
+  expect projects.correct(edit db, edit tx, seen, project_id, correction) fails CallError(e)
     and e.field == "name"
 
   _ = circumstances.add(edit db, edit tx, wording_of(name))
@@ -60,6 +61,6 @@ test "a project that already has a lookalike can still be corrected" {
   twin = project("Hill  farms", "ed")
   db.projects.put("first", project("Hill farms", "ed"))
   db.projects.put("twin", twin)
-  facts = facts_of(twin.facts.name, [])
-  expect projects.correct(edit db, edit tx, "twin", Edit.of(twin.facts, facts)) == facts
+  (seen, facts) = (Seen.of(circumstances.all(db)), facts_of(twin.facts.name, []))
+  expect projects.correct(edit db, edit tx, seen, "twin", Edit.of(twin.facts, facts)) == facts
 }

@@ -6,7 +6,7 @@ import server/backend { Tx, User }
 import ../share/sectors { Sector }
 import ./access
 import ./account
-import ./circumstances
+import ./circumstances { SeenList }
 import ./history
 import ./lists { distinct }
 import ./names { look_of }
@@ -88,16 +88,24 @@ fn mentions_of(db: State, id: Str) -> List<Mention> {
   })
 }
 
-export mutation record(edit db: State, edit tx: Tx, facts: Facts) -> Text {
+export mutation record(edit db: State, edit tx: Tx, seen: SeenList, facts: Facts) -> Text {
   access.writer(tx).check_evaluator()
+  circumstances.check_list_is_unchanged(db, seen)
   (id, tidy) = (tx.new_id(), tidied(facts))
   check_facts(db, id, tidy, tx.now)
   db.projects.insert(id, rows.Project { recorder_id: tx.user_id, facts: tidy, saved_at: tx.now })
   id
 }
 
-export mutation correct(edit db: State, edit tx: Tx, id: Text, change: Edit<Facts>) -> Facts {
+export mutation correct(
+  edit db: State,
+  edit tx: Tx,
+  seen: SeenList,
+  id: Text,
+  change: Edit<Facts>,
+) -> Facts {
   saved = access.writer(tx).project_to_change(db, id)
+  circumstances.check_list_is_unchanged(db, seen)
   facts = tidied(change.over(saved.facts))
   check_facts(db, id, facts, tx.now)
   db.projects.put(id, rows.Project { ..saved, facts, saved_at: tx.now })

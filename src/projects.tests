@@ -17,13 +17,24 @@ pub fn facts_of(name: Str, circumstance_ids: List<Text>, year: Int = 2020) -> Fa
   }
 }
 
+pub fn seen_list(person: TestClient) -> SeenList {
+  Seen.of(person.send(Server.circumstances.list()))
+}
+
+pub fn record_facts(evaluator: TestClient, facts: Facts) -> Text {
+  evaluator.send(Server.projects.record(seen_list(evaluator), facts))
+}
+
 pub fn record_project(evaluator: TestClient, name: Str, circumstance_ids: List<Text> = []) -> Text {
-  evaluator.send(Server.projects.record(facts_of(name, circumstance_ids)))
+  record_facts(evaluator, facts_of(name, circumstance_ids))
 }
 
 pub fn set_circumstances(person: TestClient, id: Str, circumstance_ids: List<Text>) {
   seen = person.send(Server.projects.one(id)).project.facts
-  _ = person.send(Server.projects.correct(id, Edit.of(seen, Facts { ..seen, circumstance_ids })))
+  _ = person.send(Server.projects.correct(seen_list(person), id, Edit.of(seen, Facts {
+    ..seen,
+    circumstance_ids,
+  })))
 }
 
 pub fn delete_project(person: TestClient, id: Str) {
@@ -33,8 +44,8 @@ pub fn delete_project(person: TestClient, id: Str) {
 test "a project is refused if it's unfinished, is already there, or has an unlisted circumstance" {
   play(() => {
     (ann, _) = invited("ann", :evaluator)
-    _ = ann.send(Server.projects.record(facts_of("Wells", [], year: 2027)))
-    expect ann.send(Server.projects.record(facts_of("Dam", [], year: 2028))) fails e
+    _ = record_facts(ann, facts_of("Wells", [], year: 2027))
+    expect record_facts(ann, facts_of("Dam", [], year: 2028)) fails e
       and e.message.contains("Only a finished project")
     expect record_project(ann, "wells ") fails e and e.message.contains("already in the book")
     expect record_project(ann, "Dam", ["lunar"]) fails e
@@ -132,6 +143,10 @@ test "a circumstance that goes while it's ticked on an open form can be unticked
 
     expect becomes_true(15s, () => tab.is_visible("Untick it"))
     tab.click("Untick it")
+
+    // The first press only tells her that the list has changed.
+    tab.click("Save")
+    expect tab.has_text(css("form"), "this has changed since you opened it")
     tab.click("Save")
     expect tab.is_visible("It had none of those on the list.")
   })
@@ -173,7 +188,8 @@ test "a project is only saved against the list that its evaluator has seen" with
       tab.click(save)
     }
 
-    match each(ListChange.all) {
+    change = each(ListChange.all)
+    match change {
       :added => _ = add_circumstance(ed, "Coastal")
       :reworded => reword_first_circumstance(ed, "Coastal")
       :brought_back => ed.send(Server.circumstances.set_retired(urban, false))
@@ -183,6 +199,8 @@ test "a project is only saved against the list that its evaluator has seen" with
     wait(20s)
     if not is_on_its_way { tab.click(save) }
     expect ed.send(Server.projects.list()).map(it => it.name) == ["Wells"]
+    new_name = if change is :brought_back { "Urban" } else { "Coastal" }
+    expect tab.is_visible("New on the list since you began: {new_name}.")
     tab.click(save)
     expect tab.texts(css("h1")) == ["Pumps"]
   })

@@ -6,7 +6,7 @@ import ./citations { cite_project }
 import ./people { invited }
 import ./rows { Facts, Statement }
 import ./circumstances
-import ./projects
+import ./projects { record_facts }
 import ./lessons
 
 // Amara and Bruno are evaluators, and Edith is an editor.
@@ -65,7 +65,7 @@ fn SampleBook.record(self, name: Str, country: Str, sector: Sector, finished_in:
   circumstance_ids = had.map(start => @circumstance(start))
   summary = "A five-year {sector.name} loan to {country}, visited three years after it closed."
   facts = Facts { name, country, sector, finished_in, summary, circumstance_ids }
-  _ = @amara.send(Server.projects.record(facts))
+  _ = record_facts(@amara, facts)
 }
 
 fn SampleBook.write_about_fees(self) {

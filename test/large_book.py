@@ -44,12 +44,12 @@ class Client:
 
 def record_projects(client, circumstances):
     """Returns each project's circumstances, by its id."""
-    projects = {}
+    projects, seen = {}, client.call("circumstances/list")
     for number in range(PROJECTS):
         had = random.sample(circumstances, 12)
         facts = dict(name=f"Project {number}", country="Malawi", sector="water", finished_in=2020,
                      summary="word " * 300, circumstance_ids=had)
-        projects[client.call("projects/record", facts=facts)] = set(had)
+        projects[client.call("projects/record", seen=seen, facts=facts)] = set(had)
     return projects
 
 

@@ -1,4 +1,5 @@
 // The screens on which a project is recorded and corrected.
+import calls
 import editing { Draft }
 import router
 import ../../src/account
@@ -12,6 +13,7 @@ import ./ticks { TickList }
 view NewProjectScreen() at "/projects/new" in Shell {
   live me = await Server.account.me()
   live list = await Server.circumstances.list()
+  live decision = calls.deciding_on(@list)
   var draft = Draft<Facts>.blank()
 
   <title>"Record a project"</title>
@@ -24,7 +26,7 @@ view NewProjectScreen() at "/projects/new" in Shell {
     edits={edit @draft}
     key={1}
     on.submit={
-      id = await Server.projects.record(form)
+      id = await Server.projects.record(@decision.seen, form)
       router.push("/projects/{id}")
     }
   >
@@ -36,6 +38,7 @@ view NewProjectScreen() at "/projects/new" in Shell {
 view CorrectProjectScreen(id: Text) at "/projects/{id}/edit" in Shell {
   live page = await Server.projects.one(id)
   live list = await Server.circumstances.list()
+  live decision = calls.deciding_on(@list)
   live saved = @page.project.facts
   live choices = @list.filter(it => not it.is_retired or @saved.circumstance_ids.has(it.id))
   var draft = Draft.of(@saved)
@@ -50,7 +53,7 @@ view CorrectProjectScreen(id: Text) at "/projects/{id}/edit" in Shell {
     edits={edit @draft}
     key={id}
     on.submit={
-      await Server.projects.correct(id, form)
+      await Server.projects.correct(@decision.seen, id, form)
       router.push("/projects/{id}")
     }
   >
@@ -60,6 +63,8 @@ view CorrectProjectScreen(id: Text) at "/projects/{id}/edit" in Shell {
 }
 
 view FactFields(edit facts: Draft<Facts>, choices: [Circumstance]) {
+  var first_choices: List<Circumstance> = choices
+  live news = choices.filter(choice => not @first_choices.any(it => it.wording == choice.wording))
   live ticked = @facts.circumstance_ids.value() else []
   live still_offered = @ticked.filter(id => choices.any(choice => choice.id == id))
 
@@ -86,6 +91,11 @@ view FactFields(edit facts: Draft<Facts>, choices: [Circumstance]) {
           <input type="checkbox" value={choice.id} checked={edit @facts.circumstance_ids}/>
         }
       </TickList>
+      if not @news.is_empty() {
+        <p class="alert warning">
+          "New on the list since you began: {@news.map(it => Text(it.wording.name)).join(", ")}."
+        </p>
+      }
       if @still_offered != @ticked {
         <p class="alert warning">
           "Something that you ticked has just been taken off the list."
