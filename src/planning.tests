@@ -1,8 +1,10 @@
 import test_tabs { BrowserTab, css }
-import server/scenarios
+import server/scenarios { wait }
 import ./account { joined }
+import ./circumstances { add_circumstance }
 import ./limits { add_limit }
 import ./main { play }
+import ./projects { set_circumstances }
 import ./sample_book { SampleBook }
 
 test "half of the ticks isn't most of them, and no ticks match nothing" {
@@ -81,5 +83,24 @@ test "ticks that are repeated, retired or unknown don't count" with scenarios {
     untidy = book.amara.send(Server.planning.briefing([rural, upkeep, "gone", rural], :all_of_them))
     expect untidy == book.amara.send(Server.planning.briefing([rural], :all_of_them))
     expect untidy.advice.size == 3
+  })
+}
+
+test "a planner is told that a contrary project wasn't checked for a limit"
+    with scenarios, test_tabs {
+  play(() => {
+    book = SampleBook()
+    wait(1m)
+    peaceful = add_circumstance(book.edith, "Peaceful")
+    for name in ["Sylhet", "Kaski"] {
+      set_circumstances(book.edith, book.project(name), [peaceful])
+    }
+
+    add_limit(book.edith, book.lesson("Building"), peaceful)
+    tab = joined("pat").open_tab("/plan?ticks={peaceful}")
+    expect tab.texts(css(".alert")) == [
+      "Your plan is within this lesson's limits: Peaceful.",
+      "Some contrary projects haven't been checked for: Peaceful.",
+    ]
   })
 }
