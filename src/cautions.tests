@@ -1,0 +1,59 @@
+// Wherever a screen draws a conclusion, it gives the cautions that go with it, and no others.
+import test_tabs { css }
+import server/scenarios { wait }
+import ./circumstances { add_circumstance }
+import ./citations { cite_project }
+import ./lessons { write_lesson }
+import ./limits { add_limit, write_divided_lesson }
+import ./main { play }
+import ./people { invited }
+import ./projects { record_project, set_circumstances }
+import ./rows { Stance }
+
+with scenarios, test_tabs
+
+test "a divider, a limit or a warning sign says when a project only seems to lack it" {
+  play(() => {
+    (ed, _) = invited("ed", :editor)
+    (fees, older) = (write_lesson(ed, "Fees help"), record_project(ed, "Pumps"))
+    wait(1m)
+    local = add_circumstance(ed, "Locally run")
+    newer = record_project(ed, "Wells", [local])
+    (is_divider, is_limit) = each((true, true), (true, false), (false, false))
+    _ = cite_project(ed, fees, if is_divider { newer } else { older }, :supports)
+    _ = cite_project(ed, fees, if is_divider { older } else { newer }, :contradicts)
+    if is_limit { add_limit(ed, fees, local) }
+
+    screens: [Text] = ["/lessons/{fees}", "/", "/plan?ticks={local}"]
+    expect screens.map(it => ed.open_tab(it).count(css(".unchecked")) == 1)
+      == [true, is_divider, is_limit]
+    set_circumstances(ed, older, [])
+    expect screens.all(it => ed.open_tab(it).count(css(".unchecked")) == 0)
+  })
+}
+
+test "a project is marked as disputed on both sides, wherever it's shown on both" {
+  play(() => {
+    ((ann, _), (ed, _)) = (invited("ann", :evaluator), invited("ed", :editor))
+    (fees, local) = (write_lesson(ann, "Fees help"), add_circumstance(ed, "Locally run"))
+    pumps = record_project(ann, "Pumps", [local])
+    (anns, eds) = (each(Stance.all), each(Stance.all))
+    _ = cite_project(ann, fees, record_project(ann, "Wells", [local]), :supports)
+    _ = cite_project(ann, fees, pumps, anns)
+    _ = cite_project(ed, fees, pumps, eds)
+    screens: [Text] = ["/lessons/{fees}", "/plan?ticks={local}"]
+    for address in screens {
+      marks = ed.open_tab(address).count(css(".badge", text: "Disputed: cited on both sides"))
+      expect marks == if anns == eds { 0 } else { 2 }
+    }
+  })
+}
+
+test "a lesson that has no divider says that retired circumstances weren't compared" {
+  play(() => {
+    (ed, _) = invited("ed", :editor)
+    (fees, local) = write_divided_lesson(ed, ed)
+    ed.send(Server.circumstances.set_retired(local, true))
+    expect ed.open_tab("/lessons/{fees}").has_text(css(".sign"), "Retired ones aren't compared.")
+  })
+}
