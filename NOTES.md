@@ -4,7 +4,7 @@
 - **May anyone read the book?** Banks usually publish their evaluations, so anyone who confirms an email address joins as a planner, and can read it. For invitations only, set `anyone_may_join` to false in share/joining.stet.
 - **What if two evaluators disagree about one project?** Both citations stand, since otherwise an author could shut out contrary evidence by citing a project first. The project is marked as disputed and counts on both sides, so the lesson has no clean divider until they agree.
 - **Should anyone be able to strike out another person's citation?** Today nobody can, not even an admin. So a mistaken citation by someone who has left stays in the book.
-- **Does an unticked circumstance mean that the project lacked it?** Today it does. If a contrary project was last saved before a clean divider joined the list, the lesson's page warns that nobody may have checked.
+- **Does an unticked circumstance mean that the project lacked it?** Today it does. If a contrary project was last saved before a clean divider joined the list, the lesson's page and the contents warn that nobody may have checked, and so does a planner's advice if it's a limit. A warning sign says the same of a supporting project. The alternative is to refuse such a limit until those projects are saved again.
 - **What if every editor has a lesson that someone else has contradicted?** Rule 5 then stops them all from retiring a circumstance that's in use, so it stays on offer until an admin appoints an editor who has none. The alternative is to let them, and to go on comparing retired circumstances on the projects that could have ticked them.
 
 ## Rules that must always hold

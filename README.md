@@ -12,6 +12,7 @@ Open http://127.0.0.1:8081 and sign in. Start the list under Circumstances, and 
 
 **What a reader is sent**
 - **A circumstance that isn't retired is called a clean divider exactly when** every supporting project has it and no contrary project does, with at least one of each. That holds under its own name, on a lesson's page and in the book's contents. There and in a planner's advice, each of the lesson's limits is sent, and is in doubt exactly when it isn't a clean divider.
+- The contents and a planner's advice are sent a clean divider as unchecked exactly when it was added, reworded or brought back after some contrary project was last saved.
 - **No citation is left out, whatever the limits and whoever is reading.** A lesson's page has each citation word for word, under its own project and on its own side, and no other. A project's page has each citation of it. The contents have every lesson, and count each cited project once on a side.
 - A planner is sent just the lessons that cite a matching project. On each side they get just the projects that match, with all of their citations there, and the right count of the others. Their plan is outside a lesson's limits exactly when it lacks one.
 - Saved plans make no difference to the queries listed in src/privacy.stet, or to their refusals. That's every query about the book. The list of plans has only the caller's own, and no code looks inside someone else's.
@@ -33,7 +34,7 @@ These proofs are about the changes that this build makes. In rows that another b
 ## What's only tested
 Everything else, including:
 - All of the page.
-- The rest of each reply: its order, a lesson's words and its history, people's names, a project's details, the marks in the side-by-side table, and near misses and warning signs.
+- The rest of each reply: its order, a lesson's words and its history, people's names, a project's details, the marks in the side-by-side table, near misses and warning signs, and which projects a lesson's page names as unchecked.
 - Which ticks a correction lists in the history, and that nothing extra is recorded there.
 - That people can do the other things that they're allowed to, and that a planner's list has all of their plans.
 - That visitors see nothing, that only admins see email addresses, and that no mutation gives away what's in a plan.

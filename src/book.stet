@@ -12,6 +12,7 @@ pub data Entry {
   contrary: Int,
   limits: List<Limit>,
   unused_dividers: List<Text>,  // The names of the clean dividers that aren't limits.
+  unchecked_dividers: List<Text>,
 }
 
 // The newest lessons come first.
@@ -30,6 +31,7 @@ spec fn is_true_entry(db: State, entry: Entry) -> Bool {
   entry.supporting == dividers.cited_ids(db, id, :supports).size
     and entry.contrary == dividers.cited_ids(db, id, :contradicts).size
     and limits.are_true_limits(db, id, entry.limits)
+    and dividers.are_unchecked(db, id, entry.unchecked_dividers)
     and every name: Text {
       entry.unused_dividers.has(name) == names_unused_divider(db, id, name)
     }
@@ -54,6 +56,7 @@ fn entry_of(db: State, id: Str, saved: rows.Lesson) -> Entry {
     contrary: dividers.cited_ids(db, id, :contradicts).size,
     limits: limits.on_lesson(db, id),
     unused_dividers: unused_dividers(db, id),
+    unchecked_dividers: dividers.unchecked_names(db, id),
   }
 }
 

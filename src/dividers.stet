@@ -20,8 +20,8 @@ pub data Comparison {
   supporting: List<Mark>,
   contrary: List<Mark>,
   verdict: Verdict,
-  // The contrary projects that were last saved before it could be ticked, and so may only seem to
-  // lack it.
+  // The projects that were last saved before it could be ticked, and so may only seem to lack it.
+  // They're supporting ones for a warning sign, and otherwise contrary ones.
   unchecked: List<Text>,
 }
 
@@ -78,6 +78,28 @@ pub spec fn is_true_comparison(db: State, lesson_id: Str, compared: [Comparison]
   }
 }
 
+// These are just the clean dividers that some contrary project hasn't been checked for.
+pub spec fn are_unchecked(db: State, lesson_id: Str, names: [Text]) -> Bool {
+  every name: Text {
+    names.has(name) == any id: Text {
+      db.circumstances.row(id) is some(circumstance)
+        and circumstance.wording.name == name
+        and not circumstance.is_retired
+        and is_clean_divider(db, lesson_id, id)
+        and side_predates(db, lesson_id, :contradicts, circumstance.offered_since)
+    }
+  }
+}
+
+// Whether some project on this side was last saved before then.
+spec fn side_predates(db: State, lesson_id: Str, stance: Stance, moment: Moment) -> Bool {
+  any id: Text {
+    is_cited(db, lesson_id, stance, id)
+      and db.projects.row(id) is some(project)
+      and project.saved_at < moment
+  }
+}
+
 // ## The search
 
 // Compares the two sides on each circumstance that isn't retired. A retired one is left out because
@@ -102,6 +124,17 @@ pub fn is_clean(db: State, lesson_id: Str, circumstance_id: Str) -> Bool {
   judge(circumstance_id, supporting, contrary) is :clean
 }
 
+pub fn unchecked_names(db: State, lesson_id: Str) -> List<Text> {
+  claim are_unchecked(db, lesson_id, result)
+
+  supporting = cited_projects(db, lesson_id, :supports)
+  contrary = cited_projects(db, lesson_id, :contradicts)
+  offered(db)
+    .filter(((_, saved)) => contrary.any(it => predates(it, saved)))
+    .filter(((id, _)) => judge(id, supporting, contrary) is :clean)
+    .map(((_, saved)) => Text(saved.wording.name))
+}
+
 fn offered(db: State) -> List<(Text, Circumstance)> {
   claim every entry in result { db.circumstances.row(entry.0) == entry.1 }
   claim every id: Text {
@@ -119,6 +152,10 @@ fn cited_projects(db: State, lesson_id: Str, stance: Stance) -> List<Project> {
 
   claim every id: Text {
     result.any(it => not it.has(id)) == side_lacks(db, lesson_id, stance, id)
+  }
+
+  claim every moment: Moment {
+    result.any(it => it.saved_at < moment) == side_predates(db, lesson_id, stance, moment)
   }
 
   ids = cited_ids(db, lesson_id, stance)
@@ -176,15 +213,21 @@ fn compare_on(
   supporting: [Project],
   contrary: [Project],
 ) -> Comparison {
-  unchecked = contrary.filter(project => project.saved_at < circumstance.offered_since)
+  verdict = judge(id, supporting, contrary)
+  lacking = if verdict is :warning { supporting } else { contrary }
+  unchecked = lacking.filter(project => predates(project, circumstance))
   Comparison {
     circumstance_id: id,
     name: circumstance.wording.name,
-    verdict: judge(id, supporting, contrary),
+    verdict,
     supporting: marks(supporting, id),
     contrary: marks(contrary, id),
     unchecked: unchecked.map(project => Text(project.facts.name)),
   }
+}
+
+fn predates(project: Project, circumstance: Circumstance) -> Bool {
+  project.saved_at < circumstance.offered_since
 }
 
 fn marks(projects: [Project], circumstance_id: Str) -> List<Mark> {

@@ -19,6 +19,7 @@ pub type Fit = within | unlimited | outside
 pub data Advice {
   lesson: Lesson,
   limits: List<Limit>,
+  unchecked_dividers: List<Text>,
   fit: Fit,
   matching: Evidence,
   // These count the cited projects that don't match, so that none goes unmentioned.
@@ -92,6 +93,7 @@ spec fn is_true_advice(db: State, question: Question, advice: Advice) -> Bool {
       db, question, id, :contradicts, advice.matching.contrary, advice.other_contrary,
     )
     and limits.are_true_limits(db, id, advice.limits)
+    and dividers.are_unchecked(db, id, advice.unchecked_dividers)
     and is_true_fit(db, question, id, advice.fit)
 }
 
@@ -157,10 +159,15 @@ fn advise(db: State, actor: Actor, question: Question, lesson_id: Str) -> Advice
   (supporting, other_supporting) = split_side(db, actor, question, lesson_id, :supports)
   (contrary, other_contrary) = split_side(db, actor, question, lesson_id, :contradicts)
   its_limits = limits.on_lesson(db, lesson_id)
+  prove its_limits.is_empty()
+    or db.limits.row((lesson_id, its_limits[0].circumstance_id)) is not none
+  prove supporting.is_empty() or is_cited(db, lesson_id, :supports, supporting[0].project.id)
+  prove contrary.is_empty() or is_cited(db, lesson_id, :contradicts, contrary[0].project.id)
   Advice {
     lesson: lessons.shown(db, lesson_id, access.lesson(db, lesson_id)),
     fit: fit_of(its_limits, question.ticks),
     limits: its_limits,
+    unchecked_dividers: dividers.unchecked_names(db, lesson_id),
     matching: Evidence { supporting, contrary },
     other_supporting,
     other_contrary,

@@ -2,6 +2,7 @@
 import ../../src/evidence { Case }
 import ../../src/planning { Advice }
 import ../../src/rows { Stance }
+import ./evidence_sides { DisputedMark }
 import ./ticks { Tags }
 
 pub view AdviceCard(advice: Advice, ticked: [Text]) {
@@ -9,11 +10,18 @@ pub view AdviceCard(advice: Advice, ticked: [Text]) {
     <h2><a href="/lessons/{advice.lesson.id}">{advice.lesson.statement.claim}</a></h2>
     <FitNotice advice={advice} ticked={ticked}/>
     <div class="sides">
-      <Matches stance={:supports} verb="Held" cases={advice.matching.supporting} ticked={ticked}/>
+      <Matches
+        stance={:supports}
+        verb="Held"
+        cases={advice.matching.supporting}
+        opposite={advice.matching.contrary}
+        ticked={ticked}
+      />
       <Matches
         stance={:contradicts}
         verb="Failed"
         cases={advice.matching.contrary}
+        opposite={advice.matching.supporting}
         ticked={ticked}
       />
     </div>
@@ -28,6 +36,7 @@ pub view AdviceCard(advice: Advice, ticked: [Text]) {
 view FitNotice(advice: Advice, ticked: [Text]) {
   names = advice.limits.map(it => it.name)
   doubted = advice.limits.filter(it => not it.is_clean).map(it => it.name)
+  unchecked = names.filter(name => advice.unchecked_dividers.has(name))
 
   match advice.fit {
     :within => <p class="alert success">
@@ -44,9 +53,14 @@ view FitNotice(advice: Advice, ticked: [Text]) {
   if not doubted.is_empty() {
     <p class="alert">"The evidence has changed, and puts in doubt: {doubted.join(", ")}."</p>
   }
+  if not unchecked.is_empty() {
+    <p class="alert warning unchecked">
+      "Some contrary projects haven't been checked for: {unchecked.join(", ")}."
+    </p>
+  }
 }
 
-view Matches(stance: Stance, verb: Str, cases: [Case], ticked: [Text]) {
+view Matches(stance: Stance, verb: Str, cases: [Case], opposite: [Case], ticked: [Text]) {
   <div class="matches {stance.name}">
     <h3>"{verb} in {cases.size.with_noun("project", "projects")} like yours"</h3>
     for case in cases key case.project.id {
@@ -56,6 +70,7 @@ view Matches(stance: Stance, verb: Str, cases: [Case], ticked: [Text]) {
           <a href="/projects/{project.id}">{project.name}</a>
           <small class="muted">" {project.country}, {project.finished_in}"</small>
         </p>
+        <DisputedMark case={case} opposite={opposite}/>
         for testimony in case.testimonies key testimony.citation.id {
           <p class="note">{testimony.citation.finding.note}</p>
         }

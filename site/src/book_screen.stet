@@ -112,6 +112,9 @@ view Standing(entry: Entry) {
     }
   }
   for name in entry.unused_dividers { <span class="badge supports">"Clean divider: {name}"</span> }
+  for name in entry.unchecked_dividers {
+    <span class="badge warning unchecked">"Not fully checked: {name}"</span>
+  }
   if entry.limits.is_empty() and entry.unused_dividers.is_empty() {
     <span class="badge">{undivided_standing(entry.supporting > 0, entry.contrary > 0)}</span>
   }

@@ -32,16 +32,12 @@ view Side(title: Str, stance: Stance, cases: [Case], opposite: [Case], marked: [
     <h2>"{title} projects ({cases.size})"</h2>
     if cases.is_empty() { <p class="empty">"None has been cited."</p> }
     for case in cases key case.project.id {
-      <CaseCard
-        case={case}
-        is_disputed={opposite.any(it => it.project.id == case.project.id)}
-        marked={marked}
-      />
+      <CaseCard case={case} opposite={opposite} marked={marked}/>
     }
   </section>
 }
 
-view CaseCard(case: Case, is_disputed: Bool, marked: [Text]) {
+view CaseCard(case: Case, opposite: [Case], marked: [Text]) {
   project = case.project
 
   <article class="card">
@@ -51,9 +47,7 @@ view CaseCard(case: Case, is_disputed: Bool, marked: [Text]) {
         "{project.sector.label} · {project.country} · {project.finished_in}"
       </small>
     </div>
-    if is_disputed {
-      <p><span class="badge warning">"Disputed: cited on both sides"</span></p>
-    }
+    <DisputedMark case={case} opposite={opposite}/>
     for testimony in case.testimonies key testimony.citation.id {
       <div>
         <p class="note">{testimony.citation.finding.note}</p>
@@ -67,6 +61,13 @@ view CaseCard(case: Case, is_disputed: Bool, marked: [Text]) {
     }
     <Tags names={project.circumstances} marked={marked}/>
   </article>
+}
+
+// This is only drawn if the project is on the opposite side too.
+pub view DisputedMark(case: Case, opposite: [Case]) {
+  if opposite.any(it => it.project.id == case.project.id) {
+    <div><span class="badge warning">"Disputed: cited on both sides"</span></div>
+  }
 }
 
 view CiterButtons(citation: Citation, project_name: Str) {

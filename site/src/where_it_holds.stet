@@ -31,7 +31,7 @@ pub view WhereItHolds(page: LessonPage, may_edit: Bool) {
           if page.evidence.supporting.is_empty() or page.evidence.contrary.is_empty() {
             "It takes at least one supporting project and one contrary project to find where a lesson stops holding."
           } else {
-            "No single circumstance is a clean divider: none is in every supporting project and in no contrary one."
+            "No single circumstance is a clean divider: none is in every supporting project and in no contrary one. Retired ones aren't compared."
           }
         </p>
       </div>
@@ -41,6 +41,7 @@ pub view WhereItHolds(page: LessonPage, may_edit: Bool) {
         <p class="eyebrow">"Warning sign"</p>
         <h3>{warning.name}</h3>
         <p>"Every contrary project had it, and no supporting project did."</p>
+        <Unchecked side="supporting" names={warning.unchecked}/>
       </div>
     }
   </div>
@@ -66,12 +67,15 @@ view Grounds(divider: Comparison) {
   contrary = divider.contrary.size.with_noun("contrary project", "contrary projects")
 
   <p>"Present in {supporting}, and missing from {contrary}, with no exception."</p>
-  if not divider.unchecked.is_empty() {
-    <p class="unchecked warning">
-      "Some contrary projects were saved before this was on the list. Check them and save them again: "
-      "{divider.unchecked.join(", ")}."
-    </p>
-  }
+  <Unchecked side="contrary" names={divider.unchecked}/>
+}
+
+view Unchecked(side: Str, names: [Text]) {
+  if names.is_empty() { return }
+  <p class="unchecked warning">
+    "Some {side} projects were saved before this was on the list. Check them and save them again: "
+    "{names.join(", ")}."
+  </p>
 }
 
 view Exceptions(row: Comparison) {
