@@ -15,7 +15,7 @@ Open http://127.0.0.1:8081 and sign in. Start the list under Circumstances, and 
 - The contents and a planner's advice are sent a clean divider as unchecked exactly when it was added, reworded or brought back after some contrary project was last saved.
 - **No citation is left out, whatever the limits and whoever is reading.** A lesson's page has each citation word for word, under its own project and on its own side, and no other. A project's page has each citation of it. The contents have every lesson, and count each cited project once on a side.
 - A planner is sent just the lessons that cite a matching project. On each side they get just the projects that match, with all of their citations there, and the right count of the others. Their plan is outside a lesson's limits exactly when it lacks one.
-- Saved plans make no difference to the queries listed in src/privacy.stet, or to their refusals. That's every query about the book. The list of plans has only the caller's own, and no code looks inside someone else's.
+- Saved plans make no difference to the queries listed in src/privacy.stet, or to their refusals. That's every query about the book. The list of plans has all of the caller's own and no other, and no code looks inside someone else's.
 
 **What any call to the server can change.** These are also checked at run time, on every change.
 - **A lesson's author can't remove or alter contrary evidence that someone else entered,** whatever their role. That covers the citation, the project that it cites, rewording, retiring or deleting any circumstance that's in use, and rewording the claim or deleting the lesson. People are told apart by their accounts, so an admin who makes a second one could correct the project or retire a circumstance from there. The history would show it, and they still couldn't touch the citation.
@@ -36,7 +36,7 @@ Everything else, including:
 - All of the page.
 - The rest of each reply: its order, a lesson's words and its history, people's names, a project's details, the marks in the side-by-side table, near misses and warning signs, and which projects a lesson's page names as unchecked.
 - Which ticks a correction lists in the history, and that nothing extra is recorded there.
-- That people can do the other things that they're allowed to, and that a planner's list has all of their plans.
+- That people can do the other things that they're allowed to.
 - That visitors see nothing, that only admins see email addresses, and that no mutation gives away what's in a plan.
 
 The tests include races, lost replies, crashes and restarts, and break each rule on saved data on purpose. test/large_book.py checks 1,000 projects and 200 lessons on the built server, and needs Python 3.

@@ -113,7 +113,7 @@ pub fn Actor.citation_to_change(self, db: State, id: Str) -> Citation {
 pub fn own<T>(user: User, stored: Private<T>) -> read T? {
   from stored
 
-  claim if result is not none { stored.owner == user.id }
+  claim (result is not none) == (stored.owner == user.id)
 
   stored.read(private_rows.read_as(user.id))
 }

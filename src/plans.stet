@@ -16,15 +16,27 @@ pub data Plan { key id: Text, name: Text, circumstance_ids: List<Text> }
 // The newest come first.
 export query mine(user: User, db: State) -> List<Plan> {
   claim succeeds and every plan in result { db.plans.row((user.id, plan.id))?.owner == user.id }
+  claim succeeds and every id: Text {
+    if db.plans.row((user.id, id))?.owner == user.id { result.any(plan => plan.id == id) }
+  }
 
   plans_of(db, user)
 }
 
 fn plans_of(db: State, user: User) -> List<Plan> {
   claim every plan in result { db.plans.row((user.id, plan.id))?.owner == user.id }
+  claim every id: Text {
+    if db.plans.row((user.id, id))?.owner == user.id { result.any(plan => plan.id == id) }
+  }
 
   saved = db.plans.all().under(user.id).reversed().to_list()
   prove every entry in saved { db.plans.row((user.id, entry.0.1))?.owner == entry.1.owner }
+  prove every id: Text {
+    if db.plans.row((user.id, id))?.owner == user.id {
+      saved.any(entry => entry.0.1 == id and entry.1.owner == user.id)
+    }
+  }
+
   saved.filter_map(((key, stored)) => {
     plan = try access.own(user, stored)
     Plan { id: key.1, name: plan.name, circumstance_ids: plan.circumstance_ids }

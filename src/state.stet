@@ -262,13 +262,12 @@ pub fn State.is_a_limit(self, circumstance_id: Str) -> Bool {
 // its answer in terms of all the rows, without an index.
 
 pub fn State.is_in_use(self, circumstance_id: Str) -> Bool {
-  claim result or every id: Text {
-    if @projects.row(id) is some(project) {
-      not project.facts.circumstance_ids.has(circumstance_id)
-    }
+  spec is_ticked = any id: Text {
+    @projects.row(id) is some(project) and project.facts.circumstance_ids.has(circumstance_id)
   }
 
-  claim result or every lesson_id: Text { @limits.row((lesson_id, circumstance_id)) is none }
+  spec is_limit = any lesson_id: Text { @limits.row((lesson_id, circumstance_id)) is not none }
+  claim result == (is_ticked or is_limit)
 
   @count_projects_with(circumstance_id) > 0 or @is_a_limit(circumstance_id)
 }
