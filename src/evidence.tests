@@ -1,7 +1,10 @@
 import test_tabs { css }
 import server/scenarios { becomes_true }
 import ./account { joined }
+import ./lessons { write_lesson }
 import ./main { play }
+import ./people { invited }
+import ./projects { record_project }
 import ./sample_book { SampleBook }
 
 with scenarios, test_tabs
@@ -84,5 +87,17 @@ test "a claim that's cited while its author is rewording it goes back to the cit
     book.contradict(tariffs, "Beira")
     expect becomes_true(15s, () => tab.has_text(css("dialog"), "its words are fixed"))
     expect tab.value("The claim") == "Published tariffs cut informal payments"
+  })
+}
+
+test "a project is offered by its whole name, though fifty earlier names contain that" {
+  play(() => {
+    (ann, _) = invited("ann", :evaluator)
+    for number in 1..=50 { _ = record_project(ann, "Area {number} Water Supply") }
+    _ = record_project(ann, "Water Supply")
+    tab = ann.open_tab("/lessons/{write_lesson(ann, "Fees help")}")
+    tab.click("Cite a project")
+    tab.type("Project", "Water Supply")
+    expect tab.texts(css("[role=option]")).has("Water Supply")
   })
 }
