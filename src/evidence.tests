@@ -4,7 +4,7 @@ import ./account { joined }
 import ./lessons { write_lesson }
 import ./main { play }
 import ./people { invited }
-import ./projects { record_project }
+import ./projects { facts_of, record_facts, record_project }
 import ./sample_book { SampleBook }
 
 with scenarios, test_tabs
@@ -99,5 +99,24 @@ test "a project is offered by its whole name, though fifty earlier names contain
     tab.click("Cite a project")
     tab.type("Project", "Water Supply")
     expect tab.texts(css("[role=option]")).has("Water Supply")
+  })
+}
+
+test "any project can be cited by typing its name, however many others match" {
+  play(() => {
+    (ann, _) = invited("ann", :evaluator)
+    (name, country) = each(("Lower Niger", "Mali"), ("Niger Dam", "Mali"), ("Dam", "Nigeria"))
+    for number in 0..each(49, 50, 70) {
+      _ = record_facts(ann, rows.Facts { ..facts_of("{name} {number}", []), country })
+    }
+
+    _ = record_project(ann, "Niger")
+    tab = ann.open_tab("/lessons/{write_lesson(ann, "Fees help")}")
+    tab.click("Cite a project")
+    tab.click("It contradicts the lesson")
+    tab.type("What did you find?", "They didn't.")
+    tab.type("Project", "Niger")
+    tab.press("enter")
+    expect tab.texts(css(".evidence.contradicts h3")) == ["Niger"]
   })
 }
