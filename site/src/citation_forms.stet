@@ -38,7 +38,10 @@ view ProjectPicker() {
   var typed = ""
   live list = Server.projects.list()
   live options = @list.map(all => {
-    found = all.filter(it => text_search.contains("{it.name} {it.country}", @typed))
+    // A project whose whole name was typed comes first, so that other matches can't crowd it out.
+    found = all
+      .filter(it => text_search.contains("{it.name} {it.country}", @typed))
+      .sorted_by(it => not text_search.contains(@typed, it.name))
     found[..min(found.size, max_offered)].map(it => combobox.Option {
       value: it.id,
       label: it.name,
