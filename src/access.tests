@@ -43,13 +43,15 @@ fn play_with_list(scene: fn()) {
 test "only an admin can tell what a member's email address is" with scenarios {
   set_time_limit(5m)
   two_worlds.run(play, worlds => {
-    (admin, (bo, _)) = (signed_in("admin"), invited("bo"))
+    (admin, (bo, _)) = (signed_in("admin"), invited("bo", :editor))
     _ = worlds.secretly_either(
       owner: admin,
       outsiders: [bo, anonymous()],
       () => admin.post_call(Server.people.invite("Ann", "ann@example.com", :planner)),
       () => admin.post_call(Server.people.invite("Ann", "amy@example.com", :planner)),
     )
+    bo.send(Server.circumstances.add_suggested())
+    do_editors_work(bo, "bo")
   })
 }
 
