@@ -6,6 +6,12 @@
 - **Should anyone be able to strike out another person's citation?** Today nobody can, not even an admin. So a mistaken citation by someone who has left stays in the book.
 - **Does an unticked circumstance mean that the project lacked it?** Today it does. If a contrary project was last saved before a clean divider joined the list, the lesson's page and the contents warn that nobody may have checked, and so does a planner's advice if it's a limit. A warning sign says the same of a supporting project. The alternative is to refuse such a limit until those projects are saved again.
 - **What if every editor has a lesson that someone else has contradicted?** Rule 5 then stops them all from retiring a circumstance that's in use, so it stays on offer until an admin appoints an editor who has none. The alternative is to let them, and to go on comparing retired circumstances on the projects that could have ticked them.
+- **Are admins trusted to keep the rule on contrary evidence?** An admin who wrote a lesson can disable whoever contradicted it, or invite a second account under any name, even that person's, and correct the contrary project from there. The alternative is that admins write no lessons.
+- **Should a citation be refused if its project has just been corrected?** Today it's saved. So an author can change a project's ticks between an evaluator's reading and citing it, and the history doesn't show that. The alternative is to show the project in the dialog, and refuse the citation if that has changed.
+- **May an author who is an editor lift someone else's limit on their lesson?** Today they may, and the history shows it. The alternative is to leave that to another editor.
+- **May an author rewrite a lesson's reasoning once it's contradicted?** Today they may, and the history doesn't show it. The alternative is to record the old words, or fix them along with the claim.
+- **Should a saved plan follow a reworded circumstance?** One that no project has can be reworded, even from Rural to Urban, and plans that tick it then mean the new words. The alternative is to drop it from them, even when only a typo was mended.
+- **Should names that mix alphabets be refused?** Rural with a Cyrillic а counts as a new name, so an editor can list a twin of a circumstance on purpose. Both show on the list.
 
 ## Rules that must always hold
 Each role may do all that the ones above it in this table may.

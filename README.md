@@ -18,8 +18,8 @@ Open http://127.0.0.1:8081 and sign in. Start the list under Circumstances, and 
 - Saved plans make no difference to the queries listed in src/privacy.stet, or to their refusals. That's every query about the book. The list of plans has all of the caller's own and no other, and no code looks inside someone else's.
 
 **What any call to the server can change.** These are also checked at run time, on every change.
-- **A lesson's author can't remove or alter contrary evidence that someone else entered,** whatever their role. That covers the citation, the project that it cites, rewording, retiring or deleting any circumstance that's in use, and rewording the claim or deleting the lesson. People are told apart by their accounts, so an admin who makes a second one could correct the project or retire a circumstance from there. The history would show it, and they still couldn't touch the citation.
-- Only an editor adds or lifts a limit. It's added in their own name, and is then a clean divider. While it stands, nobody else can reword the claim.
+- **A lesson's author can't remove or alter contrary evidence that someone else entered,** whatever their role. That covers the citation, the project that it cites, rewording, retiring or deleting any circumstance that's in use, and rewording the claim or deleting the lesson. People are told apart by their accounts, so an admin who makes a second one could correct the project or retire a circumstance from there. The history would show that only under the name that they gave the account, and they still couldn't touch the citation.
+- Only an editor adds or lifts a limit. It's added in their own name, and is then a clean divider. While it stands, nobody else can reword the claim, though an author who is an editor can lift it.
 - Only an editor changes the list of circumstances, and one that's in use isn't reworded or deleted. A planner can't write a project, a lesson or a citation. Only its author changes a lesson or a citation, and only its recorder or an editor a project. Only an admin sets someone else's name.
 - A project's circumstances are on the list, it never gains a retired one, and its year isn't in the future. A citation's project and lesson are in the book. So is a limit's lesson, and its circumstance is on the list and isn't retired.
 - Writing or rewording a claim, and each change to a citation or a limit, is recorded in that lesson's history, with who did it, when, and the words that a claim or a citation had before. So is correcting a cited project, and retiring or bringing back one of its circumstances. Nothing there is changed or removed while the lesson exists.
@@ -36,6 +36,8 @@ Everything else, including:
 - All of the page.
 - The rest of each reply: its order, a lesson's words and its history, people's names, a project's details, the marks in the side-by-side table, near misses and warning signs, and which projects a lesson's page names as unchecked.
 - Which ticks a correction lists in the history, and that nothing extra is recorded there.
+- That no run of an author's changes hides a divider, since the proofs take one change at a time. Also that an admin can't rename someone who has cited a project.
+- That lookalike names are refused, and that a project is saved only against the list that was on its form.
 - That people can do the other things that they're allowed to.
 - That visitors see nothing, that only admins see email addresses, and that no mutation gives away what's in a plan.
 
