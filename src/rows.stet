@@ -72,7 +72,14 @@ pub ProjectIndexes is store.Indexes<Text, Project> {
 
     @name.add_unique(unicode.name_key(project.facts.name))
     @look.add(look_of(project.facts.name))
-    for id in project.facts.circumstance_ids { @circumstance.add(id) }
+    for done, id in project.facts.circumstance_ids {
+      invariant every key: Text {
+        @circumstance.has(key)
+          == ((old @circumstance).has(key) or project.facts.circumstance_ids[..done].has(key))
+      }
+
+      @circumstance.add(id)
+    }
   }
 }
 
