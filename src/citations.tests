@@ -1,4 +1,5 @@
-import server/scenarios { TestClient }
+import test_tabs { BrowserTab, css }
+import server/scenarios { TestClient, wait }
 import ./circumstances { add_circumstance }
 import ./lessons { delete_lesson, reword_lesson, write_lesson }
 import ./main { play }
@@ -108,5 +109,52 @@ test "a finding isn't saved on a claim that has been reworded since it was read"
     seen = Seen.of(CitedClaim { lesson_id: fees, claim: "Fees help" })
     citing = Server.citations.cite(seen, Finding { stance: :supports, note: "They did." }, pumps)
     expect bo.send(citing) fails e and e.code == "changed_elsewhere"
+  })
+}
+
+// ## The project that was shown
+
+// Ann is an editor, who wrote the lesson and recorded Pumps and Wells. The tab is Bo's.
+data Citing {
+  ann: TestClient,
+  tab: BrowserTab,
+  fees: Text,
+  pumps: Text,
+  wells: Text,
+  local: Text,
+  private: Text,
+}
+
+// Bo has chosen Pumps and filled in the dialog, but hasn't pressed its button.
+fn begin_citing() -> Citing {
+  ((ann, _), (bo, _)) = (invited("ann", :editor), invited("bo", :evaluator))
+  (local, private) = (add_circumstance(ann, "Locally run"), add_circumstance(ann, "Privately run"))
+  (pumps, wells) =
+    (record_project(ann, "Pumps", [local, private]), record_project(ann, "Wells", [local]))
+  fees = write_lesson(ann, "Fees help")
+  tab = bo.open_tab("/lessons/{fees}")
+  tab.click("Cite a project")
+  tab.type("Project", "malawi")
+  tab.click(css("[role=option]", text: "Pumps"))
+  tab.click("It contradicts the lesson")
+  tab.type("What did you find?", "They broke.")
+  Citing { ann, tab, fees, pumps, wells, local, private }
+}
+
+test "a citation isn't saved on a project that has lost a tick since it was chosen" with test_tabs {
+  play(() => {
+    Citing { ann, tab, fees, pumps, private, .. } = begin_citing()
+    first_shown = tab.texts(css("dialog .profile li b"))
+    set_circumstances(ann, pumps, [private])
+    tab.click("Cite it")
+    expect sides(ann, fees) == ("", "")
+    expect tab.has_text(css("dialog form"), "has changed")
+    expect first_shown == ["Locally run", "Privately run"]
+    expect tab.texts(css("dialog .profile li b")) == ["Privately run"]
+    expect tab.is_checked("It contradicts the lesson")
+    expect tab.value("What did you find?") == "They broke."
+
+    tab.click("Cite it")
+    expect sides(ann, fees) == ("", "Pumps") and tab.texts(css(".note")) == ["They broke."]
   })
 }
