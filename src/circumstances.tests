@@ -12,9 +12,15 @@ pub fn add_circumstance(editor: TestClient, name: Str) -> Text {
   editor.send(Server.circumstances.add(Wording { name, meaning: "", theme: :setting }))
 }
 
+pub fn reword_circumstance(editor: TestClient, id: Str, reworded: fn(Wording) -> Wording) {
+  listed = editor.send(Server.circumstances.list())
+  seen = listed.first_where(it => it.id == id)?.wording else panic("not listed")
+  _ = editor.send(Server.circumstances.reword(id, Edit.of(seen, reworded(seen))))
+}
+
 pub fn reword_first_circumstance(editor: TestClient, name: Str) {
-  Circumstance { id, wording, .. } = copy editor.send(Server.circumstances.list())[0]
-  _ = editor.send(Server.circumstances.reword(id, Edit.of(wording, Wording { ..wording, name })))
+  id = copy editor.send(Server.circumstances.list())[0].id
+  reword_circumstance(editor, id, it => Wording { ..it, name })
 }
 
 fn names(reader: TestClient) -> List<Text> {

@@ -1,11 +1,11 @@
 import test_tabs { BrowserTab, css }
 import server/scenarios { TestClient, wait }
-import ./circumstances { add_circumstance }
+import ./circumstances { add_circumstance, reword_circumstance }
 import ./lessons { delete_lesson, reword_lesson, write_lesson }
 import ./main { play }
 import ./people { invited }
-import ./projects { delete_project, record_project, set_circumstances }
-import ./rows { Stance }
+import ./projects { correct_project, delete_project, record_project, set_circumstances }
+import ./rows { Facts, Stance, Wording }
 
 with scenarios
 
@@ -157,4 +157,104 @@ test "a citation isn't saved on a project that has lost a tick since it was chos
     tab.click("Cite it")
     expect sides(ann, fees) == ("", "Pumps") and tab.texts(css(".note")) == ["They broke."]
   })
+}
+
+// What Ann might do meanwhile, and whether that changes what Bo's dialog shows.
+table Meddling                     | is_shown: Bool {
+  rename                           | true
+  move                             | true
+  refile                           | true
+  redate                           | true
+  rewrite_summary                  | true
+  tick                             | true
+  untick                           | true
+  rename_its_circumstance          | true
+  redefine_its_circumstance        | true
+  reword_claim                     | true
+  reword_claim_and_untick          | true
+  save_unchanged_and_correct_wells | false
+  add_to_the_list                  | false
+  cite_it_elsewhere                | false
+}
+
+fn Citing.meddle(self, meddling: Meddling) {
+  match meddling {
+    :rename => correct_project(@ann, @pumps, it => Facts { ..it, name: "Taps" })
+    :move => correct_project(@ann, @pumps, it => Facts { ..it, country: "Zambia" })
+    :refile => correct_project(@ann, @pumps, it => Facts { ..it, sector: :health })
+    :redate => correct_project(@ann, @pumps, it => Facts { ..it, finished_in: 1999 })
+    :rewrite_summary => correct_project(@ann, @pumps, it => Facts { ..it, summary: "They held." })
+    :tick => set_circumstances(@ann, @pumps, [@local, @private, add_circumstance(@ann, "Rural")])
+    :untick => set_circumstances(@ann, @pumps, [])
+    :rename_its_circumstance => @reword_private(it => Wording { ..it, name: "State run" })
+    :redefine_its_circumstance => @reword_private(it => Wording { ..it, meaning: "By a charity." })
+    :reword_claim => reword_lesson(@ann, @fees, "Fees hurt")
+    :reword_claim_and_untick => {
+      reword_lesson(@ann, @fees, "Fees hurt")
+      set_circumstances(@ann, @pumps, [])
+    }
+    :save_unchanged_and_correct_wells => {
+      correct_project(@ann, @pumps, it => copy it)
+      correct_project(@ann, @wells, it => Facts { ..it, name: "Springs", circumstance_ids: [] })
+    }
+    :add_to_the_list => _ = add_circumstance(@ann, "Rural")
+    :cite_it_elsewhere =>
+      _ = cite_project(@ann, write_lesson(@ann, "Pumps last"), @pumps, :supports)
+  }
+}
+
+// A circumstance can only be reworded while no project has it. Pumps ends with the same ids.
+fn Citing.reword_private(self, reworded: fn(Wording) -> Wording) {
+  set_circumstances(@ann, @pumps, [@local])
+  reword_circumstance(@ann, @private, reworded)
+  set_circumstances(@ann, @pumps, [@local, @private])
+}
+
+type Timing = long_before | just_before | on_its_way
+
+test "one press is stopped just when something that the dialog showed has changed" with test_tabs {
+  set_time_limit(2m)
+  play(() => {
+    citing = begin_citing()
+    Citing { ann, tab, fees, pumps, .. } = citing
+    (meddling, timing) = (each(Meddling.all), each(Timing.all))
+    if timing is :on_its_way {
+      tab.set_network(:late_request(5s))
+      tab.click("Cite it")
+    }
+
+    citing.meddle(meddling)
+    tab.set_network(:ok)
+    if timing is :long_before { wait(20s) }
+    if timing is not :on_its_way { tab.click("Cite it") }
+    wait(20s)
+
+    if meddling.is_shown {
+      expect sides(ann, fees) == ("", "")
+      expect tab.has_text(css("dialog form"), "has changed")
+      expect_shows_project(tab, ann, pumps)
+      tab.click("Cite it")
+    }
+
+    contrary = ann.send(Server.lessons.one(fees)).evidence.contrary
+    expect contrary.map(it => it.project.id) == [pumps]
+    expect tab.texts(css(".note")) == ["They broke."]
+  })
+}
+
+fn expect_shows_project(tab: BrowserTab, reader: TestClient, id: Str) {
+  facts = reader.send(Server.projects.one(id)).project.facts
+  had = reader.send(Server.circumstances.list()).filter(it => facts.circumstance_ids.has(it.id))
+  expect tab.texts(css("dialog .profile li b")) == had.map(it => Text(it.wording.name))
+
+  details: List<Text> = [
+    facts.name,
+    facts.country,
+    facts.sector.label,
+    "{facts.finished_in}",
+    facts.summary,
+  ]
+  for text in details + had.map(it => Text(it.wording.meaning)) {
+    expect tab.texts(css("dialog .profile"))[0].contains(text)
+  }
 }

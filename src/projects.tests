@@ -29,12 +29,13 @@ pub fn record_project(evaluator: TestClient, name: Str, circumstance_ids: List<T
   record_facts(evaluator, facts_of(name, circumstance_ids))
 }
 
-pub fn set_circumstances(person: TestClient, id: Str, circumstance_ids: List<Text>) {
+pub fn correct_project(person: TestClient, id: Str, corrected: fn(Facts) -> Facts) {
   seen = person.send(Server.projects.one(id)).project.facts
-  _ = person.send(Server.projects.correct(seen_list(person), id, Edit.of(seen, Facts {
-    ..seen,
-    circumstance_ids,
-  })))
+  _ = person.send(Server.projects.correct(seen_list(person), id, Edit.of(seen, corrected(seen))))
+}
+
+pub fn set_circumstances(person: TestClient, id: Str, circumstance_ids: List<Text>) {
+  correct_project(person, id, it => Facts { ..it, circumstance_ids })
 }
 
 pub fn delete_project(person: TestClient, id: Str) {
