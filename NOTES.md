@@ -34,9 +34,11 @@ Each role may do all that the ones above it in this table may.
 11. A lesson's history is only ever added to, for as long as the lesson exists. Each change to its claim, reasoning, sector, citations or limits is recorded there, with who made it and when. So is what the claim, reasoning or sector was before.
 12. Nobody else, not even an admin, sees or changes a planner's saved plans.
 13. No new account has another person's name, compared as projects' names are. Disabled people and open invitations count.
+14. A citation is saved only against the claim and the project that its evaluator was shown.
 
 ## Other rules that a user would notice
 - Each person cites a project once on a lesson, and has to say why. A project counts once on a side, however many people cite it there.
+- The citation dialog shows the chosen project's details, and its circumstances' names and meanings. It can't be cited until they're there. If any of them changes, the next press saves nothing, and the one after it saves.
 - A limit stays when the evidence changes. If it's no longer a clean divider, it's shown as in doubt, and the lesson is listed under "For an editor", as is one with a clean divider that isn't a limit yet.
 - An editor may add a limit to their own lesson, and may lift that one, and it doesn't stop them from rewording the claim. Any editor but the author can lift any of a lesson's limits.
 - A lesson's sector and reasoning can be edited even when its claim is fixed. A save that changes nothing records nothing.

@@ -74,7 +74,7 @@ test "nobody else can tell what's in a planner's saved plan" with scenarios {
 const not_for_planners = """
   /_calls/circumstances/* /_calls/citations/* /_calls/lessons/* /_calls/limits/* /_calls/projects/*
   except /_calls/circumstances/list /_calls/circumstances/usage
-  /_calls/projects/list /_calls/projects/one /_calls/lessons/one
+  /_calls/projects/list /_calls/projects/one /_calls/projects/profile /_calls/lessons/one
   """
 
 const not_for_evaluators = """

@@ -58,7 +58,8 @@ fn attempt(edit db: State, edit tx: Tx, step: Step) {
 
       seen = Seen.of(CitedClaim { lesson_id: "fees", claim: "Fees help" })
       finding = Finding { stance: :supports, note: "It did." }
-      _ = citations.cite(edit db, edit tx, seen, finding, project.name)
+      seen_project = Seen.of(projects.profile(fake_user("ann"), db, project.name))
+      _ = citations.cite(edit db, edit tx, seen, seen_project, finding, project.name)
     }
     :tick_or_untick(project, circumstance) => {
       was = db.projects.get(project.name)?.facts else panic("no step deletes a project")

@@ -5,7 +5,7 @@ import server/backend { Tx, User }
 import ./access
 import ./history
 import ./names { look_of }
-import ./rows { Wording }
+import ./rows { Definition, Wording }
 import ./state { State }
 import ./suggestions
 
@@ -42,6 +42,18 @@ pub fn name_of(db: State, id: Str) -> Text {
 // In alphabetical order.
 pub fn names_of(db: State, ids: [Text]) -> List<Text> {
   ids.map(id => name_of(db, id)).sorted_by(name => unicode.name_key(name))
+}
+
+pub spec fn is_current(db: State, shown: Definition) -> Bool {
+  db.circumstances.row(shown.id) is some(saved)
+    and saved.wording.name == shown.name
+    and saved.wording.meaning == shown.meaning
+}
+
+// Returns none if it isn't on the list.
+pub fn definition(db: State, id: Str) -> Definition? {
+  Wording { name, meaning, .. } = (try db.circumstances.get(id)).wording
+  Definition { id, name, meaning }
 }
 
 export query list(_user: User, db: State) -> List<Circumstance> { all(db) }

@@ -3,6 +3,7 @@ import calls { Edit, Seen }
 import server/backend { Tx }
 import ./access
 import ./history
+import ./projects { Profile }
 import ./roles { Role }
 import ./rows { Finding }
 import ./state { State }
@@ -17,16 +18,21 @@ pub fn unchanged_lesson_id(db: State, seen: Seen<CitedClaim>) -> Text {
   lesson_id
 }
 
+// The project as the evaluator saw it. None says that they can't be taken to have seen it yet.
+pub type SeenProject = Seen<Profile?>
+
 pub data Citation { id: Text, finding: Finding }
 
 export mutation cite(
   edit db: State,
   edit tx: Tx,
   seen: Seen<CitedClaim>,
+  seen_project: SeenProject,
   finding: Finding,
   project_id: Text,
 ) -> Text {
-  // Nothing that an author or an editor has done can shut out someone else's evidence.
+  // It's only saved against the claim and the project that were shown. Apart from that, nothing
+  // that an author or an editor has done can shut out someone else's evidence.
   spec is_repeat = any id: Text {
     (old db).citations.row(id) is some(earlier)
       and earlier.lesson_id == seen.value.lesson_id
@@ -37,7 +43,7 @@ export mutation cite(
   claim succeeds
     == (tx.role >= Role.evaluator.rank()
       and (old db).lessons.row(seen.value.lesson_id)?.statement.claim == seen.value.claim
-      and (old db).projects.row(project_id) is not none
+      and projects.is_true_profile(old db, project_id, seen_project.value)
       and not is_repeat)
 
   claim if succeeds {
@@ -51,7 +57,8 @@ export mutation cite(
 
   access.writer(tx).check_evaluator()
   lesson_id = unchanged_lesson_id(db, seen)
-  project = access.project(db, project_id)
+  project = projects.profile_of(db, project_id)
+  seen_project.check_unchanged(project)
   if db.citations.find(it => it.entry, (lesson_id, project_id, tx.user_id)) is not none {
     fail calls.invalid("You've already cited that project on this lesson.", field: "project_id")
   }

@@ -19,7 +19,12 @@ pub fn cite_project(
   statement = evaluator.send(Server.lessons.one(lesson_id)).lesson.statement
   (seen, finding) =
     (Seen.of(CitedClaim { lesson_id, claim: statement.claim }), Finding { stance, note })
-  Citation { id: evaluator.send(Server.citations.cite(seen, finding, project_id)), finding }
+  citing = Server.citations.cite(seen, look_at(evaluator, project_id), finding, project_id)
+  Citation { id: evaluator.send(citing), finding }
+}
+
+pub fn look_at(reader: TestClient, project_id: Str) -> SeenProject {
+  Seen.of(reader.send(Server.projects.profile(project_id)))
 }
 
 pub fn change_stance(person: TestClient, citation: Citation, stance: Stance) {
@@ -107,7 +112,8 @@ test "a finding isn't saved on a claim that has been reworded since it was read"
     (fees, pumps) = (write_lesson(ann, "Fees help"), record_project(ann, "Pumps"))
     reword_lesson(ann, fees, "Fees hurt")
     seen = Seen.of(CitedClaim { lesson_id: fees, claim: "Fees help" })
-    citing = Server.citations.cite(seen, Finding { stance: :supports, note: "They did." }, pumps)
+    finding = Finding { stance: :supports, note: "They did." }
+    citing = Server.citations.cite(seen, look_at(bo, pumps), finding, pumps)
     expect bo.send(citing) fails e and e.code == "changed_elsewhere"
   })
 }
@@ -162,6 +168,7 @@ test "a citation isn't saved on a project that has lost a tick since it was chos
 // What Ann might do meanwhile, and whether that changes what Bo's dialog shows.
 table Meddling                     | is_shown: Bool {
   rename                           | true
+  swap_names                       | true
   move                             | true
   refile                           | true
   redate                           | true
@@ -180,6 +187,10 @@ table Meddling                     | is_shown: Bool {
 fn Citing.meddle(self, meddling: Meddling) {
   match meddling {
     :rename => correct_project(@ann, @pumps, it => Facts { ..it, name: "Taps" })
+    :swap_names => {
+      correct_project(@ann, @pumps, it => Facts { ..it, name: "Taps" })
+      correct_project(@ann, @wells, it => Facts { ..it, name: "Pumps" })
+    }
     :move => correct_project(@ann, @pumps, it => Facts { ..it, country: "Zambia" })
     :refile => correct_project(@ann, @pumps, it => Facts { ..it, sector: :health })
     :redate => correct_project(@ann, @pumps, it => Facts { ..it, finished_in: 1999 })
@@ -210,10 +221,10 @@ fn Citing.reword_private(self, reworded: fn(Wording) -> Wording) {
   set_circumstances(@ann, @pumps, [@local, @private])
 }
 
-type Timing = long_before | just_before | on_its_way
+type Timing = long_before | just_before | on_its_way | while_offline
 
 test "one press is stopped just when something that the dialog showed has changed" with test_tabs {
-  set_time_limit(2m)
+  set_time_limit(5m)
   play(() => {
     citing = begin_citing()
     Citing { ann, tab, fees, pumps, .. } = citing
@@ -223,9 +234,11 @@ test "one press is stopped just when something that the dialog showed has change
       tab.click("Cite it")
     }
 
+    if timing is :while_offline { tab.set_network(:offline) }
     citing.meddle(meddling)
+    if timing is :while_offline { wait(1m) }
     tab.set_network(:ok)
-    if timing is :long_before { wait(20s) }
+    if timing is :long_before | :while_offline { wait(1m) }
     if timing is not :on_its_way { tab.click("Cite it") }
     wait(20s)
 
@@ -257,4 +270,67 @@ fn expect_shows_project(tab: BrowserTab, reader: TestClient, id: Str) {
   for text in details + had.map(it => Text(it.wording.meaning)) {
     expect tab.texts(css("dialog .profile"))[0].contains(text)
   }
+}
+
+test "choosing another project stops nothing, but it isn't cited until it's shown" with test_tabs {
+  play(() => {
+    Citing { ann, tab, fees, pumps, wells, .. } = begin_citing()
+    set_circumstances(ann, pumps, [])
+    wait(20s)
+    is_slow = each(true, false)
+    if is_slow { tab.set_network(:late_request(5s), only: "projects/profile") }
+    tab.type("Project", "Wells")
+    tab.click(css("[role=option]"))
+    if is_slow {
+      tab.click("Cite it")
+      expect tab.is_visible("This form hasn't finished loading. Please try again.")
+      tab.set_network(:ok)
+      wait(20s)
+      expect sides(ann, fees) == ("", "")
+    }
+
+    expect_shows_project(tab, ann, wells)
+    tab.click("Cite it")
+    expect sides(ann, fees) == ("", "Wells")
+  })
+}
+
+test "a claim that's reworded before the project is chosen still stops one press" with test_tabs {
+  play(() => {
+    Citing { ann, tab, fees, .. } = begin_citing()
+    reword_lesson(ann, fees, "Fees hurt")
+    wait(each(20s, 15m))
+    tab.type("Project", "Wells")
+    tab.click(css("[role=option]"))
+    for cited in ["", "Wells"] {
+      tab.click("Cite it")
+      expect sides(ann, fees).1 == cited
+    }
+  })
+}
+
+test "a second change to the project stops a second press" with test_tabs {
+  play(() => {
+    Citing { ann, tab, fees, pumps, local, private, .. } = begin_citing()
+    for id in [local, private] {
+      set_circumstances(ann, pumps, [id])
+      wait(each(0s, 20s, 15m))
+      tab.click("Cite it")
+      expect sides(ann, fees) == ("", "")
+    }
+
+    tab.click("Cite it")
+    expect sides(ann, fees) == ("", "Pumps")
+  })
+}
+
+test "the dialog says when its project has been deleted" with test_tabs {
+  play(() => {
+    Citing { ann, tab, fees, pumps, .. } = begin_citing()
+    delete_project(ann, pumps)
+    wait(20s)
+    expect tab.texts(css("dialog .alert")) == ["That project isn't in the book."]
+    tab.click("Cite it")
+    expect sides(ann, fees) == ("", "") and tab.value("What did you find?") == "They broke."
+  })
 }

@@ -2,9 +2,9 @@
 import calls { Edit, ExportCall, Seen }
 import tasks
 import test_tabs { css }
-import server/scenarios { anonymous, becomes_true, kill, start, wait }
+import server/scenarios { TestClient, anonymous, becomes_true, kill, start, wait }
 import ./account { signed_in }
-import ./citations { CitedClaim, sides }
+import ./citations { CitedClaim, look_at, sides }
 import ./lessons { write_lesson }
 import ./limits { add_limit, write_divided_lesson }
 import ./people { invited }
@@ -33,9 +33,10 @@ pub fn play(scene: fn()) {
 
 // ## What happens between people, and when things fail
 
-fn contradiction(lesson_id: Str, project_id: Str) -> ExportCall<Text> {
+fn contradiction(reader: TestClient, lesson_id: Str, project_id: Str) -> ExportCall<Text> {
   seen = Seen.of(CitedClaim { lesson_id, claim: "Fees help" })
-  Server.citations.cite(seen, Finding { stance: :contradicts, note: "They didn't." }, project_id)
+  finding = Finding { stance: :contradicts, note: "They didn't." }
+  Server.citations.cite(seen, look_at(reader, project_id), finding, project_id)
 }
 
 test "if an author deletes a lesson or a project just as it's cited, only one of them succeeds" {
@@ -48,16 +49,32 @@ test "if an author deletes a lesson or a project just as it's cited, only one of
       Server.projects.delete(Seen.of(ann.send(Server.projects.one(pumps)).project))
     }
 
+    citing = contradiction(bo, fees, pumps)
     statuses = simulate(only: [], () => tasks.map_index(2, i => {
-      if i == 0 {
-        ann.post_call(deleting).status()
-      } else {
-        bo.post_call(contradiction(fees, pumps)).status()
-      }
+      if i == 0 { ann.post_call(deleting).status() } else { bo.post_call(citing).status() }
     }))
 
     expect statuses.count(status => status == 200) == 1
     if statuses[1] == 200 { expect sides(ann, fees) == ("", "Pumps") }
+  })
+}
+
+test "if an author corrects a project just as it's cited against them, only one of them succeeds" {
+  play(() => {
+    ((ann, _), (bo, _)) = (invited("ann", :evaluator), invited("bo", :evaluator))
+    (fees, pumps) = (write_lesson(ann, "Fees help"), record_project(ann, "Pumps"))
+    change = Edit.of(facts_of("Pumps", []), facts_of("Taps", []))
+    (correcting, citing) =
+      (Server.projects.correct(seen_list(ann), pumps, change), contradiction(bo, fees, pumps))
+    replies = simulate(only: [], () => tasks.map_index(2, i => {
+      if i == 0 { ann.post_call(correcting) } else { bo.post_call(citing) }
+    }))
+
+    if replies[0].status() == 200 {
+      expect replies[1].contains("changed_elsewhere") and sides(ann, fees) == ("", "")
+    } else {
+      expect replies.map(it => it.status()) == [403, 200] and sides(ann, fees) == ("", "Pumps")
+    }
   })
 }
 
@@ -102,7 +119,7 @@ test "a citation is saved once, with its history, even if the server crashes or 
   play(() => {
     (ann, _) = invited("ann", :evaluator)
     fees = write_lesson(ann, "Fees help")
-    citing = contradiction(fees, record_project(ann, "Pumps"))
+    citing = contradiction(ann, fees, record_project(ann, "Pumps"))
     same_call = ann.with_header("idempotency-key", "first-citation")
     _ = simulate(() => same_call.post_call(citing))
     _ = same_call.send(citing)
@@ -133,8 +150,11 @@ test "a visitor who calls the server directly gets nothing" {
       visitor.post_call(Server.plans.mine()),
       visitor.post_call(Server.projects.list()),
       visitor.post_call(Server.projects.one(sample.project("Kivu"))),
+      visitor.post_call(Server.projects.profile(sample.project("Kivu"))),
       visitor.post_call(Server.planning.briefing([sample.circumstance("Rural")], :most)),
-      visitor.post_call(contradiction(sample.lesson("User fees"), sample.project("Kivu"))),
+      visitor.post_call(
+        contradiction(sample.bruno, sample.lesson("User fees"), sample.project("Kivu"))
+      ),
     ]
     expect replies.all(reply => reply.status() == 401)
   })
@@ -178,7 +198,7 @@ test "an author whose form is open can't save it once the project is cited again
     tab.type("Name", "Pumps that don't count")
     tab.set_network(:late_request(5s))
     tab.click("Save")
-    _ = bo.send(contradiction(fees, pumps))
+    _ = bo.send(contradiction(bo, fees, pumps))
     expect becomes_true(20s, () => tab.has_text(css("body"), "against a lesson of yours"))
     wait(1m)
     expect sides(bo, fees) == ("", "Pumps")
@@ -192,7 +212,8 @@ test "an evaluator who is made a planner loses their buttons, and the calls behi
     (fees, pumps) = (write_lesson(ann, "Fees help"), record_project(ann, "Pumps"))
     tab = ann.open_tab("/lessons/{fees}")
     signed_in("admin").send(Server.people.set_role(ann_id, :planner))
-    expect ann.send(contradiction(fees, pumps)) fails e and e.message.contains("Only an evaluator")
+    expect ann.send(contradiction(ann, fees, pumps)) fails e
+      and e.message.contains("Only an evaluator")
     expect becomes_true(
       1m,
       () => not tab.is_visible("Cite a project") and not tab.is_visible("Edit"),

@@ -23,6 +23,7 @@ pub type Query =
   | lesson(id: Text)
   | projects
   | project(id: Text)
+  | profile(id: Text?)
   | briefing(ticked_ids: List<Text>, likeness: Likeness)
 
 pub fn plans_change_no_reply(
@@ -45,6 +46,7 @@ pub fn plans_change_no_reply(
     :lesson(id) => agree(db, other, it => lessons.one(user, it, id))
     :projects => agree(db, other, it => projects.list(user, it))
     :project(id) => agree(db, other, it => projects.one(user, it, id))
+    :profile(id) => agree(db, other, it => projects.profile(user, it, id))
     :briefing(ids, likeness) => agree(db, other, it => planning.briefing(user, it, ids, likeness))
   }
 }

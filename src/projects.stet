@@ -10,7 +10,7 @@ import ./circumstances { SeenList }
 import ./history
 import ./lists { distinct }
 import ./names { look_of }
-import ./rows { Deed, Facts, Finding }
+import ./rows { Deed, Definition, Facts, Finding }
 import ./state { State }
 
 // A project as it's shown in a list. `circumstances` has their names.
@@ -86,6 +86,40 @@ fn mentions_of(db: State, id: Str) -> List<Mention> {
     finding: saved.finding,
     citer: account.name_of(db, saved.citer_id),
   })
+}
+
+// All that an evaluator is shown of a project that they're about to cite. Its circumstances' ids
+// aren't enough, since one can be unticked, reworded and ticked again.
+pub data Profile { id: Text, facts: Facts, circumstances: List<Definition> }
+
+// It has the saved project's facts, and each of its circumstances in the words that the list has.
+pub spec fn is_true_profile(db: State, id: Str, sent: Profile?) -> Bool {
+  shown = sent else return false
+  ids = shown.facts.circumstance_ids
+  shown.id == id
+    and db.projects.row(id)?.facts == shown.facts
+    and shown.circumstances.size == ids.size
+    and every i in 0..ids.size {
+      shown.circumstances[i].id == ids[i] and circumstances.is_current(db, shown.circumstances[i])
+    }
+}
+
+// The id and the result are none until a project has been chosen.
+export query profile(_user: User, db: State, id: Text?) -> Profile? {
+  claim if id is some(chosen) and db.projects.row(chosen) is not none {
+    succeeds and is_true_profile(db, chosen, result)
+  }
+
+  profile_of(db, try id)
+}
+
+pub fn profile_of(db: State, id: Str) -> Profile {
+  facts = access.project(db, id).facts
+  had = facts.circumstance_ids.map(it => {
+    circumstances.definition(db, it) else panic("a circumstance that's in use isn't deleted")
+  })
+
+  Profile { id, facts, circumstances: had }
 }
 
 export mutation record(edit db: State, edit tx: Tx, seen: SeenList, facts: Facts) -> Text {

@@ -17,6 +17,9 @@ pub type Meaning = Text where it.char_count() <= 200, "Keep this to 200 characte
 
 pub data Wording { name: CircumstanceName, meaning: Meaning, theme: Theme }
 
+// What a tick on a circumstance stands for. Its theme only says where it's listed.
+pub data Definition { key id: Text, name: Text, meaning: Text }
+
 // A retired circumstance is no longer offered, but stays on the projects that have it.
 // `offered_since` is when it was added, or was last reworded or brought back.
 pub data Circumstance { wording: Wording, offered_since: Moment, is_retired: Bool = false }

@@ -60,6 +60,7 @@ def write_lesson(client, claim, projects):
     for project in random.sample(list(projects), random.choice([0, 1, 2, 3, 4, 12, 40])):
         stance = random.choice(list(sides))
         client.call("citations/cite", seen=dict(lesson_id=lesson, claim=claim), project_id=project,
+                    seen_project=client.call("projects/profile", id=project),
                     finding=dict(stance=stance, note="word " * 40))
         sides[stance].append(projects[project])
     return lesson, (sides["supports"], sides["contradicts"])

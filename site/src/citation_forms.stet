@@ -1,32 +1,65 @@
 // The dialogs in which an evaluator cites a project, or changes what they found.
-import calls
+import calls { Seen }
 import editing { Draft }
 import text_search
-import widgets/combobox { SearchableSelect }
+import unicode
+import widgets/combobox { SelectField }
 import widgets/dialog { Dialog }
 import ../../src/citations { Citation, CitedClaim }
 import ../../src/lessons { Lesson }
-import ../../src/projects
+import ../../src/projects { Profile }
 import ../../src/rows { Finding }
 import ./controls { FormButtons, TextBox }
+
+data Entry { project_id: Text?, finding: Finding }
 
 pub view CiteDialog(lesson: Lesson, on.close) {
   live decision =
     calls.deciding_on(CitedClaim { lesson_id: lesson.id, claim: lesson.statement.claim })
-  var draft = Draft<Finding>.blank()
+  var draft = Draft<Entry>.blank()
+  live project = Server.projects.profile(@draft.project_id.value())
+
+  // A project counts as seen when it's first shown. If it then changes, it doesn't until a press
+  // has been stopped. `deciding_on` can't do this, since it doesn't start over for another project.
+  var shown_id = ""
+  var seen_project: Profile? = none
+
+  task live {
+    restart on @project
+
+    some(some(profile)) = @project else return
+    @seen_project = if profile.id != @shown_id or profile == @seen_project { profile } else { none }
+    @shown_id = profile.id
+  }
+
+  fn cite(entry: Entry) {
+    id = entry.project_id else panic("the field is required")
+
+    // allow(unchecked-edit): the task above notices a change that a refresh brings.
+    seen = Seen.of(if @project == some(@seen_project) { @seen_project } else { none })
+    _ = await Server.citations.cite(@decision.seen, seen, entry.finding, id) catch error {
+      if error.code == "changed_elsewhere" { @seen_project = await Server.projects.profile(id) }
+      fail error
+    }
+  }
 
   <Dialog class="roomy" aria-label="New citation" on.close={on.close()}>
     <form
       edits={edit @draft}
       key={lesson.id}
       on.submit={
-        _ = await Server.citations.cite(@decision.seen, form)
+        await cite(form)
         await on.close()
       }
     >
       <h2>"Evidence on “{lesson.statement.claim}”"</h2>
-      <ProjectPicker/>
-      <FindingFields finding={edit @draft}/>
+      <ProjectPicker project_id={edit @draft.project_id}/>
+      if @project.failure is some(failure) {
+        <p class="alert warning">{failure.message}</p>
+      } else if @project is some(some(profile)) {
+        <ProjectProfile profile={profile}/>
+      }
+      <FindingFields finding={edit @draft.finding}/>
       <FormButtons submit="Cite it" on.cancel={on.close()}/>
     </form>
   </Dialog>
@@ -34,7 +67,7 @@ pub view CiteDialog(lesson: Lesson, on.close) {
 
 const max_offered = 50
 
-view ProjectPicker() {
+view ProjectPicker(edit project_id: Draft<Text?>) {
   var typed = ""
   live list = Server.projects.list()
   live options = @list.map(all => {
@@ -50,15 +83,38 @@ view ProjectPicker() {
 
   <div class="stack picker">
     <label for="cited-project">"Project"</label>
-    <SearchableSelect
+    <SelectField
       id="cited-project"
-      name="project_id"
+      value={edit @project_id}
       placeholder="Search by name or country"
       required
       options={@options}
       no_options="No project matches. Record it under Projects first."
       on.search={@typed = value}
     />
+  </div>
+}
+
+view ProjectProfile(profile: Profile) {
+  facts = profile.facts
+
+  <div class="card stack profile" role="group" aria-label="The chosen project">
+    <div>
+      <h3>{facts.name}</h3>
+      <small class="muted">
+        "{facts.sector.label} · {facts.country} · finished in {facts.finished_in}"
+      </small>
+    </div>
+    if not facts.summary.is_blank() { <p class="note">{facts.summary}</p> }
+    if profile.circumstances.is_empty() {
+      <p class="muted">"It had none of the circumstances on the list."</p>
+    } else {
+      <ul aria-label="Its circumstances">
+        for had in profile.circumstances.sorted_by(it => unicode.name_key(it.name)) {
+          <li><b>{had.name}</b>" "<small class="muted">{had.meaning}</small></li>
+        }
+      </ul>
+    }
   </div>
 }
 
