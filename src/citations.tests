@@ -334,3 +334,23 @@ test "the dialog says when its project has been deleted" with test_tabs {
     expect sides(ann, fees) == ("", "") and tab.value("What did you find?") == "They broke."
   })
 }
+
+test "a citation isn't revised against a project that has changed under the dialog" with test_tabs {
+  play(() => {
+    Citing { ann, tab, fees, pumps, private, .. } = begin_citing()
+    tab.click("It supports the lesson")
+    tab.click("Cite it")
+    tab.click("Revise your citation of Pumps")
+    tab.click("It contradicts the lesson")
+    tab.type("What did you find?", "They broke later.")
+    set_circumstances(ann, pumps, [private])
+    wait(each(0s, 20s, 15m))
+    tab.click("Save")
+    expect sides(ann, fees) == ("Pumps", "")
+    expect tab.has_text(css("dialog form"), "has changed")
+    expect_shows_project(tab, ann, pumps)
+
+    tab.click("Save")
+    expect sides(ann, fees) == ("", "Pumps") and tab.texts(css(".note")) == ["They broke later."]
+  })
+}
