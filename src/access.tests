@@ -115,9 +115,12 @@ fn do_editors_work(editor: TestClient, name: Str) {
   lesson = write_lesson(editor, "{name}'s lesson")
   reword_lesson(editor, lesson, "{name}'s better lesson")
   delete_lesson(editor, write_lesson(editor, "{name}'s mistake"))
-  withdraw_citation(editor, cite_project(editor, lesson, project, :contradicts))
-  change_stance(editor, cite_project(editor, lesson, project, :contradicts), :supports)
-  _ = cite_project(editor, lesson, record_project(editor, "{name}'s pumps"), :contradicts)
+
+  // The pumps never change, so that these calls still work when the test sends them again.
+  pumps = record_project(editor, "{name}'s pumps")
+  withdraw_citation(editor, cite_project(editor, lesson, pumps, :contradicts))
+  change_stance(editor, cite_project(editor, lesson, pumps, :supports), pumps, :contradicts)
+  _ = cite_project(editor, lesson, project, :supports)
   add_limit(editor, lesson, circumstance)
   lift_first_limit(editor, lesson)
 

@@ -69,12 +69,24 @@ export mutation cite(
   id
 }
 
-export mutation revise(edit db: State, edit tx: Tx, id: Text, change: Edit<Finding>) -> Finding {
+export mutation revise(
+  edit db: State,
+  edit tx: Tx,
+  seen_project: SeenProject,
+  id: Text,
+  change: Edit<Finding>,
+) -> Finding {
+  claim if succeeds {
+    db.citations.row(id) is some(citation)
+      and projects.is_true_profile(old db, citation.project_id, seen_project.value)
+  }
+
   saved = access.writer(tx).citation_to_change(db, id)
+  project = projects.profile_of(db, saved.project_id)
+  seen_project.check_unchanged(project)
   finding = change.over(saved.finding)
   if finding == saved.finding { return finding }
   db.citations.put(id, rows.Citation { ..saved, finding })
-  project = access.project(db, saved.project_id)
   history.add(edit db, edit tx, saved.lesson_id, :revised(project.facts.name, saved.finding))
   finding
 }

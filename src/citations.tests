@@ -27,9 +27,9 @@ pub fn look_at(reader: TestClient, project_id: Str) -> SeenProject {
   Seen.of(reader.send(Server.projects.profile(project_id)))
 }
 
-pub fn change_stance(person: TestClient, citation: Citation, stance: Stance) {
+pub fn change_stance(person: TestClient, citation: Citation, project_id: Str, stance: Stance) {
   change = Edit.of(citation.finding, Finding { ..citation.finding, stance })
-  _ = person.send(Server.citations.revise(citation.id, change))
+  _ = person.send(Server.citations.revise(look_at(person, project_id), citation.id, change))
 }
 
 pub fn withdraw_citation(person: TestClient, citation: Citation) {
@@ -55,7 +55,7 @@ test "an author who is an admin, and recorded the project, can't get rid of cont
     expect not as_entered.evidence.contrary[0].testimonies[0].may_change
 
     expect withdraw_citation(ann, against) fails e and e.kind is :forbidden
-    expect change_stance(ann, against, :supports) fails e and e.kind is :forbidden
+    expect change_stance(ann, against, pumps, :supports) fails e and e.kind is :forbidden
     expect set_circumstances(ann, pumps, []) fails e and e.message.contains("a lesson of yours")
     expect delete_project(ann, pumps) fails e and e.message.contains("a lesson of yours")
     expect reword_lesson(ann, fees, "Fees hurt") fails e and e.message.contains("can't be reworded")
@@ -88,7 +88,7 @@ test "an author is free to change contrary evidence that they entered themselves
     own = cite_project(ann, fees, pumps, :contradicts)
     set_circumstances(ann, pumps, [])
     reword_lesson(ann, fees, "Fees hurt")
-    change_stance(ann, own, :supports)
+    change_stance(ann, own, pumps, :supports)
     expect sides(ann, fees) == ("Pumps", "")
   })
 }

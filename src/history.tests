@@ -16,7 +16,7 @@ test "a lesson's history has all that changed its claim, evidence or limits"
     (wells, pumps) = (record_project(ann, "Wells", [urban]), record_project(ann, "Pumps"))
     (fees, _) = (write_lesson(ann, "Fees halp"), write_lesson(ann, "Another"))
     for _ in 0..2 { reword_lesson(ann, fees, "Fees help") }
-    change_stance(ann, cite_project(ann, fees, wells, :contradicts), :supports)
+    change_stance(ann, cite_project(ann, fees, wells, :contradicts), wells, :supports)
     _ = cite_project(ed, fees, wells, :supports)
     against = cite_project(ed, fees, pumps, :contradicts, "They broke.")
     for _ in 0..2 { set_circumstances(ed, wells, [rural]) }

@@ -88,7 +88,7 @@ fn mentions_of(db: State, id: Str) -> List<Mention> {
   })
 }
 
-// All that an evaluator is shown of a project that they're about to cite. Its circumstances' ids
+// All that an evaluator is shown of a project that they're citing. Its circumstances' ids
 // aren't enough, since one can be unticked, reworded and ticked again.
 pub data Profile { id: Text, facts: Facts, circumstances: List<Definition> }
 

@@ -7,7 +7,7 @@ import widgets/combobox { SelectField }
 import widgets/dialog { Dialog }
 import ../../src/citations { Citation, CitedClaim }
 import ../../src/lessons { Lesson }
-import ../../src/projects { Profile }
+import ../../src/projects { ListedProject, Profile }
 import ../../src/rows { Finding }
 import ./controls { FormButtons, TextBox }
 
@@ -118,7 +118,9 @@ view ProjectProfile(profile: Profile) {
   </div>
 }
 
-pub view ReviseDialog(citation: Citation, project_name: Str, on.close) {
+pub view ReviseDialog(citation: Citation, project: ListedProject, on.close) {
+  live profile = Server.projects.profile(project.id)
+  live decision = calls.deciding_on(@profile else none)
   var draft = Draft.of(citation.finding)
 
   <Dialog class="roomy" aria-label="Your citation" on.close={on.close()}>
@@ -126,11 +128,12 @@ pub view ReviseDialog(citation: Citation, project_name: Str, on.close) {
       edits={edit @draft}
       key={citation.id}
       on.submit={
-        await Server.citations.revise(citation.id, form)
+        await Server.citations.revise(@decision.seen, citation.id, form)
         await on.close()
       }
     >
-      <h2>"Your citation of {project_name}"</h2>
+      <h2>"Your citation of {project.name}"</h2>
+      if @profile is some(some(profile)) { <ProjectProfile profile={profile}/> }
       <FindingFields finding={edit @draft}/>
       <FormButtons submit="Save" on.cancel={on.close()}/>
     </form>

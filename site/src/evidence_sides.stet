@@ -3,6 +3,7 @@ import calls
 import widgets/dialog
 import ../../src/citations { Citation }
 import ../../src/evidence { Case, Evidence }
+import ../../src/projects { ListedProject }
 import ../../src/rows { Stance }
 import ./citation_forms { ReviseDialog }
 import ./ticks { Tags }
@@ -54,7 +55,7 @@ view CaseCard(case: Case, opposite: [Case], marked: [Text]) {
         <div class="row">
           <small class="muted">"Cited by {testimony.citer}"</small>
           if testimony.may_change {
-            <CiterButtons citation={testimony.citation} project_name={project.name}/>
+            <CiterButtons citation={testimony.citation} project={project}/>
           }
         </div>
       </div>
@@ -70,20 +71,20 @@ pub view DisputedMark(case: Case, opposite: [Case]) {
   }
 }
 
-view CiterButtons(citation: Citation, project_name: Str) {
+view CiterButtons(citation: Citation, project: ListedProject) {
   live decision = calls.deciding_on(citation)
   var is_revising = false
 
   <button
     class="link small"
-    aria-label="Revise your citation of {project_name}"
+    aria-label="Revise your citation of {project.name}"
     on.click={@is_revising = true}
   >
     "Revise"
   </button>
   <button
     class="link small"
-    aria-label="Withdraw your citation of {project_name}"
+    aria-label="Withdraw your citation of {project.name}"
     on.click={
       if await dialog.confirm(
         "Withdraw this citation?",
@@ -97,6 +98,6 @@ view CiterButtons(citation: Citation, project_name: Str) {
     "Withdraw"
   </button>
   if @is_revising {
-    <ReviseDialog citation={citation} project_name={project_name} on.close={@is_revising = false}/>
+    <ReviseDialog citation={citation} project={project} on.close={@is_revising = false}/>
   }
 }
