@@ -2,7 +2,8 @@ import test_tabs { css }
 import server/scenarios { wait }
 import ./account { joined, signed_in }
 import ./main { play }
-import ./circumstances
+import ./circumstances { add_circumstance, reword_circumstance }
+import ./rows { Wording }
 
 with scenarios
 
@@ -47,5 +48,30 @@ test "each person can keep fifty plans" {
     for number in 1..=50 { pat.send(Server.plans.save([], "{number}")) }
     expect pat.send(Server.plans.save([], "51")) fails e and e.message.contains("up to 50 plans")
     joined("quinn").send(Server.plans.save([], "1"))
+  })
+}
+
+test "a plan opens without a circumstance that has been reworded, until that's undone"
+    with test_tabs {
+  play(() => {
+    editor = signed_in("admin")
+    (rural, coastal) = (add_circumstance(editor, "Rural"), add_circumstance(editor, "Coastal"))
+    tab = joined("pat").open_tab("/plan")
+    for name in ["Rural", "Coastal"] { tab.click(name) }
+    tab.type("Plan's name", "Northern wells")
+    tab.click("Save these ticks")
+
+    reword_circumstance(editor, rural, it => Wording { ..it, name: "Urban" })
+    reword_circumstance(editor, coastal, it => Wording { ..it, theme: :design })
+    tab.visit("/plan")
+    tab.click("Northern wells")
+    expect tab.is_checked("Coastal") and not tab.is_checked("Urban")
+    expect tab.texts(css(".reworded li")) == ["“Rural” is now “Urban”."]
+
+    reword_circumstance(editor, rural, it => Wording { ..it, name: "Rural" })
+    wait(20s)
+    tab.click("Northern wells")
+    expect tab.is_checked("Coastal") and tab.is_checked("Rural")
+    expect tab.count(css(".reworded")) == 0
   })
 }
