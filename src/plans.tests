@@ -1,8 +1,9 @@
+import calls { Seen }
 import test_tabs { css }
-import server/scenarios { wait }
+import server/scenarios { TestClient, wait }
 import ./account { joined, signed_in }
 import ./main { play }
-import ./circumstances { add_circumstance, reword_circumstance }
+import ./circumstances { Circumstance, add_circumstance, reword_circumstance }
 import ./rows { Wording }
 
 with scenarios
@@ -73,5 +74,71 @@ test "a plan opens without a circumstance that has been reworded, until that's u
     tab.click("Northern wells")
     expect tab.is_checked("Coastal") and tab.is_checked("Rural")
     expect tab.count(css(".reworded")) == 0
+  })
+}
+
+// Apart from deleting, each of these is undone by doing it again.
+type ListEdit = rename | respell | redefine | move | retire | delete
+data Step { is_on_first: Bool, list_edit: ListEdit }
+type Steps = List<Step> where it.size <= 5
+
+fn edit_list(editor: TestClient, first: Circumstance, list_edit: ListEdit) {
+  (id, was, listed) = (first.id, first.wording, editor.send(Server.circumstances.list()))
+  now = listed.first_where(it => it.id == id) else return
+  match list_edit {
+    :rename | :respell => {
+      other = if list_edit is :rename { "Not {was.name}" } else { was.name.lower_ascii() }
+      name = if now.wording.name == was.name { other } else { was.name }
+      reword_circumstance(editor, id, it => Wording { ..it, name })
+    }
+    :redefine => {
+      meaning = if now.wording.meaning == "" { "Only in part." } else { "" }
+      reword_circumstance(editor, id, it => Wording { ..it, meaning })
+    }
+    :move => reword_circumstance(editor, id, it => Wording {
+      ..it,
+      theme: if it.theme is :money { was.theme } else { :money },
+    })
+    :retire => editor.send(Server.circumstances.set_retired(id, not now.is_retired))
+    :delete => editor.send(Server.circumstances.delete(Seen.of(now)))
+  }
+}
+
+test "whatever editors do, a plan ticks just what its planner chose, and says what's reworded" (
+  steps: Steps,
+) with test_tabs {
+  set_time_limit(5m)
+  play(() => {
+    editor = signed_in("admin")
+    for name in ["Coastal", "Rural"] { _ = add_circumstance(editor, name) }
+    (chosen, tab) = (editor.send(Server.circumstances.list()), joined("pat").open_tab("/plan"))
+    for it in chosen { tab.click(it.wording.name) }
+    tab.type("Plan's name", "Northern wells")
+    tab.click("Save these ticks")
+
+    // The page hasn't yet heard of these changes when the plan is opened.
+    for step in steps {
+      edit_list(editor, chosen[if step.is_on_first { 0 } else { 1 }], step.list_edit)
+    }
+
+    tab.click("Northern wells")
+    wait(20s)
+
+    notices = tab.texts(css(".reworded li"))
+    var reworded_count = 0
+    for now in editor.send(Server.circumstances.list()).filter(it => not it.is_retired) {
+      was = chosen.first_where(it => it.id == now.id)?.wording else panic("no step adds one")
+      is_same = now.wording.name == was.name and now.wording.meaning == was.meaning
+      expect tab.is_checked(now.wording.name) == is_same
+      if is_same { continue }
+      reworded_count += 1
+      expect notices.any(
+        it => it.contains("“{was.name}”")
+          and it.contains("“{now.wording.name}”")
+          and it.contains(now.wording.meaning)
+      )
+    }
+
+    expect notices.size == reworded_count
   })
 }
