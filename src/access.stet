@@ -4,7 +4,7 @@ import calls
 import server/backend { Tx, User }
 import server/private_rows { Private }
 import ./roles { Role }
-import ./rows { Citation, Lesson, Project }
+import ./rows { Citation, Lesson, Plan, Project }
 import ./state { State }
 
 // Whoever is asking.
@@ -118,7 +118,14 @@ pub fn own<T>(user: User, stored: Private<T>) -> read T? {
   stored.read(private_rows.read_as(user.id))
 }
 
+const no_such_plan = "You have no such plan."
+
+pub fn plan(db: State, user: User, id: Str) -> Plan {
+  stored = db.plans.get((user.id, id)) else fail calls.not_found(no_such_plan)
+  own(user, stored) else fail calls.not_found(no_such_plan)
+}
+
 pub fn Actor.plan_key(self, db: State, id: Str) -> (Text, Text) {
-  if db.plans.get((@id, id))?.owner != @id { fail calls.not_found("You have no such plan.") }
+  if db.plans.get((@id, id))?.owner != @id { fail calls.not_found(no_such_plan) }
   (@id, id)
 }

@@ -4,14 +4,15 @@ import calls
 import server/backend { Tx, User }
 import server/private_rows { Private }
 import ./access
+import ./circumstances
 import ./names { look_of }
-import ./rows { PlanName }
+import ./rows { Definition, PlanName }
 import ./state { State }
 
 // Anyone can join and save plans, so this keeps one account from filling the server.
 const max_plans = 50
 
-pub data Plan { key id: Text, name: Text, circumstance_ids: List<Text> }
+pub data Plan { key id: Text, name: Text }
 
 // The newest come first.
 export query mine(user: User, db: State) -> List<Plan> {
@@ -39,8 +40,49 @@ fn plans_of(db: State, user: User) -> List<Plan> {
 
   saved.filter_map(((key, stored)) => {
     plan = try access.own(user, stored)
-    Plan { id: key.1, name: plan.name, circumstance_ids: plan.circumstance_ids }
+    Plan { id: key.1, name: plan.name }
   })
+}
+
+pub data Rewording { was: Definition, now: Definition }
+pub data OpenedPlan { id: Text, ticked_ids: List<Text>, rewordings: List<Rewording> }
+
+// Its name or its meaning isn't what it was when the plan was saved.
+spec fn is_reworded(db: State, plan: rows.Plan, id: Str) -> Bool {
+  db.circumstances.row(id) is not none
+    and any was in plan.definitions { was.id == id and not circumstances.is_current(db, was) }
+}
+
+// Just the reworded circumstances lose their ticks, and each is sent with its old and present
+// words.
+spec fn is_true_opening(db: State, plan: rows.Plan, opened: OpenedPlan) -> Bool {
+  has_ticks = every id: Text {
+    opened.ticked_ids.has(id) == (plan.circumstance_ids.has(id) and not is_reworded(db, plan, id))
+  }
+
+  has_each = every id: Text {
+    opened.rewordings.any(it => it.was.id == id) == is_reworded(db, plan, id)
+  }
+
+  has_ticks and has_each and every it in opened.rewordings {
+    plan.definitions.has(it.was) and it.now.id == it.was.id and circumstances.is_current(db, it.now)
+  }
+}
+
+export query open(user: User, db: State, id: Text) -> OpenedPlan {
+  claim succeeds == (db.plans.row((user.id, id))?.owner == user.id)
+  claim if db.plans.row((user.id, id)) is some(row) and access.own(user, row) is some(saved) {
+    succeeds and is_true_opening(db, saved, result)
+  }
+
+  plan = access.plan(db, user, id)
+  rewordings = plan.definitions.filter_map(was => {
+    now = try circumstances.definition(db, was.id)
+    if now == was { none } else { Rewording { was, now } }
+  })
+
+  ticked_ids = plan.circumstance_ids.filter(ticked => not rewordings.any(it => it.was.id == ticked))
+  OpenedPlan { id, ticked_ids, rewordings }
 }
 
 export mutation save(
@@ -60,8 +102,10 @@ export mutation save(
   }
 
   circumstance_ids = db.circumstances.all().keys().filter(id => ticked_ids.has(id))
+  definitions = circumstance_ids.filter_map(id => circumstances.definition(db, id))
+  plan = rows.Plan { name, circumstance_ids, definitions }
   id = tx.new_id()
-  db.plans.insert((tx.user_id, id), Private(tx.user_id, rows.Plan { name, circumstance_ids }))
+  db.plans.insert((tx.user_id, id), Private(tx.user_id, plan))
 }
 
 // A plan never changes, so its id says exactly what the planner saw.

@@ -5,6 +5,7 @@ import ./account { joined, signed_in }
 import ./main { play }
 import ./circumstances { Circumstance, add_circumstance, reword_circumstance }
 import ./rows { Wording }
+import ./rules { circumstance }
 
 with scenarios
 
@@ -32,12 +33,14 @@ test "a planner saves their ticks, opens them on another day, and deletes them" 
   })
 }
 
-test "not even an admin can list or delete someone else's plan" {
+test "not even an admin can list, open or delete someone else's plan" {
   play(() => {
     (pat, admin) = (joined("pat"), signed_in("admin"))
     pat.send(Server.plans.save([], "Northern wells"))
-    deleting = Server.plans.delete(pat.send(Server.plans.mine())[0].id)
+    id = copy pat.send(Server.plans.mine())[0].id
+    deleting = Server.plans.delete(id)
     expect admin.send(Server.plans.mine()).is_empty()
+    expect admin.send(Server.plans.open(id)) fails e and e.kind is :not_found
     expect admin.send(deleting) fails e and e.kind is :not_found
     pat.send(deleting)
   })
@@ -68,6 +71,9 @@ test "a plan opens without a circumstance that has been reworded, until that's u
     tab.click("Northern wells")
     expect tab.is_checked("Coastal") and not tab.is_checked("Urban")
     expect tab.texts(css(".reworded li")) == ["“Rural” is now “Urban”."]
+    tab.click("Urban")
+    expect tab.is_checked("Urban") and tab.count(css(".reworded")) == 0
+    tab.click("Clear the ticks")
 
     reword_circumstance(editor, rural, it => Wording { ..it, name: "Rural" })
     wait(20s)
@@ -141,4 +147,16 @@ test "whatever editors do, a plan ticks just what its planner chose, and says wh
 
     expect notices.size == reworded_count
   })
+}
+
+test "a plan from before its words were kept opens with all of its ticks" {
+  var db = State {}
+  db.circumstances.put("rural", circumstance("Urban"))
+  db.plans.put(("pat", "1"), Private("pat", rows.Plan {
+    name: "Wells",
+    circumstance_ids: ["rural"],
+  }))
+
+  expect open(backend.fake_user("pat"), db, "1")
+    == OpenedPlan { id: "1", ticked_ids: ["rural"], rewordings: [] }
 }

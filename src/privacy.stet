@@ -1,5 +1,5 @@
 // Proves that saved plans make no difference to what the book's queries send, or to their refusals.
-// Nothing calls this code. `plans.mine` does read plans, and has a claim of its own.
+// Nothing calls this code. `plans.mine` and `plans.open` do read plans, and have their own claims.
 import calls { CallError }
 import error
 import server/backend { User }

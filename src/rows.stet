@@ -155,5 +155,6 @@ pub data Event { actor_id: Text, at: Moment, deed: Deed }
 pub type PlanName = Text
   where not it.is_blank() and it.char_count() <= 60, "Enter a name of up to 60 characters."
 
-// Its key is the planner's id and its own.
-pub data Plan { name: PlanName, circumstance_ids: List<Text> }
+// Its key is the planner's id and its own. `definitions` says what its ticks stood for when it was
+// saved, and is empty in a plan from before those were kept.
+pub data Plan { name: PlanName, circumstance_ids: List<Text>, definitions: List<Definition> = [] }

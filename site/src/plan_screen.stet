@@ -55,7 +55,12 @@ view PlanScreen(edit ticks: Text = "", edit likeness: Likeness = :most) at "/pla
           }
         </TickList>
       </div>
-      <SavedPlans saved={@saved} ticked_ids={@ticked_ids} on.open={@ticks = value.join(" ")}/>
+      <SavedPlans
+        saved={@saved}
+        unticked_ids={@choices.map(it => it.id).filter(id => not @ticked_ids.has(id))}
+        ticked_ids={@ticked_ids}
+        on.open={@ticks = value.join(" ")}
+      />
     </aside>
     <div class="stack results">
       if @briefing.ticked.is_empty() {

@@ -1,10 +1,23 @@
 // A planner's saved sets of ticks.
 import icons { Icon }
 import widgets/toasts
-import ../../src/plans { Plan }
+import ../../src/plans { OpenedPlan, Plan, Rewording }
 import ./controls { confirm_deletion }
 
-pub view SavedPlans(saved: [Plan], ticked_ids: List<Text>, on.open: List<Text>) {
+pub view SavedPlans(
+  saved: [Plan],
+  unticked_ids: [Text],
+  ticked_ids: List<Text>,
+  on.open: List<Text>,
+) {
+  var opened: OpenedPlan? = none
+
+  fn open(id: Str) {
+    plan = await Server.plans.open(id)
+    @opened = plan
+    await on.open(plan.ticked_ids)
+  }
+
   if saved.is_empty() and ticked_ids.is_empty() { return }
   <div class="card stack saved-plans">
     <h2>"Your saved plans"</h2>
@@ -13,7 +26,12 @@ pub view SavedPlans(saved: [Plan], ticked_ids: List<Text>, on.open: List<Text>) 
         for plan in saved {
           <li>
             <div>
-              <button class="link" on.click={on.open(plan.circumstance_ids)}>{plan.name}</button>
+              <button class="link" on.click={await open(plan.id)}>{plan.name}</button>
+              if @opened is some(opened) and opened.id == plan.id {
+                <RewordingNotice
+                  rewordings={opened.rewordings.filter(it => unticked_ids.has(it.was.id))}
+                />
+              }
             </div>
             <button
               class="ghost icon small"
@@ -30,6 +48,34 @@ pub view SavedPlans(saved: [Plan], ticked_ids: List<Text>, on.open: List<Text>) 
     }
     if not ticked_ids.is_empty() { <SaveForm ticked_ids={ticked_ids}/> }
   </div>
+}
+
+view RewordingNotice(rewordings: [Rewording]) {
+  if rewordings.is_empty() { return }
+  <div class="alert warning reworded" role="alert">
+    <p>
+      "Reworded since you saved this plan, and so left unticked. Tick any that still apply."
+    </p>
+    <ul>
+      for rewording in rewordings key rewording.was.id {
+        Rewording { was, now } = rewording
+        <li>
+          if now.name == was.name {
+            "“{was.name}” has a new meaning."
+          } else {
+            "“{was.name}” is now “{now.name}”."
+          }
+          if now.meaning != was.meaning {
+            <small>" Its meaning was {quoted(was.meaning)} and is now {quoted(now.meaning)}"</small>
+          }
+        </li>
+      }
+    </ul>
+  </div>
+}
+
+fn quoted(meaning: Str) -> Text {
+  if meaning.is_blank() { "blank" } else { "“{meaning}”" }
 }
 
 view SaveForm(ticked_ids: List<Text>) {
