@@ -160,3 +160,28 @@ test "a plan from before its words were kept opens with all of its ticks" {
   expect open(backend.fake_user("pat"), db, "1")
     == OpenedPlan { id: "1", ticked_ids: ["rural"], rewordings: [] }
 }
+
+test "one press is stopped if a tick is reworded before its plan is saved" with test_tabs {
+  play(() => {
+    editor = signed_in("admin")
+    for name in ["Coastal", "Rural", "Wet"] { _ = add_circumstance(editor, name) }
+    (listed, pat) = (editor.send(Server.circumstances.list()), joined("pat"))
+    tab = pat.open_tab("/plan")
+    for name in ["Rural", "Coastal"] { tab.click(name) }
+    tab.type("Plan's name", "Northern wells")
+
+    (is_ticked, list_edit) =
+      (each(true, false), each(ListEdit.rename, ListEdit.redefine, ListEdit.move))
+    edit_list(editor, listed[if is_ticked { 1 } else { 2 }], list_edit)
+    wait(each(0s, 20s))
+    tab.click("Save these ticks")
+    if is_ticked and list_edit is not :move {
+      expect pat.send(Server.plans.mine()).is_empty()
+      expect tab.has_text(css(".saved-plans form"), "has changed")
+      tab.click("Save these ticks")
+    }
+
+    opened = pat.send(Server.plans.open(pat.send(Server.plans.mine())[0].id))
+    expect opened.ticked_ids.sorted() == [listed[0].id, listed[1].id]
+  })
+}
