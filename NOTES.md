@@ -47,6 +47,7 @@ Each role may do all that the ones above it in this table may.
 - A planner sees each lesson that cites a matching project: first those whose limits they meet, then those with none, and then the rest. A plan has to have all of a lesson's limits to be within them.
 - A retired circumstance stays on its projects, but can't be newly ticked, isn't compared, and is ignored in a plan. Any editor can bring it back.
 - A saved plan opens without any circumstance whose name or meaning differs at all from when it was saved. A notice gives the old and present words, unless it's retired or deleted. Its theme doesn't count, the saved plan isn't changed, and editors hear nothing of it. A plan from before those words were kept opens with all of its ticks, as a link to the planner's screen does.
+- If a ticked circumstance is reworded or leaves the screen before its plan is saved, the first press saves nothing.
 - If the list of circumstances changes while a project's form is open, the first press saves nothing, so that the evaluator can check their ticks.
 - A project can be deleted only while no lesson cites it, and a lesson only while it has no citations or limits.
 - No two projects, circumstances or plans of one person share a name, whatever its case, the width of its spaces, or any invisible characters in it. Each person can keep 50 plans.

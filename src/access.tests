@@ -10,7 +10,8 @@ import ./limits { add_limit, lift_first_limit }
 import ./main { play }
 import ./people { invited }
 import ./projects { delete_project, record_project, set_circumstances }
-import ./plans
+import ./plans { ticks }
+import ./rows { Definition }
 
 // This finds each export by itself, and fails if a user can see or change what's another's, or use
 // what their role may not. The book is everyone's to read, and editors change other people's
@@ -59,12 +60,12 @@ test "nobody else can tell what's in a planner's saved plan" with scenarios {
   set_time_limit(5m)
   two_worlds.run(play, worlds => {
     (pat, admin) = (joined("pat"), signed_in("admin"))
-    rural = add_circumstance(admin, "Rural")
+    rural = Definition { id: add_circumstance(admin, "Rural"), name: "Rural", meaning: "" }
     _ = worlds.secretly_either(
       owner: pat,
       outsiders: [admin, anonymous()],
-      () => pat.post_call(Server.plans.save([rural], "Northern wells")),
-      () => pat.post_call(Server.plans.save([], "Southern roads")),
+      () => pat.post_call(Server.plans.save(ticks([rural]), "Northern wells")),
+      () => pat.post_call(Server.plans.save(ticks([]), "Southern roads")),
     )
     do_editors_work(admin, "admin")
   })
@@ -90,6 +91,7 @@ fn set_up_users(name: Str) -> Customer {
   (leaver, leaver_id) = invited("left-{name}", :editor)
   (editor, _) = invited("editor-{name}", :editor)
   do_editors_work(editor, name)
+  user.send(Server.plans.save(ticks([]), "{name}'s plan"))
   Customer {
     people: [editor, copy user],
     staff: [copy admin],

@@ -2,7 +2,7 @@ import calls { CallError, Edit, Seen }
 import server/backend { fake_user }
 import server/saved_state
 import ./circumstances
-import ./plans
+import ./plans { ticks }
 import ./projects { facts_of }
 import ./roles { Role }
 import ./rows { Wording }
@@ -51,8 +51,11 @@ test "no circumstance, project or plan gets a name that looks like another's" (
   expect circumstances.reword(edit db, edit tx, other_id, rewording) fails CallError(e)
     and e.field == "name"
 
-  for free in [name, other] { plans.save(fake_user("ed"), edit db, edit tx, [], free) }
-  expect plans.save(fake_user("ed"), edit db, edit tx, [], twin) fails CallError(e)
+  for free in [name, other] {
+    plans.save(fake_user("ed"), edit db, edit tx, ticks([]), free)
+  }
+
+  expect plans.save(fake_user("ed"), edit db, edit tx, ticks([]), twin) fails CallError(e)
     and e.field == "name"
 }
 

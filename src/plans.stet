@@ -1,6 +1,6 @@
 // The sets of ticks that a planner has saved. A plan's name may give away a project that hasn't
 // been announced, so nobody else sees it.
-import calls
+import calls { Seen }
 import server/backend { Tx, User }
 import server/private_rows { Private }
 import ./access
@@ -45,7 +45,7 @@ fn plans_of(db: State, user: User) -> List<Plan> {
 }
 
 pub data Rewording { was: Definition, now: Definition }
-pub data OpenedPlan { id: Text, ticked_ids: List<Text>, rewordings: List<Rewording> }
+pub data OpenedPlan { plan: Plan, ticked_ids: List<Text>, rewordings: List<Rewording> }
 
 // Its name or its meaning isn't what it was when the plan was saved.
 spec fn is_reworded(db: State, plan: rows.Plan, id: Str) -> Bool {
@@ -82,14 +82,15 @@ export query open(user: User, db: State, id: Text) -> OpenedPlan {
   })
 
   ticked_ids = plan.circumstance_ids.filter(ticked => not rewordings.any(it => it.was.id == ticked))
-  OpenedPlan { id, ticked_ids, rewordings }
+  OpenedPlan { plan: Plan { id, name: plan.name }, ticked_ids, rewordings }
 }
 
+// `ticked` is in the list's order, and has the words that the planner saw.
 export mutation save(
   user: User,
   edit db: State,
   edit tx: Tx,
-  ticked_ids: List<Text>,
+  ticked: Seen<List<Definition>>,
   name: PlanName,
 ) {
   saved = plans_of(db, user)
@@ -101,8 +102,11 @@ export mutation save(
     fail calls.invalid("You already have a plan of that name.", field: "name")
   }
 
-  circumstance_ids = db.circumstances.all().keys().filter(id => ticked_ids.has(id))
+  ticked_ids = ticked.value.map(it => it.id)
+  circumstance_ids = circumstances.all(db).map(it => it.id).filter(id => ticked_ids.has(id))
   definitions = circumstance_ids.filter_map(id => circumstances.definition(db, id))
+  ticked.check_unchanged(definitions)
+
   plan = rows.Plan { name, circumstance_ids, definitions }
   id = tx.new_id()
   db.plans.insert((tx.user_id, id), Private(tx.user_id, plan))

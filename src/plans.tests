@@ -9,6 +9,8 @@ import ./rules { circumstance }
 
 with scenarios
 
+pub fn ticks(definitions: List<Definition>) -> Seen<List<Definition>> { Seen.of(definitions) }
+
 test "a planner saves their ticks, opens them on another day, and deletes them" with test_tabs {
   play(() => {
     signed_in("admin").send(Server.circumstances.add_suggested())
@@ -27,8 +29,13 @@ test "a planner saves their ticks, opens them on another day, and deletes them" 
     tab.click("Northern wells")
     expect tab.is_checked("Rural") and tab.is_checked("Locally run")
     expect not tab.is_checked("Upkeep budget")
-    tab.click("Delete Northern wells")
-    tab.click("Delete it")
+    tab.type("Plan's name", "A copy")
+    tab.click("Save these ticks")
+    for name in ["Northern wells", "A copy"] {
+      tab.click("Delete {name}")
+      tab.click("Delete it")
+    }
+
     expect tab.count(css(".saved-plans li")) == 0
   })
 }
@@ -36,7 +43,7 @@ test "a planner saves their ticks, opens them on another day, and deletes them" 
 test "not even an admin can list, open or delete someone else's plan" {
   play(() => {
     (pat, admin) = (joined("pat"), signed_in("admin"))
-    pat.send(Server.plans.save([], "Northern wells"))
+    pat.send(Server.plans.save(ticks([]), "Northern wells"))
     id = copy pat.send(Server.plans.mine())[0].id
     deleting = Server.plans.delete(id)
     expect admin.send(Server.plans.mine()).is_empty()
@@ -49,9 +56,10 @@ test "not even an admin can list, open or delete someone else's plan" {
 test "each person can keep fifty plans" {
   play(() => {
     pat = joined("pat")
-    for number in 1..=50 { pat.send(Server.plans.save([], "{number}")) }
-    expect pat.send(Server.plans.save([], "51")) fails e and e.message.contains("up to 50 plans")
-    joined("quinn").send(Server.plans.save([], "1"))
+    for number in 1..=50 { pat.send(Server.plans.save(ticks([]), "{number}")) }
+    expect pat.send(Server.plans.save(ticks([]), "51")) fails e
+      and e.message.contains("up to 50 plans")
+    joined("quinn").send(Server.plans.save(ticks([]), "1"))
   })
 }
 
@@ -73,6 +81,11 @@ test "a plan opens without a circumstance that has been reworded, until that's u
     expect tab.texts(css(".reworded li")) == ["“Rural” is now “Urban”."]
     tab.click("Urban")
     expect tab.is_checked("Urban") and tab.count(css(".reworded")) == 0
+    tab.type("Plan's name", "Town wells")
+    tab.click("Save these ticks")
+    tab.click("Clear the ticks")
+    tab.click("Town wells")
+    expect tab.is_checked("Coastal") and tab.is_checked("Urban")
     tab.click("Clear the ticks")
 
     reword_circumstance(editor, rural, it => Wording { ..it, name: "Rural" })
@@ -158,7 +171,7 @@ test "a plan from before its words were kept opens with all of its ticks" {
   }))
 
   expect open(backend.fake_user("pat"), db, "1")
-    == OpenedPlan { id: "1", ticked_ids: ["rural"], rewordings: [] }
+    == OpenedPlan { plan: Plan { id: "1", name: "Wells" }, ticked_ids: ["rural"], rewordings: [] }
 }
 
 test "one press is stopped if a tick is reworded before its plan is saved" with test_tabs {

@@ -57,7 +57,7 @@ view PlanScreen(edit ticks: Text = "", edit likeness: Likeness = :most) at "/pla
       </div>
       <SavedPlans
         saved={@saved}
-        unticked_ids={@choices.map(it => it.id).filter(id => not @ticked_ids.has(id))}
+        choices={@choices}
         ticked_ids={@ticked_ids}
         on.open={@ticks = value.join(" ")}
       />

@@ -1,15 +1,19 @@
 // A planner's saved sets of ticks.
+import calls
 import icons { Icon }
 import widgets/toasts
+import ../../src/circumstances { Circumstance }
 import ../../src/plans { OpenedPlan, Plan, Rewording }
+import ../../src/rows { Definition }
 import ./controls { confirm_deletion }
 
 pub view SavedPlans(
   saved: [Plan],
-  unticked_ids: [Text],
+  choices: [Circumstance],
   ticked_ids: List<Text>,
   on.open: List<Text>,
 ) {
+  live unticked_ids = choices.map(it => it.id).filter(id => not ticked_ids.has(id))
   var opened: OpenedPlan? = none
 
   fn open(id: Str) {
@@ -27,9 +31,9 @@ pub view SavedPlans(
           <li>
             <div>
               <button class="link" on.click={await open(plan.id)}>{plan.name}</button>
-              if @opened is some(opened) and opened.id == plan.id {
+              if @opened is some(opened) and opened.plan == plan {
                 <RewordingNotice
-                  rewordings={opened.rewordings.filter(it => unticked_ids.has(it.was.id))}
+                  rewordings={opened.rewordings.filter(it => @unticked_ids.has(it.was.id))}
                 />
               }
             </div>
@@ -46,16 +50,16 @@ pub view SavedPlans(
         }
       </ul>
     }
-    if not ticked_ids.is_empty() { <SaveForm ticked_ids={ticked_ids}/> }
+    if not ticked_ids.is_empty() {
+      <SaveForm ticked={choices.filter(it => ticked_ids.has(it.id))}/>
+    }
   </div>
 }
 
 view RewordingNotice(rewordings: [Rewording]) {
   if rewordings.is_empty() { return }
   <div class="alert warning reworded" role="alert">
-    <p>
-      "Reworded since you saved this plan, and so left unticked. Tick any that still apply."
-    </p>
+    <p>"Reworded since you saved this plan, and so left unticked. Tick any that still apply."</p>
     <ul>
       for rewording in rewordings key rewording.was.id {
         Rewording { was, now } = rewording
@@ -78,10 +82,14 @@ fn quoted(meaning: Str) -> Text {
   if meaning.is_blank() { "blank" } else { "“{meaning}”" }
 }
 
-view SaveForm(ticked_ids: List<Text>) {
+view SaveForm(ticked: [Circumstance]) {
+  live definitions =
+    ticked.map(it => Definition { id: it.id, name: it.wording.name, meaning: it.wording.meaning })
+  live decision = calls.deciding_on(@definitions)
+
   <form
     on.submit={
-      await Server.plans.save(ticked_ids, form)
+      await Server.plans.save(@decision.seen, form)
       form.reset()
       toasts.show("Your plan is saved. Only you can see it.", kind: :success)
     }
