@@ -4,7 +4,7 @@ import calls
 import server/backend { Tx, User }
 import server/private_rows { Private }
 import ./roles { Role }
-import ./rows { Citation, Lesson, Plan, Project }
+import ./rows { Citation, Lesson, Limit, Plan, Project }
 import ./state { State }
 
 // Whoever is asking.
@@ -18,13 +18,14 @@ pub fn writer(tx: Tx) -> Actor { Actor { id: tx.user_id, rank: tx.role } }
 pub fn Actor.is_at_least(self, role: Role) -> Bool { @rank >= role.rank() }
 
 pub fn Actor.check_editor(self) {
-  if not @is_at_least(:editor) { fail calls.forbidden("Only an editor can do that.") }
+  if not @is_at_least(:editor) { fail calls.forbidden(only_editors) }
 }
 
 pub fn Actor.check_evaluator(self) {
   if not @is_at_least(:evaluator) { fail calls.forbidden(only_evaluators) }
 }
 
+const only_editors = "Only an editor can do that."
 const only_evaluators = "Only an evaluator can do that. An admin can make you one."
 
 // ## Circumstances
@@ -105,6 +106,18 @@ pub fn Actor.citation_to_change(self, db: State, id: Str) -> Citation {
   saved = db.citations.get(id) else fail calls.not_found("That citation has been withdrawn.")
   if @citation_refusal(saved) is some(reason) { fail calls.forbidden(reason) }
   saved
+}
+
+// ## Limits
+
+// Returns why they may not lift this limit, or none if they may.
+pub fn Actor.limit_refusal(self, db: State, lesson_id: Str, saved: Limit) -> Str? {
+  if not @is_at_least(:editor) { return only_editors }
+  if db.lessons.get(lesson_id)?.author_id == @id and saved.editor_id != @id {
+    return "Someone else put that limit on your lesson, so another editor has to lift it."
+  }
+
+  none
 }
 
 // ## Plans

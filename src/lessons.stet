@@ -22,6 +22,7 @@ pub data LessonPage {
   evidence: Evidence,
   comparisons: List<Comparison>,
   limits: List<Limit>,
+  liftable_ids: List<Text>,  // the circumstances of the limits that this reader may lift
   history: List<Event>,
   may_change: Bool,
   may_delete: Bool,
@@ -43,11 +44,13 @@ export query one(user: User, db: State, id: Text) -> LessonPage {
 
   (actor, saved) = (access.reader(user), access.lesson(db, id))
   may_change = actor.lesson_refusal(saved) is none
+  liftable = db.limits_on(id).filter(((_, limit)) => actor.limit_refusal(db, id, limit) is none)
   LessonPage {
     lesson: shown(db, id, saved),
     evidence: evidence.on_lesson(db, actor, id),
     comparisons: dividers.compare(db, id),
     limits: limits.on_lesson(db, id),
+    liftable_ids: liftable.map(it => it.0),
     history: history.of_lesson(db, id),
     may_change,
     may_delete: may_change and is_bare(db, id),

@@ -90,10 +90,23 @@ export mutation add(
 }
 
 export mutation lift(edit db: State, edit tx: Tx, seen: Seen<Limit>) {
+  // An editor can lift any limit that they've seen, but for someone else's on their own lesson.
+  spec seen_id = seen.value.lesson_id
+  spec limit_id = seen.value.circumstance_id
+  claim succeeds
+    == (tx.role >= Role.editor.rank()
+      and (old db).limits.row((seen_id, limit_id)) is some(limit)
+      and seen.value == shown(old db, seen_id, limit_id, limit)
+      and (limit.editor_id == tx.user_id or (old db).lessons.row(seen_id)?.author_id != tx.user_id))
+
   access.writer(tx).check_editor()
   Limit { lesson_id, circumstance_id, name, .. } = seen.value
   saved = db.limits.get((lesson_id, circumstance_id))
     else fail calls.not_found("That limit has already been lifted.")
+  if access.writer(tx).limit_refusal(db, lesson_id, saved) is some(reason) {
+    fail calls.forbidden(reason)
+  }
+
   seen.check_unchanged(shown(db, lesson_id, circumstance_id, saved))
   db.limits.remove((lesson_id, circumstance_id))
   history.add(edit db, edit tx, lesson_id, :lifted(name))

@@ -1,5 +1,6 @@
 import test_tabs { css }
 import server/scenarios { TestClient, becomes_true, wait }
+import ./account { signed_in }
 import ./circumstances { add_circumstance }
 import ./citations { cite_project, sides, withdraw_citation }
 import ./dividers { dividers_shown }
@@ -97,6 +98,40 @@ test "an author can reword a claim under a limit of their own" {
     add_limit(ed, fees, local)
     reword_lesson(ed, fees, "User fees help")
     expect ed.send(Server.lessons.one(fees)).limits.size == 1
+  })
+}
+
+test "an author lifts their own limit, and only another editor lifts someone else's"
+    with test_tabs {
+  play(() => {
+    ((ann, ann_id), (ed, _)) = (invited("ann", :editor), invited("ed", :editor))
+    (local, rural) = (add_circumstance(ed, "Locally run"), add_circumstance(ed, "Rural"))
+    fees = write_lesson(ann, "Fees help")
+    _ = cite_project(ann, fees, record_project(ann, "Wells", [local, rural]), :supports)
+    against = cite_project(ann, fees, record_project(ann, "Pumps"), :contradicts)
+    add_limit(ed, fees, local)
+    add_limit(ann, fees, rural)
+
+    (is_admin, is_in_doubt) = (each(false, true), each(false, true))
+    if is_admin {
+      signed_in("admin").send(Server.people.set_role(ann_id, :admin))
+    }
+
+    if is_in_doubt { withdraw_citation(ann, against) }
+    other =
+      (if each(true, false) { ed } else { invited("flo", :editor).0 }).open_tab("/lessons/{fees}")
+    expect other.is_visible("Lift the limit Rural")
+
+    tab = ann.open_tab("/lessons/{fees}")
+    tab.click("Lift the limit Rural")
+    tab.click("Lift it")
+    expect tab.texts(css(".limit h3")) == ["Locally run"] and tab.count(css(".limit button")) == 0
+    expect tab.is_visible("Limit in doubt") == is_in_doubt
+    expect lift_first_limit(ann, fees) fails e and e.kind is :forbidden
+
+    other.click("Lift the limit Locally run")
+    other.click("Lift it")
+    expect ann.send(Server.lessons.one(fees)).limits.is_empty()
   })
 }
 

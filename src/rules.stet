@@ -142,6 +142,13 @@ pub fn limits_are_set_by_editors(before: State, after: State, tx: Tx) -> Bool {
   })
 }
 
+// This also stops an author from putting the limit in their own name, and lifting it afterward.
+pub fn others_limits_stand(before: State, after: State, tx: Tx) -> Bool {
+  after.limits.all_changes(before.limits, (key, was, _) => {
+    is_own(tx, was?.editor_id) or before.lessons.get(key.0)?.author_id != tx.user_id
+  })
+}
+
 pub fn new_limits_are_clean(before: State, after: State) -> Bool {
   after.limits.all_changes(before.limits, (key, _, now) => {
     (lesson_id, circumstance_id) = key

@@ -221,6 +221,22 @@ test "only an editor adds a limit, in their own name, and it has to be a clean d
     .contains("clean divider")
 }
 
+test "an author never lifts or takes over someone else's limit, even as an admin" {
+  rule = "an author never lifts someone else's limit on their lesson"
+  key: (Text, Text) = ("fees", "local")
+  own = Limit { editor_id: "ann", reason: "" }
+  var before = limited_book()
+  expect broken_in(before, "ann", :admin, book => book.limits.remove(key)) == rule
+  expect broken_in(before, "ann", :admin, book => book.limits.put(key, own)) == rule
+
+  lifter = each("ann", "ed", "al")
+  if lifter == "ann" { before.limits.put(key, own) }
+  expect broken_in(before, lifter, :editor, book => {
+    book.limits.remove(key)
+    record(edit book, lifter, :lifted("local"))
+  }) == ""
+}
+
 test "a claim isn't reworded under someone else's limit" {
   expect broken_in(
     limited_book(),

@@ -127,6 +127,12 @@ pub State is saved_state.Stored {
     )
     proved require kept_limits
 
+    kept_others_limits = tx.keeps_rule(
+      "an author never lifts someone else's limit on their lesson",
+      rules.others_limits_stand(before, after, tx),
+    )
+    proved require kept_others_limits
+
     kept_clean = tx.keeps_rule(
       "a limit is a clean divider when it's added",
       rules.new_limits_are_clean(before, after),

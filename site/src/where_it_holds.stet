@@ -12,7 +12,7 @@ pub view WhereItHolds(page: LessonPage, may_edit: Bool) {
     for limit in page.limits {
       row = copy page.comparisons.first_where(it => it.circumstance_id == limit.circumstance_id)
       <LimitSign limit={limit} row={row}>
-        if may_edit { <LiftLimitButton limit={limit}/> }
+        if page.liftable_ids.has(limit.circumstance_id) { <LiftLimitButton limit={limit}/> }
       </LimitSign>
     }
     for divider in @clean {
