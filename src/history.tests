@@ -1,5 +1,6 @@
 import test_tabs { css }
-import server/scenarios
+import server/scenarios { wait }
+import ./account { joined }
 import ./circumstances { add_circumstance }
 import ./citations { change_stance, cite_project, withdraw_citation }
 import ./lessons { reword_lesson, write_lesson }
@@ -7,6 +8,7 @@ import ./limits { add_limit, lift_first_limit }
 import ./main { play }
 import ./people { invited }
 import ./projects { record_project, set_circumstances }
+import ./rows { Statement }
 
 test "a lesson's history has all that changed its claim, evidence or limits"
     with scenarios, test_tabs {
@@ -42,5 +44,40 @@ test "a lesson's history has all that changed its claim, evidence or limits"
       "Ann reworded the claim, which was “Fees halp”.",
       "Ann wrote the lesson.",
     ]
+  })
+}
+
+test "a planner sees what a contradicted lesson's reasoning and sector were"
+    with scenarios, test_tabs {
+  play(() => {
+    ((ann, _), (bo, _)) = (invited("Ann", :evaluator), invited("Bo", :evaluator))
+    (reasoning, entry) = each(
+      ("Holds everywhere", "Ann changed the reasoning. It was: “Holds everywhere”"),
+      ("", "Ann changed the reasoning, which was blank."),
+    )
+
+    fees =
+      ann.send(Server.lessons.write(Statement { claim: "Fees help", sector: :water, reasoning }))
+    _ = cite_project(bo, fees, record_project(bo, "Pumps"), :contradicts)
+    wait(2h)
+    authors = ann.open_tab("/lessons/{fees}")
+
+    // The second save changes nothing.
+    for _ in 0..2 {
+      authors.click("Edit")
+      authors.type("Why it might be true", "Holds in villages")
+      authors.type("Sector", "health")
+      authors.click("Save")
+    }
+
+    tab = joined("pat").open_tab("/lessons/{fees}")
+    tab.click("History")
+    expect tab.texts(css(".history li > div")) == [
+      "Ann changed the sector, which was Water.",
+      entry,
+      "Bo cited Pumps as contrary.",
+      "Ann wrote the lesson.",
+    ]
+    expect tab.texts(css(".history time")) == ["now", "now", "2 hours ago", "2 hours ago"]
   })
 }

@@ -79,6 +79,14 @@ export mutation revise(
     history.add(edit db, edit tx, id, :reworded(saved.statement.claim))
   }
 
+  if statement.reasoning != saved.statement.reasoning {
+    history.add(edit db, edit tx, id, :changed_reasoning(saved.statement.reasoning))
+  }
+
+  if statement.sector != saved.statement.sector {
+    history.add(edit db, edit tx, id, :changed_sector(saved.statement.sector))
+  }
+
   db.lessons.put(id, rows.Lesson { ..saved, statement })
   statement
 }

@@ -4,12 +4,17 @@ import server/saved_state { Tx }
 import ./rows { Deed, Event }
 import ./state { State }
 
-pub fn claims_are_recorded(before: State, after: State, tx: Tx) -> Bool {
+pub fn statements_are_recorded(before: State, after: State, tx: Tx) -> Bool {
   after.lessons.all_changes(before.lessons, (id, was, now) => {
-    lesson = now else return true
-    earlier = was else return is_recorded(before, after, tx, id, :wrote)
-    lesson.statement.claim == earlier.statement.claim
-      or is_recorded(before, after, tx, id, :reworded(earlier.statement.claim))
+    statement = now?.statement else return true
+    earlier = was?.statement else return is_recorded(before, after, tx, id, :wrote)
+    has_claim = statement.claim == earlier.claim
+      or is_recorded(before, after, tx, id, :reworded(earlier.claim))
+    has_reasoning = statement.reasoning == earlier.reasoning
+      or is_recorded(before, after, tx, id, :changed_reasoning(earlier.reasoning))
+    has_sector = statement.sector == earlier.sector
+      or is_recorded(before, after, tx, id, :changed_sector(earlier.sector))
+    has_claim and has_reasoning and has_sector
   })
 }
 

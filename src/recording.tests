@@ -1,5 +1,5 @@
 import ./roles { Role }
-import ./rows { Circumstance, Finding, Limit }
+import ./rows { Circumstance, Finding, Lesson, Limit, Statement }
 import ./rules {
   broken_by, broken_in, circumstance, citation, lesson, limited_book, project, record, sample_book,
 }
@@ -37,6 +37,19 @@ test "writing or rewording a claim is recorded" {
     :reworded("Fees harm"),
     book => book.lessons.put("fees", lesson("ann")),
   )
+}
+
+test "a change to the reasoning or the sector is recorded, with what it was" {
+  was = lesson("ann")
+  (statement, deed) = each(
+    (Statement { ..was.statement, reasoning: "They pay." }, Deed.changed_reasoning("")),
+    (Statement { ..was.statement, sector: :health }, Deed.changed_sector(:water)),
+  )
+
+  expect_needs(sample_book(), "ann", deed, book => book.lessons.put("fees", Lesson {
+    ..was,
+    statement,
+  }))
 }
 
 test "each change to a citation is recorded, with the words that it had" {

@@ -138,6 +138,8 @@ pub LimitIndexes is store.Indexes<(Text, Text), Limit> {
 pub type Deed =
   | wrote
   | reworded(was: Text)
+  | changed_reasoning(was: Text)
+  | changed_sector(was: Sector)
   | cited(project: Text, stance: Stance)
   | revised(project: Text, was: Finding)
   | withdrew(project: Text, was: Finding)

@@ -151,11 +151,11 @@ pub State is saved_state.Stored {
     )
     proved require kept_history
 
-    recorded_claims = tx.keeps_rule(
-      "writing or rewording a claim is recorded in the history",
-      recording.claims_are_recorded(before, after, tx),
+    recorded_statements = tx.keeps_rule(
+      "each change to a claim, its reasoning or its sector is recorded in the history",
+      recording.statements_are_recorded(before, after, tx),
     )
-    proved require recorded_claims
+    proved require recorded_statements
 
     recorded_citations = tx.keeps_rule(
       "each change to a citation is recorded in the history",

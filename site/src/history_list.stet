@@ -18,6 +18,12 @@ view DeedText(deed: Deed) {
   match deed {
     :wrote => "wrote the lesson."
     :reworded(was) => "reworded the claim, which was “{was}”."
+    :changed_reasoning(was) => if was.is_blank() {
+      "changed the reasoning, which was blank."
+    } else {
+      "changed the reasoning. " <small class="reasoning">"It was: “{was}”"</small>
+    }
+    :changed_sector(was) => "changed the sector, which was {was.label}."
     :cited(project, stance) => "cited {project} as {side_name(stance)}."
     :revised(project, was) => {
       "revised their citation of {project}. " <Earlier finding={was}/>

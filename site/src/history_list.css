@@ -1,0 +1,1 @@
+.list .reasoning { white-space: pre-line }
