@@ -53,7 +53,8 @@ Each role may do all that the ones above it in this table may.
 - No two projects, circumstances or plans of one person share a name, whatever its case, the width of its spaces, or any invisible characters in it. Each person can keep 50 plans.
 - A lesson's history shows its writing and editing, its citations and limits, corrections to the projects that it cites, and when one of their circumstances is retired or brought back. The words of a revised or withdrawn citation stay there.
 - Someone who is made a planner again can no longer change what they entered. It stays in the book, as it does if they're disabled.
-- Someone who joins is told that their name is taken only once they've confirmed their address, and can then choose another. An address can be invited again under its own name. People who already share a name keep their accounts.
+- Someone who joins is told that their name is taken only once they've confirmed their address, and can then choose another. An address can be invited again under its own name. An invitation holds its name until it's withdrawn, even once its link has expired. People who already share a name keep their accounts.
+- An admin whom ADMIN_EMAIL adds is named Admin, or if that's taken Admin 2, and so on.
 
 **Settled by the owner**
 - Anyone who confirms an email address may join as a planner, and read the book.

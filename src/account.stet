@@ -1,9 +1,11 @@
 // Joining, signing in, and a user's own account.
 import calls
+import error
 import server/backend { Password, Session, User }
 import ../share/joining { anyone_may_join }
 import ./access
 import ./account_mail
+import ./names { look_of }
 import ./roles { Role }
 import ./rows
 import ./state { database, State }
@@ -11,6 +13,17 @@ import ./state { database, State }
 pub type UserName = rows.UserName
 
 pub fn name_of(db: State, user_id: Str) -> Text { db.names.get(user_id) else "" }
+
+// Readers know people only by name. This fails with an Error, since that's all that a sign-up's
+// transaction can pass on.
+pub fn give_name(edit db: State, user_id: Str, name: UserName) {
+  is_theirs = db.names.get(user_id) is some(earlier) and look_of(earlier) == look_of(name)
+  if not is_theirs and db.is_name_taken(name, user_id) {
+    fail error.with_field(error.bad_request("Someone else has that name. Choose another."), "name")
+  }
+
+  db.names.put(user_id, name)
+}
 
 // Who is signed in, and which kinds of work the page should offer them.
 pub data Me { name: Text, role: Role, may_evaluate: Bool, may_edit: Bool, is_admin: Bool }
@@ -42,7 +55,7 @@ export mutation join(
   if not anyone_may_join { fail calls.forbidden("You need an invitation to join.") }
   account_mail.check_can_send()
   backend.sign_up_with_code(edit session, email, password, code, database, (draft, user) => {
-    draft.state.names.insert(user.id, name)
+    give_name(edit draft.state, user.id, name)
   })
 }
 

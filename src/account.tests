@@ -15,8 +15,10 @@ pub fn joined(name: Str) -> TestClient {
   as_user(name).with_login(post_join(name, mailed_code(name, since)))
 }
 
-fn post_join(name: Str, code: Text?) -> Reply {
-  anonymous().post_call(Server.account.join(name, "{name}@example.com", "a-password", code))
+fn post_join(name: Str, code: Text?) -> Reply { post_join_as(name, name, code) }
+
+pub fn post_join_as(name: Str, mailbox: Str, code: Text?) -> Reply {
+  anonymous().post_call(Server.account.join(name, "{mailbox}@example.com", "a-password", code))
 }
 
 // Returns the code in the newest mail to them, which starts with that or with a link that ends in

@@ -1,6 +1,7 @@
 import calls { CallError, Edit, Seen }
 import server/backend { fake_user }
 import server/saved_state
+import ./account
 import ./circumstances
 import ./plans { ticks }
 import ./projects { facts_of }
@@ -57,6 +58,20 @@ test "no circumstance, project or plan gets a name that looks like another's" (
 
   expect plans.save(fake_user("ed"), edit db, edit tx, ticks([]), twin) fails CallError(e)
     and e.field == "name"
+}
+
+test "no account gets a name that looks like another person's, unless it has it already" (
+  gap: u8,
+  insertions: Insertions,
+) {
+  var db = State {}
+  twin = disguised("bo LIND", gap, insertions)
+  account.give_name(edit db, "bo", "Bo Lind")
+  account.give_name(edit db, "other", "Bolind")
+  for id in ["new", "other"] { expect account.give_name(edit db, id, twin) fails _ }
+
+  db.names.put("namesake", "Bo Lind")
+  account.give_name(edit db, "namesake", twin)
 }
 
 test "a project that already has a lookalike can still be corrected" {

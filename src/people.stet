@@ -22,8 +22,19 @@ pub fn add_first_admin() {
     "ADMIN_PASSWORD",
     database,
     Role.admin.rank(),
-    (draft, admin) => { draft.state.names.insert(admin.id, "Admin") },
+    (draft, admin) => name_admin(edit draft.state, admin.id),
   )
+}
+
+// The server has to start even if "Admin" is taken.
+fn name_admin(edit db: State, id: Str) {
+  var name: UserName = "Admin", number = 1
+  while db.is_name_taken(name, id) {
+    number += 1
+    name = "Admin {number}"
+  }
+
+  db.names.insert(id, name)
 }
 
 pub data Person {
@@ -64,11 +75,11 @@ Invitation is backend.Change {
   fn save(self, staff: Staff, edit db: State, edit tx: Tx) {
     member = password_reset.invite(edit tx, @email, members.as_staff(staff), database)
     members.set_role(edit tx, member.id, @role.rank(), members.as_staff(staff), database)
-    db.names.put(member.id, @name)
+    account.give_name(edit db, member.id, @name)
   }
 }
 
-// Removes someone who hasn't accepted, which ends their link and frees their address.
+// Removes someone who hasn't accepted, which ends their link and frees their address and name.
 export mutation withdraw(staff: Staff, edit db: State, edit tx: Tx, id: Text) {
   members.withdraw_invitation(edit tx, id, members.as_staff(staff), database)
   db.names.remove(id)

@@ -8,6 +8,13 @@ import ./names { look_of }
 pub type UserName = Text
   where not it.is_blank() and it.char_count() <= 100, "Enter a name of up to 100 characters."
 
+// No `look` index is unique, so that an older book with lookalikes still opens.
+pub data NameIndexes { look: store.Index<Text> }
+
+pub NameIndexes is store.Indexes<Text, UserName> {
+  fn add_keys(edit self, _id: Text, name: UserName) { @look.add(look_of(name)) }
+}
+
 // ## Circumstances
 
 pub type CircumstanceName = Text
@@ -24,7 +31,6 @@ pub data Definition { key id: Text, name: Text, meaning: Text }
 // `offered_since` is when it was added, or was last reworded or brought back.
 pub data Circumstance { wording: Wording, offered_since: Moment, is_retired: Bool = false }
 
-// `look` isn't unique, here or for projects, so that an older book with lookalikes still opens.
 pub data CircumstanceIndexes { name: store.Index<Text>, look: store.Index<Text> }
 
 pub CircumstanceIndexes is store.Indexes<Text, Circumstance> {

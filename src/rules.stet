@@ -4,6 +4,7 @@
 import time
 import server/saved_state { Tx }
 import ./dividers
+import ./names { look_of }
 import ./roles { Role }
 import ./state { State }
 
@@ -14,6 +15,15 @@ fn is_own(tx: Tx, owner_id: Text?) -> Bool { owner_id is none or owner_id == tx.
 
 pub fn names_are_own(before: State, after: State, tx: Tx) -> Bool {
   has_role(tx, :admin) or after.names.all_changes(before.names, (id, _, _) => id == tx.user_id)
+}
+
+// People who already share a name can keep it.
+pub fn new_names_are_free(before: State, after: State) -> Bool {
+  after.names.all_changes(before.names, (id, was, now) => {
+    name = now else return true
+    (was is some(earlier) and look_of(earlier) == look_of(name))
+      or not after.is_name_taken(name, id)
+  })
 }
 
 // ## Circumstances

@@ -92,6 +92,17 @@ test "only an admin sets someone else's name" {
   expect broken_by("bo", :editor, book => book.names.put("ann", "Ann")).contains("only an admin")
 }
 
+test "no account is given another person's name, but those who share one keep it" {
+  var before = sample_book()
+  for (id, name) in [("ann", "Ann"), ("bo", "Bo"), ("other bo", "Bo")] {
+    before.names.put(id, name)
+  }
+
+  expect broken_in(before, "ed", :admin, book => book.names.put(each("new", "ann"), " BO"))
+    == "no account is given another person's name"
+  expect broken_in(before, "ed", :admin, book => book.names.put("bo", " BO")) == ""
+}
+
 test "only an editor changes the list of circumstances" {
   expect broken_by("ed", :editor, book => book.circumstances.remove("unused")) == ""
   expect broken_by("bo", :evaluator, book => book.circumstances.remove("unused"))

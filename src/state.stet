@@ -5,6 +5,7 @@ import server/private_rows { Private }
 import server/saved_state
 import server/store { InMemory, Table }
 import ./lists { distinct }
+import ./names { look_of }
 import ./recording
 import ./roles { Role }
 import ./rows
@@ -12,7 +13,7 @@ import ./rules
 
 pub type State {
   // By user id. Other people are shown these, and not email addresses.
-  pub names: Table<Text, rows.UserName> = Table(),
+  pub names: Table<Text, rows.UserName, InMemory, rows.NameIndexes> = Table(),
   pub circumstances: Table<Text, rows.Circumstance, InMemory, rows.CircumstanceIndexes> = Table(),
   pub projects: Table<Text, rows.Project, InMemory, rows.ProjectIndexes> = Table(),
   pub lessons: Table<Text, rows.Lesson> = Table(),
@@ -60,6 +61,12 @@ pub State is saved_state.Stored {
       rules.names_are_own(before, after, tx),
     )
     proved require kept_names
+
+    kept_apart = tx.keeps_rule(
+      "no account is given another person's name",
+      rules.new_names_are_free(before, after),
+    )
+    proved require kept_apart
 
     kept_list = tx.keeps_rule(
       "only an editor changes the list of circumstances",
@@ -266,6 +273,15 @@ pub fn State.is_a_limit(self, circumstance_id: Str) -> Bool {
 
 // A mistake in any of the rest would weaken a rule and its mutations alike. So each claims
 // its answer in terms of all the rows, without an index.
+
+// Whether anyone but this user has a name that looks like this one.
+pub fn State.is_name_taken(self, name: Str, user_id: Str) -> Bool {
+  claim result == any id: Text {
+    id != user_id and @names.row(id) is some(other) and look_of(other) == look_of(name)
+  }
+
+  @names.all_with_key(it => it.look, look_of(name)).keys().any(id => id != user_id)
+}
 
 pub fn State.is_in_use(self, circumstance_id: Str) -> Bool {
   spec is_ticked = any id: Text {
