@@ -106,12 +106,17 @@ def check_large_book(client):
     client.timed_call("circumstances/set_retired", id=next(iter(names)), is_retired=True)
 
 
-random.seed(1)
-settings = dict(os.environ, ADMIN_EMAIL=EMAIL, ADMIN_PASSWORD=PASSWORD)
-with open("server.log", "w") as log:
-    server = subprocess.Popen([os.environ["PROGRAM"]], env=settings, stdout=log, stderr=log)
-    try:
-        check_large_book(Client())
-    finally:
-        server.terminate()
-        server.wait()
+def run_on_server(check, **more_settings):
+    settings = dict(os.environ, ADMIN_EMAIL=EMAIL, ADMIN_PASSWORD=PASSWORD, **more_settings)
+    with open("server.log", "w") as log:
+        server = subprocess.Popen([os.environ["PROGRAM"]], env=settings, stdout=log, stderr=log)
+        try:
+            check(Client())
+        finally:
+            server.terminate()
+            server.wait()
+
+
+if __name__ == "__main__":
+    random.seed(1)
+    run_on_server(check_large_book)
