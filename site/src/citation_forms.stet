@@ -2,7 +2,6 @@
 import calls { Seen }
 import editing { Draft }
 import text_search
-import unicode
 import widgets/combobox { SelectField }
 import widgets/dialog { Dialog }
 import ../../src/citations { Citation, CitedClaim }
@@ -110,7 +109,7 @@ view ProjectProfile(profile: Profile) {
       <p class="muted">"It had none of the circumstances on the list."</p>
     } else {
       <ul aria-label="Its circumstances">
-        for had in profile.circumstances.sorted_by(it => unicode.name_key(it.name)) {
+        for had in profile.circumstances.sorted_by(it => it.name.lower_ascii()) {
           <li><b>{had.name}</b>" "<small class="muted">{had.meaning}</small></li>
         }
       </ul>
