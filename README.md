@@ -16,35 +16,43 @@ Open http://127.0.0.1:8081 and sign in. Start the list under Circumstances, and 
 - **No citation is left out, whatever the limits and whoever is reading.** A lesson's page has each citation word for word, under its own project and on its own side, and no other. A project's page has each citation of it. The contents have every lesson, and count each cited project once on a side.
 - A planner is sent just the lessons that cite a matching project. On each side they get just the projects that match, with all of their citations there, and the right count of the others. Their plan is outside a lesson's limits exactly when it lacks one.
 - Saved plans make no difference to the queries listed in src/privacy.stet, or to their refusals. That's every query about the book. The list of plans has all of the caller's own and no other, and no code looks inside someone else's.
+- **A plan opens without just those ticks whose name or meaning differs from the words that it kept,** and each of them is sent with its old and present words. Only its owner can open it.
 
 **What any call to the server can change.** These are also checked at run time, on every change.
-- **A lesson's author can't remove or alter contrary evidence that someone else entered,** whatever their role. That covers the citation, the project that it cites, rewording, retiring or deleting any circumstance that's in use, and rewording the claim or deleting the lesson. People are told apart by their accounts, so an admin who makes a second one could correct the project or retire a circumstance from there. The history would show that only under the name that they gave the account, and they still couldn't touch the citation.
-- Only an editor adds or lifts a limit. It's added in their own name, and is then a clean divider. While it stands, nobody else can reword the claim, though an author who is an editor can lift it.
+- **A lesson's author can't remove or alter contrary evidence that someone else entered,** whatever their role. That covers the citation, the project that it cites, rewording, retiring or deleting any circumstance that's in use, and rewording the claim or deleting the lesson. People are told apart by their accounts (see Limits).
+- Only an editor adds or lifts a limit. It's added in their own name, and is then a clean divider. While it stands, nobody else can reword the claim. **A lesson's author never lifts someone else's limit on it.**
 - Only an editor changes the list of circumstances, and one that's in use isn't reworded or deleted. A planner can't write a project, a lesson or a citation. Only its author changes a lesson or a citation, and only its recorder or an editor a project. Only an admin sets someone else's name.
+- No account is newly given a name that counts as the same as another account's. Which names count as the same is only tested.
 - A project's circumstances are on the list, it never gains a retired one, and its year isn't in the future. A citation's project and lesson are in the book. So is a limit's lesson, and its circumstance is on the list and isn't retired.
-- Writing or rewording a claim, and each change to a citation or a limit, is recorded in that lesson's history, with who did it, when, and the words that a claim or a citation had before. So is correcting a cited project, and retiring or bringing back one of its circumstances. Nothing there is changed or removed while the lesson exists.
+- Writing a lesson, and each change to its claim, reasoning, sector, citations or limits, is recorded in its history, with who did it, when, and what the claim, reasoning, sector or citation was before. So is correcting a cited project, and retiring or bringing back one of its circumstances. Nothing there is changed or removed while the lesson exists.
 - Only its owner saves or deletes a plan.
 
 These proofs are about the changes that this build makes. In rows that another build saved, only the references and that no limit is retired are checked, when the server starts.
 
 **What's accepted**
-- An evaluator can cite any project on any lesson, unless they already have or the claim has changed since they read it.
+- An evaluator can cite any project on any lesson, unless they already have, or the claim or the project isn't as their page sent it. **In those cases it's refused.** That covers the project's details, its ticks, and their names and meanings. A citation is only revised against such a project too.
+- An editor can lift any limit, unless it has changed since they read it, or it's someone else's on their own lesson.
 - An editor can make any clean divider a limit, unless it's one already, it's retired, or the claim has changed since they read it.
 
 ## What's only tested
 Everything else, including:
-- All of the page.
-- The rest of each reply: its order, a lesson's words and its history, people's names, a project's details, the marks in the side-by-side table, near misses and warning signs, and which projects a lesson's page names as unchecked.
+- All of the page, including that it sends the claim and the project that it showed, and stops one press after a change.
+- The rest of each reply: its order, a lesson's words and its history, people's names, the details on a project's page, which limits a reader is offered to lift, the marks in the side-by-side table, near misses and warning signs, and which projects a lesson's page names as unchecked.
 - Which ticks a correction lists in the history, and that nothing extra is recorded there.
 - That no run of an author's changes hides a divider, since the proofs take one change at a time. Also that an admin can't rename someone who has cited a project.
 - That lookalike names are refused, and that a project is saved only against the list that was on its form.
+- That a plan is saved with the words that its planner saw.
 - That people can do the other things that they're allowed to.
 - That visitors see nothing, that only admins see email addresses, and that no mutation gives away what's in a plan.
 
-The tests include races, lost replies, crashes and restarts, and break each rule on saved data on purpose. test/large_book.py checks 1,000 projects and 200 lessons on the built server, and needs Python 3.
+The tests include races, lost replies, crashes and restarts, and break each rule on saved data on purpose. test/large_book.py checks 1,000 projects and 200 lessons on the built server, and test/earlier_book.py opens a book that an earlier build saved. Both need Python 3.
 
     stet prove --thorough
     stet test --thorough --scripts
+
+## Limits
+- **Admins may write lessons, and are trusted not to abuse disabling or second accounts.** One could disable a critic, or correct a contrary project, retire a circumstance or lift a limit from a second account. The history would show that under the second account's name. They still couldn't touch the critic's citation.
+- **Names that mix alphabets count as different names.** Rural with a Cyrillic а can be listed beside Rural, and the same goes for people, projects and plans.
 
 ## Reading the code
 Start with src/rows.stet for the data, src/state.stet, src/rules.stet and src/recording.stet for its rules, and src/dividers.stet for the search. src/access.stet says who may do what. Most other files in src/ export what the screens in site/src/ call. After changing a saved type, run `stet accept`.
