@@ -9,14 +9,14 @@ Each role may do all that the ones above it in this table may.
 | Who | May |
 |-|-|
 | A visitor | join or sign in, and sees nothing of the book |
-| A planner | read the whole book, tick circumstances to see matching evidence, and save plans |
+| A planner | read the whole book, tick circumstances to see risks and matching evidence, save plans, and answer their risks |
 | An evaluator | record projects, write lessons, and cite projects for or against any lesson |
 | An editor | keep the list of circumstances, correct anyone's project, and add and lift limits |
 | An admin | invite people, give roles, disable accounts, and see email addresses |
 
 **Dividers and limits**
 1. A circumstance is called a clean divider only when every supporting project has it and no contrary project does, with at least one of each.
-2. Only an editor adds or lifts a limit, and a limit is a clean divider at the moment that it's added. A lesson's author never lifts someone else's limit on it, whatever their role.
+2. Only an editor adds or lifts a limit, and a lesson has at most one on a circumstance. At the moment that it's added, an ordinary limit is a clean divider, and an *exclusion* is a warning sign. Every other rule on limits covers both kinds. A lesson's author never lifts someone else's limit on it, whatever their role.
 3. A limit never hides evidence, or takes it out of a count.
 
 **A lesson's author can never remove or alter contrary evidence entered by someone else,** whatever their role. So:
@@ -32,19 +32,35 @@ Each role may do all that the ones above it in this table may.
 9. A project's circumstances come from the shared list, and it didn't finish in a year that's still to come.
 10. Every citation is of a project and a lesson that are in the book. Every limit is on a lesson that's in the book, and its circumstance is on the list and isn't retired.
 11. A lesson's history is only ever added to, for as long as the lesson exists. Each change to its claim, reasoning, sector, citations or limits is recorded there, with who made it and when. So is what the claim, reasoning or sector was before.
-12. Nobody else, not even an admin, sees or changes a planner's saved plans.
+12. Nobody else, not even an admin, sees or changes a planner's saved plans or answers, or is refused or told anything because of one.
 13. No new account has another person's name, compared as projects' names are. Disabled people and open invitations count.
 14. A citation is saved only against the claim and the project that its evaluator was shown.
+
+**Risks**
+
+15. A planner is shown every risk to their plan, and nothing else is called one, however alike they ask projects to be. Once something is ticked, a lesson in view is a risk if the plan is outside its limits, even ones in doubt. It's also one if it has at least two projects on each side, and the plan ticks a warning sign or lacks a clean divider.
+16. A risk counts as answered only while its claim, reasons and contrary citations are those that the planner was shown.
+17. Every answer belongs to a saved plan, and is deleted with it.
 
 ## Other rules that a user would notice
 - Each person cites a project once on a lesson, and has to say why. A project counts once on a side, however many people cite it there.
 - The citation dialog shows the chosen project's details, and its circumstances' names and meanings. It can't be cited until they're there. If any of them changes, the next press saves nothing, and the one after it saves. Revising a citation works in the same way.
-- A limit stays when the evidence changes. If it's no longer a clean divider, it's shown as in doubt, and the lesson is listed under "For an editor", as is one with a clean divider that isn't a limit yet.
+- A limit stays when the evidence changes. It's in doubt while it isn't a clean divider, or for an exclusion a warning sign. The lesson is then listed under "For an editor", as is one with a clean divider that isn't an ordinary limit, or a warning sign that isn't an exclusion. The contents show those too.
+- An exclusion reads "Not where: Private operator" wherever limits appear, the history included. To change a limit's kind, an editor lifts it first.
 - An editor may add a limit to their own lesson, and may lift that one, and it doesn't stop them from rewording the claim. Any editor but the author can lift any of a lesson's limits.
 - A lesson's sector and reasoning can be edited even when its claim is fixed. A save that changes nothing records nothing.
-- A *warning sign* is in every contrary project and no supporting one, with at least one of each. A *near miss* would be a clean divider but for one project, which is one of at least three supporting or two contrary. Neither can be a limit.
+- A *warning sign* is in every contrary project and no supporting one, with at least one of each. A *near miss* would be a clean divider but for one project, which is one of at least three supporting or two contrary. A near miss can't be a limit of either kind.
 - A project matches a plan if it has more than half of the ticked circumstances, or all or at least one if the planner prefers. What else it has makes no difference.
-- A planner sees each lesson that cites a matching project: first those whose limits they meet, then those with none, and then the rest. A plan has to have all of a lesson's limits to be within them.
+- A plan is within a lesson's limits if it ticks every ordinary limit and no exclusion.
+- A planner may choose one sector, other than Multisector, and links and saved plans keep it. The lessons *in view* are then those filed under it or Multisector, and those that cite a project of that sector on either side. With none chosen, all are. It doesn't affect which projects match. A link that names Multisector opens with none.
+- Risks come first, whether or not any project matches: those with the most contrary projects lead, and ties go alphabetically by claim. Each gives its reasons once, marks those that are limits, and shows every contrary project, marking those that don't match.
+- The other lessons in view that cite a matching project follow: first those whose limits the plan meets, and then those with none.
+- A saved plan has at most one answer to each risk, not blank and of up to 1,000 characters. Answers belong to the plan as it opens, so they aren't shown or offered while the screen has other ticks or another sector. Saving a plan opens it. Its id is then in the address, and anyone else who follows that link gets just the ticks, the sector and the likeness.
+- An answer "needs another look" while the claim, the reasons or the contrary citations differ from those shown when it was saved. Saving it again, even unchanged, makes it current. If any of them changes while the planner is writing, the first press saves nothing, says so, and keeps their words.
+- For that, a reason is a circumstance's name and meaning, and whether the plan has or lacks it, but not whether it's a limit. A citation is its project and its note. So correcting a project's details changes no citation, and nor does withdrawing one and entering it again in the same words.
+- While a lesson isn't a risk, or once it's deleted, its answer is listed under "No longer a risk", with the claim as it was. It can be removed, but not changed.
+- The list of saved plans shows "1 of 2 risks answered", counting only current answers to present risks.
+- A saved plan's risk sheet has its name, sector, ticks, any notice of rewording and the reader's date, and then each risk with its reasons, cautions, contrary projects and answer. It doesn't say which projects match, since a plan doesn't keep how alike they must be.
 - A retired circumstance stays on its projects, but can't be newly ticked, isn't compared, and is ignored in a plan. Any editor can bring it back.
 - A saved plan opens without any circumstance whose name or meaning differs at all from when it was saved. A notice gives the old and present words, unless it's retired or deleted. Its theme doesn't count, the saved plan isn't changed, and editors hear nothing of it. A plan from before those words were kept opens with all of its ticks, as a link to the planner's screen does.
 - If a ticked circumstance is reworded or leaves the screen before its plan is saved, the first press saves nothing.
@@ -60,7 +76,7 @@ Each role may do all that the ones above it in this table may.
 - Anyone who confirms an email address may join as a planner, and read the book.
 - A disputed project counts on both sides, even if it's the author who disputes it. The lesson has no clean divider until its citers agree.
 - Nobody can strike out another person's citation, even after they've left.
-- An unticked circumstance means that the project lacked it. A limit may rest on contrary projects that were last saved before it joined the list. The lesson's page, the contents and a planner's advice then warn that nobody may have checked. The first two do so for any clean divider, and a warning sign says the same of a supporting project.
+- An unticked circumstance means that the project lacked it. A limit may rest on contrary projects that were last saved before it joined the list. The lesson's page, the contents and a planner's advice then warn that nobody may have checked. The first two do so for any clean divider, and a risk for any of its reasons. A warning sign or an exclusion says the same of supporting projects.
 - If every editor has been contradicted, retiring a circumstance that's in use waits for one who hasn't.
 - Admins may write lessons, and are trusted not to abuse disabling or second accounts.
 - Names that mix alphabets count as different names.
