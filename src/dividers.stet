@@ -1,7 +1,7 @@
 // Finds the circumstances that separate a lesson's supporting projects from its contrary ones.
 import fields
 import ./lists { distinct }
-import ./rows { Circumstance, Citation, Project, Stance }
+import ./rows { Circumstance, Citation, LimitKind, Project, Stance }
 import ./state { State }
 
 // These are in the order that they're shown.
@@ -37,6 +37,21 @@ pub spec fn is_clean_divider(db: State, lesson_id: Str, circumstance_id: Str) ->
     and not side_has(db, lesson_id, :contradicts, circumstance_id)
 }
 
+pub spec fn is_warning_sign(db: State, lesson_id: Str, circumstance_id: Str) -> Bool {
+  side_has(db, lesson_id, :contradicts, circumstance_id)
+    and not side_lacks(db, lesson_id, :contradicts, circumstance_id)
+    and side_lacks(db, lesson_id, :supports, circumstance_id)
+    and not side_has(db, lesson_id, :supports, circumstance_id)
+}
+
+// Whether the evidence bears out a limit of this kind on the circumstance.
+pub spec fn is_borne_out(db: State, lesson_id: Str, circumstance_id: Str, kind: LimitKind) -> Bool {
+  match kind {
+    :ordinary => is_clean_divider(db, lesson_id, circumstance_id)
+    :exclusion => is_warning_sign(db, lesson_id, circumstance_id)
+  }
+}
+
 // Whether some project on this side of the lesson has the circumstance.
 spec fn side_has(db: State, lesson_id: Str, stance: Stance, circumstance_id: Str) -> Bool {
   any id: Text {
@@ -65,7 +80,7 @@ pub spec fn is_cited(db: State, lesson_id: Str, stance: Stance, project_id: Str)
 }
 
 // There's a row for each circumstance that isn't retired, under its own name, and it's called clean
-// just when it is.
+// or a warning sign just when it is one.
 pub spec fn is_true_comparison(db: State, lesson_id: Str, compared: [Comparison]) -> Bool {
   has_each = every id: Text {
     compared.any(row => row.circumstance_id == id)
@@ -74,6 +89,7 @@ pub spec fn is_true_comparison(db: State, lesson_id: Str, compared: [Comparison]
 
   has_each and every row in compared {
     (row.verdict is :clean) == is_clean_divider(db, lesson_id, row.circumstance_id)
+      and (row.verdict is :warning) == is_warning_sign(db, lesson_id, row.circumstance_id)
       and db.circumstances.row(row.circumstance_id)?.wording.name == row.name
   }
 }
@@ -111,17 +127,23 @@ pub fn compare(db: State, lesson_id: Str) -> List<Comparison> {
   contrary = cited_projects(db, lesson_id, :contradicts)
   prove every id: Text {
     divides(id, supporting, contrary) == is_clean_divider(db, lesson_id, id)
+      and divides(id, contrary, supporting) == is_warning_sign(db, lesson_id, id)
   }
 
   offered(db).map(((id, saved)) => compare_on(id, saved, supporting, contrary))
 }
 
-pub fn is_clean(db: State, lesson_id: Str, circumstance_id: Str) -> Bool {
-  claim result == is_clean_divider(db, lesson_id, circumstance_id)
+pub table verdict_for(kind: LimitKind) -> Verdict {
+  :ordinary  => :clean
+  :exclusion => :warning
+}
+
+pub fn bears_out(db: State, lesson_id: Str, circumstance_id: Str, kind: LimitKind) -> Bool {
+  claim result == is_borne_out(db, lesson_id, circumstance_id, kind)
 
   supporting = cited_projects(db, lesson_id, :supports)
   contrary = cited_projects(db, lesson_id, :contradicts)
-  judge(circumstance_id, supporting, contrary) is :clean
+  judge(circumstance_id, supporting, contrary) == verdict_for(kind)
 }
 
 pub fn unchecked_names(db: State, lesson_id: Str) -> List<Text> {
@@ -199,12 +221,12 @@ pub fn citations_on(db: State, lesson_id: Str, stance: Stance) -> List<(Text, Ci
   citations.filter(((_, citation)) => citation.finding.stance == stance)
 }
 
-// The same definition for two lists of projects, which is a step in the proof.
-spec fn divides(id: Str, supporting: [Project], contrary: [Project]) -> Bool {
-  supporting.any(it => it.has(id))
-    and not supporting.any(it => not it.has(id))
-    and contrary.any(it => not it.has(id))
-    and not contrary.any(it => it.has(id))
+// The same definitions for two lists of projects, which is a step in the proof.
+spec fn divides(id: Str, having: [Project], lacking: [Project]) -> Bool {
+  having.any(it => it.has(id))
+    and not having.any(it => not it.has(id))
+    and lacking.any(it => not it.has(id))
+    and not lacking.any(it => it.has(id))
 }
 
 fn compare_on(
@@ -239,6 +261,7 @@ fn marks(projects: [Project], circumstance_id: Str) -> List<Mark> {
 
 fn judge(id: Str, supporting: [Project], contrary: [Project]) -> Verdict {
   claim (result is :clean) == divides(id, supporting, contrary)
+  claim (result is :warning) == divides(id, contrary, supporting)
 
   if supporting.is_empty() or contrary.is_empty() { return :mixed }
   if supporting.all(it => it.has(id)) and not contrary.any(it => it.has(id)) { return :clean }

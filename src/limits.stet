@@ -9,27 +9,29 @@ import ./citations { CitedClaim }
 import ./dividers
 import ./history
 import ./roles { Role }
-import ./rows { Reason }
+import ./rows { LimitKind, Reason }
 import ./state { State }
 
 pub data Limit {
   lesson_id: Text,
   key circumstance_id: Text,
   name: Text,
+  kind: LimitKind,
   reason: Text,
   editor: Text,
-  is_clean: Bool,
+  is_in_doubt: Bool,
 }
 
-// These are the lesson's limits, under their own names. Each is in doubt just when it isn't a clean
-// divider.
+// These are the lesson's limits, under their own names and kinds. Each is in doubt just when it
+// isn't a clean divider, or for an exclusion a warning sign.
 pub spec fn are_true_limits(db: State, lesson_id: Str, sent: [Limit]) -> Bool {
   has_each = every id: Text {
     sent.any(it => it.circumstance_id == id) == (db.limits.row((lesson_id, id)) is not none)
   }
 
   has_each and every limit in sent {
-    limit.is_clean == dividers.is_clean_divider(db, lesson_id, limit.circumstance_id)
+    limit.is_in_doubt != dividers.is_borne_out(db, lesson_id, limit.circumstance_id, limit.kind)
+      and db.limits.row((lesson_id, limit.circumstance_id))?.kind == limit.kind
       and db.circumstances.row(limit.circumstance_id)?.wording.name == limit.name
   }
 }
@@ -47,9 +49,10 @@ fn shown(db: State, lesson_id: Str, circumstance_id: Str, saved: rows.Limit) -> 
     lesson_id,
     circumstance_id,
     name: circumstances.name_of(db, circumstance_id),
+    kind: saved.kind,
     reason: saved.reason,
     editor: account.name_of(db, saved.editor_id),
-    is_clean: dividers.is_clean(db, lesson_id, circumstance_id),
+    is_in_doubt: not dividers.bears_out(db, lesson_id, circumstance_id, saved.kind),
   }
 }
 
@@ -58,19 +61,21 @@ export mutation add(
   edit tx: Tx,
   seen: Seen<CitedClaim>,
   circumstance_id: Text,
+  kind: LimitKind,
   reason: Reason,
 ) {
-  // An editor can make any clean divider a limit, so long as the claim is the one that they saw.
+  // An editor can make any clean divider a limit, and any warning sign an exclusion, so long as
+  // the claim is the one that they saw.
   spec seen_id = seen.value.lesson_id
   claim succeeds
     == (tx.role >= Role.editor.rank()
       and (old db).lessons.row(seen_id)?.statement.claim == seen.value.claim
       and (old db).circumstances.row(circumstance_id)?.is_retired == false
-      and dividers.is_clean_divider(old db, seen_id, circumstance_id)
+      and dividers.is_borne_out(old db, seen_id, circumstance_id, kind)
       and (old db).limits.row((seen_id, circumstance_id)) is none)
 
   claim if succeeds {
-    db.limits.row((seen_id, circumstance_id)) == rows.Limit { editor_id: tx.user_id, reason }
+    db.limits.row((seen_id, circumstance_id)) == rows.Limit { editor_id: tx.user_id, reason, kind }
   }
 
   access.writer(tx).check_editor()
@@ -80,13 +85,18 @@ export mutation add(
   }
 
   is_offered = db.circumstances.get(circumstance_id)?.is_retired == false
-  if not is_offered or not dividers.is_clean(db, lesson_id, circumstance_id) {
-    fail calls.invalid("That isn't a clean divider now, so it can't be made a limit.")
+  if not is_offered or not dividers.bears_out(db, lesson_id, circumstance_id, kind) {
+    fail calls.invalid(match kind {
+      :ordinary => "That isn't a clean divider now, so it can't be made a limit."
+      :exclusion => "That isn't a warning sign now, so it can't be made an exclusion."
+    })
   }
 
-  db.limits.insert((lesson_id, circumstance_id), rows.Limit { editor_id: tx.user_id, reason })
+  limit = rows.Limit { editor_id: tx.user_id, reason, kind }
+  db.limits.insert((lesson_id, circumstance_id), limit)
   name = circumstances.name_of(db, circumstance_id)
-  history.add(edit db, edit tx, lesson_id, :limited(name))
+  deed: rows.Deed = if kind is :exclusion { :excluded(name) } else { :limited(name) }
+  history.add(edit db, edit tx, lesson_id, deed)
 }
 
 export mutation lift(edit db: State, edit tx: Tx, seen: Seen<Limit>) {
@@ -109,5 +119,6 @@ export mutation lift(edit db: State, edit tx: Tx, seen: Seen<Limit>) {
 
   seen.check_unchanged(shown(db, lesson_id, circumstance_id, saved))
   db.limits.remove((lesson_id, circumstance_id))
-  history.add(edit db, edit tx, lesson_id, :lifted(name))
+  deed: rows.Deed = if saved.kind is :exclusion { :lifted_exclusion(name) } else { :lifted(name) }
+  history.add(edit db, edit tx, lesson_id, deed)
 }

@@ -12,10 +12,15 @@ import ./sample_book { SampleBook }
 
 with scenarios
 
-pub fn add_limit(editor: TestClient, lesson_id: Str, circumstance_id: Str) {
+pub fn add_limit(
+  editor: TestClient,
+  lesson_id: Str,
+  circumstance_id: Str,
+  kind: LimitKind = :ordinary,
+) {
   statement = editor.send(Server.lessons.one(lesson_id)).lesson.statement
   seen = Seen.of(CitedClaim { lesson_id, claim: statement.claim })
-  editor.send(Server.limits.add(seen, circumstance_id, ""))
+  editor.send(Server.limits.add(seen, circumstance_id, kind, ""))
 }
 
 pub fn lift_first_limit(editor: TestClient, lesson_id: Str) {
@@ -53,7 +58,7 @@ test "a limit is in doubt once its evidence is withdrawn, and keeps its lesson f
     add_limit(book.edith, fees, book.circumstance("Locally run"))
     found = book.amara.send(Server.lessons.one(fees)).evidence
     for case in found.contrary { withdraw_citation(book.bruno, case.testimonies[0].citation) }
-    expect not book.amara.send(Server.lessons.one(fees)).limits[0].is_clean
+    expect book.amara.send(Server.lessons.one(fees)).limits[0].is_in_doubt
 
     for case in found.supporting { withdraw_citation(book.amara, case.testimonies[0].citation) }
     expect delete_lesson(book.amara, fees) fails e and e.message.contains("limit")
@@ -87,7 +92,8 @@ test "a claim can't be reworded under someone else's limit, until that's lifted"
     lift_first_limit(ed, fees)
     reword_lesson(ann, fees, "Fees harm")
     seen = Seen.of(CitedClaim { lesson_id: fees, claim: "Fees help" })
-    expect ed.send(Server.limits.add(seen, local, "")) fails e and e.code == "changed_elsewhere"
+    expect ed.send(Server.limits.add(seen, local, :ordinary, "")) fails e
+      and e.code == "changed_elsewhere"
   })
 }
 

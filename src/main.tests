@@ -84,8 +84,12 @@ test "a limit that races a rewording and a retirement either stops both or is re
       (invited("ann", :evaluator), invited("ed", :editor), signed_in("admin"))
     (fees, local) = write_divided_lesson(ann, ed)
     seen = ann.send(Server.lessons.one(fees)).lesson.statement
-    limiting =
-      Server.limits.add(Seen.of(CitedClaim { lesson_id: fees, claim: seen.claim }), local, "")
+    limiting = Server.limits.add(
+      Seen.of(CitedClaim { lesson_id: fees, claim: seen.claim }),
+      local,
+      :ordinary,
+      "",
+    )
     rewording = Server.lessons.revise(fees, Edit.of(seen, Statement { ..seen, claim: "Fees harm" }))
     statuses = simulate(only: [], () => tasks.map_index(3, i => match i {
       0 => ed.post_call(limiting).status()

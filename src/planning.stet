@@ -74,14 +74,16 @@ spec fn accounts_for_side(
     and every case in shown { evidence.is_whole_case(db, lesson_id, stance, case) }
 }
 
-// A planner is never left thinking that a lesson covers them when they lack one of its limits.
+// A planner is never left thinking that a lesson covers them when they lack an ordinary limit, or
+// tick an exclusion.
 spec fn is_true_fit(db: State, question: Question, lesson_id: Str, fit: Fit) -> Bool {
   is_limited = any id: Text { db.limits.row((lesson_id, id)) is not none }
-  lacks_one = any id: Text {
-    db.limits.row((lesson_id, id)) is not none and not question.ticks.has(id)
+  breaks_one = any id: Text {
+    db.limits.row((lesson_id, id)) is some(limit)
+      and question.ticks.has(id) == (limit.kind is :exclusion)
   }
 
-  (fit is :outside) == lacks_one and (fit is not :unlimited) == is_limited
+  (fit is :outside) == breaks_one and (fit is not :unlimited) == is_limited
 }
 
 spec fn is_true_advice(db: State, question: Question, advice: Advice) -> Bool {
@@ -175,10 +177,17 @@ fn advise(db: State, actor: Actor, question: Question, lesson_id: Str) -> Advice
 }
 
 fn fit_of(its_limits: [Limit], ticks: [Text]) -> Fit {
-  claim (result is :outside) == any limit in its_limits { not ticks.has(limit.circumstance_id) }
+  claim (result is :outside) == any limit in its_limits { is_broken(limit, ticks) }
 
   if its_limits.is_empty() { return :unlimited }
-  if its_limits.all(limit => ticks.has(limit.circumstance_id)) { :within } else { :outside }
+  if its_limits.any(limit => is_broken(limit, ticks)) { :outside } else { :within }
+}
+
+fn is_broken(limit: Limit, ticks: [Text]) -> Bool {
+  match limit.kind {
+    :ordinary => not ticks.has(limit.circumstance_id)
+    :exclusion => ticks.has(limit.circumstance_id)
+  }
 }
 
 // Returns the projects that match, and how many don't. Those that have the most in common with the

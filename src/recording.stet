@@ -41,10 +41,16 @@ pub fn citations_are_recorded(before: State, after: State, tx: Tx) -> Bool {
 }
 
 pub fn limits_are_recorded(before: State, after: State, tx: Tx) -> Bool {
-  after.limits.all_changes(before.limits, (key, _, now) => {
+  after.limits.all_changes(before.limits, (key, was, now) => {
     (lesson_id, circumstance_id) = key
     name = after.circumstances.get(circumstance_id)?.wording.name else return false
-    deed: Deed = if now is none { :lifted(name) } else { :limited(name) }
+    deed: Deed = match (was?.kind, now?.kind) {
+      (_, some(:ordinary)) => :limited(name)
+      (_, some(:exclusion)) => :excluded(name)
+      (some(:exclusion), none) => :lifted_exclusion(name)
+      else => :lifted(name)
+    }
+
     is_recorded(before, after, tx, lesson_id, deed)
   })
 }

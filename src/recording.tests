@@ -84,6 +84,15 @@ test "each change to a limit is recorded" {
   )
 }
 
+test "an exclusion is recorded as one, when it's added and when it's lifted" {
+  key: (Text, Text) = ("fees", "rural")
+  exclusion = Limit { editor_id: "ed", reason: "", kind: :exclusion }
+  var before = sample_book()
+  expect_needs(before, "ed", :excluded("rural"), book => book.limits.put(key, exclusion))
+  before.limits.put(key, exclusion)
+  expect_needs(before, "ed", :lifted_exclusion("rural"), book => book.limits.remove(key))
+}
+
 test "correcting a cited project is recorded" {
   (corrected, deed) =
     (project("pumps", "ann", "local"), Deed.corrected("pumps", ["local"], ["rural"]))

@@ -129,8 +129,11 @@ pub CitationIndexes is store.Indexes<Text, Citation> {
 
 pub type Reason = Text where it.char_count() <= 500, "Keep this to 500 characters."
 
+// A lesson holds only where an ordinary limit's circumstance is, and not where an exclusion's is.
+pub type LimitKind = ordinary | exclusion
+
 // Its key is the lesson's id and the circumstance's.
-pub data Limit { editor_id: Text, reason: Reason }
+pub data Limit { editor_id: Text, reason: Reason, kind: LimitKind = :ordinary }
 
 pub data LimitIndexes { circumstance: store.Index<Text> }
 
@@ -154,6 +157,8 @@ pub type Deed =
   | lifted(circumstance: Text)
   | retired(circumstance: Text)
   | brought_back(circumstance: Text)
+  | excluded(circumstance: Text)
+  | lifted_exclusion(circumstance: Text)
 
 // Its key is the lesson's id and its own.
 pub data Event { actor_id: Text, at: Moment, deed: Deed }

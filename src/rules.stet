@@ -159,10 +159,11 @@ pub fn others_limits_stand(before: State, after: State, tx: Tx) -> Bool {
   })
 }
 
-pub fn new_limits_are_clean(before: State, after: State) -> Bool {
+pub fn new_limits_are_borne_out(before: State, after: State) -> Bool {
   after.limits.all_changes(before.limits, (key, _, now) => {
     (lesson_id, circumstance_id) = key
-    now is none or dividers.is_clean(after, lesson_id, circumstance_id)
+    limit = now else return true
+    dividers.bears_out(after, lesson_id, circumstance_id, limit.kind)
   })
 }
 

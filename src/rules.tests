@@ -232,6 +232,17 @@ test "only an editor adds a limit, in their own name, and it has to be a clean d
     .contains("clean divider")
 }
 
+test "an exclusion has to be a warning sign when it's added" {
+  exclusion = Limit { editor_id: "ed", reason: "", kind: :exclusion }
+  id = each("rural", "local", "unused")
+  broken = broken_by("ed", :editor, book => {
+    book.limits.put(("fees", id), exclusion)
+    record(edit book, "ed", :excluded(id))
+  })
+
+  expect if id == "rural" { broken == "" } else { broken.contains("warning sign") }
+}
+
 test "an author never lifts or takes over someone else's limit, even as an admin" {
   rule = "an author never lifts someone else's limit on their lesson"
   key: (Text, Text) = ("fees", "local")

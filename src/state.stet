@@ -140,11 +140,11 @@ pub State is saved_state.Stored {
     )
     proved require kept_others_limits
 
-    kept_clean = tx.keeps_rule(
-      "a limit is a clean divider when it's added",
-      rules.new_limits_are_clean(before, after),
+    kept_borne_out = tx.keeps_rule(
+      "a limit is a clean divider when it's added, or if it's an exclusion a warning sign",
+      rules.new_limits_are_borne_out(before, after),
     )
-    proved require kept_clean
+    proved require kept_borne_out
 
     kept_limited = tx.keeps_rule(
       "a claim isn't reworded under someone else's limit",

@@ -1,8 +1,10 @@
 // One lesson, with the evidence that matches a plan.
 import ../../src/evidence { Case }
+import ../../src/limits { Limit }
 import ../../src/planning { Advice }
 import ../../src/rows { Stance }
 import ./evidence_sides { DisputedMark }
+import ./limit_words { limit_label }
 import ./ticks { Tags }
 
 pub view AdviceCard(advice: Advice, ticked: [Text]) {
@@ -33,25 +35,33 @@ pub view AdviceCard(advice: Advice, ticked: [Text]) {
   </article>
 }
 
+// Exclusions come last, so that "Not where" can't be read as covering an ordinary limit.
+fn labels(limits: [Limit]) -> Text {
+  limits.sorted_by(it => Int(it.kind)).map(it => limit_label(it.kind, it.name)).join(", ")
+}
+
 view FitNotice(advice: Advice, ticked: [Text]) {
-  names = advice.limits.map(it => it.name)
-  doubted = advice.limits.filter(it => not it.is_clean).map(it => it.name)
-  unchecked = names.filter(name => advice.unchecked_dividers.has(name))
+  doubted = advice.limits.filter(it => it.is_in_doubt)
+  ordinary = advice.limits.filter(it => it.kind is :ordinary).map(it => it.name)
+  unchecked = ordinary.filter(name => advice.unchecked_dividers.has(name))
 
   match advice.fit {
     :within => <p class="alert success">
-      "Your plan is within this lesson's limits: {names.join(", ")}."
+      "Your plan is within this lesson's limits: {labels(advice.limits)}."
     </p>
     :outside => {
-      missing = names.filter(name => not ticked.has(name))
+      missing = ordinary.filter(name => not ticked.has(name))
+      excluded = advice.limits.filter(it => it.kind is :exclusion and ticked.has(it.name))
       <p class="alert warning">
-        "Your plan is outside this lesson's limits. It lacks: {missing.join(", ")}."
+        "Your plan is outside this lesson's limits."
+        if not missing.is_empty() { " It lacks: {missing.join(", ")}." }
+        if not excluded.is_empty() { " {labels(excluded)}." }
       </p>
     }
     :unlimited => {}
   }
   if not doubted.is_empty() {
-    <p class="alert">"The evidence has changed, and puts in doubt: {doubted.join(", ")}."</p>
+    <p class="alert">"The evidence has changed, and puts in doubt: {labels(doubted)}."</p>
   }
   if not unchecked.is_empty() {
     <p class="alert warning unchecked">

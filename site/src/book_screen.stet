@@ -7,6 +7,7 @@ import ../../src/book { Entry }
 import ./balance { Balance }
 import ./layout { Shell }
 import ./lesson_forms { NewLessonDialog }
+import ./limit_words { limit_label }
 
 table Shelf | label: Str {
   whole     | "All"
@@ -20,7 +21,7 @@ fn Shelf.holds(self, entry: Entry) -> Bool {
     :whole => true
     :contested => entry.contrary > 0
     :limited => not entry.limits.is_empty()
-    :waiting => not entry.unused_dividers.is_empty() or entry.limits.any(it => not it.is_clean)
+    :waiting => not entry.unused_dividers.is_empty() or entry.limits.any(it => it.is_in_doubt)
   }
 }
 
@@ -105,10 +106,13 @@ view EntryList(entries: [Entry]) {
 
 view Standing(entry: Entry) {
   for limit in entry.limits {
-    if limit.is_clean {
-      <span class="badge primary">"Limited to: {limit.name}"</span>
+    label = limit_label(limit.kind, limit.name)
+    if limit.is_in_doubt {
+      <span class="badge warning">"Limit in doubt: {label}"</span>
+    } else if limit.kind is :exclusion {
+      <span class="badge primary">{label}</span>
     } else {
-      <span class="badge warning">"Limit in doubt: {limit.name}"</span>
+      <span class="badge primary">"Limited to: {label}"</span>
     }
   }
   for name in entry.unused_dividers { <span class="badge supports">"Clean divider: {name}"</span> }

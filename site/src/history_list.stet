@@ -2,6 +2,7 @@
 import widgets/relative_time { RelativeTime }
 import ../../src/history { Event }
 import ../../src/rows { Deed, Finding, Stance }
+import ./limit_words { limit_label }
 
 pub view HistoryList(events: [Event]) {
   <ol class="list history">
@@ -38,6 +39,8 @@ view DeedText(deed: Deed) {
     }
     :limited(name) => "added the limit “{name}”."
     :lifted(name) => "lifted the limit “{name}”."
+    :excluded(name) => "added the limit “{limit_label(:exclusion, name)}”."
+    :lifted_exclusion(name) => "lifted the limit “{limit_label(:exclusion, name)}”."
     :retired(name) => "retired the circumstance “{name}”."
     :brought_back(name) => "brought back the circumstance “{name}”."
   }

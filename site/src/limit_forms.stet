@@ -5,33 +5,43 @@ import ../../src/citations { CitedClaim }
 import ../../src/dividers { Comparison }
 import ../../src/lessons { Lesson }
 import ../../src/limits { Limit }
+import ../../src/rows { LimitKind }
 import ./controls { FormButtons, TextBox }
+import ./limit_words { limit_label }
 
-pub view AddLimitButton(lesson: Lesson, divider: Comparison) {
+pub view AddLimitButton(lesson: Lesson, sign: Comparison, kind: LimitKind) {
   var is_open = false
 
-  <button class="small" aria-label="Make {divider.name} a limit" on.click={@is_open = true}>
-    "Make it a limit"
+  noun = if kind is :exclusion { "an exclusion" } else { "a limit" }
+
+  <button class="small" aria-label="Make {sign.name} {noun}" on.click={@is_open = true}>
+    "Make it {noun}"
   </button>
   if @is_open {
-    <LimitDialog lesson={lesson} divider={divider} on.close={@is_open = false}/>
+    <LimitDialog lesson={lesson} sign={sign} kind={kind} on.close={@is_open = false}/>
   }
 }
 
-view LimitDialog(lesson: Lesson, divider: Comparison, on.close) {
+view LimitDialog(lesson: Lesson, sign: Comparison, kind: LimitKind, on.close) {
   live decision =
     calls.deciding_on(CitedClaim { lesson_id: lesson.id, claim: lesson.statement.claim })
 
   <Dialog class="roomy" aria-label="New limit" on.close={on.close()}>
     <form
       on.submit={
-        await Server.limits.add(@decision.seen, divider.circumstance_id, form)
+        await Server.limits.add(@decision.seen, sign.circumstance_id, kind, form)
         await on.close()
       }
     >
-      <h2>"Limit this lesson to “{divider.name}”?"</h2>
+      <h2>
+        match kind {
+          :ordinary => "Limit this lesson to “{sign.name}”?"
+          :exclusion => "Add the limit “{limit_label(kind, sign.name)}”?"
+        }
+      </h2>
       <p class="muted">
-        "Planners who don't tick it will be told that they're outside the lesson's limits. All the evidence stays on show."
+        if kind is :exclusion { "Planners who tick it" } else { "Planners who don't tick it" }
+        " will be told that they're outside the lesson's limits. All the evidence stays on show."
       </p>
       <TextBox label="Why would it matter? (optional)" name="reason" autofocus/>
       <FormButtons submit="Add the limit" on.cancel={on.close()}/>
@@ -41,12 +51,13 @@ view LimitDialog(lesson: Lesson, divider: Comparison, on.close) {
 
 pub view LiftLimitButton(limit: Limit) {
   live decision = calls.deciding_on(limit)
+  live label = limit_label(limit.kind, limit.name)
 
   <button
     class="small"
-    aria-label="Lift the limit {limit.name}"
+    aria-label="Lift the limit {@label}"
     on.click={
-      if await dialog.confirm("Lift the limit “{limit.name}”?", accept: "Lift it") {
+      if await dialog.confirm("Lift the limit “{@label}”?", accept: "Lift it") {
         await Server.limits.lift(@decision.seen)
       }
     }

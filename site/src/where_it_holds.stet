@@ -1,8 +1,10 @@
 // What the evidence says about where a lesson holds.
-import ../../src/dividers { Comparison }
+import ../../src/dividers { Comparison, Mark }
 import ../../src/lessons { LessonPage }
 import ../../src/limits { Limit }
+import ../../src/rows { LimitKind }
 import ./limit_forms { AddLimitButton, LiftLimitButton }
+import ./limit_words { limit_label }
 
 pub view WhereItHolds(page: LessonPage, may_edit: Bool) {
   live clean = page.comparisons.filter(row => row.verdict is :clean)
@@ -16,12 +18,14 @@ pub view WhereItHolds(page: LessonPage, may_edit: Bool) {
       </LimitSign>
     }
     for divider in @clean {
-      if page.limits.any(it => it.circumstance_id == divider.circumstance_id) { continue }
+      if limit_on(page, divider) is some(:ordinary) { continue }
       <div class="sign divider supports">
         <p class="eyebrow">"Clean divider"</p>
         <h3>{divider.name}</h3>
-        <Grounds divider={divider}/>
-        if may_edit { <AddLimitButton lesson={page.lesson} divider={divider}/> }
+        <Grounds row={divider} kind={:ordinary}/>
+        if may_edit {
+          <LimitOffer page={page} sign={divider} kind={:ordinary}/>
+        }
       </div>
     }
     if @clean.is_empty() and page.limits.is_empty() {
@@ -37,24 +41,41 @@ pub view WhereItHolds(page: LessonPage, may_edit: Bool) {
       </div>
     }
     for warning in @warnings {
+      if limit_on(page, warning) is some(:exclusion) { continue }
       <div class="sign contradicts">
         <p class="eyebrow">"Warning sign"</p>
         <h3>{warning.name}</h3>
-        <p>"Every contrary project had it, and no supporting project did."</p>
-        <Unchecked side="supporting" names={warning.unchecked}/>
+        <Grounds row={warning} kind={:exclusion}/>
+        if may_edit {
+          <LimitOffer page={page} sign={warning} kind={:exclusion}/>
+        }
       </div>
     }
   </div>
 }
 
+fn limit_on(page: LessonPage, sign: Comparison) -> LimitKind? {
+  page.limits.first_where(it => it.circumstance_id == sign.circumstance_id)?.kind
+}
+
+view LimitOffer(page: LessonPage, sign: Comparison, kind: LimitKind) {
+  if limit_on(page, sign) is none {
+    <AddLimitButton lesson={page.lesson} sign={sign} kind={kind}/>
+  } else {
+    <small class="muted">"It can't have another limit until the one in doubt is lifted."</small>
+  }
+}
+
 view LimitSign(limit: Limit, row: Comparison?, children: view()) {
-  <div class="sign limit" class.in-doubt={not limit.is_clean}>
-    <p class="eyebrow">
-      if limit.is_clean { "Limited to" } else { "Limit in doubt" }
-    </p>
-    <h3>{limit.name}</h3>
+  <div class="sign limit" class.in-doubt={limit.is_in_doubt}>
+    <p class="eyebrow">{limit_heading(limit.kind, limit.is_in_doubt)}</p>
+    <h3>{limit_label(limit.kind, limit.name)}</h3>
     if row is some(found) {
-      if limit.is_clean { <Grounds divider={found}/> } else { <Exceptions row={found}/> }
+      if limit.is_in_doubt {
+        <Exceptions row={found} kind={limit.kind}/>
+      } else {
+        <Grounds row={found} kind={limit.kind}/>
+      }
     }
     if not limit.reason.is_blank() { <p class="note"><i>{limit.reason}</i></p> }
     <small class="muted">"Added by {limit.editor}"</small>
@@ -62,12 +83,25 @@ view LimitSign(limit: Limit, row: Comparison?, children: view()) {
   </div>
 }
 
-view Grounds(divider: Comparison) {
-  supporting = divider.supporting.size.with_noun("supporting project", "supporting projects")
-  contrary = divider.contrary.size.with_noun("contrary project", "contrary projects")
+table limit_heading(kind: LimitKind, is_in_doubt: Bool) -> Str {
+  _          | true  => "Limit in doubt"
+  :ordinary  | false => "Limited to"
+  :exclusion | false => "Exclusion"
+}
 
-  <p>"Present in {supporting}, and missing from {contrary}, with no exception."</p>
-  <Unchecked side="contrary" names={divider.unchecked}/>
+view Grounds(row: Comparison, kind: LimitKind) {
+  match kind {
+    :ordinary => {
+      supporting = row.supporting.size.with_noun("supporting project", "supporting projects")
+      contrary = row.contrary.size.with_noun("contrary project", "contrary projects")
+      <p>"Present in {supporting}, and missing from {contrary}, with no exception."</p>
+      <Unchecked side="contrary" names={row.unchecked}/>
+    }
+    :exclusion => {
+      <p>"Every contrary project had it, and no supporting project did."</p>
+      <Unchecked side="supporting" names={row.unchecked}/>
+    }
+  }
 }
 
 view Unchecked(side: Str, names: [Text]) {
@@ -78,13 +112,19 @@ view Unchecked(side: Str, names: [Text]) {
   </p>
 }
 
-view Exceptions(row: Comparison) {
+view Exceptions(row: Comparison, kind: LimitKind) {
+  is_exclusion = kind is :exclusion
+
   if row.supporting.is_empty() { <p>"No project supports the lesson now."</p> }
   if row.contrary.is_empty() { <p>"No project contradicts the lesson now."</p> }
-  for mark in row.supporting.filter(it => not it.has_it) key mark.project_name {
-    <p>"{mark.project_name} lacked it, yet supports the lesson."</p>
+  for mark in row.supporting.filter(it => it.has_it == is_exclusion) key mark.project_name {
+    <p>"{mark.project_name} {had_or_lacked(mark)} it, yet supports the lesson."</p>
   }
-  for mark in row.contrary.filter(it => it.has_it) key mark.project_name {
-    <p>"{mark.project_name} had it, yet contradicts the lesson."</p>
+  for mark in row.contrary.filter(it => it.has_it != is_exclusion) key mark.project_name {
+    <p>"{mark.project_name} {had_or_lacked(mark)} it, yet contradicts the lesson."</p>
   }
+}
+
+fn had_or_lacked(mark: Mark) -> Text {
+  if mark.has_it { "had" } else { "lacked" }
 }
