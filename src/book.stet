@@ -1,9 +1,9 @@
 // The book's table of contents.
 import server/backend { User }
-import ./dividers
+import ./dividers { Comparison }
 import ./lessons { Lesson }
 import ./limits { Limit }
-import ./rows
+import ./rows { LimitKind }
 import ./state { State }
 
 pub data Entry {
@@ -11,8 +11,10 @@ pub data Entry {
   supporting: Int,
   contrary: Int,
   limits: List<Limit>,
-  unused_dividers: List<Text>,  // The names of the clean dividers that aren't limits.
+  unused_dividers: List<Text>,  // The names of the clean dividers that aren't ordinary limits.
+  unused_warnings: List<Text>,  // The names of the warning signs that aren't exclusions.
   unchecked_dividers: List<Text>,
+  unchecked_warnings: List<Text>,
 }
 
 // The newest lessons come first.
@@ -31,40 +33,46 @@ spec fn is_true_entry(db: State, entry: Entry) -> Bool {
   entry.supporting == dividers.cited_ids(db, id, :supports).size
     and entry.contrary == dividers.cited_ids(db, id, :contradicts).size
     and limits.are_true_limits(db, id, entry.limits)
-    and dividers.are_unchecked(db, id, entry.unchecked_dividers)
-    and every name: Text {
-      entry.unused_dividers.has(name) == names_unused_divider(db, id, name)
-    }
+    and dividers.are_unchecked(db, id, :ordinary, entry.unchecked_dividers)
+    and dividers.are_unchecked(db, id, :exclusion, entry.unchecked_warnings)
+    and are_unused(db, id, :ordinary, entry.unused_dividers)
+    and are_unused(db, id, :exclusion, entry.unused_warnings)
 }
 
-spec fn names_unused_divider(db: State, lesson_id: Str, name: Str) -> Bool {
-  any id: Text {
-    db.circumstances.row(id) is some(circumstance)
-      and circumstance.wording.name == name
-      and not circumstance.is_retired
-      and dividers.is_clean_divider(db, lesson_id, id)
-      and db.limits.row((lesson_id, id)) is none
+spec fn are_unused(db: State, lesson_id: Str, kind: LimitKind, names: [Text]) -> Bool {
+  every name: Text {
+    names.has(name) == any id: Text {
+      db.circumstances.row(id) is some(circumstance)
+        and circumstance.wording.name == name
+        and not circumstance.is_retired
+        and dividers.is_borne_out(db, lesson_id, id, kind)
+        and db.limits.row((lesson_id, id))?.kind != kind
+    }
   }
 }
 
 fn entry_of(db: State, id: Str, saved: rows.Lesson) -> Entry {
   claim result.lesson.id == id and is_true_entry(db, result)
 
+  compared = dividers.compare(db, id)
   Entry {
     lesson: lessons.shown(db, id, saved),
     supporting: dividers.cited_ids(db, id, :supports).size,
     contrary: dividers.cited_ids(db, id, :contradicts).size,
     limits: limits.on_lesson(db, id),
-    unused_dividers: unused_dividers(db, id),
-    unchecked_dividers: dividers.unchecked_names(db, id),
+    unused_dividers: unused_names(db, id, compared, :ordinary),
+    unused_warnings: unused_names(db, id, compared, :exclusion),
+    unchecked_dividers: dividers.unchecked_names(db, id, :ordinary),
+    unchecked_warnings: dividers.unchecked_names(db, id, :exclusion),
   }
 }
 
-fn unused_dividers(db: State, lesson_id: Str) -> List<Text> {
-  claim every name: Text {
-    result.has(name) == names_unused_divider(db, lesson_id, name)
-  }
+fn unused_names(db: State, lesson_id: Str, compared: [Comparison], kind: LimitKind) -> List<Text> {
+  proved require dividers.is_true_comparison(db, lesson_id, compared)
+  claim are_unused(db, lesson_id, kind, result)
 
-  clean = dividers.compare(db, lesson_id).filter(row => row.verdict is :clean)
-  clean.filter(row => not db.limits.has((lesson_id, row.circumstance_id))).map(row => row.name)
+  compared
+    .filter(row => row.verdict == dividers.verdict_for(kind))
+    .filter(row => db.limits.get((lesson_id, row.circumstance_id))?.kind != kind)
+    .map(row => row.name)
 }

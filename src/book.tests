@@ -25,8 +25,14 @@ test "each lesson's balance counts projects, and not citations" {
       == ["0 against", "0 against", "1 against", "2 against"]
     expect tab.attribute(css("article:nth-of-type(3) .supports i"), "style") == "width: 66%;"
     expect tab.attribute(css("article:nth-of-type(3) .contradicts i"), "style") == "width: 33%;"
-    expect tab.texts(css("article .badge"))
-      == ["No evidence yet", "No exceptions yet", "No clean divider", "Clean divider: Locally run"]
+    expect tab.texts(css("article .badge")) == [
+      "No evidence yet",
+      "No exceptions yet",
+      "Warning sign: Fragile or conflict-affected",
+      "No clean divider",
+      "Clean divider: Locally run",
+      "Warning sign: Private operator",
+    ]
 
     book.contradict(book.lesson("Published"), "Beira")
     tab.reload()
@@ -37,19 +43,26 @@ test "each lesson's balance counts projects, and not citations" {
 test "a lesson waits for an editor until it's limited, and again when the limit is in doubt" {
   play(() => {
     book = SampleBook()
+    add_limit(book.edith, book.lesson("Building"), book.circumstance("Fragile"), kind: :exclusion)
     (tab, fees) = (book.edith.open_tab("/"), book.lesson("User fees"))
     tab.click("For an editor (1)")
     expect tab.texts(css("h2")) == ["User fees improve upkeep"]
 
     add_limit(book.edith, fees, book.circumstance("Locally run"))
     tab.reload()
+    expect tab.texts(css("article .badge"))
+      == ["Limited to: Locally run", "Warning sign: Private operator"]
+
+    add_limit(book.edith, fees, book.circumstance("Private"), kind: :exclusion)
+    tab.reload()
     expect tab.texts(css("[role=tab]"))
-      == ["All (4)", "With exceptions (2)", "Limited (1)", "For an editor (0)"]
+      == ["All (4)", "With exceptions (2)", "Limited (2)", "For an editor (0)"]
     expect tab.is_visible("No lesson matches.")
 
     book.contradict(fees, "Turkana")
     tab.reload()
-    expect tab.texts(css("article .badge")) == ["Limit in doubt: Locally run"]
+    expect tab.texts(css("article .badge"))
+      == ["Limit in doubt: Locally run", "Limit in doubt: Not where: Private operator"]
   })
 }
 

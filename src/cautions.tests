@@ -19,14 +19,21 @@ test "a divider, a limit or a warning sign says when a project only seems to lac
     wait(1m)
     local = add_circumstance(ed, "Locally run")
     newer = record_project(ed, "Wells", [local])
-    (is_divider, is_limit) = each((true, true), (true, false), (false, false))
+    (is_divider, is_limit) = (each(true, false), each(true, false))
     _ = cite_project(ed, fees, if is_divider { newer } else { older }, :supports)
     _ = cite_project(ed, fees, if is_divider { older } else { newer }, :contradicts)
-    if is_limit { add_limit(ed, fees, local) }
+    if is_limit {
+      add_limit(ed, fees, local, kind: if is_divider { :ordinary } else { :exclusion })
+    }
 
     screens: [Text] = ["/lessons/{fees}", "/", "/plan?ticks={local}"]
     expect screens.map(it => ed.open_tab(it).count(css(".unchecked")) == 1)
-      == [true, is_divider, is_limit]
+      == [true, true, is_limit]
+    side = if is_divider { "contrary" } else { "supporting" }
+    for address in [screens[0], screens[2]] {
+      expect ed.open_tab(address).texts(css(".unchecked")).all(it => it.starts_with("Some {side}"))
+    }
+
     set_circumstances(ed, older, [])
     expect screens.all(it => ed.open_tab(it).count(css(".unchecked")) == 0)
   })

@@ -94,15 +94,17 @@ pub spec fn is_true_comparison(db: State, lesson_id: Str, compared: [Comparison]
   }
 }
 
-// These are just the clean dividers that some contrary project hasn't been checked for.
-pub spec fn are_unchecked(db: State, lesson_id: Str, names: [Text]) -> Bool {
+// These are just the clean dividers that some contrary project hasn't been checked for. For an
+// exclusion, they're the warning signs that some supporting project hasn't.
+pub spec fn are_unchecked(db: State, lesson_id: Str, kind: LimitKind, names: [Text]) -> Bool {
+  lacking = if kind is :exclusion { Stance.supports } else { Stance.contradicts }
   every name: Text {
     names.has(name) == any id: Text {
       db.circumstances.row(id) is some(circumstance)
         and circumstance.wording.name == name
         and not circumstance.is_retired
-        and is_clean_divider(db, lesson_id, id)
-        and side_predates(db, lesson_id, :contradicts, circumstance.offered_since)
+        and is_borne_out(db, lesson_id, id, kind)
+        and side_predates(db, lesson_id, lacking, circumstance.offered_since)
     }
   }
 }
@@ -146,14 +148,15 @@ pub fn bears_out(db: State, lesson_id: Str, circumstance_id: Str, kind: LimitKin
   judge(circumstance_id, supporting, contrary) == verdict_for(kind)
 }
 
-pub fn unchecked_names(db: State, lesson_id: Str) -> List<Text> {
-  claim are_unchecked(db, lesson_id, result)
+pub fn unchecked_names(db: State, lesson_id: Str, kind: LimitKind) -> List<Text> {
+  claim are_unchecked(db, lesson_id, kind, result)
 
   supporting = cited_projects(db, lesson_id, :supports)
   contrary = cited_projects(db, lesson_id, :contradicts)
+  lacking = if kind is :exclusion { supporting } else { contrary }
   offered(db)
-    .filter(((_, saved)) => contrary.any(it => predates(it, saved)))
-    .filter(((id, _)) => judge(id, supporting, contrary) is :clean)
+    .filter(((_, saved)) => lacking.any(it => predates(it, saved)))
+    .filter(((id, _)) => judge(id, supporting, contrary) == verdict_for(kind))
     .map(((_, saved)) => Text(saved.wording.name))
 }
 

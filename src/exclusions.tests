@@ -30,6 +30,18 @@ test "an editor makes a warning sign an exclusion, and a plan that ticks it is o
   })
 }
 
+test "a lesson with a warning sign and no clean divider waits for an editor" {
+  play(() => {
+    book = TrialBook()
+    tab = book.ed.open_tab("/?shelf=waiting&search=Fees")
+    expect tab.texts(css("article .badge"))
+      == ["Warning sign: Private operator", "No clean divider"]
+    book.limit("Fees", "Private operator", :exclusion)
+    tab.reload()
+    expect tab.is_visible("No lesson matches.")
+  })
+}
+
 test "only a warning sign can be an exclusion, and the other rules on limits apply to it" {
   play(() => {
     book = TrialBook()
@@ -60,6 +72,12 @@ test "an exclusion that has become a clean divider is in doubt, and has to be li
       "Limit in doubt",
       "Wells had it, yet supports the lesson.",
       "Taps lacked it, yet contradicts the lesson.",
+    ]
+    expect book.ed.open_tab("/?search=Training").texts(css("article .badge")) == [
+      "Limit in doubt: Not where: Private operator",
+      "Clean divider: Rural",
+      "Clean divider: Locally run",
+      "Clean divider: Private operator",
     ]
     expect not tab.is_visible("Make Private operator a limit")
     expect book.limit("Training", "Private operator", :ordinary) fails e

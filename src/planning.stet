@@ -20,6 +20,7 @@ pub data Advice {
   lesson: Lesson,
   limits: List<Limit>,
   unchecked_dividers: List<Text>,
+  unchecked_warnings: List<Text>,
   fit: Fit,
   matching: Evidence,
   // These count the cited projects that don't match, so that none goes unmentioned.
@@ -95,7 +96,8 @@ spec fn is_true_advice(db: State, question: Question, advice: Advice) -> Bool {
       db, question, id, :contradicts, advice.matching.contrary, advice.other_contrary,
     )
     and limits.are_true_limits(db, id, advice.limits)
-    and dividers.are_unchecked(db, id, advice.unchecked_dividers)
+    and dividers.are_unchecked(db, id, :ordinary, advice.unchecked_dividers)
+    and dividers.are_unchecked(db, id, :exclusion, advice.unchecked_warnings)
     and is_true_fit(db, question, id, advice.fit)
 }
 
@@ -169,7 +171,8 @@ fn advise(db: State, actor: Actor, question: Question, lesson_id: Str) -> Advice
     lesson: lessons.shown(db, lesson_id, access.lesson(db, lesson_id)),
     fit: fit_of(its_limits, question.ticks),
     limits: its_limits,
-    unchecked_dividers: dividers.unchecked_names(db, lesson_id),
+    unchecked_dividers: dividers.unchecked_names(db, lesson_id, :ordinary),
+    unchecked_warnings: dividers.unchecked_names(db, lesson_id, :exclusion),
     matching: Evidence { supporting, contrary },
     other_supporting,
     other_contrary,

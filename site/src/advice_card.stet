@@ -43,7 +43,7 @@ fn labels(limits: [Limit]) -> Text {
 view FitNotice(advice: Advice, ticked: [Text]) {
   doubted = advice.limits.filter(it => it.is_in_doubt)
   ordinary = advice.limits.filter(it => it.kind is :ordinary).map(it => it.name)
-  unchecked = ordinary.filter(name => advice.unchecked_dividers.has(name))
+  exclusions = advice.limits.filter(it => it.kind is :exclusion).map(it => it.name)
 
   match advice.fit {
     :within => <p class="alert success">
@@ -63,11 +63,15 @@ view FitNotice(advice: Advice, ticked: [Text]) {
   if not doubted.is_empty() {
     <p class="alert">"The evidence has changed, and puts in doubt: {labels(doubted)}."</p>
   }
-  if not unchecked.is_empty() {
-    <p class="alert warning unchecked">
-      "Some contrary projects haven't been checked for: {unchecked.join(", ")}."
-    </p>
-  }
+  <Unchecked side="contrary" names={ordinary.filter(it => advice.unchecked_dividers.has(it))}/>
+  <Unchecked side="supporting" names={exclusions.filter(it => advice.unchecked_warnings.has(it))}/>
+}
+
+view Unchecked(side: Str, names: [Text]) {
+  if names.is_empty() { return }
+  <p class="alert warning unchecked">
+    "Some {side} projects haven't been checked for: {names.join(", ")}."
+  </p>
 }
 
 view Matches(stance: Stance, verb: Str, cases: [Case], opposite: [Case], ticked: [Text]) {
