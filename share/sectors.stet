@@ -10,3 +10,6 @@ pub table Sector | label: Str {
   water          | "Water"
   multisector    | "Multisector"
 }
+
+// The sectors that a planner may choose.
+pub type PlanSector = Sector where it is not :multisector, "Choose a sector other than Multisector."

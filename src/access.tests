@@ -64,8 +64,8 @@ test "nobody else can tell what's in a planner's saved plan" with scenarios {
     _ = worlds.secretly_either(
       owner: pat,
       outsiders: [admin, anonymous()],
-      () => pat.post_call(Server.plans.save(ticks([rural]), "Northern wells")),
-      () => pat.post_call(Server.plans.save(ticks([]), "Southern roads")),
+      () => pat.post_call(Server.plans.save(ticks([rural]), none, "Northern wells")),
+      () => pat.post_call(Server.plans.save(ticks([]), none, "Southern roads")),
     )
     do_editors_work(admin, "admin")
   })
@@ -91,7 +91,7 @@ fn set_up_users(name: Str) -> Customer {
   (leaver, leaver_id) = invited("left-{name}", :editor)
   (editor, _) = invited("editor-{name}", :editor)
   do_editors_work(editor, name)
-  user.send(Server.plans.save(ticks([]), "{name}'s plan"))
+  user.send(Server.plans.save(ticks([]), none, "{name}'s plan"))
   Customer {
     people: [editor, copy user],
     staff: [copy admin],

@@ -1,9 +1,11 @@
 // Finds the evidence that matches a planner's circumstances.
 import server/backend { User }
+import ../share/sectors { PlanSector }
 import ./access { Actor }
 import ./circumstances
 import ./dividers { is_cited }
 import ./evidence { Case, Evidence }
+import ./in_view { is_in_view }
 import ./lessons { Lesson }
 import ./limits { Limit }
 import ./lists { distinct }
@@ -103,12 +105,14 @@ spec fn is_true_advice(db: State, question: Question, advice: Advice) -> Bool {
 
 // ## The search
 
-// Gives each lesson that cites a matching project, by its fit and then with the most matches first.
+// Gives each lesson in view that cites a matching project, by its fit and then with the most
+// matches first.
 export query briefing(
   user: User,
   db: State,
   ticked_ids: List<Text>,
   likeness: Likeness,
+  sector: PlanSector?,
 ) -> Briefing {
   spec asked = Question { ticks: offered_ticks(db, ticked_ids), likeness }
   claim if db.is_valid() { succeeds }
@@ -119,12 +123,13 @@ export query briefing(
   claim if succeeds {
     every id: Text {
       result.advice.any(it => it.lesson.id == id)
-        == (db.lessons.row(id) is not none and cites_a_match(db, asked, id))
+        == (is_in_view(db, id, sector) and cites_a_match(db, asked, id))
     }
   }
 
   question = Question { ticks: offered_ticks(db, ticked_ids), likeness }
-  on_each = db.lessons.all().keys().map(id => advise(db, access.reader(user), question, id))
+  lesson_ids = db.lessons.all().keys().filter(id => in_view.has(db, id, sector))
+  on_each = lesson_ids.map(id => advise(db, access.reader(user), question, id))
   Briefing { ticked: circumstances.names_of(db, question.ticks), advice: ranked(on_each) }
 }
 

@@ -80,8 +80,9 @@ test "ticks that are repeated, retired or unknown don't count" with scenarios {
     book = SampleBook()
     (rural, upkeep) = (book.circumstance("Rural"), book.circumstance("Upkeep"))
     book.edith.send(Server.circumstances.set_retired(upkeep, true))
-    untidy = book.amara.send(Server.planning.briefing([rural, upkeep, "gone", rural], :all_of_them))
-    expect untidy == book.amara.send(Server.planning.briefing([rural], :all_of_them))
+    untidy =
+      book.amara.send(Server.planning.briefing([rural, upkeep, "gone", rural], :all_of_them, none))
+    expect untidy == book.amara.send(Server.planning.briefing([rural], :all_of_them, none))
     expect untidy.advice.size == 3
   })
 }

@@ -3,6 +3,7 @@
 import calls { Seen }
 import server/backend { Tx, User }
 import server/private_rows { Private }
+import ../share/sectors { PlanSector }
 import ./access
 import ./circumstances
 import ./names { look_of }
@@ -45,7 +46,13 @@ fn plans_of(db: State, user: User) -> List<Plan> {
 }
 
 pub data Rewording { was: Definition, now: Definition }
-pub data OpenedPlan { plan: Plan, ticked_ids: List<Text>, rewordings: List<Rewording> }
+
+pub data OpenedPlan {
+  plan: Plan,
+  sector: PlanSector?,
+  ticked_ids: List<Text>,
+  rewordings: List<Rewording>,
+}
 
 // Its name or its meaning isn't what it was when the plan was saved.
 spec fn is_reworded(db: State, plan: rows.Plan, id: Str) -> Bool {
@@ -64,7 +71,7 @@ spec fn is_true_opening(db: State, plan: rows.Plan, opened: OpenedPlan) -> Bool 
     opened.rewordings.any(it => it.was.id == id) == is_reworded(db, plan, id)
   }
 
-  has_ticks and has_each and every it in opened.rewordings {
+  opened.sector == plan.sector and has_ticks and has_each and every it in opened.rewordings {
     plan.definitions.has(it.was) and it.now.id == it.was.id and circumstances.is_current(db, it.now)
   }
 }
@@ -82,7 +89,7 @@ export query open(user: User, db: State, id: Text) -> OpenedPlan {
   })
 
   ticked_ids = plan.circumstance_ids.filter(ticked => not rewordings.any(it => it.was.id == ticked))
-  OpenedPlan { plan: Plan { id, name: plan.name }, ticked_ids, rewordings }
+  OpenedPlan { plan: Plan { id, name: plan.name }, sector: plan.sector, ticked_ids, rewordings }
 }
 
 // `ticked` is in the list's order, and has the words that the planner saw.
@@ -91,6 +98,7 @@ export mutation save(
   edit db: State,
   edit tx: Tx,
   ticked: Seen<List<Definition>>,
+  sector: PlanSector?,
   name: PlanName,
 ) {
   saved = plans_of(db, user)
@@ -107,7 +115,7 @@ export mutation save(
   definitions = circumstance_ids.filter_map(id => circumstances.definition(db, id))
   ticked.check_unchanged(definitions)
 
-  plan = rows.Plan { name, circumstance_ids, definitions }
+  plan = rows.Plan { name, circumstance_ids, definitions, sector }
   id = tx.new_id()
   db.plans.insert((tx.user_id, id), Private(tx.user_id, plan))
 }

@@ -43,7 +43,7 @@ test "a planner saves their ticks, opens them on another day, and deletes them" 
 test "not even an admin can list, open or delete someone else's plan" {
   play(() => {
     (pat, admin) = (joined("pat"), signed_in("admin"))
-    pat.send(Server.plans.save(ticks([]), "Northern wells"))
+    pat.send(Server.plans.save(ticks([]), none, "Northern wells"))
     id = copy pat.send(Server.plans.mine())[0].id
     deleting = Server.plans.delete(id)
     expect admin.send(Server.plans.mine()).is_empty()
@@ -56,10 +56,10 @@ test "not even an admin can list, open or delete someone else's plan" {
 test "each person can keep fifty plans" {
   play(() => {
     pat = joined("pat")
-    for number in 1..=50 { pat.send(Server.plans.save(ticks([]), "{number}")) }
-    expect pat.send(Server.plans.save(ticks([]), "51")) fails e
+    for number in 1..=50 { pat.send(Server.plans.save(ticks([]), none, "{number}")) }
+    expect pat.send(Server.plans.save(ticks([]), none, "51")) fails e
       and e.message.contains("up to 50 plans")
-    joined("quinn").send(Server.plans.save(ticks([]), "1"))
+    joined("quinn").send(Server.plans.save(ticks([]), none, "1"))
   })
 }
 
@@ -170,8 +170,12 @@ test "a plan from before its words were kept opens with all of its ticks" {
     circumstance_ids: ["rural"],
   }))
 
-  expect open(backend.fake_user("pat"), db, "1")
-    == OpenedPlan { plan: Plan { id: "1", name: "Wells" }, ticked_ids: ["rural"], rewordings: [] }
+  expect open(backend.fake_user("pat"), db, "1") == OpenedPlan {
+    plan: Plan { id: "1", name: "Wells" },
+    sector: none,
+    ticked_ids: ["rural"],
+    rewordings: [],
+  }
 }
 
 test "one press is stopped if a tick is reworded before its plan is saved" with test_tabs {

@@ -5,6 +5,7 @@ import error
 import server/backend { User }
 import server/private_rows { Private }
 import server/store { Table }
+import ../share/sectors { PlanSector }
 import ./account
 import ./book
 import ./circumstances
@@ -24,7 +25,7 @@ pub type Query =
   | projects
   | project(id: Text)
   | profile(id: Text?)
-  | briefing(ticked_ids: List<Text>, likeness: Likeness)
+  | briefing(ticked_ids: List<Text>, likeness: Likeness, sector: PlanSector?)
 
 pub fn plans_change_no_reply(
   db: State,
@@ -47,7 +48,7 @@ pub fn plans_change_no_reply(
     :projects => agree(db, other, it => projects.list(user, it))
     :project(id) => agree(db, other, it => projects.one(user, it, id))
     :profile(id) => agree(db, other, it => projects.profile(user, it, id))
-    :briefing(ids, likeness) => agree(db, other, it => planning.briefing(user, it, ids, likeness))
+    :briefing(ids, likeness, sector) => agree(db, other, it => planning.briefing(user, it, ids, likeness, sector))
   }
 }
 

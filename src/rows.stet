@@ -1,7 +1,7 @@
 // The rows that the server saves, and their indexes. A form shows the message after each `where`.
 import unicode
 import server/store
-import ../share/sectors { Sector }
+import ../share/sectors { PlanSector, Sector }
 import ../share/themes { Theme }
 import ./names { look_of }
 
@@ -170,4 +170,4 @@ pub type PlanName = Text
 
 // Its key is the planner's id and its own. `definitions` says what its ticks stood for when it was
 // saved, and is empty in a plan from before those were kept.
-pub data Plan { name: PlanName, circumstance_ids: List<Text>, definitions: List<Definition> = [] }
+pub data Plan { name: PlanName, circumstance_ids: List<Text>, definitions: List<Definition> = [], sector: PlanSector? = none }

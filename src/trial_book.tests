@@ -1,4 +1,5 @@
 // A book of three lessons, for the scenes about exclusions, sectors, risks and answers.
+import calls { Edit }
 import test_tabs { BrowserTab }
 import server/scenarios { TestClient }
 import ../share/sectors { Sector }
@@ -49,7 +50,7 @@ pub fn TrialBook.new() -> TrialBook {
 
 pub fn TrialBook.id(self, name: Str) -> Text { @ids.get(name) else panic("not in the book") }
 
-fn TrialBook.record(edit self, name: Str, sector: Sector, had: [Str]) {
+pub fn TrialBook.record(edit self, name: Str, sector: Sector, had: [Str]) {
   @ids[name] = record_facts(@bo, Facts { ..facts_of(name, had.map(it => @id(it))), sector })
 }
 
@@ -64,6 +65,11 @@ pub fn TrialBook.write(edit self, text: Str, sector: Sector, supporting: [Str], 
   }
 
   @ids[text] = id
+}
+
+pub fn TrialBook.refile(self, lesson: Str, sector: Sector) {
+  seen = @ann.send(Server.lessons.one(@id(lesson))).lesson.statement
+  _ = @ann.send(Server.lessons.revise(@id(lesson), Edit.of(seen, Statement { ..seen, sector })))
 }
 
 pub fn TrialBook.limit(self, lesson: Str, circumstance: Str, kind: LimitKind) {

@@ -1,4 +1,6 @@
-// Where a planner ticks their circumstances. The ticks are in the address, so a link shares them.
+// Where a planner ticks their circumstances. The ticks and the sector are in the address, so a
+// link shares them.
+import ../../share/sectors { PlanSector, Sector }
 import ../../src/circumstances
 import ../../src/planning { Likeness }
 import ../../src/plans
@@ -15,9 +17,12 @@ table likeness_label(likeness: Likeness) -> Str {
 
 fn ids_in(ticks: Str) -> List<Text> { ticks.words().list().map(id => Text(id)) }
 
-view PlanScreen(edit ticks: Text = "", edit likeness: Likeness = :most) at "/plan" in Shell {
+// A link may name any sector.
+fn plan_sector(named: Sector?) -> PlanSector? { PlanSector.of(try named) }
+
+view PlanScreen(edit ticks: Text = "", edit sector: Sector? = none, edit likeness: Likeness = :most) at "/plan" in Shell {
   live list = await Server.circumstances.list()
-  live briefing = await Server.planning.briefing(ids_in(@ticks), @likeness)
+  live briefing = await Server.planning.briefing(ids_in(@ticks), @likeness, plan_sector(@sector))
   live saved = await Server.plans.mine()
   live choices = @list.filter(it => not it.is_retired)
   live ticked_ids = @choices.map(it => it.id).filter(id => ids_in(@ticks).has(id))
@@ -42,6 +47,15 @@ view PlanScreen(edit ticks: Text = "", edit likeness: Likeness = :most) at "/pla
     <aside class="stack">
       <div class="card stack">
         <h2>"Your circumstances"</h2>
+        <label>
+          "Sector"
+          <select value={plan_sector(@sector)} on.change={@sector = value}>
+            <option value="">"Every sector"</option>
+            for choice in Sector.all if plan_sector(choice) is not none {
+              <option value={choice.name}>{choice.label}</option>
+            }
+          </select>
+        </label>
         if @choices.is_empty() {
           <p class="muted">"An editor hasn't started the list yet."</p>
         }
@@ -59,7 +73,8 @@ view PlanScreen(edit ticks: Text = "", edit likeness: Likeness = :most) at "/pla
         saved={@saved}
         choices={@choices}
         ticked_ids={@ticked_ids}
-        on.open={@ticks = value.join(" ")}
+        sector={plan_sector(@sector)}
+        on.open={@ticks = value.ticked_ids.join(" "); @sector = value.sector}
       />
     </aside>
     <div class="stack results">

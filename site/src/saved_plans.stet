@@ -2,6 +2,7 @@
 import calls
 import icons { Icon }
 import widgets/toasts
+import ../../share/sectors { PlanSector }
 import ../../src/circumstances { Circumstance }
 import ../../src/plans { OpenedPlan, Plan, Rewording }
 import ../../src/rows { Definition }
@@ -11,7 +12,8 @@ pub view SavedPlans(
   saved: [Plan],
   choices: [Circumstance],
   ticked_ids: List<Text>,
-  on.open: List<Text>,
+  sector: PlanSector?,
+  on.open: OpenedPlan,
 ) {
   live unticked_ids = choices.map(it => it.id).filter(id => not ticked_ids.has(id))
   var opened: OpenedPlan? = none
@@ -19,7 +21,7 @@ pub view SavedPlans(
   fn open(id: Str) {
     plan = await Server.plans.open(id)
     @opened = plan
-    await on.open(plan.ticked_ids)
+    await on.open(plan)
   }
 
   if saved.is_empty() and ticked_ids.is_empty() { return }
@@ -51,7 +53,7 @@ pub view SavedPlans(
       </ul>
     }
     if not ticked_ids.is_empty() {
-      <SaveForm ticked={choices.filter(it => ticked_ids.has(it.id))}/>
+      <SaveForm ticked={choices.filter(it => ticked_ids.has(it.id))} sector={sector}/>
     }
   </div>
 }
@@ -82,14 +84,14 @@ fn quoted(meaning: Str) -> Text {
   if meaning.is_blank() { "blank" } else { "“{meaning}”" }
 }
 
-view SaveForm(ticked: [Circumstance]) {
+view SaveForm(ticked: [Circumstance], sector: PlanSector?) {
   live definitions =
     ticked.map(it => Definition { id: it.id, name: it.wording.name, meaning: it.wording.meaning })
   live decision = calls.deciding_on(@definitions)
 
   <form
     on.submit={
-      await Server.plans.save(@decision.seen, form)
+      await Server.plans.save(@decision.seen, sector, form)
       form.reset()
       toasts.show("Your plan is saved. Only you can see it.", kind: :success)
     }
