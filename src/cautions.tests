@@ -9,6 +9,7 @@ import ./main { play }
 import ./people { invited }
 import ./projects { record_project, set_circumstances }
 import ./rows { Stance }
+import ./trial_book { TrialBook }
 
 with scenarios, test_tabs
 
@@ -36,6 +37,30 @@ test "a divider, a limit or a warning sign says when a project only seems to lac
 
     set_circumstances(ed, older, [])
     expect screens.all(it => ed.open_tab(it).count(css(".unchecked")) == 0)
+  })
+}
+
+test "a risk says when a project wasn't checked for a reason, even one that isn't a limit" {
+  play(() => {
+    var book = TrialBook()
+    wait(1m)
+    book.ids["Coastal"] = add_circumstance(book.ed, "Coastal")
+    for name in ["Pumps", "Taps", "Roads", "Bridges"] { book.correct(name, ["Coastal"]) }
+    tab = book.plan()
+    expect tab.texts(css(".unchecked"))
+      == ["Some contrary projects haven't been checked for: Coastal."]
+    tab.click("Coastal")
+    expect tab.texts(css(".unchecked"))
+      == ["Some supporting projects haven't been checked for: Coastal."]
+  })
+}
+
+test "a risk marks a contrary project as disputed, even if it doesn't match" {
+  play(() => {
+    book = TrialBook()
+    book.limit("Stages", "Staged", :ordinary)
+    _ = cite_project(book.ann, book.id("Stages"), book.id("Port"), :supports)
+    expect book.plan().texts(css(".unlike .warning")) == ["Disputed: cited on both sides"]
   })
 }
 

@@ -148,6 +148,18 @@ pub fn bears_out(db: State, lesson_id: Str, circumstance_id: Str, kind: LimitKin
   judge(circumstance_id, supporting, contrary) == verdict_for(kind)
 }
 
+// The clean dividers, or for an exclusion the warning signs, that aren't retired.
+pub fn borne_out_ids(db: State, lesson_id: Str, kind: LimitKind) -> List<Text> {
+  claim every id: Text {
+    result.has(id)
+      == (db.circumstances.row(id)?.is_retired == false and is_borne_out(db, lesson_id, id, kind))
+  }
+
+  supporting = cited_projects(db, lesson_id, :supports)
+  contrary = cited_projects(db, lesson_id, :contradicts)
+  offered(db).map(it => it.0).filter(id => judge(id, supporting, contrary) == verdict_for(kind))
+}
+
 pub fn unchecked_names(db: State, lesson_id: Str, kind: LimitKind) -> List<Text> {
   claim are_unchecked(db, lesson_id, kind, result)
 

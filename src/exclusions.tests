@@ -3,6 +3,7 @@ import test_tabs { css }
 import server/scenarios
 import ./limits { add_limit, lift_first_limit }
 import ./main { play }
+import ./risks { risks_shown }
 import ./trial_book { TrialBook }
 import ./circumstances
 
@@ -22,8 +23,12 @@ test "an editor makes a warning sign an exclusion, and a plan that ticks it is o
     expect tab.texts(css(".badge.primary")) == ["Not where: Private operator"]
 
     pats = book.plan()
-    expect pats.texts(css(".alert"))
-      == ["Your plan is outside this lesson's limits. Not where: Private operator."]
+    expect pats.texts(css(".alert")) == ["Your plan is outside this lesson's limits."]
+    expect risks_shown(pats) == [
+      "Fees: has Private operator",
+      "Stages: lacks Staged",
+      "Training: has Private operator, Limit · Not where: Private operator",
+    ]
     for name in ["Locally run", "Private operator"] { pats.click(name) }
     expect pats.texts(css(".alert"))
       == ["Your plan is within this lesson's limits: Not where: Private operator."]
@@ -82,6 +87,12 @@ test "an exclusion that has become a clean divider is in doubt, and has to be li
     expect not tab.is_visible("Make Private operator a limit")
     expect book.limit("Training", "Private operator", :ordinary) fails e
       and e.message.contains("already a limit")
+
+    pats = book.plan()
+    expect pats.texts(css(".risk h3")) == ["Stages", "Training"]
+    expect pats.is_visible(
+      "The evidence has changed, and puts in doubt: Not where: Private operator."
+    )
 
     tab.click("Lift the limit Not where: Private operator")
     tab.click("Lift it")

@@ -11,6 +11,12 @@ pub spec fn is_in_view(db: State, lesson_id: Str, chosen: Sector?) -> Bool {
   }
 }
 
+pub fn lesson_ids(db: State, chosen: Sector?) -> List<Text> {
+  claim every id: Text { result.has(id) == is_in_view(db, id, chosen) }
+
+  db.lessons.all().keys().filter(id => has(db, id, chosen))
+}
+
 pub fn has(db: State, lesson_id: Str, chosen: Sector?) -> Bool {
   claim result == is_in_view(db, lesson_id, chosen)
 

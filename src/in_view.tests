@@ -5,25 +5,28 @@ import ./trial_book { TrialBook }
 
 with scenarios, test_tabs
 
-fn claims(tab: BrowserTab) -> List<Text> { tab.texts(css("article h2")).sorted() }
+// The risks' claims, and then those of the other lessons.
+fn claims(tab: BrowserTab) -> (Text, Text) {
+  (tab.texts(css(".risk h3")).join(", "), tab.texts(css(".advice h3")).join(", "))
+}
 
 test "a sector keeps the lessons filed under it or Multisector, and those that cite it" {
   play(() => {
     book = TrialBook()
     tab = book.plan()
     tab.click("At least one")
-    expect claims(tab) == ["Fees", "Stages", "Training"]
+    expect claims(tab) == ("Fees, Stages", "Training")
     tab.type("Sector", "water")
-    expect claims(tab) == ["Fees", "Training"]
+    expect claims(tab) == ("Fees", "Training")
 
     book.refile("Fees", :health)
     wait(20s)
-    expect claims(tab) == ["Fees", "Training"]
+    expect claims(tab) == ("Fees", "Training")
     book.refile("Stages", :multisector)
     wait(20s)
-    expect claims(tab) == ["Fees", "Stages", "Training"]
+    expect claims(tab) == ("Fees, Stages", "Training")
     tab.type("Sector", "health")
-    expect claims(tab) == ["Fees", "Stages"]
+    expect claims(tab) == ("Fees, Stages", "")
   })
 }
 
@@ -37,7 +40,7 @@ test "a project on either side brings its lesson into view, but a Multisector on
     book.write("Neither", :water, ["Towns"], ["Wells"])
     tab = book.plan()
     tab.type("Sector", "health")
-    expect claims(tab) == ["Against", "For"] and tab.texts(css(".case a")) == ["Wells", "Wells"]
+    expect claims(tab) == ("", "For, Against") and tab.texts(css(".case a")) == ["Wells", "Wells"]
   })
 }
 
@@ -65,7 +68,7 @@ test "a planner can't choose Multisector, on the screen, by a link or in a call"
     book = TrialBook()
     tab = book.pat.open_tab("/plan?sector=multisector&ticks={book.id("Rural")}")
     expect tab.value("Sector") == "" and not tab.texts(css("option")).has("Multisector")
-    expect claims(tab) == ["Fees", "Stages", "Training"]
+    expect claims(tab) == ("Stages", "Fees, Training")
     statuses = ["water", "multisector"].map(sector => {
       body = `{"ticked":[],"sector":"SECTOR","name":"SECTOR"}`.replace("SECTOR", sector)
       book.pat.with_header("idempotency-key", sector).post("/_calls/plans/save", body).status()

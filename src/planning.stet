@@ -1,4 +1,5 @@
-// Finds the evidence that matches a planner's circumstances.
+// Gives a planner their risks, and the evidence that matches their circumstances.
+import unicode
 import server/backend { User }
 import ../share/sectors { PlanSector }
 import ./access { Actor }
@@ -9,6 +10,7 @@ import ./in_view { is_in_view }
 import ./lessons { Lesson }
 import ./limits { Limit }
 import ./lists { distinct }
+import ./risks { Reason, is_risk }
 import ./rows { Stance }
 import ./state { State }
 
@@ -30,8 +32,16 @@ pub data Advice {
   other_contrary: Int,
 }
 
-// `ticked` has the circumstances' names, which are unique.
-pub data Briefing { ticked: List<Text>, advice: List<Advice> }
+pub data Risk {
+  advice: Advice,
+  reasons: List<Reason>,
+  contrary: List<Case>,        // all of them, whether or not they match
+  supporting_ids: List<Text>,  // by which to tell that a contrary project is disputed
+}
+
+// `ticked` has the circumstances' names, which are unique. `advice` is on the lessons that aren't
+// risks.
+pub data Briefing { ticked: List<Text>, risks: List<Risk>, advice: List<Advice> }
 
 // What a planner is asking about.
 data Question { ticks: List<Text>, likeness: Likeness }
@@ -81,11 +91,7 @@ spec fn accounts_for_side(
 // tick an exclusion.
 spec fn is_true_fit(db: State, question: Question, lesson_id: Str, fit: Fit) -> Bool {
   is_limited = any id: Text { db.limits.row((lesson_id, id)) is not none }
-  breaks_one = any id: Text {
-    db.limits.row((lesson_id, id)) is some(limit)
-      and question.ticks.has(id) == (limit.kind is :exclusion)
-  }
-
+  breaks_one = any id: Text { risks.breaks_limit(db, question.ticks, lesson_id, id) }
   (fit is :outside) == breaks_one and (fit is not :unlimited) == is_limited
 }
 
@@ -103,10 +109,25 @@ spec fn is_true_advice(db: State, question: Question, advice: Advice) -> Bool {
     and is_true_fit(db, question, id, advice.fit)
 }
 
+spec fn is_true_risk(db: State, question: Question, risk: Risk) -> Bool {
+  is_true_advice(db, question, risk.advice)
+    and risks.are_true_reasons(db, question.ticks, risk.advice.lesson.id, risk.reasons)
+    and evidence.is_whole_side(db, risk.advice.lesson.id, :contradicts, risk.contrary)
+}
+
+// Every risk is there and nothing else is, whatever the likeness.
+spec fn are_true_risks(db: State, question: Question, sector: PlanSector?, sent: [Risk]) -> Bool {
+  has_each = every id: Text {
+    sent.any(it => it.advice.lesson.id == id) == is_risk(db, question.ticks, sector, id)
+  }
+
+  has_each and every risk in sent { is_true_risk(db, question, risk) }
+}
+
 // ## The search
 
-// Gives each lesson in view that cites a matching project, by its fit and then with the most
-// matches first.
+// Gives the risks, and then each other lesson in view that cites a matching project. Those go by
+// their fit, and then with the most matches first.
 export query briefing(
   user: User,
   db: State,
@@ -116,21 +137,64 @@ export query briefing(
 ) -> Briefing {
   spec asked = Question { ticks: offered_ticks(db, ticked_ids), likeness }
   claim if db.is_valid() { succeeds }
+  claim if succeeds { are_true_risks(db, asked, sector, result.risks) }
+
+  // A lesson whose limits the plan breaks is never passed off as ordinary advice.
   claim if succeeds {
-    every advice in result.advice { is_true_advice(db, asked, advice) }
+    every advice in result.advice {
+      is_true_advice(db, asked, advice) and advice.fit is not :outside
+    }
   }
 
   claim if succeeds {
     every id: Text {
       result.advice.any(it => it.lesson.id == id)
-        == (is_in_view(db, id, sector) and cites_a_match(db, asked, id))
+        == (is_in_view(db, id, sector)
+          and cites_a_match(db, asked, id)
+          and not is_risk(db, asked.ticks, sector, id))
     }
   }
 
   question = Question { ticks: offered_ticks(db, ticked_ids), likeness }
-  lesson_ids = db.lessons.all().keys().filter(id => in_view.has(db, id, sector))
-  on_each = lesson_ids.map(id => advise(db, access.reader(user), question, id))
-  Briefing { ticked: circumstances.names_of(db, question.ticks), advice: ranked(on_each) }
+  actor = access.reader(user)
+  found = find_risks(db, actor, question, sector)
+  risk_ids = Set.of(found.map(it => it.advice.lesson.id))
+  other_ids = in_view.lesson_ids(db, sector).filter(id => not risk_ids.has(id))
+  Briefing {
+    ticked: circumstances.names_of(db, question.ticks),
+    risks: found,
+    advice: ranked(other_ids.map(id => advise(db, actor, question, id))),
+  }
+}
+
+// Those with the most contrary projects come first, and ties go alphabetically by claim.
+fn find_risks(db: State, actor: Actor, question: Question, sector: PlanSector?) -> List<Risk> {
+  claim if db.is_valid() { succeeds }
+  claim if succeeds { are_true_risks(db, question, sector, result) }
+
+  var found = in_view.lesson_ids(db, sector).filter_map(id => risk_in(db, actor, question, id))
+  found.sort_by(it => (-it.contrary.size, unicode.name_key(it.advice.lesson.statement.claim)))
+  found
+}
+
+fn risk_in(db: State, actor: Actor, question: Question, lesson_id: Str) -> Risk? {
+  claim if db.is_valid() and db.lessons.row(lesson_id) is not none { succeeds }
+  claim if succeeds {
+    (result is not none) == any id: Text { risks.is_reason(db, question.ticks, lesson_id, id) }
+  }
+
+  claim if succeeds and result is some(risk) {
+    risk.advice.lesson.id == lesson_id and is_true_risk(db, question, risk)
+  }
+
+  reasons = risks.reasons(db, question.ticks, lesson_id, risks.signs_of(db, lesson_id))
+  if reasons.is_empty() { return none }
+  Risk {
+    advice: advise(db, actor, question, lesson_id),
+    reasons,
+    contrary: evidence.side(db, actor, lesson_id, :contradicts),
+    supporting_ids: dividers.cited_ids(db, lesson_id, :supports),
+  }
 }
 
 // An old link may tick a circumstance that has since been retired or deleted, and that's ignored.
@@ -167,15 +231,12 @@ fn advise(db: State, actor: Actor, question: Question, lesson_id: Str) -> Advice
 
   (supporting, other_supporting) = split_side(db, actor, question, lesson_id, :supports)
   (contrary, other_contrary) = split_side(db, actor, question, lesson_id, :contradicts)
-  its_limits = limits.on_lesson(db, lesson_id)
-  prove its_limits.is_empty()
-    or db.limits.row((lesson_id, its_limits[0].circumstance_id)) is not none
   prove supporting.is_empty() or is_cited(db, lesson_id, :supports, supporting[0].project.id)
   prove contrary.is_empty() or is_cited(db, lesson_id, :contradicts, contrary[0].project.id)
   Advice {
     lesson: lessons.shown(db, lesson_id, access.lesson(db, lesson_id)),
-    fit: fit_of(its_limits, question.ticks),
-    limits: its_limits,
+    fit: fit_of(db, question, lesson_id),
+    limits: limits.on_lesson(db, lesson_id),
     unchecked_dividers: dividers.unchecked_names(db, lesson_id, :ordinary),
     unchecked_warnings: dividers.unchecked_names(db, lesson_id, :exclusion),
     matching: Evidence { supporting, contrary },
@@ -184,18 +245,11 @@ fn advise(db: State, actor: Actor, question: Question, lesson_id: Str) -> Advice
   }
 }
 
-fn fit_of(its_limits: [Limit], ticks: [Text]) -> Fit {
-  claim (result is :outside) == any limit in its_limits { is_broken(limit, ticks) }
+fn fit_of(db: State, question: Question, lesson_id: Str) -> Fit {
+  claim is_true_fit(db, question, lesson_id, result)
 
-  if its_limits.is_empty() { return :unlimited }
-  if its_limits.any(limit => is_broken(limit, ticks)) { :outside } else { :within }
-}
-
-fn is_broken(limit: Limit, ticks: [Text]) -> Bool {
-  match limit.kind {
-    :ordinary => not ticks.has(limit.circumstance_id)
-    :exclusion => ticks.has(limit.circumstance_id)
-  }
+  if db.limits_on(lesson_id).is_empty() { return :unlimited }
+  if risks.broken_limit_ids(db, question.ticks, lesson_id).is_empty() { :within } else { :outside }
 }
 
 // Returns the projects that match, and how many don't. Those that have the most in common with the

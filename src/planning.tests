@@ -5,6 +5,7 @@ import ./circumstances { add_circumstance }
 import ./limits { add_limit }
 import ./main { play }
 import ./projects { set_circumstances }
+import ./risks { risks_shown }
 import ./sample_book { SampleBook }
 
 test "half of the ticks isn't most of them, and no ticks match nothing" {
@@ -13,12 +14,12 @@ test "half of the ticks isn't most of them, and no ticks match nothing" {
   expect not is_alike(0, each(0, 1), each(Likeness.all))
 }
 
-// Returns the projects where the lesson at this position held, and those where it failed.
+// Returns the matching projects where the lesson at this position held, and those where it failed.
 fn shown_under(tab: BrowserTab, position: Int) -> (Text, Text) {
   card: Text = "article:nth-of-type({position})"
   (
     tab.texts(css("{card} .supports a")).join(", "),
-    tab.texts(css("{card} .contradicts a")).join(", "),
+    tab.texts(css("{card} .contradicts .case:not(.unlike) a")).join(", "),
   )
 }
 
@@ -29,17 +30,22 @@ test "a planner sees the projects that have all, most or any of their ticks"
     tab = joined("pat").open_tab("/plan")
     expect tab.count(css("article")) == 0
     for name in ["Rural", "Fragile or conflict-affected", "Built in stages"] { tab.click(name) }
-    expect tab.texts(css("article h2"))
-      == ["Building in stages keeps costs within budget", "User fees improve upkeep"]
-    expect shown_under(tab, 1) == ("Sylhet Feeder Roads, Kaski Hill Springs", "Kivu Market Roads")
-    expect tab.texts(css("article h3"))[..2]
-      == ["Held in 2 projects like yours", "Failed in 1 project like yours"]
-    expect shown_under(tab, 2) == ("Kaski Hill Springs", "Tahoua Solar Pumps")
+    expect tab.texts(css("article h3"))
+      == ["User fees improve upkeep", "Building in stages keeps costs within budget"]
+    expect shown_under(tab, 1) == ("Kaski Hill Springs", "Tahoua Solar Pumps")
+    expect shown_under(tab, 2) == ("Sylhet Feeder Roads, Kaski Hill Springs", "Kivu Market Roads")
+    expect tab.texts(css("article h4")) == [
+      "Held in 1 project like yours",
+      "Failed in 2 projects, 1 like yours",
+      "Held in 2 projects like yours",
+      "Failed in 1 project like yours",
+    ]
     expect tab.texts(css(".others"))
       == ["In projects less like yours, it held in 2 and failed in 1."]
 
     tab.click("All of them")
-    expect tab.count(css("article")) == 1 and shown_under(tab, 1) == ("", "Kivu Market Roads")
+    expect tab.count(css("article")) == 2 and shown_under(tab, 1) == ("", "")
+    expect shown_under(tab, 2) == ("", "Kivu Market Roads")
 
     tab.click("At least one")
     tab.reload()
@@ -49,7 +55,7 @@ test "a planner sees the projects that have all, most or any of their ticks"
 
     tab.click("Clear the ticks")
     tab.click("Independent audits")
-    expect tab.is_visible("No cited project is that much like yours.")
+    expect tab.is_visible("No other lesson in view cites a project that much like yours.")
   })
 }
 
@@ -61,9 +67,9 @@ test "a planner is told where they stand with a limit, and still sees the eviden
     add_limit(book.edith, fees, book.circumstance("Locally run"))
     tab = joined("pat").open_tab("/plan")
     tab.click("Rural")
-    expect tab.texts(css(".alert"))
-      == ["Your plan is outside this lesson's limits. It lacks: Locally run."]
-    expect shown_under(tab, 3) == ("Mzimba Boreholes, Kaski Hill Springs", "Tahoua Solar Pumps")
+    expect tab.texts(css(".alert")) == ["Your plan is outside this lesson's limits."]
+    expect risks_shown(tab) == ["User fees improve upkeep: lacks Locally run, Limit"]
+    expect shown_under(tab, 1) == ("Mzimba Boreholes, Kaski Hill Springs", "Tahoua Solar Pumps")
 
     book.contradict(fees, "Turkana")
     tab.click("Locally run")
@@ -83,7 +89,7 @@ test "ticks that are repeated, retired or unknown don't count" with scenarios {
     untidy =
       book.amara.send(Server.planning.briefing([rural, upkeep, "gone", rural], :all_of_them, none))
     expect untidy == book.amara.send(Server.planning.briefing([rural], :all_of_them, none))
-    expect untidy.advice.size == 3
+    expect untidy.risks.size == 1 and untidy.advice.size == 2
   })
 }
 

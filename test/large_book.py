@@ -1,6 +1,6 @@
 #!/usr/bin/env python3
 """Fills the built server with a large random book, and compares the clean dividers and a planner's
-matches with answers that are worked out here. It also prints how long the widest calls take."""
+risks and matches with those that are worked out here. It prints how long the widest calls take."""
 import http.client, json, os, random, subprocess, time, uuid
 
 CIRCUMSTANCES, PROJECTS, LESSONS = 40, 1000, 200
@@ -77,13 +77,30 @@ def check_dividers(client, names, lessons):
         assert sorted(entry["unused_dividers"]) == sorted(names[id] for id in clean), entry
 
 
+def find_risks(ticked, lessons):
+    """Returns the circumstances that make each lesson a risk, by its id. None has a limit."""
+    risks = {}
+    for id, (supporting, contrary) in lessons.items():
+        if len(supporting) >= 2 and len(contrary) >= 2:
+            clean = set.intersection(*supporting) - set.union(*contrary)
+            warnings = set.intersection(*contrary) - set.union(*supporting)
+            if reasons := (clean - set(ticked)) | (warnings & set(ticked)):
+                risks[id] = reasons
+    return risks
+
+
 def check_matches(client, ticked, lessons):
-    expected = {}
+    expected, risks = {}, find_risks(ticked, lessons)
     for id, sides in lessons.items():
         counts = [sum(len(had & set(ticked)) >= 2 for had in side) for side in sides]
-        if any(counts):
+        if any(counts) or id in risks:
             expected[id] = [(count, len(side) - count) for count, side in zip(counts, sides)]
-    advice = client.timed_call("planning/briefing", ticked_ids=ticked, likeness="most")["advice"]
+    briefing = client.timed_call("planning/briefing", ticked_ids=ticked, likeness="most")
+    assert risks and risks == {
+        it["advice"]["lesson"]["id"]: {reason["circumstance"]["id"] for reason in it["reasons"]}
+        for it in briefing["risks"]
+    }
+    advice = [it["advice"] for it in briefing["risks"]] + briefing["advice"]
     assert expected == {
         it["lesson"]["id"]: [(len(it["matching"][side]), it[f"other_{side}"])
                              for side in ("supporting", "contrary")]

@@ -1,7 +1,7 @@
 article { display: grid; gap: 0.9rem }
-h2, h3, p { margin: 0 }
-h2 { font-size: 1.4rem }
-h3 { padding-bottom: 0.3rem; border-bottom: 2px solid var(--side); color: var(--side) }
+h3, h4, p { margin: 0 }
+h3 { font-family: var(--font-heading); font-size: 1.4rem }
+h4 { padding-bottom: 0.3rem; border-bottom: 2px solid var(--side); color: var(--side) }
 .sides { display: grid; grid-template-columns: repeat(auto-fit, minmax(min(17rem, 100%), 1fr)); gap: 1.25rem }
 .matches { display: grid; gap: 0.9rem; align-content: start }
 .case { display: grid; gap: 0.3rem }

@@ -1,95 +1,112 @@
-// One lesson, with the evidence that matches a plan.
+// One lesson, with the evidence that matches a plan. A risk also has its reasons, and all of its
+// contrary projects.
 import ../../src/evidence { Case }
-import ../../src/limits { Limit }
-import ../../src/planning { Advice }
-import ../../src/rows { Stance }
+import ../../src/planning { Advice, Risk }
+import ./cautions { Cautions, Reasons, limit_labels }
 import ./evidence_sides { DisputedMark }
-import ./limit_words { limit_label }
 import ./ticks { Tags }
 
 pub view AdviceCard(advice: Advice, ticked: [Text]) {
-  <article class="card">
-    <h2><a href="/lessons/{advice.lesson.id}">{advice.lesson.statement.claim}</a></h2>
-    <FitNotice advice={advice} ticked={ticked}/>
+  contrary = advice.matching.contrary
+
+  <article class="card advice">
+    <Claim advice={advice}/>
+    if advice.fit is :within { <p class="alert success">{within_limits(advice)}</p> }
+    <Cautions advice={advice}/>
     <div class="sides">
-      <Matches
-        stance={:supports}
-        verb="Held"
-        cases={advice.matching.supporting}
-        opposite={advice.matching.contrary}
-        ticked={ticked}
-      />
-      <Matches
-        stance={:contradicts}
-        verb="Failed"
-        cases={advice.matching.contrary}
-        opposite={advice.matching.supporting}
-        ticked={ticked}
-      />
+      <Held cases={advice.matching.supporting} opposite={contrary} ticked={ticked}/>
+      <div class="matches contradicts">
+        <h4>"Failed in {count_projects(contrary)} like yours"</h4>
+        for case in contrary key case.project.id {
+          is_disputed = has_project(advice.matching.supporting, case)
+          <CitedProject case={case} is_disputed={is_disputed} ticked={ticked}/>
+        }
+      </div>
     </div>
-    if advice.other_supporting + advice.other_contrary > 0 {
-      <small class="muted others">
-        "In projects less like yours, it held in {advice.other_supporting} and failed in {advice.other_contrary}."
-      </small>
-    }
+    <Others advice={advice}/>
   </article>
 }
 
-// Exclusions come last, so that "Not where" can't be read as covering an ordinary limit.
-fn labels(limits: [Limit]) -> Text {
-  limits.sorted_by(it => Int(it.kind)).map(it => limit_label(it.kind, it.name)).join(", ")
+pub view RiskCard(risk: Risk, ticked: [Text]) {
+  advice = risk.advice
+  matching = advice.matching.contrary
+
+  <article class="card risk">
+    <RiskHeading risk={risk}/>
+    <div class="sides">
+      <Held cases={advice.matching.supporting} opposite={risk.contrary} ticked={ticked}/>
+      <div class="matches contradicts">
+        <h4>"Failed in {count_projects(risk.contrary)}, {matching.size} like yours"</h4>
+        for case in matching + risk.contrary.filter(it => not has_project(matching, it))
+            key case.project.id {
+          <CitedProject
+            case={case}
+            is_disputed={risk.supporting_ids.has(case.project.id)}
+            is_unlike={not has_project(matching, case)}
+            ticked={ticked}
+          />
+        }
+      </div>
+    </div>
+    <Others advice={advice}/>
+  </article>
 }
 
-view FitNotice(advice: Advice, ticked: [Text]) {
-  doubted = advice.limits.filter(it => it.is_in_doubt)
-  ordinary = advice.limits.filter(it => it.kind is :ordinary).map(it => it.name)
-  exclusions = advice.limits.filter(it => it.kind is :exclusion).map(it => it.name)
-
-  match advice.fit {
-    :within => <p class="alert success">
-      "Your plan is within this lesson's limits: {labels(advice.limits)}."
-    </p>
-    :outside => {
-      missing = ordinary.filter(name => not ticked.has(name))
-      excluded = advice.limits.filter(it => it.kind is :exclusion and ticked.has(it.name))
-      <p class="alert warning">
-        "Your plan is outside this lesson's limits."
-        if not missing.is_empty() { " It lacks: {missing.join(", ")}." }
-        if not excluded.is_empty() { " {labels(excluded)}." }
-      </p>
-    }
+view RiskHeading(risk: Risk) {
+  <Claim advice={risk.advice}/>
+  <Reasons reasons={risk.reasons}/>
+  match risk.advice.fit {
+    :within => <p class="alert">{within_limits(risk.advice)}</p>
+    :outside => <p class="alert warning">"Your plan is outside this lesson's limits."</p>
     :unlimited => {}
   }
-  if not doubted.is_empty() {
-    <p class="alert">"The evidence has changed, and puts in doubt: {labels(doubted)}."</p>
-  }
-  <Unchecked side="contrary" names={ordinary.filter(it => advice.unchecked_dividers.has(it))}/>
-  <Unchecked side="supporting" names={exclusions.filter(it => advice.unchecked_warnings.has(it))}/>
+  <Cautions advice={risk.advice} reasons={risk.reasons}/>
 }
 
-view Unchecked(side: Str, names: [Text]) {
-  if names.is_empty() { return }
-  <p class="alert warning unchecked">
-    "Some {side} projects haven't been checked for: {names.join(", ")}."
-  </p>
+view Claim(advice: Advice) {
+  <h3><a href="/lessons/{advice.lesson.id}">{advice.lesson.statement.claim}</a></h3>
 }
 
-view Matches(stance: Stance, verb: Str, cases: [Case], opposite: [Case], ticked: [Text]) {
-  <div class="matches {stance.name}">
-    <h3>"{verb} in {cases.size.with_noun("project", "projects")} like yours"</h3>
+fn within_limits(advice: Advice) -> Text {
+  "Your plan is within this lesson's limits: {limit_labels(advice.limits)}."
+}
+
+view Held(cases: [Case], opposite: [Case], ticked: [Text]) {
+  <div class="matches supports">
+    <h4>"Held in {count_projects(cases)} like yours"</h4>
     for case in cases key case.project.id {
-      project = case.project
-      <div class="case">
-        <p>
-          <a href="/projects/{project.id}">{project.name}</a>
-          <small class="muted">" {project.country}, {project.finished_in}"</small>
-        </p>
-        <DisputedMark case={case} opposite={opposite}/>
-        for testimony in case.testimonies key testimony.citation.id {
-          <p class="note">{testimony.citation.finding.note}</p>
-        }
-        <Tags names={project.circumstances} marked={ticked}/>
-      </div>
+      <CitedProject case={case} is_disputed={has_project(opposite, case)} ticked={ticked}/>
     }
   </div>
+}
+
+view CitedProject(case: Case, is_disputed: Bool, is_unlike: Bool = false, ticked: [Text]) {
+  project = case.project
+
+  <div class="case" class.unlike={is_unlike}>
+    <p>
+      <a href="/projects/{project.id}">{project.name}</a>
+      <small class="muted">" {project.country}, {project.finished_in} "</small>
+      if is_unlike { <span class="badge">"Doesn't match"</span> }
+    </p>
+    if is_disputed { <DisputedMark/> }
+    for testimony in case.testimonies key testimony.citation.id {
+      <p class="note">{testimony.citation.finding.note}</p>
+    }
+    <Tags names={project.circumstances} marked={ticked}/>
+  </div>
+}
+
+view Others(advice: Advice) {
+  if advice.other_supporting + advice.other_contrary > 0 {
+    <small class="muted others">
+      "In projects less like yours, it held in {advice.other_supporting} and failed in {advice.other_contrary}."
+    </small>
+  }
+}
+
+fn count_projects(cases: [Case]) -> Text { cases.size.with_noun("project", "projects") }
+
+fn has_project(cases: [Case], case: Case) -> Bool {
+  cases.any(it => it.project.id == case.project.id)
 }

@@ -48,7 +48,7 @@ view CaseCard(case: Case, opposite: [Case], marked: [Text]) {
         "{project.sector.label} · {project.country} · {project.finished_in}"
       </small>
     </div>
-    <DisputedMark case={case} opposite={opposite}/>
+    if opposite.any(it => it.project.id == project.id) { <DisputedMark/> }
     for testimony in case.testimonies key testimony.citation.id {
       <div>
         <p class="note">{testimony.citation.finding.note}</p>
@@ -64,11 +64,8 @@ view CaseCard(case: Case, opposite: [Case], marked: [Text]) {
   </article>
 }
 
-// This is only drawn if the project is on the opposite side too.
-pub view DisputedMark(case: Case, opposite: [Case]) {
-  if opposite.any(it => it.project.id == case.project.id) {
-    <div><span class="badge warning">"Disputed: cited on both sides"</span></div>
-  }
+pub view DisputedMark() {
+  <div><span class="badge warning">"Disputed: cited on both sides"</span></div>
 }
 
 view CiterButtons(citation: Citation, project: ListedProject) {

@@ -1,5 +1,6 @@
 .planner { display: grid; gap: 1.5rem; align-items: start }
 .results { min-width: 0 }
+.results h2 { margin: 0.5rem 0 0; font-size: 1.6rem }
 
 @media screen and (min-width: 56rem) {
   .planner { grid-template-columns: 18rem 1fr }

@@ -4,7 +4,7 @@ import ../../share/sectors { PlanSector, Sector }
 import ../../src/circumstances
 import ../../src/planning { Likeness }
 import ../../src/plans
-import ./advice_card { AdviceCard }
+import ./advice_card { AdviceCard, RiskCard }
 import ./layout { Shell }
 import ./saved_plans { SavedPlans }
 import ./ticks { TickList }
@@ -37,7 +37,7 @@ view PlanScreen(edit ticks: Text = "", edit sector: Sector? = none, edit likenes
   <header>
     <hgroup>
       <h1>"Plan a project"</h1>
-      <p>"Tick your circumstances, and see how each lesson fared in projects like yours."</p>
+      <p>"Tick your circumstances, and see your risks and how each lesson fared in projects like yours."</p>
     </hgroup>
     if not @ticked_ids.is_empty() {
       <button class="ghost" on.click={@ticks = ""}>"Clear the ticks"</button>
@@ -82,8 +82,16 @@ view PlanScreen(edit ticks: Text = "", edit sector: Sector? = none, edit likenes
         <p class="empty">"Tick at least one circumstance to see the matching evidence."</p>
       } else {
         <LikenessPicker likeness={edit @likeness}/>
+        <h2>"Risks ({@briefing.risks.size})"</h2>
+        if @briefing.risks.is_empty() {
+          <p class="muted">"No lesson in view warns against this plan."</p>
+        }
+        for risk in @briefing.risks key risk.advice.lesson.id {
+          <RiskCard risk={risk} ticked={@briefing.ticked}/>
+        }
+        <h2>"Other lessons"</h2>
         if @briefing.advice.is_empty() {
-          <p class="empty">"No cited project is that much like yours."</p>
+          <p class="empty">"No other lesson in view cites a project that much like yours."</p>
         }
         for advice in @briefing.advice key advice.lesson.id {
           <AdviceCard advice={advice} ticked={@briefing.ticked}/>

@@ -1,0 +1,108 @@
+// Finds the reasons why a lesson is a risk to a plan.
+import unicode
+import ../share/sectors { Sector }
+import ./circumstances
+import ./dividers
+import ./in_view { is_in_view }
+import ./lists { distinct }
+import ./rows { Definition }
+import ./state { State }
+
+// The plan has this circumstance, or else lacks it. `is_limit` says that this breaks a limit.
+pub data Reason { circumstance: Definition, is_ticked: Bool, is_limit: Bool }
+
+// ## What a risk is
+// These are written in terms of the saved rows. They don't mention which projects match.
+
+pub spec fn is_risk(db: State, ticks: [Text], sector: Sector?, lesson_id: Str) -> Bool {
+  is_in_view(db, lesson_id, sector) and any id: Text { is_reason(db, ticks, lesson_id, id) }
+}
+
+pub spec fn is_reason(db: State, ticks: [Text], lesson_id: Str, id: Str) -> Bool {
+  not ticks.is_empty()
+    and (breaks_limit(db, ticks, lesson_id, id) or warns_of(db, lesson_id, id, ticks.has(id)))
+}
+
+pub spec fn breaks_limit(db: State, ticks: [Text], lesson_id: Str, id: Str) -> Bool {
+  db.limits.row((lesson_id, id)) is some(limit) and ticks.has(id) == (limit.kind is :exclusion)
+}
+
+// Whether the evidence alone warns against having the circumstance, or else against lacking it.
+spec fn warns_of(db: State, lesson_id: Str, id: Str, is_ticked: Bool) -> Bool {
+  db.circumstances.row(id)?.is_retired == false
+    and dividers.cited_ids(db, lesson_id, :supports).size >= 2
+    and dividers.cited_ids(db, lesson_id, :contradicts).size >= 2
+    and if is_ticked {
+      dividers.is_warning_sign(db, lesson_id, id)
+    } else {
+      dividers.is_clean_divider(db, lesson_id, id)
+    }
+}
+
+// Each reason is given once, in its present words, and no other is.
+pub spec fn are_true_reasons(db: State, ticks: [Text], lesson_id: Str, given: [Reason]) -> Bool {
+  has_each = every id: Text {
+    given.any(it => it.circumstance.id == id) == is_reason(db, ticks, lesson_id, id)
+  }
+
+  has_each and given.all_distinct(it => it.circumstance.id) and every reason in given {
+    circumstances.is_current(db, reason.circumstance)
+      and reason.is_ticked == ticks.has(reason.circumstance.id)
+      and reason.is_limit == breaks_limit(db, ticks, lesson_id, reason.circumstance.id)
+  }
+}
+
+// ## The search
+
+// What a lesson's evidence warns of. It's the same for every plan, so several can share it.
+pub data Signs { divider_ids: List<Text> = [], warning_ids: List<Text> = [] }
+
+pub spec fn are_true_signs(db: State, lesson_id: Str, signs: Signs) -> Bool {
+  every id: Text {
+    signs.divider_ids.has(id) == warns_of(db, lesson_id, id, false)
+      and signs.warning_ids.has(id) == warns_of(db, lesson_id, id, true)
+  }
+}
+
+const min_projects_a_side = 2
+
+pub fn signs_of(db: State, lesson_id: Str) -> Signs {
+  claim are_true_signs(db, lesson_id, result)
+
+  supporting = dividers.cited_ids(db, lesson_id, :supports).size
+  contrary = dividers.cited_ids(db, lesson_id, :contradicts).size
+  if min(supporting, contrary) < min_projects_a_side { return Signs {} }
+  Signs {
+    divider_ids: dividers.borne_out_ids(db, lesson_id, :ordinary),
+    warning_ids: dividers.borne_out_ids(db, lesson_id, :exclusion),
+  }
+}
+
+// In alphabetical order.
+pub fn reasons(db: State, ticks: [Text], lesson_id: Str, signs: Signs) -> List<Reason> {
+  proved require are_true_signs(db, lesson_id, signs)
+  claim are_true_reasons(db, ticks, lesson_id, result)
+
+  if ticks.is_empty() { return [] }
+  broken = broken_limit_ids(db, ticks, lesson_id)
+  had = signs.warning_ids.filter(id => ticks.has(id))
+  lacked = signs.divider_ids.filter(id => not ticks.has(id))
+  found = distinct(broken + had + lacked).map(id => Reason {
+    circumstance: circumstances.definition(db, id) else panic("one that's in use isn't deleted"),
+    is_ticked: ticks.has(id),
+    is_limit: broken.has(id),
+  })
+
+  found.sorted_by(it => unicode.name_key(it.circumstance.name))
+}
+
+pub fn broken_limit_ids(db: State, ticks: [Text], lesson_id: Str) -> List<Text> {
+  claim every id: Text { result.has(id) == breaks_limit(db, ticks, lesson_id, id) }
+
+  broken = db.limits_on(lesson_id).filter(((id, limit)) => match limit.kind {
+    :ordinary => not ticks.has(id)
+    :exclusion => ticks.has(id)
+  })
+
+  broken.map(it => it.0)
+}

@@ -1,0 +1,59 @@
+import test_tabs { BrowserTab, css }
+import server/scenarios
+import ./citations { cite_project }
+import ./main { play }
+import ./trial_book { TrialBook }
+
+// Each risk's claim, with its reasons and their marks.
+pub fn risks_shown(tab: BrowserTab) -> List<Text> {
+  claims = tab.texts(css(".risk h3"))
+  List.filled_by(claims.size, i => {
+    reasons: Text = ".risk:nth-of-type({i + 1}) .reasons"
+    "{claims[i]}: {tab.texts(css("{reasons} b, {reasons} .badge")).join(", ")}"
+  })
+}
+
+test "a planner sees the same risks first, however alike they ask projects to be"
+    with scenarios, test_tabs {
+  play(() => {
+    tab = TrialBook().plan()
+    tab.click("All of them")
+    expect tab.texts(css(".results h2, .results h3"))
+      == ["Risks (2)", "Fees", "Stages", "Other lessons"]
+    expect risks_shown(tab) == ["Fees: has Private operator", "Stages: lacks Staged"]
+    expect tab.texts(css(".unlike a")) == ["Pumps", "Taps", "Ferry", "Port"]
+    expect tab.texts(css(".note"))
+      == ["Pumps", "Taps", "Ferry", "Port"].map(it => "It failed in {it}.")
+
+    tab.click("More than half")
+    expect risks_shown(tab) == ["Fees: has Private operator", "Stages: lacks Staged"]
+    expect tab.texts(css(".risk .case a")) == ["Wells", "Pumps", "Taps", "Ferry", "Port"]
+    expect tab.texts(css(".unlike a")) == ["Taps", "Ferry", "Port"]
+    expect tab.count(css(".badge", text: "Doesn't match")) == 3
+    expect tab.texts(css(".advice h3")) == ["Training"]
+
+    tab.click("Clear the ticks")
+    expect tab.count(css("article")) == 0
+  })
+}
+
+test "risks go by their contrary projects and then by claim, and give each reason once"
+    with scenarios, test_tabs {
+  play(() => {
+    var book = TrialBook()
+    book.write("Zoning", :water, ["Roads", "Bridges"], ["Pumps", "Taps", "Port"])
+    book.write("audits", :water, ["Roads", "Bridges"], ["Pumps", "Taps"])
+    book.limit("audits", "Staged", :ordinary)
+
+    // A project counts once on a side, however many people cite it there.
+    _ = cite_project(book.ed, book.id("Stages"), book.id("Port"), :contradicts)
+    _ = cite_project(book.ed, book.id("Training"), book.id("Wells"), :supports)
+    _ = cite_project(book.ed, book.id("Training"), book.id("Taps"), :contradicts)
+    expect risks_shown(book.plan()) == [
+      "Zoning: lacks Staged",
+      "audits: has Private operator, lacks Staged, Limit",
+      "Fees: has Private operator",
+      "Stages: lacks Staged",
+    ]
+  })
+}
