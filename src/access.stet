@@ -4,7 +4,7 @@ import calls
 import server/backend { Tx, User }
 import server/private_rows { Private }
 import ./roles { Role }
-import ./rows { Citation, Lesson, Limit, Plan, Project }
+import ./rows { Answer, Citation, Lesson, Limit, Plan, Project }
 import ./state { State }
 
 // Whoever is asking.
@@ -141,4 +141,10 @@ pub fn plan(db: State, user: User, id: Str) -> Plan {
 pub fn Actor.plan_key(self, db: State, id: Str) -> (Text, Text) {
   if db.plans.get((@id, id))?.owner != @id { fail calls.not_found(no_such_plan) }
   (@id, id)
+}
+
+// Returns none if they haven't answered that lesson on that plan.
+pub fn answer(db: State, user: User, plan_id: Str, lesson_id: Str) -> Answer? {
+  stored = try db.answers.get((user.id, plan_id, lesson_id))
+  own(user, stored)
 }

@@ -3,6 +3,8 @@ import server/access_test { Customer }
 import server/scenarios { TestClient, anonymous }
 import server/two_worlds
 import ./account { joined, signed_in }
+import ./answers { answer_risk, look_at_risk, new_answer }
+import ./book
 import ./circumstances { add_circumstance, reword_first_circumstance }
 import ./citations { change_stance, cite_project, withdraw_citation }
 import ./lessons { delete_lesson, reword_lesson, write_lesson }
@@ -15,7 +17,8 @@ import ./rows { Definition }
 
 // This finds each export by itself, and fails if a user can see or change what's another's, or use
 // what their role may not. The book is everyone's to read, and editors change other people's
-// projects, so those routes are listed as shared. Plans, and changes to a citation, aren't.
+// projects, so those routes are listed as shared. Plans, answers, and changes to a citation,
+// aren't.
 test "each route keeps users apart" with scenarios {
   set_time_limit(5m)
   access_test.run(play_with_list, set_up_users, [
@@ -34,9 +37,28 @@ test "each route keeps users apart" with scenarios {
 // A project is sent with the list of circumstances, and both users have to send the same one.
 fn play_with_list(scene: fn()) {
   play(() => {
-    _ = add_circumstance(signed_in("admin"), "Rural")
+    _ = write_risk(signed_in("admin"))
     scene()
   })
+}
+
+// Returns the id of a lesson that has Rural as an exclusion.
+fn write_risk(editor: TestClient) -> Text {
+  (rural, tolls) = (add_circumstance(editor, "Rural"), write_lesson(editor, "Tolls pay"))
+  cited = [
+    cite_project(editor, tolls, record_project(editor, "Bridge"), :supports),
+    cite_project(editor, tolls, record_project(editor, "Ferry", [rural]), :contradicts),
+  ]
+  add_limit(editor, tolls, rural, kind: :exclusion)
+  for citation in cited { withdraw_citation(editor, citation) }
+  tolls
+}
+
+fn save_rural_plan(planner: TestClient, name: Str) -> Text {
+  id = planner.send(Server.circumstances.list()).last()?.id else panic("Rural is listed")
+  planner.send(
+    Server.plans.save(ticks([Definition { id, name: "Rural", meaning: "" }]), none, name)
+  )
 }
 
 // The test above lets a `:shared` route send anything. The next two play a scene twice, changing
@@ -71,6 +93,26 @@ test "nobody else can tell what's in a planner's saved plan" with scenarios {
   })
 }
 
+test "nobody else can tell that a risk has been answered, even by deleting its lesson"
+    with scenarios {
+  set_time_limit(20m)
+  two_worlds.run(play, worlds => {
+    (pat, admin) = (joined("pat"), signed_in("admin"))
+    tolls = write_risk(admin)
+    plan = save_rural_plan(pat, "Northern wells")
+    answering = Server.answers.save(look_at_risk(pat, plan, tolls), plan, tolls, new_answer("Yes."))
+    _ = worlds.secretly(owner: pat, outsiders: [admin, anonymous()], () => pat.post_call(answering))
+    _ = admin.post_call(Server.answers.on_plan(plan))
+    _ = admin.post_call(answering)
+    _ = admin.post_call(Server.answers.remove(Seen.of("Yes."), plan, tolls))
+    do_planners_work(admin, "admin")
+    do_editors_work(admin, "admin")
+    lift_first_limit(admin, tolls)
+    reword_lesson(admin, tolls, "Tolls don't pay")
+    delete_lesson(admin, tolls)
+  })
+}
+
 // What a planner may use follows `except`, so that a route that's added later is refused too.
 const not_for_planners = """
   /_calls/circumstances/* /_calls/citations/* /_calls/lessons/* /_calls/limits/* /_calls/projects/*
@@ -91,7 +133,7 @@ fn set_up_users(name: Str) -> Customer {
   (leaver, leaver_id) = invited("left-{name}", :editor)
   (editor, _) = invited("editor-{name}", :editor)
   do_editors_work(editor, name)
-  user.send(Server.plans.save(ticks([]), none, "{name}'s plan"))
+  do_planners_work(user, name)
   Customer {
     people: [editor, copy user],
     staff: [copy admin],
@@ -106,6 +148,15 @@ fn set_up_users(name: Str) -> Customer {
 }
 
 // These are the calls whose arguments the tests above can't find by themselves.
+fn do_planners_work(planner: TestClient, name: Str) {
+  plan = save_rural_plan(planner, "{name}'s plan")
+  tolls = planner.send(Server.book.contents()).last()?.lesson.id else panic("it's written first")
+  answer_risk(planner, plan, tolls, "{name}'s answer")
+  planner.send(Server.answers.remove(Seen.of("{name}'s answer"), plan, tolls))
+  answer_risk(planner, plan, tolls, "{name}'s answer")
+  _ = planner.send(Server.answers.on_plan(plan))
+}
+
 fn do_editors_work(editor: TestClient, name: Str) {
   _ = add_circumstance(editor, "A way of {name}'s")
   reword_first_circumstance(editor, "A mistake of {name}'s")

@@ -53,7 +53,7 @@ test "no circumstance, project or plan gets a name that looks like another's" (
     and e.field == "name"
 
   for free in [name, other] {
-    plans.save(fake_user("ed"), edit db, edit tx, ticks([]), none, free)
+    _ = plans.save(fake_user("ed"), edit db, edit tx, ticks([]), none, free)
   }
 
   expect plans.save(fake_user("ed"), edit db, edit tx, ticks([]), none, twin) fails CallError(e)

@@ -3,6 +3,7 @@ import unicode
 import server/backend { User }
 import ../share/sectors { PlanSector }
 import ./access { Actor }
+import ./basis
 import ./circumstances
 import ./dividers { is_cited }
 import ./evidence { Case, Evidence }
@@ -11,7 +12,7 @@ import ./lessons { Lesson }
 import ./limits { Limit }
 import ./lists { distinct }
 import ./risks { Reason, is_risk }
-import ./rows { Stance }
+import ./rows { Basis, Stance }
 import ./state { State }
 
 // How many of the ticked circumstances a project has to have.
@@ -37,6 +38,7 @@ pub data Risk {
   reasons: List<Reason>,
   contrary: List<Case>,        // all of them, whether or not they match
   supporting_ids: List<Text>,  // by which to tell that a contrary project is disputed
+  basis: Basis,  // An answer to this risk sends it back.
 }
 
 // `ticked` has the circumstances' names, which are unique. `advice` is on the lessons that aren't
@@ -109,10 +111,11 @@ spec fn is_true_advice(db: State, question: Question, advice: Advice) -> Bool {
     and is_true_fit(db, question, id, advice.fit)
 }
 
-spec fn is_true_risk(db: State, question: Question, risk: Risk) -> Bool {
+spec fn is_true_risk(db: State, question: Question, sector: PlanSector?, risk: Risk) -> Bool {
   is_true_advice(db, question, risk.advice)
     and risks.are_true_reasons(db, question.ticks, risk.advice.lesson.id, risk.reasons)
     and evidence.is_whole_side(db, risk.advice.lesson.id, :contradicts, risk.contrary)
+    and basis.present(db, question.ticks, sector, risk.advice.lesson.id) == risk.basis
 }
 
 // Every risk is there and nothing else is, whatever the likeness.
@@ -121,7 +124,9 @@ spec fn are_true_risks(db: State, question: Question, sector: PlanSector?, sent:
     sent.any(it => it.advice.lesson.id == id) == is_risk(db, question.ticks, sector, id)
   }
 
-  has_each and every risk in sent { is_true_risk(db, question, risk) }
+  has_each and every risk in sent {
+    is_true_risk(db, question, sector, risk)
+  }
 }
 
 // ## The search
@@ -172,33 +177,30 @@ fn find_risks(db: State, actor: Actor, question: Question, sector: PlanSector?) 
   claim if db.is_valid() { succeeds }
   claim if succeeds { are_true_risks(db, question, sector, result) }
 
-  var found = in_view.lesson_ids(db, sector).filter_map(id => risk_in(db, actor, question, id))
+  var found = db.lessons.all().keys().filter_map(id => risk_in(db, actor, question, sector, id))
   found.sort_by(it => (-it.contrary.size, unicode.name_key(it.advice.lesson.statement.claim)))
   found
 }
 
-fn risk_in(db: State, actor: Actor, question: Question, lesson_id: Str) -> Risk? {
-  claim if db.is_valid() and db.lessons.row(lesson_id) is not none { succeeds }
-  claim if succeeds {
-    (result is not none) == any id: Text { risks.is_reason(db, question.ticks, lesson_id, id) }
-  }
-
+fn risk_in(db: State, actor: Actor, question: Question, sector: PlanSector?, lesson_id: Str) -> Risk? {
+  claim if db.is_valid() { succeeds }
+  claim if succeeds { (result is not none) == is_risk(db, question.ticks, sector, lesson_id) }
   claim if succeeds and result is some(risk) {
-    risk.advice.lesson.id == lesson_id and is_true_risk(db, question, risk)
+    risk.advice.lesson.id == lesson_id and is_true_risk(db, question, sector, risk)
   }
 
-  reasons = risks.reasons(db, question.ticks, lesson_id, risks.signs_of(db, lesson_id))
-  if reasons.is_empty() { return none }
+  present = try basis.present(db, question.ticks, sector, lesson_id)
   Risk {
+    basis: present,
     advice: advise(db, actor, question, lesson_id),
-    reasons,
+    reasons: risks.reasons(db, question.ticks, lesson_id, risks.signs_of(db, lesson_id)),
     contrary: evidence.side(db, actor, lesson_id, :contradicts),
     supporting_ids: dividers.cited_ids(db, lesson_id, :supports),
   }
 }
 
 // An old link may tick a circumstance that has since been retired or deleted, and that's ignored.
-fn offered_ticks(db: State, ticked_ids: [Text]) -> List<Text> {
+pub fn offered_ticks(db: State, ticked_ids: [Text]) -> List<Text> {
   claim result.all_distinct(id => id)
   claim every id: Text {
     result.has(id) == (ticked_ids.has(id) and db.circumstances.row(id)?.is_retired == false)

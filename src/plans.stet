@@ -82,7 +82,12 @@ export query open(user: User, db: State, id: Text) -> OpenedPlan {
     succeeds and is_true_opening(db, saved, result)
   }
 
-  plan = access.plan(db, user, id)
+  as_it_opens(db, id, access.plan(db, user, id))
+}
+
+pub fn as_it_opens(db: State, id: Str, plan: rows.Plan) -> OpenedPlan {
+  claim is_true_opening(db, plan, result)
+
   rewordings = plan.definitions.filter_map(was => {
     now = try circumstances.definition(db, was.id)
     if now == was { none } else { Rewording { was, now } }
@@ -100,7 +105,7 @@ export mutation save(
   ticked: Seen<List<Definition>>,
   sector: PlanSector?,
   name: PlanName,
-) {
+) -> Text {
   saved = plans_of(db, user)
   if saved.size >= max_plans {
     fail calls.invalid("You can keep up to {max_plans} plans. Delete one first.")
@@ -118,9 +123,12 @@ export mutation save(
   plan = rows.Plan { name, circumstance_ids, definitions, sector }
   id = tx.new_id()
   db.plans.insert((tx.user_id, id), Private(tx.user_id, plan))
+  id
 }
 
-// A plan never changes, so its id says exactly what the planner saw.
+// A plan's name, ticks and sector never change, so its id is enough. Its answers go with it.
 export mutation delete(edit db: State, edit tx: Tx, id: Text) {
-  db.plans.remove(access.writer(tx).plan_key(db, id))
+  key = access.writer(tx).plan_key(db, id)
+  db.plans.remove(key)
+  _ = db.answers.remove_range(:under(key))
 }

@@ -43,7 +43,7 @@ test "a planner saves their ticks, opens them on another day, and deletes them" 
 test "not even an admin can list, open or delete someone else's plan" {
   play(() => {
     (pat, admin) = (joined("pat"), signed_in("admin"))
-    pat.send(Server.plans.save(ticks([]), none, "Northern wells"))
+    _ = pat.send(Server.plans.save(ticks([]), none, "Northern wells"))
     id = copy pat.send(Server.plans.mine())[0].id
     deleting = Server.plans.delete(id)
     expect admin.send(Server.plans.mine()).is_empty()
@@ -56,10 +56,10 @@ test "not even an admin can list, open or delete someone else's plan" {
 test "each person can keep fifty plans" {
   play(() => {
     pat = joined("pat")
-    for number in 1..=50 { pat.send(Server.plans.save(ticks([]), none, "{number}")) }
+    for number in 1..=50 { _ = pat.send(Server.plans.save(ticks([]), none, "{number}")) }
     expect pat.send(Server.plans.save(ticks([]), none, "51")) fails e
       and e.message.contains("up to 50 plans")
-    joined("quinn").send(Server.plans.save(ticks([]), none, "1"))
+    _ = joined("quinn").send(Server.plans.save(ticks([]), none, "1"))
   })
 }
 

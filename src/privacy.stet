@@ -1,5 +1,6 @@
-// Proves that saved plans make no difference to what the book's queries send, or to their refusals.
-// Nothing calls this code. `plans.mine` and `plans.open` do read plans, and have their own claims.
+// Proves that saved plans and answers make no difference to what the book's queries send, or to
+// their refusals. Nothing calls this code. The queries in plans.stet and answers.stet do read them,
+// and have their own claims.
 import calls { CallError }
 import error
 import server/backend { User }
@@ -12,7 +13,7 @@ import ./circumstances
 import ./lessons
 import ./planning { Likeness }
 import ./projects
-import ./rows { Plan }
+import ./rows { Answer, Plan }
 import ./state { State }
 
 // Add a case for each new query.
@@ -30,6 +31,7 @@ pub type Query =
 pub fn plans_change_no_reply(
   db: State,
   other_plans: Table<(Text, Text), Private<Plan>>,
+  other_answers: Table<(Text, Text, Text), Private<Answer>>,
   user: User,
   query: Query,
 ) -> ProofOnly<Bool> fails nothing {
@@ -39,6 +41,7 @@ pub fn plans_change_no_reply(
 
   // allow(lost-edit): this book is only for comparing.
   other.plans = copy other_plans
+  other.answers = copy other_answers
   match query {
     :me => agree(db, other, it => account.me(user, it))
     :contents => agree(db, other, it => book.contents(user, it))

@@ -171,3 +171,16 @@ pub type PlanName = Text
 // Its key is the planner's id and its own. `definitions` says what its ticks stood for when it was
 // saved, and is empty in a plan from before those were kept.
 pub data Plan { name: PlanName, circumstance_ids: List<Text>, definitions: List<Definition> = [], sector: PlanSector? = none }
+
+// ## Answers
+
+pub type AnswerText = Text
+  where not it.is_blank() and it.char_count() <= 1_000, "Answer in up to 1,000 characters."
+
+// What a planner was shown of a risk. Its reasons and its citations can be of any length, so they
+// go by their digests, and an answer always fits in a request.
+pub data Basis { claim: Text, reasons_digest: Text, citations_digest: Text }
+
+// Its key is the planner's id, the plan's and the lesson's. It outlives its lesson, so that an
+// author is never held up by one.
+pub data Answer { text: AnswerText, basis: Basis }

@@ -215,3 +215,18 @@ pub fn plans_are_own(before: State, after: State, tx: Tx) -> Bool {
     (_, was, now) => is_own(tx, was?.owner) and is_own(tx, now?.owner),
   )
 }
+
+pub fn answers_are_own(before: State, after: State, tx: Tx) -> Bool {
+  after.answers.all_changes(before.answers, (key, _, now) => {
+    key.0 == tx.user_id and is_own(tx, now?.owner)
+  })
+}
+
+pub fn answers_refer_to_plans(before: State, after: State) -> Bool {
+  State { plans, answers, .. } = after
+  answers.all_changes(before.answers, (key, _, now) => now is none or plans.has((key.0, key.1)))
+    and plans.all_changes(
+      before.plans,
+      (key, _, now) => now is not none or answers.count_under(key) == 0,
+    )
+}

@@ -2,8 +2,8 @@
 // rule were weakened or removed.
 import server/private_rows { Private }
 import ./rows {
-  Circumstance, Citation, Deed, Event, Finding, Lesson, Limit, Plan, Project, Stance, Statement,
-  Wording,
+  Answer, Basis, Circumstance, Citation, Deed, Event, Finding, Lesson, Limit, Plan, Project, Stance,
+  Statement, Wording,
 }
 import ./projects { facts_of }
 
@@ -309,4 +309,27 @@ test "only its owner saves, takes over or deletes a plan" {
   expect broken_in(before, "pat", :planner, book => book.plans.remove(key)) == ""
   expect broken_in(before, "ed", :admin, book => book.plans.remove(key)) == rule
   expect broken_in(before, "ed", :admin, book => book.plans.put(key, Private("ed", plan))) == rule
+}
+
+test "only its owner saves or removes an answer, and it goes with its plan" {
+  rule = "only its owner saves or removes an answer"
+  key: (Text, Text, Text) = ("pat", "1", "fees")
+  basis = Basis { claim: "Fees help", reasons_digest: "", citations_digest: "" }
+  answer = Answer { text: "By contract.", basis }
+  (pats, eds) = (Private("pat", answer), Private("ed", answer))
+  expect broken_by("pat", :planner, book => book.answers.put(key, pats))
+    == "an answer's plan is saved"
+
+  var before = sample_book()
+  before.plans.put(("pat", "1"), Private("pat", Plan { name: "Wells", circumstance_ids: [] }))
+  expect broken_in(before, "pat", :planner, book => book.answers.put(key, pats)) == ""
+  expect broken_in(before, "pat", :planner, book => book.answers.put(key, eds)) == rule
+  expect broken_in(before, "ed", :admin, book => book.answers.put(key, pats)) == rule
+
+  before.answers.put(key, pats)
+  expect broken_in(before, "pat", :planner, book => book.answers.remove(key)) == ""
+  expect broken_in(before, "ed", :admin, book => book.answers.remove(key)) == rule
+  expect broken_in(before, "ed", :admin, book => book.answers.put(key, eds)) == rule
+  expect broken_in(before, "pat", :planner, book => book.plans.remove(("pat", "1")))
+    == "an answer's plan is saved"
 }

@@ -21,6 +21,7 @@ pub type State {
   pub limits: Table<(Text, Text), rows.Limit, InMemory, rows.LimitIndexes> = Table(),
   pub history: Table<(Text, Text), rows.Event> = Table(),
   pub plans: Table<(Text, Text), Private<rows.Plan>> = Table(),
+  pub answers: Table<(Text, Text, Text), Private<rows.Answer>> = Table(),
 }
 
 pub State is store.Tables
@@ -54,6 +55,7 @@ pub State is saved_state.Stored {
       limits: _,
       history: _,
       plans: _,
+      answers: _,
     } = after
 
     kept_names = tx.keeps_rule(
@@ -194,6 +196,12 @@ pub State is saved_state.Stored {
     )
     proved require kept_plans
 
+    kept_answers = tx.keeps_rule(
+      "only its owner saves or removes an answer",
+      rules.answers_are_own(before, after, tx),
+    )
+    proved require kept_answers
+
     // The invariants below look only at the rows that changed. This covers all the rows.
     if not tx.skips_proof {
       proved require if before.is_valid() { after.is_valid() }
@@ -225,6 +233,12 @@ pub State is saved_state.Stored {
       rules.limits_are_offered(before, after),
     )
     proved require kept_offered
+
+    kept_answered_plans = checks.keeps_rule(
+      "an answer's plan is saved",
+      rules.answers_refer_to_plans(before, after),
+    )
+    proved require kept_answered_plans
   }
 }
 

@@ -1,16 +1,17 @@
 // A book of three lessons, for the scenes about exclusions, sectors, risks and answers.
-import calls { Edit }
+import calls { Edit, Seen }
 import test_tabs { BrowserTab }
 import server/scenarios { TestClient }
 import ../share/sectors { Sector }
 import ./account { joined }
 import ./circumstances { add_circumstance }
-import ./citations { cite_project }
+import ./citations { Citation, cite_project, look_at, withdraw_citation }
 import ./limits { add_limit }
 import ./people { invited }
 import ./projects { facts_of, record_facts, set_circumstances }
-import ./rows { Facts, LimitKind, Statement }
+import ./rows { Definition, Facts, Finding, LimitKind, Statement }
 import ./lessons
+import ./plans
 
 // Ann and Ed are editors, Bo is an evaluator, and Pat is a planner. Ann wrote each lesson and its
 // supporting citations, and Bo the contrary ones.
@@ -78,6 +79,38 @@ pub fn TrialBook.limit(self, lesson: Str, circumstance: Str, kind: LimitKind) {
 
 pub fn TrialBook.correct(self, project: Str, had: [Str]) {
   set_circumstances(@ed, @id(project), had.map(it => @id(it)))
+}
+
+fn TrialBook.citation(self, lesson: Str, project: Str) -> Citation {
+  found = @bo.send(Server.lessons.one(@id(lesson))).evidence
+  cases = found.supporting + found.contrary
+  case = cases.first_where(it => it.project.id == @id(project)) else panic("not cited")
+  case.testimonies[0].citation
+}
+
+pub fn TrialBook.revise(self, citer: TestClient, lesson: Str, project: Str, note: Str) {
+  was = @citation(lesson, project)
+  change = Edit.of(was.finding, Finding { ..was.finding, note })
+  _ = citer.send(Server.citations.revise(look_at(citer, @id(project)), was.id, change))
+}
+
+pub fn TrialBook.withdraw(self, citer: TestClient, lesson: Str, project: Str) {
+  withdraw_citation(citer, @citation(lesson, project))
+}
+
+pub fn TrialBook.contradict(self, lesson: Str, project: Str, note: Str) {
+  _ = cite_project(@bo, @id(lesson), @id(project), :contradicts, note)
+}
+
+// Saves Pat's ticks, and returns the plan's id.
+pub fn TrialBook.save_plan(self, planner: TestClient, name: Str = "Northern wells") -> Text {
+  ticked = ["Locally run", "Private operator", "Rural"].map(it => Definition {
+    id: @id(it),
+    name: it,
+    meaning: "",
+  })
+
+  planner.send(Server.plans.save(Seen.of(ticked), none, name))
 }
 
 // Opens the planner's screen for Pat, with no sector.

@@ -91,7 +91,7 @@ view SaveForm(ticked: [Circumstance], sector: PlanSector?) {
 
   <form
     on.submit={
-      await Server.plans.save(@decision.seen, sector, form)
+      _ = await Server.plans.save(@decision.seen, sector, form)
       form.reset()
       toasts.show("Your plan is saved. Only you can see it.", kind: :success)
     }

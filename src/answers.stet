@@ -1,0 +1,129 @@
+// A planner's answers to the risks of a saved plan. They're as private as the plan.
+import calls { Edit, Seen }
+import server/backend { Tx, User }
+import server/private_rows { Private }
+import ./access
+import ./basis
+import ./circumstances
+import ./planning { offered_ticks }
+import ./plans { OpenedPlan }
+import ./rows { AnswerText, Basis }
+import ./state { State }
+
+pub type Standing = current | needs_another_look | no_longer_a_risk
+
+// `claim` is as it was when the answer was saved.
+pub data Answer { key lesson_id: Text, claim: Text, text: AnswerText, standing: Standing }
+
+// `ticked` has the names of the circumstances that the plan opens with.
+pub data AnsweredPlan { opened: OpenedPlan, ticked: List<Text>, answers: List<Answer> }
+
+// Returns none if the lesson isn't a risk to the plan as it opens.
+fn present_basis(db: State, opened: OpenedPlan, lesson_id: Str) -> Basis? {
+  basis.present(db, offered_ticks(db, opened.ticked_ids), opened.sector, lesson_id)
+}
+
+// These are just the caller's answers on the plan, word for word. One is current exactly while its
+// risk has the basis that it was saved on.
+spec fn are_true_answers(db: State, user: User, opened: OpenedPlan, sent: [Answer]) -> Bool {
+  has_each = every id: Text {
+    sent.any(it => it.lesson_id == id)
+      == (db.answers.row((user.id, opened.plan.id, id))?.owner == user.id)
+  }
+
+  has_each and every it in sent {
+    access.answer(db, user, opened.plan.id, it.lesson_id) is some(saved)
+      and it.text == saved.text
+      and it.claim == saved.basis.claim
+      and (it.standing is :current) == (present_basis(db, opened, it.lesson_id) == saved.basis)
+      and (it.standing is :no_longer_a_risk) == (present_basis(db, opened, it.lesson_id) is none)
+  }
+}
+
+// The id comes from a link, which may have been passed on. So someone else's plan gives none, as a
+// deleted one does, and the screen still opens.
+export query on_plan(user: User, db: State, plan_id: Text?) -> AnsweredPlan? {
+  claim succeeds
+    and (result is not none)
+      == (plan_id is some(id) and db.plans.row((user.id, id))?.owner == user.id)
+  claim if succeeds and result is some(found) {
+    plan_id == found.opened.plan.id and are_true_answers(db, user, found.opened, found.answers)
+  }
+
+  id = try plan_id
+  stored = try db.plans.get((user.id, id))
+  with_answers(db, user, plans.as_it_opens(db, id, try access.own(user, stored)))
+}
+
+fn with_answers(db: State, user: User, opened: OpenedPlan) -> AnsweredPlan {
+  claim identical(result.opened, opened) and are_true_answers(db, user, opened, result.answers)
+
+  keys = db.answers.all().under((user.id, opened.plan.id)).keys()
+  answers = keys.filter_map(((_, plan_id, lesson_id)) => {
+    saved = try access.answer(db, user, plan_id, lesson_id)
+    standing = standing_of(saved.basis, present_basis(db, opened, lesson_id))
+    Answer { lesson_id, claim: saved.basis.claim, text: saved.text, standing }
+  })
+
+  ticked = circumstances.names_of(db, offered_ticks(db, opened.ticked_ids))
+  AnsweredPlan { opened, ticked, answers }
+}
+
+fn standing_of(saved: Basis, present: Basis?) -> Standing {
+  if present is none { return :no_longer_a_risk }
+  if present == saved { :current } else { :needs_another_look }
+}
+
+// Writes an answer, changes it, or makes it current again. The edit is from none for a new one.
+export mutation save(
+  user: User,
+  edit db: State,
+  edit tx: Tx,
+  seen: Seen<Basis?>,
+  plan_id: Text,
+  lesson_id: Text,
+  change: Edit<AnswerText?>,
+) -> AnswerText? {
+  // It's only saved on the basis that the planner was shown, and only if the risk still has that.
+  claim if succeeds {
+    (old db).plans.row((user.id, plan_id)) is some(stored)
+      and access.own(user, stored) is some(plan)
+      and seen.value == present_basis(old db, plans.as_it_opens(old db, plan_id, plan), lesson_id)
+  }
+
+  claim if succeeds and tx.user_id == user.id {
+    access.answer(db, user, plan_id, lesson_id) is some(saved)
+      and result == saved.text
+      and seen.value == saved.basis
+  }
+
+  (owner_id, _) = access.writer(tx).plan_key(db, plan_id)
+  opened = plans.as_it_opens(db, plan_id, access.plan(db, user, plan_id))
+  present = present_basis(db, opened, lesson_id)
+    else fail calls.invalid("That lesson isn't a risk to this plan now, so nothing was saved.")
+  seen.check_unchanged(
+    present,
+    message: "This risk has changed, so nothing was saved. Read it again, and then save.",
+  )
+
+  typed = change.over(access.answer(db, user, plan_id, lesson_id)?.text)
+  text = typed else fail calls.invalid("An answer can't be blank.")
+  answer = rows.Answer { text, basis: present }
+  db.answers.put((owner_id, plan_id, lesson_id), Private(owner_id, answer))
+  text
+}
+
+export mutation remove(
+  user: User,
+  edit db: State,
+  edit tx: Tx,
+  seen: Seen<AnswerText>,
+  plan_id: Text,
+  lesson_id: Text,
+) {
+  (owner_id, _) = access.writer(tx).plan_key(db, plan_id)
+  saved = access.answer(db, user, plan_id, lesson_id)
+    else fail calls.not_found("That answer has already been removed.")
+  seen.check_unchanged(saved.text)
+  db.answers.remove((owner_id, plan_id, lesson_id))
+}

@@ -1,0 +1,67 @@
+// Works out what an answer rests on: a risk's claim, its reasons and its contrary citations.
+import codec
+import json
+import sha256 { sha256 }
+import ../share/sectors { Sector }
+import ./dividers
+import ./in_view
+import ./risks { Reason, Signs }
+import ./rows { Basis }
+import ./state { State }
+
+// Returns none if the lesson isn't a risk to such a plan.
+pub fn present(db: State, ticks: [Text], sector: Sector?, lesson_id: Str) -> Basis? {
+  claim (result is not none) == risks.is_risk(db, ticks, sector, lesson_id)
+  claim if result is some(found) { db.lessons.row(lesson_id)?.statement.claim == found.claim }
+
+  study(db, lesson_id).basis_for(db, ticks, sector)
+}
+
+// The costly part, which is the same for every plan.
+pub data Study { lesson_id: Text, signs: Signs, citations_digest: Text }
+
+pub fn study(db: State, lesson_id: Str) -> Study {
+  citations = contrary_citations(db, lesson_id)
+  Study {
+    lesson_id,
+    signs: risks.signs_of(db, lesson_id),
+    citations_digest: digest(json.encode(citations)),
+  }
+}
+
+pub fn Study.basis_for(self, db: State, ticks: [Text], sector: Sector?) -> Basis? {
+  proved require risks.are_true_signs(db, @lesson_id, @signs)
+
+  reasons = risks.reasons(db, ticks, @lesson_id, @signs)
+  if reasons.is_empty() or not in_view.has(db, @lesson_id, sector) { return none }
+  Basis {
+    claim: (try db.lessons.get(@lesson_id)).statement.claim,
+    reasons_digest: reasons_digest(reasons),
+    citations_digest: @citations_digest,
+  }
+}
+
+// A reason is the same one whether or not it's a limit.
+fn reasons_digest(reasons: [Reason]) -> Text {
+  parts = reasons.map(it => (it.circumstance.name, it.circumstance.meaning, it.is_ticked))
+  digest(json.encode(parts))
+}
+
+// Each is its project's id and its note. They're sorted, so that it makes no difference if one is
+// withdrawn and then entered again in the same words.
+fn contrary_citations(db: State, lesson_id: Str) -> List<(Text, Text)> {
+  claim every cited: (Text, Text) {
+    result.has(cited) == any id: Text {
+      db.citations.row(id) is some(citation)
+        and citation.lesson_id == lesson_id
+        and citation.finding.stance is :contradicts
+        and citation.project_id == cited.0
+        and citation.finding.note == cited.1
+    }
+  }
+
+  citations = dividers.citations_on(db, lesson_id, :contradicts)
+  citations.map(((_, it)) => (it.project_id, Text(it.finding.note))).sorted()
+}
+
+fn digest(text: Str) -> Text { codec.hex(sha256(text)) }
