@@ -100,15 +100,16 @@ export mutation save(
   (owner_id, _) = access.writer(tx).plan_key(db, plan_id)
   opened = plans.as_it_opens(db, plan_id, access.plan(db, user, plan_id))
   present = present_basis(db, opened, lesson_id)
-    else fail calls.invalid("That lesson isn't a risk to this plan now, so nothing was saved.")
   seen.check_unchanged(
     present,
     message: "This risk has changed, so nothing was saved. Read it again, and then save.",
   )
 
+  shown = present
+    else fail calls.invalid("That lesson isn't a risk to this plan now, so nothing was saved.")
   typed = change.over(access.answer(db, user, plan_id, lesson_id)?.text)
   text = typed else fail calls.invalid("An answer can't be blank.")
-  answer = rows.Answer { text, basis: present }
+  answer = rows.Answer { text, basis: shown }
   db.answers.put((owner_id, plan_id, lesson_id), Private(owner_id, answer))
   text
 }

@@ -1,7 +1,13 @@
-import server/scenarios { TestClient }
+import test_tabs { BrowserTab, css }
+import server/scenarios { TestClient, kill, start, wait }
 import ./account { signed_in }
-import ./lessons { delete_lesson }
+import ./circumstances { add_circumstance, reword_circumstance }
+import ./citations { cite_project }
+import ./lessons { delete_lesson, reword_lesson }
+import ./limits { add_limit, lift_first_limit }
 import ./main { play }
+import ./projects { correct_project }
+import ./rows { Facts, Wording }
 import ./trial_book { TrialBook }
 
 with scenarios
@@ -67,5 +73,225 @@ test "not even an admin can read, change or remove an answer, and it outlives it
     delete_lesson(book.ann, fees)
     expect answers_on(book.pat, plan)
       == [Answer { lesson_id: fees, claim: "Fees", text: "Yes.", standing: :no_longer_a_risk }]
+  })
+}
+
+// ## Through the page
+
+const field = "How does your design deal with it?"
+pub const contract = "The contract ties pay to repairs"
+
+// Pat saves their plan, and answers Fees.
+pub fn answered_plan(book: TrialBook) -> BrowserTab {
+  tab = book.plan()
+  expect tab.count(css(".answer")) == 0
+  tab.type("Plan's name", "Northern wells")
+  tab.click("Save these ticks")
+  tab.click("Answer Fees")
+  tab.type(field, contract)
+  tab.click("Save the answer")
+  tab
+}
+
+// What's under each risk, once the page has caught up.
+pub fn answers_shown(tab: BrowserTab) -> List<Text> {
+  wait(20s)
+  tab.texts(css(".risk .answer p:not(.eyebrow)"))
+}
+
+test "an answer needs another look when a contrary citation changes, until it's saved again"
+    with test_tabs {
+  play(() => {
+    book = TrialBook()
+    tab = answered_plan(book)
+    book.revise(book.ann, "Fees", "Wells", "They still work.")
+    expect answers_shown(tab) == [contract, "Not answered"]
+    book.revise(book.bo, "Fees", "Taps", "A third were dry.")
+    expect answers_shown(tab) == ["Needs another look", contract, "Not answered"]
+
+    tab.click("Edit your answer to Fees")
+    book.revise(book.bo, "Fees", "Taps", "Half were dry.")
+    wait(each(0s, 20s))
+    tab.click("Save the answer")
+    expect tab.has_text(css("dialog"), "Half were dry.")
+    expect answers_shown(tab) == ["Needs another look", contract, "Not answered"]
+    tab.click("Save the answer")
+    expect tab.count(css("dialog")) == 0
+    expect answers_shown(tab) == [contract, "Not answered"]
+  })
+}
+
+test "an answer is kept while its lesson isn't a risk, and comes back with it" with test_tabs {
+  play(() => {
+    book = TrialBook()
+    tab = answered_plan(book)
+    book.withdraw(book.bo, "Fees", "Taps")
+    expect answers_shown(tab) == ["Not answered"] and tab.is_visible("No longer a risk")
+    expect tab.texts(css(".former h3, .former .note, .former button"))
+      == ["Fees", contract, "Remove"]
+
+    book.contradict("Fees", "Taps", "A new note.")
+    expect answers_shown(tab) == ["Needs another look", contract, "Not answered"]
+    expect not tab.is_visible("No longer a risk")
+    tab.click("Edit your answer to Fees")
+    tab.click("Save the answer")
+    expect answers_shown(tab) == [contract, "Not answered"]
+
+    book.limit("Fees", "Private operator", :exclusion)
+    expect answers_shown(tab) == [contract, "Not answered"]
+    kill()
+    start([])
+    tab.reload()
+    expect answers_shown(tab) == [contract, "Not answered"]
+  })
+}
+
+test "answers are only shown to their owner, with the plan's own ticks and sector" with test_tabs {
+  play(() => {
+    book = TrialBook()
+    tab = answered_plan(book)
+    tab.click("All of them")
+    expect answers_shown(tab) == [contract, "Not answered"]
+    admins = signed_in("admin").open_tab(tab.address())
+    expect admins.count(css(".risk")) == 2 and admins.count(css(".answer, .plan-bar")) == 0
+
+    if each(true, false) { book.withdraw(book.bo, "Fees", "Taps") }
+    wait(20s)
+    tab.click("Rural")
+    expect tab.count(css(".answer")) == 0
+    tab.click("Rural")
+    expect tab.is_visible(contract)
+    tab.type("Sector", "water")
+    expect tab.count(css(".answer")) == 0
+    tab.click("Open it again")
+    expect tab.is_visible(contract) and tab.value("Sector") == ""
+    tab.click("Remove your answer to Fees")
+    tab.click("Remove it")
+    expect not tab.is_visible(contract) and not tab.is_visible("No longer a risk")
+  })
+}
+
+test "an answer has up to 1,000 characters, and can't be made blank" with test_tabs {
+  play(() => {
+    tab = answered_plan(TrialBook())
+    tab.click("Edit your answer to Fees")
+    refused: [Text] = ["", " \n", "é".repeat(1_001)]
+    for text in refused {
+      tab.type(field, text)
+      tab.click("Save the answer")
+      expect tab.count(css(".field-error, .form-error")) == 1 and answers_shown(tab)[0] == contract
+    }
+
+    tab.type(field, "é".repeat(1_000))
+    tab.click("Save the answer")
+    expect answers_shown(tab)[0] == "é".repeat(1_000)
+  })
+}
+
+// `shows` is what the dialog has after a change that alters the risk, and is "" after any other.
+table Change   | shows: Str {
+  reword_claim | "Tolls pay"
+  add_reason   | "lacks Staged"
+  redefine     | "Only in part."
+  revise_note  | "Half were dry."
+  cite_again   | "So I found."
+  cite_another | "Pumps"
+  swap_project | "Port"
+  recite       | ""
+  support      | ""
+  correct      | ""
+  refile       | ""
+}
+
+// Only Ann has cited this lesson or limited it, so she can still reword it.
+fn write_tolls(edit book: TrialBook) {
+  book.ids["Coastal"] = add_circumstance(book.ed, "Coastal")
+  book.correct("Roads", ["Staged", "Coastal"])
+  book.write("Tolls", :water, ["Roads"], [])
+  _ = cite_project(book.ann, book.id("Tolls"), book.id("Taps"), :contradicts)
+  add_limit(book.ann, book.id("Tolls"), book.id("Coastal"))
+}
+
+fn change_tolls(book: TrialBook, change: Change) {
+  tolls = book.id("Tolls")
+  match change {
+    :reword_claim => reword_lesson(book.ann, tolls, "Tolls pay")
+    :add_reason => book.limit("Tolls", "Staged", :ordinary)
+    :redefine => {
+      lift_first_limit(book.ed, tolls)
+      book.correct("Roads", [])
+      reword_circumstance(book.ed, book.id("Coastal"), it => Wording {
+        ..it,
+        meaning: "Only in part.",
+      })
+
+      book.correct("Roads", ["Coastal"])
+      book.limit("Tolls", "Coastal", :ordinary)
+    }
+    :revise_note => book.revise(book.ann, "Tolls", "Taps", "Half were dry.")
+    :cite_again => book.contradict("Tolls", "Taps", "So I found.")
+    :cite_another => book.contradict("Tolls", "Pumps", "Here too.")
+    :swap_project | :recite => {
+      book.withdraw(book.ann, "Tolls", "Taps")
+      project = book.id(if change is :recite { "Taps" } else { "Port" })
+      _ = cite_project(book.ann, tolls, project, :contradicts)
+    }
+    :support => {
+      _ = cite_project(book.bo, tolls, book.id("Pumps"), :supports)
+    }
+    :correct => correct_project(book.ed, book.id("Taps"), it => Facts { ..it, country: "Peru" })
+    :refile => book.refile("Tolls", :health)
+  }
+}
+
+test "just a change to the claim, the reasons or the contrary citations calls for another look" {
+  set_time_limit(5m)
+  play(() => {
+    var book = TrialBook()
+    write_tolls(edit book)
+    plan = book.save_plan(book.pat)
+    answer_risk(book.pat, plan, book.id("Tolls"), contract)
+    change = each(Change.all)
+    change_tolls(book, change)
+    standing: Standing = if change.shows == "" { :current } else { :needs_another_look }
+    expect answers_on(book.pat, plan)
+      == [Answer { lesson_id: book.id("Tolls"), claim: "Tolls", text: contract, standing }]
+  })
+}
+
+test "if a risk changes while it's being answered, one press is stopped and the words are kept"
+    with test_tabs {
+  set_time_limit(5m)
+  play(() => {
+    var book = TrialBook()
+    write_tolls(edit book)
+    (plan, tab) = (book.save_plan(book.pat), book.pat.open_tab("/plan"))
+    tab.click("Northern wells")
+    tab.click("Answer Tolls")
+    tab.type(field, contract)
+    change = each(Change.all.filter(it => it.shows != ""))
+    change_tolls(book, change)
+    wait(each(0s, 20s, 11m))
+    tab.click("Save the answer")
+    expect answers_on(book.pat, plan).is_empty() and tab.value(field) == contract
+    expect tab.has_text(css(".form-error"), "changed") and tab.has_text(css("dialog"), change.shows)
+    tab.click("Save the answer")
+    expect answers_on(book.pat, plan).map(it => it.standing) == [:current]
+  })
+}
+
+test "the words are kept if the lesson stops being a risk while it's being answered"
+    with test_tabs {
+  play(() => {
+    book = TrialBook()
+    tab = answered_plan(book)
+    tab.click("Answer Stages")
+    tab.type(field, "It's one small site.")
+    book.withdraw(book.bo, "Stages", "Port")
+    wait(each(0s, 20s))
+    for _ in 0..2 { tab.click("Save the answer") }
+    expect tab.has_text(css(".form-error"), "isn't a risk")
+      and tab.value(field) == "It's one small site."
+    expect answers_shown(tab) == [contract] and not tab.is_visible("No longer a risk")
   })
 }

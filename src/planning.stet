@@ -38,12 +38,17 @@ pub data Risk {
   reasons: List<Reason>,
   contrary: List<Case>,        // all of them, whether or not they match
   supporting_ids: List<Text>,  // by which to tell that a contrary project is disputed
-  basis: Basis,  // An answer to this risk sends it back.
+  basis: Basis,                // An answer to this risk sends it back.
 }
 
 // `ticked` has the circumstances' names, which are unique. `advice` is on the lessons that aren't
 // risks.
-pub data Briefing { ticked: List<Text>, risks: List<Risk>, advice: List<Advice> }
+pub data Briefing {
+  ticked: List<Text>,
+  sector: PlanSector?,
+  risks: List<Risk>,
+  advice: List<Advice>,
+}
 
 // What a planner is asking about.
 data Question { ticks: List<Text>, likeness: Likeness }
@@ -124,9 +129,7 @@ spec fn are_true_risks(db: State, question: Question, sector: PlanSector?, sent:
     sent.any(it => it.advice.lesson.id == id) == is_risk(db, question.ticks, sector, id)
   }
 
-  has_each and every risk in sent {
-    is_true_risk(db, question, sector, risk)
-  }
+  has_each and every risk in sent { is_true_risk(db, question, sector, risk) }
 }
 
 // ## The search
@@ -167,6 +170,7 @@ export query briefing(
   other_ids = in_view.lesson_ids(db, sector).filter(id => not risk_ids.has(id))
   Briefing {
     ticked: circumstances.names_of(db, question.ticks),
+    sector,
     risks: found,
     advice: ranked(other_ids.map(id => advise(db, actor, question, id))),
   }
@@ -182,9 +186,18 @@ fn find_risks(db: State, actor: Actor, question: Question, sector: PlanSector?) 
   found
 }
 
-fn risk_in(db: State, actor: Actor, question: Question, sector: PlanSector?, lesson_id: Str) -> Risk? {
+fn risk_in(
+  db: State,
+  actor: Actor,
+  question: Question,
+  sector: PlanSector?,
+  lesson_id: Str,
+) -> Risk? {
   claim if db.is_valid() { succeeds }
-  claim if succeeds { (result is not none) == is_risk(db, question.ticks, sector, lesson_id) }
+  claim if succeeds {
+    (result is not none) == is_risk(db, question.ticks, sector, lesson_id)
+  }
+
   claim if succeeds and result is some(risk) {
     risk.advice.lesson.id == lesson_id and is_true_risk(db, question, sector, risk)
   }

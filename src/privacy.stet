@@ -51,7 +51,8 @@ pub fn plans_change_no_reply(
     :projects => agree(db, other, it => projects.list(user, it))
     :project(id) => agree(db, other, it => projects.one(user, it, id))
     :profile(id) => agree(db, other, it => projects.profile(user, it, id))
-    :briefing(ids, likeness, sector) => agree(db, other, it => planning.briefing(user, it, ids, likeness, sector))
+    :briefing(ids, likeness, sector) =>
+      agree(db, other, it => planning.briefing(user, it, ids, likeness, sector))
   }
 }
 

@@ -170,7 +170,12 @@ pub type PlanName = Text
 
 // Its key is the planner's id and its own. `definitions` says what its ticks stood for when it was
 // saved, and is empty in a plan from before those were kept.
-pub data Plan { name: PlanName, circumstance_ids: List<Text>, definitions: List<Definition> = [], sector: PlanSector? = none }
+pub data Plan {
+  name: PlanName,
+  circumstance_ids: List<Text>,
+  definitions: List<Definition> = [],
+  sector: PlanSector? = none,
+}
 
 // ## Answers
 

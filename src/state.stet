@@ -234,10 +234,8 @@ pub State is saved_state.Stored {
     )
     proved require kept_offered
 
-    kept_answered_plans = checks.keeps_rule(
-      "an answer's plan is saved",
-      rules.answers_refer_to_plans(before, after),
-    )
+    kept_answered_plans =
+      checks.keeps_rule("an answer's plan is saved", rules.answers_refer_to_plans(before, after))
     proved require kept_answered_plans
   }
 }

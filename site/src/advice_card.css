@@ -1,4 +1,4 @@
-article { display: grid; gap: 0.9rem }
+article, .summary { display: grid; gap: 0.9rem }
 h3, h4, p { margin: 0 }
 h3 { font-family: var(--font-heading); font-size: 1.4rem }
 h4 { padding-bottom: 0.3rem; border-bottom: 2px solid var(--side); color: var(--side) }

@@ -27,7 +27,8 @@ pub view AdviceCard(advice: Advice, ticked: [Text]) {
   </article>
 }
 
-pub view RiskCard(risk: Risk, ticked: [Text]) {
+// The children are the planner's answer.
+pub view RiskCard(risk: Risk, ticked: [Text], children: view()) {
   advice = risk.advice
   matching = advice.matching.contrary
 
@@ -49,7 +50,21 @@ pub view RiskCard(risk: Risk, ticked: [Text]) {
       </div>
     </div>
     <Others advice={advice}/>
+    children()
   </article>
+}
+
+// All that an answer rests on, with nothing about which projects match.
+pub view RiskSummary(risk: Risk) {
+  <div class="summary">
+    <RiskHeading risk={risk}/>
+    <div class="matches contradicts">
+      <h4>"Failed in {count_projects(risk.contrary)}"</h4>
+      for case in risk.contrary key case.project.id {
+        <CitedProject case={case} is_disputed={risk.supporting_ids.has(case.project.id)}/>
+      }
+    </div>
+  </div>
 }
 
 view RiskHeading(risk: Risk) {
@@ -80,7 +95,7 @@ view Held(cases: [Case], opposite: [Case], ticked: [Text]) {
   </div>
 }
 
-view CitedProject(case: Case, is_disputed: Bool, is_unlike: Bool = false, ticked: [Text]) {
+view CitedProject(case: Case, is_disputed: Bool, is_unlike: Bool = false, ticked: [Text] = []) {
   project = case.project
 
   <div class="case" class.unlike={is_unlike}>

@@ -21,7 +21,9 @@ fn Shelf.holds(self, entry: Entry) -> Bool {
     :whole => true
     :contested => entry.contrary > 0
     :limited => not entry.limits.is_empty()
-    :waiting => not entry.unused_dividers.is_empty() or not entry.unused_warnings.is_empty() or entry.limits.any(it => it.is_in_doubt)
+    :waiting => not entry.unused_dividers.is_empty()
+      or not entry.unused_warnings.is_empty()
+      or entry.limits.any(it => it.is_in_doubt)
   }
 }
 
@@ -116,7 +118,9 @@ view Standing(entry: Entry) {
     }
   }
   for name in entry.unused_dividers { <span class="badge supports">"Clean divider: {name}"</span> }
-  for name in entry.unused_warnings { <span class="badge contradicts">"Warning sign: {name}"</span> }
+  for name in entry.unused_warnings {
+    <span class="badge contradicts">"Warning sign: {name}"</span>
+  }
   for name in entry.unchecked_dividers + entry.unchecked_warnings {
     <span class="badge warning unchecked">"Not fully checked: {name}"</span>
   }

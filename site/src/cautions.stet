@@ -12,7 +12,9 @@ pub view Reasons(reasons: [Reason]) {
       for reason in reasons key reason.circumstance.id {
         name = reason.circumstance.name
         <li>
-          <b>if reason.is_ticked { "has {name}" } else { "lacks {name}" }</b>
+          <b>
+            if reason.is_ticked { "has {name}" } else { "lacks {name}" }
+          </b>
           if reason.is_limit {
             <span class="badge primary">
               if reason.is_ticked { "Limit · {limit_label(:exclusion, name)}" } else { "Limit" }

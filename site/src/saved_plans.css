@@ -1,4 +1,5 @@
 .link { white-space: normal; overflow-wrap: anywhere; text-align: start }
+.link[aria-current] { font-weight: 700 }
 h2, ul, form { margin-block: 0 }
 form { gap: 0.5rem }
 .reworded { display: block; margin-top: 0.5rem; white-space: normal; overflow-wrap: anywhere }

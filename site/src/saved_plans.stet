@@ -13,14 +13,14 @@ pub view SavedPlans(
   choices: [Circumstance],
   ticked_ids: List<Text>,
   sector: PlanSector?,
+  opened: OpenedPlan?,
   on.open: OpenedPlan,
+  on.save: Text,
 ) {
   live unticked_ids = choices.map(it => it.id).filter(id => not ticked_ids.has(id))
-  var opened: OpenedPlan? = none
 
   fn open(id: Str) {
     plan = await Server.plans.open(id)
-    @opened = plan
     await on.open(plan)
   }
 
@@ -32,10 +32,16 @@ pub view SavedPlans(
         for plan in saved {
           <li>
             <div>
-              <button class="link" on.click={await open(plan.id)}>{plan.name}</button>
-              if @opened is some(opened) and opened.plan == plan {
+              <button
+                class="link"
+                aria-current={if opened?.plan.id == plan.id { "true" }}
+                on.click={await open(plan.id)}
+              >
+                {plan.name}
+              </button>
+              if opened is some(found) and found.plan.id == plan.id {
                 <RewordingNotice
-                  rewordings={opened.rewordings.filter(it => @unticked_ids.has(it.was.id))}
+                  rewordings={found.rewordings.filter(it => @unticked_ids.has(it.was.id))}
                 />
               }
             </div>
@@ -43,7 +49,9 @@ pub view SavedPlans(
               class="ghost icon small"
               aria-label="Delete {plan.name}"
               on.click={
-                if await confirm_deletion("“{plan.name}”") { await Server.plans.delete(plan.id) }
+                if await confirm_deletion("“{plan.name}”, with any answers to its risks") {
+                  await Server.plans.delete(plan.id)
+                }
               }
             >
               <Icon name={icons.trash}/>
@@ -53,7 +61,11 @@ pub view SavedPlans(
       </ul>
     }
     if not ticked_ids.is_empty() {
-      <SaveForm ticked={choices.filter(it => ticked_ids.has(it.id))} sector={sector}/>
+      <SaveForm
+        ticked={choices.filter(it => ticked_ids.has(it.id))}
+        sector={sector}
+        on.save={on.save(value)}
+      />
     }
   </div>
 }
@@ -84,16 +96,17 @@ fn quoted(meaning: Str) -> Text {
   if meaning.is_blank() { "blank" } else { "“{meaning}”" }
 }
 
-view SaveForm(ticked: [Circumstance], sector: PlanSector?) {
+view SaveForm(ticked: [Circumstance], sector: PlanSector?, on.save: Text) {
   live definitions =
     ticked.map(it => Definition { id: it.id, name: it.wording.name, meaning: it.wording.meaning })
   live decision = calls.deciding_on(@definitions)
 
   <form
     on.submit={
-      _ = await Server.plans.save(@decision.seen, sector, form)
+      id = await Server.plans.save(@decision.seen, sector, form)
       form.reset()
       toasts.show("Your plan is saved. Only you can see it.", kind: :success)
+      await on.save(id)
     }
   >
     <div><input name="name" aria-label="Plan's name" placeholder="Name this plan" required/></div>
