@@ -3,10 +3,9 @@ import calls { Edit, Seen }
 import server/backend { Tx, User }
 import server/private_rows { Private }
 import ./access
-import ./basis
 import ./circumstances
 import ./planning { offered_ticks }
-import ./plans { OpenedPlan }
+import ./plans { OpenedPlan, present_basis }
 import ./rows { AnswerText, Basis }
 import ./state { State }
 
@@ -17,11 +16,6 @@ pub data Answer { key lesson_id: Text, claim: Text, text: AnswerText, standing: 
 
 // `ticked` has the names of the circumstances that the plan opens with.
 pub data AnsweredPlan { opened: OpenedPlan, ticked: List<Text>, answers: List<Answer> }
-
-// Returns none if the lesson isn't a risk to the plan as it opens.
-fn present_basis(db: State, opened: OpenedPlan, lesson_id: Str) -> Basis? {
-  basis.present(db, offered_ticks(db, opened.ticked_ids), opened.sector, lesson_id)
-}
 
 // These are just the caller's answers on the plan, word for word. One is current exactly while its
 // risk has the basis that it was saved on.

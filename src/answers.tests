@@ -48,6 +48,8 @@ test "an answer is to a present risk of one plan, and isn't blank" {
     expect pat.send(Server.answers.remove(Seen.of("No."), plan, fees)) fails e
       and e.code == "changed_elsewhere"
     expect answers_on(pat, other).is_empty()
+    expect pat.send(Server.plans.mine()).map(it => (it.answered_count, it.risk_count))
+      == [(0, 2), (1, 2)]
     answer_risk(pat, other, fees, "No.")
     pat.send(Server.plans.delete(other))
     expect answers_on(pat, plan)
@@ -87,16 +89,17 @@ pub fn answered_plan(book: TrialBook) -> BrowserTab {
   expect tab.count(css(".answer")) == 0
   tab.type("Plan's name", "Northern wells")
   tab.click("Save these ticks")
+  expect tab.is_visible("0 of 2 risks answered")
   tab.click("Answer Fees")
   tab.type(field, contract)
   tab.click("Save the answer")
   tab
 }
 
-// What's under each risk, once the page has caught up.
+// The plan's count and then what's under each risk, once the page has caught up.
 pub fn answers_shown(tab: BrowserTab) -> List<Text> {
   wait(20s)
-  tab.texts(css(".risk .answer p:not(.eyebrow)"))
+  tab.texts(css(".tally, .risk .answer p:not(.eyebrow)"))
 }
 
 test "an answer needs another look when a contrary citation changes, until it's saved again"
@@ -105,19 +108,21 @@ test "an answer needs another look when a contrary citation changes, until it's 
     book = TrialBook()
     tab = answered_plan(book)
     book.revise(book.ann, "Fees", "Wells", "They still work.")
-    expect answers_shown(tab) == [contract, "Not answered"]
+    expect answers_shown(tab) == ["1 of 2 risks answered", contract, "Not answered"]
     book.revise(book.bo, "Fees", "Taps", "A third were dry.")
-    expect answers_shown(tab) == ["Needs another look", contract, "Not answered"]
+    expect answers_shown(tab)
+      == ["0 of 2 risks answered", "Needs another look", contract, "Not answered"]
 
     tab.click("Edit your answer to Fees")
     book.revise(book.bo, "Fees", "Taps", "Half were dry.")
     wait(each(0s, 20s))
     tab.click("Save the answer")
     expect tab.has_text(css("dialog"), "Half were dry.")
-    expect answers_shown(tab) == ["Needs another look", contract, "Not answered"]
+    expect answers_shown(tab)
+      == ["0 of 2 risks answered", "Needs another look", contract, "Not answered"]
     tab.click("Save the answer")
     expect tab.count(css("dialog")) == 0
-    expect answers_shown(tab) == [contract, "Not answered"]
+    expect answers_shown(tab) == ["1 of 2 risks answered", contract, "Not answered"]
   })
 }
 
@@ -126,23 +131,25 @@ test "an answer is kept while its lesson isn't a risk, and comes back with it" w
     book = TrialBook()
     tab = answered_plan(book)
     book.withdraw(book.bo, "Fees", "Taps")
-    expect answers_shown(tab) == ["Not answered"] and tab.is_visible("No longer a risk")
+    expect answers_shown(tab) == ["0 of 1 risk answered", "Not answered"]
+      and tab.is_visible("No longer a risk")
     expect tab.texts(css(".former h3, .former .note, .former button"))
       == ["Fees", contract, "Remove"]
 
     book.contradict("Fees", "Taps", "A new note.")
-    expect answers_shown(tab) == ["Needs another look", contract, "Not answered"]
+    expect answers_shown(tab)
+      == ["0 of 2 risks answered", "Needs another look", contract, "Not answered"]
     expect not tab.is_visible("No longer a risk")
     tab.click("Edit your answer to Fees")
     tab.click("Save the answer")
-    expect answers_shown(tab) == [contract, "Not answered"]
+    expect answers_shown(tab) == ["1 of 2 risks answered", contract, "Not answered"]
 
     book.limit("Fees", "Private operator", :exclusion)
-    expect answers_shown(tab) == [contract, "Not answered"]
+    expect answers_shown(tab) == ["1 of 2 risks answered", contract, "Not answered"]
     kill()
     start([])
     tab.reload()
-    expect answers_shown(tab) == [contract, "Not answered"]
+    expect answers_shown(tab) == ["1 of 2 risks answered", contract, "Not answered"]
   })
 }
 
@@ -151,7 +158,7 @@ test "answers are only shown to their owner, with the plan's own ticks and secto
     book = TrialBook()
     tab = answered_plan(book)
     tab.click("All of them")
-    expect answers_shown(tab) == [contract, "Not answered"]
+    expect answers_shown(tab) == ["1 of 2 risks answered", contract, "Not answered"]
     admins = signed_in("admin").open_tab(tab.address())
     expect admins.count(css(".risk")) == 2 and admins.count(css(".answer, .plan-bar")) == 0
 
@@ -179,12 +186,12 @@ test "an answer has up to 1,000 characters, and can't be made blank" with test_t
     for text in refused {
       tab.type(field, text)
       tab.click("Save the answer")
-      expect tab.count(css(".field-error, .form-error")) == 1 and answers_shown(tab)[0] == contract
+      expect tab.count(css(".field-error, .form-error")) == 1 and answers_shown(tab)[1] == contract
     }
 
     tab.type(field, "é".repeat(1_000))
     tab.click("Save the answer")
-    expect answers_shown(tab)[0] == "é".repeat(1_000)
+    expect answers_shown(tab)[1] == "é".repeat(1_000)
   })
 }
 
@@ -292,6 +299,7 @@ test "the words are kept if the lesson stops being a risk while it's being answe
     for _ in 0..2 { tab.click("Save the answer") }
     expect tab.has_text(css(".form-error"), "isn't a risk")
       and tab.value(field) == "It's one small site."
-    expect answers_shown(tab) == [contract] and not tab.is_visible("No longer a risk")
+    expect answers_shown(tab) == ["1 of 1 risk answered", contract]
+      and not tab.is_visible("No longer a risk")
   })
 }

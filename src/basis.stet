@@ -20,7 +20,9 @@ pub fn present(db: State, ticks: [Text], sector: Sector?, lesson_id: Str) -> Bas
 // The costly part, which is the same for every plan.
 pub data Study { lesson_id: Text, signs: Signs, citations_digest: Text }
 
-pub fn study(db: State, lesson_id: Str) -> Study {
+pub fn study_all(db: State) -> List<Study> { db.lessons.all().keys().map(id => study(db, id)) }
+
+fn study(db: State, lesson_id: Str) -> Study {
   citations = contrary_citations(db, lesson_id)
   Study {
     lesson_id,

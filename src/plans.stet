@@ -5,9 +5,11 @@ import server/backend { Tx, User }
 import server/private_rows { Private }
 import ../share/sectors { PlanSector }
 import ./access
+import ./basis { Study }
 import ./circumstances
 import ./names { look_of }
-import ./rows { Definition, PlanName }
+import ./planning { offered_ticks }
+import ./rows { Basis, Definition, PlanName }
 import ./state { State }
 
 // Anyone can join and save plans, so this keeps one account from filling the server.
@@ -15,14 +17,52 @@ const max_plans = 50
 
 pub data Plan { key id: Text, name: Text }
 
+pub data ListedPlan { key id: Text, name: Text, risk_count: Int, answered_count: Int }
+
+// It counts the risks to the plan as it opens, and those whose answer was saved on the basis that
+// they have now.
+spec fn is_true_tally(db: State, user: User, listed: ListedPlan) -> Bool {
+  stored = db.plans.row((user.id, listed.id)) else return false
+  plan = access.own(user, stored) else return false
+  opened = as_it_opens(db, listed.id, plan)
+  lesson_ids = db.lessons.all().keys()
+  listed.risk_count == lesson_ids.count(id => present_basis(db, opened, id) is not none)
+    and listed.answered_count == lesson_ids.count(id => {
+      access.answer(db, user, listed.id, id) is some(answer)
+        and present_basis(db, opened, id) == answer.basis
+    })
+}
+
 // The newest come first.
-export query mine(user: User, db: State) -> List<Plan> {
+export query mine(user: User, db: State) -> List<ListedPlan> {
   claim succeeds and every plan in result { db.plans.row((user.id, plan.id))?.owner == user.id }
   claim succeeds and every id: Text {
     if db.plans.row((user.id, id))?.owner == user.id { result.any(plan => plan.id == id) }
   }
 
-  plans_of(db, user)
+  claim succeeds and every plan in result { is_true_tally(db, user, plan) }
+
+  saved = plans_of(db, user)
+  if saved.is_empty() { return [] }
+  studies = basis.study_all(db)
+  saved.map(plan => tally(db, user, plan.id, studies))
+}
+
+fn tally(db: State, user: User, id: Str, studies: [Study]) -> ListedPlan {
+  proved require studies == basis.study_all(db)
+  claim succeeds == (db.plans.row((user.id, id))?.owner == user.id)
+  claim if succeeds { result.id == id and is_true_tally(db, user, result) }
+
+  opened = as_it_opens(db, id, access.plan(db, user, id))
+  ticks = offered_ticks(db, opened.ticked_ids)
+  var listed = ListedPlan { id, name: opened.plan.name, risk_count: 0, answered_count: 0 }
+  for study in studies {
+    present = study.basis_for(db, ticks, opened.sector) else continue
+    listed.risk_count += 1
+    if access.answer(db, user, id, study.lesson_id)?.basis == present { listed.answered_count += 1 }
+  }
+
+  listed
 }
 
 fn plans_of(db: State, user: User) -> List<Plan> {
@@ -95,6 +135,11 @@ pub fn as_it_opens(db: State, id: Str, plan: rows.Plan) -> OpenedPlan {
 
   ticked_ids = plan.circumstance_ids.filter(ticked => not rewordings.any(it => it.was.id == ticked))
   OpenedPlan { plan: Plan { id, name: plan.name }, sector: plan.sector, ticked_ids, rewordings }
+}
+
+// Returns none if the lesson isn't a risk to the plan as it opens.
+pub fn present_basis(db: State, opened: OpenedPlan, lesson_id: Str) -> Basis? {
+  basis.present(db, offered_ticks(db, opened.ticked_ids), opened.sector, lesson_id)
 }
 
 // `ticked` is in the list's order, and has the words that the planner saw.

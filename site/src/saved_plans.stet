@@ -4,12 +4,12 @@ import icons { Icon }
 import widgets/toasts
 import ../../share/sectors { PlanSector }
 import ../../src/circumstances { Circumstance }
-import ../../src/plans { OpenedPlan, Plan, Rewording }
+import ../../src/plans { ListedPlan, OpenedPlan, Rewording }
 import ../../src/rows { Definition }
 import ./controls { confirm_deletion }
 
 pub view SavedPlans(
-  saved: [Plan],
+  saved: [ListedPlan],
   choices: [Circumstance],
   ticked_ids: List<Text>,
   sector: PlanSector?,
@@ -39,6 +39,9 @@ pub view SavedPlans(
               >
                 {plan.name}
               </button>
+              <small class="tally">
+                "{plan.answered_count} of {plan.risk_count.with_noun("risk", "risks")} answered"
+              </small>
               if opened is some(found) and found.plan.id == plan.id {
                 <RewordingNotice
                   rewordings={found.rewordings.filter(it => @unticked_ids.has(it.was.id))}
