@@ -4,8 +4,8 @@ import server/backend { Tx, User }
 import server/private_rows { Private }
 import ./access
 import ./circumstances
-import ./planning { offered_ticks }
-import ./plans { OpenedPlan, present_basis }
+import ./planning { Question, Risk, offered_ticks }
+import ./plans { OpenedPlan, Rewording, present_basis }
 import ./rows { AnswerText, Basis }
 import ./state { State }
 
@@ -47,6 +47,45 @@ export query on_plan(user: User, db: State, plan_id: Text?) -> AnsweredPlan? {
   id = try plan_id
   stored = try db.plans.get((user.id, id))
   with_answers(db, user, plans.as_it_opens(db, id, try access.own(user, stored)))
+}
+
+// `rewordings` leaves out retired circumstances, as the planner's screen does.
+pub data Sheet { plan: AnsweredPlan, rewordings: List<Rewording>, risks: List<Risk> }
+
+export query sheet(user: User, db: State, plan_id: Text) -> Sheet {
+  claim if succeeds {
+    db.plans.row((user.id, plan_id)) is some(stored)
+      and access.own(user, stored) is some(plan)
+      and result.plan.opened == plans.as_it_opens(db, plan_id, plan)
+  }
+
+  claim if db.is_valid() and db.plans.row((user.id, plan_id))?.owner == user.id { succeeds }
+  claim if succeeds {
+    are_true_answers(db, user, result.plan.opened, result.plan.answers)
+  }
+
+  claim if succeeds {
+    planning.are_true_risks(
+      db,
+      question_of(db, result.plan.opened),
+      result.plan.opened.sector,
+      result.risks,
+    )
+  }
+
+  opened = plans.as_it_opens(db, plan_id, access.plan(db, user, plan_id))
+  Sheet {
+    plan: with_answers(db, user, opened),
+    rewordings: opened.rewordings.filter(
+      it => db.circumstances.get(it.was.id)?.is_retired == false
+    ),
+    risks: planning.find_risks(db, access.reader(user), question_of(db, opened), opened.sector),
+  }
+}
+
+// The sheet doesn't say which projects match, so any likeness will do.
+fn question_of(db: State, opened: OpenedPlan) -> Question {
+  Question { ticks: offered_ticks(db, opened.ticked_ids), likeness: :all_of_them }
 }
 
 fn with_answers(db: State, user: User, opened: OpenedPlan) -> AnsweredPlan {

@@ -51,7 +51,7 @@ pub data Briefing {
 }
 
 // What a planner is asking about.
-data Question { ticks: List<Text>, likeness: Likeness }
+pub data Question { ticks: List<Text>, likeness: Likeness }
 
 // ## What a planner is owed
 // These are written in terms of the saved rows, and apart from the search below.
@@ -124,7 +124,12 @@ spec fn is_true_risk(db: State, question: Question, sector: PlanSector?, risk: R
 }
 
 // Every risk is there and nothing else is, whatever the likeness.
-spec fn are_true_risks(db: State, question: Question, sector: PlanSector?, sent: [Risk]) -> Bool {
+pub spec fn are_true_risks(
+  db: State,
+  question: Question,
+  sector: PlanSector?,
+  sent: [Risk],
+) -> Bool {
   has_each = every id: Text {
     sent.any(it => it.advice.lesson.id == id) == is_risk(db, question.ticks, sector, id)
   }
@@ -177,7 +182,7 @@ export query briefing(
 }
 
 // Those with the most contrary projects come first, and ties go alphabetically by claim.
-fn find_risks(db: State, actor: Actor, question: Question, sector: PlanSector?) -> List<Risk> {
+pub fn find_risks(db: State, actor: Actor, question: Question, sector: PlanSector?) -> List<Risk> {
   claim if db.is_valid() { succeeds }
   claim if succeeds { are_true_risks(db, question, sector, result) }
 

@@ -13,6 +13,7 @@ import ./project_forms
 import ./project_screen
 import ./projects_screen
 import ./reset_screens
+import ./sheet_screen
 import ./welcome { Welcome }
 
 const config = site.Config {}

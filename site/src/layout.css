@@ -8,3 +8,7 @@
 @media (48rem < width < 70rem) {
   .who .wide-only, nav :global(svg) { display: none }
 }
+
+@media print {
+  header > .row { display: none }
+}

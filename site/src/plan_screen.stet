@@ -117,6 +117,7 @@ view PlanBar(plan: AnsweredPlan, is_shown: Bool, on.open) {
   <div class="row plan-bar">
     if is_shown {
       <p>"This is your plan “{name}”. Only you can see its answers."</p>
+      <a class="button small end" href="/plan/{plan.opened.plan.id}/sheet">"Risk sheet"</a>
     } else {
       <p>"“{name}” has other ticks or another sector, so its answers aren't shown."</p>
       <button class="small end" on.click={on.open()}>"Open it again"</button>

@@ -44,6 +44,7 @@ pub view SavedPlans(
               </small>
               if opened is some(found) and found.plan.id == plan.id {
                 <RewordingNotice
+                  can_tick={true}
                   rewordings={found.rewordings.filter(it => @unticked_ids.has(it.was.id))}
                 />
               }
@@ -73,10 +74,13 @@ pub view SavedPlans(
   </div>
 }
 
-view RewordingNotice(rewordings: [Rewording]) {
+pub view RewordingNotice(rewordings: [Rewording], can_tick: Bool = false) {
   if rewordings.is_empty() { return }
   <div class="alert warning reworded" role="alert">
-    <p>"Reworded since you saved this plan, and so left unticked. Tick any that still apply."</p>
+    <p>
+      "Reworded since you saved this plan, and so left unticked."
+      if can_tick { " Tick any that still apply." }
+    </p>
     <ul>
       for rewording in rewordings key rewording.was.id {
         Rewording { was, now } = rewording
