@@ -103,6 +103,7 @@ test "nobody else can tell that a risk has been answered, even by deleting its l
     answering = Server.answers.save(look_at_risk(pat, plan, tolls), plan, tolls, new_answer("Yes."))
     _ = worlds.secretly(owner: pat, outsiders: [admin, anonymous()], () => pat.post_call(answering))
     _ = admin.post_call(Server.answers.on_plan(plan))
+    _ = admin.post_call(Server.answers.sheet(plan))
     _ = admin.post_call(answering)
     _ = admin.post_call(Server.answers.remove(Seen.of("Yes."), plan, tolls))
     do_planners_work(admin, "admin")
@@ -155,6 +156,7 @@ fn do_planners_work(planner: TestClient, name: Str) {
   planner.send(Server.answers.remove(Seen.of("{name}'s answer"), plan, tolls))
   answer_risk(planner, plan, tolls, "{name}'s answer")
   _ = planner.send(Server.answers.on_plan(plan))
+  _ = planner.send(Server.answers.sheet(plan))
 }
 
 fn do_editors_work(editor: TestClient, name: Str) {

@@ -83,7 +83,21 @@ export query sheet(user: User, db: State, plan_id: Text) -> Sheet {
   }
 }
 
-// The sheet doesn't say which projects match, so any likeness will do.
+// `risk` is none if the lesson isn't a risk to the plan.
+pub data RiskToAnswer { plan_name: Text, risk: Risk? }
+
+export query risk(user: User, db: State, plan_id: Text, lesson_id: Text) -> RiskToAnswer {
+  claim if succeeds { db.plans.row((user.id, plan_id))?.owner == user.id }
+
+  opened = plans.as_it_opens(db, plan_id, access.plan(db, user, plan_id))
+  question = question_of(db, opened)
+  RiskToAnswer {
+    plan_name: opened.plan.name,
+    risk: planning.risk_in(db, access.reader(user), question, opened.sector, lesson_id),
+  }
+}
+
+// Neither the sheet nor an answer's dialog says which projects match, so any likeness will do.
 fn question_of(db: State, opened: OpenedPlan) -> Question {
   Question { ticks: offered_ticks(db, opened.ticked_ids), likeness: :all_of_them }
 }

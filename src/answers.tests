@@ -12,11 +12,8 @@ import ./trial_book { TrialBook }
 
 with scenarios
 
-// The risk as the planner's screen would show it for their plan.
 pub fn look_at_risk(planner: TestClient, plan_id: Str, lesson_id: Str) -> Seen<Basis?> {
-  opened = planner.send(Server.plans.open(plan_id))
-  risks = planner.send(Server.planning.briefing(opened.ticked_ids, :most, opened.sector)).risks
-  Seen.of(risks.first_where(it => it.advice.lesson.id == lesson_id)?.basis)
+  Seen.of(planner.send(Server.answers.risk(plan_id, lesson_id)).risk?.basis)
 }
 
 pub fn new_answer(text: AnswerText) -> Edit<AnswerText?> { Edit.of(none, some(text)) }
@@ -64,6 +61,7 @@ test "not even an admin can read, change or remove an answer, and it outlives it
     answer_risk(book.pat, plan, fees, "Yes.")
     seen = look_at_risk(book.pat, plan, fees)
     expect admin.send(Server.answers.on_plan(plan)) is none
+    expect look_at_risk(admin, plan, fees) fails e and e.kind is :not_found
     expect admin.send(
       Server.answers.save(seen, plan, fees, Edit.of(some("Yes."), some("No.")))
     ) fails e and e.kind is :not_found
@@ -301,5 +299,24 @@ test "the words are kept if the lesson stops being a risk while it's being answe
       and tab.value(field) == "It's one small site."
     expect answers_shown(tab) == ["1 of 1 risk answered", contract]
       and not tab.is_visible("No longer a risk")
+  })
+}
+
+test "if a tick is reworded while a risk is being answered, the dialog follows the plan"
+    with test_tabs {
+  play(() => {
+    book = TrialBook()
+    tab = answered_plan(book)
+    tab.click("Answer Stages")
+    tab.type(field, "It's one small site.")
+    book.correct("Wells", ["Rural"])
+    reword_circumstance(book.ed, book.id("Locally run"), it => Wording { ..it, name: "Tolled" })
+    for name in ["Roads", "Bridges"] { book.correct(name, ["Staged", "Locally run"]) }
+    wait(each(0s, 20s))
+    tab.click("Save the answer")
+    expect tab.has_text(css("dialog"), "lacks Tolled") and tab.is_visible("1 of 2 risks answered")
+    tab.click("Save the answer")
+    tab.click("Open it again")
+    expect answers_shown(tab) == ["2 of 2 risks answered", contract, "It's one small site."]
   })
 }

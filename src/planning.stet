@@ -191,7 +191,7 @@ pub fn find_risks(db: State, actor: Actor, question: Question, sector: PlanSecto
   found
 }
 
-fn risk_in(
+pub fn risk_in(
   db: State,
   actor: Actor,
   question: Question,

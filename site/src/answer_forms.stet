@@ -72,10 +72,11 @@ view RemoveButton(plan_id: Text, answer: Answer) {
   </button>
 }
 
-// It shows the risk as it is now, since that's what the answer is saved against. The risk is none
-// if the lesson has stopped being one, and the dialog then stays, so that the words aren't lost.
-pub view AnswerDialog(plan_id: Text, lesson_id: Text, risk: Risk?, answer: Answer?, on.close) {
-  live decision = calls.deciding_on(risk?.basis)
+// It follows the risk to the saved plan, which can lose a tick that's still on the screen behind.
+// If the lesson stops being a risk, the dialog stays, so that the words aren't lost.
+pub view AnswerDialog(plan_id: Text, lesson_id: Text, answer: Answer?, on.close) {
+  live found = Server.answers.risk(plan_id, lesson_id)
+  live decision = calls.deciding_on(@found?.risk?.basis)
   var draft = Draft.of(answer?.text)
 
   <Dialog class="roomy" aria-label="Answering a risk" on.close={on.close()}>
@@ -87,10 +88,13 @@ pub view AnswerDialog(plan_id: Text, lesson_id: Text, risk: Risk?, answer: Answe
         await on.close()
       }
     >
-      if risk is some(shown) {
-        <RiskSummary risk={shown}/>
-      } else {
-        <p class="alert warning">"This lesson is no longer a risk to your plan."</p>
+      if @found is some(found) {
+        <p class="eyebrow">{found.plan_name}</p>
+        if found.risk is some(risk) {
+          <RiskSummary risk={risk}/>
+        } else {
+          <p class="alert warning">"This lesson is no longer a risk to your plan."</p>
+        }
       }
       <TextBox label="How does your design deal with it?" value={edit @draft} required autofocus/>
       <FormButtons submit="Save the answer" on.cancel={on.close()}/>

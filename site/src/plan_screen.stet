@@ -156,7 +156,6 @@ view Results(briefing: Briefing, plan: AnsweredPlan?) {
     <AnswerDialog
       plan_id={found.opened.plan.id}
       lesson_id={id}
-      risk={copy briefing.risks.first_where(it => it.advice.lesson.id == id)}
       answer={answer_to(found.answers, id)}
       on.close={@answering_id = none}
     />
