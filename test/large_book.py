@@ -3,7 +3,7 @@
 risks and matches with those that are worked out here. It prints how long the widest calls take."""
 import http.client, json, os, random, subprocess, time, uuid
 
-CIRCUMSTANCES, PROJECTS, LESSONS = 40, 1000, 200
+CIRCUMSTANCES, PROJECTS, LESSONS, PLANS = 40, 1000, 200, 50
 EMAIL, PASSWORD = "admin@example.com", "a-long-test-password"
 
 
@@ -108,6 +108,27 @@ def check_matches(client, ticked, lessons):
     }
 
 
+def answer_risk(client, plan, risk, text):
+    client.call("answers/save", seen=risk["basis"], plan_id=plan,
+                lesson_id=risk["advice"]["lesson"]["id"], change=dict(was=None, now=text))
+
+
+def check_answers(client, names, lessons):
+    """Saves as many plans as one person may, and answers all but one risk of each at full length."""
+    expected = {}
+    for number in range(PLANS):
+        ticked = sorted(random.sample(list(names), 12), key=names.get)
+        plan = client.call("plans/save", name=f"Plan {number}", sector="water",
+                           ticked=[dict(id=id, name=names[id], meaning="") for id in ticked])
+        for risk in client.call("answers/sheet", plan_id=plan)["risks"][1:]:
+            answer_risk(client, plan, risk, "\N{DROPLET}" * 1000)
+        count = len(find_risks(ticked, lessons))
+        expected[plan] = (max(count - 1, 0), count)
+    listed = client.timed_call("plans/mine")
+    assert expected == {it["id"]: (it["answered_count"], it["risk_count"]) for it in listed}
+    client.timed_call("answers/sheet", plan_id=plan)
+
+
 def check_large_book(client):
     client.wait_for_server()
     client.call("account/sign_in", email=EMAIL, password=PASSWORD)
@@ -119,6 +140,7 @@ def check_large_book(client):
     lessons = dict(write_lesson(client, f"Lesson {number}", projects) for number in range(LESSONS))
     check_dividers(client, names, lessons)
     check_matches(client, list(names)[:3], lessons)
+    check_answers(client, names, lessons)
     assert len(client.timed_call("projects/list")) == PROJECTS
     client.timed_call("circumstances/set_retired", id=next(iter(names)), is_retired=True)
 
