@@ -4,6 +4,7 @@ import tasks
 import test_tabs { css }
 import server/scenarios { TestClient, anonymous, becomes_true, kill, start, wait }
 import ./account { signed_in }
+import ./answers { answers_on, look_at_risk, new_answer }
 import ./citations { CitedClaim, look_at, sides }
 import ./lessons { write_lesson }
 import ./limits { add_limit, write_divided_lesson }
@@ -11,6 +12,7 @@ import ./people { invited }
 import ./projects { facts_of, record_project, seen_list }
 import ./rows { Finding, Statement }
 import ./sample_book { SampleBook }
+import ./trial_book { TrialBook }
 import ./book
 import ./circumstances
 import ./planning
@@ -119,6 +121,42 @@ test "of three evaluators who record the same project at once, one succeeds" {
   })
 }
 
+test "of two answers that race a new citation, at most one is saved, and it isn't current" {
+  play(() => {
+    book = TrialBook()
+    (plan, fees, taps) = (book.save_plan(book.pat), book.id("Fees"), book.id("Taps"))
+    seen = look_at_risk(book.pat, plan, fees)
+    citing = Server.citations.cite(
+      Seen.of(CitedClaim { lesson_id: fees, claim: "Fees" }),
+      look_at(book.ed, taps),
+      Finding { stance: :contradicts, note: "So I found." },
+      taps,
+    )
+    statuses = simulate(only: [], () => tasks.map_index(3, i => match i {
+      2 => book.ed.post_call(citing).status()
+      else => book.pat.post_call(Server.answers.save(seen, plan, fees, new_answer("{i}"))).status()
+    }))
+
+    // An answer gets 409 if the citation came before it, or else 400 if the other answer did.
+    expect statuses is [200, 400 | 409, 200] | [400 | 409, 200, 200] | [409, 409, 200]
+    saved = answers_on(book.pat, plan)
+    expect saved.map(it => Text(it.text)) == [0, 1].filter(i => statuses[i] == 200).map(i => "{i}")
+    expect saved.all(it => it.standing is :needs_another_look)
+  })
+}
+
+test "an answer is saved once, even if the server crashes or its disk fails" {
+  play(() => {
+    book = TrialBook()
+    (plan, fees) = (book.save_plan(book.pat), book.id("Fees"))
+    saving = Server.answers.save(look_at_risk(book.pat, plan, fees), plan, fees, new_answer("Yes."))
+    same_call = book.pat.with_header("idempotency-key", "first-answer")
+    _ = simulate(() => same_call.post_call(saving))
+    _ = same_call.send(saving)
+    expect answers_on(book.pat, plan).map(it => it.standing) == [:current]
+  })
+}
+
 test "a citation is saved once, with its history, even if the server crashes or its disk fails" {
   play(() => {
     (ann, _) = invited("ann", :evaluator)
@@ -152,6 +190,8 @@ test "a visitor who calls the server directly gets nothing" {
       visitor.post_call(Server.lessons.one(sample.lesson("User fees"))),
       visitor.post_call(Server.circumstances.usage()),
       visitor.post_call(Server.plans.mine()),
+      visitor.post_call(Server.answers.on_plan(none)),
+      visitor.post_call(Server.answers.sheet("1")),
       visitor.post_call(Server.projects.list()),
       visitor.post_call(Server.projects.one(sample.project("Kivu"))),
       visitor.post_call(Server.projects.profile(sample.project("Kivu"))),
