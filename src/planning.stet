@@ -207,11 +207,13 @@ pub fn risk_in(
     risk.advice.lesson.id == lesson_id and is_true_risk(db, question, sector, risk)
   }
 
+  reasons = risks.reasons(db, question.ticks, lesson_id, risks.signs_of(db, lesson_id))
+  if reasons.is_empty() { return none }  // Most lessons stop here, and so need no digest.
   present = try basis.present(db, question.ticks, sector, lesson_id)
   Risk {
     basis: present,
     advice: advise(db, actor, question, lesson_id),
-    reasons: risks.reasons(db, question.ticks, lesson_id, risks.signs_of(db, lesson_id)),
+    reasons,
     contrary: evidence.side(db, actor, lesson_id, :contradicts),
     supporting_ids: dividers.cited_ids(db, lesson_id, :supports),
   }
