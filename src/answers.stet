@@ -25,13 +25,16 @@ spec fn are_true_answers(db: State, user: User, opened: OpenedPlan, sent: [Answe
       == (db.answers.row((user.id, opened.plan.id, id))?.owner == user.id)
   }
 
-  has_each and every it in sent {
-    access.answer(db, user, opened.plan.id, it.lesson_id) is some(saved)
-      and it.text == saved.text
-      and it.claim == saved.basis.claim
-      and (it.standing is :current) == (present_basis(db, opened, it.lesson_id) == saved.basis)
-      and (it.standing is :no_longer_a_risk) == (present_basis(db, opened, it.lesson_id) is none)
-  }
+  has_each and every answer in sent { is_true_answer(db, user, opened, answer) }
+}
+
+spec fn is_true_answer(db: State, user: User, opened: OpenedPlan, sent: Answer) -> Bool {
+  saved = access.answer(db, user, opened.plan.id, sent.lesson_id) else return false
+  present = present_basis(db, opened, sent.lesson_id)
+  sent.text == saved.text
+    and sent.claim == saved.basis.claim
+    and (sent.standing is :current) == (present == saved.basis)
+    and (sent.standing is :no_longer_a_risk) == (present is none)
 }
 
 // The id comes from a link, which may have been passed on. So someone else's plan gives none, as a
@@ -42,6 +45,12 @@ export query on_plan(user: User, db: State, plan_id: Text?) -> AnsweredPlan? {
       == (plan_id is some(id) and db.plans.row((user.id, id))?.owner == user.id)
   claim if succeeds and result is some(found) {
     plan_id == found.opened.plan.id and are_true_answers(db, user, found.opened, found.answers)
+  }
+
+  claim if succeeds and result is some(found) {
+    db.plans.row((user.id, found.opened.plan.id)) is some(row)
+      and access.own(user, row) is some(plan)
+      and found.opened == plans.as_it_opens(db, found.opened.plan.id, plan)
   }
 
   id = try plan_id
@@ -87,7 +96,11 @@ export query sheet(user: User, db: State, plan_id: Text) -> Sheet {
 pub data RiskToAnswer { plan_name: Text, risk: Risk? }
 
 export query risk(user: User, db: State, plan_id: Text, lesson_id: Text) -> RiskToAnswer {
-  claim if succeeds { db.plans.row((user.id, plan_id))?.owner == user.id }
+  claim if succeeds {
+    db.plans.row((user.id, plan_id)) is some(stored)
+      and access.own(user, stored) is some(plan)
+      and result.risk?.basis == present_basis(db, plans.as_it_opens(db, plan_id, plan), lesson_id)
+  }
 
   opened = plans.as_it_opens(db, plan_id, access.plan(db, user, plan_id))
   question = question_of(db, opened)
@@ -105,15 +118,36 @@ fn question_of(db: State, opened: OpenedPlan) -> Question {
 fn with_answers(db: State, user: User, opened: OpenedPlan) -> AnsweredPlan {
   claim identical(result.opened, opened) and are_true_answers(db, user, opened, result.answers)
 
-  keys = db.answers.all().under((user.id, opened.plan.id)).keys()
-  answers = keys.filter_map(((_, plan_id, lesson_id)) => {
-    saved = try access.answer(db, user, plan_id, lesson_id)
-    standing = standing_of(saved.basis, present_basis(db, opened, lesson_id))
-    Answer { lesson_id, claim: saved.basis.claim, text: saved.text, standing }
-  })
-
+  answers = answered_ids(db, user, opened.plan.id).map(id => shown(db, user, opened, id))
   ticked = circumstances.names_of(db, offered_ticks(db, opened.ticked_ids))
   AnsweredPlan { opened, ticked, answers }
+}
+
+fn answered_ids(db: State, user: User, plan_id: Str) -> List<Text> {
+  claim every id: Text {
+    result.has(id) == (db.answers.row((user.id, plan_id, id))?.owner == user.id)
+  }
+
+  saved = db.answers.all().under((user.id, plan_id)).to_list()
+  prove every entry in saved {
+    db.answers.row((user.id, plan_id, entry.0.2))?.owner == entry.1.owner
+  }
+
+  prove every id: Text {
+    if db.answers.row((user.id, plan_id, id))?.owner == user.id {
+      saved.any(entry => entry.0.2 == id and entry.1.owner == user.id)
+    }
+  }
+
+  saved.filter(((_, stored)) => stored.owner == user.id).map(((key, _)) => key.2)
+}
+
+fn shown(db: State, user: User, opened: OpenedPlan, lesson_id: Str) -> Answer {
+  claim result.lesson_id == lesson_id and is_true_answer(db, user, opened, result)
+
+  saved = access.answer(db, user, opened.plan.id, lesson_id) else panic("it's been answered")
+  standing = standing_of(saved.basis, present_basis(db, opened, lesson_id))
+  Answer { lesson_id, claim: saved.basis.claim, text: saved.text, standing }
 }
 
 fn standing_of(saved: Basis, present: Basis?) -> Standing {
@@ -152,11 +186,11 @@ export mutation save(
     message: "This risk has changed, so nothing was saved. Read it again, and then save.",
   )
 
-  shown = present
+  basis = present
     else fail calls.invalid("That lesson isn't a risk to this plan now, so nothing was saved.")
   typed = change.over(access.answer(db, user, plan_id, lesson_id)?.text)
   text = typed else fail calls.invalid("An answer can't be blank.")
-  answer = rows.Answer { text, basis: shown }
+  answer = rows.Answer { text, basis }
   db.answers.put((owner_id, plan_id, lesson_id), Private(owner_id, answer))
   text
 }

@@ -20,7 +20,17 @@ pub fn present(db: State, ticks: [Text], sector: Sector?, lesson_id: Str) -> Bas
 // The costly part, which is the same for every plan.
 pub data Study { lesson_id: Text, signs: Signs, citations_digest: Text }
 
-pub fn study_all(db: State) -> List<Study> { db.lessons.all().keys().map(id => study(db, id)) }
+pub spec fn covers_the_book(db: State, studies: [Study]) -> Bool {
+  every id: Text {
+    studies.any(it => it.lesson_id == id) == (db.lessons.row(id) is not none)
+  }
+}
+
+pub fn study_all(db: State) -> List<Study> {
+  claim covers_the_book(db, result)
+
+  db.lessons.all().keys().map(id => study(db, id))
+}
 
 fn study(db: State, lesson_id: Str) -> Study {
   citations = contrary_citations(db, lesson_id)
@@ -33,6 +43,7 @@ fn study(db: State, lesson_id: Str) -> Study {
 
 pub fn Study.basis_for(self, db: State, ticks: [Text], sector: Sector?) -> Basis? {
   proved require risks.are_true_signs(db, @lesson_id, @signs)
+  claim (result is not none) == risks.is_risk(db, ticks, sector, @lesson_id)
 
   reasons = risks.reasons(db, ticks, @lesson_id, @signs)
   if reasons.is_empty() or not in_view.has(db, @lesson_id, sector) { return none }

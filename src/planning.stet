@@ -137,6 +137,26 @@ pub spec fn are_true_risks(
   has_each and every risk in sent { is_true_risk(db, question, sector, risk) }
 }
 
+// These are just the lessons in view that cite a match and aren't risks. One whose limits the plan
+// breaks is never passed off as one of them.
+spec fn are_true_others(
+  db: State,
+  question: Question,
+  sector: PlanSector?,
+  sent: [Advice],
+) -> Bool {
+  has_each = every id: Text {
+    sent.any(it => it.lesson.id == id)
+      == (is_in_view(db, id, sector)
+        and not is_risk(db, question.ticks, sector, id)
+        and cites_a_match(db, question, id))
+  }
+
+  has_each and every advice in sent {
+    is_true_advice(db, question, advice) and advice.fit is not :outside
+  }
+}
+
 // ## The search
 
 // Gives the risks, and then each other lesson in view that cites a matching project. Those go by
@@ -151,34 +171,34 @@ export query briefing(
   spec asked = Question { ticks: offered_ticks(db, ticked_ids), likeness }
   claim if db.is_valid() { succeeds }
   claim if succeeds { are_true_risks(db, asked, sector, result.risks) }
-
-  // A lesson whose limits the plan breaks is never passed off as ordinary advice.
-  claim if succeeds {
-    every advice in result.advice {
-      is_true_advice(db, asked, advice) and advice.fit is not :outside
-    }
-  }
-
-  claim if succeeds {
-    every id: Text {
-      result.advice.any(it => it.lesson.id == id)
-        == (is_in_view(db, id, sector)
-          and cites_a_match(db, asked, id)
-          and not is_risk(db, asked.ticks, sector, id))
-    }
-  }
+  claim if succeeds { are_true_others(db, asked, sector, result.advice) }
 
   question = Question { ticks: offered_ticks(db, ticked_ids), likeness }
   actor = access.reader(user)
   found = find_risks(db, actor, question, sector)
-  risk_ids = Set.of(found.map(it => it.advice.lesson.id))
-  other_ids = in_view.lesson_ids(db, sector).filter(id => not risk_ids.has(id))
-  Briefing {
-    ticked: circumstances.names_of(db, question.ticks),
-    sector,
-    risks: found,
-    advice: ranked(other_ids.map(id => advise(db, actor, question, id))),
+  other_ids =
+    in_view.lesson_ids(db, sector).filter(id => not found.any(it => it.advice.lesson.id == id))
+  advice = advise_on(db, actor, question, other_ids)
+  Briefing { ticked: circumstances.names_of(db, question.ticks), sector, risks: found, advice }
+}
+
+// Leaves out the lessons that cite no matching project.
+fn advise_on(db: State, actor: Actor, question: Question, lesson_ids: [Text]) -> List<Advice> {
+  claim if db.is_valid() and lesson_ids.all(id => db.lessons.row(id) is not none) { succeeds }
+  claim if succeeds {
+    every advice in result { is_true_advice(db, question, advice) }
   }
+
+  claim if succeeds and question.ticks.is_empty() { result.is_empty() }
+  claim if succeeds {
+    every id: Text {
+      result.any(it => it.lesson.id == id)
+        == (lesson_ids.has(id) and cites_a_match(db, question, id))
+    }
+  }
+
+  if question.ticks.is_empty() { return [] }
+  ranked(lesson_ids.map(id => advise(db, actor, question, id)))
 }
 
 // Those with the most contrary projects come first, and ties go alphabetically by claim.
@@ -186,7 +206,18 @@ pub fn find_risks(db: State, actor: Actor, question: Question, sector: PlanSecto
   claim if db.is_valid() { succeeds }
   claim if succeeds { are_true_risks(db, question, sector, result) }
 
-  var found = db.lessons.all().keys().filter_map(id => risk_in(db, actor, question, sector, id))
+  lesson_ids = in_view.lesson_ids(db, sector)
+  var found = List<Risk>()
+  for done, lesson_id in lesson_ids {
+    invariant every risk in found { is_true_risk(db, question, sector, risk) }
+    invariant every id: Text {
+      found.any(it => it.advice.lesson.id == id)
+        == (lesson_ids[..done].has(id) and is_risk(db, question.ticks, sector, id))
+    }
+
+    if risk_in(db, actor, question, sector, lesson_id) is some(risk) { found.push(risk) }
+  }
+
   found.sort_by(it => (-it.contrary.size, unicode.name_key(it.advice.lesson.statement.claim)))
   found
 }

@@ -9,6 +9,7 @@ import ./basis { Study }
 import ./circumstances
 import ./names { look_of }
 import ./planning { offered_ticks }
+import ./risks { is_risk }
 import ./rows { Basis, Definition, PlanName }
 import ./state { State }
 
@@ -19,20 +20,6 @@ pub data Plan { key id: Text, name: Text }
 
 pub data ListedPlan { key id: Text, name: Text, risk_count: Int, answered_count: Int }
 
-// It counts the risks to the plan as it opens, and those whose answer was saved on the basis that
-// they have now.
-spec fn is_true_tally(db: State, user: User, listed: ListedPlan) -> Bool {
-  stored = db.plans.row((user.id, listed.id)) else return false
-  plan = access.own(user, stored) else return false
-  opened = as_it_opens(db, listed.id, plan)
-  lesson_ids = db.lessons.all().keys()
-  listed.risk_count == lesson_ids.count(id => present_basis(db, opened, id) is not none)
-    and listed.answered_count == lesson_ids.count(id => {
-      access.answer(db, user, listed.id, id) is some(answer)
-        and present_basis(db, opened, id) == answer.basis
-    })
-}
-
 // The newest come first.
 export query mine(user: User, db: State) -> List<ListedPlan> {
   claim succeeds and every plan in result { db.plans.row((user.id, plan.id))?.owner == user.id }
@@ -40,29 +27,56 @@ export query mine(user: User, db: State) -> List<ListedPlan> {
     if db.plans.row((user.id, id))?.owner == user.id { result.any(plan => plan.id == id) }
   }
 
-  claim succeeds and every plan in result { is_true_tally(db, user, plan) }
-
   saved = plans_of(db, user)
   if saved.is_empty() { return [] }
   studies = basis.study_all(db)
-  saved.map(plan => tally(db, user, plan.id, studies))
-}
+  var listed = List<ListedPlan>()
+  for done, plan in saved {
+    invariant listed.size == done and every i in 0..done { listed[i].id == saved[i].id }
 
-fn tally(db: State, user: User, id: Str, studies: [Study]) -> ListedPlan {
-  proved require studies == basis.study_all(db)
-  claim succeeds == (db.plans.row((user.id, id))?.owner == user.id)
-  claim if succeeds { result.id == id and is_true_tally(db, user, result) }
-
-  opened = as_it_opens(db, id, access.plan(db, user, id))
-  ticks = offered_ticks(db, opened.ticked_ids)
-  var listed = ListedPlan { id, name: opened.plan.name, risk_count: 0, answered_count: 0 }
-  for study in studies {
-    present = study.basis_for(db, ticks, opened.sector) else continue
-    listed.risk_count += 1
-    if access.answer(db, user, id, study.lesson_id)?.basis == present { listed.answered_count += 1 }
+    found = tally(db, user, as_it_opens(db, plan.id, access.plan(db, user, plan.id)), studies)
+    (risk_count, answered_count) = (found.risk_ids.size, found.answered_ids.size)
+    listed.push(ListedPlan { id: plan.id, name: plan.name, risk_count, answered_count })
   }
 
   listed
+}
+
+data Tally { risk_ids: Set<Text> = Set(), answered_ids: Set<Text> = Set() }
+
+// Its answer was saved on the basis that the risk has now.
+spec fn is_answered(db: State, user: User, opened: OpenedPlan, lesson_id: Str) -> Bool {
+  access.answer(db, user, opened.plan.id, lesson_id) is some(answer)
+    and present_basis(db, opened, lesson_id) == answer.basis
+}
+
+fn tally(db: State, user: User, opened: OpenedPlan, studies: [Study]) -> Tally {
+  proved require studies == basis.study_all(db)
+  proved require basis.covers_the_book(db, studies)
+  spec ticked = offered_ticks(db, opened.ticked_ids)
+  claim every id: Text {
+    result.risk_ids.has(id) == is_risk(db, ticked, opened.sector, id)
+  }
+
+  claim every id in result.answered_ids { is_answered(db, user, opened, id) }
+
+  ticks = offered_ticks(db, opened.ticked_ids)
+  var found = Tally {}
+  for done, study in studies {
+    invariant every id in found.answered_ids { is_answered(db, user, opened, id) }
+    invariant every id: Text {
+      found.risk_ids.has(id)
+        == (studies[..done].any(it => it.lesson_id == id) and is_risk(db, ticks, opened.sector, id))
+    }
+
+    present = study.basis_for(db, ticks, opened.sector) else continue
+    found.risk_ids.add(study.lesson_id)
+    if access.answer(db, user, opened.plan.id, study.lesson_id)?.basis == present {
+      found.answered_ids.add(study.lesson_id)
+    }
+  }
+
+  found
 }
 
 fn plans_of(db: State, user: User) -> List<Plan> {
