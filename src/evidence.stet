@@ -64,6 +64,7 @@ pub fn side(db: State, actor: Actor, lesson_id: Str, stance: Stance) -> List<Cas
       db.citations.row(entry.0) == entry.1 and is_about(entry.1, lesson_id, stance, id)
     }
 
+    // The step above says that the group has no stray citation, and this that it misses none.
     prove every key: Text {
       if db.citations.row(key) is some(saved) and is_about(saved, lesson_id, stance, id) {
         group.has((key, saved))
