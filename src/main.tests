@@ -132,15 +132,17 @@ test "of two answers that race a new citation, at most one is saved, and it isn'
       Finding { stance: :contradicts, note: "So I found." },
       taps,
     )
-    statuses = simulate(only: [], () => tasks.map_index(3, i => match i {
-      2 => book.ed.post_call(citing).status()
-      else => book.pat.post_call(Server.answers.save(seen, plan, fees, new_answer("{i}"))).status()
+    replies = simulate(only: [], () => tasks.map_index(3, i => match i {
+      2 => book.ed.post_call(citing)
+      else => book.pat.post_call(Server.answers.save(seen, plan, fees, new_answer("{i}")))
     }))
 
-    // An answer gets 409 if the citation came before it, or else 400 if the other answer did.
-    expect statuses is [200, 400 | 409, 200] | [400 | 409, 200, 200] | [409, 409, 200]
+    accepted = [0, 1].filter(i => replies[i].status() == 200)
+    expect replies[2].status() == 200 and accepted.size <= 1
+    expect replies.count(it => it.status() == 400 and it.contains("changed_elsewhere"))
+      == 2 - accepted.size
     saved = answers_on(book.pat, plan)
-    expect saved.map(it => Text(it.text)) == [0, 1].filter(i => statuses[i] == 200).map(i => "{i}")
+    expect saved.map(it => Text(it.text)) == accepted.map(i => "{i}")
     expect saved.all(it => it.standing is :needs_another_look)
   })
 }
