@@ -11,7 +11,7 @@ Each role may do all that the ones above it in this table may.
 | A visitor | join or sign in, and sees nothing of the book |
 | A planner | read the whole book, tick circumstances to see risks and matching evidence, save plans, and answer their risks |
 | An evaluator | record projects, write lessons, and cite projects for or against any lesson |
-| An editor | keep the list of circumstances, correct anyone's project, and add and lift limits |
+| An editor | keep the list of circumstances, correct anyone's project, tick a circumstance on many projects at once, and add and lift limits |
 | An admin | invite people, give roles, disable accounts, and see email addresses |
 
 **Dividers and limits**
@@ -22,7 +22,7 @@ Each role may do all that the ones above it in this table may.
 **A lesson's author can never remove or alter contrary evidence entered by someone else,** whatever their role. So:
 
 4. Only the person who entered a citation can change or withdraw it.
-5. An author can't correct or delete a project that someone else has cited against their lesson, even if they recorded it. While that citation stands, they can't retire any circumstance that's in use, since it could be what divides the two sides. Another editor can.
+5. An author can't correct or delete a project that someone else has cited against their lesson, even if they recorded it, and that includes its box under "Tick projects". While that citation stands, they can't retire any circumstance that's in use, since it could be what divides the two sides. Another editor can.
 6. Once someone else has cited a project on a lesson, its claim can't be reworded and it can't be deleted.
 7. A circumstance can't be reworded or deleted while a project or a limit has it.
 
@@ -42,6 +42,11 @@ Each role may do all that the ones above it in this table may.
 16. A risk counts as answered only while its claim, reasons and contrary citations are those that the planner was shown.
 17. Every answer belongs to a saved plan, and is deleted with it.
 
+**Tick projects**
+
+18. A save changes only that one circumstance, and only on projects whose boxes the editor changed.
+19. Each change is in the history of every lesson that cites the project, as a correction under the editor's name.
+
 ## Other rules that a user would notice
 - Each person cites a project once on a lesson, and has to say why. A project counts once on a side, however many people cite it there.
 - The citation dialog shows the chosen project's details, and its circumstances' names and meanings. It can't be cited until they're there. If any of them changes, the next press saves nothing, and the one after it saves. Revising a citation works in the same way.
@@ -53,18 +58,22 @@ Each role may do all that the ones above it in this table may.
 - A project matches a plan if it has more than half of the ticked circumstances, or all or at least one if the planner prefers. What else it has makes no difference.
 - A plan is within a lesson's limits if it ticks every ordinary limit and no exclusion.
 - A planner may choose one sector, other than Multisector, and links and saved plans keep it. The lessons *in view* are then those filed under it or Multisector, and those that cite a project of that sector on either side. With none chosen, all are. It doesn't affect which projects match. A link that names Multisector opens with none.
-- Risks come first, whether or not any project matches: those with the most contrary projects lead, and ties go alphabetically by claim. Each gives its reasons once, marks those that are limits, and shows every contrary project, marking those that don't match.
+- Risks come first, whether or not any project matches: those with the most contrary projects lead, and ties go alphabetically by claim. Each gives its reasons once, marks those that are limits, and shows every contrary project, marking those that don't match. It counts the supporting projects that don't match, if there are any, as "It also held in 2 projects less like yours". Other lessons count both sides.
 - The other lessons in view that cite a matching project follow: first those whose limits the plan meets, and then those with none.
 - A saved plan has at most one answer to each risk, not blank and of up to 1,000 characters. Answers belong to the plan as it opens, so they aren't shown or offered while the screen has other ticks or another sector. Saving a plan opens it. Its id is then in the address, and anyone else who follows that link gets just the ticks, the sector and the likeness.
 - An answer "needs another look" while the claim, the reasons or the contrary citations differ from those shown when it was saved. Saving it again, even unchanged, makes it current. If any of them changes while the planner is writing, the first press saves nothing, says so, and keeps their words.
 - For that, a reason is a circumstance's name and meaning, and whether the plan has or lacks it, but not whether it's a limit. A citation is its project and its note. So correcting a project's details changes no citation, and nor does withdrawing one and entering it again in the same words.
 - While a lesson isn't a risk, or once it's deleted, its answer is listed under "No longer a risk", with the claim as it was. It can be removed, but not changed.
 - The list of saved plans shows "1 of 2 risks answered", counting only current answers to present risks.
-- A saved plan's risk sheet has its name, sector, ticks, any notice of rewording and the reader's date, and then each risk with its reasons, cautions, contrary projects and answer. It doesn't say which projects match, since a plan doesn't keep how alike they must be.
+- A saved plan's risk sheet has its name, sector, ticks, any notice of rewording and the reader's date, and then each risk with its reasons, cautions, the number of all its supporting projects, its contrary projects and its answer. It doesn't say which projects match, since a plan doesn't keep how alike they must be.
 - A retired circumstance stays on its projects, but can't be newly ticked, isn't compared, and is ignored in a plan. Any editor can bring it back.
 - A saved plan opens without any circumstance whose name or meaning differs at all from when it was saved. A notice gives the old and present words, unless it's retired or deleted. Its theme doesn't count, the saved plan isn't changed, and editors hear nothing of it. A plan from before those words were kept opens with all of its ticks, as a link to the planner's screen does.
 - If a ticked circumstance is reworded or leaves the screen before its plan is saved, the first press saves nothing.
 - If the list of circumstances changes while a project's form is open, the first press saves nothing, so that the evaluator can check their ticks.
+- "Tick projects" is in the menu of each circumstance that isn't retired. A save says how many projects changed, leaving out any that were already as asked. It doesn't count as saving a project for the caution that nobody may have checked it.
+- There, a box follows other people's corrections until the editor changes it. Pressing it again takes the change back, and it then shows what's saved.
+- A box is locked if rule 5 keeps the editor from correcting its project. If that comes about after they've changed it, or the project is deleted, a press saves nothing until they leave that project out. Their other changes are kept.
+- Nor does a press save anything while the circumstance is retired or deleted. If its name or meaning has changed, nothing is saved until the editor accepts the new words. Its theme doesn't count.
 - A project can be deleted only while no lesson cites it, and a lesson only while it has no citations or limits.
 - No two projects, circumstances or plans of one person share a name, whatever its case, the width of its spaces, or any invisible characters in it. Each person can keep 50 plans.
 - A lesson's history shows its writing and editing, its citations and limits, corrections to the projects that it cites, and when one of their circumstances is retired or brought back. The words of a revised or withdrawn citation stay there.
