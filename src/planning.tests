@@ -40,8 +40,7 @@ test "a planner sees the projects that have all, most or any of their ticks"
       "Held in 2 projects like yours",
       "Failed in 1 project like yours",
     ]
-    expect tab.texts(css(".others"))
-      == ["In projects less like yours, it held in 2 and failed in 1."]
+    expect tab.texts(css(".others")) == ["It also held in 2 projects less like yours."]
 
     tab.click("All of them")
     expect tab.count(css("article")) == 2 and shown_under(tab, 1) == ("", "")

@@ -57,3 +57,23 @@ test "risks go by their contrary projects and then by claim, and give each reaso
     ]
   })
 }
+
+test "a risk counts only its other supporting projects, and any other lesson counts both sides"
+    with scenarios, test_tabs {
+  play(() => {
+    tab = TrialBook().plan()
+    tab.click("More than half")
+    expect tab.texts(css(".risk h3, .risk .others")) == [
+      "Fees",
+      "It also held in 1 project less like yours.",
+      "Stages",
+      "It also held in 2 projects less like yours.",
+    ]
+    expect tab.texts(css(".advice .others"))
+      == ["In projects less like yours, it held in 0 and failed in 1."]
+
+    tab.click("At least one")
+    expect tab.texts(css(".risk h3, .risk .others"))
+      == ["Fees", "Stages", "It also held in 2 projects less like yours."]
+  })
+}

@@ -16,7 +16,7 @@ pub view AdviceCard(advice: Advice, ticked: [Text]) {
     <div class="sides">
       <Held cases={advice.matching.supporting} opposite={contrary} ticked={ticked}/>
       <div class="matches contradicts">
-        <h4>"Failed in {count_projects(contrary)} like yours"</h4>
+        <h4>"Failed in {count_projects(contrary.size)} like yours"</h4>
         for case in contrary key case.project.id {
           is_disputed = has_project(advice.matching.supporting, case)
           <CitedProject case={case} is_disputed={is_disputed} ticked={ticked}/>
@@ -37,7 +37,7 @@ pub view RiskCard(risk: Risk, ticked: [Text], children: view()) {
     <div class="sides">
       <Held cases={advice.matching.supporting} opposite={risk.contrary} ticked={ticked}/>
       <div class="matches contradicts">
-        <h4>"Failed in {count_projects(risk.contrary)}, {matching.size} like yours"</h4>
+        <h4>"Failed in {count_projects(risk.contrary.size)}, {matching.size} like yours"</h4>
         for case in matching + risk.contrary.filter(it => not has_project(matching, it))
             key case.project.id {
           <CitedProject
@@ -49,7 +49,11 @@ pub view RiskCard(risk: Risk, ticked: [Text], children: view()) {
         }
       </div>
     </div>
-    <Others advice={advice}/>
+    if advice.other_supporting > 0 {
+      <small class="muted others">
+        "It also held in {count_projects(advice.other_supporting)} less like yours."
+      </small>
+    }
     children()
   </article>
 }
@@ -59,7 +63,7 @@ pub view RiskSummary(risk: Risk) {
   <div class="summary">
     <RiskHeading risk={risk}/>
     <div class="matches contradicts">
-      <h4>"Failed in {count_projects(risk.contrary)}"</h4>
+      <h4>"Failed in {count_projects(risk.contrary.size)}"</h4>
       for case in risk.contrary key case.project.id {
         <CitedProject case={case} is_disputed={risk.supporting_ids.has(case.project.id)}/>
       }
@@ -88,7 +92,7 @@ fn within_limits(advice: Advice) -> Text {
 
 view Held(cases: [Case], opposite: [Case], ticked: [Text]) {
   <div class="matches supports">
-    <h4>"Held in {count_projects(cases)} like yours"</h4>
+    <h4>"Held in {count_projects(cases.size)} like yours"</h4>
     for case in cases key case.project.id {
       <CitedProject case={case} is_disputed={has_project(opposite, case)} ticked={ticked}/>
     }
@@ -120,7 +124,7 @@ view Others(advice: Advice) {
   }
 }
 
-fn count_projects(cases: [Case]) -> Text { cases.size.with_noun("project", "projects") }
+fn count_projects(count: Int) -> Text { count.with_noun("project", "projects") }
 
 fn has_project(cases: [Case], case: Case) -> Bool {
   cases.any(it => it.project.id == case.project.id)
