@@ -37,7 +37,7 @@ pub data Risk {
   advice: Advice,
   reasons: List<Reason>,
   contrary: List<Case>,        // all of them, whether or not they match
-  supporting_ids: List<Text>,  // by which to tell that a contrary project is disputed
+  supporting_ids: List<Text>,  // to count them, and to tell that a contrary project is disputed
   basis: Basis,                // An answer to this risk sends it back.
 }
 
@@ -120,6 +120,7 @@ spec fn is_true_risk(db: State, question: Question, sector: PlanSector?, risk: R
   is_true_advice(db, question, risk.advice)
     and risks.are_true_reasons(db, question.ticks, risk.advice.lesson.id, risk.reasons)
     and evidence.is_whole_side(db, risk.advice.lesson.id, :contradicts, risk.contrary)
+    and risk.supporting_ids == dividers.cited_ids(db, risk.advice.lesson.id, :supports)
     and basis.present(db, question.ticks, sector, risk.advice.lesson.id) == risk.basis
 }
 

@@ -4,6 +4,7 @@ import server/scenarios { wait }
 import ./account { signed_in }
 import ./answers { answer_risk, answered_plan, answers_shown, contract }
 import ./circumstances { reword_circumstance }
+import ./citations { cite_project }
 import ./main { play }
 import ./risks { risks_shown }
 import ./rows { Wording }
@@ -32,6 +33,30 @@ test "the sheet has the plan, the date, and each risk with its answer" {
       "The evidence has changed, and puts in doubt: Not where: Private operator.",
     ]
     expect signed_in("admin").open_tab(tab.address()).texts(css("h1")) == ["You have no such plan."]
+  })
+}
+
+test "the sheet counts each of a risk's supporting projects once, whether or not it matches" {
+  play(() => {
+    book = TrialBook()
+    tab = answered_plan(book)
+    tab.click("Answer Stages")
+    expect tab.texts(css("dialog h4")) == ["Failed in 2 projects"]
+    tab.click("Cancel")
+    tab.click("Risk sheet")
+    expect tab.texts(css("h4")) == [
+      "Held in 2 projects",
+      "Failed in 2 projects",
+      "Held in 2 projects",
+      "Failed in 2 projects",
+    ]
+
+    for name in ["Roads", "Springs"] {
+      _ = cite_project(book.ed, book.id("Stages"), book.id(name), :supports)
+    }
+
+    wait(20s)
+    expect tab.texts(css("h4.supports")) == ["Held in 2 projects", "Held in 3 projects"]
   })
 }
 

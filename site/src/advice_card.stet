@@ -58,10 +58,14 @@ pub view RiskCard(risk: Risk, ticked: [Text], children: view()) {
   </article>
 }
 
-// All that an answer rests on, with nothing about which projects match.
-pub view RiskSummary(risk: Risk) {
+// All that an answer rests on, with nothing about which projects match. It doesn't rest on the
+// supporting projects, so those are only counted if that's asked for.
+pub view RiskSummary(risk: Risk, counts_supporting: Bool = false) {
   <div class="summary">
     <RiskHeading risk={risk}/>
+    if counts_supporting {
+      <h4 class="supports">"Held in {count_projects(risk.supporting_ids.size)}"</h4>
+    }
     <div class="matches contradicts">
       <h4>"Failed in {count_projects(risk.contrary.size)}"</h4>
       for case in risk.contrary key case.project.id {

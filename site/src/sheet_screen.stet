@@ -37,7 +37,7 @@ view SheetScreen(id: Text) at "/plan/{id}/sheet" in Shell {
   }
   for risk in @sheet.risks key risk.advice.lesson.id {
     <article class="risk">
-      <RiskSummary risk={risk}/>
+      <RiskSummary risk={risk} counts_supporting={true}/>
       <AnswerBox answer={answer_to(@sheet.plan.answers, risk.advice.lesson.id)}></AnswerBox>
     </article>
   }
