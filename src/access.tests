@@ -5,7 +5,7 @@ import server/two_worlds
 import ./account { joined, signed_in }
 import ./answers { answer_risk, look_at_risk, new_answer }
 import ./book
-import ./circumstances { add_circumstance, reword_first_circumstance }
+import ./circumstances { Circumstance, add_circumstance, reword_first_circumstance }
 import ./citations { change_stance, cite_project, withdraw_citation }
 import ./lessons { delete_lesson, reword_lesson, write_lesson }
 import ./limits { add_limit, lift_first_limit }
@@ -14,6 +14,7 @@ import ./people { invited }
 import ./projects { delete_project, record_project, set_circumstances }
 import ./plans { ticks }
 import ./rows { Definition }
+import ./ticking
 
 // This finds each export by itself, and fails if a user can see or change what's another's, or use
 // what their role may not. The book is everyone's to read, and editors change other people's
@@ -31,6 +32,7 @@ test "each route keeps users apart" with scenarios {
     :shared("/_calls/limits/*"),
     :shared("/_calls/planning/briefing"),
     :shared("/_calls/projects/*"),
+    :shared("/_calls/ticking/*"),
   ])
 }
 
@@ -117,12 +119,13 @@ test "nobody else can tell that a risk has been answered, even by deleting its l
 // What a planner may use follows `except`, so that a route that's added later is refused too.
 const not_for_planners = """
   /_calls/circumstances/* /_calls/citations/* /_calls/lessons/* /_calls/limits/* /_calls/projects/*
+  /_calls/ticking/*
   except /_calls/circumstances/list /_calls/circumstances/usage
   /_calls/projects/list /_calls/projects/one /_calls/projects/profile /_calls/lessons/one
   """
 
 const not_for_evaluators = """
-  /_calls/circumstances/* /_calls/limits/*
+  /_calls/circumstances/* /_calls/limits/* /_calls/ticking/*
   except /_calls/circumstances/list /_calls/circumstances/usage
   """
 
@@ -163,7 +166,7 @@ fn do_editors_work(editor: TestClient, name: Str) {
   _ = add_circumstance(editor, "A way of {name}'s")
   reword_first_circumstance(editor, "A mistake of {name}'s")
   editor.send(Server.circumstances.delete(Seen.of(editor.send(Server.circumstances.list())[0])))
-  circumstance = copy editor.send(Server.circumstances.list())[0].id
+  Circumstance { id: circumstance, wording, .. } = copy editor.send(Server.circumstances.list())[0]
   project = record_project(editor, "{name}'s wells")
   set_circumstances(editor, project, [circumstance])
   delete_project(editor, record_project(editor, "{name}'s dam"))
@@ -178,6 +181,8 @@ fn do_editors_work(editor: TestClient, name: Str) {
   _ = cite_project(editor, lesson, project, :supports)
   add_limit(editor, lesson, circumstance)
   lift_first_limit(editor, lesson)
+  shown = Definition { id: circumstance, name: wording.name, meaning: wording.meaning }
+  _ = editor.send(Server.ticking.save(Seen.of(shown), Map.of([project, pumps], it => (it, false))))
 
   // Otherwise the test finds the other user's citation in a briefing, and takes it for this one's.
   set_circumstances(editor, project, [])

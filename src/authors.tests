@@ -11,6 +11,7 @@ import ./roles { Role }
 import ./rows { Facts, Finding, Statement, Wording }
 import ./rules { sample_book }
 import ./state { State }
+import ./ticking
 
 // These name the rows of the sample book, in which Bo cites the pumps against Ann's lesson.
 type ProjectId = wells | pumps
@@ -19,6 +20,7 @@ type CircumstanceId = local | rural
 type Step =
   | cite_or_withdraw(ProjectId)
   | tick_or_untick(ProjectId, CircumstanceId)
+  | save_boxes(CircumstanceId, List<(ProjectId, Bool)>)
   | retire_or_bring_back(CircumstanceId)
   | reword_circumstance(CircumstanceId)
   | reword_claim
@@ -68,6 +70,11 @@ fn attempt(edit db: State, edit tx: Tx, step: Step) {
       seen = Seen.of(circumstances.all(db))
       change = Edit.of(was, Facts { ..was, circumstance_ids })
       _ = projects.correct(edit db, edit tx, seen, project.name, change)
+    }
+    :save_boxes(circumstance, boxes) => {
+      shown = circumstances.definition(db, circumstance.name) else panic("no step deletes one")
+      by_id = Map.of(boxes, ((project, is_ticked)) => (Text(project.name), is_ticked))
+      _ = ticking.save(edit db, edit tx, Seen.of(shown), by_id)
     }
     :retire_or_bring_back(circumstance) => {
       is_offered = db.circumstances.get(circumstance.name)?.is_retired == false

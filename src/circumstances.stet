@@ -56,6 +56,20 @@ pub fn definition(db: State, id: Str) -> Definition? {
   Definition { id, name, meaning }
 }
 
+// A tick stands for the words that were shown beside it.
+pub fn check_is_offered_as_seen(db: State, seen: Seen<Definition>) {
+  id = seen.value.id
+  saved = find(db, id)
+  if saved.is_retired {
+    fail calls.invalid("That circumstance has been retired, so nothing was saved.")
+  }
+
+  seen.check_unchanged(
+    Definition { id, name: saved.wording.name, meaning: saved.wording.meaning },
+    message: "That circumstance has been reworded, so nothing was saved.",
+  )
+}
+
 export query list(_user: User, db: State) -> List<Circumstance> { all(db) }
 
 pub data Usage { circumstance: Circumstance, project_count: Int, is_in_use: Bool }

@@ -172,7 +172,7 @@ export mutation delete(edit db: State, edit tx: Tx, seen: Seen<Project>) {
 fn is_cited(db: State, id: Str) -> Bool { db.citations.count_by(it => it.project, id) > 0 }
 
 // The order in which circumstances were ticked means nothing, and nor does sending one twice.
-fn tidied(facts: Facts) -> Facts {
+pub fn tidied(facts: Facts) -> Facts {
   Facts { ..facts, circumstance_ids: distinct(facts.circumstance_ids).sorted() }
 }
 

@@ -15,6 +15,7 @@ import ./plans
 import ./projects
 import ./reset
 import ./state { database }
+import ./ticking
 
 // To keep one user from filling the server, add `calls_per_tenant` (`stet doc OVERLOAD`).
 pub fn config() -> http.Config {
@@ -37,6 +38,7 @@ pub fn add(edit router: backend.Router) {
   plans.add_routes(edit router)
   projects.add_routes(edit router)
   reset.add_routes(edit router)
+  ticking.add_routes(edit router)
   backend.add_sign_out(edit router, database)
   router.background(() => account_mail.send_codes(database))
   router.background(() => account_mail.send_links(database))

@@ -9,12 +9,13 @@ import ./citations { Citation, cite_project, look_at, withdraw_citation }
 import ./limits { add_limit }
 import ./people { invited }
 import ./projects { facts_of, record_facts, set_circumstances }
+import ./roles { Role }
 import ./rows { Definition, Facts, Finding, LimitKind, Statement }
 import ./lessons
 import ./plans
 
-// Ann and Ed are editors, Bo is an evaluator, and Pat is a planner. Ann wrote each lesson and its
-// supporting citations, and Bo the contrary ones.
+// Ed is an editor, Bo an evaluator, and Pat a planner. Ann, who is usually an editor, wrote each
+// lesson and its supporting citations, and Bo the contrary ones.
 pub data TrialBook {
   ann: TestClient,
   ed: TestClient,
@@ -23,9 +24,9 @@ pub data TrialBook {
   ids: Map<Text, Text> = Map(),  // of the circumstances, projects and lessons, by name or claim
 }
 
-pub fn TrialBook.new() -> TrialBook {
+pub fn TrialBook.new(author_role: Role = :editor) -> TrialBook {
   var book = TrialBook {
-    ann: invited("Ann", :editor).0,
+    ann: invited("Ann", author_role).0,
     ed: invited("Ed", :editor).0,
     bo: invited("Bo", :evaluator).0,
     pat: joined("pat"),
