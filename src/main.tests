@@ -17,6 +17,7 @@ import ./book
 import ./circumstances
 import ./planning
 import ./plans
+import ./ticking
 
 with scenarios
 
@@ -197,6 +198,7 @@ test "a visitor who calls the server directly gets nothing" {
       visitor.post_call(Server.projects.list()),
       visitor.post_call(Server.projects.one(sample.project("Kivu"))),
       visitor.post_call(Server.projects.profile(sample.project("Kivu"))),
+      visitor.post_call(Server.ticking.checklist(sample.circumstance("Rural"))),
       visitor.post_call(Server.planning.briefing([sample.circumstance("Rural")], :most, none)),
       visitor.post_call(
         contradiction(sample.bruno, sample.lesson("User fees"), sample.project("Kivu"))

@@ -15,6 +15,7 @@ import ./planning { Likeness }
 import ./projects
 import ./rows { Answer, Plan }
 import ./state { State }
+import ./ticking
 
 // Add a case for each new query.
 pub type Query =
@@ -26,6 +27,7 @@ pub type Query =
   | projects
   | project(id: Text)
   | profile(id: Text?)
+  | checklist(circumstance_id: Text)
   | briefing(ticked_ids: List<Text>, likeness: Likeness, sector: PlanSector?)
 
 pub fn plans_change_no_reply(
@@ -51,6 +53,7 @@ pub fn plans_change_no_reply(
     :projects => agree(db, other, it => projects.list(user, it))
     :project(id) => agree(db, other, it => projects.one(user, it, id))
     :profile(id) => agree(db, other, it => projects.profile(user, it, id))
+    :checklist(id) => agree(db, other, it => ticking.checklist(user, it, id))
     :briefing(ids, likeness, sector) =>
       agree(db, other, it => planning.briefing(user, it, ids, likeness, sector))
   }

@@ -1,12 +1,48 @@
 // Lets an editor tick or untick one circumstance on many projects at once.
 import calls { Seen }
-import server/backend { Tx }
+import fields
+import server/backend { Tx, User }
+import ../share/sectors { Sector }
 import ./access { Actor }
 import ./circumstances
 import ./history
 import ./projects
 import ./rows { Definition, Facts, Project }
 import ./state { State }
+
+pub data ProjectBox {
+  key id: Text,
+  name: Text,
+  country: Text,
+  sector: Sector,
+  finished_in: Int,
+  is_ticked: Bool,
+  may_change: Bool,
+}
+
+pub ProjectBox is fields.Fields
+
+// `circumstance` is none once it's deleted. That isn't refused, so that an open screen stays.
+pub data Checklist { circumstance: Definition?, is_retired: Bool, projects: List<ProjectBox> }
+
+// Has every project, in alphabetical order.
+export query checklist(user: User, db: State, circumstance_id: Text) -> Checklist {
+  editor = access.reader(user)
+  editor.check_editor()
+  Checklist {
+    circumstance: circumstances.definition(db, circumstance_id),
+    is_retired: db.circumstances.get(circumstance_id)?.is_retired == true,
+    projects: db.projects.all_by(it => it.name).to_list().map(((id, saved)) => ProjectBox {
+      id,
+      name: saved.facts.name,
+      country: saved.facts.country,
+      sector: saved.facts.sector,
+      finished_in: saved.facts.finished_in,
+      is_ticked: saved.has(circumstance_id),
+      may_change: editor.project_refusal(db, id, saved) is none,
+    }),
+  }
+}
 
 // `boxes` has just those that the editor changed, by project id, and says whether each is now
 // ticked. Returns how many projects changed.

@@ -6,7 +6,6 @@ import ./answers { answered_plan, answers_shown, contract }
 import ./book
 import ./circumstances { add_circumstance, reword_circumstance }
 import ./main { play }
-import ./people { invited }
 import ./projects { correct_project, delete_project }
 import ./risks { risks_shown }
 import ./rows { Wording }

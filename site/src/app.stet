@@ -14,6 +14,7 @@ import ./project_screen
 import ./projects_screen
 import ./reset_screens
 import ./sheet_screen
+import ./ticking_screen
 import ./welcome { Welcome }
 
 const config = site.Config {}

@@ -1,6 +1,7 @@
 // The shared list of circumstances.
 import calls
 import icons { Icon }
+import router
 import widgets/menus { Menu, MenuItem }
 import ../../share/themes { Theme }
 import ../../src/account
@@ -82,6 +83,11 @@ view CircumstanceMenu(circumstance: Circumstance, is_in_use: Bool) {
 
   <Menu class="ghost icon small" aria-label="Change {@name}">
     view label() { <Icon name={icons.ellipsis}/> }
+    if not circumstance.is_retired {
+      <MenuItem on.click={router.push("/circumstances/{circumstance.id}/projects")}>
+        "Tick projects"
+      </MenuItem>
+    }
     <MenuItem
       on.click={
         await Server.circumstances.set_retired(circumstance.id, not circumstance.is_retired)

@@ -1,0 +1,155 @@
+// The screen on which an editor ticks one circumstance on many projects.
+import test_tabs { BrowserTab, css }
+import server/scenarios { TestClient, wait }
+import ./circumstances { add_circumstance, reword_circumstance }
+import ./main { play }
+import ./people { invited }
+import ./projects { correct_project, set_circumstances }
+import ./rows { Facts, Wording }
+import ./ticking { book_with_metered, later_history, projects_with, signs }
+import ./trial_book { TrialBook }
+
+with scenarios, test_tabs
+
+fn open_for(editor: TestClient, name: Str) -> BrowserTab {
+  tab = editor.open_tab("/circumstances")
+  tab.click("Change {name}")
+  tab.click("Tick projects")
+  tab
+}
+
+fn listed(tab: BrowserTab) -> List<Text> { tab.texts(css("td label")) }
+
+fn ticked(tab: BrowserTab) -> List<Text> { listed(tab).filter(it => tab.is_checked(it)) }
+
+test "an editor sees every project, and a box that's pressed twice saves nothing" {
+  play(() => {
+    book = book_with_metered()
+    tab = open_for(book.ed, "Rural")
+    expect listed(tab) == ["Bridges", "Ferry", "Port", "Pumps", "Roads", "Springs", "Taps", "Wells"]
+    expect ticked(tab) == ["Ferry", "Pumps", "Springs", "Wells"]
+    expect tab.texts(css("td"))[..4] == ["Bridges", "Malawi", "Transport", "2020"]
+    for _ in 0..2 { tab.click("Taps") }
+    tab.click("Save")
+    expect tab.is_visible("0 projects changed.") and tab.address() == "/circumstances"
+    expect projects_with(book, "Rural") == ["Ferry", "Pumps", "Springs", "Wells"]
+    for lesson in ["Fees", "Stages", "Training"] { expect later_history(book, lesson) == [] }
+  })
+}
+
+test "it shows the circumstance's name and meaning, even with no projects" {
+  play(() => {
+    (ed, _) = invited("Ed", :editor)
+    reword_circumstance(ed, add_circumstance(ed, "Metered"), it => Wording {
+      ..it,
+      meaning: "By use.",
+    })
+
+    tab = open_for(ed, "Metered")
+    expect tab.texts(css("hgroup > *")) == ["Tick projects", "Metered", "By use."]
+    expect tab.is_visible("No project has been recorded yet.")
+  })
+}
+
+test "an evaluator and a planner aren't offered it, or shown it at its address" {
+  play(() => {
+    book = book_with_metered()
+    for other in [book.bo, book.pat] {
+      tab = other.open_tab("/circumstances")
+      expect tab.is_visible("Rural") and not tab.is_visible("Change Rural")
+      tab.visit("/circumstances/{book.id("Rural")}/projects")
+      expect tab.texts(css("h1")) == ["Only an editor can do that."]
+    }
+  })
+}
+
+test "a search goes by name alone, loses no ticks, and doesn't save at Enter" {
+  play(() => {
+    book = book_with_metered()
+    tab = open_for(book.ed, "Rural")
+    for name in ["Pumps", "Port"] {
+      tab.type("Search by name", name)
+      expect listed(tab) == [name]  // Port is also in Transport.
+      tab.click(name)
+      tab.press_in("Search by name", "enter")
+    }
+
+    tab.type("Search by name", "")
+    expect ticked(tab) == ["Ferry", "Port", "Springs", "Wells"]
+    tab.type("Search by name", "Malawi")
+    expect listed(tab) == [] and tab.is_visible("You've changed 2 boxes.")
+    tab.click("Save")
+    expect tab.is_visible("2 projects changed.")
+    expect signs(book)[..2] == ["Fees: Rural; Private operator", "Stages: Staged; Rural"]
+    expect later_history(book, "Fees") == ["Ed corrected Pumps. Unticked: Rural."]
+    expect later_history(book, "Stages") == ["Ed corrected Port. Ticked: Rural."]
+    expect later_history(book, "Training") == []
+  })
+}
+
+test "what others correct meanwhile stays, whether or not the page has heard of it" {
+  play(() => {
+    book = book_with_metered()
+    tab = open_for(book.ed, "Staged")
+    for name in ["Wells", "Ferry"] { tab.click(name) }
+    has_heard = each(true, false)
+    if not has_heard { tab.set_network(:offline) }
+    correct_project(book.bo, book.id("Wells"), it => Facts { ..it, country: "Zambia" })
+    set_circumstances(book.bo, book.id("Ferry"), [book.id("Rural"), book.id("Staged")])
+    set_circumstances(book.bo, book.id("Port"), [book.id("Staged")])
+    if has_heard { wait(20s) }
+    expect tab.is_checked("Port") == has_heard
+    tab.set_network(:ok)
+    tab.click("Save")
+    expect tab.is_visible("1 project changed.")
+    expect projects_with(book, "Staged")
+      == ["Bridges", "Ferry", "Port", "Roads", "Springs", "Wells"]
+    expect book.pat.send(Server.projects.one(book.id("Wells"))).project.facts.country == "Zambia"
+  })
+}
+
+test "taking back a tick doesn't undo the same tick by someone else" {
+  play(() => {
+    book = book_with_metered()
+    tab = open_for(book.ed, "Metered")
+    tab.click("Port")
+    set_circumstances(book.bo, book.id("Port"), [book.id("Metered")])
+    wait(20s)
+    tab.click("Port")
+    expect ticked(tab) == ["Port"] and tab.is_visible("You've changed 0 boxes.")
+    tab.click("Save")
+    expect projects_with(book, "Metered") == ["Port"]
+  })
+}
+
+test "an author's boxes are locked on the projects that others have cited against them" {
+  play(() => {
+    tab = open_for(TrialBook().ann, "Rural")
+    expect listed(tab).filter(it => tab.is_disabled(it)) == ["Ferry", "Port", "Pumps", "Taps"]
+    expect tab.count(css("td small")) == 4
+  })
+}
+
+test "a link asks before it loses ticks, and Cancel saves none" {
+  play(() => {
+    book = book_with_metered()
+    tab = open_for(book.ed, "Metered")
+    tab.click("Wells")
+    tab.click("Lessons")
+    expect ticked(tab) == ["Wells"]
+    tab.click("Cancel")
+    expect tab.address() == "/circumstances" and projects_with(book, "Metered") == []
+  })
+}
+
+test "a retired circumstance has no such screen" {
+  play(() => {
+    book = book_with_metered()
+    book.ed.send(Server.circumstances.set_retired(book.id("Metered"), true))
+    tab = book.ed.open_tab("/circumstances")
+    tab.click("Change Metered")
+    expect tab.is_visible("Bring back") and not tab.is_visible("Tick projects")
+    tab.visit("/circumstances/{book.id("Metered")}/projects")
+    expect tab.is_visible("That circumstance has been retired or deleted.") and listed(tab) == []
+  })
+}
