@@ -72,7 +72,7 @@ Each role may do all that the ones above it in this table may.
 - If the list of circumstances changes while a project's form is open, the first press saves nothing, so that the evaluator can check their ticks.
 - "Tick projects" is in the menu of each circumstance that isn't retired. A save says how many projects changed, leaving out any that were already as asked. It doesn't count as saving a project for the caution that nobody may have checked it.
 - There, a box follows other people's corrections until the editor changes it. Pressing it again takes the change back, and it then shows what's saved.
-- A box is locked if rule 5 keeps the editor from correcting its project. If that comes about after they've changed it, or the project is deleted, a press saves nothing until they leave that project out. Their other changes are kept.
+- A box is locked if rule 5 keeps the editor from correcting its project. If that comes about after they've changed it, a press saves nothing until they take the change back. The same goes for a deleted project, until they leave it out. Their other changes are kept.
 - Nor does a press save anything while the circumstance is retired or deleted. If its name or meaning has changed, nothing is saved until the editor accepts the new words. Its theme doesn't count.
 - A project can be deleted only while no lesson cites it, and a lesson only while it has no citations or limits.
 - No two projects, circumstances or plans of one person share a name, whatever its case, the width of its spaces, or any invisible characters in it. Each person can keep 50 plans.

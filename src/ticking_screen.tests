@@ -1,10 +1,12 @@
 // The screen on which an editor ticks one circumstance on many projects.
+import calls { Seen }
 import test_tabs { BrowserTab, css }
 import server/scenarios { TestClient, wait }
+import ./account { signed_in }
 import ./circumstances { add_circumstance, reword_circumstance }
 import ./main { play }
 import ./people { invited }
-import ./projects { correct_project, set_circumstances }
+import ./projects { correct_project, delete_project, set_circumstances }
 import ./rows { Facts, Wording }
 import ./ticking { book_with_metered, later_history, projects_with, signs }
 import ./trial_book { TrialBook }
@@ -151,5 +153,90 @@ test "a retired circumstance has no such screen" {
     expect tab.is_visible("Bring back") and not tab.is_visible("Tick projects")
     tab.visit("/circumstances/{book.id("Metered")}/projects")
     expect tab.is_visible("That circumstance has been retired or deleted.") and listed(tab) == []
+  })
+}
+
+// ## What can stop a save
+
+test "once the circumstance is reworded, no press saves until the editor accepts the new words" {
+  play(() => {
+    book = book_with_metered()
+    tab = open_for(book.ed, "Metered")
+    tab.click("Wells")
+    has_heard = each(true, false)
+    if not has_heard { tab.set_network(:offline) }
+    reword_circumstance(signed_in("admin"), book.id("Metered"), it => Wording {
+      ..it,
+      name: "Solar",
+    })
+
+    if has_heard { wait(20s) }
+    tab.set_network(:ok)
+    for _ in 0..2 {
+      tab.click("Save")
+      expect tab.is_visible("That circumstance has been reworded, so nothing was saved.")
+    }
+
+    expect projects_with(book, "Solar") == [] and tab.texts(css("h1")) == ["Metered"]
+    expect tab.has_text(css(".alert"), "It has been reworded as “Solar”.")
+    tab.click("Use the new words")
+    expect tab.texts(css("h1")) == ["Solar"]
+    tab.click("Save")
+    expect projects_with(book, "Solar") == ["Wells"]
+  })
+}
+
+test "once it's retired or deleted, a press saves nothing, says why, and keeps the ticks" {
+  play(() => {
+    book = book_with_metered()
+    (tab, admin) = (open_for(book.ed, "Metered"), signed_in("admin"))
+    tab.click("Wells")
+    why = if each(true, false) {
+      admin.send(Server.circumstances.set_retired(book.id("Metered"), true))
+      "That circumstance has been retired, so nothing was saved."
+    } else {
+      admin.send(Server.circumstances.delete(Seen.of(admin.send(Server.circumstances.list())[1])))
+      "That circumstance is no longer on the list."
+    }
+
+    wait(20s)
+    expect tab.is_visible("That circumstance has been retired or deleted.")
+    tab.click("Save")
+    expect tab.is_visible(why) and ticked(tab) == ["Wells"]
+    expect projects_with(book, "Metered") == []
+  })
+}
+
+test "a deleted project stops the save until it's left out, and only if its box was changed" {
+  play(() => {
+    var book = book_with_metered()
+    for name in ["Dam", "Weir"] { book.record(name, :energy, []) }
+    tab = open_for(book.ed, "Metered")
+    for name in ["Dam", "Wells"] { tab.click(name) }
+    for name in ["Dam", "Weir"] { delete_project(book.bo, book.id(name)) }
+    wait(20s)
+    tab.click("Save")
+    expect tab.is_visible("A project whose box you changed has been deleted, so nothing was saved.")
+    expect projects_with(book, "Metered") == []
+    expect tab.texts(css(".alert button")) == ["Leave out Dam"]
+    tab.click("Leave out Dam")
+    tab.click("Save")
+    expect tab.is_visible("1 project changed.") and projects_with(book, "Metered") == ["Wells"]
+  })
+}
+
+test "a project that's cited against the editor meanwhile stops the save until it's put back" {
+  play(() => {
+    book = TrialBook()
+    tab = open_for(book.ann, "Rural")
+    for name in ["Bridges", "Roads"] { tab.click(name) }
+    book.contradict("Fees", "Roads", "Here too.")
+    wait(20s)
+    tab.click("Save")
+    expect tab.has_text(css(".form-error"), "Roads: Someone else has cited this project")
+    tab.click("Roads")
+    expect tab.is_disabled("Roads")
+    tab.click("Save")
+    expect projects_with(book, "Rural") == ["Bridges", "Ferry", "Pumps", "Springs", "Wells"]
   })
 }

@@ -23,16 +23,33 @@ view TickingScreen(id: Text) at "/circumstances/{id}/projects" in Shell {
         <p>{shown.meaning}</p>
       </hgroup>
     </header>
+    if @checklist.circumstance is some(present) and not @checklist.is_retired {
+      if present != shown { <NewWords present={present} on.accept={@shown = present}/> }
+    } else {
+      <p class="alert warning">{gone}</p>
+    }
     <TickingForm circumstance={shown} projects={@checklist.projects}/>
   } else {
     <h1>"Tick projects"</h1>
-    <p class="alert">"That circumstance has been retired or deleted."</p>
+    <p class="alert">{gone}</p>
   }
+}
+
+const gone = "That circumstance has been retired or deleted."
+
+view NewWords(present: Definition, on.accept) {
+  <p class="alert warning">
+    "It has been reworded as “{present.name}”"
+    if present.meaning.is_blank() { ". " } else { ": “{present.meaning}” " }
+    "Check that your ticks still hold. "
+    <button class="link" on.click={on.accept()}>"Use the new words"</button>
+  </p>
 }
 
 view TickingForm(circumstance: Definition, projects: List<ProjectBox>) {
   // The boxes that the editor has changed, as they left them. The rest follow what's saved.
   var changed = Map<Text, ProjectBox>()
+  live project_ids = Set.of(projects.map(it => it.id))
   live columns = [
     data_table.column("name", "Project", cell_class: "wrap"),
     data_table.column("country", "Country", width: 220, cell_class: "wrap", searchable: false),
@@ -91,17 +108,26 @@ view TickingForm(circumstance: Definition, projects: List<ProjectBox>) {
         }
       }
     </data_table.Table>
+    for change in @changed.values() if not @project_ids.has(change.id) {
+      <p class="alert warning">
+        "{change.name} has been deleted. "
+        <button type="button" class="link" on.click={_ = @changed.swap_remove(change.id)}>
+          "Leave out {change.name}"
+        </button>
+      </p>
+    }
     <p class="muted" role="status">"You've changed {@changed.size.with_noun("box", "boxes")}."</p>
     <FormButtons submit="Save" on.cancel={router.push("/circumstances")}/>
   </form>
 }
 
+// A change can still be taken back once its project is locked.
 view ProjectCheckbox(project: ProjectBox, change: ProjectBox?, on.press: Bool) {
   <label>
     <input
       type="checkbox"
       checked={change?.is_ticked else project.is_ticked}
-      disabled={not project.may_change}
+      disabled={not project.may_change and change is none}
       on.change={on.press(checked)}
     />
     {project.name}
