@@ -17,7 +17,7 @@ import ./book
 import ./circumstances
 import ./planning
 import ./plans
-import ./ticking
+import ./ticking { book_with_metered, projects_with, saving }
 
 with scenarios
 
@@ -171,6 +171,42 @@ test "a citation is saved once, with its history, even if the server crashes or 
     page = ann.send(Server.lessons.one(fees))
     expect page.evidence.contrary[0].testimonies.size == 1 and page.history.size == 2
   })
+}
+
+test "of editors who tick the same projects at once, none undoes another or counts their work" {
+  play(() => {
+    (book, admin) = (book_with_metered(), signed_in("admin"))
+    saves = [
+      saving(book, "Metered", ["Wells", "Springs"]),
+      saving(book, "Metered", ["Wells", "Taps"]),
+      saving(book, "Staged", ["Wells"], unticked: ["Springs"]),
+    ]
+    counts = simulate(only: [], () => tasks.map_index(3, i => {
+      if i == 0 { admin.send(saves[i]) } else { book.ed.send(saves[i]) }
+    }))
+
+    expect counts[0] + counts[1] == 3 and counts[2] == 2
+    expect projects_with(book, "Metered") == ["Springs", "Taps", "Wells"]
+    expect projects_with(book, "Staged") == ["Bridges", "Roads", "Wells"]
+    expect count_corrections(book, "Fees") == 5
+  })
+}
+
+test "many ticks are saved together and once, even if the server crashes or its disk fails" {
+  play(() => {
+    book = book_with_metered()
+    call = saving(book, "Metered", ["Wells", "Springs"])
+    same_call = book.ed.with_header("idempotency-key", "first-ticks")
+    _ = simulate(() => same_call.post_call(call))
+    expect same_call.send(call) == 2
+    expect projects_with(book, "Metered") == ["Springs", "Wells"]
+    expect count_corrections(book, "Fees") == 2
+  })
+}
+
+fn count_corrections(book: TrialBook, lesson: Str) -> Int {
+  book.pat.send(Server.lessons.one(book.id(lesson))).history
+    .count(it => it.deed is :corrected(_, _, _))
 }
 
 test "the book is the same after a restart" {
