@@ -21,15 +21,19 @@ pub fn add(edit db: State, edit tx: Tx, lesson_id: Str, take deed: Deed) {
   db.history.insert((lesson_id, tx.new_id()), event)
 }
 
+// Every event is as it was, or else is new and in this user's name.
+pub spec fn has_only_grown(before: State, after: State, user_id: Str) -> Bool {
+  every key: (Text, Text) {
+    after.history.row(key) == before.history.row(key)
+      or (before.history.row(key) is none and after.history.row(key)?.actor_id == user_id)
+  }
+}
+
 // Adds the deed once to each lesson that cites any of these projects.
 pub fn add_where_cited(edit db: State, edit tx: Tx, project_ids: [Text], deed: Deed) {
   lesson_ids = db.lessons_citing(project_ids)
   for done, lesson_id in lesson_ids {
-    invariant every key: (Text, Text) {
-      db.history.row(key) == (old db).history.row(key)
-        or ((old db).history.row(key) is none and db.history.row(key)?.actor_id == tx.user_id)
-    }
-
+    invariant has_only_grown(old db, db, tx.user_id)
     invariant every i in 0..done {
       any id: Text {
         (old db).history.row((lesson_ids[i], id)) is none

@@ -323,6 +323,8 @@ pub fn State.lessons_citing(self, project_ids: [Text]) -> List<Text> {
     }
   }
 
+  claim every lesson_id in result { @cites_one_of(lesson_id, project_ids) }
+
   var lesson_ids = List<Text>()
   for done, project_id in project_ids {
     invariant every id: Text {
@@ -331,10 +333,20 @@ pub fn State.lessons_citing(self, project_ids: [Text]) -> List<Text> {
       }
     }
 
+    invariant every lesson_id in lesson_ids { @cites_one_of(lesson_id, project_ids) }
+
     lesson_ids.append(@lessons_citing_one(project_id))
   }
 
   distinct(lesson_ids)
+}
+
+spec fn State.cites_one_of(self, lesson_id: Str, project_ids: [Text]) -> Bool {
+  any id: Text {
+    @citations.row(id) is some(citation)
+      and citation.lesson_id == lesson_id
+      and project_ids.has(citation.project_id)
+  }
 }
 
 fn State.lessons_citing_one(self, project_id: Str) -> List<Text> {

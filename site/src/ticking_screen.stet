@@ -24,7 +24,9 @@ view TickingScreen(id: Text) at "/circumstances/{id}/projects" in Shell {
       </hgroup>
     </header>
     if @checklist.circumstance is some(present) and not @checklist.is_retired {
-      if present != shown { <NewWords present={present} on.accept={@shown = present}/> }
+      if present != shown {
+        <NewWords present={present} on.accept={@shown = present}/>
+      }
     } else {
       <p class="alert warning">{gone}</p>
     }
