@@ -71,7 +71,7 @@ Each role may do all that the ones above it in this table may.
 - If a ticked circumstance is reworded or leaves the screen before its plan is saved, the first press saves nothing.
 - If the list of circumstances changes while a project's form is open, the first press saves nothing, so that the evaluator can check their ticks.
 - "Tick projects" is in the menu of each circumstance that isn't retired. A save says how many projects changed, leaving out any that were already as asked. It doesn't count as saving a project for the caution that nobody may have checked it.
-- There, a box follows other people's corrections until the editor changes it. Pressing it again takes the change back, and it then shows what's saved.
+- There, a box follows other people's corrections until the editor changes it. Pressing it again takes the change back, and it then shows what's saved. Unsaved boxes aren't kept, so a link or a reload asks first.
 - A box is locked if rule 5 keeps the editor from correcting its project. If that comes about after they've changed it, a press saves nothing until they take the change back. The same goes for a deleted project, until they leave it out. Their other changes are kept.
 - Nor does a press save anything while the circumstance is retired or deleted. If its name or meaning has changed, nothing is saved until the editor accepts the new words. Its theme doesn't count.
 - A project can be deleted only while no lesson cites it, and a lesson only while it has no citations or limits.
