@@ -8,40 +8,47 @@ A development bank's book of lessons. Evaluators record finished projects with t
 Open http://127.0.0.1:8081 and sign in. Start the list under Circumstances, and invite evaluators and editors under People. `stet run` prints the mail that it would send, and needs Node 22.15 or later. The server also starts with no settings, but then has no admin, so everyone is a planner. Any admin can demote or disable another.
 
 ## What's proved
-`stet prove` shows these for calls that don't panic. It takes the store's own code on trust, and the library that says who is signed in. Every proof stops at the server's reply.
+`stet prove` shows these for calls that don't panic. It takes the store's own code on trust, and the library that says who is signed in. Four gaps apply throughout:
+- Every proof stops at the server's reply, so none covers the page.
+- The proofs go by the role that an account has. That only an admin gives roles is only tested.
+- Replies are proved against what's saved. That a form is saved as it was filled in is only tested, except where this list says so.
+- Changes are proved one at a time, so several allowed ones may add up to something that one alone couldn't do (see Limits).
 
 **What a reader is sent**
-- **A circumstance that isn't retired is called a clean divider exactly when** every supporting project has it and no contrary project does, with at least one of each. It's called a warning sign exactly when the reverse is true. That holds under its own name, on a lesson's page and in the book's contents. There and in a planner's advice, each of the lesson's limits is sent with its kind, and is in doubt exactly when it isn't a clean divider, or for an exclusion a warning sign.
-- The contents and a planner's advice are sent a clean divider as unchecked exactly when it was added, reworded or brought back after some contrary project was last saved. The same goes for a warning sign and the supporting projects.
+- **A circumstance that isn't retired is called a clean divider exactly when** every supporting project has it and no contrary project does, with at least one of each. It's called a warning sign exactly when the reverse is true. That holds on a lesson's page and in the book's contents.
+- Those two and a planner's advice have each of a lesson's limits, with its kind. An ordinary limit is in doubt exactly when it isn't a clean divider, and an exclusion exactly when it isn't a warning sign.
+- The contents and a planner's advice mark a clean divider as unchecked exactly when the circumstance has a later date than some contrary project. The same goes for a warning sign and the supporting projects. Setting those dates isn't proved. A project's should be when its form was last saved, and a circumstance's when it was added, reworded or brought back. Today a new heading resets it too (see REVIEWS.md).
 - **No citation is left out, whatever the limits and whoever is reading.** A lesson's page has each citation word for word, under its own project and on its own side, and no other. A project's page has each citation of it. The contents have every lesson, and count each cited project once on a side.
-- **A planner is sent every risk to their plan, and nothing else as one, however alike they ask projects to be.** That covers which lessons their sector has in view, and holds for a risk sheet too. Each risk has each of its reasons once, marked as a limit exactly when it breaks one, every contrary project with its notes, and the id of each supporting project once.
-- The other lessons that they're sent are just those in view that cite a matching project. On each side of any lesson they get just the projects that match, with all of their citations there, and the right count of the others. Their plan is outside a lesson's limits exactly when it lacks an ordinary one or ticks an exclusion.
-- Saved plans and answers make no difference to the queries listed in src/privacy.stet, or to their refusals. That's every query about the book. The list of plans has all of the caller's own and no other, and no code looks inside someone else's plan or answer.
-- **A plan opens without just those ticks whose name or meaning differs from the words that it kept,** and each of them is sent with its old and present words. It keeps its sector. Only its owner can open it, or its risk sheet.
-- **An answer is sent as current exactly while its lesson is a risk to the plan as it opens, with the *basis* that the answer was saved on.** A basis is the claim, a digest of the reasons and a digest of the contrary citations. That a digest changes just when those do is only tested. A plan's owner is sent each of its answers word for word, with the claim as it was, and as no longer a risk exactly when it isn't one.
-- For the list of plans, the server finds just each plan's risks, and takes none as answered unless its answer is current. The two counts that it sends are only tested.
+- **A planner is sent every risk to their plan, and nothing else as one,** on their screen and on a risk sheet. NOTES.md says what a risk is. That depends on the plan's ticks and sector, and not on how closely projects have to match. Each risk comes with all of its reasons, which of those break a limit, every contrary project with its notes, and which projects support it.
+- The other lessons that a planner is sent are just those in view for their sector that cite a matching project. On each side of any lesson, the matching projects are right and have all their citations, and the rest are counted correctly. A plan is outside a lesson's limits exactly when it lacks an ordinary limit or ticks an exclusion.
+- **Saved plans and answers make no difference to any query about the book,** or to whether it's refused. src/privacy.stet lists those queries. A person's list of plans has all of their own and no other, and no code looks inside someone else's plan or answer.
+- **A saved plan opens with its sector and its ticks, except those whose name or meaning has changed since.** Each of those is sent with its old and present words. Only its owner can open a plan, or its risk sheet.
+- **An answer is current exactly while its lesson is a risk to the plan, and the risk has the *basis* that the answer was saved on.** A basis is the claim, and a fingerprint each of the reasons and the contrary citations. That a fingerprint changes just when those do is only tested.
+- A plan's owner is sent each of its answers word for word, with the claim as it was. One is marked "no longer a risk" exactly when its lesson isn't one.
+- The search behind "1 of 2 risks answered" finds just a plan's risks, and takes only a current answer as answering one. The two numbers themselves are only tested.
 - "Tick projects" is sent every project, ticked exactly when it has the circumstance.
 
 **What any call to the server can change.** These are also checked at run time, on every change.
-- **A lesson's author can't remove or alter contrary evidence that someone else entered,** whatever their role. That covers the citation, the project that it cites, rewording, retiring or deleting any circumstance that's in use, and rewording the claim or deleting the lesson. People are told apart by their accounts (see Limits).
-- Only an editor adds or lifts a limit. It's added in their own name, and is then a clean divider, or for an exclusion a warning sign. While it stands, nobody else can reword the claim. **A lesson's author never lifts someone else's limit on it.**
+- **A lesson's author can't remove or alter contrary evidence that someone else entered,** whatever their role. They can't change or remove that citation or its project, reword the claim, or delete the lesson. Nor can they retire a circumstance while it's *in use*, which means that a project or a limit has it. People are told apart by their accounts (see Limits).
+- Only an editor adds or lifts a limit, and adds it in their own name. When it's added, an ordinary limit is a clean divider, and an exclusion is a warning sign. While it stands, nobody else can reword the claim. **A lesson's author never lifts someone else's limit on it.**
 - Only an editor changes the list of circumstances, and one that's in use isn't reworded or deleted. A planner can't write a project, a lesson or a citation. Only its author changes a lesson or a citation, and only its recorder or an editor a project. Only an admin sets someone else's name.
-- No account is newly given a name that counts as the same as another account's. Which names count as the same is only tested.
+- No account is newly given a name that counts as the same as another account's. Which names count as the same is only tested, and some that look alike get through (see Limits and REVIEWS.md).
 - A project's circumstances are on the list, it never gains a retired one, and its year isn't in the future. A citation's project and lesson are in the book. So is a limit's lesson, and its circumstance is on the list and isn't retired.
-- Writing a lesson, and each change to its claim, reasoning, sector, citations or limits, is recorded in its history, with who did it, when, and what the claim, reasoning, sector or citation was before. So is correcting a cited project, and retiring or bringing back one of its circumstances. Nothing there is changed or removed while the lesson exists.
+- A lesson's history records who wrote it, and each change to its claim, reasoning, sector, citations or limits, with who made it and when. It keeps what the claim, reasoning, sector or citation was before. Nothing there is changed or removed while the lesson exists.
+- The history also records who corrected a cited project, or retired or brought back one of its circumstances, and when. It doesn't keep the project's earlier details.
 - Only its owner saves or deletes a plan or an answer. No answer outlives its plan.
 
-These proofs are about the changes that this build makes. In rows that another build saved, only the references and that no limit is retired are checked, when the server starts.
+These proofs are about the changes that this build makes. Data that another build saved is checked when the server starts, but only that everything it refers to exists, and that no limit's circumstance is retired.
 
 **What a save from "Tick projects" does**
 - **It changes only that one circumstance, and only on the projects whose boxes were sent.** Each of those ends up as asked, and one that already was isn't touched. Nothing else changes but the history, not even when a project was last saved. That the page sends just the boxes that the editor changed is only tested.
 - **Each change is in the history of every lesson that cites the project,** as a correction by that editor which lists just that tick.
 
-**What's accepted**
-- An evaluator can cite any project on any lesson, unless they already have, or the claim or the project isn't as their page sent it. **In those cases it's refused.** That covers the project's details, its ticks, and their names and meanings. A citation is only revised against such a project too.
-- An editor can lift any limit, unless it has changed since they read it, or it's someone else's on their own lesson.
+**What's accepted, and what's refused**
+- **A citation is refused unless the claim and the project are still as the evaluator's page sent them.** That covers the project's details, its ticks, and their names and meanings. Otherwise an evaluator can cite any project once on any lesson, and it's saved as they wrote it. Revising a citation is also refused if its project has changed.
 - An editor can make any clean divider a limit, and any warning sign an exclusion, unless it's already a limit of either kind, it's retired, or the claim has changed since they read it.
-- An editor's boxes are saved, unless the circumstance is retired, deleted or not in the words that their page sent, one of the projects has been deleted, or one that would change is cited against them by someone else. In those cases it's refused, as it is for anyone but an editor.
+- An editor may lift any limit, unless it has changed since they read it, or it's someone else's on their own lesson. That the limit then goes is only tested.
+- A save from "Tick projects" is accepted from an editor and nobody else. It's refused just when the circumstance has been retired, deleted or reworded, one of the projects has been deleted, or one that would change is cited by someone else against the editor's own lesson.
 - An answer is refused unless its risk has the basis that the page sent, and is saved with that basis. That it's otherwise accepted is only tested.
 
 ## What's only tested
@@ -50,8 +57,8 @@ Everything else, including:
 - The rest of each reply: its order, a lesson's words and its history, people's names, the details on a project's page, which limits a reader is offered to lift, the marks in the side-by-side table, near misses, disputed marks, a sheet's notice of rewording, and which projects a lesson's page names as unchecked.
 - Which ticks a correction from a project's form lists in the history, and that no change records anything extra there.
 - The number of projects that a save from "Tick projects" says it changed, the details beside each box, and which boxes are locked.
-- That no run of an author's changes hides a divider, since the proofs take one change at a time. Also that an admin can't rename someone who has cited a project.
-- That lookalike names are refused, and that a project is saved only against the list that was on its form.
+- That after any run of an author's changes, a circumstance that still divides the two sides is called a divider. Also that an admin can't rename someone who has cited a project.
+- That lookalike names are refused, and that a project is saved only against the list that was on its form. REVIEWS.md has a case that each of those misses.
 - That a plan is saved with its sector, and with the words that its planner saw.
 - That people can do the other things that they're allowed to.
 - That visitors see nothing, that only admins see email addresses, and that no mutation gives away what's in a plan, or is refused to someone else because of an answer.
@@ -63,6 +70,7 @@ The tests include races, lost replies, crashes and restarts, and break each rule
 
 ## Limits
 - **Admins may write lessons, and are trusted not to abuse disabling or second accounts.** One could disable a critic, or correct a contrary project, retire a circumstance or lift a limit from a second account. The history would show that under the second account's name. They still couldn't touch the critic's citation.
+- **An author can still undo a divider from the supporting side,** by changing their own citations, or a supporting project that they may correct. One who is an editor can untick a circumstance on every project that has it, unless one of those is cited against them, and then retire, reword or delete it. The history shows the unticking.
 - **Names that mix alphabets count as different names.** Rural with a Cyrillic а can be listed beside Rural, and the same goes for people, projects and plans.
 
 ## Reading the code
