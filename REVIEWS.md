@@ -41,3 +41,37 @@ These showed nothing wrong:
 - **Retiring a plan's only tick clears its risk sheet, with no notice.** A plan that ticked only Island had two risks, both for circumstances that it lacked. Once Island was retired, its sheet said "Risks (0)" and "No lesson in view is a risk to this plan". That follows rule 15, but reads as an all-clear.
 - **An author can take a risk off every plan by disputing one project.** Ann cited Pumps as supporting Fees, and Fees left Pat's risk sheet. This follows from what the owner has settled about disputed projects, unless the lesson has a limit.
 - **"Keep mine" on a project's form drops an editor's tick without showing it.** Bo ticks Rural on the form for Bridges, while Ed ticks Metered on it from "Tick projects". Bo's press is stopped, but he isn't shown what changed, and "Keep mine" then unticks Metered.
+
+## 2027-01-08, a second look, at 433d785
+The code is the same as in the review above, so its bugs stand. I looked where it didn't, on the built server and in Chromium, starting from the same book.
+
+These showed nothing wrong:
+- Cancel on a project's form and in the citation dialogs, a form that's reopened over someone else's correction, and one answer written in two tabs.
+- A session that ends while an answer is being written, after which the same person or another signs in. Back after signing out.
+- Two admins demoting each other at once, 60 times. Restarting with ADMIN_EMAIL set to a disabled admin, a member or an invitee. Trying six taken names on one code to join.
+- Ticking and saving a plan on a slow network, and ticking with the server down, which is announced. Odd addresses, pasting too much text, and long words on a phone.
+- 2,000 projects, 300 lessons of 30 citations, one of 1,000, and 50 plans. No timed call took over 0.6 s. The planner's screen was the slowest to draw, at about 12 s with no sector chosen, and 4 s for another tick.
+
+### Bugs, worst first
+**5. A limit is saved, in an editor's name, on a circumstance that they never saw.**
+- Input: Ed adds Metered, and ticks it on Wells and Springs. On Fees, the admin presses "Make it a limit", types "Meters let fees be collected", and loses their connection. Ed unticks Metered on both projects, rewords it as Solar, and ticks it on them again. The admin's dialog still asks "Limit this lesson to “Metered”?". They press "Add the limit", and the connection comes back.
+- Right answer: the press saves nothing and says why, as it does for a citation, a plan or "Tick projects" after a rewording. By rule 8 a limit is in its editor's own name, and the admin never agreed to Solar.
+- What it did: Fees became "Limited to Solar", with the reason "Meters let fees be collected" and "Added by Admin". The history says that Admin added the limit "Solar". Pat's plan is now outside the limits because it "lacks Solar".
+- If the connection comes back before the press, the dialog's heading changes to Solar with no warning, and the first press still saves. A page that missed the rewording was needed in both cases, so this should be rare.
+
+**6. "Cite a project" says that a project isn't in the book when it is.**
+- Input: in the dialog's "Search by name or country", Bo types "Malawi " with a space after it, as a phone's keyboard adds, or pastes " Wells". Or he records "Lake  Dam" with two spaces, which the page shows as "Lake Dam", and then searches for "Lake Dam".
+- Right answer: Malawi's projects, Wells, and Lake Dam. The search under Projects finds each of them, and NOTES.md counts the two spellings of Lake Dam as one name.
+- What it did: each time, "No project matches. Record it under Projects first." Recording Lake Dam is then refused with "A project of that name is already in the book." "Malawi Wells" finds nothing either.
+
+**7. Two more kinds of name get past the test for repeats.** Neither has a blank character, as bug 3 does.
+- Input: a stranger joins as U+202E, the right-to-left override, followed by "dE". Bo records "Işık Barajı", and then the same name in Turkish capitals, "IŞIK BARAJI".
+- Right answer: the account and the second project are refused. Rule 13 keeps a new account from having another person's name, and NOTES.md says that no two projects share a name, whatever its case.
+- What it did: both were accepted. People draws that name as "Ed", just like the editor's. "İzmir Port" and "izmir port" also became two projects, so one project could be counted twice.
+
+### For the owner to decide
+- **A correction can turn a cited project into another one, and the history doesn't show it.** Ed changed the name, country, sector, year and summary of Pumps, making it Kilns. Bo's contrary note now stands under Kilns, and Pat's answer to Fees stays current. The history has "Bo cited Pumps as contrary" and "Ed corrected Kilns", with nothing to link them or to say what changed. README.md names this gap. Should the history at least keep the old name?
+- **A saved plan isn't told of a warning sign that joined the list after it.** Pat saved a transport plan that ticks Staged. Ed then added Coastal and ticked it on Ferry and Port, making it a warning sign on Stages. Pat's sheet still says "No lesson in view is a risk to this plan", though Pat was never asked about Coastal. A project in that position gets a caution.
+- **A bookmark of an open plan ticks a reworded circumstance, with no notice of the rewording.** Pat's plan ticked Gravity fed, which Ed reworded as Diesel pumped. The bookmark opened with Diesel pumped ticked, and said only that the plan "has other ticks or another sector". NOTES.md allows that of a link, but this one has the plan's id.
+- **A stranger can take a colleague's name for good.** Someone joined as Cy Moyo. Even after disabling them, the admin couldn't invite the real Cy Moyo under that name, or rename or remove the account. That follows rule 13. Should an admin be able to rename a disabled planner?
+- **"Cite a project" stops at 50 matches without saying so.** With 71 projects in Kenya, a search for Kenya left out Turkana wind, and the list looked complete.
