@@ -1,11 +1,13 @@
 // A project's form that's left with unsaved work, and comes back.
+import calls { Seen }
 import test_tabs { BrowserTab, css }
 import server/scenarios { TestClient, wait }
 import ./circumstances { add_circumstance, reword_circumstance }
 import ./lessons
 import ./main { play }
-import ./projects { ListedProject }
-import ./rows { Wording }
+import ./people { invited }
+import ./projects { ListedProject, facts_of, record_project }
+import ./rows { Facts, Wording }
 import ./trial_book { TrialBook }
 
 with scenarios, test_tabs
@@ -55,5 +57,137 @@ test "a reload doesn't let the first press through after a circumstance is added
     expect listed(book.ed, "Taps")?.circumstances == ["Private operator"]
     tab.click("Save")
     expect listed(book.ed, "Taps")?.circumstances == ["Private operator", "Staged"]
+  })
+}
+
+// ## Every way of coming back, after every kind of change
+
+type Absence = stayed | went_back | reloaded | closed_the_tab | came_back_twice
+
+// What Ed might do to the list, and what the form should then call new.
+table ListChange    | new_names: Str {
+  nothing           | ""
+  add               | "Coastal"
+  rename_the_tick   | "Diesel pumped"
+  redefine_the_tick | "Gravity fed"
+  rename_another    | "Remote"
+  swap_names        | "Gravity fed, Rural"
+  bring_back        | "Urban"
+  retire_another    | ""
+  delete_another    | ""
+  retire_the_tick   | ""
+  delete_the_tick   | ""
+}
+
+// Bo's form either records Pumps, or corrects Taps to that.
+data Visit { ed: TestClient, bo: TestClient, ids: Map<Text, Text>, address: Text, button: Text }
+
+fn Visit.new(is_recording: Bool) -> Visit {
+  ((ed, _), (bo, _)) = (invited("Ed", :editor), invited("Bo", :evaluator))
+  ids = Map.of(["Gravity fed", "Rural", "Urban"], it => (Text(it), add_circumstance(ed, it)))
+  ed.send(Server.circumstances.set_retired(ids["Urban"], true))
+  if is_recording {
+    return Visit { ed, bo, ids, address: "/projects/new", button: "Record it" }
+  }
+
+  Visit { ed, bo, ids, address: "/projects/{record_project(bo, "Taps")}/edit", button: "Save" }
+}
+
+fn fill_in(tab: BrowserTab) {
+  tab.type("Name", "Pumps")
+  tab.type("Country", "Zambia")
+  tab.type("Sector", "water")
+  tab.type("Year it finished", "2021")
+}
+
+fn Visit.rename(self, was: Str, name: Str) {
+  reword_circumstance(@ed, @ids[was], it => Wording { ..it, name })
+}
+
+fn Visit.delete(self, name: Str) {
+  found = @ed.send(Server.circumstances.list()).first_where(it => it.id == @ids[name])
+  @ed.send(Server.circumstances.delete(Seen.of(found else panic("not listed"))))
+}
+
+fn Visit.change(self, change: ListChange) {
+  match change {
+    :nothing => {}
+    :add => _ = add_circumstance(@ed, "Coastal")
+    :rename_the_tick => @rename("Gravity fed", "Diesel pumped")
+    :redefine_the_tick =>
+      reword_circumstance(@ed, @ids["Gravity fed"], it => Wording { ..it, meaning: "By a pump." })
+    :rename_another => @rename("Rural", "Remote")
+    :swap_names => {
+      @rename("Rural", "Remote")
+      @rename("Gravity fed", "Rural")
+      @rename("Rural", "Gravity fed")
+    }
+    :bring_back => @ed.send(Server.circumstances.set_retired(@ids["Urban"], false))
+    :retire_another => @ed.send(Server.circumstances.set_retired(@ids["Rural"], true))
+    :delete_another => @delete("Rural")
+    :retire_the_tick => @ed.send(Server.circumstances.set_retired(@ids["Gravity fed"], true))
+    :delete_the_tick => @delete("Gravity fed")
+  }
+}
+
+// Returns the tab that has the form afterward.
+fn Visit.come_back(self, tab: BrowserTab, absence: Absence, change: ListChange) -> BrowserTab {
+  if absence is :went_back | :came_back_twice { tab.click("Lessons") }
+  if absence is :closed_the_tab { tab.close() }
+  @change(change)
+  wait(1m)
+  if absence is :went_back | :came_back_twice { tab.back() }
+  if absence is :reloaded | :came_back_twice { tab.reload() }
+  if absence is :closed_the_tab { @bo.open_tab(@address) } else { tab }
+}
+
+test "wherever a form has been, one press is stopped just when the list has changed" {
+  set_time_limit(5m)
+  play(() => {
+    visit = Visit(each(true, false))
+    first_tab = visit.bo.open_tab(visit.address)
+    first_tab.click("Gravity fed")
+    fill_in(first_tab)
+    change = each(ListChange.all)
+    tab = visit.come_back(first_tab, each(Absence.all), change)
+
+    is_tick_gone = change is :retire_the_tick | :delete_the_tick
+    if change is not :nothing {
+      tab.click(visit.button)
+      expect listed(visit.ed, "Pumps") is none and tab.has_text(css(".form-error"), "has changed")
+      expect news(tab).join("")
+        == if change.new_names == "" {
+          ""
+        } else {
+          "New on the list since you began: {change.new_names}."
+        }
+
+      if is_tick_gone { tab.click("Untick it") }
+    }
+
+    tab.click(visit.button)
+    saved = visit.ed.send(Server.projects.one(listed(visit.ed, "Pumps")?.id else "")).project.facts
+    ticked: List<Text> = if is_tick_gone { [] } else { [visit.ids["Gravity fed"]] }
+    expect saved == Facts { ..facts_of("Pumps", ticked, year: 2021), country: "Zambia" }
+  })
+}
+
+type Ending = untouched | taken_back | canceled
+
+test "a form that was left with no unsaved work isn't stopped" {
+  play(() => {
+    visit = Visit(each(true, false))
+    tab = visit.bo.open_tab(visit.address)
+    ending = each(Ending.all)
+    if ending is not :untouched { tab.click("Rural") }
+    if ending is :taken_back { tab.click("Rural") }
+    tab.click(if ending is :canceled { "Cancel" } else { "Lessons" })
+    visit.change(:add)
+    if each(true, false) { tab.back() } else { tab.visit(visit.address) }
+    fill_in(tab)
+    tab.reload()
+    expect news(tab).is_empty()
+    tab.click(visit.button)
+    expect listed(visit.ed, "Pumps") is not none
   })
 }
