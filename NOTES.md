@@ -47,6 +47,10 @@ Each role may do all that the ones above it in this table may.
 18. A save changes only that one circumstance, and only on projects whose boxes the editor changed.
 19. Each change is in the history of every lesson that cites the project, as a correction under the editor's name.
 
+**Words**
+
+20. No tick on a project is saved under words that its maker wasn't shown.
+
 ## Other rules that a user would notice
 - Each person cites a project once on a lesson, and has to say why. A project counts once on a side, however many people cite it there.
 - The citation dialog shows the chosen project's details, and its circumstances' names and meanings. It can't be cited until they're there. If any of them changes, the next press saves nothing, and the one after it saves. Revising a citation works in the same way.
@@ -69,7 +73,7 @@ Each role may do all that the ones above it in this table may.
 - A retired circumstance stays on its projects, but can't be newly ticked, isn't compared, and is ignored in a plan. Any editor can bring it back.
 - A saved plan opens without any circumstance whose name or meaning differs at all from when it was saved. A notice gives the old and present words, unless it's retired or deleted. Its theme doesn't count, the saved plan isn't changed, and editors hear nothing of it. A plan from before those words were kept opens with all of its ticks, as a link to the planner's screen does.
 - If a ticked circumstance is reworded or leaves the screen before its plan is saved, the first press saves nothing.
-- If the list of circumstances changes while a project's form is open, the first press saves nothing, so that the evaluator can check their ticks.
+- If the list of circumstances changes while a project's form is open, the first press saves nothing, so that the evaluator can check their ticks. The form names whatever has joined the list, or has a new name or meaning. The same goes for a form that comes back with unsaved work, as after Back or a reload, if the list has changed since that work began.
 - "Tick projects" is in the menu of each circumstance that isn't retired. A save says how many projects changed, leaving out any that were already as asked. It doesn't count as saving a project for the caution that nobody may have checked it.
 - There, a box follows other people's corrections until the editor changes it. Pressing it again takes the change back, and it then shows what's saved. Unsaved boxes aren't kept, so a link or a reload asks first.
 - A box is locked if rule 5 keeps the editor from correcting its project. If that comes about after they've changed it, a press saves nothing until they take the change back. The same goes for a deleted project, until they leave it out. Their other changes are kept.

@@ -9,10 +9,11 @@ import ./rows { Definition, Wording }
 import ./state { State }
 import ./suggestions
 
-pub data Circumstance { key id: Text, wording: Wording, is_retired: Bool }
+pub data Circumstance { key id: Text, wording: Wording, offered_since: Moment, is_retired: Bool }
 
 fn shown(id: Str, saved: rows.Circumstance) -> Circumstance {
-  Circumstance { id, wording: saved.wording, is_retired: saved.is_retired }
+  rows.Circumstance { wording, offered_since, is_retired } = saved
+  Circumstance { id, wording, offered_since, is_retired }
 }
 
 fn find(db: State, id: Str) -> rows.Circumstance {

@@ -6,7 +6,7 @@ import ./circumstances { add_circumstance, reword_circumstance }
 import ./lessons
 import ./main { play }
 import ./people { invited }
-import ./projects { ListedProject, facts_of, record_project }
+import ./projects { ListedProject, correct_project, facts_of, record_project }
 import ./rows { Facts, Wording }
 import ./trial_book { TrialBook }
 
@@ -62,7 +62,7 @@ test "a reload doesn't let the first press through after a circumstance is added
 
 // ## Every way of coming back, after every kind of change
 
-type Absence = stayed | went_back | reloaded | closed_the_tab | came_back_twice
+type Absence = stayed | went_back | reloaded | reloaded_unaware | closed_the_tab | came_back_twice
 
 // What Ed might do to the list, and what the form should then call new.
 table ListChange    | new_names: Str {
@@ -75,8 +75,6 @@ table ListChange    | new_names: Str {
   bring_back        | "Urban"
   retire_another    | ""
   delete_another    | ""
-  retire_the_tick   | ""
-  delete_the_tick   | ""
 }
 
 // Bo's form either records Pumps, or corrects Taps to that.
@@ -125,19 +123,19 @@ fn Visit.change(self, change: ListChange) {
     :bring_back => @ed.send(Server.circumstances.set_retired(@ids["Urban"], false))
     :retire_another => @ed.send(Server.circumstances.set_retired(@ids["Rural"], true))
     :delete_another => @delete("Rural")
-    :retire_the_tick => @ed.send(Server.circumstances.set_retired(@ids["Gravity fed"], true))
-    :delete_the_tick => @delete("Gravity fed")
   }
 }
 
 // Returns the tab that has the form afterward.
-fn Visit.come_back(self, tab: BrowserTab, absence: Absence, change: ListChange) -> BrowserTab {
+fn Visit.come_back(self, tab: BrowserTab, absence: Absence, meanwhile: fn()) -> BrowserTab {
   if absence is :went_back | :came_back_twice { tab.click("Lessons") }
   if absence is :closed_the_tab { tab.close() }
-  @change(change)
+  if absence is :reloaded_unaware { tab.set_network(:offline) }
+  meanwhile()
   wait(1m)
+  if absence is :reloaded_unaware { tab.set_network(:ok) }
   if absence is :went_back | :came_back_twice { tab.back() }
-  if absence is :reloaded | :came_back_twice { tab.reload() }
+  if absence is :reloaded | :reloaded_unaware | :came_back_twice { tab.reload() }
   if absence is :closed_the_tab { @bo.open_tab(@address) } else { tab }
 }
 
@@ -149,9 +147,8 @@ test "wherever a form has been, one press is stopped just when the list has chan
     first_tab.click("Gravity fed")
     fill_in(first_tab)
     change = each(ListChange.all)
-    tab = visit.come_back(first_tab, each(Absence.all), change)
+    tab = visit.come_back(first_tab, each(Absence.all), () => visit.change(change))
 
-    is_tick_gone = change is :retire_the_tick | :delete_the_tick
     if change is not :nothing {
       tab.click(visit.button)
       expect listed(visit.ed, "Pumps") is none and tab.has_text(css(".form-error"), "has changed")
@@ -161,14 +158,88 @@ test "wherever a form has been, one press is stopped just when the list has chan
         } else {
           "New on the list since you began: {change.new_names}."
         }
-
-      if is_tick_gone { tab.click("Untick it") }
     }
 
     tab.click(visit.button)
     saved = visit.ed.send(Server.projects.one(listed(visit.ed, "Pumps")?.id else "")).project.facts
-    ticked: List<Text> = if is_tick_gone { [] } else { [visit.ids["Gravity fed"]] }
-    expect saved == Facts { ..facts_of("Pumps", ticked, year: 2021), country: "Zambia" }
+    expect saved
+      == Facts { ..facts_of("Pumps", [visit.ids["Gravity fed"]], year: 2021), country: "Zambia" }
+  })
+}
+
+type Loss = retired | deleted | moved
+
+// The page can't put back a box that has gone from its place, but may put back the others.
+test "if a ticked box has gone, what was typed isn't lost unsaid, and one press is still stopped" {
+  set_time_limit(5m)
+  play(() => {
+    visit = Visit(each(true, false))
+    first_tab = visit.bo.open_tab(visit.address)
+    for name in ["Gravity fed", "Rural"] { first_tab.click(name) }
+    fill_in(first_tab)
+    (loss, rural) = (each(Loss.all), visit.ids["Rural"])
+    tab = visit.come_back(first_tab, each(Absence.all[1..]), () => {
+      visit.change(:rename_the_tick)
+      match loss {
+        :retired => visit.change(:retire_another)
+        :deleted => visit.change(:delete_another)
+        :moved => reword_circumstance(visit.ed, rural, it => Wording { ..it, theme: :money })
+      }
+    })
+
+    expect tab.value("Country") == "Zambia" or tab.has_text(css("#notices"), "Zambia")
+    expect tab.is_checked("Diesel pumped") and news(tab).any(it => it.contains("Diesel pumped"))
+    fill_in(tab)
+    tab.click(visit.button)
+    expect listed(visit.ed, "Pumps") is none
+    tab.click(visit.button)
+    expect listed(visit.ed, "Pumps") is not none
+  })
+}
+
+test "work is kept after a press has been stopped, and two changes stop only one" {
+  play(() => {
+    visit = Visit(each(true, false))
+    tab = visit.bo.open_tab(visit.address)
+    tab.click("Gravity fed")
+    fill_in(tab)
+    _ = visit.come_back(tab, each(Absence.stayed, :went_back), () => visit.change(:add))
+    tab.click(visit.button)
+    _ = visit.come_back(tab, each(Absence.went_back, :reloaded), () => {})
+    _ = visit.come_back(tab, :stayed, () => visit.change(:rename_the_tick))
+    tab.click(visit.button)
+    expect listed(visit.ed, "Pumps") is none
+    expect news(tab) == ["New on the list since you began: Coastal, Diesel pumped."]
+    tab.click(visit.button)
+    expect listed(visit.ed, "Pumps")?.circumstances == ["Diesel pumped"]
+  })
+}
+
+test "a link back to a form, or a rival correction, doesn't let a reworded tick through" {
+  play(() => {
+    is_recording = each(true, false)
+    visit = Visit(is_recording)
+    tab = visit.bo.open_tab(visit.address)
+    tab.click("Gravity fed")
+    if each(true, false) { fill_in(tab) }
+    tab.click("Projects")
+    visit.change(:rename_the_tick)
+    if is_recording {
+      tab.click("Record a project")
+    } else if each(true, false) {
+      for link in ["Taps", "Correct"] { tab.click(link) }
+    } else {
+      correct_project(visit.ed, listed(visit.ed, "Taps")?.id else "", it => Facts {
+        ..it,
+        country: "Mali",
+      })
+
+      tab.back()
+    }
+
+    fill_in(tab)
+    tab.click(visit.button)
+    expect visit.ed.send(Server.projects.list()).all(it => it.circumstances.is_empty())
   })
 }
 

@@ -8,12 +8,14 @@ import ../../src/projects
 import ../../src/rows { Facts }
 import ./controls { Field, FormButtons, SectorField, TextBox }
 import ./layout { Shell }
+import ./list_watch { StampFields, form_id, list_watch }
 import ./ticks { TickList }
 
 view NewProjectScreen() at "/projects/new" in Shell {
   live me = await Server.account.me()
   live list = await Server.circumstances.list()
   live decision = calls.deciding_on(@list)
+  live watch = list_watch(@list)
   var draft = Draft<Facts>.blank()
 
   <title>"Record a project"</title>
@@ -23,14 +25,16 @@ view NewProjectScreen() at "/projects/new" in Shell {
     return
   }
   <form
+    id={form_id}
     edits={edit @draft}
     key={1}
     on.submit={
+      await @watch.check_press()
       id = await Server.projects.record(@decision.seen, form)
       router.push("/projects/{id}")
     }
   >
-    <FactFields facts={edit @draft} choices={@list.filter(it => not it.is_retired)}/>
+    <FactFields facts={edit @draft} choices={@list.filter(it => not it.is_retired)} watch={@watch}/>
     <FormButtons submit="Record it" on.cancel={router.push("/projects")}/>
   </form>
 }
@@ -39,6 +43,7 @@ view CorrectProjectScreen(id: Text) at "/projects/{id}/edit" in Shell {
   live page = await Server.projects.one(id)
   live list = await Server.circumstances.list()
   live decision = calls.deciding_on(@list)
+  live watch = list_watch(@list)
   live saved = @page.project.facts
   live choices = @list.filter(it => not it.is_retired or @saved.circumstance_ids.has(it.id))
   var draft = Draft.of(@saved)
@@ -50,24 +55,26 @@ view CorrectProjectScreen(id: Text) at "/projects/{id}/edit" in Shell {
     return
   }
   <form
+    id={form_id}
     edits={edit @draft}
     key={id}
     on.submit={
+      await @watch.check_press()
       await Server.projects.correct(@decision.seen, id, form)
       router.push("/projects/{id}")
     }
   >
-    <FactFields facts={edit @draft} choices={@choices}/>
+    <FactFields facts={edit @draft} choices={@choices} watch={@watch}/>
     <FormButtons submit="Save" on.cancel={router.push("/projects/{id}")}/>
   </form>
 }
 
-view FactFields(edit facts: Draft<Facts>, choices: [Circumstance]) {
-  var first_choices: List<Circumstance> = choices
-  live news = choices.filter(choice => not @first_choices.any(it => it.wording == choice.wording))
+view FactFields(edit facts: Draft<Facts>, choices: [Circumstance], watch: list_watch) {
+  live news = choices.filter(choice => watch.is_new(choice))
   live ticked = @facts.circumstance_ids.value() else []
   live still_offered = @ticked.filter(id => choices.any(choice => choice.id == id))
 
+  <StampFields watch={watch}/>
   <div class="halves">
     <div class="card stack">
       <h2>"The project"</h2>
