@@ -1,8 +1,10 @@
 // Finding a project in the dialog that cites one.
 import test_tabs { BrowserTab, css }
 import server/scenarios
+import ./lessons { write_lesson }
 import ./main { play }
-import ./projects { facts_of, record_facts }
+import ./people { invited }
+import ./projects { facts_of, record_facts, record_project }
 import ./rows { Facts }
 import ./trial_book { TrialBook }
 
@@ -36,5 +38,71 @@ test "a project is found whatever the spaces, and by its country and name in eit
     tab.type("What did you find?", "It silted up.")
     tab.click("Cite it")
     expect tab.is_visible("It silted up.")
+  })
+}
+
+// ## Any search
+
+const places: List<(Text, Text)> = [
+  ("Işık Barajı", "Türkiye"),
+  ("Lake  Dam", "Kenya"),
+  ("Lake\u{200b}side Road", "South\u{a0}Sudan"),
+  ("Road", "Kenya"),
+  ("Straße 9", "Sudan"),
+]
+
+// The ways that someone might type one word, and the positions above of the projects that have it.
+table Word | spellings: List<Text>            | found_in: List<Int> {
+  lake     | ["Lake", "LAKE", "lake\u{200e}"] | [1, 2]
+  lakeside | ["lakeside", "KESI"]             | [2]
+  dam      | ["Dam", "dAM"]                   | [1]
+  road     | ["road", "Roa"]                  | [2, 3]
+  kenya    | ["Kenya", "KEN"]                 | [1, 3]
+  sudan    | ["sudan", "Sudan"]               | [2, 4]
+  light    | ["IŞIK", "ışık", "turkiye"]      | [0]
+  street   | ["STRASSE", "straße", "9"]       | [4]
+  nowhere  | ["Wells", "DamKenya"]            | []
+}
+
+const gaps: List<Text> = [" ", "  ", "\u{a0}", "\u{3000}"]
+
+fn Word.spelled(self, choice: Size) -> Text { @spellings[choice % @spellings.size] }
+
+test "for any two words, just the projects that have both are offered" {
+  set_time_limit(5m)
+  play(() => {
+    (bo, _) = invited("Bo", :evaluator)
+    for (name, country) in places {
+      _ = record_facts(bo, Facts { ..facts_of(name, []), country })
+    }
+
+    tab = bo.open_tab("/lessons/{write_lesson(bo, "Fees help")}")
+    tab.click("Cite a project")
+    names = offered(tab, "a")
+    expect names.size == places.size
+
+    for i, first in Word.all {
+      for j, second in Word.all {
+        gap = gaps[(i + j) % gaps.size]
+        (before, after) = (gap.repeat(j % 2), gap.repeat(i % 2))
+        typed = "{before}{first.spelled(j)}{gap}{second.spelled(i)}{after}"
+        expected = first.found_in.filter(it => second.found_in.has(it)).map(it => names[it])
+        expect offered(tab, typed).sorted() == expected.sorted()
+      }
+    }
+  })
+}
+
+test "a project whose whole name was typed comes first, in any order and with its country" {
+  play(() => {
+    (bo, _) = invited("Bo", :evaluator)
+    for name in ["Big Lake Dam", "Dam Lake", "Lake  Dam"] { _ = record_project(bo, name) }
+    tab = bo.open_tab("/lessons/{write_lesson(bo, "Fees help")}")
+    tab.click("Cite a project")
+    for typed in ["Lake Dam", " lake   DAM ", "Malawi Lake Dam"] {
+      expect offered(tab, typed) == ["Lake Dam", "Dam Lake", "Big Lake Dam"]
+    }
+
+    expect offered(tab, "lake malawi dam").last() == "Big Lake Dam"
   })
 }
