@@ -50,9 +50,11 @@ Each role may do all that the ones above it in this table may.
 **Words**
 
 20. No tick on a project is saved under words that its maker wasn't shown.
+21. A search never says that no project matches when one does.
 
 ## Other rules that a user would notice
 - Each person cites a project once on a lesson, and has to say why. A project counts once on a side, however many people cite it there.
+- In "Cite a project", a project matches when each typed word is in its name or country, in any order, whatever the case, accents and spacing. One whose whole name was typed comes first.
 - The citation dialog shows the chosen project's details, and its circumstances' names and meanings. It can't be cited until they're there. If any of them changes, the next press saves nothing, and the one after it saves. Revising a citation works in the same way.
 - A limit stays when the evidence changes. It's in doubt while it isn't a clean divider, or for an exclusion a warning sign. The lesson is then listed under "For an editor", as is one with a clean divider that isn't an ordinary limit, or a warning sign that isn't an exclusion. The contents show those too.
 - An exclusion reads "Not where: Private operator" wherever limits appear, the history included. To change a limit's kind, an editor lifts it first.

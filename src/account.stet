@@ -5,7 +5,7 @@ import server/backend { Password, Session, User }
 import ../share/joining { anyone_may_join }
 import ./access
 import ./account_mail
-import ./names { look_of }
+import ../share/names { look_of }
 import ./roles { Role }
 import ./rows
 import ./state { database, State }

@@ -4,7 +4,7 @@ import unicode
 import server/backend { Tx, User }
 import ./access
 import ./history
-import ./names { look_of }
+import ../share/names { look_of }
 import ./rows { Definition, Wording }
 import ./state { State }
 import ./suggestions

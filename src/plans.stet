@@ -7,7 +7,7 @@ import ../share/sectors { PlanSector }
 import ./access
 import ./basis { Study }
 import ./circumstances
-import ./names { look_of }
+import ../share/names { look_of }
 import ./planning { offered_ticks }
 import ./risks { is_risk }
 import ./rows { Basis, Definition, PlanName }

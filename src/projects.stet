@@ -9,7 +9,7 @@ import ./account
 import ./circumstances { SeenList }
 import ./history
 import ./lists { distinct }
-import ./names { look_of }
+import ../share/names { look_of }
 import ./rows { Deed, Definition, Facts, Finding }
 import ./state { State }
 

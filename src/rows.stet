@@ -3,7 +3,7 @@ import unicode
 import server/store
 import ../share/sectors { PlanSector, Sector }
 import ../share/themes { Theme }
-import ./names { look_of }
+import ../share/names { look_of }
 
 pub type UserName = Text
   where not it.is_blank() and it.char_count() <= 100, "Enter a name of up to 100 characters."

@@ -4,7 +4,7 @@
 import time
 import server/saved_state { Tx }
 import ./dividers
-import ./names { look_of }
+import ../share/names { look_of }
 import ./roles { Role }
 import ./state { State }
 

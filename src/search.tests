@@ -104,5 +104,9 @@ test "a project whose whole name was typed comes first, in any order and with it
     }
 
     expect offered(tab, "lake malawi dam").last() == "Big Lake Dam"
+    _ = record_project(bo, "Malawi Lake Dam")
+    tab.reload()
+    tab.click("Cite a project")
+    expect offered(tab, "malawi lake dam ")[..2] == ["Malawi Lake Dam", "Lake Dam"]
   })
 }

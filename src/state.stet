@@ -5,7 +5,7 @@ import server/private_rows { Private }
 import server/saved_state
 import server/store { InMemory, Table }
 import ./lists { distinct }
-import ./names { look_of }
+import ../share/names { look_of }
 import ./recording
 import ./roles { Role }
 import ./rows

@@ -1,7 +1,6 @@
 // The dialogs in which an evaluator cites a project, or changes what they found.
 import calls { Seen }
 import editing { Draft }
-import text_search
 import widgets/combobox { SelectField }
 import widgets/dialog { Dialog }
 import ../../src/citations { Citation, CitedClaim }
@@ -9,6 +8,7 @@ import ../../src/lessons { Lesson }
 import ../../src/projects { ListedProject, Profile }
 import ../../src/rows { Finding }
 import ./controls { FormButtons, TextBox }
+import ./project_search { candidate_of, offered }
 
 data Entry { project_id: Text?, finding: Finding }
 
@@ -64,21 +64,11 @@ pub view CiteDialog(lesson: Lesson, on.close) {
   </Dialog>
 }
 
-const max_offered = 50
-
 view ProjectPicker(edit project_id: Draft<Text?>) {
   var typed = ""
   live list = Server.projects.list()
-  live options = @list.map(all => {
-    // A project whose whole name was typed comes first, so that other matches can't crowd it out.
-    found = all
-      .filter(it => text_search.contains("{it.name} {it.country}", @typed))
-      .sorted_by(it => not text_search.contains(@typed, it.name))
-    found[..min(found.size, max_offered)].map(it => combobox.Option {
-      value: it.id,
-      label: it.name,
-    })
-  })
+  live candidates = @list.map(all => all.map(it => candidate_of(it)))
+  live options = @candidates.map(all => offered(all, @typed))
 
   <div class="stack picker">
     <label for="cited-project">"Project"</label>
