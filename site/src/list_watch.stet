@@ -24,7 +24,7 @@ fn stamp_of(list: [Circumstance]) -> Text {
 
 pub helper list_watch(list: List<Circumstance>) {
   pub var began = stamp_of(list)  // when the work began
-  var opened = stamp_of(list)  // when the form appeared this time
+  var opened = stamp_of(list)     // when the form appeared this time
 
   pub fn put_back(place: Int, digit: Str) {
     @began = "{@began[..place]}{digit}{@began[place + 1..]}"
@@ -64,7 +64,11 @@ view DigitField(watch: list_watch, place: Int) {
     await enter(place, if @is_dirty { watch.began[place..place + 1] } else { "" })
   }
 
-  <select name="stamp{place}" on.change={if value != "" { watch.put_back(place, value) }}>
+  <select
+    name="stamp{place}"
+    aria-label="Stamp"
+    on.change={if value != "" { watch.put_back(place, value) }}
+  >
     <option value="">""</option>
     for digit in 0..16 { <option value={digit.hex(1)}>{digit.hex(1)}</option> }
   </select>
