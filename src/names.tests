@@ -1,4 +1,5 @@
 import calls { CallError, Edit, Seen }
+import unicode
 import server/backend { fake_user }
 import server/saved_state
 import ./account
@@ -81,4 +82,84 @@ test "a project that already has a lookalike can still be corrected" {
   db.projects.put("twin", twin)
   (seen, facts) = (Seen.of(circumstances.all(db)), facts_of(twin.facts.name, []))
   expect projects.correct(edit db, edit tx, seen, "twin", Edit.of(twin.facts, facts)) == facts
+}
+
+// ## Every way of giving a name
+
+type Naming = account | new_project | renamed_project | new_circumstance | reworded | plan
+
+// Returns whether the name was accepted.
+fn Naming.gives(self, edit db: State, edit tx: saved_state.Tx, name: Str) -> Bool {
+  (seen, spare) = (Seen.of(circumstances.all(db)), tx.new_id())
+  {
+    match self {
+      :account => account.give_name(edit db, spare, name)
+      :new_project => _ = projects.record(edit db, edit tx, seen, facts_of(name, []))
+      :renamed_project => {
+        id = projects.record(edit db, edit tx, seen, facts_of(spare, []))
+        change = Edit.of(facts_of(spare, []), facts_of(name, []))
+        _ = projects.correct(edit db, edit tx, seen, id, change)
+      }
+      :new_circumstance => _ = circumstances.add(edit db, edit tx, wording_of(name))
+      :reworded => {
+        id = circumstances.add(edit db, edit tx, wording_of(spare))
+        change = Edit.of(wording_of(spare), wording_of(name))
+        _ = circumstances.reword(edit db, edit tx, id, change)
+      }
+      :plan => _ = plans.save(fake_user("ed"), edit db, edit tx, ticks([]), none, name)
+    }
+  } catch _ {
+    return false
+  }
+
+  true
+}
+
+// Says which of these names a new book accepts, when they're given in turn.
+fn Naming.accepts(self, names: [Text]) -> List<Bool> {
+  var db = State {}, tx = saved_state.fake_tx("ed", Clock.now(), Role.editor.rank())
+  names.map(name => @gives(edit db, edit tx, name))
+}
+
+fn expect_rule_on(naming: Naming, c: Char) {
+  is_refused = unicode.category(c) is :control | :line_separator | :paragraph_separator
+    or "\u{2800}\u{202a}\u{202b}\u{202c}\u{202d}\u{202e}\u{2066}\u{2067}\u{2068}\u{2069}".contains(
+      "{c}"
+    )
+  expect naming.accepts(["{c}a", "b{c}b", "c{c}"])
+    == [not is_refused, not is_refused, not is_refused]
+}
+
+test "a name is refused for just the listed characters, wherever they are in it" {
+  naming = each(Naming.all)
+  for (first, last) in [(0, 0xff), (0x2000, 0x2070), (0x27ff, 0x2801)] {
+    for code in first..=last {
+      expect_rule_on(naming, Char.of(u32(code)) else panic("it isn't a surrogate"))
+    }
+  }
+}
+
+test "no other character is refused" (naming: Naming, c: Char) { expect_rule_on(naming, c) }
+
+test "i, I, ı and İ are one letter in any name, however the dot is typed" {
+  (naming, letters) = (each(Naming.all), ["i", "I", "ı", "İ", "I\u{307}", "i\u{307}"])
+  for first in letters {
+    for second in letters {
+      names: [Text] = ["{first}zm{second}r", "{second}ZM{first}R", "{first}zmír", "{first}zmer"]
+      expect naming.accepts(names) == [true, false, true, true]
+    }
+  }
+}
+
+test "a saved name that would now be refused still keeps out the name that it looks like" {
+  var db = State {}, tx = saved_state.fake_tx("ed", Clock.now(), Role.editor.rank())
+  saved = each("Hill farms\u{2800}", "Hill\u{2800}farms", "Hi\u{0}ll farms", "Hill\nfarms")
+  db.names.put("old", saved)
+  db.projects.put("old", project(saved, "ed"))
+  db.circumstances.put("old", rules.circumstance(saved))
+  for naming in Naming.all.filter(it => it is not :plan) {
+    expect not naming.gives(edit db, edit tx, "Hill farms")
+  }
+
+  account.give_name(edit db, "old", saved)
 }

@@ -7,7 +7,7 @@ import ../share/sectors { PlanSector }
 import ./access
 import ./basis { Study }
 import ./circumstances
-import ../share/names { look_of }
+import ../share/names { is_plain, look_of }
 import ./planning { offered_ticks }
 import ./risks { is_risk }
 import ./rows { Basis, Definition, PlanName }
@@ -165,6 +165,8 @@ export mutation save(
   sector: PlanSector?,
   name: PlanName,
 ) -> Text {
+  claim if succeeds { is_plain(name) }
+
   saved = plans_of(db, user)
   if saved.size >= max_plans {
     fail calls.invalid("You can keep up to {max_plans} plans. Delete one first.")

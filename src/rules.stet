@@ -4,7 +4,7 @@
 import time
 import server/saved_state { Tx }
 import ./dividers
-import ../share/names { look_of }
+import ../share/names { is_plain, look_of }
 import ./roles { Role }
 import ./state { State }
 
@@ -24,6 +24,18 @@ pub fn new_names_are_free(before: State, after: State) -> Bool {
     (was is some(earlier) and look_of(earlier) == look_of(name))
       or not after.is_name_taken(name, id)
   })
+}
+
+// A rule can't look inside a plan, so `plans.save` has its own claim.
+pub fn new_names_are_plain(before: State, after: State) -> Bool {
+  State { names, circumstances, projects, .. } = after
+  names.all_new_values(before.names, name => name, name => is_plain(name))
+    and circumstances.all_new_values(
+      before.circumstances,
+      it => it.wording.name,
+      it => is_plain(it),
+    )
+    and projects.all_new_values(before.projects, it => it.facts.name, it => is_plain(it))
 }
 
 // ## Circumstances

@@ -103,6 +103,19 @@ test "no account is given another person's name, but those who share one keep it
   expect broken_in(before, "ed", :admin, book => book.names.put("bo", " BO")) == ""
 }
 
+test "no new or changed name has a character that could disguise it, but a saved one may" {
+  (rule, name) = ("no new or changed name has a character that could disguise it", "Ed\u{2800}")
+  id = each("new", "unused", "uncited")
+  expect broken_by("ann", :admin, book => book.names.put(id, name)) == rule
+  expect broken_by("ann", :admin, book => book.circumstances.put(id, circumstance(name))) == rule
+  expect broken_by("ann", :admin, book => book.projects.put(id, project(name, "ann"))) == rule
+
+  var before = sample_book()
+  before.projects.put(id, project(name, "ann"))
+  corrected = project(name, "ann", year: 1969)
+  expect broken_in(before, "ann", :admin, book => book.projects.put(id, corrected)) == ""
+}
+
 test "only an editor changes the list of circumstances" {
   expect broken_by("ed", :editor, book => book.circumstances.remove("unused")) == ""
   expect broken_by("bo", :evaluator, book => book.circumstances.remove("unused"))

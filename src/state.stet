@@ -70,6 +70,12 @@ pub State is saved_state.Stored {
     )
     proved require kept_apart
 
+    kept_plain = tx.keeps_rule(
+      "no new or changed name has a character that could disguise it",
+      rules.new_names_are_plain(before, after),
+    )
+    proved require kept_plain
+
     kept_list = tx.keeps_rule(
       "only an editor changes the list of circumstances",
       rules.list_is_kept_by_editors(before, after, tx),
