@@ -47,10 +47,11 @@ Each role may do all that the ones above it in this table may.
 18. A save changes only that one circumstance, and only on projects whose boxes the editor changed.
 19. Each change is in the history of every lesson that cites the project, as a correction under the editor's name.
 
-**Words**
+**Words and names**
 
 20. No tick on a project is saved under words that its maker wasn't shown.
 21. A search never says that no project matches when one does.
+22. A book that an earlier build saved still opens, with every name as it was.
 
 ## Other rules that a user would notice
 - Each person cites a project once on a lesson, and has to say why. A project counts once on a side, however many people cite it there.
@@ -81,7 +82,8 @@ Each role may do all that the ones above it in this table may.
 - A box is locked if rule 5 keeps the editor from correcting its project. If that comes about after they've changed it, a press saves nothing until they take the change back. The same goes for a deleted project, until they leave it out. Their other changes are kept.
 - Nor does a press save anything while the circumstance is retired or deleted. If its name or meaning has changed, nothing is saved until the editor accepts the new words. Its theme doesn't count.
 - A project can be deleted only while no lesson cites it, and a lesson only while it has no citations or limits.
-- No two projects, circumstances or plans of one person share a name, whatever its case, the width of its spaces, or any invisible characters in it. Each person can keep 50 plans.
+- No two projects, circumstances or plans of one person share a name, whatever its case, the width of its spaces, or any invisible characters in it. For that, i, I, ı and İ are one letter. Each person can keep 50 plans.
+- A new or changed name of a person, project, circumstance or plan is refused if it has a control character (a tab is one), a line break (U+2028 and U+2029 count), U+2800, U+202A to U+202E, or U+2066 to U+2069. A saved name that has one, or that counts as the same as another, keeps working until it's changed. An answer that has only those characters, spaces or other invisible ones is blank.
 - A lesson's history shows its writing and editing, its citations and limits, corrections to the projects that it cites, and when one of their circumstances is retired or brought back. The words of a revised or withdrawn citation stay there.
 - Someone who is made a planner again can no longer change what they entered. It stays in the book, as it does if they're disabled.
 - Someone who joins is told that their name is taken only once they've confirmed their address, and can then choose another. An address can be invited again under its own name. An invitation holds its name until it's withdrawn, even once its link has expired. People who already share a name keep their accounts.
@@ -94,4 +96,4 @@ Each role may do all that the ones above it in this table may.
 - An unticked circumstance means that the project lacked it. A limit may rest on contrary projects that were last saved before it joined the list. The lesson's page, the contents and a planner's advice then warn that nobody may have checked. The first two do so for any clean divider, and a risk for any of its reasons. A warning sign or an exclusion says the same of supporting projects.
 - If every editor has been contradicted, retiring a circumstance that's in use waits for one who hasn't.
 - Admins may write lessons, and are trusted not to abuse disabling or second accounts.
-- Names that mix alphabets count as different names.
+- Names that mix alphabets, other lookalikes, and names that differ by an accent count as different names.

@@ -1,15 +1,30 @@
 // Comparing the names that people type.
+import calls
 import unicode
 
-// Two names look alike if they differ only in case, in their spaces' width, or in characters that
-// aren't drawn.
+// Two names look alike if they differ only in case, in their spaces' width, in characters that
+// aren't drawn, or in the dot on an i. This is empty if nothing in the text would show.
 pub fn look_of(name: Str) -> Text {
-  drawn = unicode.split_where(name, unicode.is_default_ignorable).join("")
-  unicode.name_key(unicode.words(drawn).join(" "))
+  drawn = unicode.split_where(name.replace("\u{2800}", " "), is_undrawn).join("")
+  key = unicode.name_key(unicode.words(drawn).join(" "))
+
+  // Turkish pairs İ with i, and I with ı. The key has İ as an i and a combining dot.
+  unicode.nfc(key.replace("ı", "i").replace("i\u{307}", "i"))
+}
+
+fn is_undrawn(c: Char) -> Bool {
+  unicode.is_default_ignorable(c) or (is_misleading(c) and not c.is_space())
 }
 
 // A name that's new or changed has to be plain. One that's already saved may not be.
 pub fn is_plain(name: Str) -> Bool { not name.chars.any(c => is_misleading(c)) }
+
+pub const not_plain =
+  "That name has a line break or an invisible character, which could make it pass for another. Type it again without one."
+
+pub fn check_is_plain(name: Str) {
+  if not is_plain(name) { fail calls.invalid(not_plain, field: "name") }
+}
 
 fn is_misleading(c: Char) -> Bool {
   match c {

@@ -5,7 +5,7 @@ import server/backend { Password, Session, User }
 import ../share/joining { anyone_may_join }
 import ./access
 import ./account_mail
-import ../share/names { look_of }
+import ../share/names { check_is_plain, is_plain, look_of, not_plain }
 import ./roles { Role }
 import ./rows
 import ./state { database, State }
@@ -17,6 +17,10 @@ pub fn name_of(db: State, user_id: Str) -> Text { db.names.get(user_id) else "" 
 // Readers know people only by name. This fails with an Error, since that's all that a sign-up's
 // transaction can pass on.
 pub fn give_name(edit db: State, user_id: Str, name: UserName) {
+  if db.names.get(user_id) != name and not is_plain(name) {
+    fail error.with_field(error.bad_request(not_plain), "name")
+  }
+
   is_theirs = db.names.get(user_id) is some(earlier) and look_of(earlier) == look_of(name)
   if not is_theirs and db.is_name_taken(name, user_id) {
     fail error.with_field(error.bad_request("Someone else has that name. Choose another."), "name")
@@ -53,6 +57,7 @@ export mutation join(
   safe to repeat
 
   if not anyone_may_join { fail calls.forbidden("You need an invitation to join.") }
+  check_is_plain(name)  // so that they're told before a code is mailed
   account_mail.check_can_send()
   backend.sign_up_with_code(edit session, email, password, code, database, (draft, user) => {
     give_name(edit draft.state, user.id, name)

@@ -2,6 +2,7 @@
 import calls { Edit, Seen }
 import server/backend { Tx, User }
 import server/private_rows { Private }
+import ../share/names { look_of }
 import ./access
 import ./circumstances
 import ./planning { Question, Risk, offered_ticks }
@@ -155,6 +156,8 @@ fn standing_of(saved: Basis, present: Basis?) -> Standing {
   if present == saved { :current } else { :needs_another_look }
 }
 
+const blank = "An answer can't be blank."
+
 // Writes an answer, changes it, or makes it current again. The edit is from none for a new one.
 export mutation save(
   user: User,
@@ -189,7 +192,8 @@ export mutation save(
   basis = present
     else fail calls.invalid("That lesson isn't a risk to this plan now, so nothing was saved.")
   typed = change.over(access.answer(db, user, plan_id, lesson_id)?.text)
-  text = typed else fail calls.invalid("An answer can't be blank.")
+  text = typed else fail calls.invalid(blank)
+  if look_of(text).is_empty() { fail calls.invalid(blank) }
   answer = rows.Answer { text, basis }
   db.answers.put((owner_id, plan_id, lesson_id), Private(owner_id, answer))
   text

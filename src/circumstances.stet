@@ -4,7 +4,7 @@ import unicode
 import server/backend { Tx, User }
 import ./access
 import ./history
-import ../share/names { look_of }
+import ../share/names { check_is_plain, look_of }
 import ./rows { Definition, Wording }
 import ./state { State }
 import ./suggestions
@@ -86,7 +86,7 @@ export query usage(_user: User, db: State) -> List<Usage> {
 export mutation add(edit db: State, edit tx: Tx, wording: Wording) -> Text {
   access.writer(tx).check_editor()
   id = tx.new_id()
-  check_name_is_free(db, id, wording.name)
+  check_name(db, id, wording.name)
   db.circumstances.insert(id, rows.Circumstance { wording, offered_since: tx.now })
   id
 }
@@ -105,7 +105,7 @@ export mutation reword(edit db: State, edit tx: Tx, id: Text, change: Edit<Wordi
   saved = find(db, id)
   check_is_unused(db, id)
   wording = change.over(saved.wording)
-  check_name_is_free(db, id, wording.name)
+  check_name(db, id, wording.name)
   db.circumstances.put(id, rows.Circumstance { ..saved, wording, offered_since: tx.now })
   wording
 }
@@ -139,8 +139,9 @@ export mutation delete(edit db: State, edit tx: Tx, seen: Seen<Circumstance>) {
   db.circumstances.remove(id)
 }
 
-fn check_name_is_free(db: State, id: Str, name: Str) {
+fn check_name(db: State, id: Str, name: Str) {
   if db.circumstances.get(id)?.wording.name == name { return }
+  check_is_plain(name)
   if db.circumstances.all_with_key(it => it.look, look_of(name)).keys().any(it => it != id) {
     fail calls.invalid("That's already on the list.", field: "name")
   }

@@ -12,7 +12,7 @@ import ./rules { project, sample_book }
 import ./state { State }
 
 // What can be typed or pasted into a name without changing how it looks.
-const gaps: List<Text> = [" ", "  ", "\t", "\n", "\u{a0}", "\u{202f}"]
+const gaps: List<Text> = [" ", "  ", "\u{a0}", "\u{202f}"]
 const unseen: List<Text> = ["\u{ad}", "\u{200b}", "\u{200d}", "\u{200e}", "\u{2060}", "\u{fe0f}"]
 
 data Insertion { place: u8, choice: u8 }

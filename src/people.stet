@@ -34,7 +34,7 @@ fn name_admin(edit db: State, id: Str) {
     name = "Admin {number}"
   }
 
-  db.names.insert(id, name)
+  account.give_name(edit db, id, name)
 }
 
 pub data Person {

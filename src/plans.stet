@@ -7,7 +7,7 @@ import ../share/sectors { PlanSector }
 import ./access
 import ./basis { Study }
 import ./circumstances
-import ../share/names { is_plain, look_of }
+import ../share/names { check_is_plain, is_plain, look_of }
 import ./planning { offered_ticks }
 import ./risks { is_risk }
 import ./rows { Basis, Definition, PlanName }
@@ -172,6 +172,7 @@ export mutation save(
     fail calls.invalid("You can keep up to {max_plans} plans. Delete one first.")
   }
 
+  check_is_plain(name)
   if saved.any(plan => look_of(plan.name) == look_of(name)) {
     fail calls.invalid("You already have a plan of that name.", field: "name")
   }

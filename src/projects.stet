@@ -9,7 +9,7 @@ import ./account
 import ./circumstances { SeenList }
 import ./history
 import ./lists { distinct }
-import ../share/names { look_of }
+import ../share/names { check_is_plain, look_of }
 import ./rows { Deed, Definition, Facts, Finding }
 import ./state { State }
 
@@ -177,7 +177,7 @@ pub fn tidied(facts: Facts) -> Facts {
 }
 
 fn check_facts(db: State, id: Str, facts: Facts, now: Moment) {
-  check_name_is_free(db, id, facts.name)
+  check_name(db, id, facts.name)
   if facts.finished_in > time.date(now).year {
     fail calls.invalid("Only a finished project can be recorded.", field: "finished_in")
   }
@@ -188,8 +188,9 @@ fn check_facts(db: State, id: Str, facts: Facts, now: Moment) {
 }
 
 // A project that was recorded twice could be counted twice.
-fn check_name_is_free(db: State, id: Str, name: Str) {
+fn check_name(db: State, id: Str, name: Str) {
   if db.projects.get(id)?.facts.name == name { return }
+  check_is_plain(name)
   if db.projects.all_with_key(it => it.look, look_of(name)).keys().any(it => it != id) {
     fail calls.invalid("A project of that name is already in the book.", field: "name")
   }
