@@ -1,0 +1,76 @@
+// A limit is only saved on the words that its editor was shown.
+import test_tabs { BrowserTab, css }
+import server/scenarios { wait }
+import ./account { signed_in }
+import ./circumstances { add_circumstance, reword_circumstance }
+import ./lessons
+import ./main { play }
+import ./projects { correct_project }
+import ./rows { Facts, LimitKind, Wording }
+import ./trial_book { TrialBook }
+
+with scenarios, test_tabs
+
+const reason_field = "Why would it matter? (optional)"
+const reason = "Meters let fees be collected"
+
+// Metered divides Fees, and the admin has typed a reason for making it a limit of this kind.
+data Limiting { book: TrialBook, tab: BrowserTab, metered: Text, kind: LimitKind }
+
+fn Limiting.new(kind: LimitKind) -> Limiting {
+  book = TrialBook()
+  metered = add_circumstance(book.ed, "Metered")
+  tab = signed_in("admin").open_tab("/")
+  limiting = Limiting { book, tab, metered, kind }
+  limiting.set_ticks(true)
+  limiting.tab.visit("/lessons/{limiting.book.id("Fees")}")
+  limiting.tab.click(
+    if kind is :exclusion { "Make Metered an exclusion" } else { "Make Metered a limit" }
+  )
+  limiting.tab.type(reason_field, reason)
+  limiting
+}
+
+fn Limiting.set_ticks(self, is_ticked: Bool) {
+  for name in if @kind is :exclusion { ["Pumps", "Taps"] } else { ["Wells", "Springs"] } {
+    correct_project(@book.ed, @book.id(name), facts => {
+      var circumstance_ids = facts.circumstance_ids.filter(it => it != @metered)
+      if is_ticked { circumstance_ids.push(@metered) }
+      Facts { ..facts, circumstance_ids }
+    })
+  }
+}
+
+// A circumstance can only be reworded while no project has it.
+fn Limiting.reword(self, reworded: fn(Wording) -> Wording) {
+  @set_ticks(false)
+  reword_circumstance(@book.ed, @metered, reworded)
+  @set_ticks(true)
+}
+
+fn Limiting.page(self) -> lessons.LessonPage { @book.ed.send(Server.lessons.one(@book.id("Fees"))) }
+
+fn Limiting.saved(self) -> List<(Text, LimitKind, Text, Text)> {
+  @page().limits.map(it => (it.name, it.kind, it.reason, it.editor))
+}
+
+test "a limit doesn't land on a circumstance that was reworded while its editor was offline" {
+  play(() => {
+    limiting = Limiting(:ordinary)
+    tab = limiting.tab
+    tab.set_network(:offline)
+    limiting.reword(it => Wording { ..it, name: "Solar" })
+    history = limiting.page().history
+    tab.click("Add the limit")
+    tab.set_network(:ok)
+    wait(20s)
+    expect limiting.saved().is_empty() and limiting.page().history == history
+    expect tab.texts(css("dialog h2")) == ["Limit this lesson to “Solar”?"]
+    expect tab.texts(css("dialog .alert"))
+      == ["“Metered” has been reworded as “Solar” since you opened this."]
+    expect tab.value(reason_field) == reason
+
+    tab.click("Add the limit")
+    expect limiting.saved() == [("Solar", :ordinary, reason, "Admin")]
+  })
+}
