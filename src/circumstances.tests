@@ -12,9 +12,18 @@ pub fn add_circumstance(editor: TestClient, name: Str) -> Text {
   editor.send(Server.circumstances.add(Wording { name, meaning: "", theme: :setting }))
 }
 
+fn listed_wording(reader: TestClient, id: Str) -> Wording {
+  listed = reader.send(Server.circumstances.list())
+  listed.first_where(it => it.id == id)?.wording else panic("not listed")
+}
+
+pub fn seen_words(reader: TestClient, id: Str) -> Seen<Definition> {
+  Wording { name, meaning, .. } = listed_wording(reader, id)
+  Seen.of(Definition { id, name, meaning })
+}
+
 pub fn reword_circumstance(editor: TestClient, id: Str, reworded: fn(Wording) -> Wording) {
-  listed = editor.send(Server.circumstances.list())
-  seen = listed.first_where(it => it.id == id)?.wording else panic("not listed")
+  seen = listed_wording(editor, id)
   _ = editor.send(Server.circumstances.reword(id, Edit.of(seen, reworded(seen))))
 }
 

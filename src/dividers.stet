@@ -17,6 +17,7 @@ pub data Mark { project_name: Text, has_it: Bool }
 pub data Comparison {
   key circumstance_id: Text,
   name: Text,
+  meaning: Text,
   supporting: List<Mark>,
   contrary: List<Mark>,
   verdict: Verdict,
@@ -79,7 +80,7 @@ pub spec fn is_cited(db: State, lesson_id: Str, stance: Stance, project_id: Str)
   }
 }
 
-// There's a row for each circumstance that isn't retired, under its own name, and it's called clean
+// There's a row for each circumstance that isn't retired, in its own words, and it's called clean
 // or a warning sign just when it is one.
 pub spec fn is_true_comparison(db: State, lesson_id: Str, compared: [Comparison]) -> Bool {
   has_each = every id: Text {
@@ -91,6 +92,7 @@ pub spec fn is_true_comparison(db: State, lesson_id: Str, compared: [Comparison]
     (row.verdict is :clean) == is_clean_divider(db, lesson_id, row.circumstance_id)
       and (row.verdict is :warning) == is_warning_sign(db, lesson_id, row.circumstance_id)
       and db.circumstances.row(row.circumstance_id)?.wording.name == row.name
+      and db.circumstances.row(row.circumstance_id)?.wording.meaning == row.meaning
   }
 }
 
@@ -256,6 +258,7 @@ fn compare_on(
   Comparison {
     circumstance_id: id,
     name: circumstance.wording.name,
+    meaning: circumstance.wording.meaning,
     verdict,
     supporting: marks(supporting, id),
     contrary: marks(contrary, id),

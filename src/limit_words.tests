@@ -74,3 +74,44 @@ test "a limit doesn't land on a circumstance that was reworded while its editor 
     expect limiting.saved() == [("Solar", :ordinary, reason, "Admin")]
   })
 }
+
+table Meddling | stops_a_press: Bool {
+  rename       | true
+  redefine     | true
+  move         | false
+}
+
+type Timing = back_before_the_press | back_after_it | back_long_after_it | on_its_way
+
+test "one press is stopped just when the name or the meaning isn't what the dialog opened with" {
+  set_time_limit(5m)
+  play(() => {
+    limiting = Limiting(each(LimitKind.all))
+    (tab, meddling, timing) = (limiting.tab, each(Meddling.all), each(Timing.all))
+    tab.set_network(if timing is :on_its_way { :late_request(5s) } else { :offline })
+    if timing is :on_its_way { tab.click("Add the limit") }
+    limiting.reword(it => match meddling {
+      :rename => Wording { ..it, name: "Solar" }
+      :redefine => Wording { ..it, meaning: "By the litre." }
+      :move => Wording { ..it, theme: :money }
+    })
+
+    history = limiting.page().history
+    if timing is :back_after_it | :back_long_after_it { tab.click("Add the limit") }
+    if timing is :back_long_after_it { wait(2m) }
+    tab.set_network(:ok)
+    wait(1m)
+    if timing is :back_before_the_press | :back_long_after_it { tab.click("Add the limit") }
+
+    name = if meddling is :rename { "Solar" } else { "Metered" }
+    if meddling.stops_a_press {
+      expect limiting.saved().is_empty() and limiting.page().history == history
+      expect tab.has_text(css("dialog h2"), name) and tab.count(css("dialog .form-error")) == 1
+      expect tab.count(css("dialog .alert")) == 1 and tab.value(reason_field) == reason
+      expect tab.has_text(css("dialog"), "By the litre.") == (meddling is :redefine)
+      tab.click("Add the limit")
+    }
+
+    expect limiting.saved() == [(name, limiting.kind, reason, "Admin")]
+  })
+}

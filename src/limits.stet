@@ -9,7 +9,7 @@ import ./citations { CitedClaim }
 import ./dividers
 import ./history
 import ./roles { Role }
-import ./rows { LimitKind, Reason }
+import ./rows { Definition, LimitKind, Reason }
 import ./state { State }
 
 pub data Limit {
@@ -60,26 +60,29 @@ export mutation add(
   edit db: State,
   edit tx: Tx,
   seen: Seen<CitedClaim>,
-  circumstance_id: Text,
+  seen_circumstance: Seen<Definition>,
   kind: LimitKind,
   reason: Reason,
 ) {
   // An editor can make any clean divider a limit, and any warning sign an exclusion, so long as
-  // the claim is the one that they saw.
+  // the claim, and the circumstance's name and meaning, are the ones that they saw.
   spec seen_id = seen.value.lesson_id
+  spec limit_id = seen_circumstance.value.id
   claim succeeds
     == (tx.role >= Role.editor.rank()
       and (old db).lessons.row(seen_id)?.statement.claim == seen.value.claim
-      and (old db).circumstances.row(circumstance_id)?.is_retired == false
-      and dividers.is_borne_out(old db, seen_id, circumstance_id, kind)
-      and (old db).limits.row((seen_id, circumstance_id)) is none)
+      and circumstances.is_current(old db, seen_circumstance.value)
+      and (old db).circumstances.row(limit_id)?.is_retired == false
+      and dividers.is_borne_out(old db, seen_id, limit_id, kind)
+      and (old db).limits.row((seen_id, limit_id)) is none)
 
   claim if succeeds {
-    db.limits.row((seen_id, circumstance_id)) == rows.Limit { editor_id: tx.user_id, reason, kind }
+    db.limits.row((seen_id, limit_id)) == rows.Limit { editor_id: tx.user_id, reason, kind }
   }
 
   access.writer(tx).check_editor()
   lesson_id = citations.unchanged_lesson_id(db, seen)
+  circumstance_id = seen_circumstance.value.id
   if db.limits.has((lesson_id, circumstance_id)) {
     fail calls.invalid("That's already a limit of this lesson.")
   }

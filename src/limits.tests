@@ -1,7 +1,7 @@
 import test_tabs { css }
 import server/scenarios { TestClient, becomes_true, wait }
 import ./account { signed_in }
-import ./circumstances { add_circumstance }
+import ./circumstances { add_circumstance, seen_words }
 import ./citations { cite_project, sides, withdraw_citation }
 import ./dividers { dividers_shown }
 import ./lessons { delete_lesson, reword_lesson, write_lesson }
@@ -20,7 +20,7 @@ pub fn add_limit(
 ) {
   statement = editor.send(Server.lessons.one(lesson_id)).lesson.statement
   seen = Seen.of(CitedClaim { lesson_id, claim: statement.claim })
-  editor.send(Server.limits.add(seen, circumstance_id, kind, ""))
+  editor.send(Server.limits.add(seen, seen_words(editor, circumstance_id), kind, ""))
 }
 
 pub fn lift_first_limit(editor: TestClient, lesson_id: Str) {
@@ -92,7 +92,7 @@ test "a claim can't be reworded under someone else's limit, until that's lifted"
     lift_first_limit(ed, fees)
     reword_lesson(ann, fees, "Fees harm")
     seen = Seen.of(CitedClaim { lesson_id: fees, claim: "Fees help" })
-    expect ed.send(Server.limits.add(seen, local, :ordinary, "")) fails e
+    expect ed.send(Server.limits.add(seen, seen_words(ed, local), :ordinary, "")) fails e
       and e.code == "changed_elsewhere"
   })
 }

@@ -89,7 +89,7 @@ test "a limit that races a rewording and a retirement either stops both or is re
     seen = ann.send(Server.lessons.one(fees)).lesson.statement
     limiting = Server.limits.add(
       Seen.of(CitedClaim { lesson_id: fees, claim: seen.claim }),
-      local,
+      circumstances.seen_words(ed, local),
       :ordinary,
       "",
     )

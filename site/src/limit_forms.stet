@@ -5,7 +5,7 @@ import ../../src/citations { CitedClaim }
 import ../../src/dividers { Comparison }
 import ../../src/lessons { Lesson }
 import ../../src/limits { Limit }
-import ../../src/rows { LimitKind }
+import ../../src/rows { Definition, LimitKind }
 import ./controls { FormButtons, TextBox }
 import ./limit_words { limit_label }
 
@@ -25,11 +25,12 @@ pub view AddLimitButton(lesson: Lesson, sign: Comparison, kind: LimitKind) {
 view LimitDialog(lesson: Lesson, sign: Comparison, kind: LimitKind, on.close) {
   live decision =
     calls.deciding_on(CitedClaim { lesson_id: lesson.id, claim: lesson.statement.claim })
+  live words = Definition { id: sign.circumstance_id, name: sign.name, meaning: sign.meaning }
 
   <Dialog class="roomy" aria-label="New limit" on.close={on.close()}>
     <form
       on.submit={
-        await Server.limits.add(@decision.seen, sign.circumstance_id, kind, form)
+        await Server.limits.add(@decision.seen, calls.Seen.of(@words), kind, form)
         await on.close()
       }
     >
