@@ -49,7 +49,7 @@ Each role may do all that the ones above it in this table may.
 
 **Words and names**
 
-20. No tick on a project is saved under words that its maker wasn't shown.
+20. No tick on a project, and no limit, is saved under words that its maker wasn't shown.
 21. A search never says that no project matches when one does.
 22. A book that an earlier build saved still opens, with every name as it was.
 
@@ -58,6 +58,7 @@ Each role may do all that the ones above it in this table may.
 - In "Cite a project", a project matches when each typed word is in its name or country, in any order, whatever the case, accents and spacing. One whose whole name was typed comes first.
 - The citation dialog shows the chosen project's details, and its circumstances' names and meanings. It can't be cited until they're there. If any of them changes, the next press saves nothing, and the one after it saves. Revising a citation works in the same way.
 - A limit stays when the evidence changes. It's in doubt while it isn't a clean divider, or for an exclusion a warning sign. The lesson is then listed under "For an editor", as is one with a clean divider that isn't an ordinary limit, or a warning sign that isn't an exclusion. The contents show those too.
+- The dialog that adds a limit shows the circumstance's name and meaning. If either changes while it's open, the first press saves nothing, and the reason is kept. Its theme doesn't count. The dialog closes if the page learns that it's no longer a clean divider, or for an exclusion a warning sign.
 - An exclusion reads "Not where: Private operator" wherever limits appear, the history included. To change a limit's kind, an editor lifts it first.
 - An editor may add a limit to their own lesson, and may lift that one, and it doesn't stop them from rewording the claim. Any editor but the author can lift any of a lesson's limits.
 - A lesson's sector and reasoning can be edited even when its claim is fixed. A save that changes nothing records nothing.

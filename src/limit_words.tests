@@ -3,9 +3,11 @@ import test_tabs { BrowserTab, css }
 import server/scenarios { wait }
 import ./account { signed_in }
 import ./circumstances { add_circumstance, reword_circumstance }
-import ./lessons
+import ./lessons { reword_lesson }
+import ./limits { write_divided_lesson }
 import ./main { play }
-import ./projects { correct_project }
+import ./people { invited }
+import ./projects { correct_project, set_circumstances }
 import ./rows { Facts, LimitKind, Wording }
 import ./trial_book { TrialBook }
 
@@ -113,5 +115,26 @@ test "one press is stopped just when the name or the meaning isn't what the dial
     }
 
     expect limiting.saved() == [(name, limiting.kind, reason, "Admin")]
+  })
+}
+
+test "a new claim and new words together stop only one press" {
+  play(() => {
+    (ed, _) = invited("Ed", :editor)
+    (fees, local) = write_divided_lesson(ed, ed)
+    wells = copy ed.send(Server.projects.list())[1].id
+    tab = signed_in("admin").open_tab("/lessons/{fees}")
+    tab.click("Make Locally run a limit")
+    tab.set_network(:offline)
+    reword_lesson(ed, fees, "Fees harm")
+    set_circumstances(ed, wells, [])
+    reword_circumstance(ed, local, it => Wording { ..it, name: "State run" })
+    set_circumstances(ed, wells, [local])
+    tab.set_network(:ok)
+    wait(each(0s, 1m))
+    for saved_count in [0, 1] {
+      tab.click("Add the limit")
+      expect ed.send(Server.lessons.one(fees)).limits.size == saved_count
+    }
   })
 }

@@ -95,6 +95,7 @@ export mutation add(
     })
   }
 
+  circumstances.check_is_offered_as_seen(db, seen_circumstance)
   limit = rows.Limit { editor_id: tx.user_id, reason, kind }
   db.limits.insert((lesson_id, circumstance_id), limit)
   name = circumstances.name_of(db, circumstance_id)

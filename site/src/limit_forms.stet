@@ -26,11 +26,13 @@ view LimitDialog(lesson: Lesson, sign: Comparison, kind: LimitKind, on.close) {
   live decision =
     calls.deciding_on(CitedClaim { lesson_id: lesson.id, claim: lesson.statement.claim })
   live words = Definition { id: sign.circumstance_id, name: sign.name, meaning: sign.meaning }
+  live words_decision = calls.deciding_on(@words)
+  var first_words = @words
 
   <Dialog class="roomy" aria-label="New limit" on.close={on.close()}>
     <form
       on.submit={
-        await Server.limits.add(@decision.seen, calls.Seen.of(@words), kind, form)
+        await Server.limits.add(@decision.seen, @words_decision.seen, kind, form)
         await on.close()
       }
     >
@@ -40,6 +42,8 @@ view LimitDialog(lesson: Lesson, sign: Comparison, kind: LimitKind, on.close) {
           :exclusion => "Add the limit “{limit_label(kind, sign.name)}”?"
         }
       </h2>
+      if not sign.meaning.is_blank() { <p>{sign.meaning}</p> }
+      if @words != @first_words { <Rewording was={@first_words} now={@words}/> }
       <p class="muted">
         if kind is :exclusion { "Planners who tick it" } else { "Planners who don't tick it" }
         " will be told that they're outside the lesson's limits. All the evidence stays on show."
@@ -48,6 +52,16 @@ view LimitDialog(lesson: Lesson, sign: Comparison, kind: LimitKind, on.close) {
       <FormButtons submit="Add the limit" on.cancel={on.close()}/>
     </form>
   </Dialog>
+}
+
+view Rewording(was: Definition, now: Definition) {
+  <p class="alert warning">
+    if now.name == was.name {
+      "“{now.name}” has been given a new meaning since you opened this."
+    } else {
+      "“{was.name}” has been reworded as “{now.name}” since you opened this."
+    }
+  </p>
 }
 
 pub view LiftLimitButton(limit: Limit) {
