@@ -1,14 +1,14 @@
 // Wherever a screen draws a conclusion, it gives the cautions that go with it, and no others.
 import test_tabs { css }
 import server/scenarios { wait }
-import ./circumstances { add_circumstance }
+import ./circumstances { add_circumstance, reword_circumstance }
 import ./citations { cite_project }
 import ./lessons { write_lesson }
 import ./limits { add_limit, write_divided_lesson }
 import ./main { play }
 import ./people { invited }
-import ./projects { record_project, set_circumstances }
-import ./rows { Stance }
+import ./projects { correct_project, record_project, set_circumstances }
+import ./rows { Stance, Wording }
 import ./trial_book { TrialBook }
 
 with scenarios, test_tabs
@@ -52,6 +52,42 @@ test "a risk says when a project wasn't checked for a reason, even one that isn'
     tab.click("Coastal")
     expect tab.texts(css(".unchecked"))
       == ["Some supporting projects haven't been checked for: Coastal."]
+  })
+}
+
+test "a new heading or an unchanged save neither adds nor clears a caution, but a new meaning adds one" {
+  play(() => {
+    var book = TrialBook()
+    wait(1m)
+    coastal = add_circumstance(book.ed, "Coastal")
+    book.ids["Coastal"] = coastal
+    wait(1m)
+    (has_checked_taps, is_redefined) = (each(false, true), each(false, true))
+    correct_project(book.bo, book.id("Pumps"), it => copy it)
+    if has_checked_taps { correct_project(book.bo, book.id("Taps"), it => copy it) }
+    wait(1m)
+    reword_circumstance(book.ed, coastal, it => Wording { ..it, theme: :money })
+    reword_circumstance(book.ed, coastal, it => copy it)
+    if is_redefined {
+      reword_circumstance(book.ed, coastal, it => Wording { ..it, meaning: "By the sea." })
+    }
+
+    book.correct("Wells", ["Rural", "Locally run", "Coastal"])
+    book.correct("Springs", ["Rural", "Staged", "Coastal"])
+    lesson = book.pat.open_tab("/lessons/{book.id("Fees")}")
+    expect lesson.texts(css(".divider h3")) == ["Coastal"]
+    named = lesson.texts(css(".unchecked")).map(it => Text(it.cut(':').1 else ""))
+    expected: List<Text> = if is_redefined {
+      [" Pumps, Taps."]
+    } else if has_checked_taps {
+      []
+    } else {
+      [" Taps."]
+    }
+
+    expect named == expected
+    expect book.pat.open_tab("/?search=Fees").count(css(".unchecked")) == expected.size
+    expect book.plan().count(css(".unchecked")) == expected.size
   })
 }
 

@@ -73,6 +73,7 @@ table ListChange    | new_names: Str {
   rename_another    | "Remote"
   swap_names        | "Gravity fed, Rural"
   bring_back        | "Urban"
+  move_another | ""
   retire_another    | ""
   delete_another    | ""
 }
@@ -121,6 +122,7 @@ fn Visit.change(self, change: ListChange) {
       @rename("Rural", "Gravity fed")
     }
     :bring_back => @ed.send(Server.circumstances.set_retired(@ids["Urban"], false))
+    :move_another => reword_circumstance(@ed, @ids["Rural"], it => Wording { ..it, theme: :money })
     :retire_another => @ed.send(Server.circumstances.set_retired(@ids["Rural"], true))
     :delete_another => @delete("Rural")
   }
@@ -177,13 +179,13 @@ test "if a ticked box has gone, what was typed isn't lost unsaid, and one press 
     first_tab = visit.bo.open_tab(visit.address)
     for name in ["Gravity fed", "Rural"] { first_tab.click(name) }
     fill_in(first_tab)
-    (loss, rural) = (each(Loss.all), visit.ids["Rural"])
+    loss = each(Loss.all)
     tab = visit.come_back(first_tab, each(Absence.all[1..]), () => {
       visit.change(:rename_the_tick)
       match loss {
         :retired => visit.change(:retire_another)
         :deleted => visit.change(:delete_another)
-        :moved => reword_circumstance(visit.ed, rural, it => Wording { ..it, theme: :money })
+        :moved => visit.change(:move_another)
       }
     })
 
