@@ -50,6 +50,19 @@ pub fn used_circumstances_are_fixed(before: State, after: State) -> Bool {
   })
 }
 
+// The caution that a project may not have been checked goes by this date. A later one would call
+// checked projects unchecked, and an earlier one would hide that some aren't.
+pub fn circumstances_are_dated(before: State, after: State, tx: Tx) -> Bool {
+  after.circumstances.all_changes(before.circumstances, (_, was, now) => {
+    present = now else return true
+    earlier = was else return present.offered_since == tx.now
+    has_joined = earlier.wording.name != present.wording.name
+      or earlier.wording.meaning != present.wording.meaning
+      or (earlier.is_retired and not present.is_retired)
+    present.offered_since == if has_joined { tx.now } else { earlier.offered_since }
+  })
+}
+
 // ## Projects
 
 pub fn projects_keep_recorder(before: State, after: State, tx: Tx) -> Bool {

@@ -116,6 +116,31 @@ test "no new or changed name has a character that could disguise it, but a saved
   expect broken_in(before, "ann", :admin, book => book.projects.put(id, corrected)) == ""
 }
 
+test "a circumstance is dated just when it's added, given new words or brought back" {
+  (now, earlier, unused) = (Moment.epoch(), Moment.epoch() - 1h, circumstance("unused"))
+  was = Circumstance { ..unused, offered_since: earlier }
+  retired = Circumstance { ..was, is_retired: true }
+  (from, to, has_joined) = each<(Circumstance?, Circumstance, Bool)>(
+    (none, was, true),
+    (was, Circumstance { ..was, wording: Wording { ..was.wording, name: "new" } }, true),
+    (was, Circumstance { ..was, wording: Wording { ..was.wording, meaning: "New." } }, true),
+    (retired, was, true),
+    (was, retired, false),
+    (was, Circumstance { ..was, wording: Wording { ..was.wording, theme: :money } }, false),
+  )
+
+  var before = State {}
+  if from is some(saved) { before.circumstances.put("unused", saved) }
+  offered_since = each(now, earlier)
+  dated = Circumstance { ..to, offered_since }
+  broken = broken_in(before, "ed", :editor, book => book.circumstances.put("unused", dated))
+  expect if has_joined == (offered_since == now) {
+    broken == ""
+  } else {
+    broken.contains("is dated")
+  }
+}
+
 test "only an editor changes the list of circumstances" {
   expect broken_by("ed", :editor, book => book.circumstances.remove("unused")) == ""
   expect broken_by("bo", :evaluator, book => book.circumstances.remove("unused"))

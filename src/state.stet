@@ -88,6 +88,12 @@ pub State is saved_state.Stored {
     )
     proved require kept_wording
 
+    kept_dates = tx.keeps_rule(
+      "a circumstance is dated just when it's added, given new words or brought back",
+      rules.circumstances_are_dated(before, after, tx),
+    )
+    proved require kept_dates
+
     kept_recorder = tx.keeps_rule(
       "a project stays in the name of whoever recorded it",
       rules.projects_keep_recorder(before, after, tx),
