@@ -74,6 +74,7 @@ Each role may do all that the ones above it in this table may.
 - While a lesson isn't a risk, or once it's deleted, its answer is listed under "No longer a risk", with the claim as it was. It can be removed, but not changed.
 - The list of saved plans shows "1 of 2 risks answered", counting only current answers to present risks.
 - A saved plan's risk sheet has its name, sector, ticks, any notice of rewording and the reader's date, and then each risk with its reasons, cautions, the number of all its supporting projects, its contrary projects and its answer. It doesn't say which projects match, since a plan doesn't keep how alike they must be.
+- A circumstance joins the list when it's added, given a new name or meaning, or brought back. A new heading, or a save that changes nothing, neither adds nor clears a caution.
 - A retired circumstance stays on its projects, but can't be newly ticked, isn't compared, and is ignored in a plan. Any editor can bring it back.
 - A saved plan opens without any circumstance whose name or meaning differs at all from when it was saved. A notice gives the old and present words, unless it's retired or deleted. Its theme doesn't count, the saved plan isn't changed, and editors hear nothing of it. A plan from before those words were kept opens with all of its ticks, as a link to the planner's screen does.
 - If a ticked circumstance is reworded or leaves the screen before its plan is saved, the first press saves nothing.

@@ -106,7 +106,9 @@ export mutation reword(edit db: State, edit tx: Tx, id: Text, change: Edit<Wordi
   check_is_unused(db, id)
   wording = change.over(saved.wording)
   check_name(db, id, wording.name)
-  db.circumstances.put(id, rows.Circumstance { ..saved, wording, offered_since: tx.now })
+  has_new_words = wording.name != saved.wording.name or wording.meaning != saved.wording.meaning
+  offered_since = if has_new_words { tx.now } else { saved.offered_since }
+  db.circumstances.put(id, rows.Circumstance { ..saved, wording, offered_since })
   wording
 }
 

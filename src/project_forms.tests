@@ -73,7 +73,7 @@ table ListChange    | new_names: Str {
   rename_another    | "Remote"
   swap_names        | "Gravity fed, Rural"
   bring_back        | "Urban"
-  move_another | ""
+  move_another      | ""
   retire_another    | ""
   delete_another    | ""
 }

@@ -28,7 +28,7 @@ pub data Wording { name: CircumstanceName, meaning: Meaning, theme: Theme }
 pub data Definition { key id: Text, name: Text, meaning: Text }
 
 // A retired circumstance is no longer offered, but stays on the projects that have it.
-// `offered_since` is when it was added, or was last reworded or brought back.
+// `offered_since` is when it was added, or was last given a new name or meaning or brought back.
 pub data Circumstance { wording: Wording, offered_since: Moment, is_retired: Bool = false }
 
 pub data CircumstanceIndexes { name: store.Index<Text>, look: store.Index<Text> }
