@@ -19,8 +19,7 @@ fn is_undrawn(c: Char) -> Bool {
 // A name that's new or changed has to be plain. One that's already saved may not be.
 pub fn is_plain(name: Str) -> Bool { not name.chars.any(c => is_misleading(c)) }
 
-pub const not_plain =
-  "That name has a line break or an invisible character, which could make it pass for another. Type it again without one."
+pub const not_plain = "That name has a line break or an invisible character, which could make it pass for another. Type it again without one."
 
 pub fn check_is_plain(name: Str) {
   if not is_plain(name) { fail calls.invalid(not_plain, field: "name") }
@@ -28,10 +27,10 @@ pub fn check_is_plain(name: Str) {
 
 fn is_misleading(c: Char) -> Bool {
   match c {
-    '\u{0}'..='\u{1f}' | '\u{7f}'..='\u{9f}' => true  // control characters
-    '\u{2028}' | '\u{2029}' => true  // the other line breaks
+    '\u{0}'..='\u{1f}' | '\u{7f}'..='\u{9f}' => true           // control characters
+    '\u{2028}' | '\u{2029}' => true                            // the other line breaks
     '\u{202a}'..='\u{202e}' | '\u{2066}'..='\u{2069}' => true  // changes of direction
-    '\u{2800}' => true  // the Braille blank
+    '\u{2800}' => true                                         // the Braille blank
     else => false
   }
 }
