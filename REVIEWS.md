@@ -1,5 +1,7 @@
 # Reviews
 
+Bugs 1 to 3 and 5 to 7 have since been mended. The owner has left the rest as they are, and README.md lists them under Limits.
+
 ## 2027-01-08, at 4ea0cec
 I read the code, and tried the built server directly and in Chromium. The examples start from this book, in which Ed is an editor, Bo an evaluator and Pat a planner. Ann wrote the lessons and their supporting citations, and Bo the contrary ones.
 
