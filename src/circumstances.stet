@@ -96,6 +96,11 @@ export mutation add_suggested(edit db: State, edit tx: Tx) {
   access.writer(tx).check_editor()
   if db.circumstances.size() > 0 { fail calls.invalid("Someone has already started the list.") }
   for wording in suggestions.circumstances {
+    invariant every id: Text {
+      db.circumstances.row(id) == (old db).circumstances.row(id)
+        or db.circumstances.row(id)?.is_retired == false
+    }
+
     db.circumstances.insert(tx.new_id(), rows.Circumstance { wording, offered_since: tx.now })
   }
 }
