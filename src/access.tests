@@ -76,6 +76,14 @@ test "only an admin can tell what a member's email address is" with scenarios {
       () => admin.post_call(Server.people.invite("Ann", "amy@example.com", :planner)),
     )
     bo.send(Server.circumstances.add_suggested())
+
+    // A project is sent with the whole list, and varying every field of a long one is too much.
+    for spare in bo.send(Server.circumstances.list())[3..] {
+      bo.send(Server.circumstances.delete(Seen.of(spare)))
+    }
+
+    _ = write_risk(bo)
+    do_planners_work(bo, "bo")
     do_editors_work(bo, "bo")
   })
 }
