@@ -67,7 +67,7 @@ Everything else, including:
 - That people can do the other things that they're allowed to.
 - That visitors see nothing, that only admins see email addresses, and that no mutation gives away what's in a plan, or is refused to someone else because of an answer.
 
-The tests include races, lost replies, crashes and restarts, and break each rule on saved data on purpose. test/large_book.py checks 1,000 projects, 200 lessons and 50 answered plans on the built server. test/many_ticks.py ticks 1,000 projects in one save. test/earlier_book.py, test/limited_book.py and test/twin_book.py open books that earlier builds saved. Those five need Python 3, and the tests of printing and of the "Tick projects" screen need Chromium.
+The tests include races, lost replies, crashes and restarts, and break each rule on saved data on purpose. test/large_book.py checks 1,000 projects, 200 lessons and 50 answered plans on the built server. test/many_ticks.py ticks 1,000 projects in one save. test/earlier_book.py, test/limited_book.py and test/twin_book.py open books that earlier builds saved. Those five need Python 3, and the tests of printing, of the search and of the "Tick projects" screen need Chromium.
 
     stet prove --thorough
     stet test --thorough --scripts
