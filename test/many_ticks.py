@@ -2,32 +2,23 @@
 """Ticks a new circumstance on 1,000 projects in one save, and looks for them after a restart. Each
 project has the longest summary allowed, and one lesson cites them all."""
 import tempfile
-from large_book import EMAIL, PASSWORD, PROJECTS, run_on_server
+from harness import Client, running_server
 
-
-def sign_in(client):
-    client.wait_for_server()
-    client.call("account/sign_in", email=EMAIL, password=PASSWORD)
+PROJECTS = 1000
 
 
 def tick_every_project(client):
-    sign_in(client)
-    lesson = client.call("lessons/write", statement=dict(claim="Fees", sector="water", reasoning=""))
+    lesson = client.write_lesson("Fees")
     for number in range(PROJECTS):
-        facts = dict(name=f"Project {number}", country="Malawi", sector="water", finished_in=2020,
-                     summary="\N{DROPLET}" * 2000, circumstance_ids=[])
-        project = client.call("projects/record", seen=[], facts=facts)
-        client.call("citations/cite", seen=dict(lesson_id=lesson, claim="Fees"), project_id=project,
-                    seen_project=client.call("projects/profile", id=project),
-                    finding=dict(stance="supports", note="It held."))
-    metered = client.call("circumstances/add", wording=dict(name="Metered", meaning="", theme="money"))
+        project = client.record_project([], f"Project {number}", "\N{DROPLET}" * 2000, [])
+        client.cite_project(lesson, "Fees", project, "supports", "It held.")
+    metered = client.add_circumstance("Metered")
     checklist = client.timed_call("ticking/checklist", circumstance_id=metered)
     boxes = {project["id"]: True for project in checklist["projects"]}
     assert client.timed_call("ticking/save", seen=checklist["circumstance"], boxes=boxes) == PROJECTS
 
 
 def check_ticks(client):
-    sign_in(client)
     [usage] = client.call("circumstances/usage")
     assert usage["project_count"] == PROJECTS
     [entry] = client.call("book/contents")
@@ -37,5 +28,7 @@ def check_ticks(client):
 
 
 with tempfile.TemporaryDirectory() as folder:
-    run_on_server(tick_every_project, DATA=folder)
-    run_on_server(check_ticks, DATA=folder)
+    with running_server(DATA=folder):
+        tick_every_project(Client("admin"))
+    with running_server(DATA=folder):
+        check_ticks(Client("admin"))

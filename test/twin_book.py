@@ -1,22 +1,13 @@
 #!/usr/bin/env python3
 """Opens a book that was saved by the build whose last record of types is saved/0010. It has names
 that are now refused, and names that now count as the same. Bo recorded the projects."""
-import pathlib, shutil, tempfile
-from large_book import PASSWORD, Client, run_on_server
+from harness import Client, running_saved_book
 
 PROJECTS = ["Wells", "Wells\u2800", "İzmir Port", "izmir port", "North\nRoad"]
 
-
-def signed_in(mailbox):
-    client = Client()
-    client.call("account/sign_in", email=f"{mailbox}@example.com", password=PASSWORD)
-    return client
-
-
-def check_twin_book(client):
-    client.wait_for_server()
-    assert [signed_in(it).call("account/me")["name"] for it in ["ed1", "ed2"]] == ["Ed", "Ed\0"]
-    bo = signed_in("bo")
+with running_saved_book("twin_book.tar.gz"):
+    assert [Client(it).call("account/me")["name"] for it in ["ed1", "ed2"]] == ["Ed", "Ed\0"]
+    bo = Client("bo")
     assert [plan["name"] for plan in bo.call("plans/mine")] == ["\0"]
     seen = bo.call("circumstances/list")
     assert [it["wording"]["name"] for it in seen] == ["Rural", "Rural\u2800"]
@@ -30,9 +21,4 @@ def check_twin_book(client):
 
     was = seen[1]["wording"]
     change = dict(was=was, now=dict(was, theme="money"))
-    signed_in("ed2").call("circumstances/reword", id=seen[1]["id"], change=change)
-
-
-with tempfile.TemporaryDirectory() as folder:
-    shutil.unpack_archive(pathlib.Path(__file__).with_suffix(".tar.gz"), folder)
-    run_on_server(check_twin_book, DATA=folder)
+    Client("ed2").call("circumstances/reword", id=seen[1]["id"], change=change)
