@@ -2,19 +2,20 @@ import calls { Seen }
 import server/access_test { Customer }
 import server/scenarios { TestClient, anonymous }
 import server/two_worlds
-import ./account { joined, signed_in }
-import ./answers { answer_risk, look_at_risk, new_answer }
+import ./answers
 import ./book
-import ./circumstances { Circumstance, add_circumstance, reword_first_circumstance }
-import ./citations { change_stance, cite_project, withdraw_citation }
-import ./lessons { delete_lesson, reword_lesson, write_lesson }
-import ./limits { add_limit, lift_first_limit }
+import ./circumstances { Circumstance }
 import ./main { play }
-import ./people { invited }
-import ./projects { delete_project, record_project, set_circumstances }
-import ./plans { ticks }
-import ./rows { Definition }
+import ./people
+import ./plans
+import ./rows { Definition, Wording }
 import ./ticking
+import ./helpers/accounts { invited, joined, signed_in }
+import ./helpers/actions {
+  add_circumstance, add_limit, answer_risk, change_stance, cite_project, delete_circumstance,
+  delete_lesson, delete_project, lift_first_limit, look_at_risk, new_answer, record_project,
+  reword_circumstance, reword_lesson, set_circumstances, ticks, withdraw_citation, write_lesson,
+}
 
 // This finds each export by itself, and fails if a user can see or change what's another's, or use
 // what their role may not. The book is everyone's to read, and editors change other people's
@@ -78,9 +79,7 @@ test "only an admin can tell what a member's email address is" with scenarios {
     bo.send(Server.circumstances.add_suggested())
 
     // A project is sent with the whole list, and varying every field of a long one is too much.
-    for spare in bo.send(Server.circumstances.list())[3..] {
-      bo.send(Server.circumstances.delete(Seen.of(spare)))
-    }
+    for spare in bo.send(Server.circumstances.list())[3..] { delete_circumstance(bo, spare.id) }
 
     _ = write_risk(bo)
     do_planners_work(bo, "bo")
@@ -171,9 +170,9 @@ fn do_planners_work(planner: TestClient, name: Str) {
 }
 
 fn do_editors_work(editor: TestClient, name: Str) {
-  _ = add_circumstance(editor, "A way of {name}'s")
-  reword_first_circumstance(editor, "A mistake of {name}'s")
-  editor.send(Server.circumstances.delete(Seen.of(editor.send(Server.circumstances.list())[0])))
+  mistake = add_circumstance(editor, "A way of {name}'s")
+  reword_circumstance(editor, mistake, it => Wording { ..it, name: "A mistake of {name}'s" })
+  delete_circumstance(editor, mistake)
   Circumstance { id: circumstance, wording, .. } = copy editor.send(Server.circumstances.list())[0]
   project = record_project(editor, "{name}'s wells")
   set_circumstances(editor, project, [circumstance])

@@ -1,31 +1,15 @@
 import test_tabs { BrowserTab, css }
-import server/scenarios { TestClient, kill, start, wait }
-import ./account { signed_in }
-import ./circumstances { add_circumstance, reword_circumstance }
-import ./citations { cite_project }
-import ./lessons { delete_lesson, reword_lesson }
-import ./limits { add_limit, lift_first_limit }
+import server/scenarios { kill, start, wait }
 import ./main { play }
-import ./projects { correct_project }
 import ./rows { Facts, Wording }
-import ./trial_book { TrialBook }
+import ./helpers/accounts { signed_in }
+import ./helpers/actions {
+  add_circumstance, add_limit, answer_risk, answers_on, cite_project, correct_project,
+  delete_lesson, lift_first_limit, look_at_risk, new_answer, reword_circumstance, reword_lesson,
+}
+import ./helpers/trial_book { TrialBook }
 
 with scenarios
-
-pub fn look_at_risk(planner: TestClient, plan_id: Str, lesson_id: Str) -> Seen<Basis?> {
-  Seen.of(planner.send(Server.answers.risk(plan_id, lesson_id)).risk?.basis)
-}
-
-pub fn new_answer(text: AnswerText) -> Edit<AnswerText?> { Edit.of(none, some(text)) }
-
-pub fn answer_risk(planner: TestClient, plan_id: Str, lesson_id: Str, text: AnswerText) {
-  seen = look_at_risk(planner, plan_id, lesson_id)
-  _ = planner.send(Server.answers.save(seen, plan_id, lesson_id, new_answer(text)))
-}
-
-pub fn answers_on(planner: TestClient, plan_id: Str) -> List<Answer> {
-  planner.send(Server.answers.on_plan(plan_id))?.answers else panic("not their plan")
-}
 
 test "an answer is to a present risk of one plan, and isn't blank" {
   play(() => {

@@ -1,10 +1,9 @@
 import test_tabs { css }
 import server/scenarios
-import ./account { joined }
-import ./citations { cite_project }
-import ./limits { add_limit }
 import ./main { play }
-import ./sample_book { SampleBook }
+import ./helpers/accounts { joined }
+import ./helpers/actions { add_limit, cite_project }
+import ./helpers/sample_book { SampleBook }
 
 with scenarios, test_tabs
 

@@ -1,15 +1,15 @@
 // Wherever a screen draws a conclusion, it gives the cautions that go with it, and no others.
 import test_tabs { css }
 import server/scenarios { wait }
-import ./circumstances { add_circumstance, reword_circumstance }
-import ./citations { cite_project }
-import ./lessons { write_lesson }
-import ./limits { add_limit, write_divided_lesson }
+import ./circumstances
 import ./main { play }
-import ./people { invited }
-import ./projects { correct_project, record_project, set_circumstances }
 import ./rows { Stance, Wording }
-import ./trial_book { TrialBook }
+import ./helpers/accounts { invited }
+import ./helpers/actions {
+  add_circumstance, add_limit, cite_project, correct_project, record_project, reword_circumstance,
+  set_circumstances, write_divided_lesson, write_lesson,
+}
+import ./helpers/trial_book { TrialBook }
 
 with scenarios, test_tabs
 

@@ -1,36 +1,12 @@
 import test_tabs { css }
 import server/scenarios { TestClient, anonymous }
-import ./citations { cite_project, withdraw_citation }
-import ./lessons { write_lesson }
 import ./main { play }
-import ./people { invited }
-import ./projects { record_project }
+import ./helpers/accounts { invited }
+import ./helpers/actions {
+  add_circumstance, cite_project, record_project, withdraw_citation, write_lesson,
+}
 
 with scenarios
-
-pub fn add_circumstance(editor: TestClient, name: Str) -> Text {
-  editor.send(Server.circumstances.add(Wording { name, meaning: "", theme: :setting }))
-}
-
-fn listed_wording(reader: TestClient, id: Str) -> Wording {
-  listed = reader.send(Server.circumstances.list())
-  listed.first_where(it => it.id == id)?.wording else panic("not listed")
-}
-
-pub fn seen_words(reader: TestClient, id: Str) -> Seen<Definition> {
-  Wording { name, meaning, .. } = listed_wording(reader, id)
-  Seen.of(Definition { id, name, meaning })
-}
-
-pub fn reword_circumstance(editor: TestClient, id: Str, reworded: fn(Wording) -> Wording) {
-  seen = listed_wording(editor, id)
-  _ = editor.send(Server.circumstances.reword(id, Edit.of(seen, reworded(seen))))
-}
-
-pub fn reword_first_circumstance(editor: TestClient, name: Str) {
-  id = copy editor.send(Server.circumstances.list())[0].id
-  reword_circumstance(editor, id, it => Wording { ..it, name })
-}
 
 fn names(reader: TestClient) -> List<Text> {
   reader.send(Server.circumstances.list()).map(it => Text(it.wording.name))

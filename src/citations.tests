@@ -1,49 +1,19 @@
 import test_tabs { BrowserTab, css }
 import server/scenarios { TestClient, wait }
-import ./circumstances { add_circumstance, reword_circumstance }
-import ./lessons { delete_lesson, reword_lesson, write_lesson }
+import ./circumstances
+import ./lessons
 import ./main { play }
-import ./people { invited }
-import ./projects { correct_project, delete_project, record_project, set_circumstances }
-import ./rows { Facts, Stance, Wording }
+import ./people
+import ./projects
+import ./rows { Facts, Wording }
+import ./helpers/accounts { invited }
+import ./helpers/actions {
+  add_circumstance, change_stance, cite_project, correct_project, delete_lesson, delete_project,
+  look_at, record_project, reword_circumstance, reword_lesson, set_circumstances, sides,
+  withdraw_citation, write_lesson,
+}
 
 with scenarios
-
-pub fn cite_project(
-  evaluator: TestClient,
-  lesson_id: Str,
-  project_id: Str,
-  stance: Stance,
-  note: Str = "See the report.",
-) -> Citation {
-  statement = evaluator.send(Server.lessons.one(lesson_id)).lesson.statement
-  (seen, finding) =
-    (Seen.of(CitedClaim { lesson_id, claim: statement.claim }), Finding { stance, note })
-  citing = Server.citations.cite(seen, look_at(evaluator, project_id), finding, project_id)
-  Citation { id: evaluator.send(citing), finding }
-}
-
-pub fn look_at(reader: TestClient, project_id: Str) -> SeenProject {
-  Seen.of(reader.send(Server.projects.profile(project_id)))
-}
-
-pub fn change_stance(person: TestClient, citation: Citation, project_id: Str, stance: Stance) {
-  change = Edit.of(citation.finding, Finding { ..citation.finding, stance })
-  _ = person.send(Server.citations.revise(look_at(person, project_id), citation.id, change))
-}
-
-pub fn withdraw_citation(person: TestClient, citation: Citation) {
-  person.send(Server.citations.withdraw(Seen.of(citation)))
-}
-
-// Returns the names of the supporting projects, and of the contrary ones.
-pub fn sides(reader: TestClient, lesson_id: Str) -> (Text, Text) {
-  found = reader.send(Server.lessons.one(lesson_id)).evidence
-  (
-    found.supporting.map(it => it.project.name).join(", "),
-    found.contrary.map(it => it.project.name).join(", "),
-  )
-}
 
 test "an author who is an admin, and recorded the project, can't get rid of contrary evidence" {
   play(() => {

@@ -1,9 +1,9 @@
 import test_tabs { BrowserTab, css }
 import server/scenarios { becomes_true, wait }
-import ./circumstances { add_circumstance }
+import ./circumstances
 import ./main { play }
-import ./projects { facts_of, set_circumstances }
-import ./sample_book { SampleBook }
+import ./helpers/actions { add_circumstance, facts_of, set_circumstances }
+import ./helpers/sample_book { SampleBook }
 
 // Each letter is a project, and is "y" if it has the circumstance.
 fn verdict_of(supporting: Str, contrary: Str) -> Verdict {

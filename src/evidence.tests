@@ -1,11 +1,9 @@
 import test_tabs { css }
 import server/scenarios { becomes_true }
-import ./account { joined }
-import ./lessons { write_lesson }
 import ./main { play }
-import ./people { invited }
-import ./projects { facts_of, record_facts, record_project }
-import ./sample_book { SampleBook }
+import ./helpers/accounts { invited, joined }
+import ./helpers/actions { facts_of, record_facts, record_project, write_lesson }
+import ./helpers/sample_book { SampleBook }
 
 with scenarios, test_tabs
 

@@ -1,11 +1,11 @@
 // An exclusion is a limit that's made from a warning sign.
 import test_tabs { css }
 import server/scenarios
-import ./limits { add_limit, lift_first_limit }
+import ./circumstances
 import ./main { play }
 import ./risks { risks_shown }
-import ./trial_book { TrialBook }
-import ./circumstances
+import ./helpers/actions { add_limit, lift_first_limit }
+import ./helpers/trial_book { TrialBook }
 
 with scenarios, test_tabs
 

@@ -1,14 +1,14 @@
 import test_tabs { css }
 import server/scenarios { wait }
-import ./account { joined }
-import ./circumstances { add_circumstance }
-import ./citations { change_stance, cite_project, withdraw_citation }
-import ./lessons { reword_lesson, write_lesson }
-import ./limits { add_limit, lift_first_limit }
+import ./circumstances
+import ./lessons
 import ./main { play }
-import ./people { invited }
-import ./projects { record_project, set_circumstances }
 import ./rows { Statement }
+import ./helpers/accounts { invited, joined }
+import ./helpers/actions {
+  add_circumstance, add_limit, change_stance, cite_project, lift_first_limit, record_project,
+  reword_lesson, set_circumstances, withdraw_citation, write_lesson,
+}
 
 test "a lesson's history has all that changed its claim, evidence or limits"
     with scenarios, test_tabs {

@@ -1,7 +1,7 @@
 import test_tabs { BrowserTab, css }
 import server/scenarios { wait }
 import ./main { play }
-import ./trial_book { TrialBook }
+import ./helpers/trial_book { TrialBook }
 
 with scenarios, test_tabs
 

@@ -1,22 +1,10 @@
 import test_tabs { css }
-import server/scenarios { TestClient }
+import server/scenarios
 import ./main { play }
-import ./people { invited }
+import ./helpers/accounts { invited }
+import ./helpers/actions { delete_lesson, reword_lesson, write_lesson }
 
 with scenarios
-
-pub fn write_lesson(author: TestClient, text: Str) -> Text {
-  author.send(Server.lessons.write(Statement { claim: text, sector: :water, reasoning: "" }))
-}
-
-pub fn reword_lesson(person: TestClient, id: Str, text: Str) {
-  seen = person.send(Server.lessons.one(id)).lesson.statement
-  _ = person.send(Server.lessons.revise(id, Edit.of(seen, Statement { ..seen, claim: text })))
-}
-
-pub fn delete_lesson(person: TestClient, id: Str) {
-  person.send(Server.lessons.delete(Seen.of(person.send(Server.lessons.one(id)).lesson)))
-}
 
 test "a planner can't write a lesson, and not even an admin can change someone else's" {
   play(() => {

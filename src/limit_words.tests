@@ -1,15 +1,16 @@
 // A limit is only saved on the words that its editor was shown.
 import test_tabs { BrowserTab, css }
 import server/scenarios { wait }
-import ./account { signed_in }
-import ./circumstances { add_circumstance, reword_circumstance }
-import ./lessons { reword_lesson }
-import ./limits { write_divided_lesson }
+import ./lessons
 import ./main { play }
-import ./people { invited }
-import ./projects { correct_project, set_circumstances }
+import ./projects
 import ./rows { Facts, LimitKind, Wording }
-import ./trial_book { TrialBook }
+import ./helpers/accounts { invited, signed_in }
+import ./helpers/actions {
+  add_circumstance, correct_project, reword_circumstance, reword_lesson, set_circumstances,
+  write_divided_lesson,
+}
+import ./helpers/trial_book { TrialBook }
 
 with scenarios, test_tabs
 

@@ -1,31 +1,18 @@
 import test_tabs { css }
-import server/scenarios { TestClient, becomes_true, wait }
-import ./account { signed_in }
-import ./circumstances { add_circumstance, seen_words }
-import ./citations { cite_project, sides, withdraw_citation }
+import server/scenarios { becomes_true, wait }
+import ./circumstances
 import ./dividers { dividers_shown }
-import ./lessons { delete_lesson, reword_lesson, write_lesson }
+import ./lessons
 import ./main { play }
-import ./people { invited }
-import ./projects { record_project }
-import ./sample_book { SampleBook }
+import ./people
+import ./helpers/accounts { invited, signed_in }
+import ./helpers/actions {
+  add_circumstance, add_limit, cite_project, delete_lesson, lift_first_limit, record_project,
+  reword_lesson, seen_words, sides, withdraw_citation, write_divided_lesson, write_lesson,
+}
+import ./helpers/sample_book { SampleBook }
 
 with scenarios
-
-pub fn add_limit(
-  editor: TestClient,
-  lesson_id: Str,
-  circumstance_id: Str,
-  kind: LimitKind = :ordinary,
-) {
-  statement = editor.send(Server.lessons.one(lesson_id)).lesson.statement
-  seen = Seen.of(CitedClaim { lesson_id, claim: statement.claim })
-  editor.send(Server.limits.add(seen, seen_words(editor, circumstance_id), kind, ""))
-}
-
-pub fn lift_first_limit(editor: TestClient, lesson_id: Str) {
-  editor.send(Server.limits.lift(Seen.of(editor.send(Server.lessons.one(lesson_id)).limits[0])))
-}
 
 test "only an editor adds or lifts a limit, and only a clean divider can be one" {
   play(() => {
@@ -65,14 +52,6 @@ test "a limit is in doubt once its evidence is withdrawn, and keeps its lesson f
     lift_first_limit(book.edith, fees)
     delete_lesson(book.amara, fees)
   })
-}
-
-// Returns a lesson that only its author has cited, and its clean divider.
-pub fn write_divided_lesson(author: TestClient, editor: TestClient) -> (Text, Text) {
-  (fees, local) = (write_lesson(author, "Fees help"), add_circumstance(editor, "Locally run"))
-  _ = cite_project(author, fees, record_project(author, "Wells", [local]), :supports)
-  _ = cite_project(author, fees, record_project(author, "Pumps"), :contradicts)
-  (fees, local)
 }
 
 test "a claim can't be reworded under someone else's limit, until that's lifted" with test_tabs {

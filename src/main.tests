@@ -3,21 +3,25 @@ import calls { Edit, ExportCall, Seen }
 import tasks
 import test_tabs { css }
 import server/scenarios { TestClient, anonymous, becomes_true, kill, start, wait }
-import ./account { signed_in }
-import ./answers { answers_on, look_at_risk, new_answer }
-import ./citations { CitedClaim, look_at, sides }
-import ./lessons { write_lesson }
-import ./limits { add_limit, write_divided_lesson }
-import ./people { invited }
-import ./projects { facts_of, record_project, seen_list }
-import ./rows { Finding, Statement }
-import ./sample_book { SampleBook }
-import ./trial_book { TrialBook }
+import ./answers
 import ./book
 import ./circumstances
+import ./citations { CitedClaim }
+import ./lessons
+import ./limits
+import ./people
 import ./planning
 import ./plans
+import ./projects
+import ./rows { Finding, Statement }
 import ./ticking { book_with_metered, projects_with, saving }
+import ./helpers/accounts { invited, signed_in }
+import ./helpers/actions {
+  add_limit, answers_on, facts_of, look_at, look_at_risk, new_answer, record_project, seen_list,
+  seen_words, sides, write_divided_lesson, write_lesson,
+}
+import ./helpers/sample_book { SampleBook }
+import ./helpers/trial_book { TrialBook }
 
 with scenarios
 
@@ -89,7 +93,7 @@ test "a limit that races a rewording and a retirement either stops both or is re
     seen = ann.send(Server.lessons.one(fees)).lesson.statement
     limiting = Server.limits.add(
       Seen.of(CitedClaim { lesson_id: fees, claim: seen.claim }),
-      circumstances.seen_words(ed, local),
+      seen_words(ed, local),
       :ordinary,
       "",
     )

@@ -4,12 +4,13 @@ import server/backend { fake_user }
 import server/saved_state
 import ./account
 import ./circumstances
-import ./plans { ticks }
-import ./projects { facts_of }
 import ./roles { Role }
 import ./rows { Wording }
 import ./rules { project, sample_book }
 import ./state { State }
+import ./helpers/actions { facts_of, ticks }
+import ./projects
+import ./plans
 
 // What can be typed or pasted into a name without changing how it looks.
 const gaps: List<Text> = [" ", "  ", "\u{a0}", "\u{202f}"]

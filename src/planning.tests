@@ -1,12 +1,11 @@
 import test_tabs { BrowserTab, css }
 import server/scenarios { wait }
-import ./account { joined }
-import ./circumstances { add_circumstance }
-import ./limits { add_limit }
+import ./circumstances
 import ./main { play }
-import ./projects { set_circumstances }
 import ./risks { risks_shown }
-import ./sample_book { SampleBook }
+import ./helpers/accounts { joined }
+import ./helpers/actions { add_circumstance, add_limit, set_circumstances }
+import ./helpers/sample_book { SampleBook }
 
 test "half of the ticks isn't most of them, and no ticks match nothing" {
   expect is_alike(1, 1, :most) and is_alike(2, 3, :most) and is_alike(3, 4, :most)

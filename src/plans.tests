@@ -1,15 +1,13 @@
-import calls { Seen }
 import test_tabs { css }
 import server/scenarios { TestClient, wait }
-import ./account { joined, signed_in }
+import ./circumstances { Circumstance }
 import ./main { play }
-import ./circumstances { Circumstance, add_circumstance, reword_circumstance }
 import ./rows { Wording }
 import ./rules { circumstance }
+import ./helpers/accounts { joined, signed_in }
+import ./helpers/actions { add_circumstance, delete_circumstance, reword_circumstance, ticks }
 
 with scenarios
-
-pub fn ticks(definitions: List<Definition>) -> Seen<List<Definition>> { Seen.of(definitions) }
 
 test "a planner saves their ticks, opens them on another day, and deletes them" with test_tabs {
   play(() => {
@@ -119,7 +117,7 @@ fn edit_list(editor: TestClient, first: Circumstance, list_edit: ListEdit) {
       theme: if it.theme is :money { was.theme } else { :money },
     })
     :retire => editor.send(Server.circumstances.set_retired(id, not now.is_retired))
-    :delete => editor.send(Server.circumstances.delete(Seen.of(now)))
+    :delete => delete_circumstance(editor, id)
   }
 }
 

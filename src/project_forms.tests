@@ -1,14 +1,17 @@
 // A project's form that's left with unsaved work, and comes back.
-import calls { Seen }
 import test_tabs { BrowserTab, css }
 import server/scenarios { TestClient, wait }
-import ./circumstances { add_circumstance, reword_circumstance }
+import ./circumstances
 import ./lessons
 import ./main { play }
-import ./people { invited }
-import ./projects { ListedProject, correct_project, facts_of, record_project }
+import ./projects { ListedProject }
 import ./rows { Facts, Wording }
-import ./trial_book { TrialBook }
+import ./helpers/accounts { invited }
+import ./helpers/actions {
+  add_circumstance, correct_project, delete_circumstance, facts_of, record_project,
+  reword_circumstance,
+}
+import ./helpers/trial_book { TrialBook }
 
 with scenarios, test_tabs
 
@@ -103,11 +106,6 @@ fn Visit.rename(self, was: Str, name: Str) {
   reword_circumstance(@ed, @ids[was], it => Wording { ..it, name })
 }
 
-fn Visit.delete(self, name: Str) {
-  found = @ed.send(Server.circumstances.list()).first_where(it => it.id == @ids[name])
-  @ed.send(Server.circumstances.delete(Seen.of(found else panic("not listed"))))
-}
-
 fn Visit.change(self, change: ListChange) {
   match change {
     :nothing => {}
@@ -124,7 +122,7 @@ fn Visit.change(self, change: ListChange) {
     :bring_back => @ed.send(Server.circumstances.set_retired(@ids["Urban"], false))
     :move_another => reword_circumstance(@ed, @ids["Rural"], it => Wording { ..it, theme: :money })
     :retire_another => @ed.send(Server.circumstances.set_retired(@ids["Rural"], true))
-    :delete_another => @delete("Rural")
+    :delete_another => delete_circumstance(@ed, @ids["Rural"])
   }
 }
 

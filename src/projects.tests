@@ -1,46 +1,15 @@
 import test_tabs { css }
-import server/scenarios { TestClient, becomes_true, wait }
-import ./circumstances { add_circumstance, reword_first_circumstance }
+import server/scenarios { becomes_true, wait }
+import ./circumstances
 import ./main { play }
-import ./people { invited }
+import ./rows { Wording }
+import ./helpers/accounts { invited }
+import ./helpers/actions {
+  add_circumstance, delete_circumstance, delete_project, facts_of, record_facts, record_project,
+  reword_circumstance, set_circumstances,
+}
 
 with scenarios
-
-pub fn facts_of(name: Str, circumstance_ids: List<Text>, year: Int = 2020) -> Facts {
-  Facts {
-    name,
-    country: "Malawi",
-    sector: :water,
-    finished_in: year,
-    summary: "",
-    circumstance_ids,
-  }
-}
-
-pub fn seen_list(person: TestClient) -> SeenList {
-  Seen.of(person.send(Server.circumstances.list()))
-}
-
-pub fn record_facts(evaluator: TestClient, facts: Facts) -> Text {
-  evaluator.send(Server.projects.record(seen_list(evaluator), facts))
-}
-
-pub fn record_project(evaluator: TestClient, name: Str, circumstance_ids: List<Text> = []) -> Text {
-  record_facts(evaluator, facts_of(name, circumstance_ids))
-}
-
-pub fn correct_project(person: TestClient, id: Str, corrected: fn(Facts) -> Facts) {
-  seen = person.send(Server.projects.one(id)).project.facts
-  _ = person.send(Server.projects.correct(seen_list(person), id, Edit.of(seen, corrected(seen))))
-}
-
-pub fn set_circumstances(person: TestClient, id: Str, circumstance_ids: List<Text>) {
-  correct_project(person, id, it => Facts { ..it, circumstance_ids })
-}
-
-pub fn delete_project(person: TestClient, id: Str) {
-  person.send(Server.projects.delete(Seen.of(person.send(Server.projects.one(id)).project)))
-}
 
 test "a project is refused if it's unfinished, is already there, or has an unlisted circumstance" {
   play(() => {
@@ -77,14 +46,10 @@ test "a circumstance that a project has can be retired, but not reworded or dele
   play(() => {
     (edith, _) = invited("edith", :editor)
     rural = add_circumstance(edith, "Rural")
-    seen = copy edith.send(Server.circumstances.list())[0]
     wells = record_project(edith, "Wells", [rural])
-
-    change = Edit.of(seen.wording, rows.Wording { ..seen.wording, name: "Urban" })
-    expect edith.send(Server.circumstances.reword(rural, change)) fails e
+    expect reword_circumstance(edith, rural, it => Wording { ..it, name: "Urban" }) fails e
       and e.message.contains("in use")
-    expect edith.send(Server.circumstances.delete(Seen.of(seen))) fails e
-      and e.message.contains("in use")
+    expect delete_circumstance(edith, rural) fails e and e.message.contains("in use")
     edith.send(Server.circumstances.set_retired(rural, true))
     set_circumstances(edith, wells, [rural])
     expect record_project(edith, "Dam", [rural]) fails e and e.message.contains("no longer on")
@@ -139,7 +104,7 @@ test "a circumstance that goes while it's ticked on an open form can be unticked
     if each(true, false) {
       edith.send(Server.circumstances.set_retired(rural, true))
     } else {
-      edith.send(Server.circumstances.delete(Seen.of(edith.send(Server.circumstances.list())[0])))
+      delete_circumstance(edith, rural)
     }
 
     expect becomes_true(15s, () => tab.is_visible("Untick it"))
@@ -156,12 +121,12 @@ test "a circumstance that goes while it's ticked on an open form can be unticked
 test "a tick isn't saved on words that an editor gave it on the way" with test_tabs {
   play(() => {
     ((ann, _), (ed, _)) = (invited("ann", :evaluator), invited("ed", :editor))
-    _ = add_circumstance(ed, "Rural")
+    rural = add_circumstance(ed, "Rural")
     tab = ann.open_tab("/projects/{record_project(ann, "Wells")}/edit")
     tab.click("Rural")
     tab.set_network(:late_request(5s))
     tab.click("Save")
-    reword_first_circumstance(ed, "Urban")
+    reword_circumstance(ed, rural, it => Wording { ..it, name: "Urban" })
     wait(20s)
     expect ed.send(Server.projects.list())[0].circumstances.is_empty()
   })
@@ -172,7 +137,7 @@ type ListChange = added | reworded | brought_back
 test "a project is only saved against the list that its evaluator has seen" with test_tabs {
   play(() => {
     ((ann, _), (ed, _)) = (invited("ann", :evaluator), invited("ed", :editor))
-    (_, urban) = (add_circumstance(ed, "Rural"), add_circumstance(ed, "Urban"))
+    (rural, urban) = (add_circumstance(ed, "Rural"), add_circumstance(ed, "Urban"))
     ed.send(Server.circumstances.set_retired(urban, true))
     (wells, is_new) = (record_project(ann, "Wells"), each(true, false))
     tab = ann.open_tab(if is_new { "/projects/new" } else { "/projects/{wells}/edit" })
@@ -192,7 +157,7 @@ test "a project is only saved against the list that its evaluator has seen" with
     change = each(ListChange.all)
     match change {
       :added => _ = add_circumstance(ed, "Coastal")
-      :reworded => reword_first_circumstance(ed, "Coastal")
+      :reworded => reword_circumstance(ed, rural, it => Wording { ..it, name: "Coastal" })
       :brought_back => ed.send(Server.circumstances.set_retired(urban, false))
     }
 

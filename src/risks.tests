@@ -1,8 +1,8 @@
 import test_tabs { BrowserTab, css }
 import server/scenarios
-import ./citations { cite_project }
 import ./main { play }
-import ./trial_book { TrialBook }
+import ./helpers/actions { cite_project }
+import ./helpers/trial_book { TrialBook }
 
 // Each risk's claim, with its reasons and their marks.
 pub fn risks_shown(tab: BrowserTab) -> List<Text> {

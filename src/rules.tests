@@ -5,7 +5,7 @@ import ./rows {
   Answer, Basis, Circumstance, Citation, Deed, Event, Finding, Lesson, Limit, Plan, Project, Stance,
   Statement, Wording,
 }
-import ./projects { facts_of }
+import ./helpers/actions { facts_of }
 
 pub fn circumstance(name: Str) -> Circumstance {
   Circumstance {

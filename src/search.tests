@@ -1,12 +1,11 @@
 // Finding a project in the dialog that cites one.
 import test_tabs { BrowserTab, css }
 import server/scenarios
-import ./lessons { write_lesson }
 import ./main { play }
-import ./people { invited }
-import ./projects { facts_of, record_facts, record_project }
 import ./rows { Facts }
-import ./trial_book { TrialBook }
+import ./helpers/accounts { invited }
+import ./helpers/actions { facts_of, record_facts, record_project, write_lesson }
+import ./helpers/trial_book { TrialBook }
 
 with scenarios, test_tabs
 

@@ -1,14 +1,14 @@
 // The risk sheet of a saved plan.
 import test_tabs { css }
 import server/scenarios { wait }
-import ./account { signed_in }
-import ./answers { answer_risk, answered_plan, answers_shown, contract }
-import ./circumstances { reword_circumstance }
-import ./citations { cite_project }
+import ./answers { answered_plan, answers_shown, contract }
+import ./circumstances
 import ./main { play }
 import ./risks { risks_shown }
 import ./rows { Wording }
-import ./trial_book { TrialBook }
+import ./helpers/accounts { signed_in }
+import ./helpers/actions { answer_risk, cite_project, reword_circumstance }
+import ./helpers/trial_book { TrialBook }
 
 with scenarios, test_tabs
 

@@ -1,16 +1,19 @@
 import calls { ExportCall }
 import test_tabs { css }
-import server/scenarios { TestClient, wait }
-import ./account { signed_in }
+import server/scenarios { wait }
 import ./answers { answered_plan, answers_shown, contract }
 import ./book
-import ./circumstances { add_circumstance, reword_circumstance }
+import ./circumstances
+import ./lessons
 import ./main { play }
-import ./projects { correct_project, delete_project }
+import ./projects
 import ./risks { risks_shown }
 import ./rows { Wording }
-import ./trial_book { TrialBook }
-import ./lessons
+import ./helpers/accounts { signed_in }
+import ./helpers/actions {
+  add_circumstance, correct_project, delete_circumstance, delete_project, reword_circumstance,
+}
+import ./helpers/trial_book { TrialBook }
 
 with scenarios, test_tabs
 
@@ -133,8 +136,7 @@ test "nothing is saved if the circumstance isn't as it was shown, or a project h
       "reworded" => reword_circumstance(admin, id, it => Wording { ..it, name: "Solar" })
       "given a meaning" => reword_circumstance(admin, id, it => Wording { ..it, meaning: "By use" })
       "retired" => admin.send(Server.circumstances.set_retired(id, true))
-      "deleted" =>
-        admin.send(Server.circumstances.delete(Seen.of(admin.send(Server.circumstances.list())[1])))
+      "deleted" => delete_circumstance(admin, id)
       else => delete_project(admin, book.id("Dam"))
     }
 

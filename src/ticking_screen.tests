@@ -1,15 +1,17 @@
 // The screen on which an editor ticks one circumstance on many projects.
-import calls { Seen }
 import test_tabs { BrowserTab, css }
 import server/scenarios { TestClient, wait }
-import ./account { signed_in }
-import ./circumstances { add_circumstance, reword_circumstance }
+import ./circumstances
 import ./main { play }
-import ./people { invited }
-import ./projects { correct_project, delete_project, set_circumstances }
+import ./projects
 import ./rows { Facts, Wording }
 import ./ticking { book_with_metered, later_history, projects_with, signs }
-import ./trial_book { TrialBook }
+import ./helpers/accounts { invited, signed_in }
+import ./helpers/actions {
+  add_circumstance, correct_project, delete_circumstance, delete_project, reword_circumstance,
+  set_circumstances,
+}
+import ./helpers/trial_book { TrialBook }
 
 with scenarios, test_tabs
 
@@ -195,7 +197,7 @@ test "once it's retired or deleted, a press saves nothing, says why, and keeps t
       admin.send(Server.circumstances.set_retired(book.id("Metered"), true))
       "That circumstance has been retired, so nothing was saved."
     } else {
-      admin.send(Server.circumstances.delete(Seen.of(admin.send(Server.circumstances.list())[1])))
+      delete_circumstance(admin, book.id("Metered"))
       "That circumstance is no longer on the list."
     }
 

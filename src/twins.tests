@@ -1,14 +1,12 @@
 // Names that would look like another, and answers that would look blank, as people send them.
 import test_tabs { css }
 import server/scenarios
-import ./account { post_join_as, signed_in }
-import ./answers { answer_risk, answers_on }
-import ./circumstances { add_circumstance }
 import ./main { play }
 import ./people
-import ./plans { ticks }
-import ./projects { record_project }
-import ./trial_book { TrialBook }
+import ./plans
+import ./helpers/accounts { post_join_as, signed_in }
+import ./helpers/actions { answer_risk, answers_on, record_project, ticks }
+import ./helpers/trial_book { TrialBook }
 
 with scenarios
 

@@ -2,17 +2,17 @@
 import calls { Edit, Seen }
 import test_tabs { BrowserTab }
 import server/scenarios { TestClient }
-import ../share/sectors { Sector }
-import ./account { joined }
-import ./circumstances { add_circumstance }
-import ./citations { Citation, cite_project, look_at, withdraw_citation }
-import ./limits { add_limit }
-import ./people { invited }
-import ./projects { facts_of, record_facts, set_circumstances }
-import ./roles { Role }
-import ./rows { Definition, Facts, Finding, LimitKind, Statement }
-import ./lessons
-import ./plans
+import ../../share/sectors { Sector }
+import ../citations { Citation }
+import ../lessons
+import ../plans
+import ../roles { Role }
+import ../rows { Definition, Facts, Finding, LimitKind, Statement }
+import ./accounts { invited, joined }
+import ./actions {
+  add_circumstance, add_limit, cite_project, facts_of, look_at, record_facts, set_circumstances,
+  withdraw_citation,
+}
 
 // Ed is an editor, Bo an evaluator, and Pat a planner. Ann, who is usually an editor, wrote each
 // lesson and its supporting citations, and Bo the contrary ones.

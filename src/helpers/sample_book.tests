@@ -1,13 +1,13 @@
 // A small book of invented projects, for scenes and screenshots.
 import server/scenarios { TestClient }
-import ../share/sectors { Sector }
-import ./book
-import ./citations { cite_project }
-import ./people { invited }
-import ./rows { Facts, Statement }
-import ./circumstances
-import ./projects { record_facts }
-import ./lessons
+import ../../share/sectors { Sector }
+import ../book
+import ../circumstances
+import ../lessons
+import ../projects
+import ../rows { Facts, Statement }
+import ./accounts { invited }
+import ./actions { cite_project, record_facts }
 
 // Amara and Bruno are evaluators, and Edith is an editor.
 pub data SampleBook { amara: TestClient, bruno: TestClient, edith: TestClient }
