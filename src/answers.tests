@@ -1,13 +1,14 @@
-import test_tabs { BrowserTab, css }
+import test_tabs { css }
 import server/scenarios { kill, start, wait }
 import ./main { play }
 import ./rows { Facts, Wording }
 import ./helpers/accounts { signed_in }
 import ./helpers/actions {
-  add_circumstance, add_limit, answer_risk, answers_on, cite_project, correct_project,
-  delete_lesson, lift_first_limit, look_at_risk, new_answer, reword_circumstance, reword_lesson,
+  add_limit, answer_risk, answers_on, cite_project, correct_project, delete_lesson,
+  lift_first_limit, look_at_risk, new_answer, reword_circumstance, reword_lesson,
 }
-import ./helpers/trial_book { TrialBook }
+import ./helpers/screens { answers_shown }
+import ./helpers/trial_book { TrialBook, answer_field, contract }
 
 with scenarios
 
@@ -62,33 +63,11 @@ test "not even an admin can read, change or remove an answer, and it outlives it
 
 // ## Through the page
 
-const field = "How does your design deal with it?"
-pub const contract = "The contract ties pay to repairs"
-
-// Pat saves their plan, and answers Fees.
-pub fn answered_plan(book: TrialBook) -> BrowserTab {
-  tab = book.plan()
-  expect tab.count(css(".answer")) == 0
-  tab.type("Plan's name", "Northern wells")
-  tab.click("Save these ticks")
-  expect tab.is_visible("0 of 2 risks answered")
-  tab.click("Answer Fees")
-  tab.type(field, contract)
-  tab.click("Save the answer")
-  tab
-}
-
-// The plan's count and then what's under each risk, once the page has caught up.
-pub fn answers_shown(tab: BrowserTab) -> List<Text> {
-  wait(20s)
-  tab.texts(css(".tally, .risk .answer p:not(.eyebrow)"))
-}
-
 test "an answer needs another look when a contrary citation changes, until it's saved again"
     with test_tabs {
   play(() => {
     book = TrialBook()
-    tab = answered_plan(book)
+    tab = book.answered_plan()
     book.revise(book.ann, "Fees", "Wells", "They still work.")
     expect answers_shown(tab) == ["1 of 2 risks answered", contract, "Not answered"]
     book.revise(book.bo, "Fees", "Taps", "A third were dry.")
@@ -111,7 +90,7 @@ test "an answer needs another look when a contrary citation changes, until it's 
 test "an answer is kept while its lesson isn't a risk, and comes back with it" with test_tabs {
   play(() => {
     book = TrialBook()
-    tab = answered_plan(book)
+    tab = book.answered_plan()
     book.withdraw(book.bo, "Fees", "Taps")
     expect answers_shown(tab) == ["0 of 1 risk answered", "Not answered"]
       and tab.is_visible("No longer a risk")
@@ -138,7 +117,7 @@ test "an answer is kept while its lesson isn't a risk, and comes back with it" w
 test "answers are only shown to their owner, with the plan's own ticks and sector" with test_tabs {
   play(() => {
     book = TrialBook()
-    tab = answered_plan(book)
+    tab = book.answered_plan()
     tab.click("All of them")
     expect answers_shown(tab) == ["1 of 2 risks answered", contract, "Not answered"]
     admins = signed_in("admin").open_tab(tab.address())
@@ -162,16 +141,16 @@ test "answers are only shown to their owner, with the plan's own ticks and secto
 
 test "an answer has up to 1,000 characters, and can't be made blank" with test_tabs {
   play(() => {
-    tab = answered_plan(TrialBook())
+    tab = TrialBook().answered_plan()
     tab.click("Edit your answer to Fees")
     refused: [Text] = ["", " \n", "é".repeat(1_001)]
     for text in refused {
-      tab.type(field, text)
+      tab.type(answer_field, text)
       tab.click("Save the answer")
       expect tab.count(css(".field-error, .form-error")) == 1 and answers_shown(tab)[1] == contract
     }
 
-    tab.type(field, "é".repeat(1_000))
+    tab.type(answer_field, "é".repeat(1_000))
     tab.click("Save the answer")
     expect answers_shown(tab)[1] == "é".repeat(1_000)
   })
@@ -194,7 +173,7 @@ table Change   | shows: Str {
 
 // Only Ann has cited this lesson or limited it, so she can still reword it.
 fn write_tolls(edit book: TrialBook) {
-  book.ids["Coastal"] = add_circumstance(book.ed, "Coastal")
+  book.add("Coastal")
   book.correct("Roads", ["Staged", "Coastal"])
   book.write("Tolls", :water, ["Roads"], [])
   _ = cite_project(book.ann, book.id("Tolls"), book.id("Taps"), :contradicts)
@@ -257,12 +236,12 @@ test "if a risk changes while it's being answered, one press is stopped and the 
     (plan, tab) = (book.save_plan(book.pat), book.pat.open_tab("/plan"))
     tab.click("Northern wells")
     tab.click("Answer Tolls")
-    tab.type(field, contract)
+    tab.type(answer_field, contract)
     change = each(Change.all.filter(it => it.shows != ""))
     change_tolls(book, change)
     wait(each(0s, 20s, 11m))
     tab.click("Save the answer")
-    expect answers_on(book.pat, plan).is_empty() and tab.value(field) == contract
+    expect answers_on(book.pat, plan).is_empty() and tab.value(answer_field) == contract
     expect tab.has_text(css(".form-error"), "changed") and tab.has_text(css("dialog"), change.shows)
     tab.click("Save the answer")
     expect answers_on(book.pat, plan).map(it => it.standing) == [:current]
@@ -273,14 +252,14 @@ test "the words are kept if the lesson stops being a risk while it's being answe
     with test_tabs {
   play(() => {
     book = TrialBook()
-    tab = answered_plan(book)
+    tab = book.answered_plan()
     tab.click("Answer Stages")
-    tab.type(field, "It's one small site.")
+    tab.type(answer_field, "It's one small site.")
     book.withdraw(book.bo, "Stages", "Port")
     wait(each(0s, 20s))
     for _ in 0..2 { tab.click("Save the answer") }
     expect tab.has_text(css(".form-error"), "isn't a risk")
-      and tab.value(field) == "It's one small site."
+      and tab.value(answer_field) == "It's one small site."
     expect answers_shown(tab) == ["1 of 1 risk answered", contract]
       and not tab.is_visible("No longer a risk")
   })
@@ -290,9 +269,9 @@ test "if a tick is reworded while a risk is being answered, the dialog follows t
     with test_tabs {
   play(() => {
     book = TrialBook()
-    tab = answered_plan(book)
+    tab = book.answered_plan()
     tab.click("Answer Stages")
-    tab.type(field, "It's one small site.")
+    tab.type(answer_field, "It's one small site.")
     book.correct("Wells", ["Rural"])
     reword_circumstance(book.ed, book.id("Locally run"), it => Wording { ..it, name: "Tolled" })
     for name in ["Roads", "Bridges"] { book.correct(name, ["Staged", "Locally run"]) }

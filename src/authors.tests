@@ -9,11 +9,11 @@ import ./lessons { LessonPage }
 import ./projects
 import ./roles { Role }
 import ./rows { Facts, Finding, Statement, Wording }
-import ./rules { sample_book }
 import ./state { State }
 import ./ticking
+import ./helpers/saved_rows { fees_state }
 
-// These name the rows of the sample book, in which Bo cites the pumps against Ann's lesson.
+// These name the rows of `fees_state()`, in which Bo cites the pumps against Ann's lesson.
 type ProjectId = wells | pumps
 type CircumstanceId = local | rural
 
@@ -29,7 +29,7 @@ type Step =
 test "no run of an author's changes alters contrary evidence, or hides what it shows" (
   steps: List<Step>,
 ) {
-  var db = sample_book(), tx = saved_state.fake_tx("ann", Moment.epoch(), Role.admin.rank())
+  var db = fees_state(), tx = saved_state.fake_tx("ann", Moment.epoch(), Role.admin.rank())
   as_entered = lessons.one(fake_user("pat"), db, "fees")
   for step in steps {
     _ = attempt(edit db, edit tx, step) catch CallError(_) {}

@@ -44,7 +44,7 @@ test "a risk says when a project wasn't checked for a reason, even one that isn'
   play(() => {
     var book = TrialBook()
     wait(1m)
-    book.ids["Coastal"] = add_circumstance(book.ed, "Coastal")
+    book.add("Coastal")
     for name in ["Pumps", "Taps", "Roads", "Bridges"] { book.correct(name, ["Coastal"]) }
     tab = book.plan()
     expect tab.texts(css(".unchecked"))
@@ -59,8 +59,8 @@ test "a new heading or an unchanged save neither adds nor clears a caution, but 
   play(() => {
     var book = TrialBook()
     wait(1m)
-    coastal = add_circumstance(book.ed, "Coastal")
-    book.ids["Coastal"] = coastal
+    book.add("Coastal")
+    coastal = book.id("Coastal")
     wait(1m)
     (has_checked_taps, is_redefined) = (each(false, true), each(false, true))
     correct_project(book.bo, book.id("Pumps"), it => copy it)

@@ -1,9 +1,10 @@
-import test_tabs { BrowserTab, css }
+import test_tabs { css }
 import server/scenarios { becomes_true, wait }
 import ./circumstances
 import ./main { play }
 import ./helpers/actions { add_circumstance, facts_of, set_circumstances }
 import ./helpers/sample_book { SampleBook }
+import ./helpers/screens { dividers_shown }
 
 // Each letter is a project, and is "y" if it has the circumstance.
 fn verdict_of(supporting: Str, contrary: Str) -> Verdict {
@@ -37,8 +38,6 @@ test "a near miss has one exception, on a side with enough projects" {
 }
 
 // ## Through the page
-
-pub fn dividers_shown(tab: BrowserTab) -> List<Text> { tab.texts(css(".divider h3")) }
 
 test "a lesson shows its clean divider, and how each circumstance falls on the two sides"
     with scenarios, test_tabs {

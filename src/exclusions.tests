@@ -3,8 +3,8 @@ import test_tabs { css }
 import server/scenarios
 import ./circumstances
 import ./main { play }
-import ./risks { risks_shown }
 import ./helpers/actions { add_limit, lift_first_limit }
+import ./helpers/screens { history_shown, risks_shown }
 import ./helpers/trial_book { TrialBook }
 
 with scenarios, test_tabs
@@ -17,8 +17,7 @@ test "an editor makes a warning sign an exclusion, and a plan that ticks it is o
     expect tab.has_text(css("dialog"), "Planners who tick it will be told")
     tab.click("Add the limit")
     expect tab.texts(css(".sign h3")) == ["Not where: Private operator", "Rural", "Locally run"]
-    expect tab.texts(css(".history li > div"))[0]
-      == "Ed added the limit “Not where: Private operator”."
+    expect history_shown(tab)[0] == "Ed added the limit “Not where: Private operator”."
     tab.visit("/")
     expect tab.texts(css(".badge.primary")) == ["Not where: Private operator"]
 
@@ -99,7 +98,7 @@ test "an exclusion that has become a clean divider is in doubt, and has to be li
     tab.click("Make Private operator a limit")
     tab.click("Add the limit")
     expect tab.texts(css(".limit h3")) == ["Private operator"]
-    expect tab.texts(css(".history li > div"))[..2] == [
+    expect history_shown(tab)[..2] == [
       "Ed added the limit “Private operator”.",
       "Ed lifted the limit “Not where: Private operator”.",
     ]

@@ -9,6 +9,7 @@ import ./helpers/actions {
   add_circumstance, add_limit, change_stance, cite_project, lift_first_limit, record_project,
   reword_lesson, set_circumstances, withdraw_citation, write_lesson,
 }
+import ./helpers/screens { history_shown }
 
 test "a lesson's history has all that changed its claim, evidence or limits"
     with scenarios, test_tabs {
@@ -30,7 +31,7 @@ test "a lesson's history has all that changed its claim, evidence or limits"
 
     tab = ann.open_tab("/lessons/{fees}")
     tab.click("History")
-    expect tab.texts(css(".history li > div")) == [
+    expect history_shown(tab) == [
       "Ed brought back the circumstance “Rural”.",
       "Ed retired the circumstance “Rural”.",
       "Ed withdrew their citation of Pumps. It was contrary: “They broke.”",
@@ -72,7 +73,7 @@ test "a planner sees what a contradicted lesson's reasoning and sector were"
 
     tab = joined("pat").open_tab("/lessons/{fees}")
     tab.click("History")
-    expect tab.texts(css(".history li > div")) == [
+    expect history_shown(tab) == [
       "Ann changed the sector, which was Water.",
       entry,
       "Bo cited Pumps as contrary.",

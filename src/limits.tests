@@ -1,7 +1,6 @@
 import test_tabs { css }
 import server/scenarios { becomes_true, wait }
 import ./circumstances
-import ./dividers { dividers_shown }
 import ./lessons
 import ./main { play }
 import ./people
@@ -11,6 +10,7 @@ import ./helpers/actions {
   reword_lesson, seen_words, sides, withdraw_citation, write_divided_lesson, write_lesson,
 }
 import ./helpers/sample_book { SampleBook }
+import ./helpers/screens { dividers_shown }
 
 with scenarios
 

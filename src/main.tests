@@ -14,7 +14,7 @@ import ./planning
 import ./plans
 import ./projects
 import ./rows { Finding, Statement }
-import ./ticking { book_with_metered, projects_with, saving }
+import ./ticking
 import ./helpers/accounts { invited, signed_in }
 import ./helpers/actions {
   add_limit, answers_on, facts_of, look_at, look_at_risk, new_answer, record_project, seen_list,
@@ -25,7 +25,7 @@ import ./helpers/trial_book { TrialBook }
 
 with scenarios
 
-// Starts the server and runs a scene.
+// Starts the server and runs a scene. It's here and not in helpers/, since `main` is private.
 pub fn play(scene: fn()) {
   settings: [Str] = [
     "ADMIN_EMAIL=admin@example.com",
@@ -179,31 +179,31 @@ test "a citation is saved once, with its history, even if the server crashes or 
 
 test "of editors who tick the same projects at once, none undoes another or counts their work" {
   play(() => {
-    (book, admin) = (book_with_metered(), signed_in("admin"))
+    (book, admin) = (TrialBook.with_metered(), signed_in("admin"))
     saves = [
-      saving(book, "Metered", ["Wells", "Springs"]),
-      saving(book, "Metered", ["Wells", "Taps"]),
-      saving(book, "Staged", ["Wells"], unticked: ["Springs"]),
+      book.saving("Metered", ["Wells", "Springs"]),
+      book.saving("Metered", ["Wells", "Taps"]),
+      book.saving("Staged", ["Wells"], unticked: ["Springs"]),
     ]
     counts = simulate(only: [], () => tasks.map_index(3, i => {
       if i == 0 { admin.send(saves[i]) } else { book.ed.send(saves[i]) }
     }))
 
     expect counts[0] + counts[1] == 3 and counts[2] == 2
-    expect projects_with(book, "Metered") == ["Springs", "Taps", "Wells"]
-    expect projects_with(book, "Staged") == ["Bridges", "Roads", "Wells"]
+    expect book.projects_with("Metered") == ["Springs", "Taps", "Wells"]
+    expect book.projects_with("Staged") == ["Bridges", "Roads", "Wells"]
     expect count_corrections(book, "Fees") == 5
   })
 }
 
 test "many ticks are saved together and once, even if the server crashes or its disk fails" {
   play(() => {
-    book = book_with_metered()
-    call = saving(book, "Metered", ["Wells", "Springs"])
+    book = TrialBook.with_metered()
+    call = book.saving("Metered", ["Wells", "Springs"])
     same_call = book.ed.with_header("idempotency-key", "first-ticks")
     _ = simulate(() => same_call.post_call(call))
     expect same_call.send(call) == 2
-    expect projects_with(book, "Metered") == ["Springs", "Wells"]
+    expect book.projects_with("Metered") == ["Springs", "Wells"]
     expect count_corrections(book, "Fees") == 2
   })
 }

@@ -4,13 +4,13 @@ import server/backend { fake_user }
 import server/saved_state
 import ./account
 import ./circumstances
+import ./plans
+import ./projects
 import ./roles { Role }
 import ./rows { Wording }
-import ./rules { project, sample_book }
 import ./state { State }
 import ./helpers/actions { facts_of, ticks }
-import ./projects
-import ./plans
+import ./helpers/saved_rows { circumstance, fees_state, project }
 
 // What can be typed or pasted into a name without changing how it looks.
 const gaps: List<Text> = [" ", "  ", "\u{a0}", "\u{202f}"]
@@ -77,7 +77,7 @@ test "no account gets a name that looks like another person's, unless it has it 
 }
 
 test "a project that already has a lookalike can still be corrected" {
-  var db = sample_book(), tx = saved_state.fake_tx("ed", Clock.now(), Role.editor.rank())
+  var db = fees_state(), tx = saved_state.fake_tx("ed", Clock.now(), Role.editor.rank())
   twin = project("Hill  farms", "ed")
   db.projects.put("first", project("Hill farms", "ed"))
   db.projects.put("twin", twin)
@@ -157,7 +157,7 @@ test "a saved name that would now be refused still keeps out the name that it lo
   saved = each("Hill farms\u{2800}", "Hill\u{2800}farms", "Hi\u{0}ll farms", "Hill\nfarms")
   db.names.put("old", saved)
   db.projects.put("old", project(saved, "ed"))
-  db.circumstances.put("old", rules.circumstance(saved))
+  db.circumstances.put("old", circumstance(saved))
   for naming in Naming.all.filter(it => it is not :plan) {
     expect not naming.gives(edit db, edit tx, "Hill farms")
   }

@@ -2,10 +2,10 @@ import test_tabs { BrowserTab, css }
 import server/scenarios { wait }
 import ./circumstances
 import ./main { play }
-import ./risks { risks_shown }
 import ./helpers/accounts { joined }
 import ./helpers/actions { add_circumstance, add_limit, set_circumstances }
 import ./helpers/sample_book { SampleBook }
+import ./helpers/screens { risks_shown }
 
 test "half of the ticks isn't most of them, and no ticks match nothing" {
   expect is_alike(1, 1, :most) and is_alike(2, 3, :most) and is_alike(3, 4, :most)

@@ -3,9 +3,9 @@ import server/scenarios { TestClient, wait }
 import ./circumstances { Circumstance }
 import ./main { play }
 import ./rows { Wording }
-import ./rules { circumstance }
 import ./helpers/accounts { joined, signed_in }
 import ./helpers/actions { add_circumstance, delete_circumstance, reword_circumstance, ticks }
+import ./helpers/saved_rows { circumstance }
 
 with scenarios
 

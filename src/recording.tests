@@ -1,7 +1,7 @@
 import ./roles { Role }
 import ./rows { Circumstance, Finding, Lesson, Limit, Statement }
-import ./rules {
-  broken_by, broken_in, circumstance, citation, lesson, limited_book, project, record, sample_book,
+import ./helpers/saved_rows {
+  broken_by, broken_in, circumstance, citation, fees_state, lesson, limited_state, project, record,
 }
 
 // The edit has to pass with this deed, and be refused with none, with another, with one on another
@@ -46,14 +46,14 @@ test "a change to the reasoning or the sector is recorded, with what it was" {
     (Statement { ..was.statement, sector: :health }, Deed.changed_sector(:water)),
   )
 
-  expect_needs(sample_book(), "ann", deed, book => book.lessons.put("fees", Lesson {
+  expect_needs(fees_state(), "ann", deed, book => book.lessons.put("fees", Lesson {
     ..was,
     statement,
   }))
 }
 
 test "each change to a citation is recorded, with the words that it had" {
-  (before, was) = (sample_book(), Finding { stance: :contradicts, note: "It did." })
+  (before, was) = (fees_state(), Finding { stance: :contradicts, note: "It did." })
   (added, turned) = (citation("wells", "bo", :supports), citation("pumps", "bo", :supports))
   expect_needs(before, "bo", :cited("wells", :supports), book => book.citations.put("new", added))
   expect_needs(before, "bo", :revised("pumps", was), book => book.citations.put("against", turned))
@@ -71,13 +71,13 @@ test "a citation can't move to another project as if it were revised" {
 test "each change to a limit is recorded" {
   limit = Limit { editor_id: "ed", reason: "" }
   expect_needs(
-    sample_book(),
+    fees_state(),
     "ed",
     :limited("local"),
     book => book.limits.put(("fees", "local"), limit),
   )
   expect_needs(
-    limited_book(),
+    limited_state(),
     "ed",
     :lifted("local"),
     book => book.limits.remove(("fees", "local")),
@@ -87,7 +87,7 @@ test "each change to a limit is recorded" {
 test "an exclusion is recorded as one, when it's added and when it's lifted" {
   key: (Text, Text) = ("fees", "rural")
   exclusion = Limit { editor_id: "ed", reason: "", kind: :exclusion }
-  var before = sample_book()
+  var before = fees_state()
   expect_needs(before, "ed", :excluded("rural"), book => book.limits.put(key, exclusion))
   before.limits.put(key, exclusion)
   expect_needs(before, "ed", :lifted_exclusion("rural"), book => book.limits.remove(key))
@@ -96,13 +96,13 @@ test "an exclusion is recorded as one, when it's added and when it's lifted" {
 test "correcting a cited project is recorded" {
   (corrected, deed) =
     (project("pumps", "ann", "local"), Deed.corrected("pumps", ["local"], ["rural"]))
-  expect_needs(sample_book(), "ed", deed, book => book.projects.put("pumps", corrected))
+  expect_needs(fees_state(), "ed", deed, book => book.projects.put("pumps", corrected))
 }
 
 test "retiring a cited project's circumstance is recorded, and so is bringing it back" {
   offered = circumstance("rural")
   retired = Circumstance { ..offered, is_retired: true }
-  var before = sample_book()
+  var before = fees_state()
   expect_needs(before, "ed", :retired("rural"), book => book.circumstances.put("rural", retired))
   before.circumstances.put("rural", retired)
   expect_needs(

@@ -1,17 +1,9 @@
-import test_tabs { BrowserTab, css }
+import test_tabs { css }
 import server/scenarios
 import ./main { play }
 import ./helpers/actions { cite_project }
+import ./helpers/screens { risks_shown }
 import ./helpers/trial_book { TrialBook }
-
-// Each risk's claim, with its reasons and their marks.
-pub fn risks_shown(tab: BrowserTab) -> List<Text> {
-  claims = tab.texts(css(".risk h3"))
-  List.filled_by(claims.size, i => {
-    reasons: Text = ".risk:nth-of-type({i + 1}) .reasons"
-    "{claims[i]}: {tab.texts(css("{reasons} b, {reasons} .badge")).join(", ")}"
-  })
-}
 
 test "a planner sees the same risks first, however alike they ask projects to be"
     with scenarios, test_tabs {

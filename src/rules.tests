@@ -1,89 +1,10 @@
 // These tests break each rule on purpose. The mutations never do, so nothing else would notice if a
 // rule were weakened or removed.
 import server/private_rows { Private }
-import ./rows {
-  Answer, Basis, Circumstance, Citation, Deed, Event, Finding, Lesson, Limit, Plan, Project, Stance,
-  Statement, Wording,
-}
-import ./helpers/actions { facts_of }
-
-pub fn circumstance(name: Str) -> Circumstance {
-  Circumstance {
-    wording: Wording { name, meaning: "", theme: :setting },
-    offered_since: Moment.epoch(),
-  }
-}
-
-fn retire(edit book: State, editor_id: Str, id: Str) {
-  book.circumstances.put(id, Circumstance { ..circumstance(id), is_retired: true })
-  record(edit book, editor_id, :retired(id))
-}
-
-pub fn project(
-  name: Str,
-  recorder_id: Str,
-  circumstance_id: Str = "rural",
-  year: Int = 1970,
-) -> Project {
-  Project {
-    recorder_id,
-    facts: facts_of(name, [circumstance_id], year: year),
-    saved_at: Moment.epoch(),
-  }
-}
-
-pub fn lesson(author_id: Str, text: Str = "Fees help") -> Lesson {
-  statement = Statement { claim: text, sector: :water, reasoning: "" }
-  Lesson { author_id, statement, written_at: Moment.epoch() }
-}
-
-pub fn citation(
-  project_id: Str,
-  citer_id: Str,
-  stance: Stance,
-  lesson_id: Str = "fees",
-) -> Citation {
-  Citation { lesson_id, project_id, citer_id, finding: Finding { stance, note: "It did." } }
-}
-
-fn event(actor_id: Str) -> Event { Event { actor_id, at: Moment.epoch(), deed: :wrote } }
-
-pub fn record(edit book: State, actor_id: Str, deed: Deed, lesson_id: Str = "fees") {
-  book.history.put((lesson_id, "{book.history.size() + 1}"), Event { ..event(actor_id), deed })
-}
-
-// Ann recorded the projects and wrote the lesson. She cites the wells for it, and Bo cites the
-// pumps against it.
-pub fn sample_book() -> State {
-  var book = State {}
-  for id in ["rural", "local", "unused"] { book.circumstances.put(id, circumstance(id)) }
-  book.projects.put("wells", project("wells", "ann", "local"))
-  for id in ["pumps", "uncited"] { book.projects.put(id, project(id, "ann")) }
-  book.lessons.put("fees", lesson("ann"))
-  book.citations.put("for", citation("wells", "ann", :supports))
-  book.citations.put("against", citation("pumps", "bo", :contradicts))
-  book.history.put(("fees", "1"), event("ann"))
-  book
-}
-
-// Here both citations are Ann's own, and Ed has limited her lesson.
-pub fn limited_book() -> State {
-  var book = sample_book()
-  book.citations.put("against", citation("pumps", "ann", :contradicts))
-  book.limits.put(("fees", "local"), Limit { editor_id: "ed", reason: "" })
-  book
-}
-
-// Returns the name of the first rule that this edit of the sample book breaks, or "".
-pub fn broken_by(user_id: Str, role: Role, make_edit: fn(edit State)) -> Text {
-  broken_in(sample_book(), user_id, role, make_edit)
-}
-
-pub fn broken_in(before: State, user_id: Str, role: Role, make_edit: fn(edit State)) -> Text {
-  var after = copy before, tx = saved_state.fake_tx(user_id, Moment.epoch(), role.rank())
-  make_edit(edit after)
-  saved_state.run_rules(before, after, edit tx)
-  if tx.broken_rule is some(rule) { "{rule.text()}" } else { "" }
+import ./rows { Answer, Basis, Circumstance, Finding, Limit, Plan, Wording }
+import ./helpers/saved_rows {
+  broken_by, broken_in, circumstance, citation, event, fees_state, lesson, limited_state, project,
+  record, retire,
 }
 
 test "only an admin sets someone else's name" {
@@ -93,7 +14,7 @@ test "only an admin sets someone else's name" {
 }
 
 test "no account is given another person's name, but those who share one keep it" {
-  var before = sample_book()
+  var before = fees_state()
   for (id, name) in [("ann", "Ann"), ("bo", "Bo"), ("other bo", "Bo")] {
     before.names.put(id, name)
   }
@@ -110,7 +31,7 @@ test "no new or changed name has a character that could disguise it, but a saved
   expect broken_by("ann", :admin, book => book.circumstances.put(id, circumstance(name))) == rule
   expect broken_by("ann", :admin, book => book.projects.put(id, project(name, "ann"))) == rule
 
-  var before = sample_book()
+  var before = fees_state()
   before.projects.put(id, project(name, "ann"))
   corrected = project(name, "ann", year: 1969)
   expect broken_in(before, "ann", :admin, book => book.projects.put(id, corrected)) == ""
@@ -178,7 +99,7 @@ test "a project has finished, and its circumstances are on the list" {
 }
 
 test "a project keeps a retired circumstance, but doesn't gain one" {
-  var before = sample_book()
+  var before = fees_state()
   retire(edit before, "ed", "rural")
   rural = project("new", "ann", "rural")
   expect broken_in(before, "ann", :editor, book => book.projects.put("uncited", rural)) == ""
@@ -285,7 +206,7 @@ test "an author never lifts or takes over someone else's limit, even as an admin
   rule = "an author never lifts someone else's limit on their lesson"
   key: (Text, Text) = ("fees", "local")
   own = Limit { editor_id: "ann", reason: "" }
-  var before = limited_book()
+  var before = limited_state()
   expect broken_in(before, "ann", :admin, book => book.limits.remove(key)) == rule
   expect broken_in(before, "ann", :admin, book => book.limits.put(key, own)) == rule
 
@@ -299,7 +220,7 @@ test "an author never lifts or takes over someone else's limit, even as an admin
 
 test "a claim isn't reworded under someone else's limit" {
   expect broken_in(
-    limited_book(),
+    limited_state(),
     "ann",
     :admin,
     book => book.lessons.put("fees", lesson("ann", "No")),
@@ -307,7 +228,7 @@ test "a claim isn't reworded under someone else's limit" {
 }
 
 test "a limit's lesson is in the book" {
-  var before = limited_book()
+  var before = limited_state()
   for id in ["for", "against"] { before.citations.remove(id) }
   before.limits.put(("fees", "local"), Limit { editor_id: "ann", reason: "" })
   expect broken_in(before, "ann", :editor, book => book.lessons.remove("fees"))
@@ -316,9 +237,9 @@ test "a limit's lesson is in the book" {
 
 test "a limit's circumstance isn't retired, whichever comes first" {
   rule = "a limit's circumstance is on the list, and isn't retired"
-  expect broken_in(limited_book(), "ed", :editor, book => retire(edit book, "ed", "local")) == rule
+  expect broken_in(limited_state(), "ed", :editor, book => retire(edit book, "ed", "local")) == rule
 
-  var before = sample_book()
+  var before = fees_state()
   retire(edit before, "ed", "local")
   limit = Limit { editor_id: "ed", reason: "" }
   expect broken_in(before, "ed", :editor, book => {
@@ -342,7 +263,7 @@ test "only its owner saves, takes over or deletes a plan" {
   expect broken_by("pat", :planner, book => book.plans.put(key, Private("pat", plan))) == ""
   expect broken_by("ed", :admin, book => book.plans.put(key, Private("pat", plan))) == rule
 
-  var before = sample_book()
+  var before = fees_state()
   before.plans.put(key, Private("pat", plan))
   expect broken_in(before, "pat", :planner, book => book.plans.remove(key)) == ""
   expect broken_in(before, "ed", :admin, book => book.plans.remove(key)) == rule
@@ -358,7 +279,7 @@ test "only its owner saves or removes an answer, and it goes with its plan" {
   expect broken_by("pat", :planner, book => book.answers.put(key, pats))
     == "an answer's plan is saved"
 
-  var before = sample_book()
+  var before = fees_state()
   before.plans.put(("pat", "1"), Private("pat", Plan { name: "Wells", circumstance_ids: [] }))
   expect broken_in(before, "pat", :planner, book => book.answers.put(key, pats)) == ""
   expect broken_in(before, "pat", :planner, book => book.answers.put(key, eds)) == rule

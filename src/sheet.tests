@@ -1,21 +1,20 @@
 // The risk sheet of a saved plan.
 import test_tabs { css }
 import server/scenarios { wait }
-import ./answers { answered_plan, answers_shown, contract }
 import ./circumstances
 import ./main { play }
-import ./risks { risks_shown }
 import ./rows { Wording }
 import ./helpers/accounts { signed_in }
 import ./helpers/actions { answer_risk, cite_project, reword_circumstance }
-import ./helpers/trial_book { TrialBook }
+import ./helpers/screens { answers_shown, risks_shown }
+import ./helpers/trial_book { TrialBook, contract }
 
 with scenarios, test_tabs
 
 test "the sheet has the plan, the date, and each risk with its answer" {
   play(() => {
     book = TrialBook()
-    tab = answered_plan(book)
+    tab = book.answered_plan()
     tab.click("Risk sheet")
     expect tab.texts(css("h1, dd"))
       == ["Northern wells", "Every sector", "Locally run, Private operator, Rural", "March 1, 2027"]
@@ -39,7 +38,7 @@ test "the sheet has the plan, the date, and each risk with its answer" {
 test "the sheet counts each of a risk's supporting projects once, whether or not it matches" {
   play(() => {
     book = TrialBook()
-    tab = answered_plan(book)
+    tab = book.answered_plan()
     tab.click("Answer Stages")
     expect tab.texts(css("dialog h4")) == ["Failed in 2 projects"]
     tab.click("Cancel")
@@ -105,7 +104,7 @@ test "a reworded tick leaves the sheet, the count and the answers, which go by t
 test "a plan whose ticks are all retired has no risks, and its answers can still be removed" {
   play(() => {
     book = TrialBook()
-    tab = answered_plan(book)
+    tab = book.answered_plan()
     for name in ["Rural", "Locally run", "Private operator"] {
       book.ed.send(Server.circumstances.set_retired(book.id(name), true))
     }

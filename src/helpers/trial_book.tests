@@ -1,18 +1,22 @@
-// A book of three lessons, for the scenes about exclusions, sectors, risks and answers.
-import calls { Edit, Seen }
-import test_tabs { BrowserTab }
-import server/scenarios { TestClient }
+// A book of three lessons, in which everything goes by a short name. Most scenes start from it.
+import calls { Edit, ExportCall, Seen }
+import test_tabs { BrowserTab, css }
+import server/scenarios { TestClient, wait }
 import ../../share/sectors { Sector }
+import ../book
 import ../citations { Citation }
 import ../lessons
 import ../plans
+import ../projects
 import ../roles { Role }
 import ../rows { Definition, Facts, Finding, LimitKind, Statement }
+import ../ticking
 import ./accounts { invited, joined }
 import ./actions {
   add_circumstance, add_limit, cite_project, facts_of, look_at, record_facts, set_circumstances,
   withdraw_citation,
 }
+import ./screens { history_shown }
 
 // Ed is an editor, Bo an evaluator, and Pat a planner. Ann, who is usually an editor, wrote each
 // lesson and its supporting citations, and Bo the contrary ones.
@@ -22,6 +26,7 @@ pub data TrialBook {
   bo: TestClient,
   pat: TestClient,
   ids: Map<Text, Text> = Map(),  // of the circumstances, projects and lessons, by name or claim
+  first_history_sizes: Map<Text, Int> = Map(),  // once each lesson had been written and cited
 }
 
 pub fn TrialBook.new(author_role: Role = :editor) -> TrialBook {
@@ -32,9 +37,7 @@ pub fn TrialBook.new(author_role: Role = :editor) -> TrialBook {
     pat: joined("pat"),
   }
 
-  for name in ["Rural", "Locally run", "Private operator", "Staged"] {
-    book.ids[name] = add_circumstance(book.ed, name)
-  }
+  for name in ["Rural", "Locally run", "Private operator", "Staged"] { book.add(name) }
 
   book.record("Wells", :water, ["Rural", "Locally run"])
   book.record("Springs", :water, ["Rural", "Staged"])
@@ -50,7 +53,21 @@ pub fn TrialBook.new(author_role: Role = :editor) -> TrialBook {
   book
 }
 
+// Ann is only an evaluator here. Metered is on the list too, and is newer than every project.
+pub fn TrialBook.with_metered() -> TrialBook {
+  var book = TrialBook(author_role: :evaluator)
+  wait(1m)
+  book.add("Metered")
+  book
+}
+
 pub fn TrialBook.id(self, name: Str) -> Text { @ids.get(name) else panic("not in the book") }
+
+// ## Changing the book
+
+pub fn TrialBook.add(edit self, circumstance: Str) {
+  @ids[circumstance] = add_circumstance(@ed, circumstance)
+}
 
 pub fn TrialBook.record(edit self, name: Str, sector: Sector, had: [Str]) {
   @ids[name] = record_facts(@bo, Facts { ..facts_of(name, had.map(it => @id(it))), sector })
@@ -67,6 +84,7 @@ pub fn TrialBook.write(edit self, text: Str, sector: Sector, supporting: [Str], 
   }
 
   @ids[text] = id
+  @first_history_sizes[text] = @ann.send(Server.lessons.one(id)).history.size
 }
 
 pub fn TrialBook.refile(self, lesson: Str, sector: Sector) {
@@ -103,6 +121,39 @@ pub fn TrialBook.contradict(self, lesson: Str, project: Str, note: Str) {
   _ = cite_project(@bo, @id(lesson), @id(project), :contradicts, note)
 }
 
+// The call that saves these boxes from "Tick projects", which showed the circumstance by this name.
+pub fn TrialBook.saving(self, name: Str, ticked: [Str], unticked: [Str] = []) -> ExportCall<Int> {
+  var boxes = Map.of(ticked, it => (@id(it), true))
+  for it in unticked { boxes[@id(it)] = false }
+  Server.ticking.save(Seen.of(Definition { id: @id(name), name, meaning: "" }), boxes)
+}
+
+// ## Reading it
+
+pub fn TrialBook.projects_with(self, name: Str) -> List<Text> {
+  @pat.send(Server.projects.list()).filter(it => it.circumstances.has(name)).map(it => it.name)
+}
+
+// Each lesson's clean dividers, and then its warning signs.
+pub fn TrialBook.signs(self) -> List<Text> {
+  @pat.send(Server.book.contents())
+    .map(it => {
+      "{it.lesson.statement.claim}: {it.unused_dividers.join(", ")}; {it.unused_warnings.join(", ")}"
+    })
+    .sorted()
+}
+
+// What has been added to the lesson's history since it was written and cited, in alphabetical
+// order.
+pub fn TrialBook.later_history(self, lesson: Str) -> List<Text> {
+  tab = @pat.open_tab("/lessons/{@id(lesson)}")
+  tab.click("History")
+  lines = history_shown(tab)
+  lines[..lines.size - @first_history_sizes[lesson]].sorted()
+}
+
+// ## Pat's plan
+
 // Saves Pat's ticks, and returns the plan's id.
 pub fn TrialBook.save_plan(self, planner: TestClient, name: Str = "Northern wells") -> Text {
   ticked = ["Locally run", "Private operator", "Rural"].map(it => Definition {
@@ -118,5 +169,21 @@ pub fn TrialBook.save_plan(self, planner: TestClient, name: Str = "Northern well
 pub fn TrialBook.plan(self) -> BrowserTab {
   tab = @pat.open_tab("/plan")
   for name in ["Rural", "Locally run", "Private operator"] { tab.click(name) }
+  tab
+}
+
+pub const answer_field = "How does your design deal with it?"
+pub const contract = "The contract ties pay to repairs"
+
+// Pat saves their plan there, and answers Fees with `contract`.
+pub fn TrialBook.answered_plan(self) -> BrowserTab {
+  tab = @plan()
+  expect tab.count(css(".answer")) == 0
+  tab.type("Plan's name", "Northern wells")
+  tab.click("Save these ticks")
+  expect tab.is_visible("0 of 2 risks answered")
+  tab.click("Answer Fees")
+  tab.type(answer_field, contract)
+  tab.click("Save the answer")
   tab
 }
