@@ -10,6 +10,7 @@ import ./helpers/actions {
   add_circumstance, correct_project, reword_circumstance, reword_lesson, set_circumstances,
   write_divided_lesson,
 }
+import ./helpers/list_changes { ListChange, change_list }
 import ./helpers/trial_book { TrialBook }
 
 with scenarios, test_tabs
@@ -45,9 +46,9 @@ fn Limiting.set_ticks(self, is_ticked: Bool) {
 }
 
 // A circumstance can only be reworded while no project has it.
-fn Limiting.reword(self, reworded: fn(Wording) -> Wording) {
+fn Limiting.reword(self, change: ListChange) {
   @set_ticks(false)
-  reword_circumstance(@book.ed, @metered, reworded)
+  change_list(@book.ed, change)
   @set_ticks(true)
 }
 
@@ -62,7 +63,7 @@ test "a limit doesn't land on a circumstance that was reworded while its editor 
     limiting = Limiting(:ordinary)
     tab = limiting.tab
     tab.set_network(:offline)
-    limiting.reword(it => Wording { ..it, name: "Solar" })
+    limiting.reword(:rename("Metered", "Solar"))
     history = limiting.page().history
     tab.click("Add the limit")
     tab.set_network(:ok)
@@ -78,11 +79,9 @@ test "a limit doesn't land on a circumstance that was reworded while its editor 
   })
 }
 
-table Meddling | stops_a_press: Bool {
-  rename       | true
-  redefine     | true
-  move         | false
-}
+const changes: List<ListChange> = [
+  :rename("Metered", "Solar"), :redefine("Metered", "By the litre."), :move("Metered", :money),
+]
 
 type Timing = back_before_the_press | back_after_it | back_long_after_it | on_its_way
 
@@ -90,15 +89,10 @@ test "one press is stopped just when the name or the meaning isn't what the dial
   set_time_limit(5m)
   play(() => {
     limiting = Limiting(each(LimitKind.all))
-    (tab, meddling, timing) = (limiting.tab, each(Meddling.all), each(Timing.all))
+    (tab, change, timing) = (limiting.tab, each(changes), each(Timing.all))
     tab.set_network(if timing is :on_its_way { :late_request(5s) } else { :offline })
     if timing is :on_its_way { tab.click("Add the limit") }
-    limiting.reword(it => match meddling {
-      :rename => Wording { ..it, name: "Solar" }
-      :redefine => Wording { ..it, meaning: "By the litre." }
-      :move => Wording { ..it, theme: :money }
-    })
-
+    limiting.reword(change)
     history = limiting.page().history
     if timing is :back_after_it | :back_long_after_it { tab.click("Add the limit") }
     if timing is :back_long_after_it { wait(2m) }
@@ -106,12 +100,12 @@ test "one press is stopped just when the name or the meaning isn't what the dial
     wait(1m)
     if timing is :back_before_the_press | :back_long_after_it { tab.click("Add the limit") }
 
-    name = if meddling is :rename { "Solar" } else { "Metered" }
-    if meddling.stops_a_press {
+    name = if change is :rename(_, _) { "Solar" } else { "Metered" }
+    if change is not :move(_, _) {
       expect limiting.saved().is_empty() and limiting.page().history == history
       expect tab.has_text(css("dialog h2"), name) and tab.count(css("dialog .form-error")) == 1
       expect tab.count(css("dialog .alert")) == 1 and tab.value(reason_field) == reason
-      expect tab.has_text(css("dialog"), "By the litre.") == (meddling is :redefine)
+      expect tab.has_text(css("dialog"), "By the litre.") == (change is :redefine(_, _))
       tab.click("Add the limit")
     }
 

@@ -1,10 +1,11 @@
 import test_tabs { css }
-import server/scenarios { TestClient, wait }
+import server/scenarios { wait }
 import ./circumstances { Circumstance }
 import ./main { play }
 import ./rows { Wording }
 import ./helpers/accounts { joined, signed_in }
-import ./helpers/actions { add_circumstance, delete_circumstance, reword_circumstance, ticks }
+import ./helpers/actions { add_circumstance, reword_circumstance, ticks }
+import ./helpers/list_changes { ListChange, change_list }
 import ./helpers/saved_rows { circumstance }
 
 with scenarios
@@ -94,32 +95,23 @@ test "a plan opens without a circumstance that has been reworded, until that's u
   })
 }
 
-// Apart from deleting, each of these is undone by doing it again.
-type ListEdit = rename | respell | redefine | move | retire | delete
-data Step { is_on_first: Bool, list_edit: ListEdit }
-type Steps = List<Step> where it.size <= 5
-
-fn edit_list(editor: TestClient, first: Circumstance, list_edit: ListEdit) {
-  (id, was, listed) = (first.id, first.wording, editor.send(Server.circumstances.list()))
-  now = listed.first_where(it => it.id == id) else return
-  match list_edit {
-    :rename | :respell => {
-      other = if list_edit is :rename { "Not {was.name}" } else { was.name.lower_ascii() }
-      name = if now.wording.name == was.name { other } else { was.name }
-      reword_circumstance(editor, id, it => Wording { ..it, name })
-    }
-    :redefine => {
-      meaning = if now.wording.meaning == "" { "Only in part." } else { "" }
-      reword_circumstance(editor, id, it => Wording { ..it, meaning })
-    }
-    :move => reword_circumstance(editor, id, it => Wording {
-      ..it,
-      theme: if it.theme is :money { was.theme } else { :money },
-    })
-    :retire => editor.send(Server.circumstances.set_retired(id, not now.is_retired))
-    :delete => delete_circumstance(editor, id)
-  }
+// What an editor could do next to a circumstance that began as `first`. Apart from deleting, each
+// is undone by choosing it again.
+fn next_changes(first: Wording, now: Circumstance) -> [ListChange; 6] {
+  Wording { name, meaning, theme } = now.wording
+  [
+    :rename(name, if name == first.name { "Not {name}" } else { first.name }),
+    :rename(name, if name == first.name { name.lower_ascii() } else { first.name }),
+    :redefine(name, if meaning == "" { "Only in part." } else { "" }),
+    :move(name, if theme is :money { first.theme } else { :money }),
+    if now.is_retired { :bring_back(name) } else { :retire(name) },
+    :delete(name),
+  ]
 }
+
+type Choice = Int where 0 <= it < 6
+data Step { is_on_first: Bool, choice: Choice }
+type Steps = List<Step> where it.size <= 5
 
 test "whatever editors do, a plan ticks just what its planner chose, and says what's reworded" (
   steps: Steps,
@@ -135,7 +127,10 @@ test "whatever editors do, a plan ticks just what its planner chose, and says wh
 
     // The page hasn't yet heard of these changes when the plan is opened.
     for step in steps {
-      edit_list(editor, chosen[if step.is_on_first { 0 } else { 1 }], step.list_edit)
+      first = chosen[if step.is_on_first { 0 } else { 1 }]
+      listed = editor.send(Server.circumstances.list())
+      now = listed.first_where(it => it.id == first.id) else continue
+      change_list(editor, next_changes(first.wording, now)[step.choice])
     }
 
     tab.click("Northern wells")
@@ -179,18 +174,23 @@ test "a plan from before its words were kept opens with all of its ticks" {
 test "one press is stopped if a tick is reworded before its plan is saved" with test_tabs {
   play(() => {
     editor = signed_in("admin")
-    for name in ["Coastal", "Rural", "Wet"] { _ = add_circumstance(editor, name) }
+    for it in ["Coastal", "Rural", "Wet"] { _ = add_circumstance(editor, it) }
     (listed, pat) = (editor.send(Server.circumstances.list()), joined("pat"))
     tab = pat.open_tab("/plan")
     for name in ["Rural", "Coastal"] { tab.click(name) }
     tab.type("Plan's name", "Northern wells")
 
-    (is_ticked, list_edit) =
-      (each(true, false), each(ListEdit.rename, ListEdit.redefine, ListEdit.move))
-    edit_list(editor, listed[if is_ticked { 1 } else { 2 }], list_edit)
+    name = each("Rural", "Wet")
+    change = each<ListChange>(
+      :rename(name, "Not {name}"),
+      :redefine(name, "Only in part."),
+      :move(name, :money),
+    )
+
+    change_list(editor, change)
     wait(each(0s, 20s))
     tab.click("Save these ticks")
-    if is_ticked and list_edit is not :move {
+    if name == "Rural" and change is not :move(_, _) {
       expect pat.send(Server.plans.mine()).is_empty()
       expect tab.has_text(css(".saved-plans form"), "has changed")
       tab.click("Save these ticks")

@@ -5,15 +5,15 @@ import ./circumstances
 import ./lessons
 import ./main { play }
 import ./projects { ListedProject }
-import ./rows { Facts, Wording }
+import ./rows { Facts }
 import ./helpers/accounts { invited }
-import ./helpers/actions {
-  add_circumstance, correct_project, delete_circumstance, facts_of, record_project,
-  reword_circumstance,
-}
+import ./helpers/actions { add_circumstance, correct_project, facts_of, record_project }
+import ./helpers/list_changes { ListChange, change_list }
 import ./helpers/trial_book { TrialBook }
 
 with scenarios, test_tabs
+
+const reworded_tick = ListChange.rename("Gravity fed", "Diesel pumped")
 
 fn listed(reader: TestClient, name: Str) -> ListedProject? {
   reader.send(Server.projects.list()).first_where(it => it.name == name)
@@ -24,13 +24,13 @@ fn news(tab: BrowserTab) -> List<Text> { tab.texts(css("form .alert", showing: "
 test "a form that comes back doesn't save a tick under words that it was given meanwhile" {
   play(() => {
     book = TrialBook()
-    gravity = add_circumstance(book.ed, "Gravity fed")
+    _ = add_circumstance(book.ed, "Gravity fed")
     tab = book.bo.open_tab("/projects/{book.id("Taps")}/edit")
     tab.click("Gravity fed")
     tab.type("Country", "Zambia")
     is_reloaded = each(false, true)
     if not is_reloaded { tab.click("Lessons") }
-    reword_circumstance(book.ed, gravity, it => Wording { ..it, name: "Diesel pumped" })
+    change_list(book.ed, reworded_tick)
     if is_reloaded { tab.reload() } else { tab.back() }
 
     fees = Server.lessons.one(book.id("Fees"))
@@ -68,18 +68,21 @@ test "a reload doesn't let the first press through after a circumstance is added
 type Absence = stayed | went_back | reloaded | reloaded_unaware | closed_the_tab | came_back_twice
 
 // What Ed might do to the list, and what the form should then call new.
-table ListChange    | new_names: Str {
-  nothing           | ""
-  add               | "Coastal"
-  rename_the_tick   | "Diesel pumped"
-  redefine_the_tick | "Gravity fed"
-  rename_another    | "Remote"
-  swap_names        | "Gravity fed, Rural"
-  bring_back        | "Urban"
-  move_another      | ""
-  retire_another    | ""
-  delete_another    | ""
-}
+const meddlings: List<(List<ListChange>, Text)> = [
+  ([], ""),
+  ([:add("Coastal")], "Coastal"),
+  ([reworded_tick], "Diesel pumped"),
+  ([:redefine("Gravity fed", "By a pump.")], "Gravity fed"),
+  ([:rename("Rural", "Remote")], "Remote"),
+  (
+    [:rename("Rural", "Remote"), :rename("Gravity fed", "Rural"), :rename("Remote", "Gravity fed")],
+    "Gravity fed, Rural",
+  ),
+  ([:bring_back("Urban")], "Urban"),
+  ([:move("Rural", :money)], ""),
+  ([:retire("Rural")], ""),
+  ([:delete("Rural")], ""),
+]
 
 // Bo's form either records Pumps, or corrects Taps to that.
 data Visit { ed: TestClient, bo: TestClient, ids: Map<Text, Text>, address: Text, button: Text }
@@ -102,36 +105,12 @@ fn fill_in(tab: BrowserTab) {
   tab.type("Year it finished", "2021")
 }
 
-fn Visit.rename(self, was: Str, name: Str) {
-  reword_circumstance(@ed, @ids[was], it => Wording { ..it, name })
-}
-
-fn Visit.change(self, change: ListChange) {
-  match change {
-    :nothing => {}
-    :add => _ = add_circumstance(@ed, "Coastal")
-    :rename_the_tick => @rename("Gravity fed", "Diesel pumped")
-    :redefine_the_tick =>
-      reword_circumstance(@ed, @ids["Gravity fed"], it => Wording { ..it, meaning: "By a pump." })
-    :rename_another => @rename("Rural", "Remote")
-    :swap_names => {
-      @rename("Rural", "Remote")
-      @rename("Gravity fed", "Rural")
-      @rename("Rural", "Gravity fed")
-    }
-    :bring_back => @ed.send(Server.circumstances.set_retired(@ids["Urban"], false))
-    :move_another => reword_circumstance(@ed, @ids["Rural"], it => Wording { ..it, theme: :money })
-    :retire_another => @ed.send(Server.circumstances.set_retired(@ids["Rural"], true))
-    :delete_another => delete_circumstance(@ed, @ids["Rural"])
-  }
-}
-
 // Returns the tab that has the form afterward.
-fn Visit.come_back(self, tab: BrowserTab, absence: Absence, meanwhile: fn()) -> BrowserTab {
+fn Visit.come_back(self, tab: BrowserTab, absence: Absence, meanwhile: [ListChange]) -> BrowserTab {
   if absence is :went_back | :came_back_twice { tab.click("Lessons") }
   if absence is :closed_the_tab { tab.close() }
   if absence is :reloaded_unaware { tab.set_network(:offline) }
-  meanwhile()
+  for change in meanwhile { change_list(@ed, change) }
   wait(1m)
   if absence is :reloaded_unaware { tab.set_network(:ok) }
   if absence is :went_back | :came_back_twice { tab.back() }
@@ -146,18 +125,14 @@ test "wherever a form has been, one press is stopped just when the list has chan
     first_tab = visit.bo.open_tab(visit.address)
     first_tab.click("Gravity fed")
     fill_in(first_tab)
-    change = each(ListChange.all)
-    tab = visit.come_back(first_tab, each(Absence.all), () => visit.change(change))
+    (changes, new_names) = each(meddlings)
+    tab = visit.come_back(first_tab, each(Absence.all), changes)
 
-    if change is not :nothing {
+    if not changes.is_empty() {
       tab.click(visit.button)
       expect listed(visit.ed, "Pumps") is none and tab.has_text(css(".form-error"), "has changed")
       expect news(tab).join("")
-        == if change.new_names == "" {
-          ""
-        } else {
-          "New on the list since you began: {change.new_names}."
-        }
+        == if new_names == "" { "" } else { "New on the list since you began: {new_names}." }
     }
 
     tab.click(visit.button)
@@ -167,8 +142,6 @@ test "wherever a form has been, one press is stopped just when the list has chan
   })
 }
 
-type Loss = retired | deleted | moved
-
 // The page can't put back a box that has gone from its place, but may put back the others.
 test "if a ticked box has gone, what was typed isn't lost unsaid, and one press is still stopped" {
   set_time_limit(5m)
@@ -177,16 +150,8 @@ test "if a ticked box has gone, what was typed isn't lost unsaid, and one press 
     first_tab = visit.bo.open_tab(visit.address)
     for name in ["Gravity fed", "Rural"] { first_tab.click(name) }
     fill_in(first_tab)
-    loss = each(Loss.all)
-    tab = visit.come_back(first_tab, each(Absence.all[1..]), () => {
-      visit.change(:rename_the_tick)
-      match loss {
-        :retired => visit.change(:retire_another)
-        :deleted => visit.change(:delete_another)
-        :moved => visit.change(:move_another)
-      }
-    })
-
+    loss = each<ListChange>(:retire("Rural"), :delete("Rural"), :move("Rural", :money))
+    tab = visit.come_back(first_tab, each(Absence.all[1..]), [reworded_tick, loss])
     expect tab.value("Country") == "Zambia" or tab.has_text(css("#notices"), "Zambia")
     expect tab.is_checked("Diesel pumped") and news(tab).any(it => it.contains("Diesel pumped"))
     fill_in(tab)
@@ -203,10 +168,10 @@ test "work is kept after a press has been stopped, and two changes stop only one
     tab = visit.bo.open_tab(visit.address)
     tab.click("Gravity fed")
     fill_in(tab)
-    _ = visit.come_back(tab, each(Absence.stayed, :went_back), () => visit.change(:add))
+    _ = visit.come_back(tab, each(Absence.stayed, :went_back), [:add("Coastal")])
     tab.click(visit.button)
-    _ = visit.come_back(tab, each(Absence.went_back, :reloaded), () => {})
-    _ = visit.come_back(tab, :stayed, () => visit.change(:rename_the_tick))
+    _ = visit.come_back(tab, each(Absence.went_back, :reloaded), [])
+    _ = visit.come_back(tab, :stayed, [reworded_tick])
     tab.click(visit.button)
     expect listed(visit.ed, "Pumps") is none
     expect news(tab) == ["New on the list since you began: Coastal, Diesel pumped."]
@@ -223,7 +188,7 @@ test "a link back to a form, or a rival correction, doesn't let a reworded tick 
     tab.click("Gravity fed")
     if each(true, false) { fill_in(tab) }
     tab.click("Projects")
-    visit.change(:rename_the_tick)
+    change_list(visit.ed, reworded_tick)
     if is_recording {
       tab.click("Record a project")
     } else if each(true, false) {
@@ -253,7 +218,7 @@ test "a form that was left with no unsaved work isn't stopped" {
     if ending is not :untouched { tab.click("Rural") }
     if ending is :taken_back { tab.click("Rural") }
     tab.click(if ending is :canceled { "Cancel" } else { "Lessons" })
-    visit.change(:add)
+    change_list(visit.ed, :add("Coastal"))
     if each(true, false) { tab.back() } else { tab.visit(visit.address) }
     fill_in(tab)
     tab.reload()

@@ -8,6 +8,7 @@ import ./helpers/actions {
   add_circumstance, delete_circumstance, delete_project, facts_of, record_facts, record_project,
   reword_circumstance, set_circumstances,
 }
+import ./helpers/list_changes { ListChange, change_list }
 
 with scenarios
 
@@ -98,15 +99,10 @@ test "an evaluator records a project, corrects it and deletes it" with test_tabs
 test "a circumstance that goes while it's ticked on an open form can be unticked" with test_tabs {
   play(() => {
     (edith, _) = invited("edith", :editor)
-    (rural, wells) = (add_circumstance(edith, "Rural"), record_project(edith, "Wells"))
+    (_, wells) = (add_circumstance(edith, "Rural"), record_project(edith, "Wells"))
     tab = edith.open_tab("/projects/{wells}/edit")
     tab.click("Rural")
-    if each(true, false) {
-      edith.send(Server.circumstances.set_retired(rural, true))
-    } else {
-      delete_circumstance(edith, rural)
-    }
-
+    change_list(edith, each<ListChange>(:retire("Rural"), :delete("Rural")))
     expect becomes_true(15s, () => tab.is_visible("Untick it"))
     tab.click("Untick it")
 
@@ -132,13 +128,11 @@ test "a tick isn't saved on words that an editor gave it on the way" with test_t
   })
 }
 
-type ListChange = added | reworded | brought_back
-
 test "a project is only saved against the list that its evaluator has seen" with test_tabs {
   play(() => {
     ((ann, _), (ed, _)) = (invited("ann", :evaluator), invited("ed", :editor))
-    (rural, urban) = (add_circumstance(ed, "Rural"), add_circumstance(ed, "Urban"))
-    ed.send(Server.circumstances.set_retired(urban, true))
+    for name in ["Rural", "Urban"] { _ = add_circumstance(ed, name) }
+    change_list(ed, :retire("Urban"))
     (wells, is_new) = (record_project(ann, "Wells"), each(true, false))
     tab = ann.open_tab(if is_new { "/projects/new" } else { "/projects/{wells}/edit" })
     save = if is_new { "Record it" } else { "Save" }
@@ -154,18 +148,17 @@ test "a project is only saved against the list that its evaluator has seen" with
       tab.click(save)
     }
 
-    change = each(ListChange.all)
-    match change {
-      :added => _ = add_circumstance(ed, "Coastal")
-      :reworded => reword_circumstance(ed, rural, it => Wording { ..it, name: "Coastal" })
-      :brought_back => ed.send(Server.circumstances.set_retired(urban, false))
-    }
+    (change, new_name) = each<(ListChange, Str)>(
+      (:add("Coastal"), "Coastal"),
+      (:rename("Rural", "Coastal"), "Coastal"),
+      (:bring_back("Urban"), "Urban"),
+    )
 
+    change_list(ed, change)
     tab.set_network(:ok)
     wait(20s)
     if not is_on_its_way { tab.click(save) }
     expect ed.send(Server.projects.list()).map(it => it.name) == ["Wells"]
-    new_name = if change is :brought_back { "Urban" } else { "Coastal" }
     expect tab.is_visible("New on the list since you began: {new_name}.")
     tab.click(save)
     expect tab.texts(css("h1")) == ["Pumps"]

@@ -1,14 +1,11 @@
 import test_tabs { css }
 import server/scenarios
-import ./circumstances
 import ./lessons
 import ./main { play }
 import ./projects
-import ./rows { Wording }
 import ./helpers/accounts { signed_in }
-import ./helpers/actions {
-  correct_project, delete_circumstance, delete_project, reword_circumstance,
-}
+import ./helpers/actions { correct_project, delete_project }
+import ./helpers/list_changes { ListChange, change_list }
 import ./helpers/screens { answers_shown, risks_shown }
 import ./helpers/trial_book { TrialBook, contract }
 
@@ -90,26 +87,20 @@ test "nothing is saved if the circumstance isn't as it was shown, or a project h
   play(() => {
     var book = TrialBook.with_metered()
     book.record("Dam", :energy, [])
-    (admin, id) = (signed_in("admin"), book.id("Metered"))
-    why = each("reworded", "given a meaning", "retired", "deleted", "project deleted")
-    match why {
-      "reworded" => reword_circumstance(admin, id, it => Wording { ..it, name: "Solar" })
-      "given a meaning" => reword_circumstance(admin, id, it => Wording { ..it, meaning: "By use" })
-      "retired" => admin.send(Server.circumstances.set_retired(id, true))
-      "deleted" => delete_circumstance(admin, id)
-      else => delete_project(admin, book.id("Dam"))
-    }
+    reworded = "That circumstance has been reworded, so nothing was saved."
+    (change, why) = each<(ListChange?, Str)>(
+      (:rename("Metered", "Solar"), reworded),
+      (:redefine("Metered", "By use"), reworded),
+      (:retire("Metered"), "That circumstance has been retired, so nothing was saved."),
+      (:delete("Metered"), "That circumstance is no longer on the list."),
+      (none, "A project whose box you changed has been deleted, so nothing was saved."),
+    )
 
+    admin = signed_in("admin")
+    if change is some(it) { change_list(admin, it) } else { delete_project(admin, book.id("Dam")) }
     before = book.pat.send(Server.projects.list())
     expect book.ed.send(book.saving("Metered", ["Wells"], unticked: ["Dam"])) fails e
-      and e.message == match why {
-        "retired" => "That circumstance has been retired, so nothing was saved."
-        "deleted" => "That circumstance is no longer on the list."
-        "project deleted" =>
-          "A project whose box you changed has been deleted, so nothing was saved."
-        else => "That circumstance has been reworded, so nothing was saved."
-      }
-
+      and e.message == why
     expect book.pat.send(Server.projects.list()) == before and book.later_history("Fees") == []
   })
 }
@@ -117,7 +108,7 @@ test "nothing is saved if the circumstance isn't as it was shown, or a project h
 test "a circumstance that has only moved to another heading can still be ticked" {
   play(() => {
     book = TrialBook.with_metered()
-    reword_circumstance(book.ed, book.id("Metered"), it => Wording { ..it, theme: :money })
+    change_list(book.ed, :move("Metered", :money))
     expect book.ed.send(book.saving("Metered", ["Wells"])) == 1
   })
 }

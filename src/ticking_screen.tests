@@ -7,9 +7,9 @@ import ./projects
 import ./rows { Facts, Wording }
 import ./helpers/accounts { invited, signed_in }
 import ./helpers/actions {
-  add_circumstance, correct_project, delete_circumstance, delete_project, reword_circumstance,
-  set_circumstances,
+  add_circumstance, correct_project, delete_project, reword_circumstance, set_circumstances,
 }
+import ./helpers/list_changes { ListChange, change_list }
 import ./helpers/screens { open_tick_projects }
 import ./helpers/trial_book { TrialBook }
 
@@ -159,11 +159,7 @@ test "once the circumstance is reworded, no press saves until the editor accepts
     tab.click("Wells")
     has_heard = each(true, false)
     if not has_heard { tab.set_network(:offline) }
-    reword_circumstance(signed_in("admin"), book.id("Metered"), it => Wording {
-      ..it,
-      name: "Solar",
-    })
-
+    change_list(signed_in("admin"), :rename("Metered", "Solar"))
     if has_heard { wait(20s) }
     tab.set_network(:ok)
     for _ in 0..2 {
@@ -185,14 +181,12 @@ test "once it's retired or deleted, a press saves nothing, says why, and keeps t
     book = TrialBook.with_metered()
     (tab, admin) = (open_tick_projects(book.ed, "Metered"), signed_in("admin"))
     tab.click("Wells")
-    why = if each(true, false) {
-      admin.send(Server.circumstances.set_retired(book.id("Metered"), true))
-      "That circumstance has been retired, so nothing was saved."
-    } else {
-      delete_circumstance(admin, book.id("Metered"))
-      "That circumstance is no longer on the list."
-    }
+    (change, why) = each<(ListChange, Str)>(
+      (:retire("Metered"), "That circumstance has been retired, so nothing was saved."),
+      (:delete("Metered"), "That circumstance is no longer on the list."),
+    )
 
+    change_list(admin, change)
     wait(20s)
     expect tab.is_visible("That circumstance has been retired or deleted.")
     tab.click("Save")
