@@ -39,6 +39,20 @@ test "an answer is to a present risk of one plan, and isn't blank" {
   })
 }
 
+test "an answer that shows nothing is blank, and one of two lines isn't" {
+  play(() => {
+    book = TrialBook()
+    (plan, fees) = (book.save_plan(book.pat), book.id("Fees"))
+    for text in ["\u{0}", "\u{2800}", " \u{202e}\n\u{2066}\u{2800}\u{7f}"] {
+      expect answer_risk(book.pat, plan, fees, text) fails e
+        and e.message == "An answer can't be blank."
+    }
+
+    answer_risk(book.pat, plan, fees, "One line.\nAnother.")
+    expect answers_on(book.pat, plan).map(it => Text(it.text)) == ["One line.\nAnother."]
+  })
+}
+
 test "not even an admin can read, change or remove an answer, and it outlives its lesson" {
   play(() => {
     (book, admin) = (TrialBook(), signed_in("admin"))

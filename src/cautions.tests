@@ -5,10 +5,7 @@ import ./circumstances
 import ./main { play }
 import ./rows { Stance, Wording }
 import ./helpers/accounts { invited }
-import ./helpers/actions {
-  add_circumstance, add_limit, cite_project, correct_project, record_project, reword_circumstance,
-  set_circumstances, write_divided_lesson, write_lesson,
-}
+import ./helpers/actions { add_circumstance, add_limit, cite_project, correct_project, record_project, reword_circumstance, set_circumstances, write_divided_lesson, write_lesson }
 import ./helpers/trial_book { TrialBook }
 
 with scenarios, test_tabs

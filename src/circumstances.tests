@@ -1,5 +1,5 @@
 import test_tabs { css }
-import server/scenarios { TestClient, anonymous }
+import server/scenarios { anonymous }
 import ./main { play }
 import ./helpers/accounts { invited }
 import ./helpers/actions {
@@ -8,34 +8,11 @@ import ./helpers/actions {
 
 with scenarios
 
-fn names(reader: TestClient) -> List<Text> {
-  reader.send(Server.circumstances.list()).map(it => Text(it.wording.name))
-}
-
-test "the list is alphabetical, and has each name once, however it's typed" {
-  play(() => {
-    (editor, _) = invited("edith", :editor)
-    for name in ["Rural", "built in stages", "Locally run"] { _ = add_circumstance(editor, name) }
-    expect add_circumstance(editor, " RURAL ") fails e
-      and e.message == "That's already on the list."
-    expect names(editor) == ["built in stages", "Locally run", "Rural"]
-  })
-}
-
-test "a second space, which a browser doesn't show, doesn't make a new name" {
-  play(() => {
-    (editor, _) = invited("edith", :editor)
-    _ = add_circumstance(editor, "Locally run")
-    expect add_circumstance(editor, "Locally  run") fails e
-      and e.message == "That's already on the list."
-  })
-}
-
 test "an evaluator can't add to the list, and a visitor can't read it" {
   play(() => {
     (evaluator, _) = invited("ann", :evaluator)
     expect add_circumstance(evaluator, "Rural") fails e and e.kind is :forbidden
-    expect names(anonymous()) fails e and e.kind is :signed_out
+    expect anonymous().send(Server.circumstances.list()) fails e and e.kind is :signed_out
   })
 }
 

@@ -6,10 +6,7 @@ import ./main { play }
 import ./projects
 import ./rows { Facts, LimitKind, Wording }
 import ./helpers/accounts { invited, signed_in }
-import ./helpers/actions {
-  add_circumstance, correct_project, reword_circumstance, reword_lesson, set_circumstances,
-  write_divided_lesson,
-}
+import ./helpers/actions { add_circumstance, correct_project, reword_circumstance, reword_lesson, set_circumstances, write_divided_lesson }
 import ./helpers/list_changes { ListChange, change_list }
 import ./helpers/trial_book { TrialBook }
 

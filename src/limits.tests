@@ -5,10 +5,7 @@ import ./lessons
 import ./main { play }
 import ./people
 import ./helpers/accounts { invited, signed_in }
-import ./helpers/actions {
-  add_circumstance, add_limit, cite_project, delete_lesson, lift_first_limit, record_project,
-  reword_lesson, seen_words, sides, withdraw_citation, write_divided_lesson, write_lesson,
-}
+import ./helpers/actions { add_circumstance, add_limit, cite_project, delete_lesson, lift_first_limit, record_project, reword_lesson, seen_words, sides, withdraw_citation, write_divided_lesson, write_lesson }
 import ./helpers/sample_book { SampleBook }
 import ./helpers/screens { dividers_shown }
 

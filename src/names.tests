@@ -1,16 +1,27 @@
+// A new or changed name of a person, a project, a circumstance or a plan has to be plain, and can't
+// look like another of its kind.
 import calls { CallError, Edit, Seen }
+import tasks
+import test_tabs { css, open_tab }
 import unicode
 import server/backend { fake_user }
 import server/saved_state
+import server/scenarios { TestClient, anonymous, checkpoint, wait }
+import ../share/joining { anyone_may_join }
 import ./account
 import ./circumstances
+import ./main { play }
+import ./people
 import ./plans
 import ./projects
+import ./reset
 import ./roles { Role }
 import ./rows { Wording }
 import ./state { State }
-import ./helpers/actions { facts_of, ticks }
+import ./helpers/accounts { id_of, invited, mailed_code, post_join_as, signed_in }
+import ./helpers/actions { add_circumstance, facts_of, record_project, ticks }
 import ./helpers/saved_rows { circumstance, fees_state, project }
+import ./helpers/trial_book { TrialBook }
 
 // What can be typed or pasted into a name without changing how it looks.
 const gaps: List<Text> = [" ", "  ", "\u{a0}", "\u{202f}"]
@@ -163,4 +174,150 @@ test "a saved name that would now be refused still keeps out the name that it lo
   }
 
   account.give_name(edit db, "old", saved)
+}
+
+// ## As people send them
+
+const why = "invisible"
+
+test "a name with a blank, a control character or a change of direction is refused"
+    with scenarios, test_tabs {
+  play(() => {
+    (book, admin) = (TrialBook(), signed_in("admin"))
+    for name in ["Ed\u{2800}", "Ed\u{0}", "\u{202e}dE"] {
+      expect admin.send(Server.people.invite(name, "twin@example.com", :planner)) fails e
+        and e.message.contains(why)
+      expect post_join_as(name, "twin", none).contains(why)
+    }
+
+    for name in ["Wells\u{2800}", "North\nRoad"] {
+      expect record_project(book.bo, name) fails e and e.message.contains(why)
+    }
+
+    expect book.pat.send(Server.plans.save(ticks([]), none, "\u{0}")) fails e
+      and e.message.contains(why)
+
+    tab = book.ed.open_tab("/circumstances")
+    tab.click("Add a circumstance")
+    tab.type("Name", "Rural\u{2800}")
+    tab.click("Add")
+    expect tab.has_text(css(".field-error"), why)
+  })
+}
+
+test "Turkish capitals don't make a new name, but an accent does" with scenarios {
+  play(() => {
+    bo = TrialBook().bo
+    for name in ["Işık Barajı", "İzmir Port", "Sao Tome Port", "São Tomé Port", "سد النهضة"] {
+      _ = record_project(bo, name)
+    }
+
+    for name in ["IŞIK BARAJI", "izmir port"] {
+      expect record_project(bo, name) fails e and e.message.contains("already in the book")
+    }
+  })
+}
+
+test "the list is alphabetical, and has each name once, however it's typed" with scenarios {
+  play(() => {
+    (editor, _) = invited("edith", :editor)
+    for name in ["Rural", "built in stages", "Locally run"] { _ = add_circumstance(editor, name) }
+    expect add_circumstance(editor, " RURAL ") fails e
+      and e.message == "That's already on the list."
+    expect editor.send(Server.circumstances.list()).map(it => Text(it.wording.name))
+      == ["built in stages", "Locally run", "Rural"]
+  })
+}
+
+test "a second space, which a browser doesn't show, doesn't make a new name" with scenarios {
+  play(() => {
+    (editor, _) = invited("edith", :editor)
+    _ = add_circumstance(editor, "Locally run")
+    expect add_circumstance(editor, "Locally  run") fails e
+      and e.message == "That's already on the list."
+  })
+}
+
+// ## People's names
+
+const name_is_taken = "Someone else has that name. Choose another."
+
+fn invite_at(admin: TestClient, name: Str, mailbox: Str) {
+  admin.send(Server.people.invite(name, "{mailbox}@example.com", :planner))
+}
+
+test "nobody is invited or joins under a member's name, even a disabled one's"
+    with scenarios, test_tabs {
+  play(() => {
+    (admin, since) = (signed_in("admin"), checkpoint())
+    invite_at(admin, "Bo Lind", "bo")
+    anonymous().send(Server.reset.set_password(mailed_code("bo", since), "a-password"))
+    if each(false, true) {
+      admin.send(Server.people.set_disabled(id_of(admin, "bo"), true))
+    }
+
+    office = admin.open_tab("/people")
+    office.click("Invite someone")
+    office.type("Their name", "bo  LIND")
+    office.type("Their email", "other@example.com")
+    office.click("Invite")
+    expect office.texts(css(".field-error")) == [name_is_taken]
+    wait(1m)
+    expect since.outgoing_calls("MAIL other@example.com").is_empty()
+    expect admin.send(Server.people.list()).size == 2
+    if not anyone_may_join { return }
+
+    // Without the code, a stranger can't find out whose name is taken.
+    expect post_join_as("Bo Lind", "other", "a-guess").contains("That code is wrong")
+    tab = open_tab("/")
+    tab.click("Create an account")
+    tab.type("Email", "other@example.com")
+    tab.type("Name", "Bo Lind")
+    tab.type("Password", "a-password")
+    tab.click("Join")
+    expect not tab.is_visible(name_is_taken)
+    tab.type("Code", mailed_code("other", since))
+    tab.click("Join")
+    expect tab.texts(css(".field-error")) == [name_is_taken]
+    tab.type("Name", "Bo A. Lind")
+    tab.click("Join")
+    expect tab.has_text(css(".who"), "Bo A. Lind")
+  })
+}
+
+test "an invitation holds its name for its own address, until it's withdrawn" with scenarios {
+  play(() => {
+    admin = signed_in("admin")
+    links = [1, 2].map(_ => {
+      since = checkpoint()
+      invite_at(admin, "Cy Roe", "cy")
+      mailed_code("cy", since)
+    })
+
+    expect links[0] != links[1]
+    expect invite_at(admin, "Cy Roe", "other") fails e and e.message == name_is_taken
+    expect invite_at(admin, "Admin", "cy") fails e and e.message == name_is_taken
+    if each(true, false) {
+      admin.send(Server.people.withdraw(id_of(admin, "cy")))
+      invite_at(admin, "Cy Roe", "other")
+    } else {
+      // The invitation that was refused hasn't ended Cy's link.
+      anonymous().send(Server.reset.set_password(links[1], "a-password"))
+    }
+  })
+}
+
+test "of two people who are given the same name at once, one gets it" with scenarios {
+  play(() => {
+    (admin, since) = (signed_in("admin"), checkpoint())
+    _ = post_join_as("Bo", "joiner", none)
+    code = if anyone_may_join { mailed_code("joiner", since) } else { "" }
+    inviting = Server.people.invite("BO", "guest@example.com", :planner)
+    replies = simulate(only: [], () => tasks.map_index(2, i => {
+      if i == 0 { post_join_as("Bo", "joiner", code) } else { admin.post_call(inviting) }
+    }))
+
+    expect replies.count(reply => reply.status() == 200) == 1
+    expect admin.send(Server.people.list()).size == 2
+  })
 }

@@ -4,10 +4,7 @@ import ./circumstances
 import ./main { play }
 import ./rows { Wording }
 import ./helpers/accounts { invited }
-import ./helpers/actions {
-  add_circumstance, delete_circumstance, delete_project, facts_of, record_facts, record_project,
-  reword_circumstance, set_circumstances,
-}
+import ./helpers/actions { add_circumstance, delete_circumstance, delete_project, facts_of, record_facts, record_project, reword_circumstance, set_circumstances }
 import ./helpers/list_changes { ListChange, change_list }
 
 with scenarios
