@@ -11,7 +11,11 @@ import ./plans
 import ./rows { Definition, Wording }
 import ./ticking
 import ./helpers/accounts { invited, joined, signed_in }
-import ./helpers/actions { add_circumstance, add_limit, answer_risk, change_stance, cite_project, delete_circumstance, delete_lesson, delete_project, lift_first_limit, look_at_risk, new_answer, record_project, reword_circumstance, reword_lesson, set_circumstances, ticks, withdraw_citation, write_lesson }
+import ./helpers/actions {
+  add_circumstance, add_limit, answer_risk, change_stance, cite_project, delete_circumstance,
+  delete_lesson, delete_project, lift_first_limit, look_at_risk, new_answer, record_project,
+  reword_circumstance, reword_lesson, set_circumstances, ticks, withdraw_citation, write_lesson,
+}
 
 // This finds each export by itself, and fails if a user can see or change what's another's, or use
 // what their role may not. The book is everyone's to read, and editors change other people's

@@ -11,7 +11,6 @@ import ./roles { Role }
 import ./rows { Facts, Finding, Statement, Wording }
 import ./state { State }
 import ./ticking
-import ./helpers/actions { reword_circumstance }
 import ./helpers/saved_rows { fees_state }
 
 // These name the rows of `fees_state()`, in which Bo cites the pumps against Ann's lesson.

@@ -7,7 +7,11 @@ import ./people
 import ./projects
 import ./rows { Facts, Wording }
 import ./helpers/accounts { invited }
-import ./helpers/actions { add_circumstance, change_stance, cite_project, correct_project, delete_lesson, delete_project, look_at, record_project, reword_circumstance, reword_lesson, set_circumstances, sides, withdraw_citation, write_lesson }
+import ./helpers/actions {
+  add_circumstance, change_stance, cite_project, correct_project, delete_lesson, delete_project,
+  look_at, record_project, reword_circumstance, reword_lesson, set_circumstances, sides,
+  withdraw_citation, write_lesson,
+}
 
 with scenarios
 

@@ -1,8 +1,9 @@
 import test_tabs { css }
-import server/scenarios { becomes_true, wait }
+import server/scenarios
 import ./circumstances
 import ./main { play }
-import ./helpers/actions { add_circumstance, facts_of, set_circumstances }
+import ./helpers/accounts { invited }
+import ./helpers/actions { facts_of, write_divided_lesson }
 import ./helpers/sample_book { SampleBook }
 import ./helpers/screens { dividers_shown }
 
@@ -65,38 +66,12 @@ test "a lesson shows its clean divider, and how each circumstance falls on the t
   })
 }
 
-test "a project that's cited both ways leaves no clean divider" with scenarios, test_tabs {
-  play(() => {
-    book = SampleBook()
-    fees = book.lesson("User fees")
-    tab = book.amara.open_tab("/lessons/{fees}")
-    book.contradict(fees, "Kaski")
-    expect becomes_true(15s, () => dividers_shown(tab).is_empty())
-    expect tab.has_text(css("main"), "No single circumstance is a clean divider")
-  })
-}
-
-test "a divider that's newer than a contrary project comes with a warning, until that's checked"
+test "a lesson that has no divider says that retired circumstances weren't compared"
     with scenarios, test_tabs {
   play(() => {
-    book = SampleBook()
-    wait(1m)
-    peaceful = add_circumstance(book.edith, "Peaceful")
-    for name in ["Sylhet", "Kaski"] {
-      set_circumstances(book.edith, book.project(name), [peaceful])
-    }
-
-    tab = book.edith.open_tab("/lessons/{book.lesson("Building")}")
-    expect dividers_shown(tab) == ["Peaceful"]
-      and tab.has_text(css(".unchecked"), "Kivu Market Roads")
-
-    form = book.edith.open_tab("/projects/{book.project("Kivu")}/edit", browser: "phone")
-    form.click("Save")
-    expect becomes_true(15s, () => tab.count(css(".unchecked")) == 0)
-    book.edith.send(Server.circumstances.set_retired(peaceful, true))
-    expect becomes_true(15s, () => dividers_shown(tab).is_empty())
-    wait(1m)
-    book.edith.send(Server.circumstances.set_retired(peaceful, false))
-    expect becomes_true(15s, () => tab.count(css(".unchecked")) == 1)
+    (ed, _) = invited("ed", :editor)
+    (fees, local) = write_divided_lesson(ed, ed)
+    ed.send(Server.circumstances.set_retired(local, true))
+    expect ed.open_tab("/lessons/{fees}").has_text(css(".sign"), "Retired ones aren't compared.")
   })
 }

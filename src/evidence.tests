@@ -1,8 +1,7 @@
 import test_tabs { css }
 import server/scenarios { becomes_true }
 import ./main { play }
-import ./helpers/accounts { invited, joined }
-import ./helpers/actions { facts_of, record_facts, record_project, write_lesson }
+import ./helpers/accounts { joined }
 import ./helpers/sample_book { SampleBook }
 
 with scenarios, test_tabs
@@ -85,36 +84,5 @@ test "a claim that's cited while its author is rewording it goes back to the cit
     book.contradict(tariffs, "Beira")
     expect becomes_true(15s, () => tab.has_text(css("dialog"), "its words are fixed"))
     expect tab.value("The claim") == "Published tariffs cut informal payments"
-  })
-}
-
-test "a project is offered by its whole name, though fifty earlier names contain that" {
-  play(() => {
-    (ann, _) = invited("ann", :evaluator)
-    for number in 1..=50 { _ = record_project(ann, "Area {number} Water Supply") }
-    _ = record_project(ann, "Water Supply")
-    tab = ann.open_tab("/lessons/{write_lesson(ann, "Fees help")}")
-    tab.click("Cite a project")
-    tab.type("Project", "Water Supply")
-    expect tab.texts(css("[role=option]")).has("Water Supply")
-  })
-}
-
-test "any project can be cited by typing its name, however many others match" {
-  play(() => {
-    (ann, _) = invited("ann", :evaluator)
-    (name, country) = each(("Lower Niger", "Mali"), ("Niger Dam", "Mali"), ("Dam", "Nigeria"))
-    for number in 0..each(49, 50, 70) {
-      _ = record_facts(ann, rows.Facts { ..facts_of("{name} {number}", []), country })
-    }
-
-    _ = record_project(ann, "Niger")
-    tab = ann.open_tab("/lessons/{write_lesson(ann, "Fees help")}")
-    tab.click("Cite a project")
-    tab.click("It contradicts the lesson")
-    tab.type("What did you find?", "They didn't.")
-    tab.type("Project", "Niger")
-    tab.press("enter")
-    expect tab.texts(css(".evidence.contradicts h3")) == ["Niger"]
   })
 }

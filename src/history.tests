@@ -5,7 +5,10 @@ import ./lessons
 import ./main { play }
 import ./rows { Statement }
 import ./helpers/accounts { invited, joined }
-import ./helpers/actions { add_circumstance, add_limit, change_stance, cite_project, lift_first_limit, record_project, reword_lesson, set_circumstances, withdraw_citation, write_lesson }
+import ./helpers/actions {
+  add_circumstance, add_limit, change_stance, cite_project, lift_first_limit, record_project,
+  reword_lesson, set_circumstances, withdraw_citation, write_lesson,
+}
 import ./helpers/screens { history_shown }
 
 test "a lesson's history has all that changed its claim, evidence or limits"

@@ -1,11 +1,14 @@
 import test_tabs { css }
-import server/scenarios { becomes_true, wait }
+import server/scenarios { becomes_true }
 import ./circumstances
 import ./lessons
 import ./main { play }
 import ./people
 import ./helpers/accounts { invited, signed_in }
-import ./helpers/actions { add_circumstance, add_limit, cite_project, delete_lesson, lift_first_limit, record_project, reword_lesson, seen_words, sides, withdraw_citation, write_divided_lesson, write_lesson }
+import ./helpers/actions {
+  add_circumstance, add_limit, cite_project, delete_lesson, lift_first_limit, record_project,
+  reword_lesson, seen_words, sides, withdraw_citation, write_divided_lesson, write_lesson,
+}
 import ./helpers/sample_book { SampleBook }
 import ./helpers/screens { dividers_shown }
 
@@ -149,21 +152,5 @@ test "an editor adds a limit, sees new evidence put it in doubt, and lifts it" w
     tab.click("Lift the limit Locally run")
     tab.click("Lift it")
     expect tab.count(css(".limit")) == 0
-  })
-}
-
-test "a limit is refused if contrary evidence overtakes it on the way to the server"
-    with test_tabs {
-  play(() => {
-    book = SampleBook()
-    fees = book.lesson("User fees")
-    tab = book.edith.open_tab("/lessons/{fees}")
-    tab.click("Make Locally run a limit")
-    tab.set_network(:late_request(5s))
-    tab.click("Add the limit")
-    book.contradict(fees, "Turkana")
-    expect becomes_true(20s, () => tab.has_text(css("body"), "isn't a clean divider now"))
-    wait(1m)
-    expect book.edith.send(Server.lessons.one(fees)).limits.is_empty()
   })
 }

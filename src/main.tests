@@ -16,7 +16,10 @@ import ./projects
 import ./rows { Finding, Statement }
 import ./ticking
 import ./helpers/accounts { invited, signed_in }
-import ./helpers/actions { add_limit, answers_on, facts_of, look_at, look_at_risk, new_answer, record_project, seen_list, seen_words, sides, write_divided_lesson, write_lesson }
+import ./helpers/actions {
+  add_limit, answers_on, facts_of, look_at, look_at_risk, new_answer, record_project, seen_list,
+  seen_words, sides, write_divided_lesson, write_lesson,
+}
 import ./helpers/sample_book { SampleBook }
 import ./helpers/trial_book { TrialBook }
 

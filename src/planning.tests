@@ -1,9 +1,9 @@
 import test_tabs { BrowserTab, css }
-import server/scenarios { wait }
+import server/scenarios
 import ./circumstances
 import ./main { play }
 import ./helpers/accounts { joined }
-import ./helpers/actions { add_circumstance, add_limit, set_circumstances }
+import ./helpers/actions { add_limit }
 import ./helpers/sample_book { SampleBook }
 import ./helpers/screens { risks_shown }
 
@@ -88,24 +88,5 @@ test "ticks that are repeated, retired or unknown don't count" with scenarios {
       book.amara.send(Server.planning.briefing([rural, upkeep, "gone", rural], :all_of_them, none))
     expect untidy == book.amara.send(Server.planning.briefing([rural], :all_of_them, none))
     expect untidy.risks.size == 1 and untidy.advice.size == 2
-  })
-}
-
-test "a planner is told that a contrary project wasn't checked for a limit"
-    with scenarios, test_tabs {
-  play(() => {
-    book = SampleBook()
-    wait(1m)
-    peaceful = add_circumstance(book.edith, "Peaceful")
-    for name in ["Sylhet", "Kaski"] {
-      set_circumstances(book.edith, book.project(name), [peaceful])
-    }
-
-    add_limit(book.edith, book.lesson("Building"), peaceful)
-    tab = joined("pat").open_tab("/plan?ticks={peaceful}")
-    expect tab.texts(css(".alert")) == [
-      "Your plan is within this lesson's limits: Peaceful.",
-      "Some contrary projects haven't been checked for: Peaceful.",
-    ]
   })
 }

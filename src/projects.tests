@@ -1,11 +1,13 @@
 import test_tabs { css }
-import server/scenarios { becomes_true, wait }
+import server/scenarios { wait }
 import ./circumstances
 import ./main { play }
 import ./rows { Wording }
 import ./helpers/accounts { invited }
-import ./helpers/actions { add_circumstance, delete_circumstance, delete_project, facts_of, record_facts, record_project, reword_circumstance, set_circumstances }
-import ./helpers/list_changes { ListChange, change_list }
+import ./helpers/actions {
+  add_circumstance, delete_circumstance, delete_project, facts_of, record_facts, record_project,
+  reword_circumstance, set_circumstances,
+}
 
 with scenarios
 
@@ -90,74 +92,5 @@ test "an evaluator records a project, corrects it and deletes it" with test_tabs
     tab.click("Delete")
     tab.click("Delete it")
     expect tab.address() == "/projects" and tab.is_visible("No project has been recorded yet.")
-  })
-}
-
-test "a circumstance that goes while it's ticked on an open form can be unticked" with test_tabs {
-  play(() => {
-    (edith, _) = invited("edith", :editor)
-    (_, wells) = (add_circumstance(edith, "Rural"), record_project(edith, "Wells"))
-    tab = edith.open_tab("/projects/{wells}/edit")
-    tab.click("Rural")
-    change_list(edith, each<ListChange>(:retire("Rural"), :delete("Rural")))
-    expect becomes_true(15s, () => tab.is_visible("Untick it"))
-    tab.click("Untick it")
-
-    // The first press only tells her that the list has changed.
-    tab.click("Save")
-    expect tab.has_text(css("form"), "this has changed since you opened it")
-    tab.click("Save")
-    expect tab.is_visible("It had none of those on the list.")
-  })
-}
-
-test "a tick isn't saved on words that an editor gave it on the way" with test_tabs {
-  play(() => {
-    ((ann, _), (ed, _)) = (invited("ann", :evaluator), invited("ed", :editor))
-    rural = add_circumstance(ed, "Rural")
-    tab = ann.open_tab("/projects/{record_project(ann, "Wells")}/edit")
-    tab.click("Rural")
-    tab.set_network(:late_request(5s))
-    tab.click("Save")
-    reword_circumstance(ed, rural, it => Wording { ..it, name: "Urban" })
-    wait(20s)
-    expect ed.send(Server.projects.list())[0].circumstances.is_empty()
-  })
-}
-
-test "a project is only saved against the list that its evaluator has seen" with test_tabs {
-  play(() => {
-    ((ann, _), (ed, _)) = (invited("ann", :evaluator), invited("ed", :editor))
-    for name in ["Rural", "Urban"] { _ = add_circumstance(ed, name) }
-    change_list(ed, :retire("Urban"))
-    (wells, is_new) = (record_project(ann, "Wells"), each(true, false))
-    tab = ann.open_tab(if is_new { "/projects/new" } else { "/projects/{wells}/edit" })
-    save = if is_new { "Record it" } else { "Save" }
-    tab.type("Name", "Pumps")
-    tab.type("Country", "Malawi")
-    tab.type("Sector", "water")
-    tab.type("Year it finished", "2021")
-
-    // The list changes either while they're typing, or while their save is on its way.
-    is_on_its_way = each(true, false)
-    if is_on_its_way {
-      tab.set_network(:late_request(5s))
-      tab.click(save)
-    }
-
-    (change, new_name) = each<(ListChange, Str)>(
-      (:add("Coastal"), "Coastal"),
-      (:rename("Rural", "Coastal"), "Coastal"),
-      (:bring_back("Urban"), "Urban"),
-    )
-
-    change_list(ed, change)
-    tab.set_network(:ok)
-    wait(20s)
-    if not is_on_its_way { tab.click(save) }
-    expect ed.send(Server.projects.list()).map(it => it.name) == ["Wells"]
-    expect tab.is_visible("New on the list since you began: {new_name}.")
-    tab.click(save)
-    expect tab.texts(css("h1")) == ["Pumps"]
   })
 }

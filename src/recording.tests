@@ -1,6 +1,8 @@
 import ./roles { Role }
 import ./rows { Circumstance, Finding, Lesson, Limit, Statement }
-import ./helpers/saved_rows { broken_by, broken_in, circumstance, citation, fees_state, lesson, limited_state, project, record }
+import ./helpers/saved_rows {
+  broken_by, broken_in, circumstance, citation, fees_state, lesson, limited_state, project, record,
+}
 
 // The edit has to pass with this deed, and be refused with none, with another, with one on another
 // lesson, or with one that was there already.

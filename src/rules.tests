@@ -2,7 +2,10 @@
 // rule were weakened or removed.
 import server/private_rows { Private }
 import ./rows { Answer, Basis, Circumstance, Finding, Limit, Plan, Wording }
-import ./helpers/saved_rows { broken_by, broken_in, circumstance, citation, event, fees_state, lesson, limited_state, project, record, retire }
+import ./helpers/saved_rows {
+  broken_by, broken_in, circumstance, citation, event, fees_state, lesson, limited_state, project,
+  record, retire,
+}
 
 test "only an admin sets someone else's name" {
   expect broken_by("ann", :planner, book => book.names.put("ann", "Ann")) == ""

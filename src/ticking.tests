@@ -1,6 +1,5 @@
-import test_tabs { css }
+import test_tabs
 import server/scenarios
-import ./lessons
 import ./main { play }
 import ./projects
 import ./helpers/accounts { signed_in }
@@ -28,18 +27,6 @@ test "one save ticks two projects, and reaches their lessons and a planner's ans
     expect answers_shown(plan)
       == ["0 of 2 risks answered", "Needs another look", contract, "Not answered"]
     expect risks_shown(plan)[0] == "Fees: lacks Metered, has Private operator"
-  })
-}
-
-test "ticking a project doesn't count as checking it for its other circumstances" {
-  play(() => {
-    book = TrialBook.with_metered()
-    _ = book.ed.send(book.saving("Metered", ["Wells", "Springs"]))
-    expect book.ed.send(book.saving("Staged", ["Pumps", "Taps"])) == 2
-    compared = book.pat.send(Server.lessons.one(book.id("Fees"))).comparisons
-    expect compared.filter(it => it.name == "Metered").flat_map(it => it.unchecked)
-      == ["Pumps", "Taps"]
-    expect book.pat.open_tab("/lessons/{book.id("Fees")}").count(css(".unchecked")) == 1
   })
 }
 

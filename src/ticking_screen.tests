@@ -6,7 +6,9 @@ import ./main { play }
 import ./projects
 import ./rows { Facts, Wording }
 import ./helpers/accounts { invited, signed_in }
-import ./helpers/actions { add_circumstance, correct_project, delete_project, reword_circumstance, set_circumstances }
+import ./helpers/actions {
+  add_circumstance, correct_project, delete_project, reword_circumstance, set_circumstances,
+}
 import ./helpers/list_changes { ListChange, change_list }
 import ./helpers/screens { open_tick_projects }
 import ./helpers/trial_book { TrialBook }

@@ -7,7 +7,9 @@ import ../citations { Citation, CitedClaim, SeenProject }
 import ../lessons
 import ../limits
 import ../projects
-import ../rows { AnswerText, Basis, Definition, Facts, Finding, LimitKind, Stance, Statement, Wording }
+import ../rows {
+  AnswerText, Basis, Definition, Facts, Finding, LimitKind, Stance, Statement, Wording,
+}
 
 // ## Circumstances
 

@@ -4,7 +4,6 @@ import ../../share/themes { Theme }
 import ../circumstances
 import ../rows { Wording }
 import ./actions { add_circumstance, delete_circumstance, reword_circumstance }
-import ./saved_rows { retire }
 
 // A circumstance goes by the name that it has just before the change.
 pub type ListChange =

@@ -1,7 +1,9 @@
 // Rows and states built by hand, for the tests that need no server.
 import server/saved_state
 import ../roles { Role }
-import ../rows { Circumstance, Citation, Deed, Event, Finding, Lesson, Limit, Project, Stance, Statement, Wording }
+import ../rows {
+  Circumstance, Citation, Deed, Event, Finding, Lesson, Limit, Project, Stance, Statement, Wording,
+}
 import ../state { State }
 import ./actions { facts_of }
 

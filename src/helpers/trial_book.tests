@@ -12,7 +12,10 @@ import ../roles { Role }
 import ../rows { Definition, Facts, Finding, LimitKind, Statement }
 import ../ticking
 import ./accounts { invited, joined }
-import ./actions { add_circumstance, add_limit, cite_project, facts_of, look_at, record_facts, set_circumstances, withdraw_citation }
+import ./actions {
+  add_circumstance, add_limit, cite_project, facts_of, look_at, record_facts, set_circumstances,
+  withdraw_citation,
+}
 import ./screens { history_shown }
 
 // Ed is an editor, Bo an evaluator, and Pat a planner. Ann, who is usually an editor, wrote each

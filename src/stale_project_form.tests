@@ -1,13 +1,16 @@
-// A project's form that's left with unsaved work, and comes back.
+// A project is only saved against the list of circumstances that its evaluator has seen, whether
+// the form stayed open or was left with unsaved work and came back.
 import test_tabs { BrowserTab, css }
-import server/scenarios { TestClient, wait }
+import server/scenarios { TestClient, becomes_true, wait }
 import ./circumstances
 import ./lessons
 import ./main { play }
 import ./projects { ListedProject }
-import ./rows { Facts }
+import ./rows { Facts, Wording }
 import ./helpers/accounts { invited }
-import ./helpers/actions { add_circumstance, correct_project, facts_of, record_project }
+import ./helpers/actions {
+  add_circumstance, correct_project, facts_of, record_project, reword_circumstance,
+}
 import ./helpers/list_changes { ListChange, change_list }
 import ./helpers/trial_book { TrialBook }
 
@@ -20,6 +23,79 @@ fn listed(reader: TestClient, name: Str) -> ListedProject? {
 }
 
 fn news(tab: BrowserTab) -> List<Text> { tab.texts(css("form .alert", showing: "New on the list")) }
+
+// ## A form that stays open
+
+test "a circumstance that goes while it's ticked on an open form can be unticked" {
+  play(() => {
+    (edith, _) = invited("edith", :editor)
+    (_, wells) = (add_circumstance(edith, "Rural"), record_project(edith, "Wells"))
+    tab = edith.open_tab("/projects/{wells}/edit")
+    tab.click("Rural")
+    change_list(edith, each<ListChange>(:retire("Rural"), :delete("Rural")))
+    expect becomes_true(15s, () => tab.is_visible("Untick it"))
+    tab.click("Untick it")
+
+    // The first press only tells her that the list has changed.
+    tab.click("Save")
+    expect tab.has_text(css("form"), "this has changed since you opened it")
+    tab.click("Save")
+    expect tab.is_visible("It had none of those on the list.")
+  })
+}
+
+test "a tick isn't saved on words that an editor gave it on the way" {
+  play(() => {
+    ((ann, _), (ed, _)) = (invited("ann", :evaluator), invited("ed", :editor))
+    rural = add_circumstance(ed, "Rural")
+    tab = ann.open_tab("/projects/{record_project(ann, "Wells")}/edit")
+    tab.click("Rural")
+    tab.set_network(:late_request(5s))
+    tab.click("Save")
+    reword_circumstance(ed, rural, it => Wording { ..it, name: "Urban" })
+    wait(20s)
+    expect ed.send(Server.projects.list())[0].circumstances.is_empty()
+  })
+}
+
+test "a project is only saved against the list that its evaluator has seen" {
+  play(() => {
+    ((ann, _), (ed, _)) = (invited("ann", :evaluator), invited("ed", :editor))
+    for name in ["Rural", "Urban"] { _ = add_circumstance(ed, name) }
+    change_list(ed, :retire("Urban"))
+    (wells, is_new) = (record_project(ann, "Wells"), each(true, false))
+    tab = ann.open_tab(if is_new { "/projects/new" } else { "/projects/{wells}/edit" })
+    save = if is_new { "Record it" } else { "Save" }
+    tab.type("Name", "Pumps")
+    tab.type("Country", "Malawi")
+    tab.type("Sector", "water")
+    tab.type("Year it finished", "2021")
+
+    // The list changes either while they're typing, or while their save is on its way.
+    is_on_its_way = each(true, false)
+    if is_on_its_way {
+      tab.set_network(:late_request(5s))
+      tab.click(save)
+    }
+
+    (change, new_name) = each<(ListChange, Str)>(
+      (:add("Coastal"), "Coastal"),
+      (:rename("Rural", "Coastal"), "Coastal"),
+      (:bring_back("Urban"), "Urban"),
+    )
+
+    change_list(ed, change)
+    tab.set_network(:ok)
+    wait(20s)
+    if not is_on_its_way { tab.click(save) }
+    expect ed.send(Server.projects.list()).map(it => it.name) == ["Wells"]
+    expect tab.is_visible("New on the list since you began: {new_name}.")
+    tab.click(save)
+    expect tab.texts(css("h1")) == ["Pumps"]
+  })
+}
+
+// ## A form that comes back
 
 test "a form that comes back doesn't save a tick under words that it was given meanwhile" {
   play(() => {

@@ -1,13 +1,18 @@
-// A limit is only saved on the words that its editor was shown.
+// A limit is only saved on the words that its editor was shown, and while the evidence bears it
+// out.
 import test_tabs { BrowserTab, css }
-import server/scenarios { wait }
+import server/scenarios { becomes_true, wait }
 import ./lessons
 import ./main { play }
 import ./projects
 import ./rows { Facts, LimitKind, Wording }
 import ./helpers/accounts { invited, signed_in }
-import ./helpers/actions { add_circumstance, correct_project, reword_circumstance, reword_lesson, set_circumstances, write_divided_lesson }
+import ./helpers/actions {
+  add_circumstance, correct_project, reword_circumstance, reword_lesson, set_circumstances,
+  write_divided_lesson,
+}
 import ./helpers/list_changes { ListChange, change_list }
+import ./helpers/sample_book { SampleBook }
 import ./helpers/trial_book { TrialBook }
 
 with scenarios, test_tabs
@@ -128,5 +133,20 @@ test "a new claim and new words together stop only one press" {
       tab.click("Add the limit")
       expect ed.send(Server.lessons.one(fees)).limits.size == saved_count
     }
+  })
+}
+
+test "a limit is refused if contrary evidence overtakes it on the way to the server" {
+  play(() => {
+    book = SampleBook()
+    fees = book.lesson("User fees")
+    tab = book.edith.open_tab("/lessons/{fees}")
+    tab.click("Make Locally run a limit")
+    tab.set_network(:late_request(5s))
+    tab.click("Add the limit")
+    book.contradict(fees, "Turkana")
+    expect becomes_true(20s, () => tab.has_text(css("body"), "isn't a clean divider now"))
+    wait(1m)
+    expect book.edith.send(Server.lessons.one(fees)).limits.is_empty()
   })
 }

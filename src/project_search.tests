@@ -92,6 +92,8 @@ test "for any two words, just the projects that have both are offered" {
   })
 }
 
+// ## Which comes first
+
 test "a project whose whole name was typed comes first, in any order and with its country" {
   play(() => {
     (bo, _) = invited("Bo", :evaluator)
@@ -107,5 +109,36 @@ test "a project whose whole name was typed comes first, in any order and with it
     tab.reload()
     tab.click("Cite a project")
     expect offered(tab, "malawi lake dam ")[..2] == ["Malawi Lake Dam", "Lake Dam"]
+  })
+}
+
+test "a project is offered by its whole name, though fifty earlier names contain that" {
+  play(() => {
+    (ann, _) = invited("ann", :evaluator)
+    for number in 1..=50 { _ = record_project(ann, "Area {number} Water Supply") }
+    _ = record_project(ann, "Water Supply")
+    tab = ann.open_tab("/lessons/{write_lesson(ann, "Fees help")}")
+    tab.click("Cite a project")
+    tab.type("Project", "Water Supply")
+    expect tab.texts(css("[role=option]")).has("Water Supply")
+  })
+}
+
+test "any project can be cited by typing its name, however many others match" {
+  play(() => {
+    (ann, _) = invited("ann", :evaluator)
+    (name, country) = each(("Lower Niger", "Mali"), ("Niger Dam", "Mali"), ("Dam", "Nigeria"))
+    for number in 0..each(49, 50, 70) {
+      _ = record_facts(ann, Facts { ..facts_of("{name} {number}", []), country })
+    }
+
+    _ = record_project(ann, "Niger")
+    tab = ann.open_tab("/lessons/{write_lesson(ann, "Fees help")}")
+    tab.click("Cite a project")
+    tab.click("It contradicts the lesson")
+    tab.type("What did you find?", "They didn't.")
+    tab.type("Project", "Niger")
+    tab.press("enter")
+    expect tab.texts(css(".evidence.contradicts h3")) == ["Niger"]
   })
 }

@@ -1,11 +1,18 @@
-// Wherever a screen draws a conclusion, it gives the cautions that go with it, and no others.
+// A project that was last saved before a circumstance joined the list may only seem to lack it.
+// Wherever a screen relies on that, it gives a caution.
 import test_tabs { css }
-import server/scenarios { wait }
+import server/scenarios { becomes_true, wait }
 import ./circumstances
+import ./lessons
 import ./main { play }
-import ./rows { Stance, Wording }
-import ./helpers/accounts { invited }
-import ./helpers/actions { add_circumstance, add_limit, cite_project, correct_project, record_project, reword_circumstance, set_circumstances, write_divided_lesson, write_lesson }
+import ./rows { Wording }
+import ./helpers/accounts { invited, joined }
+import ./helpers/actions {
+  add_circumstance, add_limit, cite_project, correct_project, record_project, reword_circumstance,
+  set_circumstances, write_lesson,
+}
+import ./helpers/sample_book { SampleBook }
+import ./helpers/screens { dividers_shown }
 import ./helpers/trial_book { TrialBook }
 
 with scenarios, test_tabs
@@ -88,37 +95,56 @@ test "a new heading or an unchanged save neither adds nor clears a caution, but 
   })
 }
 
-test "a risk marks a contrary project as disputed, even if it doesn't match" {
+test "a divider that's newer than a contrary project comes with a warning, until that's checked" {
   play(() => {
-    book = TrialBook()
-    book.limit("Stages", "Staged", :ordinary)
-    _ = cite_project(book.ann, book.id("Stages"), book.id("Port"), :supports)
-    expect book.plan().texts(css(".unlike .warning")) == ["Disputed: cited on both sides"]
-  })
-}
-
-test "a project is marked as disputed on both sides, wherever it's shown on both" {
-  play(() => {
-    ((ann, _), (ed, _)) = (invited("ann", :evaluator), invited("ed", :editor))
-    (fees, local) = (write_lesson(ann, "Fees help"), add_circumstance(ed, "Locally run"))
-    pumps = record_project(ann, "Pumps", [local])
-    (anns, eds) = (each(Stance.all), each(Stance.all))
-    _ = cite_project(ann, fees, record_project(ann, "Wells", [local]), :supports)
-    _ = cite_project(ann, fees, pumps, anns)
-    _ = cite_project(ed, fees, pumps, eds)
-    screens: [Text] = ["/lessons/{fees}", "/plan?ticks={local}"]
-    for address in screens {
-      marks = ed.open_tab(address).count(css(".badge", text: "Disputed: cited on both sides"))
-      expect marks == if anns == eds { 0 } else { 2 }
+    book = SampleBook()
+    wait(1m)
+    peaceful = add_circumstance(book.edith, "Peaceful")
+    for name in ["Sylhet", "Kaski"] {
+      set_circumstances(book.edith, book.project(name), [peaceful])
     }
+
+    tab = book.edith.open_tab("/lessons/{book.lesson("Building")}")
+    expect dividers_shown(tab) == ["Peaceful"]
+      and tab.has_text(css(".unchecked"), "Kivu Market Roads")
+
+    form = book.edith.open_tab("/projects/{book.project("Kivu")}/edit", browser: "phone")
+    form.click("Save")
+    expect becomes_true(15s, () => tab.count(css(".unchecked")) == 0)
+    book.edith.send(Server.circumstances.set_retired(peaceful, true))
+    expect becomes_true(15s, () => dividers_shown(tab).is_empty())
+    wait(1m)
+    book.edith.send(Server.circumstances.set_retired(peaceful, false))
+    expect becomes_true(15s, () => tab.count(css(".unchecked")) == 1)
   })
 }
 
-test "a lesson that has no divider says that retired circumstances weren't compared" {
+test "a planner is told that a contrary project wasn't checked for a limit" {
   play(() => {
-    (ed, _) = invited("ed", :editor)
-    (fees, local) = write_divided_lesson(ed, ed)
-    ed.send(Server.circumstances.set_retired(local, true))
-    expect ed.open_tab("/lessons/{fees}").has_text(css(".sign"), "Retired ones aren't compared.")
+    book = SampleBook()
+    wait(1m)
+    peaceful = add_circumstance(book.edith, "Peaceful")
+    for name in ["Sylhet", "Kaski"] {
+      set_circumstances(book.edith, book.project(name), [peaceful])
+    }
+
+    add_limit(book.edith, book.lesson("Building"), peaceful)
+    tab = joined("pat").open_tab("/plan?ticks={peaceful}")
+    expect tab.texts(css(".alert")) == [
+      "Your plan is within this lesson's limits: Peaceful.",
+      "Some contrary projects haven't been checked for: Peaceful.",
+    ]
+  })
+}
+
+test "ticking a project doesn't count as checking it for its other circumstances" {
+  play(() => {
+    book = TrialBook.with_metered()
+    _ = book.ed.send(book.saving("Metered", ["Wells", "Springs"]))
+    expect book.ed.send(book.saving("Staged", ["Pumps", "Taps"])) == 2
+    compared = book.pat.send(Server.lessons.one(book.id("Fees"))).comparisons
+    expect compared.filter(it => it.name == "Metered").flat_map(it => it.unchecked)
+      == ["Pumps", "Taps"]
+    expect book.pat.open_tab("/lessons/{book.id("Fees")}").count(css(".unchecked")) == 1
   })
 }
