@@ -4,6 +4,7 @@ import ./main { play }
 import ./helpers/accounts { joined }
 import ./helpers/actions { add_limit, cite_project }
 import ./helpers/sample_book { SampleBook }
+import ./helpers/trial_book { TrialBook }
 
 with scenarios, test_tabs
 
@@ -73,5 +74,23 @@ test "lessons are found by their words and by their sector" {
     tab.type("Search", "")
     tab.type("In sector", "energy")
     expect tab.texts(css("h2")) == ["Training local mechanics shortens breakdowns"]
+  })
+}
+
+test "a search finds a lesson by its limit and its author, and the tabs count what's found" {
+  play(() => {
+    book = TrialBook()
+    book.limit("Stages", "Staged", :ordinary)
+    tab = book.ed.open_tab("/")
+    expect tab.texts(css("h2")) == ["Training", "Stages", "Fees"]
+    expect tab.texts(css("[role=tab]"))
+      == ["All (3)", "With exceptions (3)", "Limited (1)", "For an editor (2)"]
+
+    tab.type("Search", "staged ANN")
+    expect tab.texts(css("h2")) == ["Stages"]
+    expect tab.texts(css("[role=tab]"))
+      == ["All (1)", "With exceptions (1)", "Limited (1)", "For an editor (0)"]
+    tab.type("Search", "Rural")
+    expect tab.is_visible("No lesson matches.")
   })
 }

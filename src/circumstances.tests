@@ -5,6 +5,9 @@ import ./helpers/accounts { invited }
 import ./helpers/actions {
   add_circumstance, cite_project, record_project, withdraw_citation, write_lesson,
 }
+import ./helpers/list_changes { change_list }
+import ./helpers/screens { history_shown }
+import ./helpers/trial_book { TrialBook }
 
 with scenarios
 
@@ -45,6 +48,29 @@ test "an editor adds, rewords, retires and deletes a circumstance" with test_tab
     tab.click("Delete")
     tab.click("Delete it")
     expect tab.count(css("h3")) == 0
+  })
+}
+
+test "a retired circumstance is only offered on a project that has it, until it's unticked"
+    with test_tabs {
+  play(() => {
+    book = TrialBook()
+    change_list(book.ed, :retire("Locally run"))
+    (tab, wells_form) = (book.bo.open_tab("/projects/new"), "/projects/{book.id("Wells")}/edit")
+    expect tab.texts(css(".choice label")) == ["Private operator", "Rural", "Staged"]
+
+    tab.visit(wells_form)
+    expect tab.is_checked("Locally run")
+    tab.click("Locally run")
+    tab.click("Save")
+    tab.visit(wells_form)
+    expect tab.texts(css(".choice label")) == ["Private operator", "Rural", "Staged"]
+
+    tab.visit("/lessons/{book.id("Training")}?show=history")
+    expect history_shown(tab)[..2] == [
+      "Bo corrected Wells. Unticked: Locally run.",
+      "Ed retired the circumstance “Locally run”.",
+    ]
   })
 }
 

@@ -5,7 +5,8 @@ import ./main { play }
 import ./helpers/accounts { invited }
 import ./helpers/actions { facts_of, write_divided_lesson }
 import ./helpers/sample_book { SampleBook }
-import ./helpers/screens { dividers_shown }
+import ./helpers/screens { comparisons_shown, dividers_shown }
+import ./helpers/trial_book { TrialBook }
 
 // Each letter is a project, and is "y" if it has the circumstance.
 fn verdict_of(supporting: Str, contrary: Str) -> Verdict {
@@ -51,8 +52,7 @@ test "a lesson shows its clean divider, and how each circumstance falls on the t
     expect tab.texts(css("mark")) == ["Locally run", "Locally run", "Locally run"]
 
     tab.click("Side by side")
-    rows = tab.texts(css("tbody tr > *")).chunks(4).list().map(cells => cells.join(" | "))
-    expect rows == [
+    expect comparisons_shown(tab) == [
       "Locally run | 3 of 3 | 0 of 2 | Clean divider",
       "Private operator | 0 of 3 | 2 of 2 | Warning sign",
       "Built in stages | 2 of 3 | 0 of 2 | Near miss Mzimba Boreholes lacks it",
@@ -73,5 +73,21 @@ test "a lesson that has no divider says that retired circumstances weren't compa
     (fees, local) = write_divided_lesson(ed, ed)
     ed.send(Server.circumstances.set_retired(local, true))
     expect ed.open_tab("/lessons/{fees}").has_text(css(".sign"), "Retired ones aren't compared.")
+  })
+}
+
+test "it's too early to compare a lesson that has only one side" with scenarios, test_tabs {
+  play(() => {
+    var book = TrialBook()
+    book.write("Tolls", :transport, ["Roads"], [])
+    tab = book.ann.open_tab("/lessons/{book.id("Tolls")}")
+    expect tab.has_text(css(".sign"), "at least one supporting project and one contrary project")
+    tab.click("Side by side")
+    expect comparisons_shown(tab) == ["Staged | 1 of 1 | 0 of 0 | Too early to say"]
+
+    book.write("Dredging", :transport, ["Port"], [])
+    tab.visit("/lessons/{book.id("Dredging")}")
+    tab.click("Side by side")
+    expect tab.is_visible("No cited project has a circumstance to compare.")
   })
 }

@@ -104,3 +104,19 @@ test "an exclusion that has become a clean divider is in doubt, and has to be li
     ]
   })
 }
+
+test "a plan is within a limit and an exclusion together, and that lesson leads the others" {
+  play(() => {
+    book = TrialBook()
+    book.limit("Training", "Rural", :ordinary)
+    book.limit("Training", "Private operator", :exclusion)
+    tab = book.pat.open_tab("/plan")
+    tab.click("Rural")
+    expect risks_shown(tab) == ["Stages: lacks Staged"]
+    expect tab.texts(css(".advice h3, .advice .alert")) == [
+      "Training",
+      "Your plan is within this lesson's limits: Rural, Not where: Private operator.",
+      "Fees",
+    ]
+  })
+}

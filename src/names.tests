@@ -16,10 +16,11 @@ import ./plans
 import ./projects
 import ./reset
 import ./roles { Role }
-import ./rows { Wording }
+import ./rows { Facts, Wording }
 import ./state { State }
 import ./helpers/accounts { id_of, invited, mailed_code, post_join_as, signed_in }
-import ./helpers/actions { add_circumstance, facts_of, record_project, ticks }
+import ./helpers/actions { add_circumstance, correct_project, facts_of, record_project, ticks }
+import ./helpers/list_changes { change_list }
 import ./helpers/saved_rows { circumstance, fees_state, project }
 import ./helpers/trial_book { TrialBook }
 
@@ -235,6 +236,26 @@ test "a second space, which a browser doesn't show, doesn't make a new name" wit
     _ = add_circumstance(editor, "Locally run")
     expect add_circumstance(editor, "Locally  run") fails e
       and e.message == "That's already on the list."
+  })
+}
+
+test "a name isn't its own lookalike, and one that's refused is told why beside its field"
+    with scenarios, test_tabs {
+  play(() => {
+    book = TrialBook()
+    change_list(book.ed, :add("coastal"))
+    change_list(book.ed, :rename("coastal", "Coastal"))
+    correct_project(book.bo, book.id("Wells"), it => Facts { ..it, name: "WELLS" })
+    expect book.later_history("Fees") == ["Bo corrected WELLS."]
+
+    tab = book.bo.open_tab("/projects/{book.id("Springs")}/edit")
+    expect tab.is_visible("Coastal")
+    for (name, refusal) in [("wells", "already in the book"), ("wells\u{2800}", why)] {
+      tab.type("Name", name)
+      tab.click("Save")
+      expect tab.has_text(css(".field-error"), refusal)
+        and tab.attribute("Name", "aria-invalid") == "true"
+    }
   })
 }
 

@@ -69,3 +69,25 @@ test "a risk counts only its other supporting projects, and any other lesson cou
       == ["Fees", "Stages", "It also held in 2 projects less like yours."]
   })
 }
+
+test "a limit that has lost all its contrary projects is in doubt, and still makes a risk"
+    with scenarios, test_tabs {
+  play(() => {
+    book = TrialBook()
+    book.limit("Stages", "Staged", :ordinary)
+    for name in ["Ferry", "Port"] { book.withdraw(book.bo, "Stages", name) }
+    tab = book.pat.open_tab("/lessons/{book.id("Stages")}")
+    expect tab.texts(css(".limit p"))
+      == ["Limit in doubt", "No project contradicts the lesson now."]
+
+    tab.visit("/plan")
+    tab.click("Rural")
+    expect risks_shown(tab) == ["Stages: lacks Staged, Limit"]
+    expect tab.texts(css(".risk .alert, .risk .contradicts h4, .risk .others")) == [
+      "Your plan is outside this lesson's limits.",
+      "The evidence has changed, and puts in doubt: Staged.",
+      "Failed in 0 projects, 0 like yours",
+      "It also held in 2 projects less like yours.",
+    ]
+  })
+}

@@ -13,6 +13,7 @@ import ./helpers/actions {
 }
 import ./helpers/list_changes { ListChange, change_list }
 import ./helpers/sample_book { SampleBook }
+import ./helpers/screens { comparisons_shown }
 import ./helpers/trial_book { TrialBook }
 
 with scenarios, test_tabs
@@ -148,5 +149,20 @@ test "a limit is refused if contrary evidence overtakes it on the way to the ser
     expect becomes_true(20s, () => tab.has_text(css("body"), "isn't a clean divider now"))
     wait(1m)
     expect book.edith.send(Server.lessons.one(fees)).limits.is_empty()
+  })
+}
+
+test "the dialog closes if the page learns that its circumstance no longer divides the lesson" {
+  play(() => {
+    book = TrialBook()
+    tab = book.ed.open_tab("/lessons/{book.id("Stages")}")
+    tab.click("Make Staged a limit")
+    expect tab.count(css("dialog")) == 1
+    book.contradict("Stages", "Springs", "Here too.")
+    wait(20s)
+    expect tab.count(css("dialog")) == 0 and tab.is_visible("No divider")
+    expect book.ed.send(Server.lessons.one(book.id("Stages"))).limits.is_empty()
+    tab.click("Side by side")
+    expect comparisons_shown(tab)[0] == "Staged | 2 of 2 | 1 of 3 | Near miss Springs has it"
   })
 }

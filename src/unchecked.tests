@@ -6,13 +6,14 @@ import ./circumstances
 import ./lessons
 import ./main { play }
 import ./rows { Wording }
-import ./helpers/accounts { invited, joined }
+import ./helpers/accounts { invited, joined, signed_in }
 import ./helpers/actions {
   add_circumstance, add_limit, cite_project, correct_project, record_project, reword_circumstance,
   set_circumstances, write_lesson,
 }
+import ./helpers/list_changes { change_list }
 import ./helpers/sample_book { SampleBook }
-import ./helpers/screens { dividers_shown }
+import ./helpers/screens { dividers_shown, open_tick_projects }
 import ./helpers/trial_book { TrialBook }
 
 with scenarios, test_tabs
@@ -146,5 +147,31 @@ test "ticking a project doesn't count as checking it for its other circumstances
     expect compared.filter(it => it.name == "Metered").flat_map(it => it.unchecked)
       == ["Pumps", "Taps"]
     expect book.pat.open_tab("/lessons/{book.id("Fees")}").count(css(".unchecked")) == 1
+  })
+}
+
+test "a warning sign that's ticked under its new meaning names the supporting projects to check" {
+  play(() => {
+    var book = TrialBook()
+    wait(1m)
+    book.add("Coastal")
+    tab = open_tick_projects(book.ed, "Coastal")
+    for name in ["Ferry", "Port"] { tab.click(name) }
+    change_list(signed_in("admin"), :redefine("Coastal", "By the sea."))
+    wait(20s)
+    expect tab.has_text(css(".alert"), "By the sea.")
+    tab.click("Save")
+    expect book.projects_with("Coastal") == []
+    tab.click("Use the new words")
+    tab.click("Save")
+    expect tab.is_visible("2 projects changed.")
+
+    tab.visit("/?search=Stages")
+    expect tab.texts(css("article .badge"))
+      == ["Clean divider: Staged", "Warning sign: Coastal", "Not fully checked: Coastal"]
+    tab.click("Stages")
+    expect tab.texts(css(".unchecked")) == [
+      "Some supporting projects were saved before this was on the list. Check them and save them again: Roads, Bridges.",
+    ]
   })
 }

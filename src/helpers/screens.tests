@@ -28,3 +28,8 @@ pub fn answers_shown(tab: BrowserTab) -> List<Text> {
 
 // A lesson's history, with the newest first.
 pub fn history_shown(tab: BrowserTab) -> List<Text> { tab.texts(css(".history li > div")) }
+
+// The rows under "Side by side".
+pub fn comparisons_shown(tab: BrowserTab) -> List<Text> {
+  tab.texts(css("tbody tr > *")).chunks(4).list().map(cells => cells.join(" | "))
+}
