@@ -3,9 +3,9 @@ import calls
 import error
 import server/backend { Password, Session, User }
 import ../share/joining { anyone_may_join }
+import ../share/names { look_of }
 import ./access
 import ./account_mail
-import ../share/names { check_is_plain, is_plain, look_of, not_plain }
 import ./roles { Role }
 import ./rows
 import ./state { database, State }
@@ -17,16 +17,21 @@ pub fn name_of(db: State, user_id: Str) -> Text { db.names.get(user_id) else "" 
 // Readers know people only by name. This fails with an Error, since that's all that a sign-up's
 // transaction can pass on.
 pub fn give_name(edit db: State, user_id: Str, name: UserName) {
-  if db.names.get(user_id) != name and not is_plain(name) {
-    fail error.with_field(error.bad_request(not_plain), "name")
-  }
+  was = db.names.get(user_id)
+  fault = names.fault_in(name, was, look => {
+    // People who already share a name may each spell it another way.
+    was.map(it => look_of(it)) != look and db.is_name_taken(name, user_id)
+  })
 
-  is_theirs = db.names.get(user_id) is some(earlier) and look_of(earlier) == look_of(name)
-  if not is_theirs and db.is_name_taken(name, user_id) {
-    fail error.with_field(error.bad_request("Someone else has that name. Choose another."), "name")
+  match fault {
+    none => db.names.put(user_id, name)
+    some(:not_plain) => fail name_error(names.not_plain)
+    some(:taken) => fail name_error("Someone else has that name. Choose another.")
   }
+}
 
-  db.names.put(user_id, name)
+fn name_error(why: error.Sentence) -> error.Error {
+  error.with_field(error.bad_request(why), "name")
 }
 
 // Who is signed in, and which kinds of work the page should offer them.
@@ -57,7 +62,7 @@ export mutation join(
   safe to repeat
 
   if not anyone_may_join { fail calls.forbidden("You need an invitation to join.") }
-  check_is_plain(name)  // so that they're told before a code is mailed
+  names.check_is_plain(name)  // so that they're told before a code is mailed
   account_mail.check_can_send()
   backend.sign_up_with_code(edit session, email, password, code, database, (draft, user) => {
     give_name(edit draft.state, user.id, name)

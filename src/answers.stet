@@ -2,7 +2,7 @@
 import calls { Edit, Seen }
 import server/backend { Tx, User }
 import server/private_rows { Private }
-import ../share/names { look_of }
+import ../share/names { looks_blank }
 import ./access
 import ./circumstances
 import ./planning { Question, Risk, offered_ticks }
@@ -193,7 +193,7 @@ export mutation save(
     else fail calls.invalid("That lesson isn't a risk to this plan now, so nothing was saved.")
   typed = change.over(access.answer(db, user, plan_id, lesson_id)?.text)
   text = typed else fail calls.invalid(blank)
-  if look_of(text).is_empty() { fail calls.invalid(blank) }
+  if looks_blank(text) { fail calls.invalid(blank) }
   answer = rows.Answer { text, basis }
   db.answers.put((owner_id, plan_id, lesson_id), Private(owner_id, answer))
   text

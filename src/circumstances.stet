@@ -2,9 +2,9 @@
 import calls { Edit, Seen }
 import unicode
 import server/backend { Tx, User }
+import ../share/names
 import ./access
 import ./history
-import ../share/names { check_is_plain, look_of }
 import ./rows { Definition, Wording }
 import ./state { State }
 import ./suggestions
@@ -147,11 +147,9 @@ export mutation delete(edit db: State, edit tx: Tx, seen: Seen<Circumstance>) {
 }
 
 fn check_name(db: State, id: Str, name: Str) {
-  if db.circumstances.get(id)?.wording.name == name { return }
-  check_is_plain(name)
-  if db.circumstances.all_with_key(it => it.look, look_of(name)).keys().any(it => it != id) {
-    fail calls.invalid("That's already on the list.", field: "name")
-  }
+  names.check(name, db.circumstances.get(id)?.wording.name, "That's already on the list.", look => {
+    db.circumstances.all_with_key(it => it.look, look).keys().any(it => it != id)
+  })
 }
 
 // New words would change what has been said about every project that has the circumstance.

@@ -3,11 +3,11 @@
 import calls { Seen }
 import server/backend { Tx, User }
 import server/private_rows { Private }
+import ../share/names { is_plain, look_of }
 import ../share/sectors { PlanSector }
 import ./access
 import ./basis { Study }
 import ./circumstances
-import ../share/names { check_is_plain, is_plain, look_of }
 import ./planning { offered_ticks }
 import ./risks { is_risk }
 import ./rows { Basis, Definition, PlanName }
@@ -172,10 +172,9 @@ export mutation save(
     fail calls.invalid("You can keep up to {max_plans} plans. Delete one first.")
   }
 
-  check_is_plain(name)
-  if saved.any(plan => look_of(plan.name) == look_of(name)) {
-    fail calls.invalid("You already have a plan of that name.", field: "name")
-  }
+  names.check(name, none, "You already have a plan of that name.", look => {
+    saved.any(plan => look_of(plan.name) == look)
+  })
 
   ticked_ids = ticked.value.map(it => it.id)
   circumstance_ids = circumstances.all(db).map(it => it.id).filter(id => ticked_ids.has(id))

@@ -3,13 +3,13 @@ import calls { Edit, Seen }
 import fields
 import time
 import server/backend { Tx, User }
+import ../share/names
 import ../share/sectors { Sector }
 import ./access
 import ./account
 import ./circumstances { SeenList }
 import ./history
 import ./lists { distinct }
-import ../share/names { check_is_plain, look_of }
 import ./rows { Deed, Definition, Facts, Finding }
 import ./state { State }
 
@@ -189,11 +189,10 @@ fn check_facts(db: State, id: Str, facts: Facts, now: Moment) {
 
 // A project that was recorded twice could be counted twice.
 fn check_name(db: State, id: Str, name: Str) {
-  if db.projects.get(id)?.facts.name == name { return }
-  check_is_plain(name)
-  if db.projects.all_with_key(it => it.look, look_of(name)).keys().any(it => it != id) {
-    fail calls.invalid("A project of that name is already in the book.", field: "name")
-  }
+  was = db.projects.get(id)?.facts.name
+  names.check(name, was, "A project of that name is already in the book.", look => {
+    db.projects.all_with_key(it => it.look, look).keys().any(it => it != id)
+  })
 }
 
 // A project can keep a retired circumstance, but can't gain one.

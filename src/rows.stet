@@ -8,7 +8,10 @@ import ../share/names { look_of }
 pub type UserName = Text
   where not it.is_blank() and it.char_count() <= 100, "Enter a name of up to 100 characters."
 
-// No `look` index is unique, so that an older book with lookalikes still opens.
+// A `look` index finds the names that a new one could pass for. It can't be unique, or an older
+// book that has lookalikes wouldn't open, so the mutations check it. Circumstances and projects
+// also have a `name` index, which counts fewer names as the same. Every book has kept to that one,
+// so it's unique, and it's what puts their lists in alphabetical order.
 pub data NameIndexes { look: store.Index<Text> }
 
 pub NameIndexes is store.Indexes<Text, UserName> {
