@@ -2,13 +2,13 @@ import calls { Seen }
 import server/access_test { Customer }
 import server/scenarios { TestClient, anonymous }
 import server/two_worlds
+import ../share/wordings { Definition, Wording }
 import ./answers
 import ./book
 import ./circumstances { Circumstance }
 import ./main { play }
 import ./people
 import ./plans
-import ./rows { Definition, Wording }
 import ./ticking
 import ./helpers/accounts { invited, joined, signed_in }
 import ./helpers/actions {
@@ -188,7 +188,7 @@ fn do_editors_work(editor: TestClient, name: Str) {
   _ = cite_project(editor, lesson, project, :supports)
   add_limit(editor, lesson, circumstance)
   lift_first_limit(editor, lesson)
-  shown = Definition { id: circumstance, name: wording.name, meaning: wording.meaning }
+  shown = wording.definition(circumstance)
   _ = editor.send(Server.ticking.save(Seen.of(shown), Map.of([project, pumps], it => (it, false))))
 
   // Otherwise the test finds the other user's citation in a briefing, and takes it for this one's.

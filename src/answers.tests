@@ -1,7 +1,8 @@
 import test_tabs { css }
 import server/scenarios { kill, start, wait }
+import ../share/wordings { Wording }
 import ./main { play }
-import ./rows { Facts, Wording }
+import ./rows { Facts }
 import ./helpers/accounts { signed_in }
 import ./helpers/actions {
   add_limit, answer_risk, answers_on, cite_project, correct_project, delete_lesson,

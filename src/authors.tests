@@ -3,12 +3,13 @@
 import calls { CallError, Edit, Seen }
 import server/backend { Tx, fake_user }
 import server/saved_state
+import ../share/wordings { Wording }
 import ./circumstances
 import ./citations { Citation, CitedClaim }
 import ./lessons { LessonPage }
 import ./projects
 import ./roles { Role }
-import ./rows { Facts, Finding, Statement, Wording }
+import ./rows { Facts, Finding, Statement }
 import ./state { State }
 import ./ticking
 import ./helpers/saved_rows { fees_state }

@@ -3,6 +3,7 @@ import codec
 import json
 import sha256 { sha256 }
 import ../share/sectors { Sector }
+import ../share/wordings { Definition }
 import ./dividers
 import ./in_view
 import ./risks { Reason, Signs }
@@ -81,7 +82,7 @@ fn digest(text: Str) -> Text { codec.hex(sha256(text)) }
 
 // Digests are saved, so a new way of working them out would make every answer need another look.
 test "a digest stays the same from build to build" {
-  rural = rows.Definition { id: "1", name: "Rural", meaning: "" }
+  rural = Definition { id: "1", name: "Rural", meaning: "" }
   expect reasons_digest([Reason { circumstance: rural, is_ticked: true, is_limit: false }])
     == "146f05a5d8e9149fff2e686690143eb4abf2a3079aae66ab237153225acfeb1f"
 }

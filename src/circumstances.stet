@@ -3,9 +3,10 @@ import calls { Edit, Seen }
 import unicode
 import server/backend { Tx, User }
 import ../share/names
+import ../share/wordings { Definition, Wording }
 import ./access
 import ./history
-import ./rows { Definition, Wording }
+import ./rows
 import ./state { State }
 import ./suggestions
 
@@ -53,11 +54,23 @@ pub spec fn is_current(db: State, shown: Definition) -> Bool {
 
 // Returns none if it isn't on the list.
 pub fn definition(db: State, id: Str) -> Definition? {
-  Wording { name, meaning, .. } = (try db.circumstances.get(id)).wording
-  Definition { id, name, meaning }
+  (try db.circumstances.get(id)).wording.definition(id)
 }
 
-// A tick stands for the words that were shown beside it.
+// Returns none if it's retired, or isn't on the list.
+pub fn offered_definition(db: State, id: Str) -> Definition? {
+  saved = try db.circumstances.get(id)
+  if saved.is_retired { none } else { saved.wording.definition(id) }
+}
+
+// A tick or a limit stands for the words that were shown beside it.
+pub fn check_has_same_words(seen: Seen<Definition>, present: Definition) {
+  seen.check_unchanged(
+    present,
+    message: "That circumstance has been reworded, so nothing was saved.",
+  )
+}
+
 pub fn check_is_offered_as_seen(db: State, seen: Seen<Definition>) {
   id = seen.value.id
   saved = find(db, id)
@@ -65,10 +78,7 @@ pub fn check_is_offered_as_seen(db: State, seen: Seen<Definition>) {
     fail calls.invalid("That circumstance has been retired, so nothing was saved.")
   }
 
-  seen.check_unchanged(
-    Definition { id, name: saved.wording.name, meaning: saved.wording.meaning },
-    message: "That circumstance has been reworded, so nothing was saved.",
-  )
+  check_has_same_words(seen, saved.wording.definition(id))
 }
 
 export query list(_user: User, db: State) -> List<Circumstance> { all(db) }
@@ -111,7 +121,7 @@ export mutation reword(edit db: State, edit tx: Tx, id: Text, change: Edit<Wordi
   check_is_unused(db, id)
   wording = change.over(saved.wording)
   check_name(db, id, wording.name)
-  has_new_words = wording.name != saved.wording.name or wording.meaning != saved.wording.meaning
+  has_new_words = wording.definition(id) != saved.wording.definition(id)
   offered_since = if has_new_words { tx.now } else { saved.offered_since }
   db.circumstances.put(id, rows.Circumstance { ..saved, wording, offered_since })
   wording

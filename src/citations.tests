@@ -1,11 +1,12 @@
 import test_tabs { BrowserTab, css }
 import server/scenarios { TestClient, wait }
+import ../share/wordings { Wording }
 import ./circumstances
 import ./lessons
 import ./main { play }
 import ./people
 import ./projects
-import ./rows { Facts, Wording }
+import ./rows { Facts }
 import ./helpers/accounts { invited }
 import ./helpers/actions {
   add_circumstance, change_stance, cite_project, correct_project, delete_lesson, delete_project,

@@ -1,7 +1,8 @@
 // The limits that editors put on lessons. A limit stays if later evidence goes against it, and is
 // shown as being in doubt until an editor lifts it.
-import calls { Seen }
+import calls { CallError, Seen }
 import server/backend { Tx }
+import ../share/wordings { Definition }
 import ./access
 import ./account
 import ./circumstances
@@ -9,7 +10,7 @@ import ./citations { CitedClaim }
 import ./dividers
 import ./history
 import ./roles { Role }
-import ./rows { Definition, LimitKind, Reason }
+import ./rows { LimitKind, Reason }
 import ./state { State }
 
 pub data Limit {
@@ -87,20 +88,21 @@ export mutation add(
     fail calls.invalid("That's already a limit of this lesson.")
   }
 
-  is_offered = db.circumstances.get(circumstance_id)?.is_retired == false
-  if not is_offered or not dividers.bears_out(db, lesson_id, circumstance_id, kind) {
-    fail calls.invalid(match kind {
-      :ordinary => "That isn't a clean divider now, so it can't be made a limit."
-      :exclusion => "That isn't a warning sign now, so it can't be made an exclusion."
-    })
-  }
-
-  circumstances.check_is_offered_as_seen(db, seen_circumstance)
+  present = circumstances.offered_definition(db, circumstance_id) else fail not_borne_out(kind)
+  if not dividers.bears_out(db, lesson_id, circumstance_id, kind) { fail not_borne_out(kind) }
+  circumstances.check_has_same_words(seen_circumstance, present)
   limit = rows.Limit { editor_id: tx.user_id, reason, kind }
   db.limits.insert((lesson_id, circumstance_id), limit)
-  name = circumstances.name_of(db, circumstance_id)
+  name = present.name
   deed: rows.Deed = if kind is :exclusion { :excluded(name) } else { :limited(name) }
   history.add(edit db, edit tx, lesson_id, deed)
+}
+
+fn not_borne_out(kind: LimitKind) -> CallError {
+  calls.invalid(match kind {
+    :ordinary => "That isn't a clean divider now, so it can't be made a limit."
+    :exclusion => "That isn't a warning sign now, so it can't be made an exclusion."
+  })
 }
 
 export mutation lift(edit db: State, edit tx: Tx, seen: Seen<Limit>) {

@@ -8,6 +8,7 @@ import server/backend { fake_user }
 import server/saved_state
 import server/scenarios { TestClient, anonymous, checkpoint, wait }
 import ../share/joining { anyone_may_join }
+import ../share/wordings { Wording }
 import ./account
 import ./circumstances
 import ./main { play }
@@ -16,7 +17,7 @@ import ./plans
 import ./projects
 import ./reset
 import ./roles { Role }
-import ./rows { Facts, Wording }
+import ./rows { Facts }
 import ./state { State }
 import ./helpers/accounts { id_of, invited, mailed_code, post_join_as, signed_in }
 import ./helpers/actions { add_circumstance, correct_project, facts_of, record_project, ticks }

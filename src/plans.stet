@@ -5,12 +5,13 @@ import server/backend { Tx, User }
 import server/private_rows { Private }
 import ../share/names { is_plain, look_of }
 import ../share/sectors { PlanSector }
+import ../share/wordings { Definition }
 import ./access
 import ./basis { Study }
 import ./circumstances
 import ./planning { offered_ticks }
 import ./risks { is_risk }
-import ./rows { Basis, Definition, PlanName }
+import ./rows { Basis, PlanName }
 import ./state { State }
 
 // Anyone can join and save plans, so this keeps one account from filling the server.

@@ -1,8 +1,9 @@
 import test_tabs { css }
 import server/scenarios { wait }
+import ../share/wordings { Wording }
 import ./circumstances { Circumstance }
 import ./main { play }
-import ./rows { Wording }
+import ./rows
 import ./helpers/accounts { joined, signed_in }
 import ./helpers/actions { add_circumstance, reword_circumstance, ticks }
 import ./helpers/list_changes { ListChange, change_list }

@@ -5,12 +5,13 @@ import time
 import server/backend { Tx, User }
 import ../share/names
 import ../share/sectors { Sector }
+import ../share/wordings { Definition }
 import ./access
 import ./account
 import ./circumstances { SeenList }
 import ./history
 import ./lists { distinct }
-import ./rows { Deed, Definition, Facts, Finding }
+import ./rows { Deed, Facts, Finding }
 import ./state { State }
 
 // A project as it's shown in a list. `circumstances` has their names.

@@ -1,8 +1,8 @@
 import test_tabs { css }
 import server/scenarios { wait }
+import ../share/wordings { Wording }
 import ./circumstances
 import ./main { play }
-import ./rows { Wording }
 import ./helpers/accounts { invited }
 import ./helpers/actions {
   add_circumstance, delete_circumstance, delete_project, facts_of, record_facts, record_project,

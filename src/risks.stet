@@ -1,11 +1,11 @@
 // Finds the reasons why a lesson is a risk to a plan.
 import unicode
 import ../share/sectors { Sector }
+import ../share/wordings { Definition }
 import ./circumstances
 import ./dividers
 import ./in_view { is_in_view }
 import ./lists { distinct }
-import ./rows { Definition }
 import ./state { State }
 
 // The plan has this circumstance, or else lacks it. `is_limit` says that this breaks a limit.

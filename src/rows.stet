@@ -1,9 +1,10 @@
 // The rows that the server saves, and their indexes. A form shows the message after each `where`.
+// A circumstance's words are in share/wordings.stet, since the page works with them too.
 import unicode
 import server/store
-import ../share/sectors { PlanSector, Sector }
-import ../share/themes { Theme }
 import ../share/names { look_of }
+import ../share/sectors { PlanSector, Sector }
+import ../share/wordings { Definition, Wording }
 
 pub type UserName = Text
   where not it.is_blank() and it.char_count() <= 100, "Enter a name of up to 100 characters."
@@ -19,16 +20,6 @@ pub NameIndexes is store.Indexes<Text, UserName> {
 }
 
 // ## Circumstances
-
-pub type CircumstanceName = Text
-  where not it.is_blank() and it.char_count() <= 40, "Enter a name of up to 40 characters."
-
-pub type Meaning = Text where it.char_count() <= 200, "Keep this to 200 characters."
-
-pub data Wording { name: CircumstanceName, meaning: Meaning, theme: Theme }
-
-// What a tick on a circumstance stands for. Its theme only says where it's listed.
-pub data Definition { key id: Text, name: Text, meaning: Text }
 
 // A retired circumstance is no longer offered, but stays on the projects that have it.
 // `offered_since` is when it was added, or was last given a new name or meaning or brought back.

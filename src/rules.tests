@@ -1,7 +1,8 @@
 // These tests break each rule on purpose. The mutations never do, so nothing else would notice if a
 // rule were weakened or removed.
 import server/private_rows { Private }
-import ./rows { Answer, Basis, Circumstance, Finding, Limit, Plan, Wording }
+import ../share/wordings { Wording }
+import ./rows { Answer, Basis, Circumstance, Finding, Limit, Plan }
 import ./helpers/saved_rows {
   broken_by, broken_in, circumstance, citation, event, fees_state, lesson, limited_state, project,
   record, retire,

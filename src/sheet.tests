@@ -1,9 +1,9 @@
 // The risk sheet of a saved plan.
 import test_tabs { css }
 import server/scenarios { wait }
+import ../share/wordings { Wording }
 import ./circumstances
 import ./main { play }
-import ./rows { Wording }
 import ./helpers/accounts { signed_in }
 import ./helpers/actions { answer_risk, cite_project, reword_circumstance }
 import ./helpers/screens { answers_shown, risks_shown }

@@ -2,10 +2,11 @@
 // out.
 import test_tabs { BrowserTab, css }
 import server/scenarios { becomes_true, wait }
+import ../share/wordings { Wording }
 import ./lessons
 import ./main { play }
 import ./projects
-import ./rows { Facts, LimitKind, Wording }
+import ./rows { Facts, LimitKind }
 import ./helpers/accounts { invited, signed_in }
 import ./helpers/actions {
   add_circumstance, correct_project, reword_circumstance, reword_lesson, set_circumstances,

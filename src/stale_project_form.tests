@@ -2,11 +2,12 @@
 // the form stayed open or was left with unsaved work and came back.
 import test_tabs { BrowserTab, css }
 import server/scenarios { TestClient, becomes_true, wait }
+import ../share/wordings { Wording }
 import ./circumstances
 import ./lessons
 import ./main { play }
 import ./projects { ListedProject }
-import ./rows { Facts, Wording }
+import ./rows { Facts }
 import ./helpers/accounts { invited }
 import ./helpers/actions {
   add_circumstance, correct_project, facts_of, record_project, reword_circumstance,

@@ -1,6 +1,6 @@
 // The circumstances that an editor can start a new book's list from.
 import ../share/themes { Theme }
-import ./rows { CircumstanceName, Meaning, Wording }
+import ../share/wordings { CircumstanceName, Meaning, Wording }
 
 pub const circumstances: List<Wording> = [
   under(:setting, "Rural", "Most of the people served live outside towns."),

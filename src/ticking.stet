@@ -3,12 +3,13 @@ import calls { Seen }
 import fields
 import server/backend { Tx, User }
 import ../share/sectors { Sector }
+import ../share/wordings { Definition }
 import ./access { Actor }
 import ./circumstances
 import ./history
 import ./projects
 import ./roles { Role }
-import ./rows { Deed, Definition, Event, Facts, Project }
+import ./rows { Deed, Event, Facts, Project }
 import ./state { State }
 
 pub data ProjectBox {

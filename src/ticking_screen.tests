@@ -1,10 +1,11 @@
 // The screen on which an editor ticks one circumstance on many projects.
 import test_tabs { BrowserTab, css }
 import server/scenarios { wait }
+import ../share/wordings { Wording }
 import ./circumstances
 import ./main { play }
 import ./projects
-import ./rows { Facts, Wording }
+import ./rows { Facts }
 import ./helpers/accounts { invited, signed_in }
 import ./helpers/actions {
   add_circumstance, correct_project, delete_project, reword_circumstance, set_circumstances,

@@ -2,10 +2,10 @@
 // Wherever a screen relies on that, it gives a caution.
 import test_tabs { css }
 import server/scenarios { becomes_true, wait }
+import ../share/wordings { Wording }
 import ./circumstances
 import ./lessons
 import ./main { play }
-import ./rows { Wording }
 import ./helpers/accounts { invited, joined, signed_in }
 import ./helpers/actions {
   add_circumstance, add_limit, cite_project, correct_project, record_project, reword_circumstance,

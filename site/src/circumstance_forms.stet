@@ -2,8 +2,8 @@
 import editing { Draft }
 import widgets/dialog { Dialog }
 import ../../share/themes { Theme }
+import ../../share/wordings { Wording }
 import ../../src/circumstances { Circumstance }
-import ../../src/rows { Wording }
 import ./controls { Field, FormButtons, TextBox }
 
 pub view NewCircumstanceDialog(on.close) {

@@ -1,11 +1,12 @@
 // The buttons by which an editor adds and lifts a limit.
 import calls
 import widgets/dialog { Dialog }
+import ../../share/wordings { Definition }
 import ../../src/citations { CitedClaim }
 import ../../src/dividers { Comparison }
 import ../../src/lessons { Lesson }
 import ../../src/limits { Limit }
-import ../../src/rows { Definition, LimitKind }
+import ../../src/rows { LimitKind }
 import ./controls { FormButtons, TextBox }
 import ./limit_words { limit_label }
 
@@ -43,7 +44,7 @@ view LimitDialog(lesson: Lesson, sign: Comparison, kind: LimitKind, on.close) {
         }
       </h2>
       if not sign.meaning.is_blank() { <p>{sign.meaning}</p> }
-      if @words != @first_words { <Rewording was={@first_words} now={@words}/> }
+      if @words != @first_words { <NewWordsNotice was={@first_words} now={@words}/> }
       <p class="muted">
         if kind is :exclusion { "Planners who tick it" } else { "Planners who don't tick it" }
         " will be told that they're outside the lesson's limits. All the evidence stays on show."
@@ -54,7 +55,7 @@ view LimitDialog(lesson: Lesson, sign: Comparison, kind: LimitKind, on.close) {
   </Dialog>
 }
 
-view Rewording(was: Definition, now: Definition) {
+view NewWordsNotice(was: Definition, now: Definition) {
   <p class="alert warning">
     if now.name == was.name {
       "“{now.name}” has been given a new meaning since you opened this."

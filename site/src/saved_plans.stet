@@ -5,7 +5,6 @@ import widgets/toasts
 import ../../share/sectors { PlanSector }
 import ../../src/circumstances { Circumstance }
 import ../../src/plans { ListedPlan, OpenedPlan, Rewording }
-import ../../src/rows { Definition }
 import ./controls { confirm_deletion }
 
 pub view SavedPlans(
@@ -104,8 +103,7 @@ fn quoted(meaning: Str) -> Text {
 }
 
 view SaveForm(ticked: [Circumstance], sector: PlanSector?, on.save: Text) {
-  live definitions =
-    ticked.map(it => Definition { id: it.id, name: it.wording.name, meaning: it.wording.meaning })
+  live definitions = ticked.map(it => it.wording.definition(it.id))
   live decision = calls.deciding_on(@definitions)
 
   <form

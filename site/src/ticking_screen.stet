@@ -3,7 +3,7 @@ import calls { Seen }
 import router
 import extra/data_table
 import widgets/toasts
-import ../../src/rows { Definition }
+import ../../share/wordings { Definition }
 import ../../src/ticking { ProjectBox }
 import ./controls { FormButtons }
 import ./layout { Shell }

@@ -1,15 +1,14 @@
 // What people do in a scene. Each reads what the page would have shown, and then makes its call.
 import calls { Edit, Seen }
 import server/scenarios { TestClient }
+import ../../share/wordings { Definition, Wording }
 import ../answers { Answer }
 import ../circumstances { Circumstance, SeenList }
 import ../citations { Citation, CitedClaim, SeenProject }
 import ../lessons
 import ../limits
 import ../projects
-import ../rows {
-  AnswerText, Basis, Definition, Facts, Finding, LimitKind, Stance, Statement, Wording,
-}
+import ../rows { AnswerText, Basis, Facts, Finding, LimitKind, Stance, Statement }
 
 // ## Circumstances
 
@@ -22,8 +21,7 @@ fn listed_circumstance(reader: TestClient, id: Str) -> Circumstance {
 }
 
 pub fn seen_words(reader: TestClient, id: Str) -> Seen<Definition> {
-  Wording { name, meaning, .. } = listed_circumstance(reader, id).wording
-  Seen.of(Definition { id, name, meaning })
+  Seen.of(listed_circumstance(reader, id).wording.definition(id))
 }
 
 pub fn reword_circumstance(editor: TestClient, id: Str, reworded: fn(Wording) -> Wording) {

@@ -1,8 +1,8 @@
 // What an editor may do to the list of circumstances while someone else is relying on it.
 import server/scenarios { TestClient }
 import ../../share/themes { Theme }
+import ../../share/wordings { Wording }
 import ../circumstances
-import ../rows { Wording }
 import ./actions { add_circumstance, delete_circumstance, reword_circumstance }
 
 // A circumstance goes by the name that it has just before the change.

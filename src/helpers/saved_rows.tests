@@ -1,8 +1,9 @@
 // Rows and states built by hand, for the tests that need no server.
 import server/saved_state
+import ../../share/wordings { Wording }
 import ../roles { Role }
 import ../rows {
-  Circumstance, Citation, Deed, Event, Finding, Lesson, Limit, Project, Stance, Statement, Wording,
+  Circumstance, Citation, Deed, Event, Finding, Lesson, Limit, Project, Stance, Statement,
 }
 import ../state { State }
 import ./actions { facts_of }

@@ -3,13 +3,14 @@ import calls { Edit, ExportCall, Seen }
 import test_tabs { BrowserTab, css }
 import server/scenarios { TestClient, wait }
 import ../../share/sectors { Sector }
+import ../../share/wordings { Definition }
 import ../book
 import ../citations { Citation }
 import ../lessons
 import ../plans
 import ../projects
 import ../roles { Role }
-import ../rows { Definition, Facts, Finding, LimitKind, Statement }
+import ../rows { Facts, Finding, LimitKind, Statement }
 import ../ticking
 import ./accounts { invited, joined }
 import ./actions {
