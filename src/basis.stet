@@ -4,9 +4,9 @@ import json
 import sha256 { sha256 }
 import ../share/sectors { Sector }
 import ../share/wordings { Definition }
-import ./dividers
+import ./dividers { Sign }
 import ./in_view
-import ./risks { Reason, Signs }
+import ./risks { Reason }
 import ./rows { Basis }
 import ./state { State }
 
@@ -19,7 +19,7 @@ pub fn present(db: State, ticks: [Text], sector: Sector?, lesson_id: Str) -> Bas
 }
 
 // The costly part, which is the same for every plan.
-pub data Study { lesson_id: Text, signs: Signs, citations_digest: Text }
+pub data Study { lesson_id: Text, signs: List<Sign>, citations_digest: Text }
 
 pub spec fn covers_the_book(db: State, studies: [Study]) -> Bool {
   every id: Text {
@@ -37,13 +37,13 @@ fn study(db: State, lesson_id: Str) -> Study {
   citations = contrary_citations(db, lesson_id)
   Study {
     lesson_id,
-    signs: risks.signs_of(db, lesson_id),
+    signs: risks.firm_signs(db, lesson_id),
     citations_digest: digest(json.encode(citations)),
   }
 }
 
 pub fn Study.basis_for(self, db: State, ticks: [Text], sector: Sector?) -> Basis? {
-  proved require risks.are_true_signs(db, @lesson_id, @signs)
+  proved require risks.are_firm_signs(db, @lesson_id, @signs)
   claim (result is not none) == risks.is_risk(db, ticks, sector, @lesson_id)
 
   reasons = risks.reasons(db, ticks, @lesson_id, @signs)

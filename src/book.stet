@@ -1,6 +1,6 @@
 // The book's table of contents.
 import server/backend { User }
-import ./dividers { Comparison }
+import ./dividers { Sign }
 import ./lessons { Lesson }
 import ./limits { Limit }
 import ./rows { LimitKind }
@@ -54,25 +54,24 @@ spec fn are_unused(db: State, lesson_id: Str, kind: LimitKind, names: [Text]) ->
 fn entry_of(db: State, id: Str, saved: rows.Lesson) -> Entry {
   claim result.lesson.id == id and is_true_entry(db, result)
 
-  compared = dividers.compare(db, id)
+  signs = dividers.signs_of(db, id)
   Entry {
     lesson: lessons.shown(db, id, saved),
     supporting: dividers.cited_ids(db, id, :supports).size,
     contrary: dividers.cited_ids(db, id, :contradicts).size,
     limits: limits.on_lesson(db, id),
-    unused_dividers: unused_names(db, id, compared, :ordinary),
-    unused_warnings: unused_names(db, id, compared, :exclusion),
-    unchecked_dividers: dividers.unchecked_names(db, id, :ordinary),
-    unchecked_warnings: dividers.unchecked_names(db, id, :exclusion),
+    unused_dividers: unused_names(db, id, signs, :ordinary),
+    unused_warnings: unused_names(db, id, signs, :exclusion),
+    unchecked_dividers: dividers.unchecked_names(signs, :ordinary),
+    unchecked_warnings: dividers.unchecked_names(signs, :exclusion),
   }
 }
 
-fn unused_names(db: State, lesson_id: Str, compared: [Comparison], kind: LimitKind) -> List<Text> {
-  proved require dividers.is_true_comparison(db, lesson_id, compared)
+fn unused_names(db: State, lesson_id: Str, signs: [Sign], kind: LimitKind) -> List<Text> {
+  proved require dividers.are_true_signs(db, lesson_id, signs)
   claim are_unused(db, lesson_id, kind, result)
 
-  compared
-    .filter(row => row.verdict == dividers.verdict_for(kind))
-    .filter(row => db.limits.get((lesson_id, row.circumstance_id))?.kind != kind)
-    .map(row => row.name)
+  signs
+    .filter(it => it.kind == kind and db.limits.get((lesson_id, it.circumstance_id))?.kind != kind)
+    .map(it => it.name)
 }

@@ -28,6 +28,10 @@ pub data Comparison {
 
 pub Comparison is fields.Fields
 
+// A circumstance that divides a lesson's two sides, with the kind of limit that it bears out. So
+// it's a clean divider if that's ordinary, and a warning sign if that's an exclusion.
+pub data Sign { circumstance_id: Text, name: Text, kind: LimitKind, is_unchecked: Bool }
+
 // ## The brief's definition
 // This is written in terms of the saved rows, and shares nothing with the code below.
 
@@ -111,6 +115,23 @@ pub spec fn are_unchecked(db: State, lesson_id: Str, kind: LimitKind, names: [Te
   }
 }
 
+// There's a sign for each clean divider and each warning sign that isn't retired, and no other.
+pub spec fn are_true_signs(db: State, lesson_id: Str, signs: [Sign]) -> Bool {
+  has_each = every id: Text {
+    every kind: LimitKind {
+      signs.any(it => it.circumstance_id == id and it.kind == kind)
+        == (db.circumstances.row(id)?.is_retired == false and is_borne_out(db, lesson_id, id, kind))
+    }
+  }
+
+  has_each and every sign in signs {
+    lacking = if sign.kind is :exclusion { Stance.supports } else { Stance.contradicts }
+    db.circumstances.row(sign.circumstance_id) is some(circumstance)
+      and circumstance.wording.name == sign.name
+      and sign.is_unchecked == side_predates(db, lesson_id, lacking, circumstance.offered_since)
+  }
+}
+
 // Whether some project on this side was last saved before then.
 spec fn side_predates(db: State, lesson_id: Str, stance: Stance, moment: Moment) -> Bool {
   any id: Text {
@@ -122,58 +143,39 @@ spec fn side_predates(db: State, lesson_id: Str, stance: Stance, moment: Moment)
 
 // ## The search
 
-// Compares the two sides on each circumstance that isn't retired. A retired one is left out because
-// newer projects can't tick it, so it could seem to divide when it doesn't.
+// Compares the two sides on each circumstance that's offered.
 pub fn compare(db: State, lesson_id: Str) -> List<Comparison> {
   claim is_true_comparison(db, lesson_id, result)
 
-  supporting = cited_projects(db, lesson_id, :supports)
-  contrary = cited_projects(db, lesson_id, :contradicts)
+  sides = sides_of(db, lesson_id)
   prove every id: Text {
-    divides(id, supporting, contrary) == is_clean_divider(db, lesson_id, id)
-      and divides(id, contrary, supporting) == is_warning_sign(db, lesson_id, id)
+    divides(id, sides.supporting, sides.contrary) == is_clean_divider(db, lesson_id, id)
+      and divides(id, sides.contrary, sides.supporting) == is_warning_sign(db, lesson_id, id)
   }
 
-  offered(db).map(((id, saved)) => compare_on(id, saved, supporting, contrary))
+  offered(db).map(((id, saved)) => sides.compare_on(id, saved))
 }
 
-pub table verdict_for(kind: LimitKind) -> Verdict {
-  :ordinary  => :clean
-  :exclusion => :warning
+// Gives just the circumstances that divide the two sides, without a mark for each project.
+pub fn signs_of(db: State, lesson_id: Str) -> List<Sign> {
+  claim are_true_signs(db, lesson_id, result)
+
+  sides = sides_of(db, lesson_id)
+  offered(db).filter_map(((id, saved)) => sides.sign_on(id, saved))
 }
 
 pub fn bears_out(db: State, lesson_id: Str, circumstance_id: Str, kind: LimitKind) -> Bool {
   claim result == is_borne_out(db, lesson_id, circumstance_id, kind)
 
-  supporting = cited_projects(db, lesson_id, :supports)
-  contrary = cited_projects(db, lesson_id, :contradicts)
-  judge(circumstance_id, supporting, contrary) == verdict_for(kind)
+  sides_of(db, lesson_id).judge(circumstance_id).limit_kind() == kind
 }
 
-// The clean dividers, or for an exclusion the warning signs, that aren't retired.
-pub fn borne_out_ids(db: State, lesson_id: Str, kind: LimitKind) -> List<Text> {
-  claim every id: Text {
-    result.has(id)
-      == (db.circumstances.row(id)?.is_retired == false and is_borne_out(db, lesson_id, id, kind))
-  }
-
-  supporting = cited_projects(db, lesson_id, :supports)
-  contrary = cited_projects(db, lesson_id, :contradicts)
-  offered(db).map(it => it.0).filter(id => judge(id, supporting, contrary) == verdict_for(kind))
+pub fn unchecked_names(signs: [Sign], kind: LimitKind) -> List<Text> {
+  signs.filter(it => it.kind == kind and it.is_unchecked).map(it => it.name)
 }
 
-pub fn unchecked_names(db: State, lesson_id: Str, kind: LimitKind) -> List<Text> {
-  claim are_unchecked(db, lesson_id, kind, result)
-
-  supporting = cited_projects(db, lesson_id, :supports)
-  contrary = cited_projects(db, lesson_id, :contradicts)
-  lacking = if kind is :exclusion { supporting } else { contrary }
-  offered(db)
-    .filter(((_, saved)) => lacking.any(it => predates(it, saved)))
-    .filter(((id, _)) => judge(id, supporting, contrary) == verdict_for(kind))
-    .map(((_, saved)) => Text(saved.wording.name))
-}
-
+// A retired circumstance is left out because newer projects can't tick it, so it could seem to
+// divide when it doesn't.
 fn offered(db: State) -> List<(Text, Circumstance)> {
   claim every entry in result { db.circumstances.row(entry.0) == entry.1 }
   claim every id: Text {
@@ -181,6 +183,13 @@ fn offered(db: State) -> List<(Text, Circumstance)> {
   }
 
   db.circumstances.all().to_list().filter(((_, saved)) => not saved.is_retired)
+}
+
+fn sides_of(db: State, lesson_id: Str) -> Sides {
+  Sides {
+    supporting: cited_projects(db, lesson_id, :supports),
+    contrary: cited_projects(db, lesson_id, :contradicts),
+  }
 }
 
 // Each project comes once, however many people have cited it.
@@ -238,6 +247,10 @@ pub fn citations_on(db: State, lesson_id: Str, stance: Stance) -> List<(Text, Ci
   citations.filter(((_, citation)) => citation.finding.stance == stance)
 }
 
+// ## Judging one circumstance
+
+data Sides { supporting: List<Project>, contrary: List<Project> }
+
 // The same definitions for two lists of projects, which is a step in the proof.
 spec fn divides(id: Str, having: [Project], lacking: [Project]) -> Bool {
   having.any(it => it.has(id))
@@ -246,28 +259,59 @@ spec fn divides(id: Str, having: [Project], lacking: [Project]) -> Bool {
     and not lacking.any(it => it.has(id))
 }
 
-fn compare_on(
-  id: Str,
-  circumstance: Circumstance,
-  supporting: [Project],
-  contrary: [Project],
-) -> Comparison {
-  verdict = judge(id, supporting, contrary)
-  lacking = if verdict is :warning { supporting } else { contrary }
-  unchecked = lacking.filter(project => predates(project, circumstance))
+fn Sides.judge(self, id: Str) -> Verdict {
+  claim (result is :clean) == divides(id, @supporting, @contrary)
+  claim (result is :warning) == divides(id, @contrary, @supporting)
+
+  if @supporting.is_empty() or @contrary.is_empty() { return :mixed }
+  if @supporting.all(it => it.has(id)) and not @contrary.any(it => it.has(id)) { return :clean }
+  if @contrary.all(it => it.has(id)) and not @supporting.any(it => it.has(id)) { return :warning }
+
+  // With very few projects almost anything is one away, so the rest of that side has to agree.
+  match (@supporting.count(it => not it.has(id)), @contrary.count(it => it.has(id))) {
+    (1, 0) if @supporting.size >= 3 => :near
+    (0, 1) if @contrary.size >= 2 => :near
+    else => :mixed
+  }
+}
+
+// The kind of limit that the verdict bears out, if any.
+table Verdict.limit_kind(self) -> LimitKind? {
+  :clean   => :ordinary
+  :warning => :exclusion
+  else     => none
+}
+
+// A verdict rests on one side's lacking the circumstance. These are the names of the projects there
+// that may only seem to, since they were last saved before it could be ticked.
+fn Sides.unchecked(self, verdict: Verdict, circumstance: Circumstance) -> List<Text> {
+  lacking = if verdict is :warning { @supporting } else { @contrary }
+  lacking.filter_map(it => if it.saved_at < circumstance.offered_since {
+    Text(it.facts.name)
+  } else {
+    none
+  })
+}
+
+// Returns none if the circumstance doesn't divide the sides.
+fn Sides.sign_on(self, id: Str, circumstance: Circumstance) -> Sign? {
+  verdict = @judge(id)
+  kind = try verdict.limit_kind()
+  is_unchecked = not @unchecked(verdict, circumstance).is_empty()
+  Sign { circumstance_id: id, name: circumstance.wording.name, kind, is_unchecked }
+}
+
+fn Sides.compare_on(self, id: Str, circumstance: Circumstance) -> Comparison {
+  verdict = @judge(id)
   Comparison {
     circumstance_id: id,
     name: circumstance.wording.name,
     meaning: circumstance.wording.meaning,
     verdict,
-    supporting: marks(supporting, id),
-    contrary: marks(contrary, id),
-    unchecked: unchecked.map(project => Text(project.facts.name)),
+    supporting: marks(@supporting, id),
+    contrary: marks(@contrary, id),
+    unchecked: @unchecked(verdict, circumstance),
   }
-}
-
-fn predates(project: Project, circumstance: Circumstance) -> Bool {
-  project.saved_at < circumstance.offered_since
 }
 
 fn marks(projects: [Project], circumstance_id: Str) -> List<Mark> {
@@ -275,20 +319,4 @@ fn marks(projects: [Project], circumstance_id: Str) -> List<Mark> {
     project_name: project.facts.name,
     has_it: project.has(circumstance_id),
   })
-}
-
-fn judge(id: Str, supporting: [Project], contrary: [Project]) -> Verdict {
-  claim (result is :clean) == divides(id, supporting, contrary)
-  claim (result is :warning) == divides(id, contrary, supporting)
-
-  if supporting.is_empty() or contrary.is_empty() { return :mixed }
-  if supporting.all(it => it.has(id)) and not contrary.any(it => it.has(id)) { return :clean }
-  if contrary.all(it => it.has(id)) and not supporting.any(it => it.has(id)) { return :warning }
-
-  // With very few projects almost anything is one away, so the rest of that side has to agree.
-  match (supporting.count(it => not it.has(id)), contrary.count(it => it.has(id))) {
-    (1, 0) if supporting.size >= 3 => :near
-    (0, 1) if contrary.size >= 2 => :near
-    else => :mixed
-  }
 }

@@ -10,7 +10,7 @@ import ./helpers/trial_book { TrialBook }
 
 // Each letter is a project, and is "y" if it has the circumstance.
 fn verdict_of(supporting: Str, contrary: Str) -> Verdict {
-  judge("y", projects_of(supporting), projects_of(contrary))
+  Sides { supporting: projects_of(supporting), contrary: projects_of(contrary) }.judge("y")
 }
 
 fn projects_of(letters: Str) -> List<Project> {

@@ -239,7 +239,7 @@ pub fn risk_in(
     risk.advice.lesson.id == lesson_id and is_true_risk(db, question, sector, risk)
   }
 
-  reasons = risks.reasons(db, question.ticks, lesson_id, risks.signs_of(db, lesson_id))
+  reasons = risks.reasons(db, question.ticks, lesson_id, risks.firm_signs(db, lesson_id))
   if reasons.is_empty() { return none }  // Most lessons stop here, and so need no digest.
   present = try basis.present(db, question.ticks, sector, lesson_id)
   Risk {
@@ -287,12 +287,13 @@ fn advise(db: State, actor: Actor, question: Question, lesson_id: Str) -> Advice
   (contrary, other_contrary) = split_side(db, actor, question, lesson_id, :contradicts)
   prove supporting.is_empty() or is_cited(db, lesson_id, :supports, supporting[0].project.id)
   prove contrary.is_empty() or is_cited(db, lesson_id, :contradicts, contrary[0].project.id)
+  signs = dividers.signs_of(db, lesson_id)
   Advice {
     lesson: lessons.shown(db, lesson_id, access.lesson(db, lesson_id)),
     fit: fit_of(db, question, lesson_id),
     limits: limits.on_lesson(db, lesson_id),
-    unchecked_dividers: dividers.unchecked_names(db, lesson_id, :ordinary),
-    unchecked_warnings: dividers.unchecked_names(db, lesson_id, :exclusion),
+    unchecked_dividers: dividers.unchecked_names(signs, :ordinary),
+    unchecked_warnings: dividers.unchecked_names(signs, :exclusion),
     matching: Evidence { supporting, contrary },
     other_supporting,
     other_contrary,

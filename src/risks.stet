@@ -3,9 +3,10 @@ import unicode
 import ../share/sectors { Sector }
 import ../share/wordings { Definition }
 import ./circumstances
-import ./dividers
+import ./dividers { Sign }
 import ./in_view { is_in_view }
 import ./lists { distinct }
+import ./rows { LimitKind }
 import ./state { State }
 
 // The plan has this circumstance, or else lacks it. `is_limit` says that this breaks a limit.
@@ -54,40 +55,39 @@ pub spec fn are_true_reasons(db: State, ticks: [Text], lesson_id: Str, given: [R
 
 // ## The search
 
-// What a lesson's evidence warns of. It's the same for every plan, so several can share it.
-pub data Signs { divider_ids: List<Text> = [], warning_ids: List<Text> = [] }
-
-pub spec fn are_true_signs(db: State, lesson_id: Str, signs: Signs) -> Bool {
+pub spec fn are_firm_signs(db: State, lesson_id: Str, signs: [Sign]) -> Bool {
   every id: Text {
-    signs.divider_ids.has(id) == warns_of(db, lesson_id, id, false)
-      and signs.warning_ids.has(id) == warns_of(db, lesson_id, id, true)
+    signs.any(it => it.circumstance_id == id and it.kind is :ordinary)
+        == warns_of(db, lesson_id, id, false)
+      and signs.any(it => it.circumstance_id == id and it.kind is :exclusion)
+        == warns_of(db, lesson_id, id, true)
   }
 }
 
 const min_projects_a_side = 2
 
-pub fn signs_of(db: State, lesson_id: Str) -> Signs {
-  claim are_true_signs(db, lesson_id, result)
+// The signs that rest on enough projects to make a risk without being limits. They're the same for
+// every plan, so several can share them.
+pub fn firm_signs(db: State, lesson_id: Str) -> List<Sign> {
+  claim are_firm_signs(db, lesson_id, result)
 
   supporting = dividers.cited_ids(db, lesson_id, :supports).size
   contrary = dividers.cited_ids(db, lesson_id, :contradicts).size
-  if min(supporting, contrary) < min_projects_a_side { return Signs {} }
-  Signs {
-    divider_ids: dividers.borne_out_ids(db, lesson_id, :ordinary),
-    warning_ids: dividers.borne_out_ids(db, lesson_id, :exclusion),
-  }
+  if min(supporting, contrary) < min_projects_a_side { return [] }
+  dividers.signs_of(db, lesson_id)
 }
 
 // In alphabetical order.
-pub fn reasons(db: State, ticks: [Text], lesson_id: Str, signs: Signs) -> List<Reason> {
-  proved require are_true_signs(db, lesson_id, signs)
+pub fn reasons(db: State, ticks: [Text], lesson_id: Str, signs: [Sign]) -> List<Reason> {
+  proved require are_firm_signs(db, lesson_id, signs)
   claim are_true_reasons(db, ticks, lesson_id, result)
 
   if ticks.is_empty() { return [] }
   broken = broken_limit_ids(db, ticks, lesson_id)
-  had = signs.warning_ids.filter(id => ticks.has(id))
-  lacked = signs.divider_ids.filter(id => not ticks.has(id))
-  found = distinct(broken + had + lacked).map(id => Reason {
+  warned = signs
+    .filter(it => goes_against(ticks, it.circumstance_id, it.kind))
+    .map(it => it.circumstance_id)
+  found = distinct(broken + warned).map(id => Reason {
     circumstance: circumstances.definition(db, id) else panic("one that's in use isn't deleted"),
     is_ticked: ticks.has(id),
     is_limit: broken.has(id),
@@ -99,10 +99,14 @@ pub fn reasons(db: State, ticks: [Text], lesson_id: Str, signs: Signs) -> List<R
 pub fn broken_limit_ids(db: State, ticks: [Text], lesson_id: Str) -> List<Text> {
   claim every id: Text { result.has(id) == breaks_limit(db, ticks, lesson_id, id) }
 
-  broken = db.limits_on(lesson_id).filter(((id, limit)) => match limit.kind {
-    :ordinary => not ticks.has(id)
-    :exclusion => ticks.has(id)
-  })
-
+  broken = db.limits_on(lesson_id).filter(((id, limit)) => goes_against(ticks, id, limit.kind))
   broken.map(it => it.0)
+}
+
+// Whether a plan is on the wrong side of a limit or a sign of this kind.
+fn goes_against(ticks: [Text], circumstance_id: Str, kind: LimitKind) -> Bool {
+  match kind {
+    :ordinary => not ticks.has(circumstance_id)
+    :exclusion => ticks.has(circumstance_id)
+  }
 }
