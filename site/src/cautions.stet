@@ -3,7 +3,7 @@ import ../../src/limits { Limit }
 import ../../src/planning { Advice }
 import ../../src/risks { Reason }
 import ../../src/rows { LimitKind }
-import ./limit_words { limit_label }
+import ./limit_words { lacking_side, limit_label }
 
 pub view Reasons(reasons: [Reason]) {
   <div class="reasons">
@@ -34,24 +34,25 @@ pub fn limit_labels(limits: [Limit]) -> Text {
 
 pub view Cautions(advice: Advice, reasons: [Reason] = []) {
   doubted = advice.limits.filter(it => it.is_in_doubt)
-  dividers = advice.unchecked_dividers.filter(it => is_relied_on(advice, reasons, :ordinary, it))
-  warnings = advice.unchecked_warnings.filter(it => is_relied_on(advice, reasons, :exclusion, it))
 
   if not doubted.is_empty() {
     <p class="alert">"The evidence has changed, and puts in doubt: {limit_labels(doubted)}."</p>
   }
-  <Unchecked side="contrary" names={dividers}/>
-  <Unchecked side="supporting" names={warnings}/>
+  <UncheckedSigns advice={advice} reasons={reasons} kind={:ordinary}/>
+  <UncheckedSigns advice={advice} reasons={reasons} kind={:exclusion}/>
+}
+
+view UncheckedSigns(advice: Advice, reasons: [Reason], kind: LimitKind) {
+  unchecked = if kind is :exclusion { advice.unchecked_warnings } else { advice.unchecked_dividers }
+  names = unchecked.filter(it => is_relied_on(advice, reasons, kind, it))
+
+  if names.is_empty() { return }
+  <p class="alert warning unchecked">
+    "Some {lacking_side(kind)} projects haven't been checked for: {names.join(", ")}."
+  </p>
 }
 
 fn is_relied_on(advice: Advice, reasons: [Reason], kind: LimitKind, name: Str) -> Bool {
   advice.limits.any(it => it.name == name and it.kind == kind)
     or reasons.any(it => it.circumstance.name == name and it.is_ticked == (kind is :exclusion))
-}
-
-view Unchecked(side: Str, names: [Text]) {
-  if names.is_empty() { return }
-  <p class="alert warning unchecked">
-    "Some {side} projects haven't been checked for: {names.join(", ")}."
-  </p>
 }

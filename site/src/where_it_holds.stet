@@ -4,7 +4,7 @@ import ../../src/lessons { LessonPage }
 import ../../src/limits { Limit }
 import ../../src/rows { LimitKind }
 import ./limit_forms { AddLimitButton, LiftLimitButton }
-import ./limit_words { limit_label }
+import ./limit_words { lacking_side, limit_label }
 
 pub view WhereItHolds(page: LessonPage, may_edit: Bool) {
   live clean = page.comparisons.filter(row => row.verdict is :clean)
@@ -17,16 +17,8 @@ pub view WhereItHolds(page: LessonPage, may_edit: Bool) {
         if page.liftable_ids.has(limit.circumstance_id) { <LiftLimitButton limit={limit}/> }
       </LimitSign>
     }
-    for divider in @clean {
-      if limit_on(page, divider) is some(:ordinary) { continue }
-      <div class="sign divider supports">
-        <p class="eyebrow">"Clean divider"</p>
-        <h3>{divider.name}</h3>
-        <Grounds row={divider} kind={:ordinary}/>
-        if may_edit {
-          <LimitOffer page={page} sign={divider} kind={:ordinary}/>
-        }
-      </div>
+    for row in @clean {
+      <UnusedSign page={page} row={row} kind={:ordinary} may_edit={may_edit}/>
     }
     if @clean.is_empty() and page.limits.is_empty() {
       <div class="sign">
@@ -40,30 +32,37 @@ pub view WhereItHolds(page: LessonPage, may_edit: Bool) {
         </p>
       </div>
     }
-    for warning in @warnings {
-      if limit_on(page, warning) is some(:exclusion) { continue }
-      <div class="sign contradicts">
-        <p class="eyebrow">"Warning sign"</p>
-        <h3>{warning.name}</h3>
-        <Grounds row={warning} kind={:exclusion}/>
-        if may_edit {
-          <LimitOffer page={page} sign={warning} kind={:exclusion}/>
-        }
-      </div>
+    for row in @warnings {
+      <UnusedSign page={page} row={row} kind={:exclusion} may_edit={may_edit}/>
     }
   </div>
 }
 
-fn limit_on(page: LessonPage, sign: Comparison) -> LimitKind? {
-  page.limits.first_where(it => it.circumstance_id == sign.circumstance_id)?.kind
+// A clean divider or a warning sign. It isn't drawn once it's a limit of that kind.
+view UnusedSign(page: LessonPage, row: Comparison, kind: LimitKind, may_edit: Bool) {
+  limit_kind = page.limits.first_where(it => it.circumstance_id == row.circumstance_id)?.kind
+
+  if limit_kind == kind { return }
+  <div class={sign_classes(kind)}>
+    <p class="eyebrow">{sign_heading(kind)}</p>
+    <h3>{row.name}</h3>
+    <Grounds row={row} kind={kind}/>
+    if may_edit and limit_kind is none {
+      <AddLimitButton lesson={page.lesson} sign={row} kind={kind}/>
+    } else if may_edit {
+      <small class="muted">"It can't have another limit until the one in doubt is lifted."</small>
+    }
+  </div>
 }
 
-view LimitOffer(page: LessonPage, sign: Comparison, kind: LimitKind) {
-  if limit_on(page, sign) is none {
-    <AddLimitButton lesson={page.lesson} sign={sign} kind={kind}/>
-  } else {
-    <small class="muted">"It can't have another limit until the one in doubt is lifted."</small>
-  }
+table sign_classes(kind: LimitKind) -> Literal {
+  :ordinary  => "sign divider supports"
+  :exclusion => "sign contradicts"
+}
+
+table sign_heading(kind: LimitKind) -> Str {
+  :ordinary  => "Clean divider"
+  :exclusion => "Warning sign"
 }
 
 view LimitSign(limit: Limit, row: Comparison?, children: view()) {
@@ -95,21 +94,15 @@ view Grounds(row: Comparison, kind: LimitKind) {
       supporting = row.supporting.size.with_noun("supporting project", "supporting projects")
       contrary = row.contrary.size.with_noun("contrary project", "contrary projects")
       <p>"Present in {supporting}, and missing from {contrary}, with no exception."</p>
-      <Unchecked side="contrary" names={row.unchecked}/>
     }
-    :exclusion => {
-      <p>"Every contrary project had it, and no supporting project did."</p>
-      <Unchecked side="supporting" names={row.unchecked}/>
-    }
+    :exclusion => <p>"Every contrary project had it, and no supporting project did."</p>
   }
-}
-
-view Unchecked(side: Str, names: [Text]) {
-  if names.is_empty() { return }
-  <p class="unchecked warning">
-    "Some {side} projects were saved before this was on the list. Check them and save them again: "
-    "{names.join(", ")}."
-  </p>
+  if not row.unchecked.is_empty() {
+    <p class="unchecked warning">
+      "Some {lacking_side(kind)} projects were saved before this was on the list. "
+      "Check them and save them again: {row.unchecked.join(", ")}."
+    </p>
+  }
 }
 
 view Exceptions(row: Comparison, kind: LimitKind) {
