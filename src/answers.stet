@@ -4,9 +4,10 @@ import server/backend { Tx, User }
 import server/private_rows { Private }
 import ../share/names { looks_blank }
 import ./access
-import ./circumstances
-import ./planning { Question, Risk, offered_ticks }
+import ./circumstances { offered_ticks }
+import ./matching { Question }
 import ./plans { OpenedPlan, Rewording, present_basis }
+import ./risk_reports { Risk }
 import ./rows { AnswerText, Basis }
 import ./state { State }
 
@@ -75,7 +76,7 @@ export query sheet(user: User, db: State, plan_id: Text) -> Sheet {
   }
 
   claim if succeeds {
-    planning.are_true_risks(
+    risk_reports.are_true_risks(
       db,
       question_of(db, result.plan.opened),
       result.plan.opened.sector,
@@ -89,7 +90,7 @@ export query sheet(user: User, db: State, plan_id: Text) -> Sheet {
     rewordings: opened.rewordings.filter(
       it => db.circumstances.get(it.was.id)?.is_retired == false
     ),
-    risks: planning.find_risks(db, access.reader(user), question_of(db, opened), opened.sector),
+    risks: risk_reports.find_risks(db, access.reader(user), question_of(db, opened), opened.sector),
   }
 }
 
@@ -107,7 +108,7 @@ export query risk(user: User, db: State, plan_id: Text, lesson_id: Text) -> Risk
   question = question_of(db, opened)
   RiskToAnswer {
     plan_name: opened.plan.name,
-    risk: planning.risk_in(db, access.reader(user), question, opened.sector, lesson_id),
+    risk: risk_reports.risk_in(db, access.reader(user), question, opened.sector, lesson_id),
   }
 }
 

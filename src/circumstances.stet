@@ -6,6 +6,7 @@ import ../share/names
 import ../share/wordings { Definition, Wording }
 import ./access
 import ./history
+import ./lists { distinct }
 import ./rows
 import ./state { State }
 import ./suggestions
@@ -44,6 +45,16 @@ pub fn name_of(db: State, id: Str) -> Text {
 // In alphabetical order.
 pub fn names_of(db: State, ids: [Text]) -> List<Text> {
   ids.map(id => name_of(db, id)).sorted_by(name => unicode.name_key(name))
+}
+
+// An old link may tick a circumstance that has since been retired or deleted, and that's ignored.
+pub fn offered_ticks(db: State, ticked_ids: [Text]) -> List<Text> {
+  claim result.all_distinct(id => id)
+  claim every id: Text {
+    result.has(id) == (ticked_ids.has(id) and db.circumstances.row(id)?.is_retired == false)
+  }
+
+  distinct(ticked_ids.filter(id => db.circumstances.get(id)?.is_retired == false))
 }
 
 pub spec fn is_current(db: State, shown: Definition) -> Bool {

@@ -8,8 +8,7 @@ import ../share/sectors { PlanSector }
 import ../share/wordings { Definition }
 import ./access
 import ./basis { Study }
-import ./circumstances
-import ./planning { offered_ticks }
+import ./circumstances { offered_ticks }
 import ./risks { is_risk }
 import ./rows { Basis, PlanName }
 import ./state { State }

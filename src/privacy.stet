@@ -11,7 +11,8 @@ import ./account
 import ./book
 import ./circumstances
 import ./lessons
-import ./planning { Likeness }
+import ./matching { Likeness }
+import ./planning
 import ./projects
 import ./rows { Answer, Plan }
 import ./state { State }

@@ -1,7 +1,8 @@
 // One lesson, with the evidence that matches a plan. A risk also has its reasons, and all of its
 // contrary projects.
+import ../../src/advice { Advice }
 import ../../src/evidence { Case }
-import ../../src/planning { Advice, Risk }
+import ../../src/risk_reports { Risk }
 import ./cautions { Cautions, Reasons, limit_labels }
 import ./evidence_sides { DisputedMark }
 import ./ticks { Tags }

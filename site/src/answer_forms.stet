@@ -3,7 +3,7 @@ import calls
 import editing { Draft }
 import widgets/dialog { Dialog }
 import ../../src/answers { Answer }
-import ../../src/planning { Risk }
+import ../../src/risk_reports { Risk }
 import ./advice_card { RiskSummary }
 import ./controls { FormButtons, TextBox }
 

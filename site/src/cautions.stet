@@ -1,6 +1,6 @@
 // Why a lesson is a risk to a plan, and how far its limits and its reasons can be trusted.
+import ../../src/advice { Advice }
 import ../../src/limits { Limit }
-import ../../src/planning { Advice }
 import ../../src/risks { Reason }
 import ../../src/rows { LimitKind }
 import ./limit_words { lacking_side, limit_label }

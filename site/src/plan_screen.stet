@@ -3,7 +3,8 @@
 import ../../share/sectors { PlanSector, Sector }
 import ../../src/answers { AnsweredPlan }
 import ../../src/circumstances
-import ../../src/planning { Briefing, Likeness }
+import ../../src/matching { Likeness }
+import ../../src/planning { Briefing }
 import ../../src/plans { OpenedPlan }
 import ./advice_card { AdviceCard, RiskCard }
 import ./answer_forms { AnswerDialog, FormerRisks, RiskAnswer, answer_to }
