@@ -4,9 +4,9 @@ import server/backend { Tx, User }
 import server/private_rows { Private }
 import ../share/names { looks_blank }
 import ./access
-import ./circumstances { offered_ticks }
+import ./circumstances
 import ./matching { Question }
-import ./plans { OpenedPlan, Rewording, present_basis }
+import ./plans { OpenedPlan, Rewording, present_basis, ticks_in_force }
 import ./risk_reports { Risk }
 import ./rows { AnswerText, Basis }
 import ./state { State }
@@ -16,7 +16,7 @@ pub type Standing = current | needs_another_look | no_longer_a_risk
 // `claim` is as it was when the answer was saved.
 pub data Answer { key lesson_id: Text, claim: Text, text: AnswerText, standing: Standing }
 
-// `ticked` has the names of the circumstances that the plan opens with.
+// `ticked` has the names of the plan's ticks in force.
 pub data AnsweredPlan { opened: OpenedPlan, ticked: List<Text>, answers: List<Answer> }
 
 // These are just the caller's answers on the plan, word for word. One is current exactly while its
@@ -112,16 +112,16 @@ export query risk(user: User, db: State, plan_id: Text, lesson_id: Text) -> Risk
   }
 }
 
-// Neither the sheet nor an answer's dialog says which projects match, so any likeness will do.
+// Neither the sheet nor an answer's dialog says which projects match, so none is looked for.
 fn question_of(db: State, opened: OpenedPlan) -> Question {
-  Question { ticks: offered_ticks(db, opened.ticked_ids), likeness: :all_of_them }
+  Question { ticks: ticks_in_force(db, opened), likeness: none }
 }
 
 fn with_answers(db: State, user: User, opened: OpenedPlan) -> AnsweredPlan {
   claim identical(result.opened, opened) and are_true_answers(db, user, opened, result.answers)
 
   answers = answered_ids(db, user, opened.plan.id).map(id => shown(db, user, opened, id))
-  ticked = circumstances.names_of(db, offered_ticks(db, opened.ticked_ids))
+  ticked = circumstances.names_of(db, ticks_in_force(db, opened))
   AnsweredPlan { opened, ticked, answers }
 }
 

@@ -18,6 +18,11 @@ pub fn present(db: State, ticks: [Text], sector: Sector?, lesson_id: Str) -> Bas
   study(db, lesson_id).basis_for(db, ticks, sector)
 }
 
+// The same, for a risk whose reasons have already been found.
+pub fn from_reasons(db: State, lesson_id: Str, reasons: [Reason]) -> Basis {
+  assemble(db, lesson_id, reasons, digest_citations(db, lesson_id))
+}
+
 // The costly part, which is the same for every plan.
 pub data Study { lesson_id: Text, signs: List<Sign>, citations_digest: Text }
 
@@ -34,11 +39,10 @@ pub fn study_all(db: State) -> List<Study> {
 }
 
 fn study(db: State, lesson_id: Str) -> Study {
-  citations = contrary_citations(db, lesson_id)
   Study {
     lesson_id,
     signs: risks.firm_signs(db, lesson_id),
-    citations_digest: digest(json.encode(citations)),
+    citations_digest: digest_citations(db, lesson_id),
   }
 }
 
@@ -46,19 +50,23 @@ pub fn Study.basis_for(self, db: State, ticks: [Text], sector: Sector?) -> Basis
   proved require risks.are_firm_signs(db, @lesson_id, @signs)
   claim (result is not none) == risks.is_risk(db, ticks, sector, @lesson_id)
 
-  reasons = risks.reasons(db, ticks, @lesson_id, @signs)
-  if reasons.is_empty() or not in_view.has(db, @lesson_id, sector) { return none }
-  Basis {
-    claim: (try db.lessons.get(@lesson_id)).statement.claim,
-    reasons_digest: reasons_digest(reasons),
-    citations_digest: @citations_digest,
-  }
+  reasons = try risks.reasons_if_risk(db, ticks, sector, @lesson_id, @signs)
+  assemble(db, @lesson_id, reasons, @citations_digest)
+}
+
+fn assemble(db: State, lesson_id: Str, reasons: [Reason], citations_digest: Str) -> Basis {
+  lesson = db.lessons.get(lesson_id) else panic("a risk's lesson is in the book")
+  Basis { claim: lesson.statement.claim, reasons_digest: digest_reasons(reasons), citations_digest }
 }
 
 // A reason is the same one whether or not it's a limit.
-fn reasons_digest(reasons: [Reason]) -> Text {
+fn digest_reasons(reasons: [Reason]) -> Text {
   parts = reasons.map(it => (it.circumstance.name, it.circumstance.meaning, it.is_ticked))
   digest(json.encode(parts))
+}
+
+fn digest_citations(db: State, lesson_id: Str) -> Text {
+  digest(json.encode(contrary_citations(db, lesson_id)))
 }
 
 // Each is its project's id and its note. They're sorted, so that it makes no difference if one is
@@ -83,6 +91,6 @@ fn digest(text: Str) -> Text { codec.hex(sha256(text)) }
 // Digests are saved, so a new way of working them out would make every answer need another look.
 test "a digest stays the same from build to build" {
   rural = Definition { id: "1", name: "Rural", meaning: "" }
-  expect reasons_digest([Reason { circumstance: rural, is_ticked: true, is_limit: false }])
+  expect digest_reasons([Reason { circumstance: rural, is_ticked: true, is_limit: false }])
     == "146f05a5d8e9149fff2e686690143eb4abf2a3079aae66ab237153225acfeb1f"
 }

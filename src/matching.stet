@@ -8,8 +8,8 @@ import ./state { State }
 // How many of the ticked circumstances a project has to have.
 pub type Likeness = at_least_one | most | all_of_them
 
-// What a planner is asking about.
-pub data Question { ticks: List<Text>, likeness: Likeness }
+// What a planner is asking about. With no likeness they aren't asking for matches, and get none.
+pub data Question { ticks: List<Text>, likeness: Likeness? }
 
 // ## What a planner is owed
 // These are written in terms of the saved rows, and apart from the search below.
@@ -17,7 +17,8 @@ pub data Question { ticks: List<Text>, likeness: Likeness }
 spec fn is_match(db: State, question: Question, project_id: Str) -> Bool {
   project = db.projects.row(project_id) else return false
   shared = question.ticks.count(id => project.facts.circumstance_ids.has(id))
-  match question.likeness {
+  likeness = question.likeness else return false
+  match likeness {
     :at_least_one => shared >= 1
     :most => 2 * shared > question.ticks.size
     :all_of_them => shared == question.ticks.size and shared >= 1
@@ -68,6 +69,7 @@ pub fn split_side(
     accounts_for_side(db, question, lesson_id, stance, result.0, result.1)
   }
 
+  if question.likeness is none { return ([], dividers.cited_ids(db, lesson_id, stance).size) }
   cases = evidence.side(db, actor, lesson_id, stance)
   matching = cases
     .filter(case => matches(db, question, case.project.id))
@@ -79,7 +81,8 @@ pub fn split_side(
 fn matches(db: State, question: Question, project_id: Str) -> Bool {
   claim result == is_match(db, question, project_id)
 
-  is_alike(count_shared(db, question.ticks, project_id), question.ticks.size, question.likeness)
+  question.likeness is some(likeness)
+    and is_alike(count_shared(db, question.ticks, project_id), question.ticks.size, likeness)
 }
 
 fn count_shared(db: State, ticks: [Text], project_id: Str) -> Int {

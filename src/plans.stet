@@ -8,7 +8,7 @@ import ../share/sectors { PlanSector }
 import ../share/wordings { Definition }
 import ./access
 import ./basis { Study }
-import ./circumstances { offered_ticks }
+import ./circumstances
 import ./risks { is_risk }
 import ./rows { Basis, PlanName }
 import ./state { State }
@@ -53,14 +53,14 @@ spec fn is_answered(db: State, user: User, opened: OpenedPlan, lesson_id: Str) -
 fn tally(db: State, user: User, opened: OpenedPlan, studies: [Study]) -> Tally {
   proved require studies == basis.study_all(db)
   proved require basis.covers_the_book(db, studies)
-  spec ticked = offered_ticks(db, opened.ticked_ids)
+  spec ticked = ticks_in_force(db, opened)
   claim every id: Text {
     result.risk_ids.has(id) == is_risk(db, ticked, opened.sector, id)
   }
 
   claim every id in result.answered_ids { is_answered(db, user, opened, id) }
 
-  ticks = offered_ticks(db, opened.ticked_ids)
+  ticks = ticks_in_force(db, opened)
   var found = Tally {}
   for done, study in studies {
     invariant every id in found.answered_ids { is_answered(db, user, opened, id) }
@@ -151,9 +151,14 @@ pub fn as_it_opens(db: State, id: Str, plan: rows.Plan) -> OpenedPlan {
   OpenedPlan { plan: Plan { id, name: plan.name }, sector: plan.sector, ticked_ids, rewordings }
 }
 
+// The ticks that a saved plan's risks go by: those that it opens with, and that are still offered.
+pub fn ticks_in_force(db: State, opened: OpenedPlan) -> List<Text> {
+  circumstances.offered_ticks(db, opened.ticked_ids)
+}
+
 // Returns none if the lesson isn't a risk to the plan as it opens.
 pub fn present_basis(db: State, opened: OpenedPlan, lesson_id: Str) -> Basis? {
-  basis.present(db, offered_ticks(db, opened.ticked_ids), opened.sector, lesson_id)
+  basis.present(db, ticks_in_force(db, opened), opened.sector, lesson_id)
 }
 
 // `ticked` is in the list's order, and has the words that the planner saw.

@@ -84,11 +84,10 @@ pub fn risk_in(
     risk.advice.lesson.id == lesson_id and is_true_risk(db, question, sector, risk)
   }
 
-  reasons = risks.reasons(db, question.ticks, lesson_id, risks.firm_signs(db, lesson_id))
-  if reasons.is_empty() { return none }  // Most lessons stop here, and so need no digest.
-  present = try basis.present(db, question.ticks, sector, lesson_id)
+  signs = risks.firm_signs(db, lesson_id)
+  reasons = try risks.reasons_if_risk(db, question.ticks, sector, lesson_id, signs)
   Risk {
-    basis: present,
+    basis: basis.from_reasons(db, lesson_id, reasons),
     advice: advise(db, actor, question, lesson_id),
     reasons,
     contrary: evidence.side(db, actor, lesson_id, :contradicts),

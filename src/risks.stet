@@ -77,8 +77,24 @@ pub fn firm_signs(db: State, lesson_id: Str) -> List<Sign> {
   dividers.signs_of(db, lesson_id)
 }
 
+// Returns none if the lesson isn't a risk to such a plan.
+pub fn reasons_if_risk(
+  db: State,
+  ticks: [Text],
+  sector: Sector?,
+  lesson_id: Str,
+  signs: [Sign],
+) -> List<Reason>? {
+  proved require are_firm_signs(db, lesson_id, signs)
+  claim (result is not none) == is_risk(db, ticks, sector, lesson_id)
+  claim if result is some(found) { are_true_reasons(db, ticks, lesson_id, found) }
+
+  found = reasons(db, ticks, lesson_id, signs)
+  if found.is_empty() or not in_view.has(db, lesson_id, sector) { none } else { found }
+}
+
 // In alphabetical order.
-pub fn reasons(db: State, ticks: [Text], lesson_id: Str, signs: [Sign]) -> List<Reason> {
+fn reasons(db: State, ticks: [Text], lesson_id: Str, signs: [Sign]) -> List<Reason> {
   proved require are_firm_signs(db, lesson_id, signs)
   claim are_true_reasons(db, ticks, lesson_id, result)
 
