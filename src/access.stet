@@ -1,7 +1,7 @@
 // Who may do what. Every test of who the user is belongs in this file. A mutation asks before it
 // acts, and a query asks the same function, so the page offers only what the server would allow.
 import calls
-import server/backend { Tx, User }
+import server/backend { Staff, Tx, User }
 import server/private_rows { Private }
 import ./roles { Role }
 import ./rows { Answer, Citation, Lesson, Limit, Plan, Project }
@@ -27,6 +27,10 @@ pub fn Actor.check_evaluator(self) {
 
 const only_editors = "Only an editor can do that."
 const only_evaluators = "Only an evaluator can do that. An admin can make you one."
+
+// ## Accounts
+
+pub fn may_change_account(admin: Staff, id: Str) -> Bool { id != admin.id }
 
 // ## Circumstances
 

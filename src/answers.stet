@@ -141,7 +141,7 @@ fn answered_ids(db: State, user: User, plan_id: Str) -> List<Text> {
     }
   }
 
-  saved.filter(((_, stored)) => stored.owner == user.id).map(((key, _)) => key.2)
+  saved.filter(((_, stored)) => access.own(user, stored) is not none).map(((key, _)) => key.2)
 }
 
 fn shown(db: State, user: User, opened: OpenedPlan, lesson_id: Str) -> Answer {

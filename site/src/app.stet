@@ -5,7 +5,6 @@ import ./account_screen
 import ./book_screen
 import ./circumstances_screen
 import ./layout { Layout }
-import ./lesson_forms
 import ./lesson_screen
 import ./people_screen
 import ./plan_screen
