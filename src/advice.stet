@@ -69,8 +69,8 @@ pub fn advise(db: State, actor: Actor, question: Question, lesson_id: Str) -> Ad
     lesson: lessons.shown(db, lesson_id, access.lesson(db, lesson_id)),
     fit: fit_of(db, question, lesson_id),
     limits: limits.on_lesson(db, lesson_id),
-    unchecked_dividers: dividers.unchecked_names(signs, :ordinary),
-    unchecked_warnings: dividers.unchecked_names(signs, :exclusion),
+    unchecked_dividers: dividers.unchecked_names(db, lesson_id, signs, :ordinary),
+    unchecked_warnings: dividers.unchecked_names(db, lesson_id, signs, :exclusion),
     matching: Evidence { supporting, contrary },
     other_supporting,
     other_contrary,

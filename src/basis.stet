@@ -20,6 +20,8 @@ pub fn present(db: State, ticks: [Text], sector: Sector?, lesson_id: Str) -> Bas
 
 // The same, for a risk whose reasons have already been found.
 pub fn from_reasons(db: State, lesson_id: Str, reasons: [Reason]) -> Basis {
+  proved require db.lessons.row(lesson_id) is not none
+
   assemble(db, lesson_id, reasons, digest_citations(db, lesson_id))
 }
 
@@ -55,6 +57,8 @@ pub fn Study.basis_for(self, db: State, ticks: [Text], sector: Sector?) -> Basis
 }
 
 fn assemble(db: State, lesson_id: Str, reasons: [Reason], citations_digest: Str) -> Basis {
+  proved require db.lessons.row(lesson_id) is not none
+
   lesson = db.lessons.get(lesson_id) else panic("a risk's lesson is in the book")
   Basis { claim: lesson.statement.claim, reasons_digest: digest_reasons(reasons), citations_digest }
 }

@@ -62,8 +62,8 @@ fn entry_of(db: State, id: Str, saved: rows.Lesson) -> Entry {
     limits: limits.on_lesson(db, id),
     unused_dividers: unused_names(db, id, signs, :ordinary),
     unused_warnings: unused_names(db, id, signs, :exclusion),
-    unchecked_dividers: dividers.unchecked_names(signs, :ordinary),
-    unchecked_warnings: dividers.unchecked_names(signs, :exclusion),
+    unchecked_dividers: dividers.unchecked_names(db, id, signs, :ordinary),
+    unchecked_warnings: dividers.unchecked_names(db, id, signs, :exclusion),
   }
 }
 

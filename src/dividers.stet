@@ -170,7 +170,10 @@ pub fn bears_out(db: State, lesson_id: Str, circumstance_id: Str, kind: LimitKin
   sides_of(db, lesson_id).judge(circumstance_id).limit_kind() == kind
 }
 
-pub fn unchecked_names(signs: [Sign], kind: LimitKind) -> List<Text> {
+pub fn unchecked_names(db: State, lesson_id: Str, signs: [Sign], kind: LimitKind) -> List<Text> {
+  proved require are_true_signs(db, lesson_id, signs)
+  claim are_unchecked(db, lesson_id, kind, result)
+
   signs.filter(it => it.kind == kind and it.is_unchecked).map(it => it.name)
 }
 
@@ -286,15 +289,16 @@ table Verdict.limit_kind(self) -> LimitKind? {
 // that may only seem to, since they were last saved before it could be ticked.
 fn Sides.unchecked(self, verdict: Verdict, circumstance: Circumstance) -> List<Text> {
   lacking = if verdict is :warning { @supporting } else { @contrary }
-  lacking.filter_map(it => if it.saved_at < circumstance.offered_since {
-    Text(it.facts.name)
-  } else {
-    none
-  })
+  lacking.filter(it => it.saved_at < circumstance.offered_since).map(it => Text(it.facts.name))
 }
 
 // Returns none if the circumstance doesn't divide the sides.
 fn Sides.sign_on(self, id: Str, circumstance: Circumstance) -> Sign? {
+  claim if result is some(sign) {
+    lacking = if sign.kind is :exclusion { @supporting } else { @contrary }
+    sign.is_unchecked == lacking.any(it => it.saved_at < circumstance.offered_since)
+  }
+
   verdict = @judge(id)
   kind = try verdict.limit_kind()
   is_unchecked = not @unchecked(verdict, circumstance).is_empty()
