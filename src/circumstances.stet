@@ -2,6 +2,7 @@
 import calls { Edit, Seen }
 import unicode
 import server/backend { Tx, User }
+import ../share/list_changed { list_has_changed }
 import ../share/names
 import ../share/wordings { Definition, Wording }
 import ./access
@@ -32,10 +33,7 @@ pub fn all(db: State) -> List<Circumstance> {
 pub type SeenList = Seen<List<Circumstance>>
 
 pub fn check_list_is_unchanged(db: State, seen: SeenList) {
-  seen.check_unchanged(
-    all(db),
-    message: "The list of circumstances has changed. Check your ticks, and save again.",
-  )
+  seen.check_unchanged(all(db), message: list_has_changed)
 }
 
 pub fn name_of(db: State, id: Str) -> Text {

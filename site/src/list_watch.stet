@@ -1,75 +1,53 @@
-// A project's ticks only mean something beside the list that they were made on. The page puts back
-// a form's fields after Back or a reload, but its vars start over. So while there's unsaved work, a
-// stamp of that list is kept in fields too, and comes back with the ticks.
-import calls
-import fnv
-import form_state
+// A project's ticks only mean something beside the list that they were made on. So one press is
+// stopped after the list has changed, whether the form was on the screen or away.
+import calls { Seen }
+import ../../share/list_changed { list_has_changed }
 import ../../src/circumstances { Circumstance }
+import ./kept_number { KeptFields, kept_number }
+import ./list_stamp { joined_ms, stamp_of }
 
 // The form has to have this id, and to draw `StampFields`.
 pub const form_id = "project"
 
-// A stamp is in hex. It has the last time that a circumstance joined the list, and then a digest.
-const time_size = 12
-const stamp_size = time_size + 8
-
-fn time_of(circumstance: Circumstance) -> Text { circumstance.offered_since.ms().hex(time_size) }
-
-// New words come with a new time, so they needn't be in the digest.
-fn stamp_of(list: [Circumstance]) -> Text {
-  newest = list.map(it => time_of(it)).max() else "0".repeat(time_size)
-  lines = list.map(it => "{it.id} {time_of(it)} {it.wording.theme.name} {it.is_retired}")
-  "{newest}{fnv.hash_32(lines.join("\n")).hex(stamp_size - time_size)}"
-}
+// Don't rename these, since unsaved work on people's devices has them. They're never sent, so a
+// scene that saves the form notes that nothing read the field "stamp0". Stet takes that for a
+// misspelling of the form's first part, "name", but it's as it should be.
+const time_fields: List<HtmlName> = List.filled_by(12, i => "stamp{i}")
+const digest_fields: List<HtmlName> = List.filled_by(8, i => "stamp{time_fields.size + i}")
 
 pub helper list_watch(list: List<Circumstance>) {
-  pub var began = stamp_of(list)  // when the work began
-  var opened = stamp_of(list)     // when the form appeared this time
+  // This catches a change while the form is on the screen, and the server one that it hasn't had.
+  live decision = calls.deciding_on(list)
 
-  pub fn put_back(place: Int, digit: Str) {
-    @began = "{@began[..place]}{digit}{@began[place + 1..]}"
+  var opened = stamp_of(list)  // as the form appeared this time
+
+  // Whatever joined the list after this time is new since the work began.
+  pub live newest_at_start = kept_number(form_id, time_fields, @opened.last_joined)
+
+  // The digest of the list that the work began on, or else that a press was last stopped for.
+  pub live known_digest = kept_number(form_id, digest_fields, @opened.digest)
+
+  pub fn is_new(circumstance: Circumstance) -> Bool {
+    joined_ms(circumstance) > @newest_at_start.value
   }
 
-  pub fn is_new(circumstance: Circumstance) -> Bool { time_of(circumstance) > @began[..time_size] }
+  // Fails once if the list changed while the form was away. Otherwise it returns what to send with
+  // the save.
+  pub fn check_press() -> Seen<List<Circumstance>> {
+    if @known_digest.value != @opened.digest {
+      await @known_digest.set(@opened.digest)
 
-  // Stops one press if the list changed while the form was away. If it has changed again since,
-  // `deciding_on` stops that press.
-  pub fn check_press() {
-    if @began[time_size..] == @opened[time_size..] { return }
-
-    // The new digest goes in by its fields, since work isn't put back once a press changes a var.
-    for place in time_size..stamp_size { await enter(place, @opened[place..place + 1]) }
-    if stamp_of(list) == @opened {
-      fail calls.invalid("The list of circumstances has changed. Check your ticks, and save again.")
+      // If it has changed again since, `decision` stops this same press.
+      if stamp_of(list) == @opened { fail calls.invalid(list_has_changed) }
     }
+
+    @decision.seen
   }
 }
-
-fn enter(place: Int, digit: Str) { await form_state.enter(form_id, "stamp{place}", digit) }
 
 pub view StampFields(watch: list_watch) {
   <div hidden>
-    for place in 0..stamp_size { <DigitField watch={watch} place={place}/> }
+    <KeptFields number={watch.newest_at_start}/>
+    <KeptFields number={watch.known_digest}/>
   </div>
-}
-
-// This is a select because the page keeps one just as it does a checkbox. It sometimes puts ticks
-// back without the text beside them, and then quotes that text to the person.
-view DigitField(watch: list_watch, place: Int) {
-  live is_dirty = form_state.is_dirty(form_id)
-
-  task keep {
-    restart on @is_dirty
-
-    await enter(place, if @is_dirty { watch.began[place..place + 1] } else { "" })
-  }
-
-  <select
-    name="stamp{place}"
-    aria-label="Stamp"
-    on.change={if value != "" { watch.put_back(place, value) }}
-  >
-    <option value="">""</option>
-    for digit in 0..16 { <option value={digit.hex(1)}>{digit.hex(1)}</option> }
-  </select>
 }

@@ -14,7 +14,6 @@ import ./ticks { TickList }
 view NewProjectScreen() at "/projects/new" in Shell {
   live me = await Server.account.me()
   live list = await Server.circumstances.list()
-  live decision = calls.deciding_on(@list)
   live watch = list_watch(@list)
   var draft = Draft<Facts>.blank()
 
@@ -29,8 +28,8 @@ view NewProjectScreen() at "/projects/new" in Shell {
     edits={edit @draft}
     key={1}
     on.submit={
-      await @watch.check_press()
-      id = await Server.projects.record(@decision.seen, form)
+      seen = await @watch.check_press()
+      id = await Server.projects.record(seen, form)
       router.push("/projects/{id}")
     }
   >
@@ -42,7 +41,6 @@ view NewProjectScreen() at "/projects/new" in Shell {
 view CorrectProjectScreen(id: Text) at "/projects/{id}/edit" in Shell {
   live page = await Server.projects.one(id)
   live list = await Server.circumstances.list()
-  live decision = calls.deciding_on(@list)
   live watch = list_watch(@list)
   live saved = @page.project.facts
   live choices = @list.filter(it => not it.is_retired or @saved.circumstance_ids.has(it.id))
@@ -59,8 +57,8 @@ view CorrectProjectScreen(id: Text) at "/projects/{id}/edit" in Shell {
     edits={edit @draft}
     key={id}
     on.submit={
-      await @watch.check_press()
-      await Server.projects.correct(@decision.seen, id, form)
+      seen = await @watch.check_press()
+      await Server.projects.correct(seen, id, form)
       router.push("/projects/{id}")
     }
   >
