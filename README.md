@@ -1,102 +1,95 @@
 # Lessons and Their Limits
 
-A development bank's book of lessons. Evaluators record finished projects with their circumstances, and cite them for or against a lesson. The app finds the single circumstances that divide the two sides, and an editor can make one a limit on the lesson, or a warning sign an exclusion. An editor can also tick a circumstance on many projects in one save. Planners tick their own circumstances and may choose a sector. They see which lessons are risks to their plan, and how the others fared in projects like theirs. On a saved plan they answer each risk, and print a risk sheet. NOTES.md says who may do what.
+This web app is a development bank's book of lessons. It sets the projects that support a lesson against those that contradict it, to show in which circumstances the lesson has held.
 
-## Starting it
-    ADMIN_EMAIL=you@example.com ADMIN_PASSWORD=… stet run --watch
+- **Evaluators** record finished projects, and tick their circumstances on a shared list, such as Rural or Locally run. They write lessons, such as "User fees improve upkeep", and cite projects for or against them.
+- **The app** looks for single circumstances that separate the two sides. A *clean divider* is in every supporting project and in no contrary one, with at least one of each. A *warning sign* is the reverse: it's in every contrary project and in no supporting one.
+- **Editors** keep the list, and can tick one circumstance on many projects at once. They can make a clean divider a *limit*, which says that the lesson holds only where that circumstance is. They can also make a warning sign an *exclusion*, which is a limit that says that the lesson doesn't hold there.
+- **Planners** tick the circumstances of a project that they're planning, and see how each lesson fared in projects like theirs. A lesson is a *risk* to a plan that's outside its limits. With two or more projects on each side, it's also a risk to a plan that lacks a clean divider or has a warning sign. A planner can save a plan, answer each of its risks, and print them on a risk sheet.
 
-Open http://127.0.0.1:8081 and sign in. Start the list under Circumstances, and invite evaluators and editors under People. `stet run` prints the mail that it would send, and needs Node 22.15 or later. The server also starts with no settings, but then has no admin, so everyone is a planner. Any admin can demote or disable another.
+NOTES.md gives the exact rules, and says who may do what.
+
+## Trying it
+You need Stet, and Node 22.15 or later. Start the server from this folder. It saves the book in data/, and prints any mail instead of sending it.
+
+    ADMIN_EMAIL=admin@example.com ADMIN_PASSWORD=just-trying-it-out stet run
+
+1. Open http://127.0.0.1:8080, and sign in with that address and password. You're an admin, so you can do everyone's work.
+2. Under Circumstances, press "Start from a suggested list".
+3. Under Projects, press "Record a project" for each project in the table below, and tick its circumstances. Give each the country Malawi, the sector Water and the year 2020.
+4. Under Lessons, press "Write a lesson". Enter the claim "User fees improve upkeep", choose the sector Water, and add it to the book.
+5. On the lesson's page, press "Cite a project" for each project. Choose its side from the table, and write a few words on what you found. After the fourth, the page shows one **clean divider**, which is Locally run.
+6. Under Plan, tick Rural. The lesson appears as a **risk**, because your plan lacks Locally run. Tick that too, and it's no longer one.
+
+| Project | Circumstances | Side |
+|-|-|-|
+| Wells | Rural, Locally run | It supports the lesson |
+| Springs | Locally run | It supports the lesson |
+| Pumps | Rural | It contradicts the lesson |
+| Taps | none | It contradicts the lesson |
+
+An admin invites evaluators and editors under People, and can demote or disable another admin. A server that has never been given ADMIN_EMAIL and ADMIN_PASSWORD has no admin, so everyone who joins it is a planner.
 
 ## What's proved
-`stet prove` shows these for calls that don't panic. It takes the store's own code on trust, and the library that says who is signed in. Four gaps apply throughout:
-- Every proof stops at the server's reply, so none covers the page.
-- The proofs go by the role that an account has. That only an admin gives roles is only tested.
-- Replies are proved against what's saved. That a form is saved as it was filled in is only tested, except where this list says so.
-- Changes are proved one at a time, so several allowed ones may add up to something that one alone couldn't do (see Limits).
+These rules are proved for every call to the server that doesn't panic. The proofs trust Stet's own code for storing data and signing in. They stop at the server's reply, so none covers the page. They also take changes one at a time, so several allowed ones may do what one alone couldn't (see Known limits).
 
-**What a reader is sent**
-- **A circumstance that isn't retired is called a clean divider exactly when** every supporting project has it and no contrary project does, with at least one of each. It's called a warning sign exactly when the reverse is true. That holds on a lesson's page and in the book's contents.
-- Those two and a planner's advice have each of a lesson's limits, with its kind. An ordinary limit is in doubt exactly when it isn't a clean divider, and an exclusion exactly when it isn't a warning sign.
-- The contents and a planner's advice mark a clean divider as unchecked exactly when the circumstance has a later date than some contrary project. The same goes for a warning sign and the supporting projects. That a project's date is when its form was last saved is only tested.
-- **No citation is left out, whatever the limits and whoever is reading.** A lesson's page has each citation word for word, under its own project and on its own side, and no other. A project's page has each citation of it. The contents have every lesson, and count each cited project once on a side.
-- **A planner is sent every risk to their plan, and nothing else as one,** on their screen and on a risk sheet. NOTES.md says what a risk is. That depends on the plan's ticks and sector, and not on how closely projects have to match. Each risk comes with all of its reasons, which of those break a limit, every contrary project with its notes, and which projects support it.
-- The other lessons that a planner is sent are just those in view for their sector that cite a matching project. On each side of any lesson, the matching projects are right and have all their citations, and the rest are counted correctly. A plan is outside a lesson's limits exactly when it lacks an ordinary limit or ticks an exclusion.
-- **Saved plans and answers make no difference to any query about the book,** or to whether it's refused. src/privacy.stet lists those queries. A person's list of plans has all of their own and no other, and no code looks inside someone else's plan or answer.
-- **A saved plan opens with its sector and its ticks, except those whose name or meaning has changed since.** Each of those is sent with its old and present words. Only its owner can open a plan, or its risk sheet.
-- **An answer is current exactly while its lesson is a risk to the plan, and the risk has the *basis* that the answer was saved on.** A basis is the claim, and a fingerprint each of the reasons and the contrary citations. That a fingerprint changes just when those do is only tested.
-- A plan's owner is sent each of its answers word for word, with the claim as it was. One is marked "no longer a risk" exactly when its lesson isn't one.
-- The search behind "1 of 2 risks answered" finds just a plan's risks, and takes only a current answer as answering one. The two numbers themselves are only tested.
-- "Tick projects" is sent every project, ticked exactly when it has the circumstance.
+- **A lesson's author can't remove or alter contrary evidence that someone else entered,** whatever their role. They can't change that citation or its project, reword the claim, delete the lesson, or retire a circumstance that a project or a limit has.
+- **A circumstance that isn't retired is called a clean divider or a warning sign exactly when it is one.** It has to be one when it's made a limit, and the limit is marked as in doubt exactly while it isn't.
+- **No evidence is hidden.** A lesson's page has every citation, word for word and on its own side, whatever the limits and whoever is reading.
+- **A planner is sent every risk to their plan, and nothing else as one,** with all of its reasons and contrary projects. On their screen, just the right projects are shown as matching, and the rest are counted.
+- **An answer to a risk is current exactly while the risk has the claim, and the fingerprints of its reasons and contrary citations, that it was saved with.**
+- **Saved plans and answers are private.** Only their owner can open or change them, and they make no difference to any query about the book.
+- **Only an editor changes the list or a limit, and a planner can't write a project, a lesson or a citation.** Nobody enters any of those in someone else's name.
+- **While a lesson exists, its history is only added to.** It records each change to the lesson, its citations and its limits, and who corrected a cited project.
+- **A citation, a limit, an answer or a save from "Tick projects" is refused if the words that the page sent with it are out of date.** Such a save changes only one circumstance, and only on the projects that were sent.
+- **No new name has a character that could disguise it, and no new account's name counts as the same as another's.**
 
-**What any call to the server can change.** These are also checked at run time, on every change.
-- **A lesson's author can't remove or alter contrary evidence that someone else entered,** whatever their role. They can't change or remove that citation or its project, reword the claim, or delete the lesson. Nor can they retire a circumstance while it's *in use*, which means that a project or a limit has it. People are told apart by their accounts (see Limits).
-- Only an editor adds or lifts a limit, and adds it in their own name. When it's added, an ordinary limit is a clean divider, and an exclusion is a warning sign. While it stands, nobody else can reword the claim. **A lesson's author never lifts someone else's limit on it.**
-- Only an editor changes the list of circumstances, and one that's in use isn't reworded or deleted. A planner can't write a project, a lesson or a citation. Only its author changes a lesson or a citation, and only its recorder or an editor a project. Only an admin sets someone else's name.
-- No account is newly given a name that counts as the same as another account's. Which names count as the same is only tested (see Limits).
-- No person, circumstance or project is newly given a name that has a refused character. That those characters are the ones in NOTES.md is only tested.
-- A circumstance's date is set when it's added, given a new name or meaning, or brought back, and by nothing else.
-- A project's circumstances are on the list, it never gains a retired one, and its year isn't in the future. A citation's project and lesson are in the book. So is a limit's lesson, and its circumstance is on the list and isn't retired.
-- A lesson's history records who wrote it, and each change to its claim, reasoning, sector, citations or limits, with who made it and when. It keeps what the claim, reasoning, sector or citation was before. Nothing there is changed or removed while the lesson exists.
-- The history also records who corrected a cited project, or retired or brought back one of its circumstances, and when. It doesn't keep the project's earlier details.
-- Only its owner saves or deletes a plan or an answer. No answer outlives its plan.
-
-These proofs are about the changes that this build makes. Data that another build saved is checked when the server starts, but only that everything it refers to exists, and that no limit's circumstance is retired.
-
-**What a save from "Tick projects" does**
-- **It changes only that one circumstance, and only on the projects whose boxes were sent.** Each of those ends up as asked, and one that already was isn't touched. Nothing else changes but the history, not even when a project was last saved. That the page sends just the boxes that the editor changed is only tested.
-- **Each change is in the history of every lesson that cites the project,** as a correction by that editor which lists just that tick.
-
-**What's accepted, and what's refused**
-- **A citation is refused unless the claim and the project are still as the evaluator's page sent them.** That covers the project's details, its ticks, and their names and meanings. Otherwise an evaluator can cite any project once on any lesson, and it's saved as they wrote it. Revising a citation is also refused if its project has changed.
-- An editor can make any clean divider a limit, and any warning sign an exclusion, unless it's already a limit of either kind, it's retired, or the claim has changed since they read it. **It's also refused unless the circumstance's name and meaning are still as the editor's page sent them.**
-- A plan isn't saved under a name that has a refused character.
-- An editor may lift any limit, unless it has changed since they read it, or it's someone else's on their own lesson. That the limit then goes is only tested.
-- A save from "Tick projects" is accepted from an editor and nobody else. It's refused just when the circumstance has been retired, deleted or reworded, one of the projects has been deleted, or one that would change is cited by someone else against the editor's own lesson.
-- An answer is refused unless its risk has the basis that the page sent, and is saved with that basis. That it's otherwise accepted is only tested.
+The claims in src/ give the exact terms, and prove some smaller rules too. The rules on changes cover those that this build makes. In a book that another build saved, the server only checks that everything referred to exists, and that no limit's circumstance is retired.
 
 ## What's only tested
-Everything else, including:
-- All of the page, including that it sends the claim, the project, the circumstance or the risk that it showed, and stops one press after a change, even on a project's form that has been left and has come back. Also which projects a search offers, that it shows answers only with their plan's ticks and sector, and how the sheet prints.
-- The rest of each reply: its order, a lesson's words and its history, people's names, the details on a project's page, which limits a reader is offered to lift, the marks in the side-by-side table, near misses, disputed marks, a sheet's notice of rewording, and which projects a lesson's page names as unchecked.
-- Which ticks a correction from a project's form lists in the history, and that no change records anything extra there.
-- The number of projects that a save from "Tick projects" says it changed, the details beside each box, and which boxes are locked.
-- That after any run of an author's changes, a circumstance that still divides the two sides is called a divider. Also that an admin can't rename someone who has cited a project.
-- That lookalike names are refused, that other names are accepted, and that an answer of only invisible characters is refused.
-- That a project is saved only against the list that was on its form.
-- That a plan is saved with its sector, and with the words that its planner saw.
-- That people can do the other things that they're allowed to.
-- That visitors see nothing, that only admins see email addresses, and that no mutation gives away what's in a plan, or is refused to someone else because of an answer.
+All that has no claim is only tested, and these parts matter most.
+- The page sends what it showed, and stops a press after something has changed.
+- A form is saved as it was filled in, and a project only against the list that was on its form.
+- Replies are in the right order, and the counts in "1 of 2 risks answered" are right.
+- A fingerprint changes just when a risk's reasons or contrary citations do.
+- The characters that are refused, and the names that count as the same, are those in NOTES.md. No two projects, circumstances or plans of one person are given the same name.
+- Only admins give roles and see email addresses, visitors see nothing, and no change gives away what's in a plan.
 
-The tests include races, lost replies, crashes and restarts, and break each rule on saved data on purpose. test/large_book.py checks 1,000 projects, 200 lessons and 50 answered plans on the built server. test/many_ticks.py ticks 1,000 projects in one save. test/earlier_book.py, test/limited_book.py and test/twin_book.py open books that earlier builds saved. Those five need Python 3, and the tests of printing, of the search and of the "Tick projects" screen need Chromium.
+The tests include races, lost replies, crashes and restarts, and break each rule on saved data on purpose. The scripts in test/ try the built server with 1,000 projects, and open books that earlier builds saved. The scripts need Python 3, and a few tests need Chromium. These two commands run the proofs and all the tests.
 
     stet prove --thorough
     stet test --thorough --scripts
 
-## Limits
-- **Admins may write lessons, and are trusted not to abuse disabling or second accounts.** One could disable a critic, or correct a contrary project, retire a circumstance or lift a limit from a second account. The history would show that under the second account's name. They still couldn't touch the critic's citation.
-- **An author can still undo a divider from the supporting side,** by changing their own citations, or a supporting project that they may correct. One who is an editor can untick a circumstance on every project that has it, unless one of those is cited against them, and then retire, reword or delete it. The history shows the unticking.
-- **Other lookalikes, and names that differ by an accent, count as different names.** Rural with a Cyrillic а can be listed beside Rural, and São Tomé Port recorded beside Sao Tome Port. The same goes for people and plans.
-- **A project's form can't always put its work back.** If a box that was ticked has since been retired, deleted or moved to another heading, that tick may be dropped, and the typed text quoted in a notice. The first press is still stopped.
+## Known limits
+**What authors and admins can still do**
+- Admins may write lessons, and are trusted not to abuse their powers. One could disable a critic, or use a second account to correct a contrary project, retire a circumstance or lift a limit. The history would show the second account's name, and the critic's citation would stand.
+- An author can undo a clean divider from the supporting side, by changing their own citations or a supporting project that they may correct. One who is an editor can untick a circumstance on every project that has it, unless one of those is cited against them, and then retire, reword or delete it. The history shows the unticking.
+- An author can cite one of their lesson's contrary projects as supporting it too. That leaves no clean divider or warning sign, so the lesson stops being a risk to any plan, unless it has a limit.
 
-REVIEWS.md has an example of each of the rest, which the owner has left as they are:
-- Retiring a plan's only tick clears its risk sheet, with no notice.
-- An author can take a risk off every plan by disputing one project, unless the lesson has a limit.
-- "Keep mine" on a project's form drops an editor's tick without showing it.
-- A correction can turn a cited project into another, and the history doesn't keep what it was.
-- A saved plan isn't told of a warning sign that joined the list after it.
-- A bookmark of an open plan ticks a reworded circumstance, with no notice of the rewording.
-- A stranger who joins under a colleague's name keeps it for good, even once they're disabled.
-- "Cite a project" stops at 50 matches without saying so.
-- An accented letter sorts after Z, among risks and on lists of circumstances.
+**Projects**
+- A correction can change every detail of a cited project, and so turn it into another. The history says who corrected it, but doesn't keep its earlier name or details.
+- If an editor ticks a project while someone else is changing its ticks on its form, that person is asked whose to keep, but isn't shown the editor's tick. Choosing "Keep mine" drops it.
+- A project's form that's left with unsaved work can't always put it back. If a ticked circumstance has since been retired, deleted or moved to another heading, that tick may be dropped, and the typed text only quoted in a notice. The first press of Save is still stopped.
+- "Cite a project" offers at most 50 matches, and doesn't say when there are more.
+
+**Plans**
+- If every circumstance that a saved plan ticks is retired, its risk sheet shows no risks, and doesn't say why.
+- A saved plan counts as lacking any circumstance that joined the list after it. If that's a warning sign, the planner isn't told to check whether they have it.
+- A bookmark of an open plan keeps its ticks. If one of those circumstances is reworded, the bookmark ticks the new words, with no notice of the rewording.
+
+**Names**
+- Names that differ by an accent, or by a lookalike letter from another alphabet, count as different. So São Tomé Port can be recorded beside Sao Tome Port, and Rural with a Cyrillic а listed beside Rural. The same goes for people and plans.
+- A stranger who joins under a colleague's name keeps it for good, even once they're disabled, so the colleague has to use another.
+- An accented letter sorts after Z, among a plan's risks and on lists of circumstances.
 
 ## Reading the code
-Start with src/rows.stet for the data, src/state.stet, src/rules.stet and src/recording.stet for its rules, and src/dividers.stet for the search. src/risks.stet says what a risk is, and src/basis.stet what an answer rests on. src/access.stet says who may do what. Most other files in src/ export what the screens in site/src/ call. After changing a saved type, run `stet accept`.
+The server is in src/, the page is in site/src/, and share/ has what both use. Start with src/rows.stet for the data, and src/state.stet for the rules on it. src/access.stet says who may do what. src/dividers.stet finds clean dividers and warning signs, src/risks.stet says what a risk is, and src/planning.stet puts the planner's screen together. AGENTS.md says how to make a change and where its tests go.
 
-The page uses Stet's look, data tables, dialogs, tabs, menus, tooltips, toasts and searchable select. It leaves four parts that might have fitted:
-- drafts.Autosave, since it would leave a project's form on a shared device after a sign-out. site/src/list_watch.stet has the page keep the form's list with its ticks instead.
-- MultiSelect, since an unticked circumstance means that a project lacked it, so an evaluator has to see every one.
-- diff_view, since the history only quotes a sentence or two.
-- shortcuts, since nothing here is done often enough to need a key.
+The page uses Stet's look, data tables, dialogs, tabs, menus, tooltips, toasts and searchable select. It leaves out four parts that might have fitted.
+- drafts.Autosave would leave a project's form on a shared device after a sign-out. So site/src/list_watch.stet has the page keep a stamp of the form's list with its ticks instead.
+- MultiSelect would hide the unticked circumstances. An empty box says that a project lacked one, so an evaluator has to see them all.
+- diff_view isn't needed, since the history only quotes a sentence or two.
+- shortcuts isn't needed, since nothing here is done often enough to need a key.
 
 ## Putting it online
 Stet's pages are experimental.
