@@ -153,6 +153,10 @@ pub fn as_it_opens(db: State, id: Str, plan: rows.Plan) -> OpenedPlan {
 
 // The ticks that a saved plan's risks go by: those that it opens with, and that are still offered.
 pub fn ticks_in_force(db: State, opened: OpenedPlan) -> List<Text> {
+  claim every id: Text {
+    result.has(id) == (opened.ticked_ids.has(id) and db.circumstances.row(id)?.is_retired == false)
+  }
+
   circumstances.offered_ticks(db, opened.ticked_ids)
 }
 
