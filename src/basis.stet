@@ -5,7 +5,6 @@ import sha256 { sha256 }
 import ../share/sectors { Sector }
 import ../share/wordings { Definition }
 import ./dividers { Sign }
-import ./in_view
 import ./risks { Reason }
 import ./rows { Basis }
 import ./state { State }

@@ -1,7 +1,6 @@
 import test_tabs { css }
 import server/scenarios { anonymous, checkpoint }
 import ./main { play }
-import ./people
 import ./reset
 import ./helpers/accounts { id_of, invited, mailed_code, signed_in }
 

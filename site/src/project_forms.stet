@@ -1,5 +1,4 @@
 // The screens on which a project is recorded and corrected.
-import calls
 import editing { Draft }
 import router
 import ../../src/account
